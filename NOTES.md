@@ -1,0 +1,13 @@
+# Notes
+
+## Open questions
+1. **What if forgetting a watcher would start it again?** Say a plane may not fly until it's certified, and is then fine for good. Its watcher has no route to a violation, so the spec frees it. But with nothing remembered, the plane would look new, and its next flight would be reported. The two promises conflict, and unchanged reports win: the watcher is freed, and leaves a *mark*, which is just its objects' places. A mark has no state, gets no events and keeps nothing alive.
+2. **May a rule meet its objects in either order?** The spec doesn't say how rules are written. Here a rule lists its roles in the order that events introduce them, and one that could meet a later role before an earlier one is refused. "A pilot and a plane are assigned, in either order" takes a rule for each order.
+
+## Rules that must always hold
+1. Collecting never changes which violations I'm told about, or their order.
+2. Each combination of objects is judged by its own events, all of them and no others.
+3. A watcher never keeps an object alive: after a collection, the living objects are exactly those that I can reach from the ones I hold.
+4. A collection frees every watcher whose routes to a violation all need an event on a dead object, even if its other objects live.
+5. A new object is never mistaken for a dead one.
+6. A call that's refused changes nothing.
