@@ -1,0 +1,190 @@
+// Rules as their authors write them, by name, and the numbered state machines that they become.
+
+// A set of roles is a byte, and a rule's table has a row for each such set.
+pub const max_roles = 8
+
+// An event's role for an object that the rule doesn't care about.
+const ignored = "_"
+
+pub data Rule {
+  name: Text,
+  // The parts that objects play, in the order that events introduce them.
+  roles: List<Text>,
+  events: List<EventRoles>,
+  // The state that every combination of objects begins in.
+  start: Text,
+  // An event that has no move from a state leaves the state as it is.
+  moves: List<Move>,
+  forbidden: List<Forbidden>,
+}
+
+// Gives the role of each object that an event comes with, or "_" to ignore that object.
+pub data EventRoles { name: Text, roles: List<Text> }
+pub data Move { from: Text, on: Text, to: Text }
+
+// The event is a violation each time that it happens in this state.
+pub data Forbidden { state: Text, on: Text }
+
+pub data InvalidRule { rule: Text, flaw: Flaw }
+
+pub type Flaw =
+  | too_many_roles
+  | repeated_name(Text)
+  | unknown_role(Text)
+  | unknown_event(Text)
+  | conflicting_moves(Move)
+  | unreachable_state(Text)
+  | role_met_late(Text)
+
+InvalidRule is Shown {
+  fn text(self) -> Text {
+    reason = match @flaw {
+      :too_many_roles => "it has more than {max_roles} roles"
+      :repeated_name(name) => "the name {name} is repeated"
+      :unknown_role(name) => "{name} isn't one of its roles"
+      :unknown_event(name) => "{name} isn't one of its events"
+      :conflicting_moves(move) => "{move.on} leads to two different states from {move.from}"
+      :unreachable_state(name) => "no moves lead from the start to {name}"
+      :role_met_late(name) => "a role that's listed after {name} can be met before it"
+    }
+
+    "rule {@rule}: {reason}"
+  }
+}
+
+pub type Role = Int where 0 <= it < max_roles
+
+// Bit n stands for role n.
+pub type RoleSet = u8
+
+// How many roles a watcher has met. They're always the first ones.
+pub type Depth = Int where 0 <= it <= max_roles
+
+pub type State = u32
+pub const start_state: State = 0
+
+pub data Step { next: State, is_violation: Bool = false }
+
+// What one event does to a machine.
+pub data Trigger {
+  roles: RoleSet,
+  // The step that each state takes.
+  steps: List<Step>,
+}
+
+// The triggers are in the order of the rule's events.
+pub data Machine { role_count: Depth, state_count: Size, triggers: List<Trigger> }
+
+pub fn first_roles(depth: Depth) -> RoleSet { u8((1 << depth) - 1) }
+
+// The least depth that includes all of the event's roles.
+pub fn Trigger.depth(self) -> Depth { @roles.bit_width() }
+
+pub fn Trigger.affects(self, state: State) -> Bool {
+  step = @steps[state]
+  step.next != state or step.is_violation
+}
+
+pub fn compile(rule: Rule) -> Machine fails InvalidRule {
+  build_machine(rule) catch flaw { fail InvalidRule { rule: rule.name, flaw } }
+}
+
+fn build_machine(rule: Rule) -> Machine {
+  role_count = Depth.of(rule.roles.size) else fail Flaw.too_many_roles
+  refuse_repeats(rule.roles)
+  refuse_repeats(rule.events.map(event => event.name))
+
+  states = number_states(rule)
+  var triggers = List<Trigger>()
+  for event in rule.events {
+    steps = List.filled_by(states.size, state => Step { next: u32(state) })
+    triggers.push(Trigger { roles: role_set(rule, event), steps })
+  }
+
+  var targets = Map<(Text, Text), Text>()
+  for move in rule.moves {
+    if targets.get_or_insert((move.from, move.on), move.to) != move.to {
+      fail Flaw.conflicting_moves(move)
+    }
+
+    triggers[find_event(rule, move.on)].steps[states[move.from]].next = states[move.to]
+  }
+
+  for forbidden in rule.forbidden {
+    triggers[find_event(rule, forbidden.on)].steps[states[forbidden.state]].is_violation = true
+  }
+
+  machine = Machine { role_count, state_count: states.size, triggers }
+  check_routes(rule, machine, states)
+  machine
+}
+
+pub fn refuse_repeats(names: [Text]) fails Flaw {
+  var seen = Set<Text>()
+  for name in names {
+    if seen.has(name) { fail Flaw.repeated_name(name) }
+    seen.add(name)
+  }
+}
+
+fn number_states(rule: Rule) -> Map<Text, State> {
+  var states = Map.of_pairs([(rule.start, start_state)])
+  names = rule.moves.flat_map(move => [move.from, move.to]) + rule.forbidden.map(f => f.state)
+  for name in names {
+    if not states.has(name) { states.put(name, u32(states.size)) }
+  }
+
+  states
+}
+
+fn find_event(rule: Rule, name: Str) -> Size {
+  rule.events.find_where(event => event.name == name) else fail Flaw.unknown_event(name)
+}
+
+fn role_set(rule: Rule, event: EventRoles) -> RoleSet {
+  names = event.roles.filter(name => name != ignored)
+  refuse_repeats(names)
+  var roles: RoleSet = 0
+  for name in names {
+    role = rule.roles.find(name) else fail Flaw.unknown_role(name)
+    roles |= u8(1 << role)
+  }
+
+  roles
+}
+
+fn check_routes(rule: Rule, machine: Machine, states: Map<Text, State>) {
+  situations = machine.situations()
+
+  // If roles could be skipped, two watchers could each claim the same combination of objects.
+  for (depth, state) in situations {
+    for trigger in machine.triggers {
+      skipped = first_roles(trigger.depth()) & ~(first_roles(depth) | trigger.roles)
+      if skipped != 0 and trigger.affects(state) {
+        fail Flaw.role_met_late(rule.roles[skipped.trailing_zeros()])
+      }
+    }
+  }
+
+  // This is usually a misspelled state, which would silently hide violations.
+  reached = Set.of(situations.map(((_, state)) => state))
+  for name, state in states {
+    if not reached.has(state) { fail Flaw.unreachable_state(name) }
+  }
+}
+
+// Lists each depth and state that a watcher can have.
+pub fn Machine.situations(self) -> List<(Depth, State)> {
+  var found = Set<(Depth, State)>(), pending: List<(Depth, State)> = [(0, start_state)]
+  while pending.pop() is some((depth, state)) {
+    if found.has((depth, state)) { continue }
+    found.add((depth, state))
+    for trigger in @triggers {
+      if trigger.affects(state) {
+        pending.push((max(depth, trigger.depth()), trigger.steps[state].next))
+      }
+    }
+  }
+
+  found.keys()
+}
