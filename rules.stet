@@ -74,6 +74,9 @@ pub data Trigger {
 
 // The triggers are in the order of the rule's events.
 pub data Machine { role_count: Depth, state_count: Size, triggers: List<Trigger> }
+  where every trigger in triggers {
+    trigger.steps.size == state_count and every step in trigger.steps { step.next < state_count }
+  }
 
 pub fn first_roles(depth: Depth) -> RoleSet { u8((1 << depth) - 1) }
 
