@@ -35,6 +35,7 @@ pub type Flaw =
   | conflicting_moves(Move)
   | unreachable_state(Text)
   | role_met_late(Text)
+  | different_object_count(Text)
 
 InvalidRule is Shown {
   fn text(self) -> Text {
@@ -46,13 +47,12 @@ InvalidRule is Shown {
       :conflicting_moves(move) => "{move.on} leads to two different states from {move.from}"
       :unreachable_state(name) => "no moves lead from the start to {name}"
       :role_met_late(name) => "a role that's listed after {name} can be met before it"
+      :different_object_count(name) => "an earlier rule gives {name} a different number of objects"
     }
 
     "rule {@rule}: {reason}"
   }
 }
-
-pub type Role = Int where 0 <= it < max_roles
 
 // Bit n stands for role n.
 pub type RoleSet = u8
@@ -122,7 +122,7 @@ fn build_machine(rule: Rule) -> Machine {
   machine
 }
 
-pub fn refuse_repeats(names: [Text]) fails Flaw {
+fn refuse_repeats(names: [Text]) fails Flaw {
   var seen = Set<Text>()
   for name in names {
     if seen.has(name) { fail Flaw.repeated_name(name) }
@@ -144,12 +144,17 @@ fn find_event(rule: Rule, name: Str) -> Size {
   rule.events.find_where(event => event.name == name) else fail Flaw.unknown_event(name)
 }
 
+// Returns none for an object that the rule ignores.
+pub fn Rule.role_of(self, name: Str) -> Size? {
+  if name == ignored { none } else { @roles.find_where(role => role == name) }
+}
+
 fn role_set(rule: Rule, event: EventRoles) -> RoleSet {
   names = event.roles.filter(name => name != ignored)
   refuse_repeats(names)
   var roles: RoleSet = 0
   for name in names {
-    role = rule.roles.find(name) else fail Flaw.unknown_role(name)
+    role = rule.role_of(name) else fail Flaw.unknown_role(name)
     roles |= u8(1 << role)
   }
 

@@ -20,3 +20,40 @@ pub fn stale_roster() -> Rule {
     forbidden: [Forbidden { state: "stale", on: "use" }],
   }
 }
+
+// Nobody signs in to a duty after the plan that its roster came from has changed. No single event
+// has all three objects.
+pub fn stale_duty() -> Rule {
+  Rule {
+    name: "stale duty",
+    roles: ["plan", "roster", "duty"],
+    events: [
+      EventRoles { name: "assign", roles: ["plan", "roster"] },
+      EventRoles { name: "issue", roles: ["roster", "duty"] },
+      EventRoles { name: "change", roles: ["plan"] },
+      EventRoles { name: "sign in", roles: ["duty"] },
+    ],
+    start: "unassigned",
+    moves: [
+      Move { from: "unassigned", on: "assign", to: "assigned" },
+      Move { from: "assigned", on: "issue", to: "issued" },
+      Move { from: "issued", on: "change", to: "stale" },
+    ],
+    forbidden: [Forbidden { state: "stale", on: "sign in" }],
+  }
+}
+
+// A plane doesn't fly until it's certified, and is then fine for good.
+pub fn uncertified_plane() -> Rule {
+  Rule {
+    name: "uncertified plane",
+    roles: ["plane"],
+    events: [
+      EventRoles { name: "certify", roles: ["plane"] },
+      EventRoles { name: "fly", roles: ["plane"] },
+    ],
+    start: "new",
+    moves: [Move { from: "new", on: "certify", to: "certified" }],
+    forbidden: [Forbidden { state: "new", on: "fly" }],
+  }
+}

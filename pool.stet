@@ -1,0 +1,103 @@
+// The watchers of one rule.
+//
+// Every combination of objects has a state, but few need a watcher of their own. A watcher at depth
+// n has objects for the first n roles, and stands for each combination that begins with those,
+// unless a deeper watcher does. The one watcher at depth 0, the root, stands for all the rest. When
+// an event affects only some of a watcher's combinations, those split off as a deeper watcher.
+import ./combinations { Combinations, Key }
+import ./rules { Depth, Machine, State, Trigger }
+import ./tracing { Slot }
+
+pub type Pool {
+  machine: Machine,
+  // There's a level for each depth.
+  levels: List<Level>,
+  // For each trigger, the levels that it can affect, deepest first.
+  visits: List<List<Visit>>,
+  // Scratch space, which is kept so that an event needn't allocate.
+  splitting: List<Size> = [],
+}
+
+// There's a state for each row.
+type Level { watchers: Combinations, states: List<State> = [] }
+type Visit { depth: Depth, index: Size }
+
+pub fn Pool.new(take machine: Machine) -> Pool {
+  var levels =
+    List.filled_by(machine.role_count + 1, depth => Level { watchers: Combinations.new(depth) })
+  situations = machine.situations()
+  var visits = List<List<Visit>>()
+  for trigger in machine.triggers {
+    var affected = List<Visit>()
+    for depth in reverse 0..levels.size {
+      if situations.any(((at, state)) => at == depth and trigger.affects(state)) {
+        index = levels[depth].watchers.index_on(trigger.roles & rules.first_roles(depth))
+        affected.push(Visit { depth, index })
+      }
+    }
+
+    visits.push(affected)
+  }
+
+  levels[0].add([], rules.start_state)
+  Pool { machine, levels, visits }
+}
+
+// The root isn't counted, since it watches no object.
+pub fn Pool.watcher_count(self) -> Size { @levels[1..].sum(level => level.watchers.size) }
+
+// Applies an event whose objects are in the key. It reports the objects of each watcher that the
+// event is forbidden for, in an order that may depend on earlier collections.
+pub fn Pool.observe(edit self, event: Size, key: Key, report: fn([Slot])) {
+  trigger = @machine.triggers[event]
+
+  // The deepest go first, so that a watcher which splits off doesn't get the event a second time.
+  for visit in @visits[event] {
+    if visit.depth >= trigger.depth() {
+      @levels[visit.depth].advance(visit.index, trigger, key, report)
+    } else {
+      @splitting.clear()
+      @levels[visit.depth].watchers.each_match(visit.index, key, row => @splitting.push(row))
+      for row in @splitting { split(edit @levels, visit.depth, row, trigger, key, report) }
+    }
+  }
+}
+
+fn Level.add(edit self, key: [Slot], state: State) {
+  @watchers.add(key)
+  @states.push(state)
+}
+
+fn Level.advance(edit self, index: Size, trigger: Trigger, key: Key, report: fn([Slot])) {
+  @watchers.each_match(index, key, row => {
+    step = trigger.steps[@states[row]]
+    @states[row] = step.next
+    if step.is_violation { report(@watchers.objects(row)) }
+  })
+}
+
+// Gives a watcher to the combination of a parent's objects and an event's, if the event affects it.
+fn split(
+  edit levels: [Level],
+  depth: Depth,
+  parent: Size,
+  trigger: Trigger,
+  key: Key,
+  report: fn([Slot]),
+) {
+  state = levels[depth].states[parent]
+  if not trigger.affects(state) { return }
+
+  var child = key
+  for role, slot in levels[depth].watchers.objects(parent) { child[role] = slot }
+
+  // The parent no longer stands for a combination that has split off before.
+  child_depth = trigger.depth()
+  if levels[depth + 1..child_depth + 1].any(level => level.watchers.find(child) is not none) {
+    return
+  }
+
+  step = trigger.steps[state]
+  levels[child_depth].add(child, step.next)
+  if step.is_violation { report(child[..child_depth]) }
+}
