@@ -1,0 +1,74 @@
+// A slow, plain monitor. It runs a state machine for every combination of objects from the outset,
+// and never frees one. It shares only the rules' data types with the package.
+import watchers { Rule }
+
+// `met` says which roles have been in an event that did something.
+data Run { objects: List<Int>, state: Text, met: List<Bool> }
+
+pub type Model { rules: List<Rule>, runs: List<List<Run>> }
+
+// Objects are numbers below the count.
+pub fn Model.new(rules: [Rule], object_count: Size) -> Model {
+  Model { rules, runs: rules.map(rule => all_runs(rule, object_count)) }
+}
+
+fn all_runs(rule: Rule, object_count: Size) -> List<Run> {
+  var combinations: List<List<Int>> = [[]]
+  for _ in rule.roles {
+    // The extra object stands for all of those that are still to be allocated.
+    combinations =
+      combinations.flat_map(start => List.filled_by(object_count + 1, n => start + [n]))
+  }
+
+  combinations.map(objects => Run { objects, state: rule.start, met: rule.roles.map(_ => false) })
+}
+
+fn Run.met_objects(self) -> List<Int> {
+  var found = List<Int>()
+  for role, object in @objects {
+    if @met[role] { found.push(object) }
+  }
+
+  found
+}
+
+fn next_state(rule: Rule, state: Str, event: Str) -> Text {
+  rule.moves.first_where(move => move.from == state and move.on == event)?.to else state
+}
+
+fn is_forbidden(rule: Rule, state: Str, event: Str) -> Bool {
+  rule.forbidden.any(forbidden => forbidden.state == state and forbidden.on == event)
+}
+
+// Returns each violation's rule and objects.
+pub fn Model.observe(edit self, name: Str, objects: [Int]) -> List<(Text, List<Int>)> {
+  var violations = List<(Text, List<Int>)>()
+  for position, rule in @rules {
+    event = rule.events.first_where(event => event.name == name) else continue
+    var wanted = List<(Int, Int)>(), found = Set<List<Int>>()
+    for at, role_name in event.roles {
+      if rule.roles.find(role_name) is some(role) { wanted.push((role, objects[at])) }
+    }
+
+    for edit run in @runs[position] {
+      if not wanted.all(((role, object)) => run.objects[role] == object) { continue }
+      is_violation = is_forbidden(rule, run.state, name)
+      next = next_state(rule, run.state, name)
+      if is_violation or next != run.state {
+        for (role, _) in wanted { run.met[role] = true }
+      }
+
+      run.state = next
+      if is_violation { found.add(run.met_objects()) }
+    }
+
+    for involved in found.keys().sorted() { violations.push((rule.name, involved)) }
+  }
+
+  violations
+}
+
+// Counts the combinations of objects that have been met.
+pub fn Model.watcher_count(self) -> Size {
+  @runs.sum(runs => Set.of(runs.map(run => run.met_objects())).count(met => not met.is_empty()))
+}
