@@ -12,7 +12,7 @@ pub type Row = Size
 pub type Combinations {
   width: Depth,
   pub readonly size: Size = 0,
-  slots: List<Slot> = [],
+  pub readonly slots: List<Slot> = [],
   indexes: List<Index>,
 }
 

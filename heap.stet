@@ -37,8 +37,6 @@ pub type ObjectHeap {
 
 pub fn ObjectHeap.new() -> ObjectHeap { ObjectHeap {} }
 
-pub fn ObjectHeap.slot_count(self) -> Size { @cells.size }
-
 // The new object is held once.
 pub fn ObjectHeap.allocate(edit self) -> Object {
   cell = Cell { number: @allocated_count, holds: 1, is_alive: true }

@@ -5,11 +5,13 @@
 // unless a deeper watcher does. The one watcher at depth 0, the root, stands for all the rest. When
 // an event affects only some of a watcher's combinations, those split off as a deeper watcher.
 import ./combinations { Combinations, Key }
-import ./rules { Depth, Machine, State, Trigger }
+import ./futures { Futures }
+import ./rules { Depth, Machine, RoleSet, State, Trigger }
 import ./tracing { Slot }
 
 pub type Pool {
   machine: Machine,
+  futures: Futures,
   // There's a level for each depth.
   levels: List<Level>,
   // For each trigger, the levels that it can affect, deepest first.
@@ -18,13 +20,22 @@ pub type Pool {
   splitting: List<Size> = [],
 }
 
-// There's a state for each row.
-type Level { watchers: Combinations, states: List<State> = [] }
+type Level {
+  watchers: Combinations,
+  // There's a state for each watcher.
+  states: List<State> = [],
+  // Combinations whose watchers have been freed, and which mustn't split off a second time.
+  marks: Combinations,
+}
+
 type Visit { depth: Depth, index: Size }
 
 pub fn Pool.new(take machine: Machine) -> Pool {
-  var levels =
-    List.filled_by(machine.role_count + 1, depth => Level { watchers: Combinations.new(depth) })
+  var levels = List.filled_by(machine.role_count + 1, depth => Level {
+    watchers: Combinations.new(depth),
+    marks: Combinations.new(depth),
+  })
+
   situations = machine.situations()
   var visits = List<List<Visit>>()
   for trigger in machine.triggers {
@@ -40,11 +51,13 @@ pub fn Pool.new(take machine: Machine) -> Pool {
   }
 
   levels[0].add([], rules.start_state)
-  Pool { machine, levels, visits }
+  Pool { futures: Futures.new(machine), machine, levels, visits }
 }
 
 // The root isn't counted, since it watches no object.
 pub fn Pool.watcher_count(self) -> Size { @levels[1..].sum(level => level.watchers.size) }
+
+pub fn Pool.mark_count(self) -> Size { @levels.sum(level => level.marks.size) }
 
 // Applies an event whose objects are in the key. It reports the objects of each watcher that the
 // event is forbidden for, in an order that may depend on earlier collections.
@@ -66,6 +79,10 @@ pub fn Pool.observe(edit self, event: Size, key: Key, report: fn([Slot])) {
 fn Level.add(edit self, key: [Slot], state: State) {
   @watchers.add(key)
   @states.push(state)
+}
+
+fn Level.has_split_off(self, key: [Slot]) -> Bool {
+  @watchers.find(key) is not none or @marks.find(key) is not none
 }
 
 fn Level.advance(edit self, index: Size, trigger: Trigger, key: Key, report: fn([Slot])) {
@@ -93,11 +110,65 @@ fn split(
 
   // The parent no longer stands for a combination that has split off before.
   child_depth = trigger.depth()
-  if levels[depth + 1..child_depth + 1].any(level => level.watchers.find(child) is not none) {
-    return
-  }
+  if levels[depth + 1..child_depth + 1].any(level => level.has_split_off(child)) { return }
 
   step = trigger.steps[state]
   levels[child_depth].add(child, step.next)
   if step.is_violation { report(child[..child_depth]) }
+}
+
+// Frees the watchers that have no future, and flags each slot that's still named afterward.
+pub fn Pool.sweep(edit self, is_alive: [Bool], edit is_named: [Bool]) {
+  // The shallowest go first, since what's left of them decides which marks are needed.
+  for depth in 1..@levels.size {
+    sweep_level(edit @levels[depth], @levels[..depth], @futures, is_alive)
+    for slot in @levels[depth].watchers.slots { is_named[slot] = true }
+    for slot in @levels[depth].marks.slots { is_named[slot] = true }
+  }
+}
+
+fn sweep_level(edit level: Level, shallower: [Level], futures: Futures, is_alive: [Bool]) {
+  level.marks.retain(
+    (_, objects) => needs_mark(shallower, futures, objects, dead_roles(objects, is_alive))
+  )
+
+  var kept = 0
+  level.watchers.retain((row, objects) => {
+    state = level.states[row]
+    dead = dead_roles(objects, is_alive)
+    if futures.has_future(state, dead) {
+      level.states[kept] = state
+      kept += 1
+      return true
+    }
+
+    if needs_mark(shallower, futures, objects, dead) { level.marks.add(objects) }
+    false
+  })
+
+  level.states.truncate(kept)
+  level.states.shrink_to_fit()
+}
+
+fn dead_roles(objects: [Slot], is_alive: [Bool]) -> RoleSet {
+  var dead: RoleSet = 0
+  for role, slot in objects { dead |= u8(Int(not is_alive[slot]) << role) }
+  dead
+}
+
+// A combination that's forgotten falls back to its nearest ancestor, and so takes on that watcher's
+// state. It needs a mark if it could then split off again, and go on to report a false violation.
+fn needs_mark(shallower: [Level], futures: Futures, objects: [Slot], dead: RoleSet) -> Bool {
+  for depth, level in reverse shallower {
+    // Splitting off from this depth or above would take an event on a dead object.
+    if (dead >> depth) != 0 { return false }
+
+    // An ancestor's mark covers this combination too.
+    if level.marks.find(objects) is not none { return false }
+    if level.watchers.find(objects) is some(row) {
+      return futures.has_future(level.states[row], dead)
+    }
+  }
+
+  panic("the root is an ancestor of every combination")
 }

@@ -1,6 +1,8 @@
 // Checks rules about combinations of objects, with a small state machine, a watcher, for each one.
 //
 // Tell a Monitor about your objects, their links and their events, and it reports the violations.
+// A collection frees the objects that you can't reach, and each watcher whose every route to a
+// violation needs an event on a dead object. It never changes what's reported.
 
 pub module
 
@@ -27,6 +29,9 @@ pub data Violation { rule: Text, objects: List<Object> }
 Violation is Shown {
   fn text(self) -> Text { "{@rule}: {@objects}" }
 }
+
+// What one collection freed.
+pub data Freed { objects: Size, watchers: Size }
 
 pub data UnknownEvent { name: Text }
 
@@ -98,6 +103,21 @@ pub fn Monitor.event(self, name: Str) -> Event fails UnknownEvent {
 // Returns a new object, which is held once.
 pub fn Monitor.allocate(edit self) -> Object { @objects.allocate() }
 
+// An object lives while it's held, or has a link from one that lives. Holds and links are counted,
+// so each needs its own release or unlink.
+pub fn Monitor.hold(edit self, object: Object) fails Misuse { @objects.hold(object) }
+
+pub fn Monitor.release(edit self, object: Object) fails Misuse { @objects.release(object) }
+
+pub fn Monitor.link(edit self, from: Object, to: Object) fails Misuse { @objects.link(from, to) }
+
+pub fn Monitor.unlink(edit self, from: Object, to: Object) fails Misuse {
+  @objects.unlink(from, to)
+}
+
+// This is true until a collection finds that the object can't be reached.
+pub fn Monitor.is_alive(self, object: Object) -> Bool { @objects.is_alive(object) }
+
 // Returns the event's violations, in the order of the rules and then of the objects' numbers.
 pub fn Monitor.observe(edit self, event: Event, objects: [Object]) -> List<Violation>
     fails Misuse | WrongObjectCount {
@@ -136,4 +156,23 @@ fn comes_before(a: Violation, b: Violation) -> Bool {
   a.objects.size < b.objects.size
 }
 
+// Frees the objects that can't be reached, and then the watchers that have no future. Call it when
+// every object that you'll use again can be reached from one that you hold.
+pub fn Monitor.collect(edit self) -> Freed {
+  before = (@object_count(), @watcher_count())
+  is_alive = @objects.sweep()
+
+  // A dead object's slot isn't reused while a watcher or a mark names it, or the next object there
+  // would take over its past.
+  var is_named = List.filled(is_alive.size, false)
+  for edit pool in @pools { pool.sweep(is_alive, edit is_named) }
+  @objects.recycle(is_named)
+  Freed { objects: before.0 - @object_count(), watchers: before.1 - @watcher_count() }
+}
+
+pub fn Monitor.object_count(self) -> Size { @objects.alive_count }
+
 pub fn Monitor.watcher_count(self) -> Size { @pools.sum(pool => pool.watcher_count()) }
+
+// A freed watcher leaves a mark for as long as a later event could wrongly start it again.
+pub fn Monitor.mark_count(self) -> Size { @pools.sum(pool => pool.mark_count()) }

@@ -84,3 +84,107 @@ test "an event needs a known name and the right number of objects" {
   expect monitor.send("assign", [plan]) fails WrongObjectCount { expected: 2, given: 1, .. }
   expect monitor.watcher_count() == 0
 }
+
+// Returns a monitor in which a plan has been assigned a roster, and the two objects.
+fn assigned(rule: Rule) -> (Monitor, Object, Object) {
+  var monitor = Monitor.new([rule])
+  (plan, roster) = (monitor.allocate(), monitor.allocate())
+  monitor.send_allowed("assign", [plan, roster])
+  (monitor, plan, roster)
+}
+
+test "a watcher is freed when its plan dies unchanged, though its roster lives" {
+  var (monitor, plan, roster) = assigned(stale_roster())
+  expect monitor.collect() == Freed { objects: 0, watchers: 0 }
+  monitor.release(plan)
+  expect monitor.collect() == Freed { objects: 1, watchers: 1 }
+  expect monitor.is_alive(roster) and monitor.mark_count() == 0
+  expect monitor.allocate().slot == plan.slot
+  monitor.send_allowed("use", [roster])
+}
+
+test "a watcher outlives its changed plan, and keeps neither object alive" {
+  var (monitor, plan, roster) = assigned(stale_roster())
+  monitor.send_allowed("change", [plan])
+  monitor.release(plan)
+  expect monitor.collect() == Freed { objects: 1, watchers: 0 }
+  expect not monitor.is_alive(plan)
+
+  // A new plan isn't mistaken for the dead one, so assigning it doesn't clear the violation.
+  monitor.send_allowed("assign", [monitor.allocate(), roster])
+  expect monitor.send("use", [roster]) == ["stale roster: [#0, #1]"]
+  monitor.release(roster)
+  expect monitor.collect() == Freed { objects: 1, watchers: 2 }
+}
+
+test "a link keeps a plan alive, and so keeps its watcher" {
+  var (monitor, plan, roster) = assigned(stale_roster())
+  monitor.link(roster, plan)
+  monitor.release(plan)
+  expect monitor.collect() == Freed { objects: 0, watchers: 0 }
+  monitor.unlink(roster, plan)
+  expect monitor.collect() == Freed { objects: 1, watchers: 1 }
+}
+
+test "an event on a dead object is refused before any rule sees it" {
+  var (monitor, plan, roster) = assigned(stale_roster())
+  monitor.release(roster)
+  _ = monitor.collect()
+  expect monitor.allocate().slot == roster.slot
+  expect monitor.send("assign", [plan, roster]) fails Misuse.dead_object(_)
+  expect monitor.watcher_count() == 0
+}
+
+test "a watcher that's done for good is freed, and isn't started again" {
+  var monitor = Monitor.new([uncertified_plane()])
+  plane = monitor.allocate()
+  monitor.send_allowed("certify", [plane])
+  expect monitor.collect() == Freed { objects: 0, watchers: 1 }
+  monitor.send_allowed("fly", [plane])
+  expect monitor.watcher_count() == 0 and monitor.mark_count() == 1
+  monitor.release(plane)
+  expect monitor.collect() == Freed { objects: 1, watchers: 0 }
+  expect monitor.mark_count() == 0
+}
+
+test "a freed watcher isn't started again by a parent that has the same dead object" {
+  // A duty can't be signed in to twice, unless it was withdrawn, which only a change undoes.
+  var rule = stale_duty()
+  rule.events.push(EventRoles { name: "withdraw", roles: ["duty"] })
+  rule.moves.append([
+    Move { from: "issued", on: "sign in", to: "stale" },
+    Move { from: "issued", on: "withdraw", to: "withdrawn" },
+    Move { from: "withdrawn", on: "change", to: "stale" },
+  ])
+
+  var (monitor, plan, roster) = assigned(rule)
+  duty = monitor.allocate()
+  monitor.send_allowed("issue", [roster, duty])
+  monitor.send_allowed("withdraw", [duty])
+  monitor.release(plan)
+  expect monitor.collect() == Freed { objects: 1, watchers: 1 }
+  monitor.send_allowed("issue", [roster, duty])
+  monitor.send_allowed("sign in", [duty])
+  monitor.send_allowed("sign in", [duty])
+  expect monitor.mark_count() == 1
+
+  // With the parent gone, nothing can start it.
+  monitor.release(roster)
+  expect monitor.collect() == Freed { objects: 1, watchers: 1 }
+  expect monitor.mark_count() == 0
+}
+
+test "a roster that outlives many plans leaves nothing piled up" {
+  var monitor = Monitor.new([stale_roster(), stale_duty()])
+  (roster, duty) = (monitor.allocate(), monitor.allocate())
+  for _ in 0..100 {
+    plan = monitor.allocate()
+    expect plan.slot == 2
+    monitor.send_allowed("assign", [plan, roster])
+    monitor.send_allowed("issue", [roster, duty])
+    monitor.release(plan)
+    expect monitor.collect() == Freed { objects: 1, watchers: 3 }
+  }
+
+  expect monitor.watcher_count() == 0 and monitor.mark_count() == 0
+}
