@@ -5,7 +5,13 @@ import watchers { Rule }
 // `met` says which roles have been in an event that did something.
 data Run { objects: List<Int>, state: Text, met: List<Bool> }
 
-pub type Model { rules: List<Rule>, runs: List<List<Run>> }
+pub type Model {
+  rules: List<Rule>,
+  runs: List<List<Run>>,
+  // These have an item for each time that an object was held or linked.
+  pub holds: List<Int> = [],
+  pub links: List<(Int, Int)> = [],
+}
 
 // Objects are numbers below the count.
 pub fn Model.new(rules: [Rule], object_count: Size) -> Model {
@@ -71,4 +77,53 @@ pub fn Model.observe(edit self, name: Str, objects: [Int]) -> List<(Text, List<I
 // Counts the combinations of objects that have been met.
 pub fn Model.watcher_count(self) -> Size {
   @runs.sum(runs => Set.of(runs.map(run => run.met_objects())).count(met => not met.is_empty()))
+}
+
+pub fn Model.reachable(self) -> List<Int> {
+  var found = Set.of(@holds)
+  for _ in @links {
+    for (from, to) in @links {
+      if found.has(from) { found.add(to) }
+    }
+  }
+
+  found.keys()
+}
+
+// Counts the combinations that have been met, and that have a route to a violation on which no
+// event involves a dead object.
+pub fn Model.count_with_future(self) -> Size {
+  alive = @reachable()
+  var count = 0
+  for position, rule in @rules {
+    var seen = Set<List<Int>>()
+    for run in @runs[position] {
+      met = run.met_objects()
+      if met.is_empty() or seen.has(met) { continue }
+      seen.add(met)
+      var dead_roles = List<Text>()
+      for role, name in rule.roles {
+        if run.met[role] and not alive.has(run.objects[role]) { dead_roles.push(name) }
+      }
+
+      if has_route(rule, run.state, dead_roles) { count += 1 }
+    }
+  }
+
+  count
+}
+
+fn has_route(rule: Rule, start: Str, dead_roles: [Text]) -> Bool {
+  possible = rule.events.filter(event => not event.roles.any(role => dead_roles.has(role)))
+  var states: List<Text> = [start], at = 0
+  while at < states.size {
+    for event in possible {
+      if is_forbidden(rule, states[at], event.name) { return true }
+      states.push_unique(next_state(rule, states[at], event.name))
+    }
+
+    at += 1
+  }
+
+  false
 }

@@ -1,0 +1,103 @@
+// Puts the plain model and three monitors through the same random history. One monitor collects
+// after every step, one now and then, and one only at the end.
+import random { Rng }
+import watchers { Monitor, Object }
+import ./model { Model }
+import ./random_rules { object_counts, random_rule }
+
+const max_objects = 7
+
+// The objects are listed by number.
+data Subject { monitor: Monitor, objects: List<Object> = [] }
+data World { model: Model, subjects: List<Subject>, allocated_count: Size = 0 }
+
+fn World.allocate(edit self) {
+  @model.holds.push(@allocated_count)
+  @allocated_count += 1
+  for edit subject in @subjects { subject.objects.push(subject.monitor.allocate()) }
+}
+
+fn World.hold(edit self, number: Int) {
+  @model.holds.push(number)
+  for edit subject in @subjects { subject.monitor.hold(subject.objects[number]) }
+}
+
+fn World.release(edit self, at: Size) {
+  number = @model.holds.remove(at)
+  for edit subject in @subjects { subject.monitor.release(subject.objects[number]) }
+}
+
+fn World.link(edit self, from: Int, to: Int) {
+  @model.links.push((from, to))
+  for edit subject in @subjects {
+    subject.monitor.link(subject.objects[from], subject.objects[to])
+  }
+}
+
+fn World.unlink(edit self, at: Size) {
+  (from, to) = @model.links.remove(at)
+  for edit subject in @subjects {
+    subject.monitor.unlink(subject.objects[from], subject.objects[to])
+  }
+}
+
+fn World.observe(edit self, name: Str, numbers: [Int]) {
+  expected = @model.observe(name, numbers)
+  for edit subject in @subjects {
+    event = subject.monitor.event(name)
+    violations = subject.monitor.observe(event, numbers.map(number => subject.objects[number]))
+    expect violations.map(v => (v.rule, v.objects.map(object => Int(object.number)))) == expected
+  }
+}
+
+// Collects in the first few monitors.
+fn World.collect(edit self, how_many: Size) {
+  alive = @model.reachable()
+  with_future = @model.count_with_future()
+  for edit subject in @subjects[..how_many] {
+    _ = subject.monitor.collect()
+    for number, object in subject.objects {
+      expect subject.monitor.is_alive(object) == alive.has(number)
+    }
+
+    expect subject.monitor.object_count() == alive.size
+    expect subject.monitor.watcher_count() == with_future
+  }
+}
+
+// Like a real program, this only uses objects that it can reach.
+fn World.take_random_step(edit self, edit rng: Rng) {
+  alive = @model.reachable()
+  if alive.size < 3 and @allocated_count < max_objects { return @allocate() }
+  if alive.is_empty() { return }
+  picked = List.filled_by(3, _ => alive[rng.below(alive.size)])
+  match rng.below(30) {
+    0 => @hold(picked[0])
+    1..=3 => @release(rng.below(@model.holds.size))
+    4 => @link(picked[0], picked[1])
+    5 => if @model.links.find_where(((from, _)) => from == picked[0]) is some(at) { @unlink(at) }
+    else => {
+      event = rng.below(object_counts.size)
+      @observe("{event}", picked[..object_counts[event]])
+    }
+  }
+}
+
+fn check_history(seed: Int) {
+  var rng = random.new(seed)
+  rules = [random_rule(edit rng, "first"), random_rule(edit rng, "second")]
+  subjects = List.filled_by(3, _ => Subject { monitor: Monitor.new(rules) })
+  var world = World { model: Model.new(rules, max_objects), subjects }
+  for _ in 0..80 {
+    world.take_random_step(edit rng)
+    world.collect(if rng.below(10) == 0 { 2 } else { 1 })
+  }
+
+  while not world.model.holds.is_empty() { world.release(0) }
+  world.collect(3)
+  for subject in world.subjects { expect subject.monitor.mark_count() == 0 }
+}
+
+test "collection frees exactly what it should, and never changes what's reported" (seed: u32) {
+  check_history(seed)
+}
