@@ -117,13 +117,14 @@ fn split(
   if step.is_violation { report(child[..child_depth]) }
 }
 
-// Frees the watchers that have no future, and flags each slot that's still named afterward.
+// Frees the watchers that have no future, and flags the slots that those which remain name.
 pub fn Pool.sweep(edit self, is_alive: [Bool], edit is_named: [Bool]) {
   // The shallowest go first, since what's left of them decides which marks are needed.
   for depth in 1..@levels.size {
     sweep_level(edit @levels[depth], @levels[..depth], @futures, is_alive)
+
+    // Marks needn't be read, since one is only kept if a watcher names all of its dead objects.
     for slot in @levels[depth].watchers.slots { is_named[slot] = true }
-    for slot in @levels[depth].marks.slots { is_named[slot] = true }
   }
 }
 

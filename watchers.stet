@@ -162,8 +162,8 @@ pub fn Monitor.collect(edit self) -> Freed {
   before = (@object_count(), @watcher_count())
   is_alive = @objects.sweep()
 
-  // A dead object's slot isn't reused while a watcher or a mark names it, or the next object there
-  // would take over its past.
+  // A dead object's slot isn't reused while a watcher names it, or the next object there would
+  // take over its past.
   var is_named = List.filled(is_alive.size, false)
   for edit pool in @pools { pool.sweep(is_alive, edit is_named) }
   @objects.recycle(is_named)
