@@ -2,6 +2,10 @@
 import ./rules { Depth, RoleSet, max_roles }
 import ./tracing { Slot }
 
+// This many neighboring slots get neighboring buckets, since objects that were allocated together
+// tend to have their events together.
+const run_size = 16
+
 // The slot of each role's object. Only the roles that a call is about are read.
 pub type Key = [Slot; max_roles]
 
@@ -21,10 +25,14 @@ pub type Combinations {
 // small one. An entry is a row plus one, and 0 means none.
 type Index {
   roles: RoleSet,
-  buckets: List<u32> = [0, 0],
+  buckets: List<Bucket> = [Bucket {}, Bucket {}],
   group_count: Size = 0,
   previous: List<u32> = [],
 }
+
+// Keeping the hash here saves reading a row, and so a cache miss, for each bucket that's passed
+// over or moved.
+type Bucket { hash: u32 = 0, entry: u32 = 0 }
 
 pub fn Combinations.new(width: Depth) -> Combinations {
   Combinations { width, indexes: [Index { roles: rules.first_roles(width) }] }
@@ -85,40 +93,45 @@ pub fn Combinations.retain(edit self, keep: fn(Row, [Slot]) -> Bool) {
 }
 
 fn Index.last_entry(self, slots: [Slot], width: Depth, key: [Slot]) -> u32 {
-  @buckets[@find_bucket(slots, width, key)]
+  @buckets[@find_bucket(slots, width, key, hash_of(@roles, key))].entry
 }
 
 // Returns the bucket of the key's group, or else the empty one where that would go.
-fn Index.find_bucket(self, slots: [Slot], width: Depth, key: [Slot]) -> Size {
-  var at = home_bucket(@roles, key, @buckets.size)
-  while @buckets[at] > 0 and not agree(@roles, key, slots[Int(@buckets[at] - 1) * width..]) {
-    at = next_bucket(at, @buckets.size)
-  }
-
-  at
+fn Index.find_bucket(self, slots: [Slot], width: Depth, key: [Slot], hash: u32) -> Size {
+  probe(@buckets, hash, bucket => {
+    bucket.hash == hash and agree(@roles, key, slots[Int(bucket.entry - 1) * width..])
+  })
 }
 
 fn Index.add_next_row(edit self, slots: [Slot], width: Depth) {
   row = @previous.size
-  at = @find_bucket(slots, width, slots[row * width..])
-  @previous.push(@buckets[at])
-  if @buckets[at] == 0 { @group_count += 1 }
-  @buckets[at] = u32.of(row + 1) else panic("a rule has 2^32 watchers")
+  key = slots[row * width..]
+  hash = hash_of(@roles, key)
+  at = @find_bucket(slots, width, key, hash)
+  @previous.push(@buckets[at].entry)
+  if @buckets[at].entry == 0 { @group_count += 1 }
+  @buckets[at] = Bucket { hash, entry: u32.of(row + 1) else panic("a rule has 2^32 watchers") }
 
-  // Half of the buckets stay empty, which keeps a search short and makes sure that it ends.
-  if @group_count * 2 > @buckets.size { @grow(slots, width) }
+  // A quarter of the buckets stay empty, which keeps a search short and makes sure that it ends.
+  if @group_count * 4 > @buckets.size * 3 { @grow() }
 }
 
-fn Index.grow(edit self, slots: [Slot], width: Depth) {
-  var larger = List.filled(@buckets.size * 2, u32(0))
-  for entry in @buckets {
-    if entry == 0 { continue }
-    var at = home_bucket(@roles, slots[Int(entry - 1) * width..], larger.size)
-    while larger[at] > 0 { at = next_bucket(at, larger.size) }
-    larger[at] = entry
+fn Index.grow(edit self) {
+  var larger = List.filled(@buckets.size * 2, Bucket {})
+  for bucket in @buckets {
+    if bucket.entry > 0 { larger[probe(larger, bucket.hash, _ => false)] = bucket }
   }
 
   @buckets = larger
+}
+
+// Returns the first bucket on the hash's path that's empty or matches. The number of buckets is a
+// power of two, so an odd stride reaches them all, and this one steps clear of a whole run.
+fn probe(buckets: [Bucket], hash: u32, matches: fn(Bucket) -> Bool) -> Size {
+  mask = buckets.size - 1
+  var at = Int(hash) & mask
+  while buckets[at].entry > 0 and not matches(buckets[at]) { at = (at + run_size + 1) & mask }
+  at
 }
 
 fn agree(roles: RoleSet, a: [Slot], b: [Slot]) -> Bool {
@@ -132,18 +145,16 @@ fn agree(roles: RoleSet, a: [Slot], b: [Slot]) -> Bool {
   true
 }
 
-// The bucket count is a power of two.
-fn home_bucket(roles: RoleSet, key: [Slot], bucket_count: Size) -> Size {
+fn hash_of(roles: RoleSet, key: [Slot]) -> u32 {
   var hash: u64 = 0, left = roles
   while left != 0 {
-    hash = mix(hash ^ u64(key[left.trailing_zeros()]))
+    slot = u64(key[left.trailing_zeros()])
+    hash = mix(hash ^ (slot / run_size)) +% slot % run_size
     left &= left - 1
   }
 
-  Int(hash & u64(bucket_count - 1))
+  u32.wrap(hash)
 }
-
-fn next_bucket(at: Size, bucket_count: Size) -> Size { (at + 1) & (bucket_count - 1) }
 
 fn mix(bits: u64) -> u64 {
   multiplier: u64 = 0x9e37_79b9_7f4a_7c15
