@@ -188,3 +188,36 @@ test "a roster that outlives many plans leaves nothing piled up" {
 
   expect monitor.watcher_count() == 0 and monitor.mark_count() == 0
 }
+
+test "a rule with eight roles is collected by whichever of them dies" {
+  // Each event joins one more object, and the last event is forbidden a second time.
+  roles = List.filled_by(8, role => "role {role}")
+  var rule = Rule { name: "relay", roles, events: [], start: "0", moves: [], forbidden: [] }
+  for role in 0..8 {
+    rule.events.push(EventRoles { name: "join {role}", roles: roles[max(role - 1, 0)..role + 1] })
+    rule.moves.push(Move { from: "{role}", on: "join {role}", to: "{role + 1}" })
+  }
+
+  rule.forbidden.push(Forbidden { state: "8", on: "join 7" })
+  var monitor = Monitor.new([rule])
+  objects = List.filled_by(8, _ => monitor.allocate())
+  for role in 0..8 {
+    monitor.send_allowed("join {role}", objects[max(role - 1, 0)..role + 1])
+  }
+
+  dying = each(0..8)
+  monitor.release(objects[dying])
+
+  // The watcher that ends at the dead object is always freed. The deepest one needs the last two.
+  expect monitor.collect().watchers == if dying == 6 { 2 } else { 1 }
+  if dying < 6 {
+    expect monitor.send("join 7", objects[6..]) == ["relay: [#0, #1, #2, #3, #4, #5, #6, #7]"]
+  }
+}
+
+test "a monitor with no rules still collects objects" {
+  var monitor = Monitor.new([])
+  expect monitor.collect() == Freed { objects: 0, watchers: 0 }
+  monitor.release(monitor.allocate())
+  expect monitor.collect() == Freed { objects: 1, watchers: 0 }
+}
