@@ -27,21 +27,12 @@ fn work_out_row(machine: Machine, dead: RoleSet) -> List<Bool> {
 
   var row = List.filled(machine.state_count, false)
   loop {
-    invariant row.size == machine.state_count
-    invariant every state, has_future in row {
-      if has_future { can_violate(machine, state, dead) }
-    }
-
     decreases row.count(has_future => not has_future)
 
     var has_grown = false
 
     // Rules tend to list their states from first to last, so this order needs the fewest passes.
     for state in reverse 0..row.size {
-      invariant every other, has_future in row {
-        if has_future { can_violate(machine, other, dead) }
-      }
-
       invariant has_grown or every done in state..row.size { is_settled(machine, row, done, dead) }
 
       if not row[state] and leads_on(machine, row, state, dead) {

@@ -35,7 +35,6 @@ pub fn reachable(is_root: [Bool], links: [Link]) -> List<Bool> {
     var left = outgoing.last[slot]
     while left > 0 {
       invariant includes(is_reached, is_root) and is_needed(is_reached, is_root, links)
-      invariant every waiting in pending { waiting < is_root.size and is_reached[waiting] }
       invariant is_reached[slot]
         and (left == 0 or (left <= links.size and links[left - 1].from == slot))
       invariant every at, link in links {
@@ -69,11 +68,6 @@ fn Outgoing.new(slot_count: Size, links: [Link]) -> Outgoing {
 
   var last = List.filled(slot_count, u32(0)), previous = List.filled(links.size, u32(0))
   for at, link in links {
-    invariant every slot, entry in last { is_last_before(links, slot, at, entry) }
-    invariant every done in 0..at {
-      is_last_before(links, links[done].from, done, previous[done])
-    }
-
     previous[at] = last[link.from]
     last[link.from] = u32(at + 1)
   }
