@@ -11,3 +11,13 @@
 4. A collection frees every watcher whose routes to a violation all need an event on a dead object, even if its other objects live.
 5. A new object is never mistaken for a dead one.
 6. A call that's refused changes nothing.
+
+## Other rules
+- An object dies at the first collection that can't reach it. Until then it can still be used, or held again.
+- An event on a collected object is refused, even if every rule ignores that object.
+- A forbidden event is reported each time that it happens. To report it once, give it a move to another state too.
+- A violation lists only the roles that its watcher has met, and some of those objects may be dead. A role is met in an event that moves the watcher or is forbidden for it.
+- Of two violations whose objects begin alike, the shorter comes first.
+- One object may play several roles in a combination, but an event can't give one role to two of its objects.
+- Rules need different names, and those that share an event have to agree on how many objects it has.
+- "Can still occur" means only that none of the event's objects is dead. A role that a watcher hasn't met yet can always be filled, since new objects can be allocated.
