@@ -33,7 +33,7 @@ pub fn random_rule(edit rng: Rng, name: Str) -> Rule {
   rule
 }
 
-fn keep_if_valid(edit rule: Rule, take changed: Rule) {
+pub fn keep_if_valid(edit rule: Rule, take changed: Rule) {
   _ = Monitor.new([changed]) catch _ { return }
   rule = changed
 }

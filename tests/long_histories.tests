@@ -1,0 +1,194 @@
+// Puts the package and its plain version through the same long history, and compares every answer.
+import random { Rng }
+import watchers { EventRoles, Forbidden, Monitor, Move, Object, Rule }
+import ../samples { stale_duty, stale_roster, uncertified_plane }
+import ./plain { PlainMonitor }
+import ./random_rules { keep_if_valid, random_rule }
+
+// Some rules make a watcher for every pair or triple, so a history sheds objects past this many.
+const watcher_budget = 600
+
+// The objects are listed by number.
+type Pair {
+  monitor: Monitor,
+  plain: PlainMonitor,
+  events: List<EventRoles>,
+  objects: List<Object> = [],
+}
+
+fn Pair.new(rules: [Rule]) -> Pair {
+  events = rules.flat_map(rule => rule.events)
+  Pair { monitor: Monitor.new(rules), plain: PlainMonitor.new(rules), events }
+}
+
+fn Pair.allocate(edit self) -> Int {
+  object = @monitor.allocate()
+  @plain.allocate()
+  expect object.number == @objects.size and object.slot == @plain.slots[object.number]
+  @objects.push(object)
+  object.number
+}
+
+fn Pair.hold(edit self, number: Int) {
+  @plain.holds.push(number)
+  @monitor.hold(@objects[number])
+}
+
+fn Pair.release(edit self, number: Int) {
+  at = @plain.holds.find(number) else {
+    expect @monitor.release(@objects[number]) fails :not_held(_)
+    return
+  }
+
+  @plain.holds.remove(at)
+  @monitor.release(@objects[number])
+}
+
+fn Pair.link(edit self, from: Int, to: Int) {
+  @plain.links.push((from, to))
+  @monitor.link(@objects[from], @objects[to])
+}
+
+fn Pair.unlink(edit self, from: Int, to: Int) {
+  at = @plain.links.find((from, to)) else {
+    expect @monitor.unlink(@objects[from], @objects[to]) fails :not_linked(_, _)
+    return
+  }
+
+  @plain.links.remove(at)
+  @monitor.unlink(@objects[from], @objects[to])
+}
+
+fn Pair.observe(edit self, name: Str, numbers: [Int]) {
+  violations = @monitor.observe(@monitor.event(name), numbers.map(number => @objects[number]))
+  expected = @plain.observe(name, numbers)
+  expect violations.map(v => (v.rule, v.objects))
+    == expected.map(((rule, involved)) => (rule, involved.map(number => @objects[number])))
+  expect @monitor.watcher_count() == @plain.watcher_count()
+}
+
+fn Pair.collect(edit self) {
+  (objects, watchers_before) = (@plain.alive.size, @plain.watcher_count())
+  @plain.collect()
+  freed = @monitor.collect()
+  expect freed.objects == objects - @plain.alive.size
+  expect freed.watchers == watchers_before - @plain.watcher_count()
+  expect @monitor.mark_count() == @plain.mark_count()
+  for number, object in @objects { expect @monitor.is_alive(object) == @plain.alive.has(number) }
+}
+
+// Favors the oldest objects, which so get busy, and the newest, which so meet each other.
+fn Pair.pick(edit self, edit rng: Rng) -> Int {
+  if @plain.alive.size < 4 or rng.below(8) == 0 { return @allocate() }
+  alive = @plain.alive.keys().sorted()
+  match rng.below(4) {
+    0 => alive[rng.below(2)]
+    1 => alive[rng.below(alive.size)]
+    else => alive[alive.size - 1 - rng.below(4)]
+  }
+}
+
+// Repeats an event, with other objects in one of its places.
+fn Pair.observe_burst(edit self, edit rng: Rng, count: Int) {
+  event = @events[rng.below(@events.size)]
+  var numbers = event.roles.map(_ => @pick(edit rng))
+  (place, is_fresh) = (rng.below(max(numbers.size, 1)), rng.below(2) == 0)
+  for pass in 0..count {
+    if pass > 0 and not numbers.is_empty() {
+      numbers[place] = if is_fresh { @allocate() } else { @pick(edit rng) }
+    }
+
+    if @plain.watcher_count() < 2 * watcher_budget { @observe(event.name, numbers) }
+  }
+}
+
+fn Pair.release_some(edit self, edit rng: Rng, one_in: Int) {
+  for number in @plain.holds.filter(_ => rng.below(one_in) == 0) { @release(number) }
+}
+
+fn Pair.take_random_step(edit self, edit rng: Rng) {
+  match rng.below(60) {
+    0 => @hold(@pick(edit rng))
+    1..=4 => @release(@pick(edit rng))
+    5..=6 => @link(@pick(edit rng), @pick(edit rng))
+    7 => @unlink(@pick(edit rng), @pick(edit rng))
+    8 => if rng.choice(@plain.links) is some((from, to)) { @unlink(from, to) }
+    9 => {
+      owner = @pick(edit rng)
+      for _ in 0..rng.below(80) {
+        owned = @allocate()
+        @link(owner, owned)
+        @release(owned)
+      }
+    }
+    10 => @release_some(edit rng, 1 + rng.below(6))
+    11..=15 => @collect()
+    16 => @observe_burst(edit rng, 24)
+    17..=24 => @observe_burst(edit rng, 4)
+    else => @observe_burst(edit rng, 1)
+  }
+
+  if @plain.watcher_count() > watcher_budget {
+    @release_some(edit rng, 2)
+    @collect()
+  }
+}
+
+fn check_history(rules: [Rule], edit rng: Rng) {
+  var pair = Pair.new(rules)
+  for _ in 0..300 { pair.take_random_step(edit rng) }
+  pair.release_some(edit rng, 1)
+  pair.collect()
+}
+
+// A shift isn't worked after the plan behind its duty changes.
+fn stale_shift() -> Rule {
+  var rule = Rule { ..stale_duty(), name: "stale shift", forbidden: [] }
+  rule.roles.push("shift")
+  rule.events.push(EventRoles { name: "split", roles: ["duty", "shift"] })
+  rule.events.push(EventRoles { name: "work", roles: ["shift"] })
+  rule.moves.push(Move { from: "issued", on: "split", to: "split" })
+  rule.moves.push(Move { from: "split", on: "change", to: "void" })
+  rule.forbidden.push(Forbidden { state: "void", on: "work" })
+  rule
+}
+
+// Adds a few events, moves and forbidden events to a rule.
+fn varied(take rule: Rule, edit rng: Rng) -> Rule {
+  var states = Set.of(rule.moves.map(move => move.to)).keys() + [rule.start, "other"]
+  for extra in 0..rng.below(3) {
+    roles = rule.roles.filter(_ => rng.below(2) == 0)
+    rule.events.push(EventRoles { name: "extra {extra} of {roles.size}", roles })
+  }
+
+  for _ in 0..rng.below(6) {
+    (from, to) = (states[rng.below(states.size)], states[rng.below(states.size)])
+    on = rule.events[rng.below(rule.events.size)].name
+    keep_if_valid(
+      edit rule,
+      if rng.below(4) == 0 {
+        Rule { ..rule, forbidden: rule.forbidden + [Forbidden { state: from, on }] }
+      } else {
+        Rule { ..rule, moves: rule.moves + [Move { from, on, to }] }
+      },
+    )
+  }
+
+  rule
+}
+
+test "an airline's rules get the plain version's answers" (seed: u32) {
+  var rng = random.new(seed)
+  check_history([stale_roster(), stale_duty(), uncertified_plane()], edit rng)
+}
+
+test "variations on those rules get the plain version's answers" (seed: u32) {
+  var rng = random.new(seed)
+  other = [stale_roster(), stale_shift(), uncertified_plane()][rng.below(3)]
+  check_history([varied(stale_duty(), edit rng), varied(other, edit rng)], edit rng)
+}
+
+test "random rules get the plain version's answers" (seed: u32) {
+  var rng = random.new(seed)
+  check_history([random_rule(edit rng, "first"), random_rule(edit rng, "second")], edit rng)
+}

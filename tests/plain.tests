@@ -1,0 +1,146 @@
+// The package's design with nothing done for speed: every search is a scan, and every collection
+// looks at everything. Unlike the model, it can take hundreds of objects, and it has marks and
+// slots.
+import ../futures { Futures }
+import ../rules { Machine, RoleSet, Rule, State, Trigger }
+
+// Each combination is a list of object numbers. The root's is empty.
+type Pool {
+  rule: Rule,
+  machine: Machine,
+  futures: Futures,
+  watchers: Map<List<Int>, State>,
+  marks: Set<List<Int>> = Set(),
+}
+
+pub type PlainMonitor {
+  pools: List<Pool>,
+  // These have an item for each time that an object was held or linked.
+  pub holds: List<Int> = [],
+  pub links: List<(Int, Int)> = [],
+  pub readonly alive: Set<Int> = Set(),
+  // The slot that each object was given.
+  pub readonly slots: List<Int> = [],
+  taken_slots: Set<Int> = Set(),
+}
+
+pub fn PlainMonitor.new(rule_list: [Rule]) -> PlainMonitor {
+  pools = rule_list.map(rule => {
+    machine = rules.compile(rule)
+    watchers = Map.of_pairs([(List<Int>(), rules.start_state)])
+    Pool { rule, futures: Futures.new(machine), machine, watchers }
+  })
+
+  PlainMonitor { pools }
+}
+
+pub fn PlainMonitor.allocate(edit self) {
+  var slot = 0
+  while @taken_slots.has(slot) { slot += 1 }
+  @taken_slots.add(slot)
+  @holds.push(@slots.size)
+  @alive.add(@slots.size)
+  @slots.push(slot)
+}
+
+// Returns each violation's rule and objects.
+pub fn PlainMonitor.observe(edit self, name: Str, objects: [Int]) -> List<(Text, List<Int>)> {
+  var violations = List<(Text, List<Int>)>()
+  for edit pool in @pools {
+    event = pool.rule.events.find_where(event => event.name == name) else continue
+    var key = List<Int?>.filled(pool.rule.roles.size, none)
+    for at, role_name in pool.rule.events[event].roles {
+      if pool.rule.role_of(role_name) is some(role) { key[role] = objects[at] }
+    }
+
+    for involved in pool.observe(pool.machine.triggers[event], key).sorted() {
+      violations.push((pool.rule.name, involved))
+    }
+  }
+
+  violations
+}
+
+fn Pool.observe(edit self, trigger: Trigger, key: [Int?]) -> List<List<Int>> {
+  var affected = List<(List<Int>, State)>(), violations = List<List<Int>>()
+  for objects, state in @watchers {
+    if trigger.affects(state) and matches(objects, key) { affected.push((objects, state)) }
+  }
+
+  for (parent, state) in affected {
+    var objects = copy parent, has_split_off = false
+    while objects.size < trigger.depth() {
+      objects.push(key[objects.size] else panic("the rule skips a role"))
+      has_split_off = has_split_off or @watchers.has(objects) or @marks.has(objects)
+    }
+
+    if has_split_off { continue }
+    @watchers[objects] = trigger.steps[state].next
+    if trigger.steps[state].is_violation { violations.push(objects) }
+  }
+
+  violations
+}
+
+fn matches(objects: [Int], key: [Int?]) -> Bool {
+  for role, object in objects {
+    if key[role] is some(wanted) and wanted != object { return false }
+  }
+
+  true
+}
+
+pub fn PlainMonitor.collect(edit self) {
+  @alive = Set.of(@holds)
+  loop {
+    before = @alive.size
+    for (from, to) in @links {
+      if @alive.has(from) { @alive.add(to) }
+    }
+
+    if @alive.size == before { break }
+  }
+
+  @links.retain(((from, _)) => @alive.has(from))
+  @taken_slots = Set.of(@alive.map(object => @slots[object]))
+  for edit pool in @pools {
+    for depth in 1..=pool.rule.roles.size { pool.sweep(depth, @alive) }
+    for objects, _ in pool.watchers {
+      for object in objects { @taken_slots.add(@slots[object]) }
+    }
+  }
+}
+
+fn Pool.sweep(edit self, depth: Int, alive: Set<Int>) {
+  for objects, state in copy @watchers {
+    if objects.size == depth and not @futures.has_future(state, dead_roles(objects, alive)) {
+      _ = @watchers.swap_remove(objects)
+      @marks.add(objects)
+    }
+  }
+
+  for objects in copy @marks {
+    if objects.size == depth and not @needs_mark(objects, dead_roles(objects, alive)) {
+      _ = @marks.swap_remove(objects)
+    }
+  }
+}
+
+fn dead_roles(objects: [Int], alive: Set<Int>) -> RoleSet {
+  var dead: RoleSet = 0
+  for role, object in objects { dead |= u8(Int(not alive.has(object)) << role) }
+  dead
+}
+
+fn Pool.needs_mark(self, objects: [Int], dead: RoleSet) -> Bool {
+  for depth in reverse 0..objects.size {
+    if (dead >> depth) != 0 or @marks.has(objects[..depth]) { return false }
+    if @watchers.get(objects[..depth]) is some(state) { return @futures.has_future(state, dead) }
+  }
+
+  panic("the root is an ancestor of every combination")
+}
+
+pub fn PlainMonitor.watcher_count(self) -> Int { @pools.sum(pool => pool.watchers.size - 1) }
+
+pub fn PlainMonitor.mark_count(self) -> Int { @pools.sum(pool => pool.marks.size) }
