@@ -1,5 +1,9 @@
 // The caller's objects, the links between them, and which of them the caller holds.
-import ./tracing { Link, Slot }
+import bitset { BitSet }
+import hint
+import ./blocks { bit_of, block_of, block_size, word_of }
+import ./links { Links }
+import ./tracing { Slot }
 
 // Refers to an object without keeping it alive. Objects are numbered from 0 in the order that they
 // were allocated. Slots are reused, but numbers never are.
@@ -24,83 +28,157 @@ Misuse is Shown {
   }
 }
 
-type Cell { number: Size, holds: u32, is_alive: Bool }
+// Objects that were allocated together usually have consecutive slots, so one offset turns each of
+// a block's slots into its object's number. If none does, the block's numbers are listed.
+type Block { alive: u64 = 0, offset: Int = 0 }
+
+const listed = -1
 
 pub type ObjectHeap {
-  cells: List<Cell> = [],
-  vacant: List<Slot> = [],
-  // How many times each link was made, so that unlinking takes no search.
-  links: Map<Link, Size> = Map(),
+  // These two have an item for each block.
+  blocks: List<Block> = [],
+  numbers: List<Box<[Size; block_size]>?> = [],
+  held: BitSet = BitSet.new(),
+  // How many more times than once an object is held. The set has the map's keys, to save hashing.
+  extra_holds: Map<Slot, Size> = Map(),
+  held_again: BitSet = BitSet.new(),
+  links: Links = Links.new(),
+  // The slots of dead objects that can't be reused yet.
+  named: BitSet = BitSet.new(),
+  // No slot below this range is vacant. Those in it are, and they're in one block.
+  next_slot: Size = 0,
+  vacant_end: Size = 0,
   allocated_count: Size = 0,
   pub readonly alive_count: Size = 0,
 }
 
 pub fn ObjectHeap.new() -> ObjectHeap { ObjectHeap {} }
 
-// The new object is held once.
-pub fn ObjectHeap.allocate(edit self) -> Object {
-  cell = Cell { number: @allocated_count, holds: 1, is_alive: true }
-  slot = @vacant.pop() else { Slot.of(@cells.size) else panic("all 2^32 slots are in use") }
-  if slot < @cells.size { @cells[slot] = cell } else { @cells.push(cell) }
+// The new object is held once. It takes the lowest slot, so objects that are allocated together
+// stay near each other.
+pub inline fn ObjectHeap.allocate(edit self) -> Object {
+  if @next_slot == @vacant_end { @find_vacancies() }
+  object = Object { number: @allocated_count, slot: u32(@next_slot) }
+  @blocks[block_of(object.slot)].alive |= bit_of(object.slot)
+  @held.add(object.slot)
+  @next_slot += 1
   @allocated_count += 1
   @alive_count += 1
-  Object { number: cell.number, slot }
+  object
 }
 
-pub fn ObjectHeap.is_alive(self, object: Object) -> Bool {
-  @cells.get(object.slot) is some(cell) and cell.is_alive and cell.number == object.number
+// Finds the next run of vacant slots, and gives them the next numbers.
+fn ObjectHeap.find_vacancies(edit self) {
+  var at = @next_slot / block_size
+  while at < @blocks.size and @taken_in(at) == u64.max_value() { at += 1 }
+  if at == @blocks.size {
+    if at * block_size > u32.max_value() { panic("all 2^32 slots are in use") }
+    @blocks.push(Block {})
+    @numbers.push(none)
+  }
+
+  taken = @taken_in(at)
+  (start, skipped) = (at * block_size, (~taken).trailing_zeros())
+  @next_slot = start + skipped
+  @vacant_end = start + min(skipped + (taken >> skipped).trailing_zeros(), block_size)
+  offset = @allocated_count - @next_slot
+  if taken == 0 {
+    @blocks[at].offset = offset
+    @numbers[at] = none
+  } else if @blocks[at].offset != offset {
+    edit numbers = @list_numbers(at)
+    for slot in @next_slot..@vacant_end { numbers[slot - start] = slot + offset }
+  }
 }
 
-pub fn ObjectHeap.check_alive(self, object: Object) fails Misuse {
+fn ObjectHeap.taken_in(self, block: Size) -> u64 { @blocks[block].alive | word_of(@named, block) }
+
+fn ObjectHeap.list_numbers(edit self, block: Size) -> edit [Size; block_size] {
+  offset = replace(edit @blocks[block].offset, listed)
+  if offset != listed {
+    var numbers = [Size(0); block_size]
+    for at in 0..block_size { numbers[at] = block * block_size + at + offset }
+    @numbers[block] = Box.of(numbers)
+  }
+
+  edit numbers = @numbers[block] else panic("a listed block has its numbers")
+  numbers.value
+}
+
+inline fn ObjectHeap.number_in(self, block: Block, slot: Slot) -> Int {
+  if block.offset != listed { return block.offset + slot }
+  hint.cold_path()
+  numbers = @numbers[block_of(slot)] else panic("a listed block has its numbers")
+  numbers.value[slot % block_size]
+}
+
+pub inline fn ObjectHeap.is_alive(self, object: Object) -> Bool {
+  block = @blocks.get(block_of(object.slot)) else return false
+  (block.alive & bit_of(object.slot)) != 0 and @number_in(block, object.slot) == object.number
+}
+
+pub inline fn ObjectHeap.check_alive(self, object: Object) fails Misuse {
   if not @is_alive(object) { fail :dead_object(object) }
 }
 
-// Returns the slot's latest object, which may be dead.
+// The slot has to be in use, though its object may be dead.
 pub fn ObjectHeap.object_at(self, slot: Slot) -> Object {
-  Object { number: @cells[slot].number, slot }
+  Object { number: @number_in(@blocks[block_of(slot)], slot), slot }
 }
 
 pub fn ObjectHeap.hold(edit self, object: Object) fails Misuse {
   @check_alive(object)
-  @cells[object.slot].holds += 1
+  if not @held.add(object.slot) {
+    @held_again.add(object.slot)
+    @extra_holds.get_or_insert(object.slot, 0) += 1
+  }
 }
 
-pub fn ObjectHeap.release(edit self, object: Object) fails Misuse {
+pub inline fn ObjectHeap.release(edit self, object: Object) fails Misuse {
   @check_alive(object)
-  edit cell = @cells[object.slot]
-  if cell.holds == 0 { fail :not_held(object) }
-  cell.holds -= 1
+  if @held_again.has(object.slot) { return @release_extra(object.slot) }
+  if not @held.remove(object.slot) { fail :not_held(object) }
 }
 
-pub fn ObjectHeap.link(edit self, from: Object, to: Object) fails Misuse {
+fn ObjectHeap.release_extra(edit self, slot: Slot) {
+  edit count = @extra_holds[slot]
+  count -= 1
+  if count == 0 {
+    _ = @extra_holds.swap_remove(slot)
+    @held_again.remove(slot)
+  }
+}
+
+pub inline fn ObjectHeap.link(edit self, from: Object, to: Object) fails Misuse {
   @check_alive(from)
   @check_alive(to)
-  @links.get_or_insert(Link { from: from.slot, to: to.slot }, 0) += 1
+  @links.add(from.slot, to.slot)
 }
 
 pub fn ObjectHeap.unlink(edit self, from: Object, to: Object) fails Misuse {
   @check_alive(from)
   @check_alive(to)
-  link = Link { from: from.slot, to: to.slot }
-  edit count = @links.get(link) else fail :not_linked(from, to)
-  if count > 1 { count -= 1 } else { _ = @links.swap_remove(link) }
+  if not @links.remove(from.slot, to.slot) { fail :not_linked(from, to) }
 }
 
-// Ends the life of each object that can't be reached, and returns which slots are still alive.
-pub fn ObjectHeap.sweep(edit self) -> List<Bool> {
-  is_alive = tracing.reachable(@cells.map(cell => cell.holds > 0), @links.keys())
-  for slot, edit cell in @cells { cell.is_alive = is_alive[slot] }
-  @links.retain((link, _) => is_alive[link.from])
-  @alive_count = is_alive.count(alive => alive)
-  is_alive
+// Ends the life of each object that can't be reached. Returns the slots of those, and of the
+// objects that died earlier but were still named. Call `recycle` next.
+pub fn ObjectHeap.sweep(edit self) -> BitSet {
+  reached = @links.trace(@held, @blocks.size)
+  var dead = List.filled(@blocks.size, u64(0)), died_count = 0
+  for at, edit block in @blocks {
+    died = block.alive & ~word_of(reached, at)
+    block.alive ^= died
+    died_count += died.count_ones()
+    dead[at] = died | word_of(@named, at)
+  }
+
+  @alive_count -= died_count
+  BitSet.of_words(dead)
 }
 
 // Offers the slots of dead objects for reuse, apart from those that something still names.
-pub fn ObjectHeap.recycle(edit self, is_named: [Bool]) {
-  @vacant.clear()
-
-  // The lowest slot is taken first, so objects that are allocated together stay near each other.
-  for slot, cell in reverse @cells {
-    if not cell.is_alive and not is_named[slot] { @vacant.push(u32(slot)) }
-  }
+pub fn ObjectHeap.recycle(edit self, take named: BitSet) {
+  @named = named
+  (@next_slot, @vacant_end) = (0, 0)
 }

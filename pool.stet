@@ -4,6 +4,7 @@
 // n has objects for the first n roles, and stands for each combination that begins with those,
 // unless a deeper watcher does. The one watcher at depth 0, the root, stands for all the rest. When
 // an event affects only some of a watcher's combinations, those split off as a deeper watcher.
+import bitset { BitSet }
 import ./combinations { Combinations, Key }
 import ./futures { Futures }
 import ./rules { Depth, Machine, RoleSet, State, Trigger }
@@ -117,26 +118,28 @@ fn split(
   if step.is_violation { report(child[..child_depth]) }
 }
 
-// Frees the watchers that have no future, and flags the slots that those which remain name.
-pub fn Pool.sweep(edit self, is_alive: [Bool], edit is_named: [Bool]) {
+// Frees the watchers that have no future, and adds the dead slots that those which remain name.
+pub fn Pool.sweep(edit self, dead_slots: BitSet, edit named: BitSet) {
   // The shallowest go first, since what's left of them decides which marks are needed.
   for depth in 1..@levels.size {
-    sweep_level(edit @levels[depth], @levels[..depth], @futures, is_alive)
+    sweep_level(edit @levels[depth], @levels[..depth], @futures, dead_slots)
 
     // Marks needn't be read, since one is only kept if a watcher names all of its dead objects.
-    for slot in @levels[depth].watchers.slots { is_named[slot] = true }
+    for slot in @levels[depth].watchers.slots {
+      if dead_slots.has(slot) { named.add(slot) }
+    }
   }
 }
 
-fn sweep_level(edit level: Level, shallower: [Level], futures: Futures, is_alive: [Bool]) {
+fn sweep_level(edit level: Level, shallower: [Level], futures: Futures, dead_slots: BitSet) {
   level.marks.retain(
-    (_, objects) => needs_mark(shallower, futures, objects, dead_roles(objects, is_alive))
+    (_, objects) => needs_mark(shallower, futures, objects, dead_roles(objects, dead_slots))
   )
 
   var kept = 0
   level.watchers.retain((row, objects) => {
     state = level.states[row]
-    dead = dead_roles(objects, is_alive)
+    dead = dead_roles(objects, dead_slots)
     if futures.has_future(state, dead) {
       level.states[kept] = state
       kept += 1
@@ -151,9 +154,9 @@ fn sweep_level(edit level: Level, shallower: [Level], futures: Futures, is_alive
   level.states.shrink_to_fit()
 }
 
-fn dead_roles(objects: [Slot], is_alive: [Bool]) -> RoleSet {
+fn dead_roles(objects: [Slot], dead_slots: BitSet) -> RoleSet {
   var dead: RoleSet = 0
-  for role, slot in objects { dead |= u8(Int(not is_alive[slot]) << role) }
+  for role, slot in objects { dead |= u8(Int(dead_slots.has(slot)) << role) }
   dead
 }
 

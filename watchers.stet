@@ -6,6 +6,7 @@
 
 pub module
 
+import bitset { BitSet }
 import ./heap { ObjectHeap }
 import ./pool { Pool }
 import ./rules { max_roles }
@@ -160,13 +161,13 @@ fn comes_before(a: Violation, b: Violation) -> Bool {
 // every object that you'll use again can be reached from one that you hold.
 pub fn Monitor.collect(edit self) -> Freed {
   before = (@object_count(), @watcher_count())
-  is_alive = @objects.sweep()
+  dead = @objects.sweep()
 
   // A dead object's slot isn't reused while a watcher names it, or the next object there would
   // take over its past.
-  var is_named = List.filled(is_alive.size, false)
-  for edit pool in @pools { pool.sweep(is_alive, edit is_named) }
-  @objects.recycle(is_named)
+  var named = BitSet.new()
+  for edit pool in @pools { pool.sweep(dead, edit named) }
+  @objects.recycle(named)
   Freed { objects: before.0 - @object_count(), watchers: before.1 - @watcher_count() }
 }
 

@@ -1,0 +1,23 @@
+// Slots are grouped in blocks of 64, so that one word has a bit for each slot in a block.
+import bitset { BitSet }
+import ./tracing { Slot }
+
+pub const block_size = 64
+
+pub inline fn block_of(slot: Slot) -> Size { Int(slot) / block_size }
+
+pub inline fn bit_of(slot: Slot) -> u64 { u64(1) << (slot % block_size) }
+
+// Returns the bits of the block's slots that are in the set.
+pub inline fn word_of(slots: BitSet, block: Size) -> u64 { slots.key().get(block) else 0 }
+
+// Counts the word's slots that come before this one.
+pub inline fn rank_in(word: u64, slot: Slot) -> Size { (word & (bit_of(slot) - 1)).count_ones() }
+
+pub inline fn each_slot(block: Size, word: u64, visit: fn(Slot)) {
+  var left = word
+  while left != 0 {
+    visit(u32(block * block_size + left.trailing_zeros()))
+    left &= left - 1
+  }
+}
