@@ -1,0 +1,75 @@
+// A map from slots that needs no hashing, and takes little room for the slots that it lacks.
+import bitset { BitSet }
+import ./blocks { bit_of, block_of, each_slot, rank_in, word_of }
+import ./tracing { Slot }
+
+// For each block, a word says which slots are keys, and a list has their values in order. The
+// words are kept apart, so that a search for a missing key reads very little memory.
+pub type SlotMap<Value: Owned> { words: List<u64> = [], values: List<List<Value>> = [] }
+
+pub fn SlotMap.new() -> SlotMap<Value> { SlotMap {} }
+
+pub inline fn SlotMap.has(self, slot: Slot) -> Bool {
+  @words.get(block_of(slot)) is some(word) and (word & bit_of(slot)) != 0
+}
+
+pub inline fn SlotMap.get(self, slot: Slot) -> edit Value? {
+  if @has(slot) { @at(slot) } else { none }
+}
+
+// The slot has to be a key.
+pub inline fn SlotMap.at(self, slot: Slot) -> edit Value {
+  @values[block_of(slot)][rank_in(@words[block_of(slot)], slot)]
+}
+
+// The slot mustn't be a key already.
+pub inline fn SlotMap.add(edit self, slot: Slot, take value: Value) {
+  block = block_of(slot)
+  if block >= @words.size { @reach(block) }
+  word = @words[block]
+  @words[block] = word | bit_of(slot)
+  if word < bit_of(slot) {
+    @values[block].push(value)
+  } else {
+    @values[block].insert(rank_in(word, slot), value)
+  }
+}
+
+fn SlotMap.reach(edit self, block: Size) {
+  while @words.size <= block {
+    @words.push(0)
+    @values.push([])
+  }
+}
+
+// The slot has to be a key.
+pub fn SlotMap.remove(edit self, slot: Slot) -> ignorable Value {
+  edit word = @words[block_of(slot)]
+  word ^= bit_of(slot)
+  @values[block_of(slot)].remove(rank_in(word, slot))
+}
+
+// Visits the entries whose slots are in the set.
+pub inline fn SlotMap.each_among(self, slots: BitSet, visit: fn(Slot, Value)) {
+  for block, word in @words {
+    each_slot(block, word & word_of(slots, block), slot => {
+      visit(slot, @values[block][rank_in(word, slot)])
+    })
+  }
+}
+
+pub fn SlotMap.remove_all(edit self, slots: BitSet) {
+  for block, edit word in @words {
+    removed = word & word_of(slots, block)
+    if removed == 0 { continue }
+    edit values = @values[block]
+    var kept = 0
+    each_slot(block, word ^ removed, slot => {
+      values.swap(kept, rank_in(word, slot))
+      kept += 1
+    })
+
+    values.truncate(kept)
+    word ^= removed
+  }
+}
