@@ -1,162 +1,250 @@
-// A packed set of combinations of objects, in which any chosen set of roles can be looked up.
+// A set of combinations of objects, in which any chosen set of roles can be looked up.
+//
+// The rows that have the same object in a role are chained together, and the chain starts from
+// that object's slot. That finds them with no hashing, and lets a row be removed by itself.
+import bitset { BitSet }
 import ./rules { Depth, RoleSet, max_roles }
+import ./slot_map { SlotMap }
 import ./tracing { Slot }
 
-// This many neighboring slots get neighboring buckets, since objects that were allocated together
-// tend to have their events together.
-const run_size = 16
+// A search for several roles reads this much of a chain, before it turns to a hash index.
+const short_chain = 12
 
 // The slot of each role's object. Only the roles that a call is about are read.
 pub type Key = [Slot; max_roles]
 
-// A combination's position. Rows are in the order that they were added.
-pub type Row = Size
+// A combination's position. It only changes when the set is compacted.
+pub type Row = u32
 
-// Row n's objects are at slots[n * width..(n + 1) * width]. The first index is on every role.
+const no_row: Row = 0xffff_ffff
+
+// A row's place in a chain. The newest row comes first.
+type Neighbors { next: Row = no_row, previous: Row = no_row }
+
+type Cell { slot: Slot, neighbors: Neighbors }
+
 pub type Combinations {
-  width: Depth,
+  pub readonly width: Depth,
   pub readonly size: Size = 0,
-  pub readonly slots: List<Slot> = [],
-  indexes: List<Index>,
+  // This includes the vacant rows.
+  pub readonly row_count: Size = 0,
+  // Row n's cells are at n * width..(n + 1) * width, one for each role.
+  cells: List<Cell> = [],
+  // For each role, the first row of each object's chain.
+  heads: List<SlotMap<Row>>,
+  indexes: List<HashIndex> = [],
+  vacant: BitSet = BitSet.new(),
+  // No row below this one is vacant.
+  lowest_vacant: Size = 0,
 }
 
-// A hash table with a bucket for each group of rows that agree on some roles. A bucket has its
-// group's last row, and `previous` chains the rest, so a large group doesn't slow the search for a
-// small one. An entry is a row plus one, and 0 means none.
-type Index {
-  roles: RoleSet,
-  buckets: List<Bucket> = [Bucket {}, Bucket {}],
-  group_count: Size = 0,
-  previous: List<u32> = [],
-}
-
-// Keeping the hash here saves reading a row, and so a cache miss, for each bucket that's passed
-// over or moved.
-type Bucket { hash: u32 = 0, entry: u32 = 0 }
+// Chains together the rows whose objects in some roles have the same hash.
+type HashIndex { roles: RoleSet, heads: Map<u64, Row> = Map(), neighbors: List<Neighbors> = [] }
 
 pub fn Combinations.new(width: Depth) -> Combinations {
-  Combinations { width, indexes: [Index { roles: rules.first_roles(width) }] }
+  Combinations { width, heads: List.filled_by(width, _ => SlotMap<Row>.new()) }
 }
 
-// Returns the index to pass to each_match, and adds it if it's new.
-pub fn Combinations.index_on(edit self, roles: RoleSet) -> Size {
-  require @size == 0, roles <= rules.first_roles(@width)
-
-  if @indexes.find_where(index => index.roles == roles) is some(found) { return found }
-  @indexes.push(Index { roles })
-  @indexes.size - 1
+inline fn Combinations.cell(self, row: Row, role: Size) -> edit Cell {
+  @cells[Int(row) * @width + role]
 }
 
-pub fn Combinations.objects(self, row: Row) -> [Slot] { @slots[row * @width..][..@width] }
+pub inline fn Combinations.slot(self, row: Row, role: Size) -> Slot { @cell(row, role).slot }
 
-pub fn Combinations.find(self, key: [Slot]) -> Row? {
-  if @size == 0 { return none }
-  entry = @indexes[0].last_entry(@slots, @width, key)
-  if entry == 0 { none } else { Int(entry) - 1 }
+pub fn Combinations.key(self, row: Row) -> Key {
+  var key = [u32(0); max_roles]
+  for role in 0..@width { key[role] = @slot(row, role) }
+  key
 }
 
-// Visits each row that agrees with the key on the index's roles, from last to first.
-pub fn Combinations.each_match(self, index: Size, key: [Slot], visit: fn(Row)) {
-  chosen = @indexes[index]
-  var entry = chosen.last_entry(@slots, @width, key)
-  while entry > 0 {
-    visit(entry - 1)
-    entry = chosen.previous[entry - 1]
+// The combination mustn't be in the set already. It takes the lowest vacant row.
+pub fn Combinations.add(edit self, key: Key) -> ignorable Row {
+  row = @take_row()
+  for role, edit heads in @heads {
+    var next = no_row
+    if edit heads.get(key[role]) is some(head) {
+      next = replace(edit head, row)
+      @cells[Int(next) * @width + role].neighbors.previous = row
+    } else {
+      heads.add(key[role], row)
+    }
+
+    @cells[Int(row) * @width + role] = Cell { slot: key[role], neighbors: Neighbors { next } }
+  }
+
+  for edit index in @indexes { index.add(row, key) }
+  row
+}
+
+inline fn Combinations.take_row(edit self) -> Row {
+  @size += 1
+  if @size <= @row_count {
+    row = @vacant.first_from(@lowest_vacant) else panic("a row is vacant")
+    @vacant.remove(row)
+    @lowest_vacant = row + 1
+    return u32(row)
+  }
+
+  if @row_count == no_row { panic("a rule has 2^32 watchers") }
+  @cells.grow_by(@width, Cell { slot: 0, neighbors: Neighbors {} })
+  @row_count += 1
+  u32(@row_count - 1)
+}
+
+pub fn Combinations.find(edit self, key: Key) -> Row? {
+  var found: Row? = none
+  @each_match(rules.first_roles(@width), key, row => { found = row })
+  found
+}
+
+// Visits each row that has the key's objects in these roles. It may build an index.
+pub inline fn Combinations.each_match(edit self, roles: RoleSet, key: Key, visit: fn(Row)) {
+  if roles == 0 { return @each_row(visit) }
+  for role in 0..@width {
+    if has_role(roles, role) and not @heads[role].has(key[role]) { return }
+  }
+
+  if @role_to_follow(roles, key) is some(role) {
+    @each_in_chain(role, @heads[role].at(key[role]), row => {
+      if @matches(row, roles, key) { visit(row) }
+    })
+  } else {
+    at = @index_on(roles)
+    var row = @indexes[at].heads.get(hash_of(roles, key)) else no_row
+    while row != no_row {
+      if @matches(row, roles, key) { visit(row) }
+      row = @indexes[at].neighbors[row].next
+    }
   }
 }
 
-// The combination mustn't be in the set already.
-pub fn Combinations.add(edit self, key: [Slot]) {
-  @slots.extend(key[..@width])
-  @size += 1
-  for edit index in @indexes { index.add_next_row(@slots, @width) }
+pub inline fn Combinations.each_row(self, visit: fn(Row)) {
+  for row in 0..@row_count {
+    if not @vacant.has(row) { visit(u32(row)) }
+  }
 }
 
-// Asks about each row in order, closes the gaps, and gives back the memory that's no longer needed.
-pub fn Combinations.retain(edit self, keep: fn(Row, [Slot]) -> Bool) {
-  var kept = 0
-  for row in 0..@size {
-    if keep(row, @objects(row)) {
-      for role in 0..@width { @slots[kept * @width + role] = @slots[row * @width + role] }
-      kept += 1
+inline fn Combinations.each_in_chain(self, role: Size, head: Row, visit: fn(Row)) {
+  var row = head
+  while row != no_row {
+    visit(row)
+    row = @cell(row, role).neighbors.next
+  }
+}
+
+// Returns a role whose chain has few rows that don't match, unless there's an index to use.
+fn Combinations.role_to_follow(self, roles: RoleSet, key: Key) -> Size? {
+  if roles.is_power_of_two() { return roles.trailing_zeros() }
+  if @indexes.any(index => index.roles == roles) { return none }
+  for role in 0..@width {
+    if not has_role(roles, role) { continue }
+    var row = @heads[role].at(key[role])
+    for _ in 0..short_chain {
+      row = @cell(row, role).neighbors.next
+      if row == no_row { return role }
     }
   }
 
-  if kept == @size { return }
-  @size = kept
-  @slots.truncate(kept * @width)
-  @slots.shrink_to_fit()
-  for edit index in @indexes {
-    index = Index { roles: index.roles }
-    for _ in 0..kept { index.add_next_row(@slots, @width) }
-  }
+  none
 }
 
-fn Index.last_entry(self, slots: [Slot], width: Depth, key: [Slot]) -> u32 {
-  @buckets[@find_bucket(slots, width, key, hash_of(@roles, key))].entry
-}
-
-// Returns the bucket of the key's group, or else the empty one where that would go.
-fn Index.find_bucket(self, slots: [Slot], width: Depth, key: [Slot], hash: u32) -> Size {
-  probe(@buckets, hash, bucket => {
-    bucket.hash == hash and agree(@roles, key, slots[Int(bucket.entry - 1) * width..])
-  })
-}
-
-fn Index.add_next_row(edit self, slots: [Slot], width: Depth) {
-  row = @previous.size
-  key = slots[row * width..]
-  hash = hash_of(@roles, key)
-  at = @find_bucket(slots, width, key, hash)
-  @previous.push(@buckets[at].entry)
-  if @buckets[at].entry == 0 { @group_count += 1 }
-  @buckets[at] = Bucket { hash, entry: u32.of(row + 1) else panic("a rule has 2^32 watchers") }
-
-  // A quarter of the buckets stay empty, which keeps a search short and makes sure that it ends.
-  if @group_count * 4 > @buckets.size * 3 { @grow() }
-}
-
-fn Index.grow(edit self) {
-  var larger = List.filled(@buckets.size * 2, Bucket {})
-  for bucket in @buckets {
-    if bucket.entry > 0 { larger[probe(larger, bucket.hash, _ => false)] = bucket }
-  }
-
-  @buckets = larger
-}
-
-// Returns the first bucket on the hash's path that's empty or matches. The number of buckets is a
-// power of two, so an odd stride reaches them all, and this one steps clear of a whole run.
-fn probe(buckets: [Bucket], hash: u32, matches: fn(Bucket) -> Bool) -> Size {
-  mask = buckets.size - 1
-  var at = Int(hash) & mask
-  while buckets[at].entry > 0 and not matches(buckets[at]) { at = (at + run_size + 1) & mask }
-  at
-}
-
-fn agree(roles: RoleSet, a: [Slot], b: [Slot]) -> Bool {
-  var left = roles
-  while left != 0 {
-    role = left.trailing_zeros()
-    if a[role] != b[role] { return false }
-    left &= left - 1
+inline fn Combinations.matches(self, row: Row, roles: RoleSet, key: Key) -> Bool {
+  for role in 0..@width {
+    if has_role(roles, role) and @slot(row, role) != key[role] { return false }
   }
 
   true
 }
 
-fn hash_of(roles: RoleSet, key: [Slot]) -> u32 {
-  var hash: u64 = 0, left = roles
-  while left != 0 {
-    slot = u64(key[left.trailing_zeros()])
-    hash = mix(hash ^ (slot / run_size)) +% slot % run_size
-    left &= left - 1
-  }
-
-  u32.wrap(hash)
+fn Combinations.index_on(edit self, roles: RoleSet) -> Size {
+  if @indexes.find_where(index => index.roles == roles) is some(found) { return found }
+  var index = HashIndex { roles }
+  @each_row(row => index.add(row, @key(row)))
+  @indexes.push(index)
+  @indexes.size - 1
 }
 
-fn mix(bits: u64) -> u64 {
-  multiplier: u64 = 0x9e37_79b9_7f4a_7c15
-  (bits *% multiplier) ^ bits.mul_high(multiplier)
+// Adds each row that has one of these objects.
+pub fn Combinations.find_naming(self, slots: BitSet, edit rows: BitSet) {
+  for role, heads in @heads {
+    heads.each_among(slots, (_, head) => @each_in_chain(role, head, row => rows.add(row)))
+  }
+}
+
+// The rows have to include every one that names a slot in `unnamed`. Those slots' chains are
+// dropped whole, which is quicker than taking each row out of them.
+pub fn Combinations.remove_all(edit self, rows: BitSet, unnamed: BitSet) {
+  for found in rows.iter() {
+    row = u32(found)
+    for role in 0..@width {
+      if not unnamed.has(@slot(row, role)) { @unchain(row, role) }
+    }
+
+    if not @indexes.is_empty() {
+      key = @key(row)
+      for edit index in @indexes { index.remove(row, key) }
+    }
+  }
+
+  for edit heads in @heads { heads.remove_all(unnamed) }
+  @vacant.add_all(rows)
+  @size -= rows.count()
+  @lowest_vacant = 0
+}
+
+fn Combinations.unchain(edit self, row: Row, role: Size) {
+  slot = @slot(row, role)
+  Neighbors { next, previous } = @cell(row, role).neighbors
+  if next != no_row { @cell(next, role).neighbors.previous = previous }
+  if previous != no_row {
+    @cell(previous, role).neighbors.next = next
+  } else if next != no_row {
+    @heads[role].at(slot) = next
+  } else {
+    @heads[role].remove(slot)
+  }
+}
+
+// If most rows are vacant, closes the gaps and gives back the memory. Returns each row's old
+// number.
+pub fn Combinations.compact(edit self) -> List<Row>? {
+  if @size * 4 >= @row_count { return none }
+  var packed = Combinations.new(@width), old_rows = List<Row>()
+  @each_row(row => {
+    packed.add(@key(row))
+    old_rows.push(row)
+  })
+
+  self = packed
+  old_rows
+}
+
+fn HashIndex.add(edit self, row: Row, key: Key) {
+  next = @heads.put(hash_of(@roles, key), row) else no_row
+  @neighbors.grow_to(Int(row) + 1, Neighbors {})
+  @neighbors[row] = Neighbors { next }
+  if next != no_row { @neighbors[next].previous = row }
+}
+
+fn HashIndex.remove(edit self, row: Row, key: Key) {
+  Neighbors { next, previous } = @neighbors[row]
+  if next != no_row { @neighbors[next].previous = previous }
+  if previous != no_row {
+    @neighbors[previous].next = next
+  } else if next != no_row {
+    @heads[hash_of(@roles, key)] = next
+  } else {
+    _ = @heads.swap_remove(hash_of(@roles, key))
+  }
+}
+
+inline fn has_role(roles: RoleSet, role: Size) -> Bool { ((roles >> role) & 1) == 1 }
+
+fn hash_of(roles: RoleSet, key: Key) -> u64 {
+  var hash: u64 = 0
+  for role in 0..max_roles {
+    if has_role(roles, role) { hash = (hash +% u64(key[role])) *% 0x9e37_79b9_7f4a_7c15 }
+  }
+
+  hash
 }

@@ -1,61 +1,77 @@
 import random
 
-fn matches(set: Combinations, index: Size, key: [Slot]) -> List<Row> {
-  var rows = List<Row>()
-  set.each_match(index, key, row => rows.push(row))
-  rows.reversed()
+fn key_of(slots: [Int]) -> Key {
+  var key = [u32(0); max_roles]
+  for role, slot in slots { key[role] = u32(slot) }
+  key
 }
 
-fn plain_matches(model: [List<Slot>], roles: RoleSet, key: [Slot]) -> List<Row> {
+fn Combinations.rows_matching(edit self, roles: RoleSet, key: Key) -> List<Row> {
   var rows = List<Row>()
-  for row, other in model {
-    is_match = [0, 1, 2].all(role => ((roles >> role) & 1) == 0 or other[role] == key[role])
-    if is_match { rows.push(row) }
-  }
-
-  rows
+  @each_match(roles, key, row => rows.push(row))
+  rows.sorted()
 }
 
-test "every index finds what a search of a plain list finds" {
+fn plain_matches(model: Map<Row, Key>, roles: RoleSet, key: Key) -> List<Row> {
+  model
+    .filter((_, other) => {
+      [0, 1, 2].all(role => ((roles >> role) & 1) == 0 or other[role] == key[role])
+    })
+    .keys()
+    .sorted()
+}
+
+test "every set of roles finds what a search of a plain map finds" {
   var rng = random.new(each(0..4))
-  spread = each(3, 40)
-  var set = Combinations.new(3), model = List<List<Slot>>()
-  indexes = List.filled_by(8, roles => set.index_on(u8(roles)))
+  spread = each(3, 7, 40)
+  var set = Combinations.new(3), model = Map<Row, Key>()
   for step in 1..400 {
-    key = List.filled_by(3, _ => u32(rng.below(spread)))
-    expect set.find(key) == model.find(key)
-    for roles, index in indexes {
-      expect matches(set, index, key) == plain_matches(model, u8(roles), key)
+    key = key_of(List.filled_by(3, _ => rng.below(spread)))
+    found = plain_matches(model, 0b111, key).first()
+    expect set.find(key) == found
+    for roles in 0..8 {
+      expect set.rows_matching(u8(roles), key) == plain_matches(model, u8(roles), key)
     }
 
-    if not model.has(key) {
-      set.add(key)
-      model.push(key)
-    }
-
+    if found is none { expect model.put(set.add(key), key) is none }
     if step % 150 == 0 {
-      set.retain((_, objects) => objects[1] % 3 != key[1] % 3)
-      model.retain(objects => objects[1] % 3 != key[1] % 3)
+      unnamed = BitSet.of([Size(key[0])])
+      var rows = BitSet.new()
+      set.find_naming(unnamed, edit rows)
+      for row, other in model {
+        expect rows.has(row) == other[..3].has(key[0])
+        if other[1] % 3 == key[1] % 3 { rows.add(row) }
+      }
+
+      set.remove_all(rows, unnamed)
+      model.retain((row, _) => not rows.has(row))
     }
 
     expect set.size == model.size
   }
 
-  for row, objects in model { expect set.objects(row) == objects }
+  for row, key in model { expect set.key(row) == key }
+
+  // Only the middle spread makes every object's chain long.
+  if spread == 7 { expect not set.indexes.is_empty() }
 }
 
 test "there's one combination of no objects" {
   var set = Combinations.new(0)
-  expect set.find([]) is none
-  set.add([])
-  expect set.find([]) == 0 and matches(set, 0, []) == [0]
-  set.retain((_, _) => false)
-  expect set.find([]) is none
+  key = key_of([])
+  expect set.find(key) is none
+  set.add(key)
+  expect set.find(key) == 0 and set.rows_matching(0, key) == [0]
+  set.remove_all(BitSet.of([0]), BitSet.new())
+  expect set.find(key) is none
 }
 
 test "removing rows gives back their memory" {
-  var set = Combinations.new(1)
-  for slot in 0..1000 { set.add([u32(slot)]) }
-  set.retain((row, _) => row == 500)
-  expect set.find([500]) == 0 and set.indexes[0].buckets.size == 2
+  var set = Combinations.new(1), rows = BitSet.new().complement(1000)
+  for slot in 0..1000 { set.add(key_of([slot])) }
+  expect set.compact() is none
+  rows.remove(500)
+  set.remove_all(rows, BitSet.new())
+  expect set.compact() == [500]
+  expect set.find(key_of([500])) == 0 and set.cells.size == 1
 }

@@ -8,7 +8,7 @@ pub module
 
 import bitset { BitSet }
 import ./heap { ObjectHeap }
-import ./pool { Pool }
+import ./pool { Pool, Program }
 import ./rules { max_roles }
 
 pub type Rule = rules.Rule
@@ -50,8 +50,9 @@ WrongObjectCount is Shown {
 
 pub type Monitor {
   objects: ObjectHeap,
-  // These two have an item for each rule.
+  // These three have an item for each rule.
   rule_names: List<Text>,
+  programs: List<Program>,
   pools: List<Pool>,
   events: List<EventKind>,
 }
@@ -64,14 +65,14 @@ type Listener { rule: Size, trigger: Size, roles: List<Size?> }
 
 // Events that have the same name in several rules are the same event.
 pub fn Monitor.new(rule_list: [Rule]) -> Monitor fails InvalidRule {
-  var rule_names = Set<Text>(), pools = List<Pool>(), events = Map<Text, EventKind>()
+  var rule_names = Set<Text>(), programs = List<Program>(), events = Map<Text, EventKind>()
   for position, rule in rule_list {
     if rule_names.has(rule.name) {
       fail InvalidRule { rule: rule.name, flaw: :repeated_name(rule.name) }
     }
 
     rule_names.add(rule.name)
-    pools.push(Pool.new(rules.compile(rule)))
+    programs.push(Program.new(rules.compile(rule)))
     for trigger, event in rule.events {
       edit kind = events.get_or_insert(event.name, EventKind {
         name: event.name,
@@ -90,7 +91,8 @@ pub fn Monitor.new(rule_list: [Rule]) -> Monitor fails InvalidRule {
   Monitor {
     objects: ObjectHeap.new(),
     rule_names: rule_names.keys(),
-    pools,
+    pools: programs.map(program => Pool.new(program)),
+    programs,
     events: events.values(),
   }
 }
@@ -137,10 +139,14 @@ pub fn Monitor.observe(edit self, event: Event, objects: [Object]) -> List<Viola
     }
 
     first = violations.size
-    @pools[listener.rule].observe(listener.trigger, key, slots => {
-      involved = slots.map(slot => @objects.object_at(slot))
+    edit pool = @pools[listener.rule]
+    pool.observe(@programs[listener.rule], listener.trigger, key)
+    for report in pool.reports {
+      involved = report.key[..report.depth].map(slot => @objects.object_at(slot))
       violations.push(Violation { rule: @rule_names[listener.rule], objects: involved })
-    })
+    }
+
+    pool.reports.clear()
 
     // Rows and slots both depend on when the collections were, but numbers don't.
     if violations.size - first > 1 { violations[first..].sort_with(comes_before) }
@@ -166,7 +172,7 @@ pub fn Monitor.collect(edit self) -> Freed {
   // A dead object's slot isn't reused while a watcher names it, or the next object there would
   // take over its past.
   var named = BitSet.new()
-  for edit pool in @pools { pool.sweep(dead, edit named) }
+  for rule, edit pool in @pools { pool.sweep(@programs[rule], dead, edit named) }
   @objects.recycle(named)
   Freed { objects: before.0 - @object_count(), watchers: before.1 - @watcher_count() }
 }
