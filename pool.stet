@@ -7,10 +7,16 @@
 import bitset { BitSet }
 import ./combinations { Combinations, Key, Row }
 import ./futures { Futures }
-import ./rules { Depth, Machine, RoleSet, State, Trigger }
+import ./level { Level }
+import ./program { Action, Program, Visit }
+import ./rules { Depth, RoleSet, State }
+import ./singles { Singles }
+import ./tracing { Slot }
 
 pub type Pool {
-  // There's a level for each depth.
+  root: State = rules.start_state,
+  singles: Singles,
+  // There's a level for each depth from 2.
   levels: List<Level>,
   // The violations of the latest event, in an order that may depend on earlier collections.
   pub reports: List<Report> = [],
@@ -21,156 +27,147 @@ pub type Pool {
 // The objects of a watcher that an event was forbidden for.
 pub data Report { depth: Depth, key: Key }
 
-type Level {
-  watchers: Combinations,
-  // There's a state for each row.
-  states: List<State> = [],
-  // The rows that the next sweep has to look at, even if their objects live.
-  suspects: BitSet = BitSet.new(),
-  // Combinations whose watchers have been freed, and which mustn't split off a second time.
-  marks: Combinations,
-}
-
-// What's worked out from a rule in advance. It never changes.
-pub type Program {
-  machine: Machine,
-  futures: Futures,
-  // For each trigger, the depths that it can affect, deepest first.
-  visits: List<List<Depth>>,
-}
-
-pub fn Program.new(take machine: Machine) -> Program {
-  situations = machine.situations()
-  visits = machine.triggers.map(trigger => {
-    affected = situations.filter(((_, state)) => trigger.affects(state))
-    Set.of(affected.map(((depth, _)) => depth)).keys().sorted().reversed()
-  })
-
-  Program { futures: Futures.new(machine), machine, visits }
-}
-
 pub fn Pool.new(program: Program) -> Pool {
-  var levels = List.filled_by(program.machine.role_count + 1, depth => Level {
-    watchers: Combinations.new(depth),
-    marks: Combinations.new(depth),
-  })
-
-  levels[0].add(program, [0; rules.max_roles], rules.start_state)
-  Pool { levels }
+  Pool {
+    singles: Singles.new(program.visits_every_single()),
+    levels: List.filled_by(max(program.role_count - 1, 0), at => Level.new(at + 2)),
+  }
 }
+
+inline fn Pool.level(self, depth: Depth) -> edit Level { @levels[depth - 2] }
 
 // The root isn't counted, since it watches no object.
-pub fn Pool.watcher_count(self) -> Size { @levels[1..].sum(level => level.watchers.size) }
+pub fn Pool.watcher_count(self) -> Size {
+  @singles.size + @levels.sum(level => level.watchers.size)
+}
 
-pub fn Pool.mark_count(self) -> Size { @levels.sum(level => level.marks.size) }
+pub fn Pool.mark_count(self) -> Size {
+  @singles.mark_count + @levels.sum(level => level.marks.size)
+}
 
 // Applies an event whose objects are in the key, and adds its violations to `reports`.
-pub fn Pool.observe(edit self, program: Program, event: Size, key: Key) {
-  trigger = program.machine.triggers[event]
-
+pub fn Pool.observe(edit self, futures: Futures, action: Action, key: Key) {
   // The deepest go first, so that a watcher which splits off doesn't get the event a second time.
-  for depth in program.visits[event] {
-    @found.clear()
-    roles = trigger.roles & rules.first_roles(depth)
-    @levels[depth].watchers.each_match(roles, key, row => @found.push(row))
-    for at in 0..@found.size {
-      if depth >= trigger.depth() {
-        @advance(program, depth, @found[at], trigger)
-      } else {
-        @split(program, depth, @found[at], trigger, key)
-      }
+  for visit in action.visits {
+    if visit.depth == 0 {
+      @visit_root(futures, action, key)
+    } else if visit.depth > 1 {
+      @visit_level(futures, action, visit, key)
+    } else if visit.roles != 0 {
+      @visit_single(futures, action, key[0], key)
+    } else {
+      for at in 0..@singles.roll.size { @visit_single(futures, action, @singles.roll[at], key) }
     }
   }
 }
 
-fn Pool.advance(edit self, program: Program, depth: Depth, row: Row, trigger: Trigger) {
-  edit level = @levels[depth]
-  step = trigger.steps[level.states[row]]
-  level.set_state(program, row, step.next)
-  if step.is_violation {
-    @reports.push(Report { depth, key: level.watchers.key(row) })
+fn Pool.visit_root(edit self, futures: Futures, action: Action, key: Key) {
+  if action.depth > 0 { return @split(futures, action, 0, @root, key) }
+  step = action.trigger.steps[@root]
+  @root = step.next
+  if step.is_violation { @reports.push(Report { depth: 0, key }) }
+}
+
+fn Pool.visit_single(edit self, futures: Futures, action: Action, slot: Slot, key: Key) {
+  state = @singles.states.get(slot) else return
+  var own = key
+  own[0] = slot
+  if action.depth > 1 { return @split(futures, action, 1, state, own) }
+  step = action.trigger.steps[state]
+  @singles.set_state(futures, slot, step.next)
+  if step.is_violation { @reports.push(Report { depth: 1, key: own }) }
+}
+
+fn Pool.visit_level(edit self, futures: Futures, action: Action, visit: Visit, key: Key) {
+  @found.clear()
+  @levels[visit.depth - 2].watchers.each_match(visit.roles, key, row => @found.push(row))
+  for at in 0..@found.size {
+    row = @found[at]
+    edit level = @level(visit.depth)
+    state = level.state(row)
+    if not action.trigger.affects(state) { continue }
+    var own = key
+    for role in 0..visit.depth { own[role] = level.watchers.slot(row, role) }
+    if action.depth > visit.depth {
+      @split(futures, action, visit.depth, state, own)
+    } else {
+      step = action.trigger.steps[state]
+      level.set_state(futures, row, step.next)
+      if step.is_violation { @reports.push(Report { depth: visit.depth, key: own }) }
+    }
   }
 }
 
-// Gives a watcher to the combination of a parent's objects and an event's, if the event affects it.
-fn Pool.split(edit self, program: Program, depth: Depth, parent: Row, trigger: Trigger, key: Key) {
-  state = @levels[depth].states[parent]
-  if not trigger.affects(state) { return }
-
-  var child = key
-  for role in 0..depth { child[role] = @levels[depth].watchers.slot(parent, role) }
+// Gives a watcher to the child, which has a parent's objects and an event's, if the event affects
+// it. The depth and the state are the parent's.
+fn Pool.split(edit self, futures: Futures, action: Action, depth: Depth, state: State, child: Key) {
+  if not action.trigger.affects(state) { return }
 
   // The parent no longer stands for a combination that has split off before.
-  child_depth = trigger.depth()
-  for edit level in @levels[depth + 1..child_depth + 1] {
-    if level.watchers.find(child) is not none or level.marks.find(child) is not none { return }
+  if depth == 0 and @singles.has_split_off(child[0]) { return }
+  for deeper in max(depth + 1, 2)..=action.depth {
+    if @level(deeper).has_split_off(child) { return }
   }
 
-  step = trigger.steps[state]
-  @levels[child_depth].add(program, child, step.next)
-  if step.is_violation { @reports.push(Report { depth: child_depth, key: child }) }
-}
+  step = action.trigger.steps[state]
+  if action.depth == 1 {
+    @singles.add(futures, child[0], step.next)
+  } else {
+    @level(action.depth).add(futures, child, step.next)
+  }
 
-fn Level.add(edit self, program: Program, key: Key, state: State) {
-  row = @watchers.add(key)
-  @states.grow_to(@watchers.row_count, state)
-  @set_state(program, row, state)
-}
-
-fn Level.set_state(edit self, program: Program, row: Row, state: State) {
-  @states[row] = state
-  if not program.futures.has_future(state, 0) { @suspects.add(row) }
+  if step.is_violation { @reports.push(Report { depth: action.depth, key: child }) }
 }
 
 // Frees the watchers that have no future, and adds the dead slots that those which remain name.
 // Only a watcher that has a dead object, or has entered a state with no future, can be freed.
-pub fn Pool.sweep(edit self, program: Program, dead_slots: BitSet, edit named: BitSet) {
+pub fn Pool.sweep(edit self, futures: Futures, dead_slots: BitSet, edit named: BitSet) {
   // The shallowest go first, since what's left of them decides which marks are needed.
-  for depth in 1..@levels.size {
-    @levels.edit_item(depth, (edit shallower, edit level, _) => {
-      level.sweep_marks(edit shallower, program.futures, dead_slots)
-      level.sweep_watchers(edit shallower, program.futures, dead_slots, edit named)
-    })
+  @singles.sweep(futures, @root, dead_slots, edit named)
+  for depth in 2..@levels.size + 2 {
+    @sweep_marks(futures, depth, dead_slots)
+    @sweep_watchers(futures, depth, dead_slots, edit named)
   }
 }
 
-fn Level.sweep_marks(edit self, edit shallower: [Level], futures: Futures, dead_slots: BitSet) {
-  var needless = BitSet.new()
-  @marks.each_row(row => {
-    dead = dead_roles(@marks, row, dead_slots)
-    if not needs_mark(edit shallower, futures, @marks.key(row), dead) { needless.add(row) }
+fn Pool.sweep_marks(edit self, futures: Futures, depth: Depth, dead_slots: BitSet) {
+  var marks = replace(edit @level(depth).marks, Combinations.new(depth)), needless = BitSet.new()
+  marks.each_row(row => {
+    dead = dead_roles(marks, row, dead_slots)
+    if not @needs_mark(futures, depth, marks.key(row), dead) { needless.add(row) }
   })
 
-  @marks.remove_all(needless, BitSet.new())
-  _ = @marks.compact()
+  marks.remove_all(needless, BitSet.new())
+  _ = marks.compact()
+  @level(depth).marks = marks
 }
 
-fn Level.sweep_watchers(
+fn Pool.sweep_watchers(
   edit self,
-  edit shallower: [Level],
   futures: Futures,
+  depth: Depth,
   dead_slots: BitSet,
   edit named: BitSet,
 ) {
-  @watchers.find_naming(dead_slots, edit @suspects)
+  var suspects = replace(edit @level(depth).suspects, BitSet.new())
+  @level(depth).watchers.find_naming(dead_slots, edit suspects)
   var freed = BitSet.new(), unnamed = copy dead_slots
-  for suspect in @suspects.iter() {
+  for suspect in suspects.iter() {
     row = u32(suspect)
-    (key, dead) = (@watchers.key(row), dead_roles(@watchers, row, dead_slots))
-    if futures.has_future(@states[row], dead) {
+    key = @level(depth).watchers.key(row)
+    dead = dead_roles(@level(depth).watchers, row, dead_slots)
+    if futures.has_future(@level(depth).state(row), dead) {
       // Marks needn't be read, since one is only kept if a watcher names all of its dead objects.
-      for slot in key[..@watchers.width] {
+      for slot in key[..depth] {
         if unnamed.remove(slot) { named.add(slot) }
       }
     } else {
       freed.add(row)
-      if needs_mark(edit shallower, futures, key, dead) { @marks.add(key) }
+      if @needs_mark(futures, depth, key, dead) { @level(depth).marks.add(key) }
     }
   }
 
-  @suspects.clear()
-  @watchers.remove_all(freed, unnamed)
-  if @watchers.compact() is some(old_rows) { @states = old_rows.map(row => @states[row]) }
+  @level(depth).remove_all(freed, unnamed)
 }
 
 fn dead_roles(set: Combinations, row: Row, dead_slots: BitSet) -> RoleSet {
@@ -181,15 +178,16 @@ fn dead_roles(set: Combinations, row: Row, dead_slots: BitSet) -> RoleSet {
 
 // A combination that's forgotten falls back to its nearest ancestor, and so takes on that watcher's
 // state. It needs a mark if it could then split off again, and go on to report a false violation.
-fn needs_mark(edit shallower: [Level], futures: Futures, key: Key, dead: RoleSet) -> Bool {
-  for depth, edit level in reverse shallower {
-    // Splitting off from this depth or above would take an event on a dead object.
-    if (dead >> depth) != 0 { return false }
-
-    // An ancestor's mark covers this combination too.
-    if level.marks.find(key) is not none { return false }
-    if level.watchers.find(key) is some(row) { return futures.has_future(level.states[row], dead) }
+fn Pool.needs_mark(edit self, futures: Futures, depth: Depth, key: Key, dead: RoleSet) -> Bool {
+  // At each depth, it can't split off if that would take an event on a dead object, and an
+  // ancestor's mark covers it too.
+  for above in reverse 2..depth {
+    edit level = @level(above)
+    if (dead >> above) != 0 or level.marks.find(key) is not none { return false }
+    if level.watchers.find(key) is some(row) { return futures.has_future(level.state(row), dead) }
   }
 
-  panic("the root is an ancestor of every combination")
+  if (dead >> 1) != 0 or @singles.marks.has(key[0]) { return false }
+  if @singles.states.get(key[0]) is some(state) { return futures.has_future(state, dead) }
+  dead == 0 and futures.has_future(@root, 0)
 }

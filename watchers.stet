@@ -8,7 +8,8 @@ pub module
 
 import bitset { BitSet }
 import ./heap { ObjectHeap }
-import ./pool { Pool, Program }
+import ./pool { Pool }
+import ./program { Program }
 import ./rules { max_roles }
 
 pub type Rule = rules.Rule
@@ -140,7 +141,8 @@ pub fn Monitor.observe(edit self, event: Event, objects: [Object]) -> List<Viola
 
     first = violations.size
     edit pool = @pools[listener.rule]
-    pool.observe(@programs[listener.rule], listener.trigger, key)
+    program = @programs[listener.rule]
+    pool.observe(program.futures, program.actions[listener.trigger], key)
     for report in pool.reports {
       involved = report.key[..report.depth].map(slot => @objects.object_at(slot))
       violations.push(Violation { rule: @rule_names[listener.rule], objects: involved })
@@ -172,7 +174,7 @@ pub fn Monitor.collect(edit self) -> Freed {
   // A dead object's slot isn't reused while a watcher names it, or the next object there would
   // take over its past.
   var named = BitSet.new()
-  for rule, edit pool in @pools { pool.sweep(@programs[rule], dead, edit named) }
+  for rule, edit pool in @pools { pool.sweep(@programs[rule].futures, dead, edit named) }
   @objects.recycle(named)
   Freed { objects: before.0 - @object_count(), watchers: before.1 - @watcher_count() }
 }
