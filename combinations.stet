@@ -3,7 +3,7 @@
 // The rows that have the same object in a role are chained together, and the chain starts from
 // that object's slot. That finds them with no hashing, and lets a row be removed by itself.
 import bitset { BitSet }
-import ./rules { Depth, RoleSet, max_roles }
+import ./rules { Depth, RoleSet, has_role, max_roles }
 import ./slot_map { SlotMap }
 import ./tracing { Slot }
 
@@ -237,8 +237,6 @@ fn HashIndex.remove(edit self, row: Row, key: Key) {
     _ = @heads.swap_remove(hash_of(@roles, key))
   }
 }
-
-inline fn has_role(roles: RoleSet, role: Size) -> Bool { ((roles >> role) & 1) == 1 }
 
 fn hash_of(roles: RoleSet, key: Key) -> u64 {
   var hash: u64 = 0

@@ -8,7 +8,7 @@ import bitset { BitSet }
 import ./combinations { Combinations, Key, Row }
 import ./futures { Futures }
 import ./level { Level }
-import ./program { Action, Program, Visit }
+import ./program { Action, Program, Shortcut, Visit }
 import ./rules { Depth, RoleSet, State }
 import ./singles { Singles }
 import ./tracing { Slot }
@@ -30,7 +30,10 @@ pub data Report { depth: Depth, key: Key }
 pub fn Pool.new(program: Program) -> Pool {
   Pool {
     singles: Singles.new(program.visits_every_single()),
-    levels: List.filled_by(max(program.role_count - 1, 0), at => Level.new(at + 2)),
+    levels: List.filled_by(
+      max(program.role_count - 1, 0),
+      at => Level.new(at + 2, program.entries[at + 2]),
+    ),
   }
 }
 
@@ -43,6 +46,14 @@ pub fn Pool.watcher_count(self) -> Size {
 
 pub fn Pool.mark_count(self) -> Size {
   @singles.mark_count + @levels.sum(level => level.marks.size)
+}
+
+// Whether the shortcut shows that its event does nothing to this object's watchers.
+pub inline fn Pool.ignores(self, shortcut: Shortcut, slot: Slot) -> Bool {
+  match shortcut {
+    :unless_on_alert(depth, role) => not @level(depth).is_on_alert(role, slot)
+    :if_marked => @singles.marks.has(slot)
+  }
 }
 
 // Applies an event whose objects are in the key, and adds its violations to `reports`.
@@ -80,7 +91,7 @@ fn Pool.visit_single(edit self, futures: Futures, action: Action, slot: Slot, ke
 
 fn Pool.visit_level(edit self, futures: Futures, action: Action, visit: Visit, key: Key) {
   @found.clear()
-  @levels[visit.depth - 2].watchers.each_match(visit.roles, key, row => @found.push(row))
+  @levels[visit.depth - 2].find_visited(visit, key, edit @found)
   for at in 0..@found.size {
     row = @found[at]
     edit level = @level(visit.depth)
@@ -92,7 +103,7 @@ fn Pool.visit_level(edit self, futures: Futures, action: Action, visit: Visit, k
       @split(futures, action, visit.depth, state, own)
     } else {
       step = action.trigger.steps[state]
-      level.set_state(futures, row, step.next)
+      level.set_state(row, step.next)
       if step.is_violation { @reports.push(Report { depth: visit.depth, key: own }) }
     }
   }
@@ -113,7 +124,7 @@ fn Pool.split(edit self, futures: Futures, action: Action, depth: Depth, state: 
   if action.depth == 1 {
     @singles.add(futures, child[0], step.next)
   } else {
-    @level(action.depth).add(futures, child, step.next)
+    @level(action.depth).add(child, step.next)
   }
 
   if step.is_violation { @reports.push(Report { depth: action.depth, key: child }) }

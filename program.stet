@@ -1,12 +1,14 @@
 // What's worked out from a rule in advance, so that an event has little left to decide.
 import ./futures { Futures }
-import ./rules { Depth, Machine, RoleSet, Trigger }
+import ./rules { Depth, Machine, RoleSet, State, Trigger }
 
 pub data Program {
   role_count: Depth,
   futures: Futures,
   // There's an action for each of the rule's events.
   actions: List<Action>,
+  // These are by depth, and then by state.
+  entries: List<List<Entry>>,
 }
 
 pub data Action {
@@ -17,23 +19,97 @@ pub data Action {
   visits: List<Visit>,
 }
 
-// The roles are those of the event's that a watcher at this depth has met.
-pub data Visit { depth: Depth, roles: RoleSet }
+pub data Visit {
+  depth: Depth,
+  // Those of the event's roles that a watcher at this depth has met.
+  roles: RoleSet,
+  // Whether it only goes to the watchers that are on alert. If so, it has one role.
+  is_alerted: Bool,
+}
+
+// What has to be done when a watcher enters a state.
+pub data Entry {
+  // The state has no future, even with every object alive.
+  is_finished: Bool,
+  // The roles in which the watcher is put on alert.
+  alerts: RoleSet,
+}
+
+type Situation = (Depth, State)
 
 pub fn Program.new(machine: Machine) -> Program {
-  situations = machine.situations()
-  actions = machine.triggers.map(trigger => {
-    var visits = List<Visit>()
-    for depth in reverse 0..=machine.role_count {
-      if situations.any(((at, state)) => at == depth and trigger.affects(state)) {
-        visits.push(Visit { depth, roles: trigger.roles & rules.first_roles(depth) })
-      }
-    }
-
-    Action { trigger, depth: trigger.depth(), visits }
+  (situations, futures) = (machine.situations(), Futures.new(machine))
+  births = births_of(machine, situations)
+  actions = machine.triggers.map(trigger => Action {
+    trigger,
+    depth: trigger.depth(),
+    visits: visits_of(trigger, situations, births),
   })
 
-  Program { role_count: machine.role_count, futures: Futures.new(machine), actions }
+  entries = List.filled_by(machine.role_count + 1, depth => {
+    List.filled_by(machine.state_count, state => Entry {
+      is_finished: not futures.has_future(u32(state), 0),
+      alerts: alerted_roles(actions, depth, u32(state)),
+    })
+  })
+
+  Program { role_count: machine.role_count, futures, actions, entries }
+}
+
+// Lists each depth and state that a watcher can have as it splits off.
+fn births_of(machine: Machine, situations: [Situation]) -> List<Situation> {
+  var births = Set<Situation>()
+  for (depth, state) in situations {
+    for trigger in machine.triggers {
+      if trigger.depth() > depth and trigger.affects(state) {
+        births.add((trigger.depth(), trigger.steps[state].next))
+      }
+    }
+  }
+
+  births.keys()
+}
+
+fn affects_any(trigger: Trigger, depth: Depth, situations: [Situation]) -> Bool {
+  situations.any(((at, state)) => at == depth and trigger.affects(state))
+}
+
+fn visits_of(trigger: Trigger, situations: [Situation], births: [Situation]) -> List<Visit> {
+  var visits = List<Visit>()
+  for depth in reverse 0..=rules.max_roles {
+    if not affects_any(trigger, depth, situations) { continue }
+    roles = trigger.roles & rules.first_roles(depth)
+
+    // If watchers could be born on alert, the alerts would only repeat the chains.
+    is_alerted = depth > 1 and roles.is_power_of_two() and not affects_any(trigger, depth, births)
+    visits.push(Visit { depth, roles, is_alerted })
+  }
+
+  visits
+}
+
+fn alerted_roles(actions: [Action], depth: Depth, state: State) -> RoleSet {
+  var roles: RoleSet = 0
+  for action in actions {
+    if not action.trigger.affects(state) { continue }
+    for visit in action.visits {
+      if visit.depth == depth and visit.is_alerted { roles |= visit.roles }
+    }
+  }
+
+  roles
+}
+
+// A quick test that shows most events of one object to do nothing.
+pub type Shortcut = unless_on_alert(Depth, Size) | if_marked
+
+// Returns the shortcut for an event whose object plays a role, if there is one.
+pub fn Action.shortcut(self) -> Shortcut? {
+  if @visits is [visit] and visit.is_alerted {
+    return :unless_on_alert(visit.depth, visit.roles.trailing_zeros())
+  }
+
+  if @depth == 1 and @visits.all(visit => visit.depth <= 1) { :if_marked } else { none }
 }
 
 // Whether some event that lacks the first role can affect a watcher that has met only that one.

@@ -80,6 +80,8 @@ pub data Machine { role_count: Depth, state_count: Size, triggers: List<Trigger>
 
 pub fn first_roles(depth: Depth) -> RoleSet { u8((1 << depth) - 1) }
 
+pub inline fn has_role(roles: RoleSet, role: Size) -> Bool { ((roles >> role) & 1) == 1 }
+
 // The least depth that includes all of the event's roles.
 pub fn Trigger.depth(self) -> Depth { @roles.bit_width() }
 

@@ -9,7 +9,7 @@ pub module
 import bitset { BitSet }
 import ./heap { ObjectHeap }
 import ./pool { Pool }
-import ./program { Program }
+import ./program { Program, Shortcut }
 import ./rules { max_roles }
 
 pub type Rule = rules.Rule
@@ -62,7 +62,7 @@ pub type Monitor {
 type EventKind { name: Text, object_count: Size, listeners: List<Listener> = [] }
 
 // `roles` has the role that the rule gives to each of the event's objects, if any.
-type Listener { rule: Size, trigger: Size, roles: List<Size?> }
+type Listener { rule: Size, trigger: Size, roles: List<Size?>, shortcut: Shortcut? }
 
 // Events that have the same name in several rules are the same event.
 pub fn Monitor.new(rule_list: [Rule]) -> Monitor fails InvalidRule {
@@ -85,7 +85,8 @@ pub fn Monitor.new(rule_list: [Rule]) -> Monitor fails InvalidRule {
       }
 
       roles = event.roles.map(name => rule.role_of(name))
-      kind.listeners.push(Listener { rule: position, trigger, roles })
+      shortcut = programs[position].actions[trigger].shortcut()
+      kind.listeners.push(Listener { rule: position, trigger, roles, shortcut })
     }
   }
 
@@ -105,15 +106,17 @@ pub fn Monitor.event(self, name: Str) -> Event fails UnknownEvent {
 }
 
 // Returns a new object, which is held once.
-pub fn Monitor.allocate(edit self) -> Object { @objects.allocate() }
+pub inline fn Monitor.allocate(edit self) -> Object { @objects.allocate() }
 
 // An object lives while it's held, or has a link from one that lives. Holds and links are counted,
 // so each needs its own release or unlink.
 pub fn Monitor.hold(edit self, object: Object) fails Misuse { @objects.hold(object) }
 
-pub fn Monitor.release(edit self, object: Object) fails Misuse { @objects.release(object) }
+pub inline fn Monitor.release(edit self, object: Object) fails Misuse { @objects.release(object) }
 
-pub fn Monitor.link(edit self, from: Object, to: Object) fails Misuse { @objects.link(from, to) }
+pub inline fn Monitor.link(edit self, from: Object, to: Object) fails Misuse {
+  @objects.link(from, to)
+}
 
 pub fn Monitor.unlink(edit self, from: Object, to: Object) fails Misuse {
   @objects.unlink(from, to)
@@ -123,7 +126,21 @@ pub fn Monitor.unlink(edit self, from: Object, to: Object) fails Misuse {
 pub fn Monitor.is_alive(self, object: Object) -> Bool { @objects.is_alive(object) }
 
 // Returns the event's violations, in the order of the rules and then of the objects' numbers.
-pub fn Monitor.observe(edit self, event: Event, objects: [Object]) -> List<Violation>
+pub inline fn Monitor.observe(edit self, event: Event, objects: [Object]) -> List<Violation>
+    fails Misuse | WrongObjectCount {
+  if objects is [object] and @can_skip(event, object) { return [] }
+  @apply(event, objects)
+}
+
+// Most events change nothing. This tells so from a few bits, without reading any watcher.
+inline fn Monitor.can_skip(self, event: Event, object: Object) -> Bool {
+  kind = @events[event.position]
+  kind.object_count == 1 and @objects.is_alive(object) and kind.listeners.all(listener => {
+    listener.shortcut is some(shortcut) and @pools[listener.rule].ignores(shortcut, object.slot)
+  })
+}
+
+fn Monitor.apply(edit self, event: Event, objects: [Object]) -> List<Violation>
     fails Misuse | WrongObjectCount {
   kind = @events[event.position]
   if objects.size != kind.object_count {
