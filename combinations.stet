@@ -57,6 +57,15 @@ pub fn Combinations.key(self, row: Row) -> Key {
   key
 }
 
+// Returns the roles in which the row has one of these objects.
+pub inline fn Combinations.roles_among(self, row: Row, slots: BitSet) -> RoleSet {
+  var roles: RoleSet = 0
+  for role in 0..@width { roles |= u8(Int(slots.has(@slot(row, role))) << role) }
+  roles
+}
+
+pub fn Combinations.find_or_add(edit self, key: Key) -> Row { @find(key) else @add(key) }
+
 // The combination mustn't be in the set already. It takes the lowest vacant row.
 pub fn Combinations.add(edit self, key: Key) -> ignorable Row {
   row = @take_row()

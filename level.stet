@@ -1,80 +1,99 @@
 // One rule's watchers and marks that have met the same number of objects, which is two or more.
+// The watchers' objects are in a table that other rules may use too, and their states are here.
 import bitset { BitSet }
 import ./alerts { Alerts }
 import ./combinations { Combinations, Key, Row }
 import ./program { Entry, Visit }
 import ./rules { Depth, RoleSet, State }
+import ./states { States }
 import ./tracing { Slot }
 
 pub type Level {
-  pub watchers: Combinations,
-  // There's a state for each row.
-  states: List<State> = [],
+  // The table's position among the monitor's.
+  pub readonly table: Size,
+  pub readonly size: Size = 0,
+  states: States = States.new(),
   // What entering each state calls for.
   on_entry: List<Entry>,
   // These are by role.
   alerts: List<Alerts>,
-  // The rows that the next sweep has to look at, even if their objects live.
-  pub suspects: BitSet = BitSet.new(),
+  // The rows whose watchers have entered a state with no future.
+  pub readonly finished: BitSet = BitSet.new(),
   // Combinations whose watchers have been freed, and which mustn't split off a second time.
   pub marks: Combinations,
 }
 
-pub fn Level.new(depth: Depth, take on_entry: List<Entry>) -> Level {
-  Level {
-    watchers: Combinations.new(depth),
-    on_entry,
-    alerts: List.filled_by(depth, _ => Alerts.new()),
-    marks: Combinations.new(depth),
-  }
+pub fn Level.new(depth: Depth, table: Size, take on_entry: List<Entry>) -> Level {
+  alerts = List.filled_by(depth, _ => Alerts.new())
+  Level { table, on_entry, alerts, marks: Combinations.new(depth) }
 }
 
-pub inline fn Level.state(self, row: Row) -> State { @states[row] }
+pub inline fn Level.state(self, row: Row) -> State? { @states.get(row) }
+
+pub fn Level.find_state(self, edit table: Combinations, key: Key) -> State? {
+  @state(try table.find(key))
+}
+
+pub inline fn Level.is_marked(edit self, key: Key) -> Bool {
+  @marks.size > 0 and @marks.find(key) is not none
+}
 
 pub inline fn Level.is_on_alert(self, role: Size, slot: Slot) -> Bool { @alerts[role].has(slot) }
 
 // Adds the rows that match the key, though it may leave out those that the visit can't affect.
-pub fn Level.find_visited(edit self, visit: Visit, key: Key, edit found: List<Row>) {
+pub fn Level.find_visited(
+  edit self,
+  edit table: Combinations,
+  visit: Visit,
+  key: Key,
+  edit found: List<Row>,
+) {
   if not visit.is_alerted {
-    return @watchers.each_match(visit.roles, key, row => found.push(row))
+    return table.each_match(visit.roles, key, row => found.push(row))
   }
 
   role = visit.roles.trailing_zeros()
   @alerts[role].retain(key[role], row => {
-    is_wanted = (@on_entry[@states[row]].alerts & visit.roles) != 0
+    is_wanted = @states.get(row) is some(state) and (@on_entry[state].alerts & visit.roles) != 0
     if is_wanted { found.push(row) }
     is_wanted
   })
 }
 
-pub fn Level.has_split_off(edit self, key: Key) -> Bool {
-  @watchers.find(key) is not none or @marks.find(key) is not none
+// The row mustn't have a watcher of this rule already.
+pub inline fn Level.add(edit self, table: Combinations, row: Row, state: State) {
+  @size += 1
+  @set_state(table, row, state)
 }
 
-pub fn Level.add(edit self, key: Key, state: State) {
-  row = @watchers.add(key)
-  @states.grow_to(@watchers.row_count, state)
-  @set_state(row, state)
-}
-
-pub inline fn Level.set_state(edit self, row: Row, state: State) {
-  @states[row] = state
+pub inline fn Level.set_state(edit self, table: Combinations, row: Row, state: State) {
+  @states.set(row, state)
   entry = @on_entry[state]
-  if entry.is_finished { @suspects.add(row) }
-  if entry.alerts != 0 { @alert(row, entry.alerts) }
+  if entry.is_finished { @finished.add(row) }
+  if entry.alerts != 0 { @alert(table, row, entry.alerts) }
 }
 
-fn Level.alert(edit self, row: Row, roles: RoleSet) {
+fn Level.alert(edit self, table: Combinations, row: Row, roles: RoleSet) {
   for role, edit alerts in @alerts {
-    if rules.has_role(roles, role) { alerts.add(@watchers.slot(row, role), row) }
+    if rules.has_role(roles, role) { alerts.add(table.slot(row, role), row) }
   }
 }
 
-pub fn Level.remove_all(edit self, rows: BitSet, unnamed: BitSet) {
-  for role, edit alerts in @alerts { alerts.remove_all(rows, row => @watchers.slot(row, role)) }
-  @watchers.remove_all(rows, unnamed)
-  old_rows = @watchers.compact() else return
-  @states = old_rows.map(row => @states[row])
+// The rows have to include the finished ones, and to be in the table still.
+pub fn Level.remove_all(edit self, table: Combinations, rows: BitSet) {
+  for role, edit alerts in @alerts { alerts.remove_all(rows, row => table.slot(row, role)) }
+  for row in rows.iter() { @states.remove(u32(row)) }
+  @size -= rows.count()
+  @finished.clear()
+}
+
+// Follows a table that has been compacted.
+pub fn Level.renumber(edit self, table: Combinations, old_rows: [Row]) {
+  states = old_rows.map(row => @state(row))
+  @states = States.new()
+  @size = 0
   for edit alerts in @alerts { alerts = Alerts.new() }
-  for row in 0..@states.size { @set_state(u32(row), @states[row]) }
+  for row, found in states {
+    if found is some(state) { @add(table, u32(row), state) }
+  }
 }

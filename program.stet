@@ -100,6 +100,8 @@ fn alerted_roles(actions: [Action], depth: Depth, state: State) -> RoleSet {
   roles
 }
 
+pub fn Action.splits(self) -> Bool { @visits.any(visit => visit.depth < @depth) }
+
 // A quick test that shows most events of one object to do nothing.
 pub type Shortcut = unless_on_alert(Depth, Size) | if_marked
 

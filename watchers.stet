@@ -6,10 +6,9 @@
 
 pub module
 
-import bitset { BitSet }
 import ./heap { ObjectHeap }
-import ./pool { Pool }
-import ./program { Program, Shortcut }
+import ./pools { Pools }
+import ./program { Shortcut }
 import ./rules { max_roles }
 
 pub type Rule = rules.Rule
@@ -51,10 +50,8 @@ WrongObjectCount is Shown {
 
 pub type Monitor {
   objects: ObjectHeap,
-  // These three have an item for each rule.
   rule_names: List<Text>,
-  programs: List<Program>,
-  pools: List<Pool>,
+  pools: Pools,
   events: List<EventKind>,
 }
 
@@ -66,14 +63,14 @@ type Listener { rule: Size, trigger: Size, roles: List<Size?>, shortcut: Shortcu
 
 // Events that have the same name in several rules are the same event.
 pub fn Monitor.new(rule_list: [Rule]) -> Monitor fails InvalidRule {
-  var rule_names = Set<Text>(), programs = List<Program>(), events = Map<Text, EventKind>()
+  var rule_names = Set<Text>(), pools = Pools.new(), events = Map<Text, EventKind>()
   for position, rule in rule_list {
     if rule_names.has(rule.name) {
       fail InvalidRule { rule: rule.name, flaw: :repeated_name(rule.name) }
     }
 
     rule_names.add(rule.name)
-    programs.push(Program.new(rules.compile(rule)))
+    pools.add_rule(rule)
     for trigger, event in rule.events {
       edit kind = events.get_or_insert(event.name, EventKind {
         name: event.name,
@@ -85,7 +82,7 @@ pub fn Monitor.new(rule_list: [Rule]) -> Monitor fails InvalidRule {
       }
 
       roles = event.roles.map(name => rule.role_of(name))
-      shortcut = programs[position].actions[trigger].shortcut()
+      shortcut = pools.programs[position].actions[trigger].shortcut()
       kind.listeners.push(Listener { rule: position, trigger, roles, shortcut })
     }
   }
@@ -93,8 +90,7 @@ pub fn Monitor.new(rule_list: [Rule]) -> Monitor fails InvalidRule {
   Monitor {
     objects: ObjectHeap.new(),
     rule_names: rule_names.keys(),
-    pools: programs.map(program => Pool.new(program)),
-    programs,
+    pools,
     events: events.values(),
   }
 }
@@ -136,7 +132,7 @@ pub inline fn Monitor.observe(edit self, event: Event, objects: [Object]) -> Lis
 inline fn Monitor.can_skip(self, event: Event, object: Object) -> Bool {
   kind = @events[event.position]
   kind.object_count == 1 and @objects.is_alive(object) and kind.listeners.all(listener => {
-    listener.shortcut is some(shortcut) and @pools[listener.rule].ignores(shortcut, object.slot)
+    listener.shortcut is some(shortcut) and @pools.ignores(listener.rule, shortcut, object.slot)
   })
 }
 
@@ -157,15 +153,10 @@ fn Monitor.apply(edit self, event: Event, objects: [Object]) -> List<Violation>
     }
 
     first = violations.size
-    edit pool = @pools[listener.rule]
-    program = @programs[listener.rule]
-    pool.observe(program.futures, program.actions[listener.trigger], key)
-    for report in pool.reports {
+    @pools.observe(listener.rule, listener.trigger, key, report => {
       involved = report.key[..report.depth].map(slot => @objects.object_at(slot))
       violations.push(Violation { rule: @rule_names[listener.rule], objects: involved })
-    }
-
-    pool.reports.clear()
+    })
 
     // Rows and slots both depend on when the collections were, but numbers don't.
     if violations.size - first > 1 { violations[first..].sort_with(comes_before) }
@@ -190,15 +181,13 @@ pub fn Monitor.collect(edit self) -> Freed {
 
   // A dead object's slot isn't reused while a watcher names it, or the next object there would
   // take over its past.
-  var named = BitSet.new()
-  for rule, edit pool in @pools { pool.sweep(@programs[rule].futures, dead, edit named) }
-  @objects.recycle(named)
+  @objects.recycle(@pools.sweep(dead))
   Freed { objects: before.0 - @object_count(), watchers: before.1 - @watcher_count() }
 }
 
 pub fn Monitor.object_count(self) -> Size { @objects.alive_count }
 
-pub fn Monitor.watcher_count(self) -> Size { @pools.sum(pool => pool.watcher_count()) }
+pub fn Monitor.watcher_count(self) -> Size { @pools.watcher_count() }
 
 // A freed watcher leaves a mark for as long as a later event could wrongly start it again.
-pub fn Monitor.mark_count(self) -> Size { @pools.sum(pool => pool.mark_count()) }
+pub fn Monitor.mark_count(self) -> Size { @pools.mark_count() }

@@ -221,3 +221,16 @@ test "a monitor with no rules still collects objects" {
   monitor.release(monitor.allocate())
   expect monitor.collect() == Freed { objects: 1, watchers: 0 }
 }
+
+test "rules that share a table keep their own watchers" {
+  // Only the first rule's watcher has a future once its changed plan is dead.
+  var monitor = Monitor.new([stale_roster(), stale_duty()])
+  (plan, roster) = (monitor.allocate(), monitor.allocate())
+  monitor.send_allowed("assign", [plan, roster])
+  monitor.send_allowed("change", [plan])
+  monitor.release(plan)
+  expect monitor.collect() == Freed { objects: 1, watchers: 1 }
+  monitor.send_allowed("issue", [roster, monitor.allocate()])
+  expect monitor.watcher_count() == 1
+  expect monitor.send("use", [roster]) == ["stale roster: [#0, #1]"]
+}
