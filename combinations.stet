@@ -127,6 +127,10 @@ pub inline fn Combinations.each_match(edit self, roles: RoleSet, key: Key, visit
   }
 }
 
+pub inline fn Combinations.each_with(self, role: Size, slot: Slot, visit: fn(Row)) {
+  if @heads[role].get(slot) is some(head) { @each_in_chain(role, head, visit) }
+}
+
 pub inline fn Combinations.each_row(self, visit: fn(Row)) {
   for row in 0..@row_count {
     if not @vacant.has(row) { visit(u32(row)) }

@@ -6,9 +6,10 @@
 // an event affects only some of a watcher's combinations, those split off as a deeper watcher.
 import bitset { BitSet }
 import ./combinations { Combinations, Key, Row }
+import ./deferred { Deferred }
 import ./futures { Futures }
 import ./level { Level }
-import ./program { Action, Program, Shortcut, Visit }
+import ./program { Action, Deferral, Program, Shortcut, Visit }
 import ./rules { Depth, RoleSet, State, Step }
 import ./singles { Singles }
 import ./tracing { Slot }
@@ -18,6 +19,8 @@ pub type Pool {
   singles: Singles,
   // There's a level for each depth from 2.
   levels: List<Level>,
+  // These are at the last depth, and aren't in its level.
+  deferred: Deferred = Deferred.new(),
   // The violations that haven't been passed on yet.
   pub reports: List<Report> = [],
   // Scratch space, which is kept so that an event needn't allocate.
@@ -44,7 +47,9 @@ pub fn Pool.new(program: Program, tables: [Size]) -> Pool {
 inline fn Pool.level(self, depth: Depth) -> edit Level { @levels[depth - 2] }
 
 // The root isn't counted, since it watches no object.
-pub fn Pool.watcher_count(self) -> Size { @singles.size + @levels.sum(level => level.size) }
+pub fn Pool.watcher_count(self) -> Size {
+  @singles.size + @deferred.size + @levels.sum(level => level.size)
+}
 
 pub fn Pool.mark_count(self) -> Size {
   @singles.mark_count + @levels.sum(level => level.marks.size)
@@ -62,15 +67,19 @@ pub inline fn Pool.ignores(self, shortcut: Shortcut, slot: Slot) -> Bool {
 pub fn Pool.observe(
   edit self,
   edit tables: [Combinations],
-  futures: Futures,
+  program: Program,
   action: Action,
   key: Key,
 ) {
+  is_deferred = @prepare(edit tables, program, action, key)
+  futures = program.futures
+
   // The deepest go first, so that a watcher which splits off doesn't get the event a second time.
   for visit in action.visits {
     if visit.depth == 0 {
       @visit_root(edit tables, futures, action, key)
     } else if visit.depth > 1 {
+      if is_deferred and visit.depth == action.depth - 1 { continue }
       @visit_level(edit tables, action, visit, key)
     } else if visit.roles != 0 {
       @visit_single(edit tables, futures, action, key)
@@ -81,6 +90,106 @@ pub fn Pool.observe(
         @visit_single(edit tables, futures, action, own)
       }
     }
+  }
+}
+
+// Writes the rows of the deferred watchers that the event could disturb. Returns true if it has
+// deferred the event's own children instead.
+inline fn Pool.prepare(
+  edit self,
+  edit tables: [Combinations],
+  program: Program,
+  action: Action,
+  key: Key,
+) -> Bool {
+  deferral = program.deferral else return false
+  hub = key[deferral.hub_role]
+  match action.preparation {
+    :nothing => {}
+    :write_family => @write_family(edit tables, deferral, hub)
+    :write_families(roles) => @write_families(edit tables, deferral, roles, key)
+    :defer => {
+      newcomer = key[action.depth - 1]
+      if @deferred.is_new(newcomer) {
+        @defer(tables, deferral, hub, newcomer)
+        return true
+      }
+
+      @write_family(edit tables, deferral, hub)
+    }
+  }
+
+  false
+}
+
+inline fn Pool.parent_level(self) -> read Level { @levels[@levels.size - 2] }
+
+// Visits each of the hub's watchers that the deferred event affects, with its child's state.
+inline fn Pool.each_parent(
+  self,
+  tables: [Combinations],
+  deferral: Deferral,
+  hub: Slot,
+  visit: fn(Row, State),
+) {
+  level = @parent_level()
+  tables[level.table].each_with(deferral.hub_role, hub, row => {
+    if level.state(row) is some(state) and deferral.trigger.affects(state) {
+      visit(row, deferral.trigger.steps[state].next)
+    }
+  })
+}
+
+inline fn Pool.defer(
+  edit self,
+  tables: [Combinations],
+  deferral: Deferral,
+  hub: Slot,
+  newcomer: Slot,
+) {
+  if @deferred.has_family(hub) { return @deferred.join_family(hub, newcomer) }
+  var parent_count: u32 = 0
+  @each_parent(tables, deferral, hub, (_, _) => { parent_count += 1 })
+  if parent_count > 0 { @deferred.start_family(hub, newcomer, parent_count) }
+}
+
+inline fn Pool.write_family(edit self, edit tables: [Combinations], deferral: Deferral, hub: Slot) {
+  if @deferred.has_family(hub) { @write_rows(edit tables, deferral, hub) }
+}
+
+fn Pool.write_families(
+  edit self,
+  edit tables: [Combinations],
+  deferral: Deferral,
+  roles: RoleSet,
+  key: Key,
+) {
+  if @deferred.size == 0 { return }
+  table = @parent_level().table
+  @found.clear()
+  tables[table].each_match(roles, key, row => @found.push(row))
+  for at in 0..@found.size {
+    @write_family(edit tables, deferral, tables[table].slot(@found[at], deferral.hub_role))
+  }
+}
+
+fn Pool.write_rows(edit self, edit tables: [Combinations], deferral: Deferral, hub: Slot) {
+  var parents = List<(Key, State)>()
+  @each_parent(tables, deferral, hub, (row, state) => {
+    parents.push((tables[@parent_level().table].key(row), state))
+  })
+
+  family = @deferred.remove_family(hub)
+  last_role = @levels.size
+  edit level = @level(last_role + 1)
+  edit table = tables[level.table]
+  for (parent, state) in parents {
+    var child = copy parent
+    family.each_newcomer(newcomer => {
+      child[last_role] = newcomer
+      row = table.find_or_add(child)
+      level.add(table, row, state)
+    })
   }
 }
 
@@ -172,6 +281,7 @@ inline fn Pool.split(
   row = table.find_or_add(child)
   if level.state(row) is not none { return }
   level.add(table, row, step.next)
+  if depth > 2 and depth == @levels.size + 1 { @deferred.note_written(child[depth - 1]) }
   if step.is_violation { @reports.push(Report { depth, key: child }) }
 }
 
@@ -198,6 +308,36 @@ pub fn Pool.sweep_marks(
   marks.remove_all(needless, BitSet.new())
   _ = marks.compact()
   @level(depth).marks = marks
+}
+
+// Frees each family that has a dead hub and no future, and writes the rows of the others that name
+// a dead object. The suspects are the parents' level's, and it hasn't been swept yet.
+pub fn Pool.sweep_deferred(
+  edit self,
+  edit tables: [Combinations],
+  program: Program,
+  suspects: [Suspect],
+  dead_slots: BitSet,
+) {
+  deferral = program.deferral else return
+  (table, futures) = (@parent_level().table, program.futures)
+  for suspect in suspects {
+    state = @parent_level().state(suspect.row) else continue
+    if not deferral.trigger.affects(state) { continue }
+
+    // If the parent goes too, its children need no marks: it leaves one if it could split off
+    // again.
+    can_free = rules.has_role(suspect.dead, deferral.hub_role)
+      and not futures.has_future(state, suspect.dead)
+      and not futures.has_future(deferral.trigger.steps[state].next, suspect.dead)
+    if not can_free {
+      @write_family(edit tables, deferral, tables[table].slot(suspect.row, deferral.hub_role))
+    }
+  }
+
+  @deferred.free_families(dead_slots)
+  for hub in @deferred.hubs_with(dead_slots) { @write_rows(edit tables, deferral, hub) }
+  @deferred.forget(dead_slots)
 }
 
 // Frees the suspects' watchers that have no future, and adds the rows of the others to `kept`.

@@ -63,7 +63,7 @@ pub inline fn Pools.ignores(self, rule: Size, shortcut: Shortcut, slot: Slot) ->
 pub inline fn Pools.observe(edit self, rule: Size, event: Size, key: Key, report: fn(Report)) {
   edit pool = @pools[rule]
   program = @programs[rule]
-  pool.observe(edit @tables, program.futures, program.actions[event], key)
+  pool.observe(edit @tables, program, program.actions[event], key)
   if pool.reports.is_empty() { return }
   for found in pool.reports { report(found) }
   pool.reports.clear()
@@ -98,7 +98,12 @@ fn Pools.sweep_table(edit self, at: Size, dead_slots: BitSet, edit named: BitSet
   }
 
   for rule in users {
-    futures = @programs[rule].futures
+    program = @programs[rule]
+    futures = program.futures
+    if depth == program.role_count - 1 {
+      @pools[rule].sweep_deferred(edit @tables, program, suspects, dead_slots)
+    }
+
     @pools[rule].sweep_marks(edit @tables, futures, depth, dead_slots)
     @pools[rule].sweep_watchers(edit @tables, futures, depth, suspects, edit kept)
   }

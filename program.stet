@@ -1,6 +1,6 @@
 // What's worked out from a rule in advance, so that an event has little left to decide.
 import ./futures { Futures }
-import ./rules { Depth, Machine, RoleSet, State, Trigger }
+import ./rules { Depth, Machine, RoleSet, State, Step, Trigger }
 
 pub data Program {
   role_count: Depth,
@@ -9,6 +9,7 @@ pub data Program {
   actions: List<Action>,
   // These are by depth, and then by state.
   entries: List<List<Entry>>,
+  deferral: Deferral?,
 }
 
 pub data Action {
@@ -17,7 +18,22 @@ pub data Action {
   depth: Depth,
   // The depths whose watchers it can affect, deepest first.
   visits: List<Visit>,
+  preparation: Preparation = :nothing,
 }
+
+// An event that gives the last role to watchers which have all the others, and whose children can
+// be deferred. It finds the parents by one role, the hub's.
+pub data Deferral { hub_role: Size, trigger: Trigger }
+
+// What an event does about the deferred watchers, before its visits.
+pub type Preparation =
+  | nothing
+  // It's the event that defers them.
+  | defer
+  // It writes the rows of its hub's family.
+  | write_family
+  // It writes the rows of each family that has a parent with its objects in these roles.
+  | write_families(RoleSet)
 
 pub data Visit {
   depth: Depth,
@@ -40,7 +56,7 @@ type Situation = (Depth, State)
 pub fn Program.new(machine: Machine) -> Program {
   (situations, futures) = (machine.situations(), Futures.new(machine))
   births = births_of(machine, situations)
-  actions = machine.triggers.map(trigger => Action {
+  var actions = machine.triggers.map(trigger => Action {
     trigger,
     depth: trigger.depth(),
     visits: visits_of(trigger, situations, births),
@@ -53,7 +69,57 @@ pub fn Program.new(machine: Machine) -> Program {
     })
   })
 
-  Program { role_count: machine.role_count, futures, actions, entries }
+  deferral = plan_deferral(edit actions, machine.role_count, situations, futures)
+  Program { role_count: machine.role_count, futures, actions, entries, deferral }
+}
+
+// Chooses an event whose children can be deferred, and gives every action its preparation.
+fn plan_deferral(
+  edit actions: [Action],
+  role_count: Depth,
+  situations: [Situation],
+  futures: Futures,
+) -> Deferral? {
+  if role_count < 3 { return none }
+  parent_depth = role_count - 1
+  for event in 0..actions.size {
+    trigger = copy actions[event].trigger
+    hub = trigger.roles & rules.first_roles(parent_depth)
+    if trigger.depth() < role_count or not hub.is_power_of_two() { continue }
+    parents = situations.filter(((at, state)) => at == parent_depth and trigger.affects(state))
+    steps = parents.map(((_, state)) => trigger.steps[state])
+
+    // A violation has to be reported now, and a finished watcher freed by the next collection.
+    if steps.is_empty() or steps.any(s => s.is_violation or not futures.has_future(s.next, 0)) {
+      continue
+    }
+
+    preparations = actions.filter_map(action => preparation_for(action, parent_depth, hub, steps))
+    if preparations.size < actions.size { continue }
+    for at, edit action in actions { action.preparation = preparations[at] }
+    actions[event].preparation = :defer
+    return Deferral { hub_role: hub.trailing_zeros(), trigger }
+  }
+
+  none
+}
+
+// The steps lead to the children's states. Returns none if the event has no way to find the
+// families that it could disturb.
+fn preparation_for(
+  action: Action,
+  parent_depth: Depth,
+  hub: RoleSet,
+  steps: [Step],
+) -> Preparation? {
+  adds_parents = action.depth == parent_depth and action.splits()
+  disturbs = adds_parents
+    or action.visits.any(visit => visit.depth == parent_depth)
+    or steps.any(step => action.trigger.affects(step.next))
+  roles = action.trigger.roles & rules.first_roles(parent_depth)
+  if not disturbs { return :nothing }
+  if (roles & hub) != 0 { return :write_family }
+  if adds_parents or roles == 0 { none } else { :write_families(roles) }
 }
 
 // Lists each depth and state that a watcher can have as it splits off.

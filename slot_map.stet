@@ -49,6 +49,12 @@ pub fn SlotMap.remove(edit self, slot: Slot) -> ignorable Value {
   @values[block_of(slot)].remove(rank_in(word, slot))
 }
 
+pub inline fn SlotMap.each(self, visit: fn(Slot, Value)) {
+  for block, word in @words {
+    each_slot(block, word, slot => visit(slot, @values[block][rank_in(word, slot)]))
+  }
+}
+
 // Visits the entries whose slots are in the set.
 pub inline fn SlotMap.each_among(self, slots: BitSet, visit: fn(Slot, Value)) {
   for block, word in @words {
