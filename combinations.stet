@@ -33,15 +33,16 @@ pub type Combinations {
   // For each role, the first row of each object's chain.
   heads: List<SlotMap<Row>>,
   indexes: List<HashIndex> = [],
-  vacant: BitSet = BitSet.new(),
-  // No row below this one is vacant.
-  lowest_vacant: Size = 0,
+  // The vacant rows are chained by their first cells, in which each is its own `previous`.
+  first_vacant: Row = no_row,
 }
 
 // Chains together the rows whose objects in some roles have the same hash.
 type HashIndex { roles: RoleSet, heads: Map<u64, Row> = Map(), neighbors: List<Neighbors> = [] }
 
 pub fn Combinations.new(width: Depth) -> Combinations {
+  require width > 0
+
   Combinations { width, heads: List.filled_by(width, _ => SlotMap<Row>.new()) }
 }
 
@@ -66,38 +67,50 @@ pub inline fn Combinations.roles_among(self, row: Row, slots: BitSet) -> RoleSet
 
 pub fn Combinations.find_or_add(edit self, key: Key) -> Row { @find(key) else @add(key) }
 
-// The combination mustn't be in the set already. It takes the lowest vacant row.
-pub fn Combinations.add(edit self, key: Key) -> ignorable Row {
-  row = @take_row()
-  for role, edit heads in @heads {
-    var next = no_row
-    if edit heads.get(key[role]) is some(head) {
-      next = replace(edit head, row)
-      @cells[Int(next) * @width + role].neighbors.previous = row
-    } else {
-      heads.add(key[role], row)
-    }
-
-    @cells[Int(row) * @width + role] = Cell { slot: key[role], neighbors: Neighbors { next } }
+// This is `find_or_add` for a width of two, which is the usual case, and is quicker with no loops.
+pub inline fn Combinations.find_or_add_pair(edit self, first: Slot, second: Slot) -> Row {
+  if @heads[0].has(first) and @heads[1].has(second) or not @indexes.is_empty() {
+    return @find_or_add([first, second, 0, 0, 0, 0, 0, 0])
   }
 
+  row = @take_row(2)
+  @chain(2, row, 0, first)
+  @chain(2, row, 1, second)
+  row
+}
+
+// The combination mustn't be in the set already.
+pub fn Combinations.add(edit self, key: Key) -> ignorable Row {
+  row = @take_row(@width)
+  for role in 0..@width { @chain(@width, row, role, key[role]) }
   for edit index in @indexes { index.add(row, key) }
   row
 }
 
-inline fn Combinations.take_row(edit self) -> Row {
+// These two take the width, so that a constant can be folded in.
+inline fn Combinations.take_row(edit self, width: Depth) -> Row {
   @size += 1
-  if @size <= @row_count {
-    row = @vacant.first_from(@lowest_vacant) else panic("a row is vacant")
-    @vacant.remove(row)
-    @lowest_vacant = row + 1
-    return u32(row)
+  if @first_vacant != no_row {
+    return replace(edit @first_vacant, @cells[Int(@first_vacant) * width].neighbors.next)
   }
 
   if @row_count == no_row { panic("a rule has 2^32 watchers") }
-  @cells.grow_by(@width, Cell { slot: 0, neighbors: Neighbors {} })
+  for _ in 0..width { @cells.push(Cell { slot: 0, neighbors: Neighbors {} }) }
   @row_count += 1
   u32(@row_count - 1)
+}
+
+inline fn Combinations.chain(edit self, width: Depth, row: Row, role: Size, slot: Slot) {
+  var next = no_row
+  edit heads = @heads[role]
+  if heads.has(slot) {
+    next = replace(edit heads.at(slot), row)
+    @cells[Int(next) * width + role].neighbors.previous = row
+  } else {
+    heads.add(slot, row)
+  }
+
+  @cells[Int(row) * width + role] = Cell { slot, neighbors: Neighbors { next } }
 }
 
 pub fn Combinations.find(edit self, key: Key) -> Row? {
@@ -133,7 +146,7 @@ pub inline fn Combinations.each_with(self, role: Size, slot: Slot, visit: fn(Row
 
 pub inline fn Combinations.each_row(self, visit: fn(Row)) {
   for row in 0..@row_count {
-    if not @vacant.has(row) { visit(u32(row)) }
+    if @cell(u32(row), 0).neighbors.previous != row { visit(u32(row)) }
   }
 }
 
@@ -197,12 +210,13 @@ pub fn Combinations.remove_all(edit self, rows: BitSet, unnamed: BitSet) {
       key = @key(row)
       for edit index in @indexes { index.remove(row, key) }
     }
+
+    @cell(row, 0).neighbors = Neighbors { next: @first_vacant, previous: row }
+    @first_vacant = row
+    @size -= 1
   }
 
   for edit heads in @heads { heads.remove_all(unnamed) }
-  @vacant.add_all(rows)
-  @size -= rows.count()
-  @lowest_vacant = 0
 }
 
 fn Combinations.unchain(edit self, row: Row, role: Size) {

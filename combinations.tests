@@ -56,16 +56,6 @@ test "every set of roles finds what a search of a plain map finds" {
   if spread == 7 { expect not set.indexes.is_empty() }
 }
 
-test "there's one combination of no objects" {
-  var set = Combinations.new(0)
-  key = key_of([])
-  expect set.find(key) is none
-  set.add(key)
-  expect set.find(key) == 0 and set.rows_matching(0, key) == [0]
-  set.remove_all(BitSet.of([0]), BitSet.new())
-  expect set.find(key) is none
-}
-
 test "removing rows gives back their memory" {
   var set = Combinations.new(1), rows = BitSet.new().complement(1000)
   for slot in 0..1000 { set.add(key_of([slot])) }

@@ -57,11 +57,56 @@ pub fn Pool.mark_count(self) -> Size {
 
 // Whether the shortcut shows that its event does nothing to this object's watchers.
 pub inline fn Pool.ignores(self, shortcut: Shortcut, slot: Slot) -> Bool {
-  match shortcut {
-    :unless_on_alert(depth, role) => not @level(depth).is_on_alert(role, slot)
-    :if_marked => @singles.marks.has(slot)
+  // A `match` would be an indirect jump, which is slower when events come in no order.
+  if shortcut is :skip_unless_on_alert(depth, role) {
+    return not @level(depth).is_on_alert(role, slot)
   }
+
+  shortcut is :skip_if_marked | :start_single(_) and @singles.marks.has(slot)
 }
+
+// These three carry out shortcuts, and return false if the event has to make its visits.
+pub inline fn Pool.start_single(edit self, futures: Futures, slot: Slot, state: State) -> Bool {
+  if @singles.has_split_off(slot) { return false }
+  @singles.add(futures, slot, state)
+  true
+}
+
+pub inline fn Pool.start_pair(edit self, table: Combinations, row: Row, state: State) -> Bool {
+  edit level = @level(2)
+  if level.state(row) is not none { return false }
+  level.add(table, row, state)
+  true
+}
+
+pub inline fn Pool.join_family(
+  edit self,
+  tables: [Combinations],
+  program: Program,
+  hub: Slot,
+  newcomer: Slot,
+) -> Bool {
+  if not @deferred.is_new(newcomer) { return false }
+  if @deferred.has_family(hub) {
+    @deferred.join_family(hub, newcomer)
+  } else {
+    @start_family(
+      tables,
+      program.deferral else panic("only a deferral has families"),
+      hub,
+      newcomer,
+    )
+  }
+
+  true
+}
+
+// Whether `start_pair` may be used for these objects.
+pub inline fn Pool.can_start_pair(self, first: Slot, second: Slot) -> Bool {
+  @level(2).marks.size == 0 and not @deferred.has_family(first) and not @deferred.has_family(second)
+}
+
+pub inline fn Pool.pair_table(self) -> Size { @level(2).table }
 
 // Applies an event whose objects are in the key, and adds its violations to `reports`.
 pub fn Pool.observe(
@@ -109,12 +154,7 @@ inline fn Pool.prepare(
     :write_family => @write_family(edit tables, deferral, hub)
     :write_families(roles) => @write_families(edit tables, deferral, roles, key)
     :defer => {
-      newcomer = key[action.depth - 1]
-      if @deferred.is_new(newcomer) {
-        @defer(tables, deferral, hub, newcomer)
-        return true
-      }
-
+      if @join_family(tables, program, hub, key[action.depth - 1]) { return true }
       @write_family(edit tables, deferral, hub)
     }
   }
@@ -140,14 +180,13 @@ inline fn Pool.each_parent(
   })
 }
 
-inline fn Pool.defer(
+fn Pool.start_family(
   edit self,
   tables: [Combinations],
   deferral: Deferral,
   hub: Slot,
   newcomer: Slot,
 ) {
-  if @deferred.has_family(hub) { return @deferred.join_family(hub, newcomer) }
   var parent_count: u32 = 0
   @each_parent(tables, deferral, hub, (_, _) => { parent_count += 1 })
   if parent_count > 0 { @deferred.start_family(hub, newcomer, parent_count) }

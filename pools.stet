@@ -3,7 +3,7 @@
 // Rules that start their watchers by the same events watch much the same combinations. They share
 // a table of those, and each keeps only its states.
 import bitset { BitSet }
-import ./combinations { Combinations, Key }
+import ./combinations { Combinations, Row }
 import ./pool { Pool, Report, Suspect }
 import ./program { Program, Shortcut }
 import ./rules { Depth, Rule }
@@ -11,7 +11,7 @@ import ./tracing { Slot }
 
 pub type Pools {
   // These two have an item for each rule.
-  pub readonly programs: List<Program> = [],
+  programs: List<Program> = [],
   pools: List<Pool> = [],
   // These two have an item for each table.
   tables: List<Combinations> = [],
@@ -22,9 +22,22 @@ pub type Pools {
 // includes the shallower depths' events, since those supply the other objects.
 data Origin { depth: Depth, events: List<(Text, List<Int>)> }
 
+// One rule's part in an event.
+pub type Listener {
+  pub readonly rule: Size,
+  // The event's position among the rule's.
+  event: Size,
+  // The role that the rule gives to each of the event's objects, if any.
+  roles: List<Size?>,
+  shortcut: Shortcut,
+  // Whether the event has two objects, and the second has the earlier role.
+  is_reversed: Bool,
+}
+
 pub fn Pools.new() -> Pools { Pools {} }
 
-pub fn Pools.add_rule(edit self, rule: Rule) fails rules.InvalidRule {
+// Returns a listener for each of the rule's events.
+pub fn Pools.add_rule(edit self, rule: Rule) -> ignorable List<Listener> fails rules.InvalidRule {
   program = Program.new(rules.compile(rule))
   var tables = List<Size>()
   for depth in 2..=program.role_count {
@@ -34,8 +47,21 @@ pub fn Pools.add_rule(edit self, rule: Rule) fails rules.InvalidRule {
     tables.push(table)
   }
 
+  listeners = List.filled_by(rule.events.size, event => {
+    roles = rule.events[event].roles.map(name => rule.role_of(name))
+    is_reversed = roles is [some(first), some(second)] and second < first
+    Listener {
+      rule: @pools.size,
+      event,
+      shortcut: program.shortcut(event, roles),
+      roles,
+      is_reversed,
+    }
+  })
+
   @pools.push(Pool.new(program, tables))
   @programs.push(program)
+  listeners
 }
 
 fn origin_of(rule: Rule, program: Program, depth: Depth) -> Origin {
@@ -54,16 +80,68 @@ pub fn Pools.watcher_count(self) -> Size { @pools.sum(pool => pool.watcher_count
 
 pub fn Pools.mark_count(self) -> Size { @pools.sum(pool => pool.mark_count()) }
 
-pub inline fn Pools.ignores(self, rule: Size, shortcut: Shortcut, slot: Slot) -> Bool {
-  @pools[rule].ignores(shortcut, slot)
+pub inline fn Pools.ignores(self, listener: Listener, slot: Slot) -> Bool {
+  @pools[listener.rule].ignores(listener.shortcut, slot)
 }
 
-// Applies one of a rule's events, whose objects are in the key. It reports the violations in an
-// order that may depend on earlier collections.
-pub inline fn Pools.observe(edit self, rule: Size, event: Size, key: Key, report: fn(Report)) {
-  edit pool = @pools[rule]
-  program = @programs[rule]
-  pool.observe(edit @tables, program, program.actions[event], key)
+// These two take each listener's shortcut in turn until one doesn't apply, and return how many did.
+pub inline fn Pools.take_shortcuts_of_one(edit self, listeners: [Listener], slot: Slot) -> Size {
+  for done, listener in listeners {
+    edit pool = @pools[listener.rule]
+    is_started = listener.shortcut is :start_single(state)
+      and pool.start_single(@programs[listener.rule].futures, slot, state)
+    if not is_started and not pool.ignores(listener.shortcut, slot) { return done }
+  }
+
+  listeners.size
+}
+
+pub inline fn Pools.take_shortcuts_of_two(
+  edit self,
+  listeners: [Listener],
+  a: Slot,
+  b: Slot,
+) -> Size {
+  // Rules that share a table give these objects the same roles, so they can share the search too.
+  var searched_table = -1, row: Row = 0
+  for done, listener in listeners {
+    (first, second) = if listener.is_reversed { (b, a) } else { (a, b) }
+    edit pool = @pools[listener.rule]
+    if listener.shortcut is :start_pair(state) {
+      if not pool.can_start_pair(first, second) { return done }
+      at = pool.pair_table()
+      edit table = @tables[at]
+      if at != searched_table {
+        (searched_table, row) = (at, table.find_or_add_pair(first, second))
+      }
+
+      if not pool.start_pair(table, row, state) { return done }
+    } else if listener.shortcut is :join_family {
+      if not pool.join_family(@tables, @programs[listener.rule], first, second) { return done }
+    } else {
+      return done
+    }
+  }
+
+  listeners.size
+}
+
+// Applies an event to one rule. It reports the violations in an order that may depend on earlier
+// collections.
+pub inline fn Pools.observe(
+  edit self,
+  listener: Listener,
+  slot_at: fn(Size) -> Slot,
+  report: fn(Report),
+) {
+  var key = [u32(0); rules.max_roles]
+  for at, found in listener.roles {
+    if found is some(role) { key[role] = slot_at(at) }
+  }
+
+  edit pool = @pools[listener.rule]
+  program = @programs[listener.rule]
+  pool.observe(edit @tables, program, program.actions[listener.event], key)
   if pool.reports.is_empty() { return }
   for found in pool.reports { report(found) }
   pool.reports.clear()

@@ -168,16 +168,57 @@ fn alerted_roles(actions: [Action], depth: Depth, state: State) -> RoleSet {
 
 pub fn Action.splits(self) -> Bool { @visits.any(visit => visit.depth < @depth) }
 
-// A quick test that shows most events of one object to do nothing.
-pub type Shortcut = unless_on_alert(Depth, Size) | if_marked
+// A quick way to deal with the usual case of an event of one or two objects, which is never a
+// violation. If it doesn't apply, it changes nothing, and the event makes its visits as usual.
+pub type Shortcut =
+  | no_shortcut
+  // Nothing happens if the object has no watchers on alert at this depth, in this role.
+  | skip_unless_on_alert(Depth, Depth)
+  // Nothing happens if the object is marked.
+  | skip_if_marked
+  // The same, and an object that's new to the rule gets a watcher in this state.
+  | start_single(State)
+  // A pair that's new to the rule gets a watcher in this state.
+  | start_pair(State)
+  // The first object is a hub, and the second is its newcomer.
+  | join_family
 
-// Returns the shortcut for an event whose object plays a role, if there is one.
-pub fn Action.shortcut(self) -> Shortcut? {
-  if @visits is [visit] and visit.is_alerted {
-    return :unless_on_alert(visit.depth, visit.roles.trailing_zeros())
+// The roles are those of the event's objects. A shortcut takes the objects in the roles' order.
+pub fn Program.shortcut(self, event: Size, roles: [Size?]) -> Shortcut {
+  action = @actions[event]
+  if roles.size != action.trigger.roles.count_ones() { return :no_shortcut }
+  if roles.size == 1 and action.visits is [visit] and visit.is_alerted {
+    return :skip_unless_on_alert(visit.depth, visit.roles.trailing_zeros())
   }
 
-  if @depth == 1 and @visits.all(visit => visit.depth <= 1) { :if_marked } else { none }
+  if roles.size == 2 and action.preparation is :defer {
+    if action.visits.all(visit => visit.depth >= @role_count - 1) { return :join_family }
+  }
+
+  // The rest are for an event that has all the roles of the watchers that it can affect.
+  if roles.size != action.depth or action.visits.any(visit => visit.depth > action.depth) {
+    return :no_shortcut
+  }
+
+  start = @start_by(action)
+  if action.depth == 1 {
+    return start.map(state => Shortcut.start_single(state)) else :skip_if_marked
+  }
+
+  has_singles = @actions.any(other => other.depth == 1 and other.splits())
+  if action.depth == 2 and not has_singles and start is some(state) { return :start_pair(state) }
+  :no_shortcut
+}
+
+// If the action always splits a watcher off from the root with no violation, returns its state.
+fn Program.start_by(self, action: Action) -> State? {
+  root_can_move = @actions.any(other => other.depth == 0 and other.visits.any(v => v.depth == 0))
+  step = action.trigger.steps[rules.start_state]
+  if root_can_move or step.is_violation or step.next == rules.start_state {
+    none
+  } else {
+    step.next
+  }
 }
 
 // Whether some event that lacks the first role can affect a watcher that has met only that one.

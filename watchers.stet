@@ -6,10 +6,10 @@
 
 pub module
 
+import hint
 import ./heap { ObjectHeap }
-import ./pools { Pools }
-import ./program { Shortcut }
-import ./rules { max_roles }
+import ./pools { Listener, Pools }
+import ./rules
 
 pub type Rule = rules.Rule
 pub type EventRoles = rules.EventRoles
@@ -58,20 +58,17 @@ pub type Monitor {
 // The listeners are in the order of their rules.
 type EventKind { name: Text, object_count: Size, listeners: List<Listener> = [] }
 
-// `roles` has the role that the rule gives to each of the event's objects, if any.
-type Listener { rule: Size, trigger: Size, roles: List<Size?>, shortcut: Shortcut? }
-
 // Events that have the same name in several rules are the same event.
 pub fn Monitor.new(rule_list: [Rule]) -> Monitor fails InvalidRule {
   var rule_names = Set<Text>(), pools = Pools.new(), events = Map<Text, EventKind>()
-  for position, rule in rule_list {
+  for rule in rule_list {
     if rule_names.has(rule.name) {
       fail InvalidRule { rule: rule.name, flaw: :repeated_name(rule.name) }
     }
 
     rule_names.add(rule.name)
-    pools.add_rule(rule)
-    for trigger, event in rule.events {
+    listeners = pools.add_rule(rule)
+    for at, event in rule.events {
       edit kind = events.get_or_insert(event.name, EventKind {
         name: event.name,
         object_count: event.roles.size,
@@ -81,9 +78,7 @@ pub fn Monitor.new(rule_list: [Rule]) -> Monitor fails InvalidRule {
         fail InvalidRule { rule: rule.name, flaw: :different_object_count(event.name) }
       }
 
-      roles = event.roles.map(name => rule.role_of(name))
-      shortcut = pools.programs[position].actions[trigger].shortcut()
-      kind.listeners.push(Listener { rule: position, trigger, roles, shortcut })
+      kind.listeners.push(listeners[at])
     }
   }
 
@@ -124,20 +119,50 @@ pub fn Monitor.is_alive(self, object: Object) -> Bool { @objects.is_alive(object
 // Returns the event's violations, in the order of the rules and then of the objects' numbers.
 pub inline fn Monitor.observe(edit self, event: Event, objects: [Object]) -> List<Violation>
     fails Misuse | WrongObjectCount {
-  if objects is [object] and @can_skip(event, object) { return [] }
-  @apply(event, objects)
+  var done = 0
+  if objects is [object] {
+    if @can_skip(event, object) { return [] }
+    done = @take_shortcuts_of_one(event, object) else return []
+  } else if objects is [first, second] {
+    done = @take_shortcuts_of_two(event, first, second) else return []
+  }
+
+  @apply(event, objects, done)
 }
 
 // Most events change nothing. This tells so from a few bits, without reading any watcher.
 inline fn Monitor.can_skip(self, event: Event, object: Object) -> Bool {
   kind = @events[event.position]
-  kind.object_count == 1 and @objects.is_alive(object) and kind.listeners.all(listener => {
-    listener.shortcut is some(shortcut) and @pools.ignores(listener.rule, shortcut, object.slot)
-  })
+  kind.object_count == 1
+    and @objects.is_alive(object)
+    and kind.listeners.all(listener => @pools.ignores(listener, object.slot))
 }
 
-fn Monitor.apply(edit self, event: Event, objects: [Object]) -> List<Violation>
+// These two return the first listener that's still to be given the event, if there is one. They
+// leave a call that has to be refused to `apply`.
+fn Monitor.take_shortcuts_of_one(edit self, event: Event, object: Object) -> Size? {
+  hint.no_inline()
+  kind = @events[event.position]
+  if kind.object_count != 1 or not @objects.is_alive(object) { return 0 }
+  done = @pools.take_shortcuts_of_one(kind.listeners, object.slot)
+  if done < kind.listeners.size { done } else { none }
+}
+
+fn Monitor.take_shortcuts_of_two(edit self, event: Event, first: Object, second: Object) -> Size? {
+  hint.no_inline()
+  kind = @events[event.position]
+  if kind.object_count != 2 or not @objects.is_alive(first) or not @objects.is_alive(second) {
+    return 0
+  }
+
+  done = @pools.take_shortcuts_of_two(kind.listeners, first.slot, second.slot)
+  if done < kind.listeners.size { done } else { none }
+}
+
+// Gives the event to each listener but the first few, which are done.
+fn Monitor.apply(edit self, event: Event, objects: [Object], done: Size) -> List<Violation>
     fails Misuse | WrongObjectCount {
+  hint.no_inline()
   kind = @events[event.position]
   if objects.size != kind.object_count {
     fail WrongObjectCount { event: kind.name, expected: kind.object_count, given: objects.size }
@@ -146,17 +171,16 @@ fn Monitor.apply(edit self, event: Event, objects: [Object]) -> List<Violation>
   for object in objects { @objects.check_alive(object) }
 
   var violations = List<Violation>()
-  for listener in kind.listeners {
-    var key = [u32(0); max_roles]
-    for at, object in objects {
-      if listener.roles[at] is some(role) { key[role] = object.slot }
-    }
-
+  for listener in kind.listeners[done..] {
     first = violations.size
-    @pools.observe(listener.rule, listener.trigger, key, report => {
-      involved = report.key[..report.depth].map(slot => @objects.object_at(slot))
-      violations.push(Violation { rule: @rule_names[listener.rule], objects: involved })
-    })
+    @pools.observe(
+      listener,
+      at => objects[at].slot,
+      report => {
+        involved = report.key[..report.depth].map(slot => @objects.object_at(slot))
+        violations.push(Violation { rule: @rule_names[listener.rule], objects: involved })
+      },
+    )
 
     // Rows and slots both depend on when the collections were, but numbers don't.
     if violations.size - first > 1 { violations[first..].sort_with(comes_before) }
