@@ -31,9 +31,17 @@ pub inline fn Alerts.retain(edit self, slot: Slot, keep: fn(Row) -> Bool) {
   if rows.is_empty() { @rows.remove(slot) }
 }
 
-pub inline fn Alerts.remove_all(edit self, freed: BitSet, slot_of: fn(Row) -> Slot) {
-  var leaving = copy freed, slots = BitSet.new()
-  leaving.retain_all(@listed)
-  for row in leaving.iter() { slots.add(slot_of(u32(row))) }
-  for slot in slots.iter() { @retain(u32(slot), row => not freed.has(row)) }
+// Of these rows, takes off alert the ones whose watchers have been freed.
+pub inline fn Alerts.remove_freed(
+  edit self,
+  rows: BitSet,
+  is_freed: fn(Row) -> Bool,
+  slot_of: fn(Row) -> Slot,
+) {
+  var listed = copy @listed
+  listed.retain_all(rows)
+  for found in listed.iter() {
+    row = u32(found)
+    if @listed.has(row) and is_freed(row) { @retain(slot_of(row), other => not is_freed(other)) }
+  }
 }

@@ -21,3 +21,23 @@ pub inline fn each_slot(block: Size, word: u64, visit: fn(Slot)) {
     left &= left - 1
   }
 }
+
+// A set of slots that also lists the blocks which have any, so that a pass over it skips the rest.
+pub type SparseSlots { pub readonly slots: BitSet, blocks: List<u32> }
+
+pub fn SparseSlots.new(take slots: BitSet) -> SparseSlots {
+  var blocks = List<u32>()
+  for block, word in slots.key() {
+    if word != 0 { blocks.push(u32(block)) }
+  }
+
+  SparseSlots { slots, blocks }
+}
+
+pub inline fn SparseSlots.has(self, slot: Slot) -> Bool { @slots.has(slot) }
+
+pub fn SparseSlots.remove(edit self, slot: Slot) -> ignorable Bool { @slots.remove(slot) }
+
+pub inline fn SparseSlots.each_word(self, visit: fn(Size, u64)) {
+  for block in @blocks { visit(block, word_of(@slots, block)) }
+}

@@ -3,6 +3,7 @@
 // The rows that have the same object in a role are chained together, and the chain starts from
 // that object's slot. That finds them with no hashing, and lets a row be removed by itself.
 import bitset { BitSet }
+import ./blocks { SparseSlots }
 import ./rules { Depth, RoleSet, has_role, max_roles }
 import ./slot_map { SlotMap }
 import ./tracing { Slot }
@@ -59,7 +60,11 @@ pub fn Combinations.key(self, row: Row) -> Key {
 }
 
 // Returns the roles in which the row has one of these objects.
-pub inline fn Combinations.roles_among(self, row: Row, slots: BitSet) -> RoleSet {
+pub inline fn Combinations.roles_among(self, row: Row, slots: SparseSlots) -> RoleSet {
+  if @width == 2 {
+    return u8(Int(slots.has(@slot(row, 0))) + 2 * Int(slots.has(@slot(row, 1))))
+  }
+
   var roles: RoleSet = 0
   for role in 0..@width { roles |= u8(Int(slots.has(@slot(row, role))) << role) }
   roles
@@ -191,32 +196,34 @@ fn Combinations.index_on(edit self, roles: RoleSet) -> Size {
 }
 
 // Adds each row that has one of these objects.
-pub fn Combinations.find_naming(self, slots: BitSet, edit rows: BitSet) {
+pub fn Combinations.find_naming(self, slots: SparseSlots, edit rows: BitSet) {
   for role, heads in @heads {
     heads.each_among(slots, (_, head) => @each_in_chain(role, head, row => rows.add(row)))
   }
 }
 
-// The rows have to include every one that names a slot in `unnamed`. Those slots' chains are
-// dropped whole, which is quicker than taking each row out of them.
-pub fn Combinations.remove_all(edit self, rows: BitSet, unnamed: BitSet) {
-  for found in rows.iter() {
-    row = u32(found)
-    for role in 0..@width {
-      if not unnamed.has(@slot(row, role)) { @unchain(row, role) }
-    }
-
-    if not @indexes.is_empty() {
-      key = @key(row)
-      for edit index in @indexes { index.remove(row, key) }
-    }
-
-    @cell(row, 0).neighbors = Neighbors { next: @first_vacant, previous: row }
-    @first_vacant = row
-    @size -= 1
+// Takes the row out of its chains in these roles. Each of its others has to be dropped whole, by
+// `drop_chains`, which is quicker than taking out each of its rows.
+pub inline fn Combinations.remove(edit self, row: Row, chained_roles: RoleSet) {
+  var left = chained_roles
+  while left != 0 {
+    @unchain(row, left.trailing_zeros())
+    left &= left - 1
   }
 
-  for edit heads in @heads { heads.remove_all(unnamed) }
+  for at in 0..@indexes.size {
+    key = @key(row)
+    @indexes[at].remove(row, key)
+  }
+
+  @cell(row, 0).neighbors = Neighbors { next: @first_vacant, previous: row }
+  @first_vacant = row
+  @size -= 1
+}
+
+// Every row that has one of these objects has to have been removed.
+pub fn Combinations.drop_chains(edit self, slots: SparseSlots) {
+  for edit heads in @heads { heads.remove_all(slots) }
 }
 
 fn Combinations.unchain(edit self, row: Row, role: Size) {

@@ -35,7 +35,7 @@ test "every set of roles finds what a search of a plain map finds" {
 
     if found is none { expect model.put(set.add(key), key) is none }
     if step % 150 == 0 {
-      unnamed = BitSet.of([Size(key[0])])
+      unnamed = SparseSlots.new(BitSet.of([Size(key[0])]))
       var rows = BitSet.new()
       set.find_naming(unnamed, edit rows)
       for row, other in model {
@@ -43,7 +43,11 @@ test "every set of roles finds what a search of a plain map finds" {
         if other[1] % 3 == key[1] % 3 { rows.add(row) }
       }
 
-      set.remove_all(rows, unnamed)
+      for row in rows.iter() {
+        set.remove(u32(row), 0b111 & ~set.roles_among(u32(row), unnamed))
+      }
+
+      set.drop_chains(unnamed)
       model.retain((row, _) => not rows.has(row))
     }
 
@@ -57,11 +61,13 @@ test "every set of roles finds what a search of a plain map finds" {
 }
 
 test "removing rows gives back their memory" {
-  var set = Combinations.new(1), rows = BitSet.new().complement(1000)
+  var set = Combinations.new(1)
   for slot in 0..1000 { set.add(key_of([slot])) }
   expect set.compact() is none
-  rows.remove(500)
-  set.remove_all(rows, BitSet.new())
+  for row in 0..1000 {
+    if row != 500 { set.remove(u32(row), 0b1) }
+  }
+
   expect set.compact() == [500]
   expect set.find(key_of([500])) == 0 and set.cells.size == 1
 }

@@ -5,6 +5,7 @@
 // the parents stay as they are, that gives each child's objects and state. The rows are written
 // when an event or a death might tell the children apart, or change their parents.
 import bitset { BitSet }
+import ./blocks { SparseSlots }
 import ./slot_map { SlotMap }
 import ./tracing { Slot }
 
@@ -76,7 +77,7 @@ pub fn Deferred.remove_family(edit self, hub: Slot) -> Family {
 }
 
 // Frees the families whose hubs are dead.
-pub fn Deferred.free_families(edit self, dead_slots: BitSet) {
+pub fn Deferred.free_families(edit self, dead_slots: SparseSlots) {
   @families.each_among(dead_slots, (_, family) => {
     family.each_newcomer(slot => {
       @waiting.remove(slot)
@@ -88,9 +89,9 @@ pub fn Deferred.free_families(edit self, dead_slots: BitSet) {
 }
 
 // Lists the hubs of the families that have one of these newcomers.
-pub fn Deferred.hubs_with(self, slots: BitSet) -> List<Slot> {
+pub fn Deferred.hubs_with(self, slots: SparseSlots) -> List<Slot> {
   var hubs = List<Slot>()
-  if not @waiting.has_any(slots) { return hubs }
+  if not @waiting.has_any(slots.slots) { return hubs }
   @families.each((hub, family) => {
     var has_one = false
     family.each_newcomer(slot => { has_one = has_one or slots.has(slot) })
@@ -101,4 +102,4 @@ pub fn Deferred.hubs_with(self, slots: BitSet) -> List<Slot> {
 }
 
 // The slots may go to new objects.
-pub fn Deferred.forget(edit self, dead_slots: BitSet) { @written.remove_all(dead_slots) }
+pub fn Deferred.forget(edit self, dead_slots: SparseSlots) { @written.remove_all(dead_slots.slots) }

@@ -79,11 +79,18 @@ fn Level.alert(edit self, table: Combinations, row: Row, roles: RoleSet) {
   }
 }
 
-// The rows have to include the finished ones, and to be in the table still.
-pub fn Level.remove_all(edit self, table: Combinations, rows: BitSet) {
-  for role, edit alerts in @alerts { alerts.remove_all(rows, row => table.slot(row, role)) }
-  for row in rows.iter() { @states.remove(u32(row)) }
-  @size -= rows.count()
+// Call `end_sweep` once all of a sweep's watchers have been removed.
+pub inline fn Level.remove(edit self, row: Row) {
+  @states.remove(row)
+  @size -= 1
+}
+
+// The rows are the ones that were swept, and have to be in the table still.
+pub fn Level.end_sweep(edit self, table: Combinations, rows: BitSet) {
+  for role, edit alerts in @alerts {
+    alerts.remove_freed(rows, row => @states.get(row) is none, row => table.slot(row, role))
+  }
+
   @finished.clear()
 }
 

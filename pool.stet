@@ -5,6 +5,7 @@
 // unless a deeper watcher does. The one watcher at depth 0, the root, stands for all the rest. When
 // an event affects only some of a watcher's combinations, those split off as a deeper watcher.
 import bitset { BitSet }
+import ./blocks { SparseSlots }
 import ./combinations { Combinations, Key, Row }
 import ./deferred { Deferred }
 import ./futures { Futures }
@@ -31,7 +32,7 @@ pub type Pool {
 pub data Report { depth: Depth, key: Key }
 
 // A row that a sweep has to look at, and its roles whose objects are dead.
-pub data Suspect { row: Row, dead: RoleSet }
+pub data Suspect { row: Row, dead: RoleSet, is_kept: Bool = false }
 
 // It takes the position of a table for each depth from 2.
 pub fn Pool.new(program: Program, tables: [Size]) -> Pool {
@@ -324,7 +325,12 @@ inline fn Pool.split(
   if step.is_violation { @reports.push(Report { depth, key: child }) }
 }
 
-pub fn Pool.sweep_singles(edit self, futures: Futures, dead_slots: BitSet, edit named: BitSet) {
+pub fn Pool.sweep_singles(
+  edit self,
+  futures: Futures,
+  dead_slots: SparseSlots,
+  edit named: BitSet,
+) {
   @singles.sweep(futures, @root, dead_slots, edit named)
 }
 
@@ -335,16 +341,17 @@ pub fn Pool.sweep_marks(
   edit tables: [Combinations],
   futures: Futures,
   depth: Depth,
-  dead_slots: BitSet,
+  dead_slots: SparseSlots,
 ) {
   if @level(depth).marks.size == 0 { return }
-  var marks = replace(edit @level(depth).marks, Combinations.new(depth)), needless = BitSet.new()
+  var marks = replace(edit @level(depth).marks, Combinations.new(depth))
+  var needless = List<Row>()
   marks.each_row(row => {
     dead = marks.roles_among(row, dead_slots)
-    if not @needs_mark(edit tables, futures, depth, marks.key(row), dead) { needless.add(row) }
+    if not @needs_mark(edit tables, futures, depth, marks.key(row), dead) { needless.push(row) }
   })
 
-  marks.remove_all(needless, BitSet.new())
+  for row in needless { marks.remove(row, rules.first_roles(depth)) }
   _ = marks.compact()
   @level(depth).marks = marks
 }
@@ -356,19 +363,20 @@ pub fn Pool.sweep_deferred(
   edit tables: [Combinations],
   program: Program,
   suspects: [Suspect],
-  dead_slots: BitSet,
+  dead_slots: SparseSlots,
 ) {
   deferral = program.deferral else return
   (table, futures) = (@parent_level().table, program.futures)
   for suspect in suspects {
     state = @parent_level().state(suspect.row) else continue
-    if not deferral.trigger.affects(state) { continue }
+    step = deferral.trigger.steps[state]
+    if step.next == state { continue }
 
     // If the parent goes too, its children need no marks: it leaves one if it could split off
     // again.
     can_free = rules.has_role(suspect.dead, deferral.hub_role)
       and not futures.has_future(state, suspect.dead)
-      and not futures.has_future(deferral.trigger.steps[state].next, suspect.dead)
+      and not futures.has_future(step.next, suspect.dead)
     if not can_free {
       @write_family(edit tables, deferral, tables[table].slot(suspect.row, deferral.hub_role))
     }
@@ -379,30 +387,34 @@ pub fn Pool.sweep_deferred(
   @deferred.forget(dead_slots)
 }
 
-// Frees the suspects' watchers that have no future, and adds the rows of the others to `kept`.
+// Frees the suspects' watchers that have no future, and says that the others are kept. The rows are
+// the suspects' too.
 pub fn Pool.sweep_watchers(
   edit self,
   edit tables: [Combinations],
   futures: Futures,
   depth: Depth,
-  suspects: [Suspect],
-  edit kept: BitSet,
+  rows: BitSet,
+  edit suspects: [Suspect],
 ) {
-  table = @level(depth).table
-  var freed = BitSet.new()
-  for suspect in suspects {
-    state = @level(depth).state(suspect.row) else continue
+  edit level = @level(depth)
+  var may_need_marks = List<Suspect>()
+  for edit suspect in suspects {
+    state = level.state(suspect.row) else continue
     if futures.has_future(state, suspect.dead) {
-      kept.add(suspect.row)
-      continue
+      suspect.is_kept = true
+    } else {
+      level.remove(suspect.row)
+      if not rules.has_role(suspect.dead, depth - 1) { may_need_marks.push(suspect) }
     }
+  }
 
-    freed.add(suspect.row)
+  table = level.table
+  level.end_sweep(tables[table], rows)
+  for suspect in may_need_marks {
     key = tables[table].key(suspect.row)
     if @needs_mark(edit tables, futures, depth, key, suspect.dead) { @level(depth).marks.add(key) }
   }
-
-  @level(depth).remove_all(tables[table], freed)
 }
 
 pub fn Pool.renumber(edit self, table: Combinations, old_rows: [Row]) {

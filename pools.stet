@@ -3,6 +3,7 @@
 // Rules that start their watchers by the same events watch much the same combinations. They share
 // a table of those, and each keeps only its states.
 import bitset { BitSet }
+import ./blocks { SparseSlots }
 import ./combinations { Combinations, Row }
 import ./pool { Pool, Report, Suspect }
 import ./program { Program, Shortcut }
@@ -148,7 +149,8 @@ pub inline fn Pools.observe(
 }
 
 // Frees the watchers that have no future, and returns the dead slots that the others name.
-pub fn Pools.sweep(edit self, dead_slots: BitSet) -> BitSet {
+pub fn Pools.sweep(edit self, take dead: BitSet) -> BitSet {
+  dead_slots = SparseSlots.new(dead)
   var named = BitSet.new()
 
   // The shallowest go first, since what's left of them decides which marks are needed.
@@ -166,9 +168,9 @@ pub fn Pools.sweep(edit self, dead_slots: BitSet) -> BitSet {
 }
 
 // Only a watcher that has a dead object, or has entered a state with no future, can be freed.
-fn Pools.sweep_table(edit self, at: Size, dead_slots: BitSet, edit named: BitSet) {
+fn Pools.sweep_table(edit self, at: Size, dead_slots: SparseSlots, edit named: BitSet) {
   (depth, users) = (@tables[at].width, @rules_by_origin.value_at(at))
-  var rows = BitSet.new(), suspects = List<Suspect>(), kept = BitSet.new()
+  var rows = BitSet.new(), suspects = List<Suspect>()
   for rule in users { rows.add_all(@pools[rule].finished_rows(depth)) }
   @tables[at].find_naming(dead_slots, edit rows)
   for row in rows.iter() {
@@ -183,21 +185,26 @@ fn Pools.sweep_table(edit self, at: Size, dead_slots: BitSet, edit named: BitSet
     }
 
     @pools[rule].sweep_marks(edit @tables, futures, depth, dead_slots)
-    @pools[rule].sweep_watchers(edit @tables, futures, depth, suspects, edit kept)
+    @pools[rule].sweep_watchers(edit @tables, futures, depth, rows, edit suspects)
   }
 
   // Marks needn't be read, since one is only kept if a watcher names all of its dead objects.
   edit table = @tables[at]
   var unnamed = copy dead_slots
-  for row in kept.iter() {
+  for suspect in suspects {
+    if not suspect.is_kept { continue }
     for role in 0..depth {
-      slot = table.slot(u32(row), role)
+      slot = table.slot(suspect.row, role)
       if unnamed.remove(slot) { named.add(slot) }
     }
   }
 
-  rows.remove_all(kept)
-  table.remove_all(rows, unnamed)
+  for suspect in suspects {
+    if suspect.is_kept { continue }
+    table.remove(suspect.row, rules.first_roles(depth) & ~table.roles_among(suspect.row, unnamed))
+  }
+
+  table.drop_chains(unnamed)
   old_rows = table.compact() else return
   for rule in users { @pools[rule].renumber(table, old_rows) }
 }

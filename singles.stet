@@ -1,5 +1,6 @@
 // The watchers and marks that have met one object. They need no rows, since its slot finds them.
 import bitset { BitSet }
+import ./blocks { SparseSlots }
 import ./futures { Futures }
 import ./rules { State }
 import ./slot_map { SlotMap }
@@ -36,20 +37,29 @@ pub fn Singles.set_state(edit self, futures: Futures, slot: Slot, state: State) 
 }
 
 // Frees the watchers that have no future, and adds the dead slots that those which remain name.
-pub fn Singles.sweep(edit self, futures: Futures, root: State, dead: BitSet, edit named: BitSet) {
+pub fn Singles.sweep(
+  edit self,
+  futures: Futures,
+  root: State,
+  dead: SparseSlots,
+  edit named: BitSet,
+) {
   var freed = copy @finished
   @states.each_among(dead, (slot, state) => {
     if futures.has_future(state, 1) { named.add(slot) } else { freed.add(slot) }
   })
 
-  @states.remove_all(freed)
-  @size -= freed.count()
-  if not freed.is_empty() { @roll.retain(slot => not freed.has(slot)) }
+  freed_count = freed.count()
+  if freed_count > 0 {
+    @size -= freed_count
+    @roll.retain(slot => not freed.has(slot))
+    @states.remove_all(SparseSlots.new(freed))
+  }
 
   // A forgotten object falls back to the root, and can only split off again while it lives.
   if futures.has_future(root, 0) {
     @marks.add_all(@finished)
-    @marks.remove_all(dead)
+    @marks.remove_all(dead.slots)
   } else {
     @marks.clear()
   }

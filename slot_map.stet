@@ -1,6 +1,5 @@
 // A map from slots that needs no hashing, and takes little room for the slots that it lacks.
-import bitset { BitSet }
-import ./blocks { bit_of, block_of, each_slot, rank_in, word_of }
+import ./blocks { SparseSlots, bit_of, block_of, each_slot, rank_in }
 import ./tracing { Slot }
 
 // For each block, a word says which slots are keys, and a list has their values in order. The
@@ -56,26 +55,25 @@ pub inline fn SlotMap.each(self, visit: fn(Slot, Value)) {
 }
 
 // Visits the entries whose slots are in the set.
-pub inline fn SlotMap.each_among(self, slots: BitSet, visit: fn(Slot, Value)) {
-  for block, word in @words {
-    each_slot(block, word & word_of(slots, block), slot => {
-      visit(slot, @values[block][rank_in(word, slot)])
-    })
-  }
+pub inline fn SlotMap.each_among(self, slots: SparseSlots, visit: fn(Slot, Value)) {
+  slots.each_word((block, wanted) => {
+    word = @words.get(block) else return
+    each_slot(block, word & wanted, slot => visit(slot, @values[block][rank_in(word, slot)]))
+  })
 }
 
-pub fn SlotMap.remove_all(edit self, slots: BitSet) {
-  for block, edit word in @words {
-    removed = word & word_of(slots, block)
-    if removed == 0 { continue }
+pub fn SlotMap.remove_all(edit self, slots: SparseSlots) {
+  slots.each_word((block, unwanted) => {
+    word = @words.get(block) else return
+    if (word & unwanted) == 0 { return }
     edit values = @values[block]
     var kept = 0
-    each_slot(block, word ^ removed, slot => {
+    each_slot(block, word & ~unwanted, slot => {
       values.swap(kept, rank_in(word, slot))
       kept += 1
     })
 
     values.truncate(kept)
-    word ^= removed
-  }
+    @words[block] = word & ~unwanted
+  })
 }

@@ -1,3 +1,5 @@
+import bitset { BitSet }
+
 // These are spread over three blocks, and include both ends of one.
 const slots: List<Slot> = [0, 1, 63, 64, 65, 127, 200, 201]
 
@@ -21,7 +23,7 @@ test "it agrees with a Map" (edits: List<Edit>) {
         expect map.remove(slots[at]) == value
       }
       :remove_all(positions) => {
-        removed = BitSet.of(positions.map(at => Size(slots[at])))
+        removed = SparseSlots.new(BitSet.of(positions.map(at => Size(slots[at]))))
         var visited = Map<Slot, Int>()
         map.each_among(removed, (slot, value) => { visited[slot] = value })
         expect visited == model.filter((slot, _) => removed.has(slot))
