@@ -10,7 +10,7 @@ import ./combinations { Combinations, Key, Row }
 import ./deferred { Deferred }
 import ./futures { Futures }
 import ./level { Level }
-import ./program { Action, Deferral, Program, Shortcut, Visit }
+import ./program { Action, Deferral, Gate, Program, Visit }
 import ./rules { Depth, RoleSet, State, Step }
 import ./singles { Singles }
 import ./tracing { Slot }
@@ -56,20 +56,15 @@ pub fn Pool.mark_count(self) -> Size {
   @singles.mark_count + @levels.sum(level => level.marks.size)
 }
 
-// Whether the shortcut shows that its event does nothing to this object's watchers.
-pub inline fn Pool.ignores(self, shortcut: Shortcut, slot: Slot) -> Bool {
-  // A `match` would be an indirect jump, which is slower when events come in no order.
-  if shortcut is :skip_unless_on_alert(depth, role) {
-    return not @level(depth).is_on_alert(role, slot)
-  }
-
-  shortcut is :skip_if_marked | :start_single(_) and @singles.marks.has(slot)
+pub inline fn Pool.is_shut(self, gate: Gate, slot: Slot) -> Bool {
+  if gate.depth == 1 { return @singles.marks.has(slot) }
+  not @levels[Int(gate.depth) - 2].is_on_alert(gate.role, slot)
 }
 
 // These three carry out shortcuts, and return false if the event has to make its visits.
 pub inline fn Pool.start_single(edit self, futures: Futures, slot: Slot, state: State) -> Bool {
-  if @singles.has_split_off(slot) { return false }
-  @singles.add(futures, slot, state)
+  if @singles.states.has(slot) { return false }
+  if not @singles.marks.has(slot) { @singles.add(futures, slot, state) }
   true
 }
 

@@ -6,7 +6,7 @@ import bitset { BitSet }
 import ./blocks { SparseSlots }
 import ./combinations { Combinations, Row }
 import ./pool { Pool, Report, Suspect }
-import ./program { Program, Shortcut }
+import ./program { Gate, Program, Shortcut }
 import ./rules { Depth, Rule }
 import ./tracing { Slot }
 
@@ -81,17 +81,23 @@ pub fn Pools.watcher_count(self) -> Size { @pools.sum(pool => pool.watcher_count
 
 pub fn Pools.mark_count(self) -> Size { @pools.sum(pool => pool.mark_count()) }
 
-pub inline fn Pools.ignores(self, listener: Listener, slot: Slot) -> Bool {
-  @pools[listener.rule].ignores(listener.shortcut, slot)
+pub fn Listener.gate(self) -> Gate? {
+  if @shortcut is :skip(gate) { gate } else { none }
+}
+
+pub inline fn Pools.is_shut(self, rule: Size, gate: Gate, slot: Slot) -> Bool {
+  @pools[rule].is_shut(gate, slot)
 }
 
 // These two take each listener's shortcut in turn until one doesn't apply, and return how many did.
 pub inline fn Pools.take_shortcuts_of_one(edit self, listeners: [Listener], slot: Slot) -> Size {
   for done, listener in listeners {
     edit pool = @pools[listener.rule]
-    is_started = listener.shortcut is :start_single(state)
-      and pool.start_single(@programs[listener.rule].futures, slot, state)
-    if not is_started and not pool.ignores(listener.shortcut, slot) { return done }
+    if listener.shortcut is :start_single(state) {
+      if not pool.start_single(@programs[listener.rule].futures, slot, state) { return done }
+    } else if not (listener.shortcut is :skip(gate) and pool.is_shut(gate, slot)) {
+      return done
+    }
   }
 
   listeners.size

@@ -172,23 +172,26 @@ pub fn Action.splits(self) -> Bool { @visits.any(visit => visit.depth < @depth) 
 // violation. If it doesn't apply, it changes nothing, and the event makes its visits as usual.
 pub type Shortcut =
   | no_shortcut
-  // Nothing happens if the object has no watchers on alert at this depth, in this role.
-  | skip_unless_on_alert(Depth, Depth)
-  // Nothing happens if the object is marked.
-  | skip_if_marked
-  // The same, and an object that's new to the rule gets a watcher in this state.
+  | skip(Gate)
+  // An object that's new to the rule gets a watcher in this state.
   | start_single(State)
   // A pair that's new to the rule gets a watcher in this state.
   | start_pair(State)
   // The first object is a hub, and the second is its newcomer.
   | join_family
 
+// One bit that shows whether an event of one object could do anything. At depth 1, it can't if the
+// object is marked. Deeper, it can't unless the object has a watcher on alert in this role.
+pub data Gate { depth: u8, role: u8 }
+
+pub const mark_gate = Gate { depth: 1, role: 0 }
+
 // The roles are those of the event's objects. A shortcut takes the objects in the roles' order.
 pub fn Program.shortcut(self, event: Size, roles: [Size?]) -> Shortcut {
   action = @actions[event]
   if roles.size != action.trigger.roles.count_ones() { return :no_shortcut }
   if roles.size == 1 and action.visits is [visit] and visit.is_alerted {
-    return :skip_unless_on_alert(visit.depth, visit.roles.trailing_zeros())
+    return :skip(Gate { depth: u8(visit.depth), role: u8(visit.roles.trailing_zeros()) })
   }
 
   if roles.size == 2 and action.preparation is :defer {
@@ -202,7 +205,7 @@ pub fn Program.shortcut(self, event: Size, roles: [Size?]) -> Shortcut {
 
   start = @start_by(action)
   if action.depth == 1 {
-    return start.map(state => Shortcut.start_single(state)) else :skip_if_marked
+    return start.map(state => Shortcut.start_single(state)) else :skip(mark_gate)
   }
 
   has_singles = @actions.any(other => other.depth == 1 and other.splits())

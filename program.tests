@@ -6,14 +6,14 @@ fn program_of(rule: Rule) -> Program { Program.new(rules.compile(rule)) }
 test "only an event that leaves new watchers alone waits for an alert" {
   program = program_of(stale_roster())
   expect program.shortcut(1, [0]) == :no_shortcut
-  expect program.shortcut(2, [1]) == :skip_unless_on_alert(2, 1)
+  expect program.shortcut(2, [1]) == :skip(Gate { depth: 2, role: 1 })
 }
 
 test "an event that starts a watcher has a shortcut, unless it's a violation" {
   expect program_of(stale_duty()).shortcut(0, [0, 1]) == :start_pair(1)
   expect program_of(stale_duty()).shortcut(1, [1, 2]) == :join_family
   expect program_of(uncertified_plane()).shortcut(0, [0]) == :start_single(1)
-  expect program_of(uncertified_plane()).shortcut(1, [0]) == :skip_if_marked
+  expect program_of(uncertified_plane()).shortcut(1, [0]) == :skip(mark_gate)
 }
 
 // The events are assign, issue, change and sign in.

@@ -9,6 +9,7 @@ pub module
 import hint
 import ./heap { ObjectHeap }
 import ./pools { Listener, Pools }
+import ./program { Gate }
 import ./rules
 
 pub type Rule = rules.Rule
@@ -21,7 +22,12 @@ pub type Object = heap.Object
 pub type Misuse = heap.Misuse
 
 // A kind of event. Like an Object, it's only for use with the monitor that it came from.
-pub type Event { position: Size }
+pub type Event {
+  position: Size,
+  // If just one rule has the event, these are that rule and any gate that it has for it.
+  rule: Size = 0,
+  gate: Gate? = none,
+}
 
 // The objects are in the order of the rule's roles, as far as the watcher has met them. Those that
 // the event itself didn't involve may be dead.
@@ -93,7 +99,8 @@ pub fn Monitor.new(rule_list: [Rule]) -> Monitor fails InvalidRule {
 // Look each event up once, and keep the result.
 pub fn Monitor.event(self, name: Str) -> Event fails UnknownEvent {
   position = @events.find_where(kind => kind.name == name) else fail UnknownEvent { name }
-  Event { position }
+  [listener] = @events[position].listeners else return Event { position }
+  Event { position, rule: listener.rule, gate: listener.gate() }
 }
 
 // Returns a new object, which is held once.
@@ -114,7 +121,7 @@ pub fn Monitor.unlink(edit self, from: Object, to: Object) fails Misuse {
 }
 
 // This is true until a collection finds that the object can't be reached.
-pub fn Monitor.is_alive(self, object: Object) -> Bool { @objects.is_alive(object) }
+pub inline fn Monitor.is_alive(self, object: Object) -> Bool { @objects.is_alive(object) }
 
 // Returns the event's violations, in the order of the rules and then of the objects' numbers.
 pub inline fn Monitor.observe(edit self, event: Event, objects: [Object]) -> List<Violation>
@@ -132,10 +139,7 @@ pub inline fn Monitor.observe(edit self, event: Event, objects: [Object]) -> Lis
 
 // Most events change nothing. This tells so from a few bits, without reading any watcher.
 inline fn Monitor.can_skip(self, event: Event, object: Object) -> Bool {
-  kind = @events[event.position]
-  kind.object_count == 1
-    and @objects.is_alive(object)
-    and kind.listeners.all(listener => @pools.ignores(listener, object.slot))
+  event.gate is some(gate) and @pools.is_shut(event.rule, gate, object.slot) and @is_alive(object)
 }
 
 // These two return the first listener that's still to be given the event, if there is one. They
