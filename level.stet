@@ -12,7 +12,7 @@ pub type Level {
   // The table's position among the monitor's.
   pub readonly table: Size,
   pub readonly size: Size = 0,
-  states: States = States.new(),
+  states: States,
   // What entering each state calls for.
   on_entry: List<Entry>,
   // These are by role.
@@ -25,7 +25,13 @@ pub type Level {
 
 pub fn Level.new(depth: Depth, table: Size, take on_entry: List<Entry>) -> Level {
   alerts = List.filled_by(depth, _ => Alerts.new())
-  Level { table, on_entry, alerts, marks: Combinations.new(depth) }
+  Level {
+    table,
+    states: States.new(on_entry.size),
+    on_entry,
+    alerts,
+    marks: Combinations.new(depth),
+  }
 }
 
 pub inline fn Level.state(self, row: Row) -> State? { @states.get(row) }
@@ -97,7 +103,7 @@ pub fn Level.end_sweep(edit self, table: Combinations, rows: BitSet) {
 // Follows a table that has been compacted.
 pub fn Level.renumber(edit self, table: Combinations, old_rows: [Row]) {
   states = old_rows.map(row => @state(row))
-  @states = States.new()
+  @states = States.new(@on_entry.size)
   @size = 0
   for edit alerts in @alerts { alerts = Alerts.new() }
   for row, found in states {

@@ -73,7 +73,7 @@ pub fn SlotMap.remove_all(edit self, slots: SparseSlots) {
       kept += 1
     })
 
-    values.truncate(kept)
+    if kept == 0 { values = [] } else { values.truncate(kept) }
     @words[block] = word & ~unwanted
   })
 }
