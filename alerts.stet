@@ -7,7 +7,10 @@ import ./slot_map { SlotMap }
 import ./tracing { Slot }
 
 // The watchers of a level that are on alert, by their object in one role.
-pub type Alerts { rows: SlotMap<List<Row>> = SlotMap.new(), listed: BitSet = BitSet.new() }
+pub type Alerts { rows: SlotMap<Rows> = SlotMap.new(), listed: BitSet = BitSet.new() }
+
+// An object seldom has more than one watcher on alert, so that one takes no allocation.
+type Rows { first: Row, others: Box<List<Row>>? = none }
 
 pub fn Alerts.new() -> Alerts { Alerts {} }
 
@@ -15,20 +18,33 @@ pub inline fn Alerts.has(self, slot: Slot) -> Bool { @rows.has(slot) }
 
 pub fn Alerts.add(edit self, slot: Slot, row: Row) {
   if not @listed.add(row) { return }
-  if edit @rows.get(slot) is some(rows) { rows.push(row) } else { @rows.add(slot, [row]) }
+  edit rows = @rows.get(slot) else return @rows.add(slot, Rows { first: row })
+  if edit rows.others is some(others) {
+    others.value.push(row)
+  } else {
+    rows.others = Box.of([row])
+  }
 }
 
 // Takes each of the object's rows off alert, unless `keep` says otherwise. A watcher that leaves
 // its state stays listed until then, since finding it would take a search.
 pub inline fn Alerts.retain(edit self, slot: Slot, keep: fn(Row) -> Bool) {
   edit rows = @rows.get(slot) else return
-  rows.retain(row => {
-    if keep(row) { return true }
-    @listed.remove(row)
-    false
-  })
+  if edit rows.others is some(others) {
+    others.value.retain(row => {
+      if keep(row) { return true }
+      @listed.remove(row)
+      false
+    })
+  }
 
-  if rows.is_empty() { @rows.remove(slot) }
+  if keep(rows.first) { return }
+  @listed.remove(rows.first)
+  if edit rows.others is some(others) and others.value.pop() is some(next) {
+    rows.first = next
+  } else {
+    @rows.remove(slot)
+  }
 }
 
 // Of these rows, takes off alert the ones whose watchers have been freed.
@@ -38,9 +54,8 @@ pub inline fn Alerts.remove_freed(
   is_freed: fn(Row) -> Bool,
   slot_of: fn(Row) -> Slot,
 ) {
-  var listed = copy @listed
-  listed.retain_all(rows)
-  for found in listed.iter() {
+  if not @listed.has_any(rows) { return }
+  for found in rows.iter() {
     row = u32(found)
     if @listed.has(row) and is_freed(row) { @retain(slot_of(row), other => not is_freed(other)) }
   }

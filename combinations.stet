@@ -53,6 +53,8 @@ inline fn Combinations.cell(self, row: Row, role: Size) -> edit Cell {
 
 pub inline fn Combinations.slot(self, row: Row, role: Size) -> Slot { @cell(row, role).slot }
 
+pub inline fn Combinations.prefetch(self, row: Row) { @cells.prefetch(Int(row) * @width) }
+
 pub fn Combinations.key(self, row: Row) -> Key {
   var key = [u32(0); max_roles]
   for role in 0..@width { key[role] = @slot(row, role) }
@@ -239,12 +241,16 @@ fn Combinations.unchain(edit self, row: Row, role: Size) {
   }
 }
 
-// If most rows are vacant, closes the gaps and gives back the memory. Returns each row's old
-// number.
-pub fn Combinations.compact(edit self) -> List<Row>? {
-  if @size * 4 >= @row_count { return none }
+// Whether most rows would be vacant if this many were left, so that it's worth compacting.
+pub fn Combinations.would_be_sparse(self, size: Size) -> Bool {
+  @row_count > 32 and size * 4 < @row_count
+}
+
+// Keeps only some rows, closes the gaps and gives back the memory. Returns each row's old number.
+pub inline fn Combinations.compact(edit self, keep: fn(Row) -> Bool) -> ignorable List<Row> {
   var packed = Combinations.new(@width), old_rows = List<Row>()
   @each_row(row => {
+    if not keep(row) { return }
     packed.add(@key(row))
     old_rows.push(row)
   })

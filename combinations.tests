@@ -63,11 +63,8 @@ test "every set of roles finds what a search of a plain map finds" {
 test "removing rows gives back their memory" {
   var set = Combinations.new(1)
   for slot in 0..1000 { set.add(key_of([slot])) }
-  expect set.compact() is none
-  for row in 0..1000 {
-    if row != 500 { set.remove(u32(row), 0b1) }
-  }
-
-  expect set.compact() == [500]
+  expect set.would_be_sparse(1) and not set.would_be_sparse(500)
+  set.remove(7, 0b1)
+  expect set.compact(row => row == 7 or row == 500) == [500]
   expect set.find(key_of([500])) == 0 and set.cells.size == 1
 }

@@ -60,6 +60,7 @@ pub fn Level.find_visited(
 
   role = visit.roles.trailing_zeros()
   @alerts[role].retain(key[role], row => {
+    table.prefetch(row)
     is_wanted = @states.get(row) is some(state) and (@on_entry[state].alerts & visit.roles) != 0
     if is_wanted { found.push(row) }
     is_wanted

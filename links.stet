@@ -49,6 +49,7 @@ pub fn Links.remove(edit self, from: Slot, to: Slot) -> Bool {
 
 // Returns the slots that can be reached from the held ones, and drops the links from the others.
 pub fn Links.trace(edit self, held: BitSet, block_count: Size) -> BitSet {
+  if @targets.is_empty() { return held }
   sources = Sources.new(@targets, block_count)
   is_reached = @trace_sources(sources, held)
   var words = List.filled_by(block_count, block => word_of(held, block)), dropped = List<Bundle>()

@@ -347,7 +347,7 @@ pub fn Pool.sweep_marks(
   })
 
   for row in needless { marks.remove(row, rules.first_roles(depth)) }
-  _ = marks.compact()
+  if marks.would_be_sparse(marks.size) { marks.compact(_ => true) }
   @level(depth).marks = marks
 }
 

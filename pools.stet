@@ -199,10 +199,17 @@ fn Pools.sweep_table(edit self, at: Size, dead_slots: SparseSlots, edit named: B
   var unnamed = copy dead_slots
   for suspect in suspects {
     if not suspect.is_kept { continue }
+    rows.remove(suspect.row)
     for role in 0..depth {
       slot = table.slot(suspect.row, role)
       if unnamed.remove(slot) { named.add(slot) }
     }
+  }
+
+  if table.would_be_sparse(table.size - rows.count()) {
+    old_rows = table.compact(row => not rows.has(row))
+    for rule in users { @pools[rule].renumber(table, old_rows) }
+    return
   }
 
   for suspect in suspects {
@@ -211,6 +218,4 @@ fn Pools.sweep_table(edit self, at: Size, dead_slots: SparseSlots, edit named: B
   }
 
   table.drop_chains(unnamed)
-  old_rows = table.compact() else return
-  for rule in users { @pools[rule].renumber(table, old_rows) }
 }

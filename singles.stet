@@ -44,6 +44,7 @@ pub fn Singles.sweep(
   dead: SparseSlots,
   edit named: BitSet,
 ) {
+  if @size == 0 and @mark_count == 0 { return }
   var freed = copy @finished
   @states.each_among(dead, (slot, state) => {
     if futures.has_future(state, 1) { named.add(slot) } else { freed.add(slot) }
