@@ -199,9 +199,22 @@ fn Combinations.index_on(edit self, roles: RoleSet) -> Size {
 
 // Adds each row that has one of these objects.
 pub fn Combinations.find_naming(self, slots: SparseSlots, edit rows: BitSet) {
+  // Chains jump about in memory, so if they have many of the rows, it's quicker to read them all.
+  var budget = @row_count / 3
   for role, heads in @heads {
-    heads.each_among(slots, (_, head) => @each_in_chain(role, head, row => rows.add(row)))
+    heads.each_among(slots, (_, head) => {
+      if budget < 0 { return }
+      @each_in_chain(role, head, row => {
+        rows.add(row)
+        budget -= 1
+      })
+    })
   }
+
+  if budget >= 0 { return }
+  @each_row(row => {
+    if @roles_among(row, slots) != 0 { rows.add(row) }
+  })
 }
 
 // Takes the row out of its chains in these roles. Each of its others has to be dropped whole, by

@@ -68,11 +68,22 @@ pub inline fn Pool.start_single(edit self, futures: Futures, slot: Slot, state: 
   true
 }
 
-pub inline fn Pool.start_pair(edit self, table: Combinations, row: Row, state: State) -> Bool {
+pub inline fn Pool.step_pair(
+  edit self,
+  table: Combinations,
+  row: Row,
+  start: State,
+  step_of: fn(State) -> Step,
+) -> Bool {
   edit level = @level(2)
-  if level.state(row) is not none { return false }
-  level.add(table, row, state)
-  true
+  state = level.state(row) else {
+    level.add(table, row, start)
+    return true
+  }
+
+  step = step_of(state)
+  if not step.is_violation { level.set_state(table, row, step.next) }
+  not step.is_violation
 }
 
 pub inline fn Pool.join_family(
@@ -97,8 +108,8 @@ pub inline fn Pool.join_family(
   true
 }
 
-// Whether `start_pair` may be used for these objects.
-pub inline fn Pool.can_start_pair(self, first: Slot, second: Slot) -> Bool {
+// Whether `step_pair` may be used for these objects.
+pub inline fn Pool.can_step_pair(self, first: Slot, second: Slot) -> Bool {
   @level(2).marks.size == 0 and not @deferred.has_family(first) and not @deferred.has_family(second)
 }
 

@@ -114,15 +114,19 @@ pub inline fn Pools.take_shortcuts_of_two(
   for done, listener in listeners {
     (first, second) = if listener.is_reversed { (b, a) } else { (a, b) }
     edit pool = @pools[listener.rule]
-    if listener.shortcut is :start_pair(state) {
-      if not pool.can_start_pair(first, second) { return done }
+    if listener.shortcut is :step_pair(start) {
+      if not pool.can_step_pair(first, second) { return done }
       at = pool.pair_table()
       edit table = @tables[at]
       if at != searched_table {
         (searched_table, row) = (at, table.find_or_add_pair(first, second))
       }
 
-      if not pool.start_pair(table, row, state) { return done }
+      is_done = pool.step_pair(table, row, start, state => {
+        @programs[listener.rule].actions[listener.event].trigger.steps[state]
+      })
+
+      if not is_done { return done }
     } else if listener.shortcut is :join_family {
       if not pool.join_family(@tables, @programs[listener.rule], first, second) { return done }
     } else {

@@ -175,8 +175,8 @@ pub type Shortcut =
   | skip(Gate)
   // An object that's new to the rule gets a watcher in this state.
   | start_single(State)
-  // A pair that's new to the rule gets a watcher in this state.
-  | start_pair(State)
+  // A pair that's new to the rule gets a watcher in this state, and any other takes its step.
+  | step_pair(State)
   // The first object is a hub, and the second is its newcomer.
   | join_family
 
@@ -209,7 +209,7 @@ pub fn Program.shortcut(self, event: Size, roles: [Size?]) -> Shortcut {
   }
 
   has_singles = @actions.any(other => other.depth == 1 and other.splits())
-  if action.depth == 2 and not has_singles and start is some(state) { return :start_pair(state) }
+  if action.depth == 2 and not has_singles and start is some(state) { return :step_pair(state) }
   :no_shortcut
 }
 

@@ -10,7 +10,7 @@ test "only an event that leaves new watchers alone waits for an alert" {
 }
 
 test "an event that starts a watcher has a shortcut, unless it's a violation" {
-  expect program_of(stale_duty()).shortcut(0, [0, 1]) == :start_pair(1)
+  expect program_of(stale_duty()).shortcut(0, [0, 1]) == :step_pair(1)
   expect program_of(stale_duty()).shortcut(1, [1, 2]) == :join_family
   expect program_of(uncertified_plane()).shortcut(0, [0]) == :start_single(1)
   expect program_of(uncertified_plane()).shortcut(1, [0]) == :skip(mark_gate)
