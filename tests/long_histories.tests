@@ -1,6 +1,6 @@
 // Puts the package and its plain version through the same long history, and compares every answer.
 import random { Rng }
-import watchers { EventRoles, Forbidden, Monitor, Move, Object, Rule }
+import watchers { EventRoles, Forbidden, Misuse, Monitor, Move, Object, Rule, WrongObjectCount }
 import ../samples { stale_duty, stale_roster, uncertified_plane }
 import ./plain { PlainMonitor }
 import ./random_rules { keep_if_valid, random_rule }
@@ -67,6 +67,21 @@ fn Pair.observe(edit self, name: Str, numbers: [Int]) {
   expect @monitor.watcher_count() == @plain.watcher_count()
 }
 
+// A shortcut mustn't let a bad call through. Later steps show whether one changed anything.
+fn Pair.try_bad_calls(edit self, edit rng: Rng) {
+  event = @events[rng.below(@events.size)]
+  numbers = event.roles.map(_ => @pick(edit rng))
+  extra = @pick(edit rng)
+  var objects = numbers.map(number => @objects[number])
+  kind = @monitor.event(event.name)
+  expect @monitor.observe(kind, objects + [@objects[extra]]) fails WrongObjectCount { .. }
+  if objects.is_empty() { return }
+  expect @monitor.observe(kind, objects[1..]) fails WrongObjectCount { .. }
+  dead = rng.choice(@objects.filter(object => not @plain.alive.has(object.number))) else return
+  objects[rng.below(objects.size)] = dead
+  expect @monitor.observe(kind, objects) fails Misuse.dead_object(_)
+}
+
 fn Pair.collect(edit self) {
   (objects, watchers_before) = (@plain.alive.size, @plain.watcher_count())
   @plain.collect()
@@ -125,6 +140,7 @@ fn Pair.take_random_step(edit self, edit rng: Rng) {
     11..=15 => @collect()
     16 => @observe_burst(edit rng, 24)
     17..=24 => @observe_burst(edit rng, 4)
+    25..=26 => @try_bad_calls(edit rng)
     else => @observe_burst(edit rng, 1)
   }
 
