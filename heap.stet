@@ -1,6 +1,5 @@
 // The caller's objects, the links between them, and which of them the caller holds.
 import bitset { BitSet }
-import hint
 import ./blocks { bit_of, block_of, block_size, word_of }
 import ./links { Links }
 import ./tracing { Slot }
@@ -106,8 +105,10 @@ fn ObjectHeap.list_numbers(edit self, block: Size) -> edit [Size; block_size] {
 }
 
 inline fn ObjectHeap.number_in(self, block: Block, slot: Slot) -> Int {
-  if block.offset != listed { return block.offset + slot }
-  hint.cold_path()
+  if block.offset == listed { @listed_number(slot) } else { block.offset + slot }
+}
+
+fn ObjectHeap.listed_number(self, slot: Slot) -> Int {
   numbers = @numbers[block_of(slot)] else panic("a listed block has its numbers")
   numbers.value[slot % block_size]
 }

@@ -6,7 +6,6 @@
 
 pub module
 
-import hint
 import ./heap { ObjectHeap }
 import ./pools { Listener, Pools }
 import ./program { Gate }
@@ -145,7 +144,6 @@ inline fn Monitor.can_skip(self, event: Event, object: Object) -> Bool {
 // These two return the first listener that's still to be given the event, if there is one. They
 // leave a call that has to be refused to `apply`.
 fn Monitor.take_shortcuts_of_one(edit self, event: Event, object: Object) -> Size? {
-  hint.no_inline()
   kind = @events[event.position]
   if kind.object_count != 1 or not @objects.is_alive(object) { return 0 }
   done = @pools.take_shortcuts_of_one(kind.listeners, object.slot)
@@ -153,7 +151,6 @@ fn Monitor.take_shortcuts_of_one(edit self, event: Event, object: Object) -> Siz
 }
 
 fn Monitor.take_shortcuts_of_two(edit self, event: Event, first: Object, second: Object) -> Size? {
-  hint.no_inline()
   kind = @events[event.position]
   if kind.object_count != 2 or not @objects.is_alive(first) or not @objects.is_alive(second) {
     return 0
@@ -166,7 +163,6 @@ fn Monitor.take_shortcuts_of_two(edit self, event: Event, first: Object, second:
 // Gives the event to each listener but the first few, which are done.
 fn Monitor.apply(edit self, event: Event, objects: [Object], done: Size) -> List<Violation>
     fails Misuse | WrongObjectCount {
-  hint.no_inline()
   kind = @events[event.position]
   if objects.size != kind.object_count {
     fail WrongObjectCount { event: kind.name, expected: kind.object_count, given: objects.size }
