@@ -70,16 +70,24 @@ If a later event could wrongly start a freed watcher again, as for a live plane 
 |-|-|
 | rules.stet | Checks a rule, and numbers its states |
 | futures.stet | Prepares the rule's table, which says for each state and set of dead roles whether a violation can still be reached |
-| heap.stet, tracing.stet | Keep the objects and links, and find the ones that can be reached |
-| pool.stet | Makes one rule's watchers as events need them, and frees them with one look in the table each |
-| combinations.stet | Packs watchers into rows, with a hash index for each way that events find them |
+| program.stet | Works out in advance which watchers each event can affect, and which shortcuts it can take |
+| heap.stet, links.stet, tracing.stet | Keep the objects and links as bits, in blocks of 64 slots, and find the objects that can be reached |
+| pool.stet and its parts | Make one rule's watchers as events need them, and free them with one look in the table each |
+| singles.stet, level.stet, states.stet | Keep a rule's states and marks |
+| combinations.stet, slot_map.stet | Keep the watchers' objects in rows, chained from each object's slot |
+| pools.stet | Lets rules that watch the same combinations share their rows |
+| alerts.stet | Lists the few watchers that an event such as `use` can affect, so that most events only read a bit |
+| deferred.stet | Keeps watchers that split off together as one note, until something could tell them apart |
 
-An event takes time for each watcher that it applies to, and a collection for the whole heap and every watcher. With five million watchers on one core, an event that makes one took 0.2 to 0.5 µs, and a collection about 0.15 s. The whole run, with as many objects and links, peaked at 740 MB. To measure it yourself: `stet build test/millions.stet -o tmp/millions && tmp/millions 5000000`.
+## Speed
+An event takes time for each watcher that has its objects, or for none if a bit shows that it does nothing. Rules that start their watchers by the same events share rows, so an event may pass over the other rules' too. A collection takes time for each block of 64 slots, each block that an object links to, each watcher that names a dead object or has run out of future, and each mark of two or more objects. It doesn't look at the other watchers, unless many are being freed.
+
+test/airline.stet runs 60 days of an airline under three rules, with 8 million events, a collection each day, and 1.5 million objects and 4.4 million watchers alive. On one core that takes about 0.6 s and peaks at 78 MB. About half of the time and a third of the memory are the caller's own. To measure it yourself: `stet build test/airline.stet -o tmp/airline && tmp/airline`. test/millions.stet and test/unusual.stet time other loads.
 
 ## What's proved
 - A rule's table is exact. For every state of the rule's machine and every set of dead roles, it says that there's a future if, and only if, some sequence of events that involves no dead role reaches a violation.
-- Tracing is exact. Given the roots and links, it finds every object that can be reached, and no other.
+- The search in a trace is exact. Given some roots and links, it finds every object that can be reached, and no other. It's only given the objects that have links. Picking those out, and adding the other objects that are held or that they link to, is only tested.
 
-The rest is only tested: turning a rule into its machine, keeping the holds and links, applying events, and using the table to free watchers. That includes the promise that collection never changes the reports. The tests compare the package, on random rules and histories, with a plain model that runs every combination of objects and frees nothing. They expect the same violations in the same order however often it collects, and exactly the right living objects and number of watchers afterward.
+The rest is only tested: turning a rule into its machine, keeping the holds and links, applying events, and using the table to free watchers. That includes the promise that collection never changes the reports. The tests compare the package, on random rules and histories, with a plain model that runs every combination of objects and frees nothing. They expect the same violations in the same order however often it collects, and exactly the right living objects and number of watchers afterward. On longer histories, with hundreds of objects, they compare every answer with a plain version that has no indexes, alerts or shortcuts.
 
-Indexes and sums are checked at run time where they aren't proved. The package panics at about 2^32 objects, links, holds of one object, or watchers of one rule.
+Indexes and sums are checked at run time where they aren't proved. The package panics at about 2^32 objects, links between objects that have links, or rows in one table of watchers.
