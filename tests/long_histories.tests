@@ -1,24 +1,35 @@
-// Puts the package and its plain version through the same long history, and compares every answer.
+// Puts the package, its plain version and the large model through the same long history, and
+// compares every answer.
 import random { Rng }
 import watchers { EventRoles, Forbidden, Misuse, Monitor, Move, Object, Rule, WrongObjectCount }
 import ../samples { stale_duty, stale_roster, uncertified_plane }
+import ./large_model { LargeModel }
 import ./plain { PlainMonitor }
 import ./random_rules { keep_if_valid, random_rule }
 
 // Some rules make a watcher for every pair or triple, so a history sheds objects past this many.
 const watcher_budget = 600
 
+// The model frees nothing, so the other two go on without it once it has this many combinations.
+const model_budget = 2_000
+
 // The objects are listed by number.
 type Pair {
   monitor: Monitor,
   plain: PlainMonitor,
+  model: LargeModel?,
   events: List<EventRoles>,
   objects: List<Object> = [],
 }
 
 fn Pair.new(rules: [Rule]) -> Pair {
   events = rules.flat_map(rule => rule.events)
-  Pair { monitor: Monitor.new(rules), plain: PlainMonitor.new(rules), events }
+  Pair {
+    monitor: Monitor.new(rules),
+    plain: PlainMonitor.new(rules),
+    model: LargeModel.new(rules),
+    events,
+  }
 }
 
 fn Pair.allocate(edit self) -> Int {
@@ -65,6 +76,7 @@ fn Pair.observe(edit self, name: Str, numbers: [Int]) {
   expect violations.map(v => (v.rule, v.objects))
     == expected.map(((rule, involved)) => (rule, involved.map(number => @objects[number])))
   expect @monitor.watcher_count() == @plain.watcher_count()
+  if edit @model is some(model) { expect model.observe(name, numbers) == expected }
 }
 
 // A shortcut mustn't let a bad call through. Later steps show whether one changed anything.
@@ -90,6 +102,11 @@ fn Pair.collect(edit self) {
   expect freed.watchers == watchers_before - @plain.watcher_count()
   expect @monitor.mark_count() == @plain.mark_count()
   for number, object in @objects { expect @monitor.is_alive(object) == @plain.alive.has(number) }
+  if @model is some(model) {
+    (with_future, all) = model.count_with_future(@plain.alive)
+    expect @monitor.watcher_count() == with_future
+    if all > model_budget { @model = none }
+  }
 }
 
 // Favors the oldest objects, which so get busy, and the newest, which so meet each other.

@@ -113,7 +113,7 @@ pub fn Model.count_with_future(self) -> Size {
   count
 }
 
-fn has_route(rule: Rule, start: Str, dead_roles: [Text]) -> Bool {
+pub fn has_route(rule: Rule, start: Str, dead_roles: [Text]) -> Bool {
   possible = rule.events.filter(event => not event.roles.any(role => dead_roles.has(role)))
   var states: List<Text> = [start], at = 0
   while at < states.size {
