@@ -5,7 +5,7 @@ import watchers { EventRoles, Forbidden, Misuse, Monitor, Move, Object, Rule, Wr
 import ../samples { stale_duty, stale_roster, uncertified_plane }
 import ./large_model { LargeModel }
 import ./plain { PlainMonitor }
-import ./random_rules { keep_if_valid, random_rule }
+import ./random_rules { keep_if_valid, random_relay, random_rule, with_surprises }
 
 // Some rules make a watcher for every pair or triple, so a history sheds objects past this many.
 const watcher_budget = 600
@@ -20,7 +20,11 @@ type Pair {
   model: LargeModel?,
   events: List<EventRoles>,
   objects: List<Object> = [],
+  reach: Reach = Reach {},
 }
+
+// The highest of each that the model was there to see.
+data Reach { violation_depth: Size = 0, violation_slot: Size = 0, mark_depth: Size = 0 }
 
 fn Pair.new(rules: [Rule]) -> Pair {
   events = rules.flat_map(rule => rule.events)
@@ -76,7 +80,14 @@ fn Pair.observe(edit self, name: Str, numbers: [Int]) {
   expect violations.map(v => (v.rule, v.objects))
     == expected.map(((rule, involved)) => (rule, involved.map(number => @objects[number])))
   expect @monitor.watcher_count() == @plain.watcher_count()
-  if edit @model is some(model) { expect model.observe(name, numbers) == expected }
+  edit model = @model else return
+  expect model.observe(name, numbers) == expected
+  for violation in violations {
+    @reach.violation_depth = max(@reach.violation_depth, violation.objects.size)
+    for object in violation.objects {
+      @reach.violation_slot = max(@reach.violation_slot, object.slot)
+    }
+  }
 }
 
 // A shortcut mustn't let a bad call through. Later steps show whether one changed anything.
@@ -105,6 +116,7 @@ fn Pair.collect(edit self) {
   if @model is some(model) {
     (with_future, all) = model.count_with_future(@plain.alive)
     expect @monitor.watcher_count() == with_future
+    @reach.mark_depth = max(@reach.mark_depth, @plain.deepest_mark())
     if all > model_budget { @model = none }
   }
 }
@@ -224,4 +236,43 @@ test "variations on those rules get the plain version's answers" (seed: u32) {
 test "random rules get the plain version's answers" (seed: u32) {
   var rng = random.new(seed)
   check_history([random_rule(edit rng, "first"), random_rule(edit rng, "second")], edit rng)
+}
+
+// Has an event that affects some watcher, unless one of its objects is dead.
+fn Pair.lead_a_watcher(edit self, edit rng: Rng) {
+  (name, objects) = @plain.suggest_event(edit rng) else return
+  if objects.any(object => object is some(number) and not @plain.alive.has(number)) { return }
+  @observe(name, objects.map(object => object else @pick(edit rng)))
+}
+
+fn check_led_history(rules: [Rule], edit rng: Rng) -> ignorable Reach {
+  var pair = Pair.new(rules)
+  for _ in 0..120 {
+    for _ in 0..3 { pair.lead_a_watcher(edit rng) }
+    pair.take_random_step(edit rng)
+  }
+
+  pair.release_some(edit rng, 1)
+  pair.collect()
+  pair.reach
+}
+
+fn check_relays(seed: Int, role_count: Size) -> ignorable Reach {
+  var rng = random.new(seed)
+  relay = random_relay(edit rng, role_count)
+  rules = [with_surprises(edit rng, relay, "first"), with_surprises(edit rng, relay, "second")]
+  check_led_history(rules, edit rng)
+}
+
+type RoleCount = Int where 2 <= it <= 8
+
+test "rules of up to eight roles get the same answers" (seed: u32, role_count: RoleCount) {
+  check_relays(seed, role_count)
+}
+
+test "the model is still there when those histories get deep and large" {
+  reaches = List.filled_by(40, seed => check_relays(seed, 8))
+  expect reaches.count(reach => reach.violation_depth == 8) >= 10
+  expect reaches.count(reach => reach.mark_depth == 8) >= 10
+  expect reaches.count(reach => reach.violation_slot >= 64) >= 10
 }

@@ -1,8 +1,9 @@
 // The package's design with nothing done for speed: every search is a scan, and every collection
 // looks at everything. Unlike the model, it can take hundreds of objects, and it has marks and
 // slots.
+import random { Rng }
 import ../futures { Futures }
-import ../rules { Machine, RoleSet, Rule, State, Trigger }
+import ../rules { EventRoles, Machine, RoleSet, Rule, State, Trigger }
 
 // Each combination is a list of object numbers. The root's is empty.
 type Pool {
@@ -144,3 +145,22 @@ fn Pool.needs_mark(self, objects: [Int], dead: RoleSet) -> Bool {
 pub fn PlainMonitor.watcher_count(self) -> Int { @pools.sum(pool => pool.watchers.size - 1) }
 
 pub fn PlainMonitor.mark_count(self) -> Int { @pools.sum(pool => pool.marks.size) }
+
+// Chooses a watcher and an event that affects it, and returns the event with the watcher's object
+// for each of its places, if there is one. Random objects alone would seldom lead a watcher far.
+pub fn PlainMonitor.suggest_event(self, edit rng: Rng) -> (Text, List<Int?>)? {
+  pool = @pools[rng.below(@pools.size)]
+  watchers = pool.watchers.entry_list()
+  watcher = watchers[max(rng.below(watchers.size), watchers.size - 1 - rng.below(6))]
+  var events = List<EventRoles>()
+  for at, event in pool.rule.events {
+    if pool.machine.triggers[at].affects(watcher.value) { events.push(event) }
+  }
+
+  event = try rng.choice(events)
+  (event.name, event.roles.map(name => watcher.key.get(try pool.rule.role_of(name))))
+}
+
+pub fn PlainMonitor.deepest_mark(self) -> Size {
+  @pools.flat_map(pool => pool.marks.map(objects => objects.size)).max() else 0
+}

@@ -37,3 +37,58 @@ pub fn keep_if_valid(edit rule: Rule, take changed: Rule) {
   _ = Monitor.new([changed]) catch _ { return }
   rule = changed
 }
+
+// Makes up a rule whose "join" events bring in its roles, one or two at a time, so that a watcher
+// can meet them all. It forbids nothing until it's been through `with_surprises`.
+pub fn random_relay(edit rng: Rng, role_count: Size) -> Rule {
+  roles = List.filled_by(role_count, role => "role {role}")
+  var rule = Rule { name: "relay", roles, events: [], start: "0", moves: [], forbidden: [] }
+  var met = 0
+  while met < role_count {
+    next = min(met + if rng.below(4) == 0 { 2 } else { 1 }, role_count)
+    var involved = copy roles[met..next]
+    for _ in 0..if met == 0 { 0 } else { [0, 1, 1, 1, 1, 2][rng.below(6)] } {
+      involved.push_unique(roles[if rng.below(2) == 0 { met - 1 } else { rng.below(met) }])
+    }
+
+    rng.shuffle(edit involved)
+    rule.events.push(EventRoles { name: "join {met}", roles: involved })
+    rule.moves.push(Move { from: "{met}", on: "join {met}", to: "{next}" })
+    met = next
+  }
+
+  rule
+}
+
+// Adds events, moves and forbidden events to a relay. Two rules from one relay tend to share rows.
+pub fn with_surprises(edit rng: Rng, relay: Rule, name: Str) -> Rule {
+  var rule = Rule { ..relay, name }
+  for extra in 0..2 + rng.below(4) {
+    var roles = List<Text>()
+    for _ in 0..[0, 1, 1, 1, 1, 2, 2, 3][rng.below(8)] {
+      roles.push_unique(rng.choice(relay.roles + ["_"]) else panic("the list isn't empty"))
+    }
+
+    rule.events.push(EventRoles { name: "extra {extra} of {roles.size}", roles })
+  }
+
+  // Most of the changes are to the late states, since only deep watchers reach those.
+  var states = [relay.start] + relay.moves.map(move => move.to)
+  for _ in 0..4 + rng.below(12) {
+    from = states[late_position(edit rng, states.size)]
+    on = rule.events[late_position(edit rng, rule.events.size)].name
+    to = if rng.below(2) == 0 { "new {states.size}" } else { rng.choice(states) else from }
+    keep_if_valid(edit rule, Rule { ..rule, moves: rule.moves + [Move { from, on, to }] })
+    if rule.moves.any(move => move.to == to) { states.push_unique(to) }
+  }
+
+  for _ in 0..2 + rng.below(3) {
+    state = states[late_position(edit rng, states.size)]
+    added = Forbidden { state, on: rule.events[late_position(edit rng, rule.events.size)].name }
+    keep_if_valid(edit rule, Rule { ..rule, forbidden: rule.forbidden + [added] })
+  }
+
+  rule
+}
+
+fn late_position(edit rng: Rng, count: Size) -> Int { max(rng.below(count), rng.below(count)) }
