@@ -29,7 +29,8 @@ Misuse is Shown {
 
 // Objects that were allocated together usually have consecutive slots, so one offset turns each of
 // a block's slots into its object's number. If none does, the block's numbers are listed.
-type Block { alive: u64 = 0, offset: Int = 0 }
+type Block { alive: u64 = 0, offset: Offset = 0 }
+type Offset = Int where listed <= it <= 1 << 56
 
 const listed = -1
 
@@ -49,14 +50,24 @@ pub type ObjectHeap {
   vacant_end: Size = 0,
   allocated_count: Size = 0,
   pub readonly alive_count: Size = 0,
-}
+} where next_slot <= vacant_end <= blocks.size * block_size <= 1 << 32
 
 pub fn ObjectHeap.new() -> ObjectHeap { ObjectHeap {} }
 
 // The new object is held once. It takes the lowest slot, so objects that are allocated together
 // stay near each other.
 pub inline fn ObjectHeap.allocate(edit self) -> Object {
-  if @next_slot == @vacant_end { @find_vacancies() }
+  if @next_slot < @vacant_end { @take_next_slot() } else { @allocate_in_next_run() }
+}
+
+fn ObjectHeap.allocate_in_next_run(edit self) -> Object {
+  @find_vacancies()
+  @take_next_slot()
+}
+
+inline fn ObjectHeap.take_next_slot(edit self) -> Object {
+  require @next_slot < @vacant_end
+
   object = Object { number: @allocated_count, slot: u32(@next_slot) }
   @blocks[block_of(object.slot)].alive |= bit_of(object.slot)
   @held.add(object.slot)

@@ -44,7 +44,10 @@ pub inline fn Level.is_marked(edit self, key: Key) -> Bool {
   @marks.size > 0 and @marks.find(key) is not none
 }
 
-pub inline fn Level.is_on_alert(self, role: Size, slot: Slot) -> Bool { @alerts[role].has(slot) }
+pub inline fn Level.is_on_alert(self, role: Size, slot: Slot) -> Bool {
+  alerts = @alerts.get(role) else program.refuse_foreign_gate()
+  alerts.has(slot)
+}
 
 // Adds the rows that match the key, though it may leave out those that the visit can't affect.
 pub fn Level.find_visited(

@@ -20,12 +20,24 @@ pub fn Links.is_empty(self) -> Bool { @targets.is_empty() and @repeats.is_empty(
 
 pub inline fn Links.add(edit self, from: Slot, to: Slot) {
   bundle = Bundle { from, block: u32(block_of(to)) }
-  if @latest >= @targets.size or @targets.key_at(@latest) != bundle { @open(bundle) }
+  if @latest >= @targets.size or @targets.key_at(@latest) != bundle {
+    return @add_elsewhere(bundle, to)
+  }
+
+  @add_to_latest(from, to)
+}
+
+fn Links.add_elsewhere(edit self, bundle: Bundle, to: Slot) {
+  @latest = @targets.position_or_insert(bundle, 0)
+  @add_to_latest(bundle.from, to)
+}
+
+inline fn Links.add_to_latest(edit self, from: Slot, to: Slot) {
+  require @latest < @targets.size
+
   edit word = @targets.value_at(@latest)
   if (word & bit_of(to)) == 0 { word |= bit_of(to) } else { @repeat(from, to) }
 }
-
-fn Links.open(edit self, bundle: Bundle) { @latest = @targets.position_or_insert(bundle, 0) }
 
 fn Links.repeat(edit self, from: Slot, to: Slot) {
   @repeats.get_or_insert(Link { from, to }, 0) += 1

@@ -5,7 +5,8 @@ part of pool
 // Whether the gate shows that its event does nothing to this object's watchers.
 pub inline fn Pool.is_shut(self, gate: Gate, slot: Slot) -> Bool {
   if gate.depth == 1 { return @singles.marks.has(slot) }
-  not @levels[Int(gate.depth) - 2].is_on_alert(gate.role, slot)
+  level = @levels.get(Int(gate.depth) - 2) else program.refuse_foreign_gate()
+  not level.is_on_alert(gate.role, slot)
 }
 
 pub inline fn Pool.start_single(edit self, futures: Futures, slot: Slot, state: State) -> Bool {

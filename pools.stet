@@ -86,7 +86,8 @@ pub fn Listener.gate(self) -> Gate? {
 }
 
 pub inline fn Pools.is_shut(self, rule: Size, gate: Gate, slot: Slot) -> Bool {
-  @pools[rule].is_shut(gate, slot)
+  pool = @pools.get(rule) else program.refuse_foreign_gate()
+  pool.is_shut(gate, slot)
 }
 
 // These two take each listener's shortcut in turn until one doesn't apply, and return how many did.

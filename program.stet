@@ -186,6 +186,9 @@ pub data Gate { depth: u8, role: u8 }
 
 pub const mark_gate = Gate { depth: 1, role: 0 }
 
+// A gate travels in the caller's Event, so it can reach a monitor that has no place for it.
+pub fn refuse_foreign_gate() -> never { panic("an Event is only for the monitor that made it") }
+
 // The roles are those of the event's objects. A shortcut takes the objects in the roles' order.
 pub fn Program.shortcut(self, event: Size, roles: [Size?]) -> Shortcut {
   action = @actions[event]
