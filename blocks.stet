@@ -9,25 +9,80 @@ pub inline fn block_of(slot: Slot) -> Size { Int(slot) / block_size }
 pub inline fn bit_of(slot: Slot) -> u64 { u64(1) << (slot % block_size) }
 
 // Returns the bits of the block's slots that are in the set.
-pub inline fn word_of(slots: BitSet, block: Size) -> u64 { slots.key().get(block) else 0 }
+pub inline fn word_of(slots: BitSet, block: Size) -> u64 {
+  claim every at in 0..block_size { has_bit(result, at) == slots.has(block * block_size + at) }
+
+  slots.key().get(block) else 0
+}
+
+// Whether the slot's bit is set, given a word for each block.
+pub spec fn has_slot(words: [u64], slot: Int) -> Bool {
+  slot >= 0 and words.get(slot / block_size) is some(word) and has_bit(word, slot % block_size)
+}
 
 // Counts the word's slots that come before this one.
 pub inline fn rank_in(word: u64, slot: Slot) -> Size { (word & (bit_of(slot) - 1)).count_ones() }
 
+pub proof fn ranks_ascend(word: u64, a: Slot, b: Slot) {
+  require has_bit(word, a % block_size)
+  claim rank_in(word, a) < word.count_ones()
+  claim if a % block_size < b % block_size { rank_in(word, a) < rank_in(word, b) }
+}
+
+// The slots whose bits are set in a block's word, in order.
+pub data SlotsIn { block: Size, word: u64 }
+
+pub spec fn SlotsIn.has(self, slot: Int) -> Bool {
+  slot >= 0 and slot / block_size == @block and has_bit(@word, slot % block_size)
+}
+
+pub SlotsIn is Iterator {
+  inline fn next(edit self) -> Slot? {
+    claim @block == old @block
+    claim if result is some(slot) { (old self).has(slot) } else { old @word == 0 }
+    claim every slot: Slot { @has(slot) == ((old self).has(slot) and result != slot) }
+
+    if @word == 0 { return none }
+    slot = u32(@block * block_size + @word.trailing_zeros())
+    @word &= @word - 1
+    slot
+  }
+}
+
 pub inline fn each_slot(block: Size, word: u64, visit: fn(Slot)) {
-  var left = word
-  while left != 0 {
-    visit(u32(block * block_size + left.trailing_zeros()))
-    left &= left - 1
+  for slot in (SlotsIn { block, word }) { visit(slot) }
+}
+
+pub inline fn add_slots(edit slots: List<Slot>, block: Size, word: u64) {
+  spec added = SlotsIn { block, word }
+  claim every slot: Slot {
+    slots.has(slot) == ((old slots).has(slot) or added.has(slot))
+  }
+
+  for found in (SlotsIn { block, word }) {
+    invariant every slot: Slot {
+      (slots.has(slot) or _rest.has(slot)) == ((old slots).has(slot) or added.has(slot))
+    }
+
+    slots.push(found)
   }
 }
 
 // A set of slots that also lists the blocks which have any, so that a pass over it skips the rest.
-pub type SparseSlots { pub readonly slots: BitSet, blocks: List<u32> }
+pub type SparseSlots { pub readonly slots: BitSet, pub readonly blocks: List<u32> }
+  claim every slot: Slot {
+    if @slots.has(slot) { @blocks.has(u32(block_of(slot))) }
+  }
 
 pub fn SparseSlots.new(take slots: BitSet) -> SparseSlots {
+  claim identical(result.slots, slots)
+
   var blocks = List<u32>()
   for block, word in slots.key() {
+    invariant every slot: Slot {
+      if slots.has(slot) and block_of(slot) < block { blocks.has(u32(block_of(slot))) }
+    }
+
     if word != 0 { blocks.push(u32(block)) }
   }
 

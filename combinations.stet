@@ -202,13 +202,13 @@ pub fn Combinations.find_naming(self, slots: SparseSlots, edit rows: BitSet) {
   // Chains jump about in memory, so if they have many of the rows, it's quicker to read them all.
   var budget = @row_count / 3
   for role, heads in @heads {
-    heads.each_among(slots, (_, head) => {
-      if budget < 0 { return }
-      @each_in_chain(role, head, row => {
+    for slot in heads.keys_among(slots) {
+      if budget < 0 { break }
+      @each_in_chain(role, heads.at(slot), row => {
         rows.add(row)
         budget -= 1
       })
-    })
+    }
   }
 
   if budget >= 0 { return }

@@ -78,12 +78,13 @@ pub fn Deferred.remove_family(edit self, hub: Slot) -> Family {
 
 // Frees the families whose hubs are dead.
 pub fn Deferred.free_families(edit self, dead_slots: SparseSlots) {
-  @families.each_among(dead_slots, (_, family) => {
+  for hub in @families.keys_among(dead_slots) {
+    family = @families.at(hub)
     family.each_newcomer(slot => {
       @waiting.remove(slot)
       @size -= family.parent_count
     })
-  })
+  }
 
   @families.remove_all(dead_slots)
 }

@@ -1,6 +1,6 @@
 // The caller's objects, the links between them, and which of them the caller holds.
 import bitset { BitSet }
-import ./blocks { bit_of, block_of, block_size, word_of }
+import ./blocks { bit_of, block_of, block_size, has_slot, word_of }
 import ./links { Links }
 import ./tracing { Slot }
 
@@ -51,22 +51,132 @@ pub type ObjectHeap {
   allocated_count: Size = 0,
   pub readonly alive_count: Size = 0,
 } where next_slot <= vacant_end <= blocks.size * block_size <= 1 << 32
+  // Only living objects are held or linked.
+  claim every slot: Slot {
+    if @held.has(slot) { is_set(@blocks, slot) }
+  }
+  claim every from: Slot, to: Slot {
+    if @links.has(from, to) { is_set(@blocks, from) and is_set(@blocks, to) }
+  }
+  claim every slot: Slot { @held_again.has(slot) == @extra_holds.has(slot) }
+  claim every slot, count in @extra_holds { count > 0 and @held.has(slot) }
+  // The next slots are vacant, and have the next numbers.
+  claim every slot in @next_slot..@vacant_end {
+    not is_set(@blocks, slot)
+      and not @named.has(slot)
+      and number_at(@blocks, @numbers, slot) == @allocated_count + slot - @next_slot
+  }
+  claim every slot: Slot {
+    if is_set(@blocks, slot) { number_at(@blocks, @numbers, slot) < @allocated_count }
+  }
+  claim @numbers.size == @blocks.size
+  claim every at, block in @blocks { block.offset != listed or @numbers.get(at) is some(some(_)) }
+  claim @alive_count == @blocks.sum(block => block.alive.count_ones())
+  claim every slot: Slot {
+    if @named.has(slot) { slot < @blocks.size * block_size }
+  }
+
+spec fn is_set(blocks: [Block], slot: Int) -> Bool {
+  slot >= 0
+    and blocks.get(slot / block_size) is some(block)
+    and has_bit(block.alive, slot % block_size)
+}
+
+spec fn number_at(blocks: [Block], numbers: [Box<[Size; block_size]>?], slot: Int) -> Int {
+  if slot < 0 { return -1 }
+  block = blocks.get(slot / block_size) else return -1
+  if block.offset != listed { return block.offset + slot }
+  if numbers.get(slot / block_size) is some(some(list)) {
+    list.value[slot % block_size]
+  } else {
+    -1
+  }
+}
+
+// Whether the slot has a living object, or a dead one that's still named.
+pub spec fn ObjectHeap.is_in_use(self, slot: Slot) -> Bool { @is_occupied(slot) or @is_named(slot) }
+
+pub spec fn ObjectHeap.is_occupied(self, slot: Slot) -> Bool { is_set(@blocks, slot) }
+
+pub spec fn ObjectHeap.is_named(self, slot: Slot) -> Bool { @named.has(slot) }
+
+pub spec fn ObjectHeap.number_of(self, slot: Slot) -> Int { number_at(@blocks, @numbers, slot) }
+
+pub spec fn ObjectHeap.next_number(self) -> Int { @allocated_count }
+
+pub spec fn ObjectHeap.hold_count(self, slot: Slot) -> Int {
+  Int(@held.has(slot)) + (@extra_holds.get(slot) else 0)
+}
+
+// Whether some path of links leads to the slot from one that's held.
+pub spec fn ObjectHeap.can_reach(self, slot: Slot) -> Bool { @links.can_reach(@held, slot) }
+
+// Whether all that has changed is that one slot's holds have, by this much.
+pub spec fn ObjectHeap.is_after_hold(self, before: ObjectHeap, slot: Slot, change: Int) -> Bool {
+  identical(@blocks, before.blocks)
+    and identical(@numbers, before.numbers)
+    and identical(@named, before.named)
+    and @allocated_count == before.allocated_count
+    and identical(@links, before.links)
+    and every other: Slot {
+      @hold_count(other) == before.hold_count(other) + if other == slot { change } else { 0 }
+    }
+}
+
+// Whether all that has changed is that one link's count has, by this much.
+pub spec fn ObjectHeap.is_after_link(
+  self,
+  before: ObjectHeap,
+  from: Slot,
+  to: Slot,
+  change: Int,
+) -> Bool {
+  identical(@blocks, before.blocks)
+    and identical(@numbers, before.numbers)
+    and identical(@named, before.named)
+    and @allocated_count == before.allocated_count
+    and identical(@held, before.held)
+    and identical(@extra_holds, before.extra_holds)
+    and @links.differs_from(before.links, from, to, change)
+}
+
+pub spec fn ObjectHeap.has_link(self, from: Slot, to: Slot) -> Bool { @links.has(from, to) }
+
+// Whether all that has changed is that this object is new, and is held once.
+pub spec fn ObjectHeap.is_after_allocating(self, before: ObjectHeap, object: Object) -> Bool {
+  object.number == before.allocated_count
+    and @allocated_count == object.number + 1
+    and not before.is_in_use(object.slot)
+    and @number_of(object.slot) == object.number
+    and identical(@links, before.links)
+    and identical(@named, before.named)
+    and every slot: Slot {
+      @is_occupied(slot) == (before.is_occupied(slot) or slot == object.slot)
+        and @hold_count(slot) == before.hold_count(slot) + Int(slot == object.slot)
+        and if before.is_in_use(slot) { @number_of(slot) == before.number_of(slot) }
+    }
+}
 
 pub fn ObjectHeap.new() -> ObjectHeap { ObjectHeap {} }
 
 // The new object is held once. It takes the lowest slot, so objects that are allocated together
 // stay near each other.
 pub inline fn ObjectHeap.allocate(edit self) -> Object {
+  claim @is_after_allocating(old self, result)
+
   if @next_slot < @vacant_end { @take_next_slot() } else { @allocate_in_next_run() }
 }
 
 fn ObjectHeap.allocate_in_next_run(edit self) -> Object {
+  claim @is_after_allocating(old self, result)
+
   @find_vacancies()
   @take_next_slot()
 }
 
 inline fn ObjectHeap.take_next_slot(edit self) -> Object {
   require @next_slot < @vacant_end
+  claim @is_after_allocating(old self, result)
 
   object = Object { number: @allocated_count, slot: u32(@next_slot) }
   @blocks[block_of(object.slot)].alive |= bit_of(object.slot)
@@ -79,6 +189,15 @@ inline fn ObjectHeap.take_next_slot(edit self) -> Object {
 
 // Finds the next run of vacant slots, and gives them the next numbers.
 fn ObjectHeap.find_vacancies(edit self) {
+  claim @allocated_count == old @allocated_count and identical(@named, old @named)
+  claim identical(@links, old @links)
+    and identical(@held, old @held)
+    and identical(@extra_holds, old @extra_holds)
+  claim every slot: Slot { @is_occupied(slot) == (old self).is_occupied(slot) }
+  claim every slot: Slot {
+    if (old self).is_in_use(slot) { @number_of(slot) == (old self).number_of(slot) }
+  }
+
   var at = @next_slot / block_size
   while at < @blocks.size and @taken_in(at) == u64.max_value() { at += 1 }
   if at == @blocks.size {
@@ -88,31 +207,57 @@ fn ObjectHeap.find_vacancies(edit self) {
   }
 
   taken = @taken_in(at)
-  (start, skipped) = (at * block_size, (~taken).trailing_zeros())
-  @next_slot = start + skipped
-  @vacant_end = start + min(skipped + (taken >> skipped).trailing_zeros(), block_size)
-  offset = @allocated_count - @next_slot
+  (from, to) = first_gap(taken)
+  offset: Size = @allocated_count - (at * block_size + from)
   if taken == 0 {
     @blocks[at].offset = offset
     @numbers[at] = none
   } else if @blocks[at].offset != offset {
-    edit numbers = @list_numbers(at)
-    for slot in @next_slot..@vacant_end { numbers[slot - start] = slot + offset }
+    if @blocks[at].offset != listed {
+      @numbers[at] = list_numbers(at * block_size + replace(edit @blocks[at].offset, listed))
+    }
+
+    edit numbers = @numbers[at] else panic("a listed block has its numbers")
+    number_run(edit numbers.value, from, to, @allocated_count)
   }
+
+  (@next_slot, @vacant_end) = (at * block_size + from, at * block_size + to)
 }
 
-fn ObjectHeap.taken_in(self, block: Size) -> u64 { @blocks[block].alive | word_of(@named, block) }
-
-fn ObjectHeap.list_numbers(edit self, block: Size) -> edit [Size; block_size] {
-  offset = replace(edit @blocks[block].offset, listed)
-  if offset != listed {
-    var numbers = [Size(0); block_size]
-    for at in 0..block_size { numbers[at] = block * block_size + at + offset }
-    @numbers[block] = Box.of(numbers)
+// Returns the range of the first run of bits that aren't set.
+inline fn first_gap(word: u64) -> (Size, Size) {
+  claim result.0 < result.1 <= block_size
+  claim every at in 0..block_size {
+    if result.0 <= at < result.1 { not has_bit(word, at) }
   }
 
-  edit numbers = @numbers[block] else panic("a listed block has its numbers")
-  numbers.value
+  from = (~word).trailing_zeros()
+  (from, min(from + (word >> from).trailing_zeros(), block_size))
+}
+
+fn ObjectHeap.taken_in(self, block: Size) -> u64 {
+  claim every at in 0..block_size {
+    has_bit(result, at)
+      == (is_set(@blocks, block * block_size + at) or @named.has(block * block_size + at))
+  }
+
+  @blocks[block].alive | word_of(@named, block)
+}
+
+fn list_numbers(first: Size) -> Box<[Size; block_size]> {
+  claim every at in 0..block_size { result.value[at] == first + at }
+
+  var numbers = [Size(0); block_size]
+  number_run(edit numbers, 0, block_size, first)
+  Box.of(numbers)
+}
+
+fn number_run(edit numbers: [Size; block_size], from: Size, to: Size, first: Size) {
+  claim every at, number in numbers {
+    number == if from <= at < to { first + at - from } else { (old numbers)[at] }
+  }
+
+  for at in from..to { numbers[at] = first + at - from }
 }
 
 inline fn ObjectHeap.number_in(self, block: Block, slot: Slot) -> Int {
@@ -125,6 +270,9 @@ fn ObjectHeap.listed_number(self, slot: Slot) -> Int {
 }
 
 pub inline fn ObjectHeap.is_alive(self, object: Object) -> Bool {
+  claim never panics
+  claim result == (@is_occupied(object.slot) and @number_of(object.slot) == object.number)
+
   block = @blocks.get(block_of(object.slot)) else return false
   (block.alive & bit_of(object.slot)) != 0 and @number_in(block, object.slot) == object.number
 }
@@ -135,10 +283,15 @@ pub inline fn ObjectHeap.check_alive(self, object: Object) fails Misuse {
 
 // The slot has to be in use, though its object may be dead.
 pub fn ObjectHeap.object_at(self, slot: Slot) -> Object {
+  claim result.slot == slot and result.number == @number_of(slot)
+
   Object { number: @number_in(@blocks[block_of(slot)], slot), slot }
 }
 
 pub fn ObjectHeap.hold(edit self, object: Object) fails Misuse {
+  claim succeeds == (old self).is_alive(object)
+  claim if fails { identical(self, old self) } else { @is_after_hold(old self, object.slot, 1) }
+
   @check_alive(object)
   if not @held.add(object.slot) {
     @held_again.add(object.slot)
@@ -147,6 +300,9 @@ pub fn ObjectHeap.hold(edit self, object: Object) fails Misuse {
 }
 
 pub inline fn ObjectHeap.release(edit self, object: Object) fails Misuse {
+  claim succeeds == ((old self).is_alive(object) and (old self).hold_count(object.slot) > 0)
+  claim if fails { identical(self, old self) } else { @is_after_hold(old self, object.slot, -1) }
+
   @check_alive(object)
   if @held_again.has(object.slot) { return @release_extra(object.slot) }
   if not @held.remove(object.slot) { fail :not_held(object) }
@@ -162,12 +318,29 @@ fn ObjectHeap.release_extra(edit self, slot: Slot) {
 }
 
 pub inline fn ObjectHeap.link(edit self, from: Object, to: Object) fails Misuse {
+  claim succeeds == ((old self).is_alive(from) and (old self).is_alive(to))
+  claim if fails {
+    identical(self, old self)
+  } else {
+    @is_after_link(old self, from.slot, to.slot, 1)
+  }
+
   @check_alive(from)
   @check_alive(to)
   @links.add(from.slot, to.slot)
 }
 
 pub fn ObjectHeap.unlink(edit self, from: Object, to: Object) fails Misuse {
+  claim succeeds
+    == ((old self).is_alive(from)
+      and (old self).is_alive(to)
+      and (old self).has_link(from.slot, to.slot))
+  claim if fails {
+    identical(self, old self)
+  } else {
+    @is_after_link(old self, from.slot, to.slot, -1)
+  }
+
   @check_alive(from)
   @check_alive(to)
   if not @links.remove(from.slot, to.slot) { fail :not_linked(from, to) }
@@ -176,9 +349,44 @@ pub fn ObjectHeap.unlink(edit self, from: Object, to: Object) fails Misuse {
 // Ends the life of each object that can't be reached. Returns the slots of those, and of the
 // objects that died earlier but were still named. Call `recycle` next.
 pub fn ObjectHeap.sweep(edit self) -> BitSet {
+  claim every from: Slot, to: Slot {
+    @links.count(from, to) == if @is_occupied(from) { (old @links).count(from, to) } else { 0 }
+  }
+
+  claim every slot: Slot {
+    if @is_occupied(slot) { (old self).is_occupied(slot) }
+  }
+
+  claim every slot: Slot {
+    @is_occupied(slot) == (old self).can_reach(slot)
+      and @number_of(slot) == (old self).number_of(slot)
+      and @hold_count(slot) == (old self).hold_count(slot)
+      and result.has(slot)
+        == ((old self).is_named(slot) or (old self).is_occupied(slot) and not @is_occupied(slot))
+  }
+
+  prove every slot: Slot, path: links.Path {
+    if @links.is_path(@held, path.slots, slot) { @is_occupied(slot) }
+  }
+
   reached = @links.trace(@held, @blocks.size)
   var dead = List.filled(@blocks.size, u64(0)), died_count = 0
-  for at, edit block in @blocks {
+  for at in 0..@blocks.size {
+    invariant every slot: Slot {
+      is_set(@blocks, slot)
+        == if slot / block_size < at { reached.has(slot) } else { is_set(old @blocks, slot) }
+    }
+
+    invariant every other, block in @blocks { block.offset == (old @blocks)[other].offset }
+    invariant every slot: Slot {
+      has_slot(dead, slot)
+        == (slot / block_size < at
+          and (@named.has(slot) or is_set(old @blocks, slot) and not reached.has(slot)))
+    }
+
+    invariant @alive_count - died_count == @blocks.sum(block => block.alive.count_ones())
+
+    edit block = @blocks[at]
     died = block.alive & ~word_of(reached, at)
     block.alive ^= died
     died_count += died.count_ones()
@@ -191,6 +399,14 @@ pub fn ObjectHeap.sweep(edit self) -> BitSet {
 
 // Offers the slots of dead objects for reuse, apart from those that something still names.
 pub fn ObjectHeap.recycle(edit self, take named: BitSet) {
+  proved require every slot: Slot {
+    if named.has(slot) { @is_known(slot) }
+  }
+
+  claim identical(@named, named)
+
   @named = named
   (@next_slot, @vacant_end) = (0, 0)
 }
+
+pub spec fn ObjectHeap.is_known(self, slot: Slot) -> Bool { slot < @blocks.size * block_size }

@@ -161,6 +161,10 @@ pub inline fn Pools.observe(
 
 // Frees the watchers that have no future, and returns the dead slots that the others name.
 pub fn Pools.sweep(edit self, take dead: BitSet) -> BitSet {
+  claim every slot: Slot {
+    if result.has(slot) { dead.has(slot) }
+  }
+
   dead_slots = SparseSlots.new(dead)
   var named = BitSet.new()
 
@@ -180,6 +184,10 @@ pub fn Pools.sweep(edit self, take dead: BitSet) -> BitSet {
 
 // Only a watcher that has a dead object, or has entered a state with no future, can be freed.
 fn Pools.sweep_table(edit self, at: Size, dead_slots: SparseSlots, edit named: BitSet) {
+  claim every slot: Slot {
+    if named.has(slot) { (old named).has(slot) or dead_slots.has(slot) }
+  }
+
   (depth, users) = (@tables[at].width, @rules_by_origin.value_at(at))
   var rows = BitSet.new(), suspects = List<Suspect>()
   for rule in users { rows.add_all(@pools[rule].finished_rows(depth)) }
@@ -203,9 +211,25 @@ fn Pools.sweep_table(edit self, at: Size, dead_slots: SparseSlots, edit named: B
   edit table = @tables[at]
   var unnamed = copy dead_slots
   for suspect in suspects {
+    invariant every other: Slot {
+      if unnamed.has(other) { dead_slots.has(other) }
+    }
+
+    invariant every other: Slot {
+      if named.has(other) { (old named).has(other) or dead_slots.has(other) }
+    }
+
     if not suspect.is_kept { continue }
     rows.remove(suspect.row)
     for role in 0..depth {
+      invariant every other: Slot {
+        if unnamed.has(other) { dead_slots.has(other) }
+      }
+
+      invariant every other: Slot {
+        if named.has(other) { (old named).has(other) or dead_slots.has(other) }
+      }
+
       slot = table.slot(suspect.row, role)
       if unnamed.remove(slot) { named.add(slot) }
     }

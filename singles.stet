@@ -44,11 +44,19 @@ pub fn Singles.sweep(
   dead: SparseSlots,
   edit named: BitSet,
 ) {
+  claim every slot: Slot {
+    if named.has(slot) { (old named).has(slot) or dead.has(slot) }
+  }
+
   if @size == 0 and @mark_count == 0 { return }
   var freed = copy @finished
-  @states.each_among(dead, (slot, state) => {
-    if futures.has_future(state, 1) { named.add(slot) } else { freed.add(slot) }
-  })
+  for slot in @states.keys_among(dead) {
+    invariant every other: Slot {
+      if named.has(other) { (old named).has(other) or dead.has(other) }
+    }
+
+    if futures.has_future(@states.at(slot), 1) { named.add(slot) } else { freed.add(slot) }
+  }
 
   freed_count = freed.count()
   if freed_count > 0 {

@@ -1,5 +1,5 @@
 // A map from slots that needs no hashing, and takes little room for the slots that it lacks.
-import ./blocks { SparseSlots, bit_of, block_of, each_slot, rank_in }
+import ./blocks { SparseSlots, add_slots, bit_of, block_of, each_slot, rank_in, word_of }
 import ./tracing { Slot }
 
 // For each block, a word says which slots are keys, and a list has their values in order. The
@@ -54,12 +54,22 @@ pub inline fn SlotMap.each(self, visit: fn(Slot, Value)) {
   }
 }
 
-// Visits the entries whose slots are in the set.
-pub inline fn SlotMap.each_among(self, slots: SparseSlots, visit: fn(Slot, Value)) {
-  slots.each_word((block, wanted) => {
-    word = @words.get(block) else return
-    each_slot(block, word & wanted, slot => visit(slot, @values[block][rank_in(word, slot)]))
-  })
+// Lists the keys that are in the set.
+pub fn SlotMap.keys_among(self, slots: SparseSlots) -> List<Slot> {
+  claim every slot: Slot { result.has(slot) == (@has(slot) and slots.has(slot)) }
+
+  var keys = List<Slot>()
+  for at, block in slots.blocks {
+    invariant every slot: Slot {
+      keys.has(slot)
+        == (@has(slot) and slots.has(slot) and slots.blocks[..at].has(u32(block_of(slot))))
+    }
+
+    word = @words.get(block) else continue
+    add_slots(edit keys, block, word & word_of(slots.slots, block))
+  }
+
+  keys
 }
 
 pub fn SlotMap.remove_all(edit self, slots: SparseSlots) {

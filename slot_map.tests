@@ -24,8 +24,7 @@ test "it agrees with a Map" (edits: List<Edit>) {
       }
       :remove_all(positions) => {
         removed = SparseSlots.new(BitSet.of(positions.map(at => Size(slots[at]))))
-        var visited = Map<Slot, Int>()
-        map.each_among(removed, (slot, value) => { visited[slot] = value })
+        visited = Map.of(map.keys_among(removed), slot => (slot, map.at(slot)))
         expect visited == model.filter((slot, _) => removed.has(slot))
         map.remove_all(removed)
         model.retain((slot, _) => not removed.has(slot))

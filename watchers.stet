@@ -103,28 +103,71 @@ pub fn Monitor.event(self, name: Str) -> Event fails UnknownEvent {
 }
 
 // Returns a new object, which is held once.
-pub inline fn Monitor.allocate(edit self) -> Object { @objects.allocate() }
+pub inline fn Monitor.allocate(edit self) -> Object {
+  claim @objects.is_after_allocating(old @objects, result)
+
+  // It's never mistaken for an earlier object, living or dead.
+  claim every other: Object {
+    @is_alive(other) == (other == result or (old self).is_alive(other))
+  }
+
+  @objects.allocate()
+}
 
 // An object lives while it's held, or has a link from one that lives. Holds and links are counted,
 // so each needs its own release or unlink.
-pub fn Monitor.hold(edit self, object: Object) fails Misuse { @objects.hold(object) }
+pub fn Monitor.hold(edit self, object: Object) fails Misuse {
+  claim succeeds == (old self).is_alive(object)
+  claim if succeeds { @objects.is_after_hold(old @objects, object.slot, 1) }
+  claim if fails { identical(self, old self) }
 
-pub inline fn Monitor.release(edit self, object: Object) fails Misuse { @objects.release(object) }
+  @objects.hold(object)
+}
+
+pub inline fn Monitor.release(edit self, object: Object) fails Misuse {
+  claim succeeds == ((old self).is_alive(object) and (old @objects).hold_count(object.slot) > 0)
+  claim if succeeds { @objects.is_after_hold(old @objects, object.slot, -1) }
+  claim if fails { identical(self, old self) }
+
+  @objects.release(object)
+}
 
 pub inline fn Monitor.link(edit self, from: Object, to: Object) fails Misuse {
+  claim succeeds == ((old self).is_alive(from) and (old self).is_alive(to))
+  claim if succeeds { @objects.is_after_link(old @objects, from.slot, to.slot, 1) }
+  claim if fails { identical(self, old self) }
+
   @objects.link(from, to)
 }
 
 pub fn Monitor.unlink(edit self, from: Object, to: Object) fails Misuse {
+  claim succeeds
+    == ((old self).is_alive(from)
+      and (old self).is_alive(to)
+      and (old @objects).has_link(from.slot, to.slot))
+  claim if succeeds { @objects.is_after_link(old @objects, from.slot, to.slot, -1) }
+  claim if fails { identical(self, old self) }
+
   @objects.unlink(from, to)
 }
 
 // This is true until a collection finds that the object can't be reached.
-pub inline fn Monitor.is_alive(self, object: Object) -> Bool { @objects.is_alive(object) }
+pub inline fn Monitor.is_alive(self, object: Object) -> Bool {
+  claim never panics
+
+  @objects.is_alive(object)
+}
 
 // Returns the event's violations, in the order of the rules and then of the objects' numbers.
 pub inline fn Monitor.observe(edit self, event: Event, objects: [Object]) -> List<Violation>
     fails Misuse | WrongObjectCount {
+  // No event holds or links an object, so no watcher can keep one alive.
+  claim identical(@objects, old @objects)
+  claim if fails { identical(self, old self) }
+  claim if succeeds {
+    every object in objects { @is_alive(object) }
+  }
+
   var done = 0
   if objects is [object] {
     if @can_skip(event, object) { return [] }
@@ -200,6 +243,10 @@ fn comes_before(a: Violation, b: Violation) -> Bool {
 // Frees the objects that can't be reached, and then the watchers that have no future. Call it when
 // every object that you'll use again can be reached from one that you hold.
 pub fn Monitor.collect(edit self) -> Freed {
+  claim every object: Object {
+    @is_alive(object) == ((old self).is_alive(object) and (old @objects).can_reach(object.slot))
+  }
+
   before = (@object_count(), @watcher_count())
   dead = @objects.sweep()
 
