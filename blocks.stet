@@ -1,4 +1,6 @@
 // Slots are grouped in blocks of 64, so that one word has a bit for each slot in a block.
+part proofs/blocks
+
 import bitset { BitSet }
 import ./tracing { Slot }
 
@@ -21,12 +23,18 @@ pub spec fn has_slot(words: [u64], slot: Int) -> Bool {
 }
 
 // Counts the word's slots that come before this one.
-pub inline fn rank_in(word: u64, slot: Slot) -> Size { (word & (bit_of(slot) - 1)).count_ones() }
+pub inline fn rank_in(word: u64, slot: Slot) -> Size {
+  claim result == rank(word, slot % block_size) by { low_bits_give_rank(word, slot % block_size) }
 
-pub proof fn ranks_ascend(word: u64, a: Slot, b: Slot) {
-  require has_bit(word, a % block_size)
-  claim rank_in(word, a) < word.count_ones()
-  claim if a % block_size < b % block_size { rank_in(word, a) < rank_in(word, b) }
+  (word & (bit_of(slot) - 1)).count_ones()
+}
+
+pub spec fn rank(word: u64, end: Int) -> Int {
+  opaque
+
+  claim 0 <= result <= max(end, 0)
+
+  if end <= 0 { 0 } else { rank(word, end - 1) + Int(has_bit(word, end - 1)) }
 }
 
 // The slots whose bits are set in a block's word, in order.
@@ -40,6 +48,12 @@ pub SlotsIn is Iterator {
   inline fn next(edit self) -> Slot? {
     claim @block == old @block
     claim if result is some(slot) { (old self).has(slot) } else { old @word == 0 }
+    claim if result is some(slot) {
+      every at in 0..block_size {
+        if has_bit(@word, at) { at > slot % block_size }
+      }
+    }
+
     claim every slot: Slot { @has(slot) == ((old self).has(slot) and result != slot) }
 
     if @word == 0 { return none }
@@ -47,10 +61,6 @@ pub SlotsIn is Iterator {
     @word &= @word - 1
     slot
   }
-}
-
-pub inline fn each_slot(block: Size, word: u64, visit: fn(Slot)) {
-  for slot in (SlotsIn { block, word }) { visit(slot) }
 }
 
 pub inline fn add_slots(edit slots: List<Slot>, block: Size, word: u64) {
@@ -92,7 +102,3 @@ pub fn SparseSlots.new(take slots: BitSet) -> SparseSlots {
 pub inline fn SparseSlots.has(self, slot: Slot) -> Bool { @slots.has(slot) }
 
 pub fn SparseSlots.remove(edit self, slot: Slot) -> ignorable Bool { @slots.remove(slot) }
-
-pub inline fn SparseSlots.each_word(self, visit: fn(Size, u64)) {
-  for block in @blocks { visit(block, word_of(@slots, block)) }
-}

@@ -248,7 +248,7 @@ fn Combinations.unchain(edit self, row: Row, role: Size) {
   if previous != no_row {
     @cell(previous, role).neighbors.next = next
   } else if next != no_row {
-    @heads[role].at(slot) = next
+    @heads[role].set(slot, next)
   } else {
     @heads[role].remove(slot)
   }

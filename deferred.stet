@@ -93,11 +93,11 @@ pub fn Deferred.free_families(edit self, dead_slots: SparseSlots) {
 pub fn Deferred.hubs_with(self, slots: SparseSlots) -> List<Slot> {
   var hubs = List<Slot>()
   if not @waiting.has_any(slots.slots) { return hubs }
-  @families.each((hub, family) => {
+  for hub in @families.keys() {
     var has_one = false
-    family.each_newcomer(slot => { has_one = has_one or slots.has(slot) })
+    @families.at(hub).each_newcomer(slot => { has_one = has_one or slots.has(slot) })
     if has_one { hubs.push(hub) }
-  })
+  }
 
   hubs
 }

@@ -32,7 +32,7 @@ pub inline fn Singles.add(edit self, futures: Futures, slot: Slot, state: State)
 }
 
 pub fn Singles.set_state(edit self, futures: Futures, slot: Slot, state: State) {
-  @states.at(slot) = state
+  @states.set(slot, state)
   if not futures.has_future(state, 0) { @finished.add(slot) }
 }
 

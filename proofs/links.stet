@@ -54,13 +54,13 @@ proof fn positions_differ(sources: Sources) {
   claim every slot: Slot {
     if sources.has(slot) { sources.place(slot) < sources.count }
   } by {
-    blocks.ranks_ascend(sources.words[slot / block_size], slot, slot)
+    blocks.all_bits_give_rank(sources.words[slot / block_size])
   }
 
   claim every a: Slot, b: Slot {
     if sources.has(a) and sources.has(b) and a < b { sources.place(a) < sources.place(b) }
   } by {
-    blocks.ranks_ascend(sources.words[a / block_size], a, b)
+    blocks.all_bits_give_rank(sources.words[a / block_size])
   }
 }
 
@@ -155,7 +155,11 @@ proof fn path_is_found(
 // This is `position`, for proofs.
 spec fn Sources.place(self, slot: Slot) -> Int {
   block = slot / block_size
-  if block < @words.size { @counts_before[block] + rank_in(@words[block], slot) } else { 0 }
+  if block < @words.size {
+    @counts_before[block] + blocks.rank(@words[block], slot % block_size)
+  } else {
+    0
+  }
 }
 
 spec fn Sources.is_listed(self, between: [Link], from: Slot, to: Slot) -> Bool {
