@@ -2,7 +2,7 @@
 // until it's stale. Such an event needn't look at all of its object's watchers. A watcher is put on
 // alert when it enters a state that the event affects, and the event only goes to those.
 import bitset { BitSet }
-import ./combinations { Row }
+import ./chains { Row }
 import ./slot_map { SlotMap }
 import ./tracing { Slot }
 

@@ -1,179 +1,299 @@
 // A set of combinations of objects, in which any chosen set of roles can be looked up.
-//
-// The rows that have the same object in a role are chained together, and the chain starts from
-// that object's slot. That finds them with no hashing, and lets a row be removed by itself.
+part proofs/combinations
+
 import bitset { BitSet }
 import ./blocks { SparseSlots }
+import ./chains { Key, Row, agree, matches, no_row }
+import ./hash_index { HashIndex }
+import ./rows { Rows }
 import ./rules { Depth, RoleSet, has_role, max_roles }
-import ./slot_map { SlotMap }
 import ./tracing { Slot }
 
 // A search for several roles reads this much of a chain, before it turns to a hash index.
 const short_chain = 12
 
-// The slot of each role's object. Only the roles that a call is about are read.
-pub type Key = [Slot; max_roles]
+pub type Combinations { rows: Rows, indexes: List<HashIndex> = [] }
+  claim @rows.is_whole()
+  claim every index in @indexes { is_index_of(@rows, index) }
+  // No combination has two rows.
+  claim every a: Row, b: Row {
+    if @rows.key_of(a) is some(first)
+        and @rows.key_of(b) is some(second)
+        and agree(first, second, @rows.width) {
+      a == b
+    }
+  }
 
-// A combination's position. It only changes when the set is compacted.
-pub type Row = u32
+// What a search walks along: a role's chain, or a hash index's.
+type Route = chain(Size) | index(Size)
 
-const no_row: Row = 0xffff_ffff
+// This is what the other claims mean by the set's contents. It's none for a vacant row.
+pub spec fn Combinations.key_of(self, row: Row) -> Key? { @rows.key_of(row) }
 
-// A row's place in a chain. The newest row comes first.
-type Neighbors { next: Row = no_row, previous: Row = no_row }
-
-type Cell { slot: Slot, neighbors: Neighbors }
-
-pub type Combinations {
-  pub readonly width: Depth,
-  pub readonly size: Size = 0,
-  // This includes the vacant rows.
-  pub readonly row_count: Size = 0,
-  // Row n's cells are at n * width..(n + 1) * width, one for each role.
-  cells: List<Cell> = [],
-  // For each role, the first row of each object's chain.
-  heads: List<SlotMap<Row>>,
-  indexes: List<HashIndex> = [],
-  // The vacant rows are chained by their first cells, in which each is its own `previous`.
-  first_vacant: Row = no_row,
+// Whether this is the row of the key's combination.
+pub spec fn Combinations.is_row_of(self, row: Row, key: Key) -> Bool {
+  @key_of(row) is some(own) and agree(own, key, @width())
 }
 
-// Chains together the rows whose objects in some roles have the same hash.
-type HashIndex { roles: RoleSet, heads: Map<u64, Row> = Map(), neighbors: List<Neighbors> = [] }
+pub spec fn Combinations.has(self, key: Key) -> Bool {
+  any row: Row { @is_row_of(row, key) }
+}
+
+// Whether one of the row's objects is among the slots.
+pub spec fn Combinations.names_any(self, row: Row, slots: BitSet) -> Bool {
+  @key_of(row) is some(key) and any role in 0..@width() { slots.has(key[role]) }
+}
+
+// Whether they have the same rows, though perhaps not the same indexes.
+pub spec fn Combinations.is_same_as(self, before: Combinations) -> Bool {
+  identical(@rows, before.rows)
+}
+
+// Whether this is the key's row, and no other row has changed.
+pub spec fn Combinations.is_after_adding(self, before: Combinations, row: Row, key: Key) -> Bool {
+  @width() == before.width() and @is_row_of(row, key) and every other: Row {
+    @key_of(other) == before.key_of(other) or other == row and before.key_of(row) is none
+  }
+}
 
 pub fn Combinations.new(width: Depth) -> Combinations {
-  require width > 0
+  claim result.width() == width and every row: Row { result.key_of(row) is none }
 
-  Combinations { width, heads: List.filled_by(width, _ => SlotMap<Row>.new()) }
+  Combinations { rows: Rows.new(width) }
 }
 
-inline fn Combinations.cell(self, row: Row, role: Size) -> edit Cell {
-  @cells[Int(row) * @width + role]
+pub inline fn Combinations.width(self) -> Depth { @rows.width }
+
+pub inline fn Combinations.size(self) -> Size {
+  claim if result == 0 {
+    every row: Row { @key_of(row) is none }
+  }
+
+  @rows.size
 }
 
-pub inline fn Combinations.slot(self, row: Row, role: Size) -> Slot { @cell(row, role).slot }
+// This includes the vacant rows.
+pub inline fn Combinations.row_count(self) -> Size { @rows.count }
 
-pub inline fn Combinations.prefetch(self, row: Row) { @cells.prefetch(Int(row) * @width) }
+pub inline fn Combinations.is_used(self, row: Row) -> Bool { @rows.is_used(row) }
 
-pub fn Combinations.key(self, row: Row) -> Key {
-  var key = [u32(0); max_roles]
-  for role in 0..@width { key[role] = @slot(row, role) }
-  key
-}
+pub inline fn Combinations.slot(self, row: Row, role: Size) -> Slot { @rows.slot(row, role) }
+
+pub inline fn Combinations.key(self, row: Row) -> Key { @rows.key(row) }
+
+pub inline fn Combinations.prefetch(self, row: Row) { @rows.prefetch(row) }
 
 // Returns the roles in which the row has one of these objects.
 pub inline fn Combinations.roles_among(self, row: Row, slots: SparseSlots) -> RoleSet {
-  if @width == 2 {
+  claim if @key_of(row) is some(key) {
+    every role in 0..max_roles {
+      has_bit(result, role) == (role < @width() and slots.has(key[role]))
+    }
+  }
+
+  if @width() == 2 {
     return u8(Int(slots.has(@slot(row, 0))) + 2 * Int(slots.has(@slot(row, 1))))
   }
 
   var roles: RoleSet = 0
-  for role in 0..@width { roles |= u8(Int(slots.has(@slot(row, role))) << role) }
+  for role in 0..@width() {
+    invariant if @key_of(row) is some(key) {
+      every done in 0..max_roles {
+        has_bit(roles, done) == (done < role and slots.has(key[done]))
+      }
+    }
+
+    roles |= u8(Int(slots.has(@slot(row, role))) << role)
+  }
+
   roles
 }
 
-pub fn Combinations.find_or_add(edit self, key: Key) -> Row { @find(key) else @add(key) }
+pub fn Combinations.find_or_add(edit self, key: Key) -> ignorable Row {
+  claim @is_after_adding(old self, result, key)
+
+  @find(key) else @add(key)
+}
 
 // This is `find_or_add` for a width of two, which is the usual case, and is quicker with no loops.
 pub inline fn Combinations.find_or_add_pair(edit self, first: Slot, second: Slot) -> Row {
-  if @heads[0].has(first) and @heads[1].has(second) or not @indexes.is_empty() {
-    return @find_or_add([first, second, 0, 0, 0, 0, 0, 0])
+  claim @is_after_adding(old self, result, pair(first, second))
+
+  if @rows.names(0, first) and @rows.names(1, second) or not @indexes.is_empty() {
+    return @find_or_add(pair(first, second))
   }
 
-  row = @take_row(2)
-  @chain(2, row, 0, first)
-  @chain(2, row, 1, second)
+  @rows.add(2, pair(first, second))
+}
+
+pub inline fn pair(first: Slot, second: Slot) -> Key { [first, second, 0, 0, 0, 0, 0, 0] }
+
+fn Combinations.add(edit self, key: Key) -> ignorable Row {
+  proved require not @has(key)
+  claim @is_after_adding(old self, result, key)
+
+  row = @rows.add(@rows.width, key)
+  for at in 0..@indexes.size {
+    invariant every done in 0..at { is_index_of(@rows, @indexes[done]) }
+    invariant every left in at..@indexes.size { identical(@indexes[left], (old @indexes)[left]) }
+
+    @indexes[at].add(row, key)
+  }
+
   row
 }
 
-// The combination mustn't be in the set already.
-pub fn Combinations.add(edit self, key: Key) -> ignorable Row {
-  row = @take_row(@width)
-  for role in 0..@width { @chain(@width, row, role, key[role]) }
-  for edit index in @indexes { index.add(row, key) }
-  row
-}
-
-// These two take the width, so that a constant can be folded in.
-inline fn Combinations.take_row(edit self, width: Depth) -> Row {
-  @size += 1
-  if @first_vacant != no_row {
-    return replace(edit @first_vacant, @cells[Int(@first_vacant) * width].neighbors.next)
-  }
-
-  if @row_count == no_row { panic("a rule has 2^32 watchers") }
-  for _ in 0..width { @cells.push(Cell { slot: 0, neighbors: Neighbors {} }) }
-  @row_count += 1
-  u32(@row_count - 1)
-}
-
-inline fn Combinations.chain(edit self, width: Depth, row: Row, role: Size, slot: Slot) {
-  var next = no_row
-  edit heads = @heads[role]
-  if heads.has(slot) {
-    next = replace(edit heads.at(slot), row)
-    @cells[Int(next) * width + role].neighbors.previous = row
-  } else {
-    heads.add(slot, row)
-  }
-
-  @cells[Int(row) * width + role] = Cell { slot, neighbors: Neighbors { next } }
-}
-
+// It may build an index.
 pub fn Combinations.find(edit self, key: Key) -> Row? {
-  var found: Row? = none
-  @each_match(rules.first_roles(@width), key, row => { found = row })
-  found
-}
+  claim @is_same_as(old self)
+  claim if result is some(row) { @is_row_of(row, key) } else { not @has(key) }
 
-// Visits each row that has the key's objects in these roles. It may build an index.
-pub inline fn Combinations.each_match(edit self, roles: RoleSet, key: Key, visit: fn(Row)) {
-  if roles == 0 { return @each_row(visit) }
-  for role in 0..@width {
-    if has_role(roles, role) and not @heads[role].has(key[role]) { return }
+  roles = rules.first_roles(@width())
+  prove every other: Key { matches(other, key, roles) == agree(other, key, @width()) }
+  route = @choose_route(roles, key) else return none
+  var row = @first(route, roles, key)
+  while row != no_row {
+    invariant row == no_row or @key_of(row) is not none
+    invariant every other: Row {
+      if @is_row_of(other, key) { @is_ahead(route, row, other) }
+    }
+
+    if @row_matches(row, roles, key) { return row }
+    row = @next(route, row)
   }
 
-  if @role_to_follow(roles, key) is some(role) {
-    @each_in_chain(role, @heads[role].at(key[role]), row => {
-      if @matches(row, roles, key) { visit(row) }
-    })
-  } else {
-    at = @index_on(roles)
-    var row = @indexes[at].heads.get(hash_of(roles, key)) else no_row
-    while row != no_row {
-      if @matches(row, roles, key) { visit(row) }
-      row = @indexes[at].neighbors[row].next
+  none
+}
+
+// Whether the row has the key's objects in these roles.
+pub spec fn Combinations.is_match(self, row: Row, roles: RoleSet, key: Key) -> Bool {
+  @key_of(row) is some(own) and matches(own, key, roles)
+}
+
+// Replaces the list with the rows that match. It may build an index.
+pub inline fn Combinations.find_matches(
+  edit self,
+  roles: RoleSet,
+  key: Key,
+  edit found: List<Row>,
+) {
+  require roles < 1 << @width()
+  claim @is_same_as(old self)
+  claim every row: Row { found.has(row) == @is_match(row, roles, key) }
+
+  found.clear()
+  if roles == 0 {
+    found = @used_rows()
+    return
+  }
+
+  route = @choose_route(roles, key) else return
+  var row = @first(route, roles, key)
+  while row != no_row {
+    invariant row == no_row or @key_of(row) is not none
+    invariant every other: Row {
+      if @is_match(other, roles, key) {
+        found.has(other) or @is_ahead(route, row, other)
+      } else {
+        not found.has(other)
+      }
     }
+
+    if @row_matches(row, roles, key) { found.push(row) }
+    row = @next(route, row)
   }
 }
 
 pub inline fn Combinations.each_with(self, role: Size, slot: Slot, visit: fn(Row)) {
-  if @heads[role].get(slot) is some(head) { @each_in_chain(role, head, visit) }
-}
+  require role < @width()
 
-pub inline fn Combinations.each_row(self, visit: fn(Row)) {
-  for row in 0..@row_count {
-    if @cell(u32(row), 0).neighbors.previous != row { visit(u32(row)) }
+  var row = @rows.first(role, slot)
+  while row != no_row {
+    invariant row == no_row or @key_of(row) is not none
+
+    visit(row)
+    row = @rows.next(role, row)
   }
 }
 
-inline fn Combinations.each_in_chain(self, role: Size, head: Row, visit: fn(Row)) {
-  var row = head
-  while row != no_row {
-    visit(row)
-    row = @cell(row, role).neighbors.next
+pub fn Combinations.used_rows(self) -> List<Row> {
+  claim every row: Row { result.has(row) == (@key_of(row) is not none) }
+  claim every later, row in result {
+    every at in 0..later { result[at] < row }
+  }
+
+  var used = List<Row>()
+  used.reserve(@rows.size)
+  for at in 0..@rows.count {
+    invariant every row: Row { used.has(row) == (row < at and @key_of(row) is not none) }
+    invariant every later, row in used {
+      row < at and every before in 0..later { used[before] < row }
+    }
+
+    if @rows.is_used(u32(at)) { used.push(u32(at)) }
+  }
+
+  used
+}
+
+// Returns none if it finds that no row matches.
+inline fn Combinations.choose_route(edit self, roles: RoleSet, key: Key) -> Route? {
+  proved require roles < 1 << @width()
+  claim @is_same_as(old self)
+  claim if result is some(route) {
+    @can_follow(route, roles)
+  } else {
+    every row: Row { not @is_match(row, roles, key) }
+  }
+
+  for role in 0..@width() {
+    if has_role(roles, role) and not @rows.names(role, key[role]) { return none }
+  }
+
+  if @role_to_follow(roles, key) is some(role) { return :chain(role) }
+  :index(@index_on(roles))
+}
+
+inline fn Combinations.first(self, route: Route, roles: RoleSet, key: Key) -> Row {
+  proved require @can_follow(route, roles)
+  claim (result == no_row) == (@key_of(result) is none)
+  claim every row: Row {
+    if @is_match(row, roles, key) { @is_ahead(route, result, row) }
+  }
+
+  match route {
+    :chain(role) => @rows.first(role, key[role])
+    :index(at) => @indexes[at].first(key)
+  }
+}
+
+inline fn Combinations.next(self, route: Route, row: Row) -> Row {
+  proved require @key_of(row) is not none and if route is :chain(role) { role < @width() }
+  claim (result == no_row) == (@key_of(result) is none)
+  claim every other: Row {
+    if @is_ahead(route, row, other) and other != row { @is_ahead(route, result, other) }
+  }
+
+  match route {
+    :chain(role) => @rows.next(role, row)
+    :index(at) => @indexes[at].next(row)
   }
 }
 
 // Returns a role whose chain has few rows that don't match, unless there's an index to use.
 fn Combinations.role_to_follow(self, roles: RoleSet, key: Key) -> Size? {
+  proved require roles < 1 << @width()
+  claim if result is some(role) { role < @width() and has_bit(roles, role) }
+
   if roles.is_power_of_two() { return roles.trailing_zeros() }
   if @indexes.any(index => index.roles == roles) { return none }
-  for role in 0..@width {
+  for role in 0..@width() {
     if not has_role(roles, role) { continue }
-    var row = @heads[role].at(key[role])
+    var row = @rows.first(role, key[role])
     for _ in 0..short_chain {
-      row = @cell(row, role).neighbors.next
+      invariant row == no_row or @key_of(row) is not none
+
+      if row != no_row { row = @rows.next(role, row) }
       if row == no_row { return role }
     }
   }
@@ -181,8 +301,14 @@ fn Combinations.role_to_follow(self, roles: RoleSet, key: Key) -> Size? {
   none
 }
 
-inline fn Combinations.matches(self, row: Row, roles: RoleSet, key: Key) -> Bool {
-  for role in 0..@width {
+inline fn Combinations.row_matches(self, row: Row, roles: RoleSet, key: Key) -> Bool {
+  proved require roles < 1 << @width() and @key_of(row) is not none
+  claim result == @is_match(row, roles, key)
+
+  for role in 0..@width() {
+    invariant @key_of(row) is some(own)
+      and every done in 0..role { not has_bit(roles, done) or own[done] == key[done] }
+
     if has_role(roles, role) and @slot(row, role) != key[role] { return false }
   }
 
@@ -190,112 +316,188 @@ inline fn Combinations.matches(self, row: Row, roles: RoleSet, key: Key) -> Bool
 }
 
 fn Combinations.index_on(edit self, roles: RoleSet) -> Size {
+  proved require roles < 1 << @width()
+  claim @is_same_as(old self) and @can_follow(:index(result), roles)
+
   if @indexes.find_where(index => index.roles == roles) is some(found) { return found }
-  var index = HashIndex { roles }
-  @each_row(row => index.add(row, @key(row)))
+  var index = HashIndex.new(roles)
+  for at in 0..@rows.count {
+    invariant index.roles == roles and every row: Row {
+      if row < at and @key_of(row) is some(key) {
+        index.key_of(row) is some(other) and agree(key, other, @width())
+      } else {
+        index.key_of(row) is none
+      }
+    }
+
+    if @rows.is_used(u32(at)) { index.add(u32(at), @key(u32(at))) }
+  }
+
   @indexes.push(index)
   @indexes.size - 1
 }
 
 // Adds each row that has one of these objects.
-pub fn Combinations.find_naming(self, slots: SparseSlots, edit rows: BitSet) {
+pub fn Combinations.find_naming(self, slots: SparseSlots, edit found: BitSet) {
+  claim every row: Row {
+    found.has(row) == ((old found).has(row) or @names_any(row, slots.slots))
+  }
+
   // Chains jump about in memory, so if they have many of the rows, it's quicker to read them all.
-  var budget = @row_count / 3
-  for role, heads in @heads {
-    for slot in heads.keys_among(slots) {
-      if budget < 0 { break }
-      @each_in_chain(role, heads.at(slot), row => {
-        rows.add(row)
-        budget -= 1
-      })
+  var budget = @rows.count / 3
+  for role, heads in @rows.heads {
+    invariant @has_found(old found, found, slots.slots)
+    invariant every row: Row {
+      if budget >= 0
+          and @key_of(row) is some(key)
+          and any done in 0..role { slots.has(key[done]) } {
+        found.has(row)
+      }
     }
-  }
 
-  if budget >= 0 { return }
-  @each_row(row => {
-    if @roles_among(row, slots) != 0 { rows.add(row) }
-  })
-}
+    spec before = found
+    named = heads.keys_among(slots)
+    for at, slot in named {
+      invariant @has_found(old found, found, slots.slots) and every row: Row {
+        if before.has(row) { found.has(row) }
+      }
 
-// Takes the row out of its chains in these roles. Each of its others has to be dropped whole, by
-// `drop_chains`, which is quicker than taking out each of its rows.
-pub inline fn Combinations.remove(edit self, row: Row, chained_roles: RoleSet) {
-  var left = chained_roles
-  while left != 0 {
-    @unchain(row, left.trailing_zeros())
-    left &= left - 1
-  }
+      invariant every row: Row {
+        if @key_of(row) is some(key) and named[..at].has(key[role]) { found.has(row) }
+      }
 
-  for at in 0..@indexes.size {
-    key = @key(row)
-    @indexes[at].remove(row, key)
-  }
+      if budget < 0 { return @scan_for(slots, edit found) }
+      budget -= @add_chain(role, slot, edit found)
+    }
 
-  @cell(row, 0).neighbors = Neighbors { next: @first_vacant, previous: row }
-  @first_vacant = row
-  @size -= 1
-}
-
-// Every row that has one of these objects has to have been removed.
-pub fn Combinations.drop_chains(edit self, slots: SparseSlots) {
-  for edit heads in @heads { heads.remove_all(slots) }
-}
-
-fn Combinations.unchain(edit self, row: Row, role: Size) {
-  slot = @slot(row, role)
-  Neighbors { next, previous } = @cell(row, role).neighbors
-  if next != no_row { @cell(next, role).neighbors.previous = previous }
-  if previous != no_row {
-    @cell(previous, role).neighbors.next = next
-  } else if next != no_row {
-    @heads[role].set(slot, next)
-  } else {
-    @heads[role].remove(slot)
+    if budget < 0 { return @scan_for(slots, edit found) }
   }
 }
 
-// Whether most rows would be vacant if this many were left, so that it's worth compacting.
-pub fn Combinations.would_be_sparse(self, size: Size) -> Bool {
-  @row_count > 32 and size * 4 < @row_count
+// Returns the chain's length.
+inline fn Combinations.add_chain(self, role: Size, slot: Slot, edit found: BitSet) -> Size {
+  proved require role < @width()
+  claim every row: Row {
+    found.has(row) == ((old found).has(row) or @key_of(row) is some(key) and key[role] == slot)
+  }
+
+  var row = @rows.first(role, slot), length: Size = 0
+  while row != no_row {
+    invariant row == no_row or @key_of(row) is some(key) and key[role] == slot
+    invariant every other: Row {
+      if @key_of(other) is some(key) and key[role] == slot {
+        found.has(other) or @rows.is_ahead(role, row, other)
+      } else {
+        found.has(other) == (old found).has(other)
+      }
+    }
+
+    found.add(row)
+    length += 1
+    row = @rows.next(role, row)
+  }
+
+  length
 }
 
-// Keeps only some rows, closes the gaps and gives back the memory. Returns each row's old number.
-pub inline fn Combinations.compact(edit self, keep: fn(Row) -> Bool) -> ignorable List<Row> {
-  var packed = Combinations.new(@width), old_rows = List<Row>()
-  @each_row(row => {
-    if not keep(row) { return }
-    packed.add(@key(row))
-    old_rows.push(row)
-  })
+fn Combinations.scan_for(self, slots: SparseSlots, edit found: BitSet) {
+  claim every row: Row {
+    found.has(row) == ((old found).has(row) or @names_any(row, slots.slots))
+  }
 
-  self = packed
+  for at in 0..@rows.count {
+    invariant every row: Row {
+      found.has(row) == ((old found).has(row) or row < at and @names_any(row, slots.slots))
+    }
+
+    if @rows.is_used(u32(at)) and @roles_among(u32(at), slots) != 0 { found.add(at) }
+  }
+}
+
+// The slots are of objects whose rows are all among those being removed.
+pub fn Combinations.remove_all(edit self, removed: [Row], unnamed: SparseSlots) {
+  proved require every row: Row {
+    if @names_any(row, unnamed.slots) { removed.has(row) }
+  }
+
+  claim @width() == (old self).width()
+  claim every row: Row {
+    @key_of(row) == if removed.has(row) { none } else { (old self).key_of(row) }
+  }
+
+  @rows.drop_chains(unnamed)
+  for at, row in removed {
+    invariant @rows.width == (old @rows).width
+      and every index in @indexes { is_index_of(@rows, index) }
+    invariant every other: Row {
+      @rows.key_of(other) == if removed[..at].has(other) { none } else { (old @rows).key_of(other) }
+    }
+
+    invariant every role in 0..@rows.width, other: Row {
+      if @rows.key_of(other) is some(key) and not removed.has(other) {
+        @rows.has_chain(role, key[role])
+      }
+    }
+
+    remove_row(edit @rows, edit @indexes, row)
+  }
+}
+
+inline fn remove_row(edit rows: Rows, edit indexes: [HashIndex], row: Row) {
+  require rows.is_used(row)
+  proved require every index in indexes { is_index_of(rows, index) }
+  claim every index in indexes { is_index_of(rows, index) }
+  claim rows.is_after_removing(old rows, row)
+
+  for at in 0..indexes.size {
+    invariant every left in at..indexes.size { identical(indexes[left], (old indexes)[left]) }
+    invariant every done in 0..at {
+      indexes[done].roles == (old indexes)[done].roles and every other: Row {
+        indexes[done].key_of(other)
+          == if other == row { none } else { (old indexes)[done].key_of(other) }
+      }
+    }
+
+    indexes[at].remove(row, rows.key(row))
+  }
+
+  rows.remove(row)
+}
+
+// Whether most rows would be vacant if this many were removed, so that it's worth compacting.
+pub fn Combinations.would_be_sparse(self, removed_count: Size) -> Bool {
+  @rows.count > 32 and (@rows.size - removed_count) * 4 < @rows.count
+}
+
+// Removes some rows, closes the gaps and gives back the memory. Returns each row's old number.
+pub fn Combinations.compact(edit self, removed: BitSet) -> ignorable List<Row> {
+  claim @is_after_compacting(old self, result)
+  claim every row: Row {
+    result.has(row) == ((old self).key_of(row) is not none and not removed.has(row))
+  }
+
+  var packed = Rows.new(@width()), old_rows = List<Row>()
+  for at in 0..@rows.count {
+    invariant packed.is_whole() and packed.is_packed() and packed.count == old_rows.size
+    invariant is_renumbered(packed, @rows, old_rows)
+    invariant every row: Row {
+      old_rows.has(row) == (row < at and @key_of(row) is not none and not removed.has(row))
+    }
+
+    invariant every later, row in old_rows {
+      row < at and every before in 0..later { old_rows[before] < row }
+    }
+
+    if removed.has(at) or not @rows.is_used(u32(at)) { continue }
+    _ = packed.add(packed.width, @key(u32(at)))
+    old_rows.push(u32(at))
+  }
+
+  self = Combinations { rows: packed }
   old_rows
 }
 
-fn HashIndex.add(edit self, row: Row, key: Key) {
-  next = @heads.put(hash_of(@roles, key), row) else no_row
-  @neighbors.grow_to(Int(row) + 1, Neighbors {})
-  @neighbors[row] = Neighbors { next }
-  if next != no_row { @neighbors[next].previous = row }
-}
-
-fn HashIndex.remove(edit self, row: Row, key: Key) {
-  Neighbors { next, previous } = @neighbors[row]
-  if next != no_row { @neighbors[next].previous = previous }
-  if previous != no_row {
-    @neighbors[previous].next = next
-  } else if next != no_row {
-    @heads[hash_of(@roles, key)] = next
-  } else {
-    _ = @heads.swap_remove(hash_of(@roles, key))
-  }
-}
-
-fn hash_of(roles: RoleSet, key: Key) -> u64 {
-  var hash: u64 = 0
-  for role in 0..max_roles {
-    if has_role(roles, role) { hash = (hash +% u64(key[role])) *% 0x9e37_79b9_7f4a_7c15 }
-  }
-
-  hash
+// Whether each row has the combination that the one with its old number had.
+pub spec fn Combinations.is_after_compacting(self, before: Combinations, old_rows: [Row]) -> Bool {
+  is_renumbered(@rows, before.rows, old_rows)
 }

@@ -8,7 +8,7 @@ fn key_of(slots: [Int]) -> Key {
 
 fn Combinations.rows_matching(edit self, roles: RoleSet, key: Key) -> List<Row> {
   var rows = List<Row>()
-  @each_match(roles, key, row => rows.push(row))
+  @find_matches(roles, key, edit rows)
   rows.sorted()
 }
 
@@ -33,7 +33,7 @@ test "every set of roles finds what a search of a plain map finds" {
       expect set.rows_matching(u8(roles), key) == plain_matches(model, u8(roles), key)
     }
 
-    if found is none { expect model.put(set.add(key), key) is none }
+    if found is none { expect model.put(set.find_or_add(key), key) is none }
     if step % 150 == 0 {
       unnamed = SparseSlots.new(BitSet.of([Size(key[0])]))
       var rows = BitSet.new()
@@ -43,15 +43,11 @@ test "every set of roles finds what a search of a plain map finds" {
         if other[1] % 3 == key[1] % 3 { rows.add(row) }
       }
 
-      for row in rows.iter() {
-        set.remove(u32(row), 0b111 & ~set.roles_among(u32(row), unnamed))
-      }
-
-      set.drop_chains(unnamed)
+      set.remove_all(rows.list().map(row => u32(row)), unnamed)
       model.retain((row, _) => not rows.has(row))
     }
 
-    expect set.size == model.size
+    expect set.size() == model.size
   }
 
   for row, key in model { expect set.key(row) == key }
@@ -62,9 +58,9 @@ test "every set of roles finds what a search of a plain map finds" {
 
 test "removing rows gives back their memory" {
   var set = Combinations.new(1)
-  for slot in 0..1000 { set.add(key_of([slot])) }
-  expect set.would_be_sparse(1) and not set.would_be_sparse(500)
-  set.remove(7, 0b1)
-  expect set.compact(row => row == 7 or row == 500) == [500]
-  expect set.find(key_of([500])) == 0 and set.cells.size == 1
+  for slot in 0..1000 { set.find_or_add(key_of([slot])) }
+  expect set.would_be_sparse(999) and not set.would_be_sparse(500)
+  set.remove_all([7], SparseSlots.new(BitSet.new()))
+  expect set.compact(BitSet.of([7, 500]).complement(1000)) == [500]
+  expect set.find(key_of([500])) == 0 and set.row_count() == 1
 }

@@ -2,7 +2,8 @@
 // The watchers' objects are in a table that other rules may use too, and their states are here.
 import bitset { BitSet }
 import ./alerts { Alerts }
-import ./combinations { Combinations, Key, Row }
+import ./chains { Key, Row }
+import ./combinations { Combinations }
 import ./program { Entry, Visit }
 import ./rules { Depth, RoleSet, State }
 import ./states { States }
@@ -41,7 +42,7 @@ pub fn Level.find_state(self, edit table: Combinations, key: Key) -> State? {
 }
 
 pub inline fn Level.is_marked(edit self, key: Key) -> Bool {
-  @marks.size > 0 and @marks.find(key) is not none
+  @marks.size() > 0 and @marks.find(key) is not none
 }
 
 pub inline fn Level.is_on_alert(self, role: Size, slot: Slot) -> Bool {
@@ -49,7 +50,7 @@ pub inline fn Level.is_on_alert(self, role: Size, slot: Slot) -> Bool {
   alerts.has(slot)
 }
 
-// Adds the rows that match the key, though it may leave out those that the visit can't affect.
+// Lists the rows that match the key, though it may leave out those that the visit can't affect.
 pub fn Level.find_visited(
   edit self,
   edit table: Combinations,
@@ -57,10 +58,8 @@ pub fn Level.find_visited(
   key: Key,
   edit found: List<Row>,
 ) {
-  if not visit.is_alerted {
-    return table.each_match(visit.roles, key, row => found.push(row))
-  }
-
+  if not visit.is_alerted { return table.find_matches(visit.roles, key, edit found) }
+  found.clear()
   role = visit.roles.trailing_zeros()
   @alerts[role].retain(key[role], row => {
     table.prefetch(row)

@@ -8,7 +8,8 @@ part pool_deferring, pool_shortcuts, pool_sweeping
 
 import bitset { BitSet }
 import ./blocks { SparseSlots }
-import ./combinations { Combinations, Key, Row }
+import ./chains { Key, Row }
+import ./combinations { Combinations }
 import ./deferred { Deferred }
 import ./futures { Futures }
 import ./level { Level }
@@ -52,7 +53,7 @@ pub fn Pool.watcher_count(self) -> Size {
 }
 
 pub fn Pool.mark_count(self) -> Size {
-  @singles.mark_count + @levels.sum(level => level.marks.size)
+  @singles.mark_count + @levels.sum(level => level.marks.size())
 }
 
 // Applies an event whose objects are in the key, and adds its violations to `reports`.
@@ -130,7 +131,6 @@ fn Pool.visit_level(
   key: Key,
 ) {
   table = @level(visit.depth).table
-  @found.clear()
   @levels[visit.depth - 2].find_visited(edit tables[table], visit, key, edit @found)
   for at in 0..@found.size {
     row = @found[at]

@@ -91,8 +91,7 @@ fn Pool.write_families(
 ) {
   if @deferred.size == 0 { return }
   table = @parent_level().table
-  @found.clear()
-  tables[table].each_match(roles, key, row => @found.push(row))
+  tables[table].find_matches(roles, key, edit @found)
   for at in 0..@found.size {
     @write_family(edit tables, deferral, tables[table].slot(@found[at], deferral.hub_role))
   }

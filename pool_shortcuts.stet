@@ -35,7 +35,9 @@ pub inline fn Pool.step_pair(
 
 // Whether `step_pair` may be used for these objects.
 pub inline fn Pool.can_step_pair(self, first: Slot, second: Slot) -> Bool {
-  @level(2).marks.size == 0 and not @deferred.has_family(first) and not @deferred.has_family(second)
+  @level(2).marks.size() == 0
+    and not @deferred.has_family(first)
+    and not @deferred.has_family(second)
 }
 
 pub inline fn Pool.pair_table(self) -> Size { @level(2).table }

@@ -22,16 +22,16 @@ pub fn Pool.sweep_marks(
   depth: Depth,
   dead_slots: SparseSlots,
 ) {
-  if @level(depth).marks.size == 0 { return }
+  if @level(depth).marks.size() == 0 { return }
   var marks = replace(edit @level(depth).marks, Combinations.new(depth))
   var needless = List<Row>()
-  marks.each_row(row => {
+  for row in marks.used_rows() {
     dead = marks.roles_among(row, dead_slots)
     if not @needs_mark(edit tables, futures, depth, marks.key(row), dead) { needless.push(row) }
-  })
+  }
 
-  for row in needless { marks.remove(row, rules.first_roles(depth)) }
-  if marks.would_be_sparse(marks.size) { marks.compact(_ => true) }
+  marks.remove_all(needless, SparseSlots.new(BitSet.new()))
+  if marks.would_be_sparse(0) { marks.compact(BitSet.new()) }
   @level(depth).marks = marks
 }
 
@@ -61,12 +61,14 @@ pub fn Pool.sweep_watchers(
   level.end_sweep(tables[table], rows)
   for suspect in may_need_marks {
     key = tables[table].key(suspect.row)
-    if @needs_mark(edit tables, futures, depth, key, suspect.dead) { @level(depth).marks.add(key) }
+    if @needs_mark(edit tables, futures, depth, key, suspect.dead) {
+      @level(depth).marks.find_or_add(key)
+    }
   }
 }
 
 pub fn Pool.renumber(edit self, table: Combinations, old_rows: [Row]) {
-  @level(table.width).renumber(table, old_rows)
+  @level(table.width()).renumber(table, old_rows)
 }
 
 // A combination that's forgotten falls back to its nearest ancestor, and so takes on that watcher's

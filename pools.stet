@@ -4,7 +4,8 @@
 // a table of those, and each keeps only its states.
 import bitset { BitSet }
 import ./blocks { SparseSlots }
-import ./combinations { Combinations, Row }
+import ./chains { Row }
+import ./combinations { Combinations }
 import ./pool { Pool, Report, Suspect }
 import ./program { Gate, Program, Shortcut }
 import ./rules { Depth, Rule }
@@ -175,7 +176,7 @@ pub fn Pools.sweep(edit self, take dead: BitSet) -> BitSet {
 
   for depth in 2..=rules.max_roles {
     for table in 0..@tables.size {
-      if @tables[table].width == depth { @sweep_table(table, dead_slots, edit named) }
+      if @tables[table].width() == depth { @sweep_table(table, dead_slots, edit named) }
     }
   }
 
@@ -188,7 +189,7 @@ fn Pools.sweep_table(edit self, at: Size, dead_slots: SparseSlots, edit named: B
     if named.has(slot) { (old named).has(slot) or dead_slots.has(slot) }
   }
 
-  (depth, users) = (@tables[at].width, @rules_by_origin.value_at(at))
+  (depth, users) = (@tables[at].width(), @rules_by_origin.value_at(at))
   var rows = BitSet.new(), suspects = List<Suspect>()
   for rule in users { rows.add_all(@pools[rule].finished_rows(depth)) }
   @tables[at].find_naming(dead_slots, edit rows)
@@ -235,16 +236,11 @@ fn Pools.sweep_table(edit self, at: Size, dead_slots: SparseSlots, edit named: B
     }
   }
 
-  if table.would_be_sparse(table.size - rows.count()) {
-    old_rows = table.compact(row => not rows.has(row))
+  if table.would_be_sparse(rows.count()) {
+    old_rows = table.compact(rows)
     for rule in users { @pools[rule].renumber(table, old_rows) }
     return
   }
 
-  for suspect in suspects {
-    if suspect.is_kept { continue }
-    table.remove(suspect.row, rules.first_roles(depth) & ~table.roles_among(suspect.row, unnamed))
-  }
-
-  table.drop_chains(unnamed)
+  table.remove_all(suspects.filter_map(s => if s.is_kept { none } else { s.row }), unnamed)
 }

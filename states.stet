@@ -1,7 +1,7 @@
 // The state of each row's watcher, if it has one, in as few bits as the rule's states need.
 part proofs/states
 
-import ./combinations { Row }
+import ./chains { Row }
 import ./rules { State }
 
 // A code is a state plus one, or 0 for none. Its width is a power of two, so it's within one word.
