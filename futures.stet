@@ -1,11 +1,20 @@
 // The table that's prepared from each rule. It says whether a watcher can still reach a violation,
 // given its state and the roles whose objects have died.
+part proofs/futures
+
 import ./rules { Depth, Machine, RoleSet, State, Trigger }
 
 // There's a row for each set of dead roles, and a column for each state.
-pub type Futures { rows: List<List<Bool>> }
+pub type Futures { rows: List<List<Bool>>, pub readonly machine: ProofOnly<Machine> }
+  claim @rows.size == 1 << @machine.role_count
+  claim every dead, row in @rows {
+    row.size == @machine.state_count
+      and every state, has_future in row { has_future == can_violate(@machine, state, u8(dead)) }
+  }
 
 pub fn Futures.new(machine: Machine) -> Futures {
+  claim result.machine == machine
+
   // The table says yes exactly when some route to a violation involves no dead object.
   claim every dead: RoleSet {
     every state: State {
@@ -15,10 +24,15 @@ pub fn Futures.new(machine: Machine) -> Futures {
     }
   }
 
-  Futures { rows: List.filled_by(1 << machine.role_count, dead => work_out_row(machine, u8(dead))) }
+  rows = List.filled_by(1 << machine.role_count, dead => work_out_row(machine, u8(dead)))
+  Futures { rows, machine: proof_only(machine) }
 }
 
-pub fn Futures.has_future(self, state: State, dead: RoleSet) -> Bool { @rows[dead][state] }
+pub fn Futures.has_future(self, state: State, dead: RoleSet) -> Bool {
+  claim result == can_violate(@machine, state, dead)
+
+  @rows[dead][state]
+}
 
 // Spreads backward from the violations, along the events that can still occur.
 fn work_out_row(machine: Machine, dead: RoleSet) -> List<Bool> {
@@ -68,6 +82,8 @@ fn leads_on(machine: Machine, row: [Bool], state: Size, dead: RoleSet) -> Bool {
 pub spec data Route { events: List<Int> }
 
 pub spec fn can_violate(machine: Machine, state: Int, dead: RoleSet) -> Bool {
+  opaque
+
   any route: Route { is_route_to_violation(machine, state, dead, route.events) }
 }
 
@@ -83,65 +99,4 @@ pub spec fn is_route_to_violation(
   step = trigger.steps.get(state) else return false
   (trigger.roles & dead) == 0
     and (step.is_violation or is_route_to_violation(machine, step.next, dead, route[1..]))
-}
-
-// Whether another pass would leave this state as it is.
-spec fn is_settled(machine: Machine, row: [Bool], state: Int, dead: RoleSet) -> Bool {
-  row[state] or every trigger in machine.triggers {
-    step = trigger.steps[state]
-    (trigger.roles & dead) != 0 or not (step.is_violation or row[step.next])
-  }
-}
-
-// Once a row has stopped growing, it has every state that a route starts from.
-proof fn no_route_is_missed(
-  machine: Machine,
-  row: [Bool],
-  state: Size,
-  dead: RoleSet,
-  route: [Int],
-) {
-  require row.size == machine.state_count, state < row.size
-  require every other in 0..row.size { is_settled(machine, row, other, dead) }
-  claim if is_route_to_violation(machine, state, dead, route) { row[state] }
-
-  if route.first() is some(event) and machine.triggers.get(event) is some(trigger) {
-    no_route_is_missed(machine, row, trigger.steps[state].next, dead, route[1..])
-  }
-}
-
-// A state that's added to a row has a route: its event, followed by the next state's route.
-proof fn a_route_exists(machine: Machine, row: [Bool], state: Size, dead: RoleSet) {
-  require row.size == machine.state_count, state < row.size
-  require every other, has_future in row {
-    if has_future { can_violate(machine, other, dead) }
-  }
-
-  require not is_settled(machine, row, state, dead)
-  claim can_violate(machine, state, dead)
-
-  found = machine.triggers.find_where(trigger => {
-    step = trigger.steps[state]
-    (trigger.roles & dead) == 0 and (step.is_violation or row[step.next])
-  })
-
-  if found is some(event) {
-    step = machine.triggers[event].steps[state]
-    if step.is_violation {
-      follow(machine, state, dead, Route { events: [event] })
-    } else {
-      prove every rest: Route {
-        if is_route_to_violation(machine, step.next, dead, rest.events) {
-          can_violate(machine, state, dead)
-        }
-      } by {
-        follow(machine, state, dead, Route { events: [event] + rest.events })
-      }
-    }
-  }
-}
-
-proof fn follow(machine: Machine, state: Int, dead: RoleSet, route: Route) {
-  require is_route_to_violation(machine, state, dead, route.events)
-  claim can_violate(machine, state, dead)
 }
