@@ -58,9 +58,8 @@ pub fn Level.find_visited(
   key: Key,
   edit found: List<Row>,
 ) {
-  if not visit.is_alerted { return table.find_matches(visit.roles, key, edit found) }
+  role = visit.alerted_role else return table.find_matches(visit.roles, key, edit found)
   found.clear()
-  role = visit.roles.trailing_zeros()
   @alerts[role].retain(key[role], row => {
     table.prefetch(row)
     is_wanted = @states.get(row) is some(state) and (@on_entry[state].alerts & visit.roles) != 0

@@ -1,16 +1,35 @@
 // What's worked out from a rule in advance, so that an event has little left to decide.
-import ./futures { Futures }
-import ./rules { Depth, Machine, RoleSet, State, Step, Trigger }
+part proofs/program
 
-pub data Program {
-  role_count: Depth,
-  futures: Futures,
+import ./futures { Futures, can_violate }
+import ./lineage { before_depth }
+import ./rules { Depth, Machine, RoleSet, Situation, State, Step, Trigger, max_roles }
+
+pub type Program {
+  pub readonly role_count: Depth,
+  pub readonly futures: Futures,
+  // Each depth and state that a watcher can have.
+  pub readonly situations: List<Situation>,
   // There's an action for each of the rule's events.
-  actions: List<Action>,
+  pub readonly actions: List<Action>,
   // These are by depth, and then by state.
-  entries: List<List<Entry>>,
-  deferral: Deferral?,
+  pub readonly entries: List<List<Entry>>,
+  pub readonly deferral: Deferral?,
 }
+  claim @role_count == @futures.machine.role_count and @futures.machine.is_closed(@situations)
+  claim every (depth, state) in @situations { @futures.machine.skips_no_role(depth, state) }
+  claim @actions.size == @futures.machine.triggers.size
+  claim every at, action in @actions {
+    action.trigger == @futures.machine.triggers[at]
+      and action.misses_no_watcher(@futures.machine, @situations)
+  }
+  claim @entries.size == @role_count + 1
+  claim every depth, row in @entries { are_entries(row, depth, @futures.machine, @actions) }
+  claim if @deferral is some(deferral) {
+    deferral.is_safe(@futures.machine, @situations) and every action in @actions {
+      action.preparation.is_enough(action.trigger, deferral, @situations)
+    }
+  }
 
 pub data Action {
   trigger: Trigger,
@@ -23,7 +42,7 @@ pub data Action {
 
 // An event that gives the last role to watchers which have all the others, and whose children can
 // be deferred. It finds the parents by one role, the hub's.
-pub data Deferral { hub_role: Size, trigger: Trigger }
+pub data Deferral { hub_role: Size, parent_depth: Depth, trigger: Trigger }
 
 // What an event does about the deferred watchers, before its visits.
 pub type Preparation =
@@ -39,8 +58,8 @@ pub data Visit {
   depth: Depth,
   // Those of the event's roles that a watcher at this depth has met.
   roles: RoleSet,
-  // Whether it only goes to the watchers that are on alert. If so, it has one role.
-  is_alerted: Bool,
+  // Its one role, if it only goes to the watchers that are on alert.
+  alerted_role: Size?,
 }
 
 // What has to be done when a watcher enters a state.
@@ -51,84 +70,165 @@ pub data Entry {
   alerts: RoleSet,
 }
 
-type Situation = (Depth, State)
-
 pub fn Program.new(machine: Machine) -> Program {
+  claim result.futures.machine == machine
+
   (situations, futures) = (machine.situations(), Futures.new(machine))
+  if machine.skipped_role(situations) is not none {
+    panic("compile refuses a rule that skips roles")
+  }
+
   births = births_of(machine, situations)
-  var actions = machine.triggers.map(trigger => Action {
-    trigger,
-    depth: trigger.depth(),
-    visits: visits_of(trigger, situations, births),
+  (deferral, preparations) = plan_deferral(machine, situations, futures)
+  actions = List.filled_by(machine.triggers.size, at => {
+    trigger = machine.triggers[at]
+    Action {
+      trigger,
+      depth: trigger.depth(),
+      visits: visits_of(trigger, situations, births),
+      preparation: preparations[at],
+    }
   })
 
-  entries = List.filled_by(machine.role_count + 1, depth => {
-    List.filled_by(machine.state_count, state => Entry {
-      is_finished: not futures.has_future(u32(state), 0),
-      alerts: alerted_roles(actions, depth, u32(state)),
-    })
-  })
+  entries = List.filled_by(
+    machine.role_count + 1,
+    depth => entries_at(depth, futures, actions, machine.state_count),
+  )
+  Program { role_count: machine.role_count, futures, situations, actions, entries, deferral }
+}
 
-  deferral = plan_deferral(edit actions, machine.role_count, situations, futures)
-  Program { role_count: machine.role_count, futures, actions, entries, deferral }
+fn entries_at(depth: Depth, futures: Futures, actions: [Action], state_count: Size) -> List<Entry> {
+  proved require state_count == futures.machine.state_count
+  claim are_entries(result, depth, futures.machine, actions)
+
+  List.filled_by(state_count, state => Entry {
+    is_finished: not futures.has_future(u32(state), 0),
+    alerts: alerted_roles(actions, depth, u32(state)),
+  })
 }
 
 // Chooses an event whose children can be deferred, and gives every action its preparation.
 fn plan_deferral(
-  edit actions: [Action],
-  role_count: Depth,
+  machine: Machine,
+  situations: [Situation],
+  futures: Futures,
+) -> (Deferral?, List<Preparation>) {
+  proved require futures.machine == machine
+  claim if result.0 is some(deferral) {
+    deferral.is_safe(machine, situations)
+      and result.1.size == machine.triggers.size
+      and every at, trigger in machine.triggers {
+        result.1[at].is_enough(trigger, deferral, situations)
+      }
+  }
+
+  for event, trigger in machine.triggers {
+    deferral = deferral_of(trigger, machine, situations, futures) else continue
+    var preparations = List<Preparation>()
+    for at, other in machine.triggers {
+      invariant preparations.size == at
+      invariant every done, preparation in preparations {
+        preparation.is_enough(machine.triggers[done], deferral, situations)
+      }
+
+      preparation = preparation_for(other, deferral, situations) else break
+      preparations.push(if at == event { :defer } else { preparation })
+    }
+
+    if preparations.size == machine.triggers.size { return (deferral, preparations) }
+  }
+
+  (none, List.filled(machine.triggers.size, Preparation.nothing))
+}
+
+// Returns none unless the event only splits watchers off from parents that it finds by one role.
+fn deferral_of(
+  trigger: Trigger,
+  machine: Machine,
   situations: [Situation],
   futures: Futures,
 ) -> Deferral? {
-  if role_count < 3 { return none }
-  parent_depth = role_count - 1
-  for event in 0..actions.size {
-    trigger = copy actions[event].trigger
-    hub = trigger.roles & rules.first_roles(parent_depth)
-    if trigger.depth() < role_count or not hub.is_power_of_two() { continue }
-    parents = situations.filter(((at, state)) => at == parent_depth and trigger.affects(state))
-    steps = parents.map(((_, state)) => trigger.steps[state])
-
-    // A violation has to be reported now, and a finished watcher freed by the next collection.
-    if steps.is_empty() or steps.any(s => s.is_violation or not futures.has_future(s.next, 0)) {
-      continue
-    }
-
-    preparations = actions.filter_map(action => preparation_for(action, parent_depth, hub, steps))
-    if preparations.size < actions.size { continue }
-    for at, edit action in actions { action.preparation = preparations[at] }
-    actions[event].preparation = :defer
-    return Deferral { hub_role: hub.trailing_zeros(), trigger }
+  proved require futures.machine == machine and machine.triggers.has(trigger)
+  claim if result is some(deferral) {
+    deferral.trigger == trigger and deferral.is_safe(machine, situations)
   }
 
-  none
+  if machine.role_count < 3 or trigger.depth() != machine.role_count { return none }
+  parent_depth = machine.role_count - 1
+  hub_role = try only_role(trigger.roles & rules.first_roles(parent_depth))
+  if not affects_any(trigger, parent_depth, situations) { return none }
+  for (depth, state) in situations {
+    if depth > parent_depth or not trigger.affects(state) { continue }
+
+    // A violation has to be reported now, and a finished watcher freed by the next collection.
+    step = trigger.steps[state]
+    if depth < parent_depth or step.is_violation or not futures.has_future(step.next, 0) {
+      return none
+    }
+  }
+
+  Deferral { hub_role, parent_depth, trigger }
 }
 
-// The steps lead to the children's states. Returns none if the event has no way to find the
-// families that it could disturb.
-fn preparation_for(
-  action: Action,
-  parent_depth: Depth,
-  hub: RoleSet,
-  steps: [Step],
-) -> Preparation? {
-  adds_parents = action.depth == parent_depth and action.splits()
-  disturbs = adds_parents
-    or action.visits.any(visit => visit.depth == parent_depth)
-    or steps.any(step => action.trigger.affects(step.next))
-  roles = action.trigger.roles & rules.first_roles(parent_depth)
-  if not disturbs { return :nothing }
-  if (roles & hub) != 0 { return :write_family }
+fn only_role(roles: RoleSet) -> Size? {
+  claim if result is some(only) {
+    only < max_roles and every role in 0..max_roles { has_bit(roles, role) == (role == only) }
+  }
+
+  if roles.is_power_of_two() { roles.trailing_zeros() } else { none }
+}
+
+// Returns none if the event has no way to find the families that it could disturb.
+fn preparation_for(trigger: Trigger, deferral: Deferral, situations: [Situation]) -> Preparation? {
+  claim if result is some(preparation) { preparation.is_enough(trigger, deferral, situations) }
+
+  depth = deferral.parent_depth
+  adds_parents = trigger.depth() == depth
+    and situations.any(((at, state)) => at < depth and trigger.affects(state))
+  disturbs = situations.any(((at, state)) => {
+    at == depth
+      and (trigger.affects(state)
+        or deferral.trigger.affects(state) and trigger.affects(deferral.trigger.steps[state].next))
+  })
+
+  roles = roles_met(trigger, depth)
+  if not adds_parents and not disturbs { return :nothing }
+  if rules.has_role(roles, deferral.hub_role) { return :write_family }
   if adds_parents or roles == 0 { none } else { :write_families(roles) }
+}
+
+// Those of the event's roles that a watcher at this depth has met.
+fn roles_met(trigger: Trigger, depth: Depth) -> RoleSet {
+  claim result == before_depth(trigger.roles, depth)
+
+  roles = trigger.roles & rules.first_roles(depth)
+  proof futures.same_roles(roles, before_depth(trigger.roles, depth))
+  roles
 }
 
 // Lists each depth and state that a watcher can have as it splits off.
 fn births_of(machine: Machine, situations: [Situation]) -> List<Situation> {
+  claim every (depth, state) in situations { has_births(result, machine, depth, state) }
+
   var births = Set<Situation>()
-  for (depth, state) in situations {
-    for trigger in machine.triggers {
+  for at, (depth, state) in situations {
+    invariant every (before, from) in situations[..at] {
+      has_births(births.keys(), machine, before, from)
+    }
+
+    for event, trigger in machine.triggers {
+      invariant every (before, from) in situations[..at] {
+        has_births(births.keys(), machine, before, from)
+      }
+
+      invariant every done in machine.triggers[..event] {
+        if done.depth() > depth and done.acts_on(state) {
+          births.has(done.situation_after(depth, state))
+        }
+      }
+
       if trigger.depth() > depth and trigger.affects(state) {
-        births.add((trigger.depth(), trigger.steps[state].next))
+        births.add(trigger.situation_after(depth, state))
       }
     }
   }
@@ -137,33 +237,70 @@ fn births_of(machine: Machine, situations: [Situation]) -> List<Situation> {
 }
 
 fn affects_any(trigger: Trigger, depth: Depth, situations: [Situation]) -> Bool {
+  claim result == any (at, state) in situations { at == depth and trigger.acts_on(state) }
+
   situations.any(((at, state)) => at == depth and trigger.affects(state))
 }
 
 fn visits_of(trigger: Trigger, situations: [Situation], births: [Situation]) -> List<Visit> {
+  claim are_visits(result, trigger, situations, 0)
+  claim every visit in result {
+    if visit.alerted_role is not none { spares(trigger, visit.depth, births) }
+  }
+
   var visits = List<Visit>()
-  for depth in reverse 0..=rules.max_roles {
+  for depth in reverse 0..max_roles + 1 {
+    invariant are_visits(visits, trigger, situations, depth)
+    invariant every visit in visits {
+      if visit.alerted_role is not none { spares(trigger, visit.depth, births) }
+    }
+
     if not affects_any(trigger, depth, situations) { continue }
-    roles = trigger.roles & rules.first_roles(depth)
+    roles = roles_met(trigger, depth)
 
     // If watchers could be born on alert, the alerts would only repeat the chains.
-    is_alerted = depth > 1 and roles.is_power_of_two() and not affects_any(trigger, depth, births)
-    visits.push(Visit { depth, roles, is_alerted })
+    can_alert = depth > 1 and not affects_any(trigger, depth, births)
+    visits.push(Visit {
+      depth,
+      roles,
+      alerted_role: if can_alert { only_role(roles) } else { none },
+    })
   }
 
   visits
 }
 
 fn alerted_roles(actions: [Action], depth: Depth, state: State) -> RoleSet {
+  claim every action in actions { action.is_alerted_by(result, depth, state) }
+
   var roles: RoleSet = 0
-  for action in actions {
+  for at, action in actions {
+    invariant every done in actions[..at] { done.is_alerted_by(roles, depth, state) }
+
     if not action.trigger.affects(state) { continue }
-    for visit in action.visits {
-      if visit.depth == depth and visit.is_alerted { roles |= visit.roles }
+    for position, visit in action.visits {
+      invariant every done in actions[..at] { done.is_alerted_by(roles, depth, state) }
+      invariant every done in action.visits[..position] {
+        if done.depth == depth and done.alerted_role is some(role) { has_bit(roles, role) }
+      }
+
+      if visit.depth == depth and visit.alerted_role is some(role) {
+        roles = with_role(roles, role)
+      }
     }
   }
 
   roles
+}
+
+fn with_role(roles: RoleSet, added: Size) -> RoleSet {
+  claim every role in 0..max_roles {
+    has_bit(result, role) == (has_bit(roles, role) or role == added)
+  }
+
+  claim has_bit(result, added)
+
+  roles | u8(1 << added)
 }
 
 pub fn Action.splits(self) -> Bool { @visits.any(visit => visit.depth < @depth) }
@@ -191,14 +328,17 @@ pub fn refuse_foreign_gate() -> never { panic("an Event is only for the monitor 
 
 // The roles are those of the event's objects. A shortcut takes the objects in the roles' order.
 pub fn Program.shortcut(self, event: Size, roles: [Size?]) -> Shortcut {
+  claim @allows(@actions[event], result)
+  claim if result is :skip(_) { roles.size == 1 }
+
   action = @actions[event]
   if roles.size != action.trigger.roles.count_ones() { return :no_shortcut }
-  if roles.size == 1 and action.visits is [visit] and visit.is_alerted {
-    return :skip(Gate { depth: u8(visit.depth), role: u8(visit.roles.trailing_zeros()) })
+  if roles.size == 1 and action.visits is [visit] and visit.alerted_role is some(role) {
+    return :skip(Gate { depth: u8(visit.depth), role: u8(role) })
   }
 
-  if roles.size == 2 and action.preparation is :defer {
-    if action.visits.all(visit => visit.depth >= @role_count - 1) { return :join_family }
+  if roles.size == 2 and @deferral is not none and action.preparation is :defer {
+    return :join_family
   }
 
   // The rest are for an event that has all the roles of the watchers that it can affect.
@@ -208,23 +348,30 @@ pub fn Program.shortcut(self, event: Size, roles: [Size?]) -> Shortcut {
 
   start = @start_by(action)
   if action.depth == 1 {
-    return start.map(state => Shortcut.start_single(state)) else :skip(mark_gate)
+    return if start is some(state) { :start_single(state) } else { :skip(mark_gate) }
   }
 
-  has_singles = @actions.any(other => other.depth == 1 and other.splits())
+  has_singles = @situations.any(((depth, _)) => depth == 1)
   if action.depth == 2 and not has_singles and start is some(state) { return :step_pair(state) }
   :no_shortcut
 }
 
 // If the action always splits a watcher off from the root with no violation, returns its state.
 fn Program.start_by(self, action: Action) -> State? {
-  root_can_move = @actions.any(other => other.depth == 0 and other.visits.any(v => v.depth == 0))
+  claim if result is some(state) { @always_starts(action.trigger, state) }
+
+  root_can_move = @situations.any(((depth, state)) => depth == 0 and state != rules.start_state)
   step = action.trigger.steps[rules.start_state]
   if root_can_move or step.is_violation or step.next == rules.start_state {
     none
   } else {
     step.next
   }
+}
+
+// Whether a watcher can have this depth and state.
+pub spec fn Program.can_be(self, depth: Int, state: State) -> Bool {
+  0 <= depth <= max_roles and @situations.has((depth, state))
 }
 
 // Whether some event that lacks the first role can affect a watcher that has met only that one.

@@ -74,20 +74,42 @@ pub data Trigger {
 
 // The triggers are in the order of the rule's events.
 pub data Machine { role_count: Depth, state_count: Size, triggers: List<Trigger> }
-  where every trigger in triggers {
-    trigger.steps.size == state_count and every step in trigger.steps { step.next < state_count }
+  where state_count > 0 and every trigger in triggers {
+    trigger.roles < 1 << role_count
+      and trigger.steps.size == state_count
+      and every step in trigger.steps { step.next < state_count }
   }
 
-pub fn first_roles(depth: Depth) -> RoleSet { u8((1 << depth) - 1) }
+pub fn first_roles(depth: Depth) -> RoleSet {
+  claim every role in 0..max_roles { has_bit(result, role) == (role < depth) }
 
-pub inline fn has_role(roles: RoleSet, role: Size) -> Bool { ((roles >> role) & 1) == 1 }
+  u8((1 << depth) - 1)
+}
+
+pub inline fn has_role(roles: RoleSet, role: Size) -> Bool {
+  claim result == has_bit(roles, role)
+
+  ((roles >> role) & 1) == 1
+}
 
 // The least depth that includes all of the event's roles.
-pub fn Trigger.depth(self) -> Depth { @roles.bit_width() }
+pub fn Trigger.depth(self) -> Depth {
+  claim result == 0 or has_bit(@roles, result - 1)
+  claim every role in result..max_roles { not has_bit(@roles, role) }
+
+  @roles.bit_width()
+}
 
 pub fn Trigger.affects(self, state: State) -> Bool {
+  claim result == @acts_on(state)
+
   step = @steps[state]
   step.next != state or step.is_violation
+}
+
+// This is `affects`, for claims.
+pub spec fn Trigger.acts_on(self, state: State) -> Bool {
+  @steps.get(state) is some(step) and (step.next != state or step.is_violation)
 }
 
 pub fn compile(rule: Rule) -> Machine fails InvalidRule {
@@ -167,14 +189,7 @@ fn check_routes(rule: Rule, machine: Machine, states: Map<Text, State>) {
   situations = machine.situations()
 
   // If roles could be skipped, two watchers could each claim the same combination of objects.
-  for (depth, state) in situations {
-    for trigger in machine.triggers {
-      skipped = first_roles(trigger.depth()) & ~(first_roles(depth) | trigger.roles)
-      if skipped != 0 and trigger.affects(state) {
-        fail Flaw.role_met_late(rule.roles[skipped.trailing_zeros()])
-      }
-    }
-  }
+  if machine.skipped_role(situations) is some(role) { fail Flaw.role_met_late(rule.roles[role]) }
 
   // This is usually a misspelled state, which would silently hide violations.
   reached = Set.of(situations.map(((_, state)) => state))
@@ -183,18 +198,92 @@ fn check_routes(rule: Rule, machine: Machine, states: Map<Text, State>) {
   }
 }
 
+pub type Situation = (Depth, State)
+
+// Returns a role that a watcher in one of these situations could skip.
+pub fn Machine.skipped_role(self, situations: [Situation]) -> Size? {
+  claim if result is none {
+    every (depth, state) in situations { @skips_no_role(depth, state) }
+  }
+
+  for (depth, state) in situations {
+    for trigger in @triggers {
+      skipped = first_roles(trigger.depth()) & ~(first_roles(depth) | trigger.roles)
+      if skipped != 0 and trigger.affects(state) { return skipped.trailing_zeros() }
+    }
+  }
+
+  none
+}
+
+pub spec fn Machine.skips_no_role(self, depth: Int, state: State) -> Bool {
+  every trigger in @triggers {
+    if trigger.acts_on(state) {
+      every role in depth..trigger.depth() { has_bit(trigger.roles, role) }
+    }
+  }
+}
+
 // Lists each depth and state that a watcher can have.
-pub fn Machine.situations(self) -> List<(Depth, State)> {
-  var found = Set<(Depth, State)>(), pending: List<(Depth, State)> = [(0, start_state)]
+pub fn Machine.situations(self) -> List<Situation> {
+  claim @is_closed(result)
+
+  var found = Set<Situation>(), pending: List<Situation> = [(0, start_state)]
   while pending.pop() is some((depth, state)) {
+    invariant @is_explored(found, pending)
+    invariant every (at, each) in found { @stays_among(at, each, found, pending) }
+
     if found.has((depth, state)) { continue }
     found.add((depth, state))
-    for trigger in @triggers {
-      if trigger.affects(state) {
-        pending.push((max(depth, trigger.depth()), trigger.steps[state].next))
+    for done, trigger in @triggers {
+      invariant @is_explored(found, pending) and depth <= @role_count and state < @state_count
+      invariant every (at, each) in found {
+        (at, each) == (depth, state) or @stays_among(at, each, found, pending)
       }
+
+      invariant every other in @triggers[..done] {
+        if other.acts_on(state) { pending.has(other.situation_after(depth, state)) }
+      }
+
+      if trigger.affects(state) { pending.push(trigger.situation_after(depth, state)) }
     }
   }
 
   found.keys()
+}
+
+pub fn Trigger.situation_after(self, depth: Depth, state: State) -> Situation {
+  require state < @steps.size
+
+  (max(depth, @depth()), @steps[state].next)
+}
+
+// Whether the situations include the first, and no event leads out of them.
+pub spec fn Machine.is_closed(self, situations: [Situation]) -> Bool {
+  situations.has((0, start_state)) and every (depth, state) in situations {
+    depth <= @role_count and state < @state_count and every trigger in @triggers {
+      if trigger.acts_on(state) { situations.has(trigger.situation_after(depth, state)) }
+    }
+  }
+}
+
+spec fn Machine.is_explored(self, found: Set<Situation>, pending: [Situation]) -> Bool {
+  (found.has((0, start_state)) or pending.has((0, start_state)))
+    and (every (depth, state) in found { depth <= @role_count and state < @state_count })
+    and every (depth, state) in pending { depth <= @role_count and state < @state_count }
+}
+
+spec fn Machine.stays_among(
+  self,
+  depth: Depth,
+  state: State,
+  found: Set<Situation>,
+  pending: [Situation],
+) -> Bool {
+  every trigger in @triggers {
+    if trigger.acts_on(state) {
+      found.has(trigger.situation_after(depth, state))
+        or pending.has(trigger.situation_after(depth, state))
+    }
+  }
 }
