@@ -23,6 +23,41 @@ pub spec fn matches(a: Key, b: Key, roles: RoleSet) -> Bool {
   every role in 0..max_roles { not has_bit(roles, role) or a[role] == b[role] }
 }
 
+// The key with just its first few roles, so that keys which agree become equal.
+pub spec fn prefix(key: Key, depth: Int) -> Key {
+  opaque
+
+  claim every role in 0..max_roles {
+    result[role] == if role < depth { key[role] } else { 0 }
+  }
+
+  [
+    kept_slot(key, 0, depth),
+    kept_slot(key, 1, depth),
+    kept_slot(key, 2, depth),
+    kept_slot(key, 3, depth),
+    kept_slot(key, 4, depth),
+    kept_slot(key, 5, depth),
+    kept_slot(key, 6, depth),
+    kept_slot(key, 7, depth),
+  ]
+}
+
+spec fn kept_slot(key: Key, role: Int, depth: Int) -> Slot {
+  if role < depth { key.get(role) else 0 } else { 0 }
+}
+
+pub proof fn prefixes_agree(a: Key, b: Key, depth: Int) {
+  about prefix(a, depth), prefix(b, depth)
+  claim (prefix(a, depth) == prefix(b, depth)) == agree(a, b, depth)
+}
+
+pub spec fn is_distinct(items: [u32]) -> Bool {
+  every later, item in items {
+    every at in 0..later { items[at] != item }
+  }
+}
+
 // The rows that are in use, and a log of the order in which they were added.
 pub spec data Roll { keys: SpecMap<Row, Key>, log: List<Row> }
 

@@ -3,7 +3,7 @@ part proofs/combinations
 
 import bitset { BitSet }
 import ./blocks { SparseSlots }
-import ./chains { Key, Row, agree, matches, no_row }
+import ./chains { Key, Row, agree, is_distinct, matches, no_row }
 import ./hash_index { HashIndex }
 import ./rows { Rows }
 import ./rules { Depth, RoleSet, has_role, max_roles }
@@ -110,6 +110,10 @@ pub inline fn Combinations.roles_among(self, row: Row, slots: SparseSlots) -> Ro
 }
 
 pub fn Combinations.find_or_add(edit self, key: Key) -> ignorable Row {
+  claim every other: Key {
+    @has(other) == ((old self).has(other) or agree(other, key, @width()))
+  }
+
   claim @is_after_adding(old self, result, key)
 
   @find(key) else @add(key)
@@ -179,7 +183,7 @@ pub inline fn Combinations.find_matches(
 ) {
   require roles < 1 << @width()
   claim @is_same_as(old self)
-  claim every row: Row { found.has(row) == @is_match(row, roles, key) }
+  claim is_distinct(found) and every row: Row { found.has(row) == @is_match(row, roles, key) }
 
   found.clear()
   if roles == 0 {
@@ -198,6 +202,8 @@ pub inline fn Combinations.find_matches(
         not found.has(other)
       }
     }
+
+    invariant is_distinct(found) and every other in found { not @is_ahead(route, row, other) }
 
     if @row_matches(row, roles, key) { found.push(row) }
     row = @next(route, row)
@@ -271,7 +277,7 @@ inline fn Combinations.next(self, route: Route, row: Row) -> Row {
   proved require @key_of(row) is not none and if route is :chain(role) { role < @width() }
   claim (result == no_row) == (@key_of(result) is none)
   claim every other: Row {
-    if @is_ahead(route, row, other) and other != row { @is_ahead(route, result, other) }
+    @is_ahead(route, result, other) == (@is_ahead(route, row, other) and other != row)
   }
 
   match route {
@@ -420,6 +426,11 @@ pub fn Combinations.remove_all(edit self, removed: [Row], unnamed: SparseSlots) 
     if @names_any(row, unnamed.slots) { removed.has(row) }
   }
 
+  claim every key: Key {
+    @has(key)
+      == ((old self).has(key) and every row in removed { not (old self).is_row_of(row, key) })
+  }
+
   claim @width() == (old self).width()
   claim every row: Row {
     @key_of(row) == if removed.has(row) { none } else { (old self).key_of(row) }
@@ -495,6 +506,17 @@ pub fn Combinations.compact(edit self, removed: BitSet) -> ignorable List<Row> {
 
   self = Combinations { rows: packed }
   old_rows
+}
+
+pub fn Combinations.close_gaps(edit self) {
+  claim @width() == (old self).width() and every key: Key { @has(key) == (old self).has(key) }
+
+  old_rows = @compact(BitSet.new())
+  prove every row: Row, key: Key {
+    if (old self).is_row_of(row, key) { @has(key) }
+  } by {
+    compacting_keeps_rows(self, old self, old_rows, row, key)
+  }
 }
 
 // Whether each row has the combination that the one with its old number had.

@@ -17,90 +17,221 @@ pub type Deferred {
   pub readonly size: Size = 0,
   // The newcomers that are in a family, and those that have been given a row.
   waiting: BitSet = BitSet.new(),
-  written: BitSet = BitSet.new(),
+  pub readonly written: BitSet = BitSet.new(),
+  // Whether a family has been started since a sweep last left none.
+  pub readonly may_have_families: Bool = false,
 }
+  claim every hub: Slot, slot: Slot {
+    if @has_child(hub, slot) { @waiting.has(slot) and @may_have_families }
+  }
+  // A newcomer is in only one family.
+  claim every a: Slot, b: Slot, slot: Slot {
+    if @has_child(a, slot) and @has_child(b, slot) { a == b }
+  }
 
 // There's a watcher for each parent with each newcomer. The latest newcomers are a run of
 // consecutive slots, so most families need no list.
-pub type Family { parent_count: u32, first: Slot, last: Slot, earlier: Box<List<Slot>>? = none }
+type Family { parent_count: u32, first: Slot, last: Slot, earlier: Box<List<Slot>>? = none }
+  claim @first <= @last
 
-pub inline fn Family.each_newcomer(self, visit: fn(Slot)) {
-  if @earlier is some(earlier) {
-    for slot in earlier.value { visit(slot) }
-  }
-
-  for slot in Int(@first)..=@last { visit(u32(slot)) }
+spec fn Family.has(self, slot: Slot) -> Bool {
+  @first <= slot <= @last or @earlier is some(earlier) and earlier.value.has(slot)
 }
 
-pub fn Deferred.new() -> Deferred { Deferred {} }
+// Whether the hub's family has this newcomer.
+pub spec fn Deferred.has_child(self, hub: Slot, newcomer: Slot) -> Bool {
+  @families.lookup(hub) is some(family) and family.has(newcomer)
+}
 
-pub inline fn Deferred.has_family(self, hub: Slot) -> Bool { @families.has(hub) }
+pub spec fn Deferred.has_children_of(self, other: Deferred) -> Bool {
+  every hub: Slot, slot: Slot { @has_child(hub, slot) == other.has_child(hub, slot) }
+}
+
+// Whether the only change is that the hub's family has this newcomer too.
+pub spec fn Deferred.is_after_joining(self, before: Deferred, hub: Slot, newcomer: Slot) -> Bool {
+  identical(@written, before.written) and every other: Slot, slot: Slot {
+    @has_child(other, slot) == (before.has_child(other, slot) or other == hub and slot == newcomer)
+  }
+}
+
+// Adds the newcomers to the list.
+fn Family.list_into(self, edit slots: List<Slot>) {
+  claim every slot: Slot { slots.has(slot) == ((old slots).has(slot) or @has(slot)) }
+
+  if @earlier is some(earlier) { slots.extend(earlier.value) }
+  add_run(edit slots, @first, @last)
+}
+
+inline fn add_run(edit slots: List<Slot>, first: Slot, last: Slot) {
+  claim every slot: Slot {
+    slots.has(slot) == ((old slots).has(slot) or first <= slot <= last)
+  }
+
+  for next in Int(first)..Int(last) + 1 {
+    invariant every slot: Slot {
+      slots.has(slot) == ((old slots).has(slot) or first <= slot < next)
+    }
+
+    slots.push(u32(next))
+  }
+}
+
+pub fn Deferred.new() -> Deferred {
+  claim every hub: Slot, slot: Slot { not result.has_child(hub, slot) }
+
+  Deferred {}
+}
+
+pub inline fn Deferred.has_family(self, hub: Slot) -> Bool {
+  claim result or every slot: Slot { not @has_child(hub, slot) }
+
+  @families.has(hub)
+}
 
 // Only an object that's new to its role can be deferred, since none of its children can exist yet.
 pub inline fn Deferred.is_new(self, slot: Slot) -> Bool {
+  claim if result {
+    not @written.has(slot) and every hub: Slot { not @has_child(hub, slot) }
+  }
+
   not @waiting.has(slot) and not @written.has(slot)
 }
 
-pub inline fn Deferred.note_written(edit self, newcomer: Slot) { @written.add(newcomer) }
+pub inline fn Deferred.note_written(edit self, newcomer: Slot) {
+  claim @has_children_of(old self)
+  claim every slot: Slot {
+    @written.has(slot) == ((old @written).has(slot) or slot == newcomer)
+  }
+
+  @written.add(newcomer)
+}
 
 pub inline fn Deferred.start_family(edit self, hub: Slot, newcomer: Slot, parent_count: u32) {
+  proved require every other: Slot { not @has_child(other, newcomer) }
+  claim @is_after_joining(old self, hub, newcomer)
+
   @families.add(hub, Family { parent_count, first: newcomer, last: newcomer })
   @waiting.add(newcomer)
   @size += parent_count
+  @may_have_families = true
 }
 
 pub inline fn Deferred.join_family(edit self, hub: Slot, newcomer: Slot) {
+  require @has_family(hub)
+  proved require every other: Slot { not @has_child(other, newcomer) }
+  claim @is_after_joining(old self, hub, newcomer)
+
   edit family = @families.at(hub)
-  if Int(family.last) + 1 != newcomer { family.start_run(newcomer) }
-  family.last = newcomer
+  prove @has_child(hub, family.first)
+  family.add(newcomer)
   @waiting.add(newcomer)
   @size += family.parent_count
 }
 
-fn Family.start_run(edit self, first: Slot) {
-  var earlier = @earlier.take() else Box.of(List<Slot>())
-  @each_newcomer(slot => earlier.value.push(slot))
-  @earlier = earlier
-  @first = first
+inline fn Family.add(edit self, newcomer: Slot) {
+  claim every slot: Slot { @has(slot) == ((old self).has(slot) or slot == newcomer) }
+
+  if Int(@last) + 1 == newcomer { @last = newcomer } else { @start_run(newcomer) }
 }
 
-// The caller has to write the family's rows.
-pub fn Deferred.remove_family(edit self, hub: Slot) -> Family {
-  family = @families.remove(hub)
-  family.each_newcomer(slot => {
-    @waiting.remove(slot)
-    @written.add(slot)
-    @size -= family.parent_count
-  })
+fn Family.start_run(edit self, first: Slot) {
+  claim every slot: Slot { @has(slot) == ((old self).has(slot) or slot == first) }
 
-  family
+  var earlier = @earlier.take() else Box.of(List<Slot>())
+  add_run(edit earlier.value, @first, @last)
+  @earlier = earlier
+  (@first, @last) = (first, first)
+}
+
+// Returns the family's newcomers. The caller has to write their rows.
+pub fn Deferred.remove_family(edit self, hub: Slot) -> List<Slot> {
+  claim every slot: Slot { result.has(slot) == (old self).has_child(hub, slot) }
+  claim every slot: Slot {
+    @written.has(slot) == ((old @written).has(slot) or result.has(slot))
+  }
+
+  claim every other: Slot, slot: Slot {
+    @has_child(other, slot) == (other != hub and (old self).has_child(other, slot))
+  }
+
+  var newcomers = List<Slot>()
+  family = @families.remove(hub)
+  family.list_into(edit newcomers)
+  @size -= newcomers.size * family.parent_count
+  for at, newcomer in newcomers {
+    invariant every slot: Slot {
+      @waiting.has(slot) == ((old @waiting).has(slot) and not newcomers[..at].has(slot))
+    }
+
+    invariant every slot: Slot {
+      @written.has(slot) == ((old @written).has(slot) or newcomers[..at].has(slot))
+    }
+
+    @waiting.remove(newcomer)
+    @written.add(newcomer)
+  }
+
+  newcomers
 }
 
 // Frees the families whose hubs are dead.
 pub fn Deferred.free_families(edit self, dead_slots: SparseSlots) {
-  for hub in @families.keys_among(dead_slots) {
-    family = @families.at(hub)
-    family.each_newcomer(slot => {
-      @waiting.remove(slot)
-      @size -= family.parent_count
-    })
+  claim identical(@written, old @written)
+  claim every hub: Slot, slot: Slot {
+    @has_child(hub, slot) == ((old self).has_child(hub, slot) and not dead_slots.has(hub))
+  }
+
+  var newcomers = List<Slot>()
+  for dead_hub in @families.keys_among(dead_slots) {
+    invariant every slot in newcomers {
+      any hub: Slot { dead_slots.has(hub) and (old self).has_child(hub, slot) }
+    }
+
+    (family, before) = (@families.at(dead_hub), newcomers.size)
+    family.list_into(edit newcomers)
+    @size -= (newcomers.size - before) * family.parent_count
+  }
+
+  for at, newcomer in newcomers {
+    invariant every slot: Slot {
+      @waiting.has(slot) == ((old @waiting).has(slot) and not newcomers[..at].has(slot))
+    }
+
+    @waiting.remove(newcomer)
   }
 
   @families.remove_all(dead_slots)
+  @may_have_families = not @waiting.is_empty()
 }
 
 // Lists the hubs of the families that have one of these newcomers.
 pub fn Deferred.hubs_with(self, slots: SparseSlots) -> List<Slot> {
-  var hubs = List<Slot>()
-  if not @waiting.has_any(slots.slots) { return hubs }
-  for hub in @families.keys() {
-    var has_one = false
-    @families.at(hub).each_newcomer(slot => { has_one = has_one or slots.has(slot) })
-    if has_one { hubs.push(hub) }
+  claim every hub: Slot, slot: Slot {
+    if @has_child(hub, slot) and slots.has(slot) { result.has(hub) }
+  }
+
+  if not @waiting.has_any(slots.slots) { return [] }
+  var hubs = List<Slot>(), newcomers = List<Slot>()
+  all = @families.keys()
+  for at, next in all {
+    invariant every hub: Slot, slot: Slot {
+      if all[..at].has(hub) and @has_child(hub, slot) and slots.has(slot) { hubs.has(hub) }
+    }
+
+    newcomers.clear()
+    @families.at(next).list_into(edit newcomers)
+    if newcomers.any(slot => slots.has(slot)) { hubs.push(next) }
   }
 
   hubs
 }
 
 // The slots may go to new objects.
-pub fn Deferred.forget(edit self, dead_slots: SparseSlots) { @written.remove_all(dead_slots.slots) }
+pub fn Deferred.forget(edit self, slots: BitSet) {
+  claim @has_children_of(old self)
+  claim every slot: Slot {
+    @written.has(slot) == ((old @written).has(slot) and not slots.has(slot))
+  }
+
+  @written.remove_all(slots)
+}

@@ -42,7 +42,7 @@ pub inline fn HashIndex.next(self, row: Row) -> Row {
   proved require @key_of(row) is not none
   claim (result == no_row) == (@key_of(result) is none)
   claim every other: Row {
-    if @is_ahead(row, other) and other != row { @is_ahead(result, other) }
+    @is_ahead(result, other) == (@is_ahead(row, other) and other != row)
   }
 
   @neighbors[row].next

@@ -1,32 +1,77 @@
 // One rule's watchers and marks that have met the same number of objects, which is two or more.
 // The watchers' objects are in a table that other rules may use too, and their states are here.
+part proofs/level
+
 import bitset { BitSet }
 import ./alerts { Alerts }
-import ./chains { Key, Row }
+import ./blocks { SparseSlots }
+import ./chains { Key, Row, agree, is_distinct, prefix }
 import ./combinations { Combinations }
+import ./lineage { Status }
 import ./program { Entry, Visit }
 import ./rules { Depth, RoleSet, State }
 import ./states { States }
 import ./tracing { Slot }
 
 pub type Level {
+  pub readonly depth: Depth,
   // The table's position among the monitor's.
   pub readonly table: Size,
   pub readonly size: Size = 0,
   states: States,
   // What entering each state calls for.
-  on_entry: List<Entry>,
+  pub readonly on_entry: List<Entry>,
   // These are by role.
   alerts: List<Alerts>,
   // The rows whose watchers have entered a state with no future.
   pub readonly finished: BitSet = BitSet.new(),
   // Combinations whose watchers have been freed, and which mustn't split off a second time.
-  pub marks: Combinations,
+  pub readonly marks: Combinations,
+  // Each watcher's state by its objects. `fits` ties this to the states and the table.
+  watchers: ProofOnly<SpecMap<Key, State>> = proof_only(SpecMap<Key, State>()),
+}
+  claim @alerts.size == @depth and @marks.width() == @depth
+  claim every key: Key { not (@watchers.has(prefix(key, @depth)) and @marks.has(key)) }
+  claim every row: Row {
+    if @states.of(row) is some(state) {
+      state < @on_entry.size and if @on_entry[state].is_finished { @finished.has(row) }
+    }
+  }
+  claim every method { @is_shaped_like(old self) }
+
+// What the level has for the combination. Nothing that another rule does can change it.
+pub spec fn Level.status(self, key: Key) -> Status {
+  opaque
+
+  if @watchers.get(prefix(key, @depth)) is some(state) { return :watcher(state) }
+  if @marks.has(key) { :mark } else { :absent }
+}
+
+// Whether the table has a row for each watcher, and the rows' states and alerts are the watchers'.
+pub spec fn Level.fits(self, table: Combinations) -> Bool {
+  opaque
+
+  table.width() == @depth
+    and (every row: Row {
+      @states.of(row)
+        == if table.key_of(row) is some(key) { @watchers.get(prefix(key, @depth)) } else { none }
+    })
+    and (every key: Key {
+      if @watchers.has(prefix(key, @depth)) { table.has(key) }
+    })
+    and every role, alerts in @alerts { has_alerts(alerts, role, table, @states, @on_entry) }
 }
 
 pub fn Level.new(depth: Depth, table: Size, take on_entry: List<Entry>) -> Level {
+  claim result.depth == depth and result.table == table and result.on_entry == on_entry
+  claim every key: Key { result.status(key) is :absent }
+  claim every any_table: Combinations {
+    if any_table.width() == depth { result.fits(any_table) }
+  }
+
   alerts = List.filled_by(depth, _ => Alerts.new())
   Level {
+    depth,
     table,
     states: States.new(on_entry.size),
     on_entry,
@@ -35,17 +80,35 @@ pub fn Level.new(depth: Depth, table: Size, take on_entry: List<Entry>) -> Level
   }
 }
 
-pub inline fn Level.state(self, row: Row) -> State? { @states.get(row) }
+pub inline fn Level.state(self, row: Row) -> State? {
+  claim result == @state_of(row)
 
-pub fn Level.find_state(self, edit table: Combinations, key: Key) -> State? {
-  @state(try table.find(key))
+  @states.get(row)
+}
+
+// It may build indexes.
+pub fn Level.find_status(edit self, edit table: Combinations, key: Key) -> Status {
+  proved require @fits(table)
+  claim result == @status(key) and @is_same_as(old self) and table.is_same_as(old table)
+
+  if @is_marked(key) { return :mark }
+  row = table.find(key) else return :absent
+  if @state(row) is some(state) { :watcher(state) } else { :absent }
 }
 
 pub inline fn Level.is_marked(edit self, key: Key) -> Bool {
+  claim result == (@status(key) is :mark) and @is_same_as(old self)
+
   @marks.size() > 0 and @marks.find(key) is not none
 }
 
 pub inline fn Level.is_on_alert(self, role: Size, slot: Slot) -> Bool {
+  claim result or every table: Combinations, key: Key {
+    if @fits(table) and key.get(role) == slot and @status(key) is :watcher(state) {
+      not @calls_for_alert(state, role)
+    }
+  }
+
   alerts = @alerts.get(role) else program.refuse_foreign_gate()
   alerts.has(slot)
 }
@@ -58,57 +121,201 @@ pub fn Level.find_visited(
   key: Key,
   edit found: List<Row>,
 ) {
+  proved require @fits(table) and visit.has_its_role()
+  claim table.is_same_as(old table) and @fits(table) and @has_statuses_of(old self)
+  claim is_distinct(found) and every row in found { table.is_match(row, visit.roles, key) }
+  claim every row: Row {
+    if table.is_match(row, visit.roles, key) and @state_of(row) is some(state) {
+      found.has(row) or visit.alerted_role is some(role) and not @calls_for_alert(state, role)
+    }
+  }
+
   role = visit.alerted_role else return table.find_matches(visit.roles, key, edit found)
-  found.clear()
-  @alerts[role].retain(key[role], row => {
-    table.prefetch(row)
-    is_wanted = @states.get(row) is some(state) and (@on_entry[state].alerts & visit.roles) != 0
-    if is_wanted { found.push(row) }
-    is_wanted
-  })
+  keep_wanted(edit @alerts[role], role, key[role], table, @states, @on_entry, edit found)
+}
+
+// Takes off alert those of the object's rows whose states no longer call for it, and lists the
+// rest.
+inline fn keep_wanted(
+  edit alerts: Alerts,
+  role: Size,
+  slot: Slot,
+  table: Combinations,
+  states: States,
+  on_entry: [Entry],
+  edit kept: List<Row>,
+) {
+  proved require has_alerts(alerts, role, table, states, on_entry)
+  claim has_alerts(alerts, role, table, states, on_entry) and is_distinct(kept)
+  claim every row: Row { kept.has(row) == (alerts.slot_of(row) == slot) }
+  claim every row: Row {
+    if alerts.slot_of(row) is some(own) {
+      (old alerts).slot_of(row) == own and (own != slot or states.of(row) is not none)
+    }
+  }
+
+  alerts.retain(slot, edit kept, row => is_wanted(states, on_entry, row, role))
+  for row in kept { table.prefetch(row) }
+}
+
+inline fn is_wanted(states: States, on_entry: [Entry], row: Row, role: Size) -> Bool {
+  claim result == needs_alert(states, on_entry, row, role)
+  claim never panics
+
+  role < rules.max_roles
+    and states.get(row) is some(state)
+    and on_entry.get(state) is some(entry)
+    and rules.has_role(entry.alerts, role)
 }
 
 // The row mustn't have a watcher of this rule already.
 pub inline fn Level.add(edit self, table: Combinations, row: Row, state: State) {
-  @size += 1
+  proved require @fits(table) and table.key_of(row) is some(key) and @status(key) is not :mark
+  claim @fits(table) and @is_after_setting(old self, table, row, :watcher(state))
+
   @set_state(table, row, state)
+  @size += 1
 }
 
 pub inline fn Level.set_state(edit self, table: Combinations, row: Row, state: State) {
-  @states.set(row, state)
+  proved require @fits(table) and table.key_of(row) is some(key) and @status(key) is not :mark
+  claim @fits(table) and @is_after_setting(old self, table, row, :watcher(state))
+
+  @record(table, row, state)
+  @watchers = proof_only(@watchers.with_entry(objects_of(table, row), state))
+}
+
+// Stores the row's state, and does what entering it calls for.
+inline fn Level.record(edit self, table: Combinations, row: Row, state: State) {
+  proved require table.width() == @depth
+    and table.key_of(row) is not none
+    and @has_its_alerts(table)
+  claim @has_its_alerts(table) and @has_statuses_of(old self) and identical(@marks, old @marks)
+  claim identical(@watchers, old @watchers)
+  claim every other: Row {
+    @state_of(other) == if other == row { state } else { (old self).state_of(other) }
+  }
+
   entry = @on_entry[state]
   if entry.is_finished { @finished.add(row) }
-  if entry.alerts != 0 { @alert(table, row, entry.alerts) }
+  if entry.alerts != 0 { raise(edit @alerts, table, row, entry.alerts) }
+  @states.set(row, state)
 }
 
-fn Level.alert(edit self, table: Combinations, row: Row, roles: RoleSet) {
-  for role, edit alerts in @alerts {
-    if rules.has_role(roles, role) { alerts.add(table.slot(row, role), row) }
+fn raise(edit all: [Alerts], table: Combinations, row: Row, roles: RoleSet) {
+  proved require all.size == table.width() and table.key_of(row) is not none
+  claim every role, alerts in all { is_raised(alerts, (old all)[role], role, table, row, roles) }
+
+  for role in 0..all.size {
+    invariant every done in 0..role {
+      is_raised(all[done], (old all)[done], done, table, row, roles)
+    }
+
+    invariant every left in role..all.size { identical(all[left], (old all)[left]) }
+
+    if rules.has_role(roles, role) { all[role].add(table.slot(row, role), row) }
   }
 }
 
-// Call `end_sweep` once all of a sweep's watchers have been removed.
-pub inline fn Level.remove(edit self, row: Row) {
+// Call `end_sweep` once all of a sweep's watchers have been freed.
+pub inline fn Level.free(edit self, table: Combinations, row: Row, leaves_mark: Bool) {
+  proved require @fits(table) and table.key_of(row) is not none and @state_of(row) is not none
+  claim @fits(table)
+    and @is_after_setting(old self, table, row, if leaves_mark { :mark } else { :absent })
+
   @states.remove(row)
+  @finished.remove(row)
   @size -= 1
+  @watchers = proof_only(@watchers.without(objects_of(table, row)))
+  if leaves_mark { @marks.find_or_add(table.key(row)) }
 }
 
-// The rows are the ones that were swept, and have to be in the table still.
-pub fn Level.end_sweep(edit self, table: Combinations, rows: BitSet) {
-  for role, edit alerts in @alerts {
-    alerts.remove_freed(rows, row => @states.get(row) is none, row => table.slot(row, role))
+// Takes off alert those of the rows that have no watcher, so that the table can remove them.
+pub fn Level.end_sweep(edit self, table: Combinations, rows: [Row]) {
+  proved require @fits(table)
+  claim @fits(table) and @has_statuses_of(old self)
+  claim every row in rows { @state_of(row) is not none or @can_do_without(row) }
+
+  for role in 0..@alerts.size {
+    invariant @alerts.size == @depth
+    invariant every at, alerts in @alerts { has_alerts(alerts, at, table, @states, @on_entry) }
+    invariant every done in 0..role { has_no_freed(@alerts[done], @states, rows) }
+
+    drop_freed(edit @alerts[role], role, table, @states, @on_entry, rows)
+  }
+}
+
+fn drop_freed(
+  edit alerts: Alerts,
+  role: Size,
+  table: Combinations,
+  states: States,
+  on_entry: [Entry],
+  rows: [Row],
+) {
+  proved require role < table.width() and has_alerts(alerts, role, table, states, on_entry)
+  claim has_alerts(alerts, role, table, states, on_entry) and has_no_freed(alerts, states, rows)
+
+  var kept = List<Row>()
+  for at, row in rows {
+    invariant has_alerts(alerts, role, table, states, on_entry)
+      and has_no_freed(alerts, states, rows[..at])
+
+    if alerts.is_listed(row) and states.get(row) is none {
+      keep_wanted(edit alerts, role, table.slot(row, role), table, states, on_entry, edit kept)
+    }
+  }
+}
+
+// The rows are those of `marks`.
+pub fn Level.drop_marks(edit self, rows: [Row]) {
+  claim every table: Combinations {
+    if (old self).fits(table) { @fits(table) }
   }
 
-  @finished.clear()
+  claim every key: Key {
+    @status(key)
+      == if any row in rows { (old @marks).is_row_of(row, key) } {
+        :absent
+      } else {
+        (old self).status(key)
+      }
+  }
+
+  @marks.remove_all(rows, SparseSlots.new(BitSet.new()))
+  if @marks.would_be_sparse(0) { @marks.close_gaps() }
 }
 
 // Follows a table that has been compacted.
-pub fn Level.renumber(edit self, table: Combinations, old_rows: [Row]) {
-  states = old_rows.map(row => @state(row))
-  @states = States.new(@on_entry.size)
-  @size = 0
-  for edit alerts in @alerts { alerts = Alerts.new() }
-  for row, found in states {
-    if found is some(state) { @add(table, u32(row), state) }
+pub fn Level.renumber(
+  edit self,
+  table: Combinations,
+  old_rows: [Row],
+  before: ProofOnly<Combinations>,
+) {
+  proved require @fits(before) and table.is_after_compacting(before, old_rows)
+  proved require every row: Row {
+    if @state_of(row) is not none { old_rows.has(row) }
+  }
+
+  claim @fits(table) and @has_statuses_of(old self)
+
+  states = replace(edit @states, States.new(@on_entry.size))
+  @alerts = List.filled_by(@depth, _ => Alerts.new())
+  @finished.clear()
+  for row, old_row in old_rows {
+    invariant @is_shaped_like(old self) and @has_its_alerts(table)
+    invariant identical(@watchers, old @watchers) and identical(@marks, old @marks)
+    invariant every other: Row {
+      @state_of(other) == if other < row { states.of(old_rows[other]) } else { none }
+    }
+
+    if states.get(old_row) is some(state) { @record(table, u32(row), state) }
+  }
+
+  prove every row: Row, key: Key {
+    if old_rows.has(row) and before.is_row_of(row, key) { table.has(key) }
+  } by {
+    combinations.compacting_keeps_rows(table, before, old_rows, row, key)
   }
 }

@@ -7,7 +7,8 @@
 import ./futures { can_violate }
 import ./rules { Machine, RoleSet, State, Step, Trigger, max_roles }
 
-pub spec type Status = absent | mark | watcher(State)
+// What's kept for a combination.
+pub type Status = absent | mark | watcher(State)
 
 // The depth is how many roles have been met.
 pub spec data Run { depth: Int, state: State }

@@ -13,6 +13,7 @@ import ./combinations { Combinations }
 import ./deferred { Deferred }
 import ./futures { Futures }
 import ./level { Level }
+import ./lineage { Status }
 import ./program { Action, Deferral, Gate, Program, Visit }
 import ./rules { Depth, RoleSet, State, Step }
 import ./singles { Singles }
@@ -37,7 +38,7 @@ pub data Report { depth: Depth, key: Key }
 // It takes the position of a table for each depth from 2.
 pub fn Pool.new(program: Program, tables: [Size]) -> Pool {
   Pool {
-    singles: Singles.new(program.visits_every_single()),
+    singles: Singles.new(program.visits_every_single(), program.futures.machine),
     levels: List.filled_by(
       tables.size,
       at => Level.new(at + 2, tables[at], program.entries[at + 2]),
@@ -46,6 +47,19 @@ pub fn Pool.new(program: Program, tables: [Size]) -> Pool {
 }
 
 inline fn Pool.level(self, depth: Depth) -> edit Level { @levels[depth - 2] }
+
+// It may build indexes.
+inline fn Pool.find_status(
+  edit self,
+  edit tables: [Combinations],
+  depth: Depth,
+  key: Key,
+) -> Status {
+  if depth == 0 { return :watcher(@root) }
+  if depth == 1 { return @singles.find_status(key[0]) }
+  edit level = @level(depth)
+  level.find_status(edit tables[level.table], key)
+}
 
 // The root isn't counted, since it watches no object.
 pub fn Pool.watcher_count(self) -> Size {
@@ -97,7 +111,7 @@ inline fn Pool.visit_root(
   step = action.trigger.steps[@root]
   if action.depth == 0 {
     @root = step.next
-  } else if @singles.has_split_off(key[0]) {
+  } else if @singles.find_status(key[0]) is not :absent {
     return
   } else if action.depth == 1 {
     @singles.add(futures, key[0], step.next)
@@ -115,7 +129,7 @@ fn Pool.visit_single(
   action: Action,
   key: Key,
 ) {
-  state = @singles.states.get(key[0]) else return
+  :watcher(state) = @singles.find_status(key[0]) else return
   if not action.trigger.affects(state) { return }
   step = action.trigger.steps[state]
   if action.depth > 1 { return @split(edit tables, 1, action.depth, key, step) }
@@ -163,8 +177,7 @@ inline fn Pool.split(
   // The parent no longer stands for a combination that has split off before.
   for between in from + 1..depth {
     edit level = @level(between)
-    if level.is_marked(child) { return }
-    if level.find_state(edit tables[level.table], child) is not none { return }
+    if level.find_status(edit tables[level.table], child) is not :absent { return }
   }
 
   edit level = @level(depth)

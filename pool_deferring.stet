@@ -89,7 +89,7 @@ fn Pool.write_families(
   roles: RoleSet,
   key: Key,
 ) {
-  if @deferred.size == 0 { return }
+  if not @deferred.may_have_families { return }
   table = @parent_level().table
   tables[table].find_matches(roles, key, edit @found)
   for at in 0..@found.size {
@@ -103,17 +103,17 @@ fn Pool.write_rows(edit self, edit tables: [Combinations], deferral: Deferral, h
     parents.push((tables[@parent_level().table].key(row), state))
   })
 
-  family = @deferred.remove_family(hub)
+  newcomers = @deferred.remove_family(hub)
   last_role = @levels.size
   edit level = @level(last_role + 1)
   edit table = tables[level.table]
   for (parent, state) in parents {
     var child = copy parent
-    family.each_newcomer(newcomer => {
+    for newcomer in newcomers {
       child[last_role] = newcomer
       row = table.find_or_add(child)
       level.add(table, row, state)
-    })
+    }
   }
 }
 
@@ -144,5 +144,5 @@ pub fn Pool.sweep_deferred(
 
   @deferred.free_families(dead_slots)
   for hub in @deferred.hubs_with(dead_slots) { @write_rows(edit tables, deferral, hub) }
-  @deferred.forget(dead_slots)
+  @deferred.forget(dead_slots.slots)
 }

@@ -4,15 +4,15 @@ part of pool
 
 // Whether the gate shows that its event does nothing to this object's watchers.
 pub inline fn Pool.is_shut(self, gate: Gate, slot: Slot) -> Bool {
-  if gate.depth == 1 { return @singles.marks.has(slot) }
+  if gate.depth == 1 { return @singles.is_marked(slot) }
   level = @levels.get(Int(gate.depth) - 2) else program.refuse_foreign_gate()
   not level.is_on_alert(gate.role, slot)
 }
 
 pub inline fn Pool.start_single(edit self, futures: Futures, slot: Slot, state: State) -> Bool {
-  if @singles.states.has(slot) { return false }
-  if not @singles.marks.has(slot) { @singles.add(futures, slot, state) }
-  true
+  status = @singles.find_status(slot)
+  if status is :absent { @singles.add(futures, slot, state) }
+  status is not :watcher(_)
 }
 
 pub inline fn Pool.step_pair(

@@ -23,16 +23,13 @@ pub fn Pool.sweep_marks(
   dead_slots: SparseSlots,
 ) {
   if @level(depth).marks.size() == 0 { return }
-  var marks = replace(edit @level(depth).marks, Combinations.new(depth))
   var needless = List<Row>()
-  for row in marks.used_rows() {
-    dead = marks.roles_among(row, dead_slots)
-    if not @needs_mark(edit tables, futures, depth, marks.key(row), dead) { needless.push(row) }
+  for row in @level(depth).marks.used_rows() {
+    (key, dead) = (@level(depth).marks.key(row), @level(depth).marks.roles_among(row, dead_slots))
+    if not @needs_mark(edit tables, futures, depth, key, dead) { needless.push(row) }
   }
 
-  marks.remove_all(needless, SparseSlots.new(BitSet.new()))
-  if marks.would_be_sparse(0) { marks.compact(BitSet.new()) }
-  @level(depth).marks = marks
+  @level(depth).drop_marks(needless)
 }
 
 // Frees the suspects' watchers that have no future, and says that the others are kept. The rows are
@@ -42,33 +39,32 @@ pub fn Pool.sweep_watchers(
   edit tables: [Combinations],
   futures: Futures,
   depth: Depth,
-  rows: BitSet,
+  rows: [Row],
   edit suspects: [Suspect],
 ) {
-  edit level = @level(depth)
-  var may_need_marks = List<Suspect>()
+  table = @level(depth).table
   for edit suspect in suspects {
-    state = level.state(suspect.row) else continue
+    state = @level(depth).state(suspect.row) else continue
     if futures.has_future(state, suspect.dead) {
       suspect.is_kept = true
-    } else {
-      level.remove(suspect.row)
-      if not rules.has_role(suspect.dead, depth - 1) { may_need_marks.push(suspect) }
+      continue
     }
+
+    leaves_mark = not rules.has_role(suspect.dead, depth - 1)
+      and @needs_mark(edit tables, futures, depth, tables[table].key(suspect.row), suspect.dead)
+    @level(depth).free(tables[table], suspect.row, leaves_mark)
   }
 
-  table = level.table
-  level.end_sweep(tables[table], rows)
-  for suspect in may_need_marks {
-    key = tables[table].key(suspect.row)
-    if @needs_mark(edit tables, futures, depth, key, suspect.dead) {
-      @level(depth).marks.find_or_add(key)
-    }
-  }
+  @level(depth).end_sweep(tables[table], rows)
 }
 
-pub fn Pool.renumber(edit self, table: Combinations, old_rows: [Row]) {
-  @level(table.width()).renumber(table, old_rows)
+pub fn Pool.renumber(
+  edit self,
+  table: Combinations,
+  old_rows: [Row],
+  before: ProofOnly<Combinations>,
+) {
+  @level(table.width()).renumber(table, old_rows, before)
 }
 
 // A combination that's forgotten falls back to its nearest ancestor, and so takes on that watcher's
@@ -83,15 +79,14 @@ fn Pool.needs_mark(
 ) -> Bool {
   // At each depth, it can't split off if that would take an event on a dead object, and an
   // ancestor's mark covers it too.
-  for above in reverse 2..depth {
-    edit level = @level(above)
-    if (dead >> above) != 0 or level.is_marked(key) { return false }
-    if level.find_state(edit tables[level.table], key) is some(state) {
-      return futures.has_future(state, dead)
+  for above in reverse 0..depth {
+    if rules.has_role(dead, above) { return false }
+    match @find_status(edit tables, above, key) {
+      :absent => {}
+      :mark => return false
+      :watcher(state) => return futures.has_future(state, dead)
     }
   }
 
-  if (dead >> 1) != 0 or @singles.marks.has(key[0]) { return false }
-  if @singles.states.get(key[0]) is some(state) { return futures.has_future(state, dead) }
-  dead == 0 and futures.has_future(@root, 0)
+  false
 }

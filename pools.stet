@@ -197,6 +197,7 @@ fn Pools.sweep_table(edit self, at: Size, dead_slots: SparseSlots, edit named: B
     suspects.push(Suspect { row: u32(row), dead: @tables[at].roles_among(u32(row), dead_slots) })
   }
 
+  listed = suspects.map(suspect => suspect.row)
   for rule in users {
     program = @programs[rule]
     futures = program.futures
@@ -205,7 +206,7 @@ fn Pools.sweep_table(edit self, at: Size, dead_slots: SparseSlots, edit named: B
     }
 
     @pools[rule].sweep_marks(edit @tables, futures, depth, dead_slots)
-    @pools[rule].sweep_watchers(edit @tables, futures, depth, rows, edit suspects)
+    @pools[rule].sweep_watchers(edit @tables, futures, depth, listed, edit suspects)
   }
 
   // Marks needn't be read, since one is only kept if a watcher names all of its dead objects.
@@ -237,8 +238,9 @@ fn Pools.sweep_table(edit self, at: Size, dead_slots: SparseSlots, edit named: B
   }
 
   if table.would_be_sparse(rows.count()) {
+    before: ProofOnly<Combinations> = proof_only(table)
     old_rows = table.compact(rows)
-    for rule in users { @pools[rule].renumber(table, old_rows) }
+    for rule in users { @pools[rule].renumber(table, old_rows, before) }
     return
   }
 

@@ -154,7 +154,7 @@ pub inline fn Rows.next(self, role: Size, row: Row) -> Row {
   claim result == no_row or @is_ahead(role, row, result)
   claim @key_of(no_row) is none
   claim every other: Row {
-    if @is_ahead(role, row, other) and other != row { @is_ahead(role, result, other) }
+    @is_ahead(role, result, other) == (@is_ahead(role, row, other) and other != row)
   }
 
   proof unfold has_chains(@roll, @cells, @width, role, @heads[role])

@@ -43,3 +43,18 @@ spec fn is_renumbered(rows: Rows, before: Rows, old_rows: [Row]) -> Bool {
     }
   }
 }
+
+pub proof fn compacting_keeps_rows(
+  after: Combinations,
+  before: Combinations,
+  old_rows: [Row],
+  row: Row,
+  key: Key,
+) {
+  require after.is_after_compacting(before, old_rows)
+  claim if old_rows.has(row) and before.is_row_of(row, key) { after.has(key) }
+
+  if old_rows.find(row) is some(at) and before.is_row_of(row, key) {
+    prove after.is_row_of(u32(at), key)
+  }
+}

@@ -32,12 +32,14 @@ pub spec fn are_visits(
 }
 
 pub spec fn Visit.is_of(self, trigger: Trigger) -> Bool {
-  @roles == before_depth(trigger.roles, @depth)
-    and if @alerted_role is some(only) {
-      @depth > 1
-        and only < max_roles
-        and every role in 0..max_roles { has_bit(@roles, role) == (role == only) }
-    }
+  @roles == before_depth(trigger.roles, @depth) and @has_its_role()
+}
+
+pub spec fn Visit.has_its_role(self) -> Bool {
+  only = @alerted_role else return true
+  @depth > 1
+    and only < max_roles
+    and every role in 0..max_roles { has_bit(@roles, role) == (role == only) }
 }
 
 // Whether the event does nothing to a watcher that has just split off at this depth.

@@ -1,0 +1,140 @@
+// How a level's watchers depend on its table, which other rules change too.
+part of level
+
+pub spec fn Level.state_of(self, row: Row) -> State? { @states.of(row) }
+
+pub spec fn Level.calls_for_alert(self, state: State, role: Int) -> Bool {
+  @on_entry.get(state) is some(entry) and has_bit(entry.alerts, role)
+}
+
+pub spec fn Level.can_do_without(self, row: Row) -> Bool {
+  @state_of(row) is none and every alerts in @alerts { alerts.slot_of(row) is none }
+}
+
+pub spec fn Level.is_shaped_like(self, other: Level) -> Bool {
+  @depth == other.depth and @table == other.table and @on_entry == other.on_entry
+}
+
+// Whether they differ only in their marks' indexes.
+pub spec fn Level.is_same_as(self, other: Level) -> Bool {
+  @has_statuses_of(other)
+    and @marks.is_same_as(other.marks)
+    and identical(@watchers, other.watchers)
+    and identical(@states, other.states)
+    and identical(@alerts, other.alerts)
+}
+
+pub spec fn Level.has_statuses_of(self, other: Level) -> Bool {
+  @is_shaped_like(other) and every key: Key { @status(key) == other.status(key) }
+}
+
+// Whether the row's combination has this status, and no other's has changed.
+pub spec fn Level.is_after_setting(
+  self,
+  before: Level,
+  table: Combinations,
+  row: Row,
+  status: Status,
+) -> Bool {
+  every key: Key {
+    @status(key) == if table.is_row_of(row, key) { status } else { before.status(key) }
+  }
+}
+
+spec fn needs_alert(states: States, on_entry: [Entry], row: Row, role: Int) -> Bool {
+  states.of(row) is some(state)
+    and on_entry.get(state) is some(entry)
+    and has_bit(entry.alerts, role)
+}
+
+// Whether each row that needs to be on alert is, and no row is on alert for the wrong object.
+spec fn has_alerts(
+  alerts: Alerts,
+  role: Int,
+  table: Combinations,
+  states: States,
+  on_entry: [Entry],
+) -> Bool {
+  every row: Row {
+    if alerts.slot_of(row) is some(slot) {
+      table.key_of(row) is some(key) and key.get(role) == slot
+    } else {
+      not needs_alert(states, on_entry, row, role)
+    }
+  }
+}
+
+spec fn Level.has_its_alerts(self, table: Combinations) -> Bool {
+  every role, alerts in @alerts { has_alerts(alerts, role, table, @states, @on_entry) }
+}
+
+spec fn is_raised(
+  alerts: Alerts,
+  before: Alerts,
+  role: Int,
+  table: Combinations,
+  row: Row,
+  roles: RoleSet,
+) -> Bool {
+  every other: Row {
+    if other == row and has_bit(roles, role) and before.slot_of(row) is none {
+      table.key_of(row) is some(key) and alerts.slot_of(row) == key.get(role)
+    } else {
+      alerts.slot_of(other) == before.slot_of(other)
+    }
+  }
+}
+
+spec fn has_no_freed(alerts: Alerts, states: States, rows: [Row]) -> Bool {
+  every row in rows { states.of(row) is not none or alerts.slot_of(row) is none }
+}
+
+pub proof fn later_roles_are_ignored(level: Level, a: Key, b: Key) {
+  require agree(a, b, level.depth)
+  claim level.status(a) == level.status(b)
+}
+
+// A watcher's state is in its row, and nowhere else.
+pub proof fn states_are_in_rows(level: Level, table: Combinations) {
+  require level.fits(table)
+  claim table.width() == level.depth
+  claim every row: Row, key: Key {
+    if table.is_row_of(row, key) {
+      if level.state_of(row) is some(state) {
+        level.status(key) == :watcher(state)
+      } else {
+        level.status(key) is not :watcher(_)
+      }
+    }
+  }
+
+  claim every row: Row {
+    if level.state_of(row) is not none { table.key_of(row) is not none }
+  }
+
+  claim every key: Key {
+    if level.status(key) is :watcher(_) { table.has(key) }
+  }
+}
+
+// Another rule may add rows to the table, and may remove any that this one can do without.
+pub proof fn others_may_change_table(level: Level, before: Combinations, after: Combinations) {
+  require level.fits(before), after.width() == before.width()
+  require every row: Row {
+    if before.key_of(row) is not none {
+      after.key_of(row) == before.key_of(row)
+        or level.can_do_without(row) and after.key_of(row) is none
+    }
+  }
+
+  claim level.fits(after)
+}
+
+pub proof fn same_level_fits(before: Level, after: Level, table: Combinations) {
+  about after.is_same_as(before), before.fits(table)
+  claim if after.is_same_as(before) and before.fits(table) { after.fits(table) }
+}
+
+spec fn objects_of(table: Combinations, row: Row) -> Key {
+  prefix(table.key_of(row) else combinations.pair(0, 0), table.width())
+}
