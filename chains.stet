@@ -1,4 +1,6 @@
 // Chains of rows, which are linked both ways, and what it takes for one to miss no row.
+import bitset { BitSet }
+import ./futures
 import ./rules { RoleSet, max_roles }
 import ./tracing { Slot }
 
@@ -50,6 +52,34 @@ spec fn kept_slot(key: Key, role: Int, depth: Int) -> Slot {
 pub proof fn prefixes_agree(a: Key, b: Key, depth: Int) {
   about prefix(a, depth), prefix(b, depth)
   claim (prefix(a, depth) == prefix(b, depth)) == agree(a, b, depth)
+}
+
+// Those of the key's first few roles whose objects are among the slots.
+pub spec fn roles_in(key: Key, depth: Int, slots: BitSet) -> RoleSet {
+  opaque
+
+  claim every role in 0..max_roles {
+    has_bit(result, role) == (role < depth and slots.has(key[role]))
+  }
+
+  if depth <= 0 { return 0 }
+  earlier = roles_in(key, depth - 1, slots)
+  if key.get(depth - 1) is some(slot) and slots.has(slot) {
+    earlier | u8(1 << (depth - 1))
+  } else {
+    earlier
+  }
+}
+
+pub proof fn same_slots_same_roles(a: Key, first: Int, b: Key, second: Int, slots: BitSet) {
+  about roles_in(a, first, slots), roles_in(b, second, slots)
+  claim if every role in 0..max_roles {
+    (role < first and slots.has(a[role])) == (role < second and slots.has(b[role]))
+  } {
+    roles_in(a, first, slots) == roles_in(b, second, slots)
+  }
+
+  futures.same_roles(roles_in(a, first, slots), roles_in(b, second, slots))
 }
 
 pub spec fn is_distinct(items: [u32]) -> Bool {

@@ -3,7 +3,8 @@ part proofs/combinations
 
 import bitset { BitSet }
 import ./blocks { SparseSlots }
-import ./chains { Key, Row, agree, is_distinct, matches, no_row }
+import ./chains { Key, Row, agree, is_distinct, matches, no_row, roles_in }
+import ./futures
 import ./hash_index { HashIndex }
 import ./rows { Rows }
 import ./rules { Depth, RoleSet, has_role, max_roles }
@@ -39,6 +40,10 @@ pub spec fn Combinations.has(self, key: Key) -> Bool {
   any row: Row { @is_row_of(row, key) }
 }
 
+pub spec fn Combinations.has_among(self, rows: [Row], key: Key) -> Bool {
+  any row in rows { @is_row_of(row, key) }
+}
+
 // Whether one of the row's objects is among the slots.
 pub spec fn Combinations.names_any(self, row: Row, slots: BitSet) -> Bool {
   @key_of(row) is some(key) and any role in 0..@width() { slots.has(key[role]) }
@@ -47,6 +52,21 @@ pub spec fn Combinations.names_any(self, row: Row, slots: BitSet) -> Bool {
 // Whether they have the same rows, though perhaps not the same indexes.
 pub spec fn Combinations.is_same_as(self, before: Combinations) -> Bool {
   identical(@rows, before.rows)
+}
+
+// Whether each row that was in use still has its combination.
+pub spec fn Combinations.has_grown_from(self, before: Combinations) -> Bool {
+  @width() == before.width() and every row: Row {
+    before.key_of(row) is none or @key_of(row) == before.key_of(row)
+  }
+}
+
+pub spec fn have_grown(tables: [Combinations], before: [Combinations]) -> Bool {
+  tables.size == before.size and every at, table in tables { table.has_grown_from(before[at]) }
+}
+
+pub spec fn have_same_rows(tables: [Combinations], before: [Combinations]) -> Bool {
+  tables.size == before.size and every at, table in tables { table.is_same_as(before[at]) }
 }
 
 // Whether this is the key's row, and no other row has changed.
@@ -81,10 +101,26 @@ pub inline fn Combinations.slot(self, row: Row, role: Size) -> Slot { @rows.slot
 
 pub inline fn Combinations.key(self, row: Row) -> Key { @rows.key(row) }
 
+// Returns the key with the row's objects in its first roles.
+pub inline fn Combinations.key_over(self, row: Row, key: Key) -> Key {
+  claim every role in @width()..max_roles { result[role] == key[role] }
+  claim @key_of(row) is none or @is_row_of(row, result)
+
+  var own = key
+  for role in 0..@width() { own[role] = @slot(row, role) }
+  own
+}
+
 pub inline fn Combinations.prefetch(self, row: Row) { @rows.prefetch(row) }
 
 // Returns the roles in which the row has one of these objects.
 pub inline fn Combinations.roles_among(self, row: Row, slots: SparseSlots) -> RoleSet {
+  claim every key: Key {
+    if @is_row_of(row, key) { result == roles_in(key, @width(), slots.slots) }
+  } by {
+    futures.same_roles(result, roles_in(key, @width(), slots.slots))
+  }
+
   claim if @key_of(row) is some(key) {
     every role in 0..max_roles {
       has_bit(result, role) == (role < @width() and slots.has(key[role]))
@@ -210,14 +246,26 @@ pub inline fn Combinations.find_matches(
   }
 }
 
-pub inline fn Combinations.each_with(self, role: Size, slot: Slot, visit: fn(Row)) {
+// Replaces the list with the rows that have this object in this role.
+pub inline fn Combinations.find_with(self, role: Size, slot: Slot, edit found: List<Row>) {
   require role < @width()
+  claim every row: Row {
+    found.has(row) == (@key_of(row) is some(key) and key[role] == slot)
+  }
 
+  found.clear()
   var row = @rows.first(role, slot)
   while row != no_row {
-    invariant row == no_row or @key_of(row) is not none
+    invariant row == no_row or @key_of(row) is some(key) and key[role] == slot
+    invariant every other: Row {
+      if @key_of(other) is some(key) and key[role] == slot {
+        found.has(other) or @rows.is_ahead(role, row, other)
+      } else {
+        not found.has(other)
+      }
+    }
 
-    visit(row)
+    found.push(row)
     row = @rows.next(role, row)
   }
 }
@@ -481,10 +529,17 @@ pub fn Combinations.would_be_sparse(self, removed_count: Size) -> Bool {
 }
 
 // Removes some rows, closes the gaps and gives back the memory. Returns each row's old number.
-pub fn Combinations.compact(edit self, removed: BitSet) -> ignorable List<Row> {
+pub fn Combinations.compact(edit self, removed_rows: [Row]) -> ignorable List<Row> {
   claim @is_after_compacting(old self, result)
   claim every row: Row {
-    result.has(row) == ((old self).key_of(row) is not none and not removed.has(row))
+    result.has(row) == ((old self).key_of(row) is not none and not removed_rows.has(row))
+  }
+
+  var removed = BitSet.new()
+  for at, row in removed_rows {
+    invariant every other: Row { removed.has(other) == removed_rows[..at].has(other) }
+
+    removed.add(row)
   }
 
   var packed = Rows.new(@width()), old_rows = List<Row>()
@@ -511,7 +566,7 @@ pub fn Combinations.compact(edit self, removed: BitSet) -> ignorable List<Row> {
 pub fn Combinations.close_gaps(edit self) {
   claim @width() == (old self).width() and every key: Key { @has(key) == (old self).has(key) }
 
-  old_rows = @compact(BitSet.new())
+  old_rows = @compact([])
   prove every row: Row, key: Key {
     if (old self).is_row_of(row, key) { @has(key) }
   } by {

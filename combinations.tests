@@ -61,6 +61,7 @@ test "removing rows gives back their memory" {
   for slot in 0..1000 { set.find_or_add(key_of([slot])) }
   expect set.would_be_sparse(999) and not set.would_be_sparse(500)
   set.remove_all([7], SparseSlots.new(BitSet.new()))
-  expect set.compact(BitSet.of([7, 500]).complement(1000)) == [500]
+  expect set.compact(List.filled_by(1000, row => u32(row)).filter(row => row != 7 and row != 500))
+    == [500]
   expect set.find(key_of([500])) == 0 and set.row_count() == 1
 }

@@ -102,6 +102,14 @@ pub inline fn Level.is_marked(edit self, key: Key) -> Bool {
   @marks.size() > 0 and @marks.find(key) is not none
 }
 
+pub inline fn Level.has_no_marks(self) -> Bool {
+  claim if result {
+    every key: Key { @status(key) is not :mark }
+  }
+
+  @marks.size() == 0
+}
+
 pub inline fn Level.is_on_alert(self, role: Size, slot: Slot) -> Bool {
   claim result or every table: Combinations, key: Key {
     if @fits(table) and key.get(role) == slot and @status(key) is :watcher(state) {
@@ -124,11 +132,7 @@ pub fn Level.find_visited(
   proved require @fits(table) and visit.has_its_role()
   claim table.is_same_as(old table) and @fits(table) and @has_statuses_of(old self)
   claim is_distinct(found) and every row in found { table.is_match(row, visit.roles, key) }
-  claim every row: Row {
-    if table.is_match(row, visit.roles, key) and @state_of(row) is some(state) {
-      found.has(row) or visit.alerted_role is some(role) and not @calls_for_alert(state, role)
-    }
-  }
+  claim @has_found(table, visit, key, found)
 
   role = visit.alerted_role else return table.find_matches(visit.roles, key, edit found)
   keep_wanted(edit @alerts[role], role, key[role], table, @states, @on_entry, edit found)
@@ -166,6 +170,29 @@ inline fn is_wanted(states: States, on_entry: [Entry], row: Row, role: Size) -> 
     and states.get(row) is some(state)
     and on_entry.get(state) is some(entry)
     and rules.has_role(entry.alerts, role)
+}
+
+// Gives the combination a watcher, and returns true, unless it has a watcher or a mark already.
+pub inline fn Level.add_new(edit self, edit table: Combinations, key: Key, state: State) -> Bool {
+  proved require @fits(table)
+  claim @fits(table)
+    and table.has_grown_from(old table)
+    and result == ((old self).status(key) is :absent)
+  claim every other: Key {
+    @status(other)
+      == if result and agree(other, key, @depth) {
+        :watcher(state)
+      } else {
+        (old self).status(other)
+      }
+  }
+
+  if @is_marked(key) { return false }
+  row = table.find_or_add(key)
+  proof states_are_in_rows(self, table)
+  if @state(row) is not none { return false }
+  @add(table, row, state)
+  true
 }
 
 // The row mustn't have a watcher of this rule already.
@@ -219,6 +246,10 @@ fn raise(edit all: [Alerts], table: Combinations, row: Row, roles: RoleSet) {
 
 // Call `end_sweep` once all of a sweep's watchers have been freed.
 pub inline fn Level.free(edit self, table: Combinations, row: Row, leaves_mark: Bool) {
+  claim every other: Row {
+    @state_of(other) == if other == row { none } else { (old self).state_of(other) }
+  }
+
   proved require @fits(table) and table.key_of(row) is not none and @state_of(row) is not none
   claim @fits(table)
     and @is_after_setting(old self, table, row, if leaves_mark { :mark } else { :absent })
@@ -232,6 +263,7 @@ pub inline fn Level.free(edit self, table: Combinations, row: Row, leaves_mark: 
 
 // Takes off alert those of the rows that have no watcher, so that the table can remove them.
 pub fn Level.end_sweep(edit self, table: Combinations, rows: [Row]) {
+  claim identical(@states, old @states)
   proved require @fits(table)
   claim @fits(table) and @has_statuses_of(old self)
   claim every row in rows { @state_of(row) is not none or @can_do_without(row) }
@@ -269,17 +301,13 @@ fn drop_freed(
 
 // The rows are those of `marks`.
 pub fn Level.drop_marks(edit self, rows: [Row]) {
+  claim identical(@finished, old @finished)
   claim every table: Combinations {
     if (old self).fits(table) { @fits(table) }
   }
 
   claim every key: Key {
-    @status(key)
-      == if any row in rows { (old @marks).is_row_of(row, key) } {
-        :absent
-      } else {
-        (old self).status(key)
-      }
+    @status(key) == if (old @marks).has_among(rows, key) { :absent } else { (old self).status(key) }
   }
 
   @marks.remove_all(rows, SparseSlots.new(BitSet.new()))

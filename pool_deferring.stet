@@ -1,46 +1,56 @@
 // Decides when a watcher's row can wait, and when it has to be written. See deferred.stet.
 part of pool
 
-// Writes the rows of the deferred watchers that the event could disturb. Returns true if it has
-// deferred the event's own children instead.
+// Returns true if the event is the one whose children are deferred, and it has deferred them.
+inline fn Pool.defer(
+  edit self,
+  tables: [Combinations],
+  program: Program,
+  action: Action,
+  key: Key,
+) -> Bool {
+  proved require @is_ready(tables) and identical(program, @program) and program.actions.has(action)
+  claim @is_ready(tables)
+  claim if result {
+    @is_after_event(old self, action.trigger, key)
+  } else {
+    identical(self, old self)
+  }
+
+  deferral = program.deferral else return false
+  action.preparation is :defer
+    and @join_family(tables, program, key[deferral.hub_role], key[deferral.parent_depth])
+}
+
+// Writes the rows of the deferred watchers that the event could disturb.
 inline fn Pool.prepare(
   edit self,
   edit tables: [Combinations],
   program: Program,
   action: Action,
   key: Key,
-) -> Bool {
-  deferral = program.deferral else return false
-  hub = key[deferral.hub_role]
+) {
+  proved require @is_ready(tables) and identical(program, @program) and program.actions.has(action)
+  claim @is_ready(tables) and have_grown(tables, old tables) and @has_statuses_of(old self)
+  claim @is_clear_for(action.trigger, key) and @reports == old @reports
+
+  deferral = program.deferral else return
+  prove action.preparation.is_enough(action.trigger, deferral, program.situations)
   match action.preparation {
     :nothing => {}
-    :write_family => @write_family(edit tables, deferral, hub)
+    :write_family | :defer => @write_family(edit tables, deferral, key[deferral.hub_role])
     :write_families(roles) => @write_families(edit tables, deferral, roles, key)
-    :defer => {
-      if @join_family(tables, program, hub, key[action.depth - 1]) { return true }
-      @write_family(edit tables, deferral, hub)
-    }
   }
-
-  false
 }
 
 inline fn Pool.parent_level(self) -> read Level { @levels[@levels.size - 2] }
 
-// Visits each of the hub's watchers that the deferred event affects, with its child's state.
-inline fn Pool.each_parent(
-  self,
-  tables: [Combinations],
-  deferral: Deferral,
-  hub: Slot,
-  visit: fn(Row, State),
-) {
-  level = @parent_level()
-  tables[level.table].each_with(deferral.hub_role, hub, row => {
-    if level.state(row) is some(state) and deferral.trigger.affects(state) {
-      visit(row, deferral.trigger.steps[state].next)
-    }
-  })
+// The state of the children that the deferred event gives to this row's watcher, if it gives any.
+inline fn Pool.state_of_children(self, deferral: Deferral, row: Row) -> State? {
+  claim result == @children_of(deferral, row)
+
+  state = try @parent_level().state(row)
+  if deferral.trigger.affects(state) { deferral.trigger.steps[state].next } else { none }
 }
 
 // Defers the children that the event gives the hub's watchers. Returns false if it can't.
@@ -51,6 +61,19 @@ pub inline fn Pool.join_family(
   hub: Slot,
   newcomer: Slot,
 ) -> Bool {
+  proved require @is_ready(tables) and identical(program, @program)
+  claim @is_ready(tables) and @reports == old @reports and (result or identical(self, old self))
+  claim every event: Key {
+    if result
+        and program.deferral is some(deferral)
+        and event[deferral.hub_role] == hub
+        and event[deferral.parent_depth] == newcomer {
+      @is_after_event(old self, deferral.trigger, event)
+    }
+  } by {
+    if result { joining_completes_event(old self, self, event) }
+  }
+
   if not @deferred.is_new(newcomer) { return false }
   if @deferred.has_family(hub) {
     @deferred.join_family(hub, newcomer)
@@ -73,12 +96,22 @@ fn Pool.start_family(
   hub: Slot,
   newcomer: Slot,
 ) {
-  var parent_count: u32 = 0
-  @each_parent(tables, deferral, hub, (_, _) => { parent_count += 1 })
-  if parent_count > 0 { @deferred.start_family(hub, newcomer, parent_count) }
+  proved require @fits(tables) and @program.deferral == deferral
+  proved require every other: Slot { not @deferred.has_child(other, newcomer) }
+  claim @is_after_joining(old self, deferral, hub, newcomer)
+
+  table = tables[@parent_level().table]
+  proof level.states_are_in_rows(@parent_level(), table)
+  table.find_with(deferral.hub_role, hub, edit @found)
+  parent_count = @found.count(row => @state_of_children(deferral, row) is not none)
+  if parent_count > 0 { @deferred.start_family(hub, newcomer, u32(parent_count)) }
 }
 
 inline fn Pool.write_family(edit self, edit tables: [Combinations], deferral: Deferral, hub: Slot) {
+  proved require @is_ready(tables) and @program.deferral == deferral
+  claim @is_after_writing(old self, tables, old tables)
+  claim every slot: Slot { not @deferred.has_child(hub, slot) }
+
   if @deferred.has_family(hub) { @write_rows(edit tables, deferral, hub) }
 }
 
@@ -89,60 +122,205 @@ fn Pool.write_families(
   roles: RoleSet,
   key: Key,
 ) {
+  proved require @is_ready(tables) and @program.deferral == deferral
+  claim @is_after_writing(old self, tables, old tables)
+  claim every other: Key {
+    if matches(other, key, roles) and @written(deferral.parent_depth, other) is :watcher(_) {
+      not @is_in_family(other)
+    }
+  }
+
   if not @deferred.may_have_families { return }
   table = @parent_level().table
-  tables[table].find_matches(roles, key, edit @found)
-  for at in 0..@found.size {
-    @write_family(edit tables, deferral, tables[table].slot(@found[at], deferral.hub_role))
+  spec start = tables[table]
+  proof level.states_are_in_rows(@parent_level(), start)
+  var found = replace(edit @found, [])
+  tables[table].find_matches(roles, key, edit found)
+  for at, row in found {
+    invariant @is_after_writing(old self, tables, old tables)
+    invariant every other: Key {
+      if start.has_among(found[..at], other) { not @is_in_family(other) }
+    }
+
+    @write_family(edit tables, deferral, tables[table].slot(row, deferral.hub_role))
   }
+
+  @found = found
 }
 
 fn Pool.write_rows(edit self, edit tables: [Combinations], deferral: Deferral, hub: Slot) {
-  var parents = List<(Key, State)>()
-  @each_parent(tables, deferral, hub, (row, state) => {
-    parents.push((tables[@parent_level().table].key(row), state))
+  proved require @is_ready(tables) and @program.deferral == deferral
+  claim @is_after_writing(old self, tables, old tables)
+  claim every slot: Slot { not @deferred.has_child(hub, slot) }
+
+  table = @parent_level().table
+  spec start = tables[table]
+  proof level.states_are_in_rows(@parent_level(), start)
+  var parents = List<Row>()
+  tables[table].find_with(deferral.hub_role, hub, edit parents)
+  newcomers = @deferred.remove_family(hub)
+  spec emptied = self
+  for at, row in parents {
+    invariant @is_after_writing_some(emptied, tables, old tables, key => {
+      if start.has_among(parents[..at], key) { (old self).child_state(key) } else { none }
+    })
+
+    prove every key: Key {
+      start.has_among(parents[..at + 1], key)
+        == (start.has_among(parents[..at], key) or start.is_row_of(row, key))
+    }
+
+    prove every key: Key {
+      if start.is_row_of(row, key) {
+        (old self).child_state(key)
+          == if newcomers.has(key[deferral.parent_depth]) {
+            (old self).children_of(deferral, row)
+          } else {
+            none
+          }
+      }
+    }
+
+    prove @children_of(deferral, row) == (old self).children_of(deferral, row)
+    state = @state_of_children(deferral, row) else continue
+    parent = tables[table].key(row)
+    prove every key: Key {
+      start.is_row_of(row, key) == agree(key, parent, deferral.parent_depth)
+    }
+
+    proof if (old self).written(deferral.parent_depth, parent) is :watcher(own) {
+      step_is_planned(old self, deferral.trigger, deferral.parent_depth, parent, own)
+    }
+
+    @write_children(edit tables, parent, newcomers, state)
+  }
+
+  prove every key: Key {
+    if (old self).child_state(key) is not none {
+      start.has_among(parents, key) == (key[deferral.hub_role] == hub)
+    }
+  }
+
+  prove every key: Key {
+    @child_state(key)
+      == if key[deferral.hub_role] == hub { none } else { (old self).child_state(key) }
+  }
+}
+
+fn Pool.write_children(
+  edit self,
+  edit tables: [Combinations],
+  parent: Key,
+  newcomers: [Slot],
+  state: State,
+) {
+  spec last = (old @program).role_count - 1
+  proved require @fits(tables)
+    and @program.deferral is not none
+    and @program.can_be(last + 1, state)
+  proved require every newcomer in newcomers { @deferred.written.has(newcomer) }
+  claim @is_after_writing_some(old self, tables, old tables, key => {
+    if agree(key, parent, last) and newcomers.has(key[last]) { state } else { none }
   })
 
-  newcomers = @deferred.remove_family(hub)
   last_role = @levels.size
-  edit level = @level(last_role + 1)
-  edit table = tables[level.table]
-  for (parent, state) in parents {
-    var child = copy parent
-    for newcomer in newcomers {
-      child[last_role] = newcomer
-      row = table.find_or_add(child)
-      level.add(table, row, state)
-    }
+  for at, newcomer in newcomers {
+    invariant @is_after_writing_some(old self, tables, old tables, key => {
+      if agree(key, parent, last) and newcomers[..at].has(key[last]) { state } else { none }
+    })
+
+    var child = parent
+    child[last_role] = newcomer
+    edit level = @level(last_role + 1)
+    _ = level.add_new(edit tables[level.table], child, state)
   }
 }
 
 // Frees each family that has a dead hub and no future, and writes the rows of the others that name
 // a dead object. The suspects are the parents' level's, and it hasn't been swept yet.
-pub fn Pool.sweep_deferred(
+fn Pool.sweep_deferred(
   edit self,
   edit tables: [Combinations],
-  program: Program,
+  futures: Futures,
+  deferral: Deferral,
   suspects: [Suspect],
   dead_slots: SparseSlots,
 ) {
-  deferral = program.deferral else return
-  (table, futures) = (@parent_level().table, program.futures)
-  for suspect in suspects {
+  spec dead = dead_slots.slots
+  proved require @is_ready(tables)
+    and @program.deferral == deferral
+    and futures.machine == @machine()
+  proved require are_suspects(suspects, tables[@table_at(deferral.parent_depth)], dead)
+  claim @has_grown_at_last(old self, tables, old tables) and @keeps_children_apart()
+  claim @keeps_outlooks(old self, dead) and @has_living_children(dead)
+
+  @write_survivors(edit tables, futures, deferral, suspects, proof_only(dead))
+  spec written = self
+  @deferred.free_families(dead_slots)
+  spec freed = self
+  proof freeing_families_keeps_outlooks(written, freed, deferral, dead)
+  hubs = @deferred.hubs_with(dead_slots)
+  spec grown = tables
+  for at, hub in hubs {
+    invariant @is_after_writing(freed, tables, grown)
+    invariant every done in hubs[..at], slot: Slot { not @deferred.has_child(done, slot) }
+
+    @write_family(edit tables, deferral, hub)
+  }
+
+  proof same_statuses_same_outlooks(old self, written, dead)
+  proof same_statuses_same_outlooks(freed, self, dead)
+  prove every key: Key {
+    @child_state(key) is none
+      or @child_state(key) == written.child_state(key) and not dead.has(key[deferral.hub_role])
+  }
+}
+
+// Writes the rows of each suspect's family, unless its children can be freed.
+fn Pool.write_survivors(
+  edit self,
+  edit tables: [Combinations],
+  futures: Futures,
+  deferral: Deferral,
+  suspects: [Suspect],
+  dead: ProofOnly<BitSet>,
+) {
+  spec start = (old tables)[(old self).table_at(deferral.parent_depth)]
+  proved require @is_ready(tables)
+    and @program.deferral == deferral
+    and futures.machine == @machine()
+  proved require are_suspects(suspects, start, dead)
+  claim @is_after_writing(old self, tables, old tables)
+  claim every key: Key { @is_settled(deferral, key, dead) }
+
+  table = @parent_level().table
+  proof level.states_are_in_rows(@parent_level(), start)
+  for at, suspect in suspects {
+    invariant @is_after_writing(old self, tables, old tables)
+    invariant every done in suspects[..at], key: Key {
+      if start.is_row_of(done.row, key) and @is_in_family(key) {
+        (old self).can_free_child(deferral, key, dead)
+      }
+    }
+
+    prove @levels[@levels.size - 2].state_of(suspect.row)
+      == (old @levels)[@levels.size - 2].state_of(suspect.row)
     state = @parent_level().state(suspect.row) else continue
-    step = deferral.trigger.steps[state]
-    if step.next == state { continue }
+    if not deferral.trigger.affects(state) { continue }
 
     // The children of a freed parent need no marks, since it leaves one if they could come back.
     can_free = rules.has_role(suspect.dead, deferral.hub_role)
       and not futures.has_future(state, suspect.dead)
-      and not futures.has_future(step.next, suspect.dead)
+      and not futures.has_future(deferral.trigger.steps[state].next, suspect.dead)
     if not can_free {
       @write_family(edit tables, deferral, tables[table].slot(suspect.row, deferral.hub_role))
     }
   }
 
-  @deferred.free_families(dead_slots)
-  for hub in @deferred.hubs_with(dead_slots) { @write_rows(edit tables, deferral, hub) }
-  @deferred.forget(dead_slots.slots)
+  prove every row: Row, key: Key {
+    if start.is_row_of(row, key) { @is_settled(deferral, key, dead) }
+  } by {
+    prove start.names_any(row, dead)
+      or every role in 0..deferral.parent_depth { not dead.has(key[role]) }
+  }
 }

@@ -2,7 +2,7 @@
 part of pool
 
 // A row that a sweep has to look at, and its roles whose objects are dead.
-pub data Suspect { row: Row, dead: RoleSet, is_kept: Bool = false }
+pub data Suspect { row: Row, dead: RoleSet }
 
 pub fn Pool.sweep_singles(
   edit self,
@@ -10,52 +10,184 @@ pub fn Pool.sweep_singles(
   dead_slots: SparseSlots,
   edit named: BitSet,
 ) {
+  spec dead = dead_slots.slots
+  proved require futures.machine == @machine() and @keeps_children_apart()
+  claim identical(@levels, old @levels) and @keeps_children_apart() and @reports == old @reports
+  claim @keeps_outlooks(old self, dead) and @is_done_to(1, dead, named)
+  claim has_added_only(named, old named, dead)
+
   @singles.sweep(futures, @root, dead_slots, edit named)
+  proof singles_are_swept(old self, self, dead)
 }
 
 pub fn Pool.finished_rows(self, depth: Depth) -> read BitSet { @level(depth).finished }
 
-pub fn Pool.sweep_marks(
+// Sweeps the watchers and marks at one depth, once the shallower ones have been. It adds the
+// suspects whose watchers are kept.
+pub fn Pool.sweep_level(
+  edit self,
+  edit tables: [Combinations],
+  program: Program,
+  depth: Depth,
+  dead_slots: SparseSlots,
+  suspects: [Suspect],
+  edit kept: BitSet,
+) {
+  spec dead = dead_slots.slots
+  spec table = (old self).table_at(depth)
+  proved require @is_ready(tables)
+    and identical(program, @program)
+    and 2 <= depth <= program.role_count
+  proved require @is_swept_to(depth - 1, dead)
+    and are_suspects(suspects, tables[table], dead)
+    and @has_finished_among(depth, suspects)
+  claim @is_ready(tables)
+    and have_grown(tables, old tables)
+    and tables[table].is_same_as((old tables)[table])
+  claim @is_after_level(old self, depth, suspects, kept, dead)
+  claim @reports == old @reports and every row: Row {
+    if (old kept).has(row) { kept.has(row) }
+  }
+
+  if program.deferral is some(deferral) and depth == deferral.parent_depth {
+    @sweep_deferred(edit tables, program.futures, deferral, suspects, dead_slots)
+  }
+
+  spec before = self
+  @sweep_marks(edit tables, program.futures, depth, dead_slots)
+  spec between = self
+  @sweep_watchers(edit tables, program.futures, depth, suspects, edit kept, proof_only(dead))
+  proof level_is_swept(before, between, self, depth, dead)
+}
+
+fn Pool.sweep_marks(
   edit self,
   edit tables: [Combinations],
   futures: Futures,
   depth: Depth,
   dead_slots: SparseSlots,
 ) {
-  if @level(depth).marks.size() == 0 { return }
+  spec dead = dead_slots.slots
+  proved require @fits(tables)
+    and futures.machine == @machine()
+    and 2 <= depth <= @program.role_count
+  claim @fits(tables) and have_same_rows(tables, old tables)
+  claim @has_swept(old self, depth, dead, key => (old self).written(depth, key) is :mark)
+  claim identical(@levels[depth - 2].finished, (old @levels)[depth - 2].finished)
+
+  if @level(depth).has_no_marks() { return }
+  proof level.marks_are_in_their_table(@levels[depth - 2])
+  spec marks = @levels[depth - 2].marks
+  rows = @level(depth).marks.used_rows()
   var needless = List<Row>()
-  for row in @level(depth).marks.used_rows() {
-    (key, dead) = (@level(depth).marks.key(row), @level(depth).marks.roles_among(row, dead_slots))
-    if not @needs_mark(edit tables, futures, depth, key, dead) { needless.push(row) }
+  for at, row in rows {
+    invariant @is_same_as(old self) and @fits(tables) and have_same_rows(tables, old tables)
+    invariant every key: Key {
+      marks.has_among(needless, key)
+        == (marks.has_among(rows[..at], key) and not (old self).calls_for_mark(depth, key, dead))
+    }
+
+    (key, roles) = (@level(depth).marks.key(row), @level(depth).marks.roles_among(row, dead_slots))
+    prove marks.is_row_of(row, key)
+    if not @needs_mark(edit tables, futures, depth, key, roles, proof_only(dead)) {
+      needless.push(row)
+    }
   }
 
   @level(depth).drop_marks(needless)
 }
 
-// Frees the suspects' watchers that have no future, and says that the others are kept. The rows are
-// the suspects' too.
-pub fn Pool.sweep_watchers(
+fn Pool.sweep_watchers(
   edit self,
   edit tables: [Combinations],
   futures: Futures,
   depth: Depth,
-  rows: [Row],
-  edit suspects: [Suspect],
+  suspects: [Suspect],
+  edit kept: BitSet,
+  dead: ProofOnly<BitSet>,
 ) {
-  table = @level(depth).table
-  for edit suspect in suspects {
-    state = @level(depth).state(suspect.row) else continue
-    if futures.has_future(state, suspect.dead) {
-      suspect.is_kept = true
-      continue
-    }
-
-    leaves_mark = not rules.has_role(suspect.dead, depth - 1)
-      and @needs_mark(edit tables, futures, depth, tables[table].key(suspect.row), suspect.dead)
-    @level(depth).free(tables[table], suspect.row, leaves_mark)
+  spec start = (old tables)[(old self).table_at(depth)]
+  proved require @fits(tables)
+    and futures.machine == @machine()
+    and 2 <= depth <= @program.role_count
+  proved require are_suspects(suspects, start, dead) and @has_finished_among(depth, suspects)
+  claim @fits(tables) and have_same_rows(tables, old tables) and @has_kept(depth, suspects, kept)
+  claim every row: Row {
+    if (old kept).has(row) { kept.has(row) }
   }
 
-  @level(depth).end_sweep(tables[table], rows)
+  claim @has_swept(old self, depth, dead, key => (old self).written(depth, key) is :watcher(_))
+
+  spec rows = suspects.map(suspect => suspect.row)
+  for at, suspect in suspects {
+    invariant @fits(tables) and have_same_rows(tables, old tables)
+    invariant @has_swept(
+      old self,
+      depth,
+      dead,
+      key => (old self).written(depth, key) is :watcher(_) and start.has_among(rows[..at], key),
+    )
+    invariant every row: Row {
+      if (old kept).has(row) { kept.has(row) }
+    }
+
+    invariant every row in rows[..at] { kept.has(row) or @levels[depth - 2].state_of(row) is none }
+
+    if @sweep_watcher(edit tables, futures, depth, suspect, dead) { kept.add(suspect.row) }
+  }
+
+  prove every key: Key {
+    if (old self).written(depth, key) is :watcher(state) and not start.has_among(rows, key) {
+      @has_future(depth, key, state, dead)
+    }
+  } by {
+    others_have_futures(old self, start, depth, suspects, dead, key)
+  }
+
+  table = @level(depth).table
+  @level(depth).end_sweep(tables[table], suspects.map(suspect => suspect.row))
+}
+
+// Returns true if the row has a watcher, and it's kept.
+inline fn Pool.sweep_watcher(
+  edit self,
+  edit tables: [Combinations],
+  futures: Futures,
+  depth: Depth,
+  suspect: Suspect,
+  dead: ProofOnly<BitSet>,
+) -> Bool {
+  spec start = (old tables)[(old self).table_at(depth)]
+  proved require @fits(tables)
+    and futures.machine == @machine()
+    and 2 <= depth <= @program.role_count
+  proved require suspect.is_in(start, dead)
+  claim @fits(tables) and have_same_rows(tables, old tables)
+  claim @has_swept(
+    old self,
+    depth,
+    dead,
+    key => (old self).written(depth, key) is :watcher(_) and start.is_row_of(suspect.row, key),
+  )
+  claim result == (@levels[depth - 2].state_of(suspect.row) is not none)
+  claim every row: Row {
+    row == suspect.row or @levels[depth - 2].state_of(row) == (old @levels)[depth - 2].state_of(row)
+  }
+
+  table = @level(depth).table
+  proof level.states_are_in_rows(@levels[depth - 2], tables[table])
+  state = @level(depth).state(suspect.row) else return false
+  if futures.has_future(state, suspect.dead) { return true }
+  leaves_mark = not rules.has_role(suspect.dead, depth - 1)
+    and @needs_mark(edit tables, futures, depth, tables[table].key(suspect.row), suspect.dead, dead)
+  prove every key: Key {
+    if start.is_row_of(suspect.row, key) {
+      leaves_mark == (old self).calls_for_mark(depth, key, dead)
+    }
+  }
+
+  @level(depth).free(tables[table], suspect.row, leaves_mark)
+  false
 }
 
 pub fn Pool.renumber(
@@ -64,7 +196,23 @@ pub fn Pool.renumber(
   old_rows: [Row],
   before: ProofOnly<Combinations>,
 ) {
+  spec depth = table.width()
+  proved require table.is_after_compacting(before, old_rows) and @level_fits(depth, before)
+  proved require every row: Row {
+    if @has_watcher_in(depth, row) { old_rows.has(row) }
+  }
+
+  claim @is_renumbered(old self, table)
+
   @level(table.width()).renumber(table, old_rows, before)
+}
+
+// Nothing may name these slots, since they can go to new objects.
+pub fn Pool.forget(edit self, slots: BitSet) {
+  proved require @names_none_of(slot => slots.has(slot))
+  claim identical(@levels, old @levels) and @is_written_like(old self)
+
+  @deferred.forget(slots)
 }
 
 // A combination that's forgotten falls back to its nearest ancestor, and so takes on that watcher's
@@ -75,18 +223,29 @@ fn Pool.needs_mark(
   futures: Futures,
   depth: Depth,
   key: Key,
-  dead: RoleSet,
+  dead_roles: RoleSet,
+  dead: ProofOnly<BitSet>,
 ) -> Bool {
+  proved require @fits(tables) and futures.machine == @machine() and depth > 0
+  proved require dead_roles == roles_in(key, depth, dead)
+  claim @is_same_as(old self) and @fits(tables) and have_same_rows(tables, old tables)
+  claim result == (old self).calls_for_mark(depth, key, dead)
+
   // At each depth, it can't split off if that would take an event on a dead object, and an
   // ancestor's mark covers it too.
   for above in reverse 0..depth {
-    if rules.has_role(dead, above) { return false }
+    invariant @is_same_as(old self) and @fits(tables) and have_same_rows(tables, old tables)
+    invariant every done in above..depth {
+      (old self).written(done, key) is :absent and not dead.has(key[done])
+    }
+
+    if rules.has_role(dead_roles, above) { return false }
     match @find_status(edit tables, above, key) {
       :absent => {}
       :mark => return false
-      :watcher(state) => return futures.has_future(state, dead)
+      :watcher(state) => return futures.has_future(state, dead_roles)
     }
   }
 
-  false
+  panic("the root is an ancestor of every combination")
 }

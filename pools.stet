@@ -2,23 +2,32 @@
 //
 // Rules that start their watchers by the same events watch much the same combinations. They share
 // a table of those, and each keeps only its states.
+part pools_sweeping, proofs/pools
+
 import bitset { BitSet }
 import ./blocks { SparseSlots }
-import ./chains { Row }
-import ./combinations { Combinations }
-import ./pool { Pool, Report, Suspect }
-import ./program { Gate, Program, Shortcut }
-import ./rules { Depth, Rule }
+import ./chains { Key, Row, roles_in }
+import ./combinations { Combinations, have_grown, pair }
+import ./heap { Object }
+import ./pool { Pool, Report, Suspect, are_suspects, count_reports, has_added_only, violations_in }
+import ./program { Action, Gate, Program, Shortcut }
+import ./rules { Depth, RoleSet, Rule, Step, Trigger, max_roles }
 import ./tracing { Slot }
 
 pub type Pools {
   // These two have an item for each rule.
   programs: List<Program> = [],
-  pools: List<Pool> = [],
-  // These two have an item for each table.
+  pub readonly pools: List<Pool> = [],
+  // These three have an item for each table. Its users are the rules that share it.
   tables: List<Combinations> = [],
-  rules_by_origin: Map<Origin, List<Size>> = Map(),
+  users: List<List<Size>> = [],
+  origins: Set<Origin> = Set(),
 }
+  claim @programs.size == @pools.size
+  claim every rule, pool in @pools {
+    identical(pool.program, @programs[rule]) and pool.is_ready(@tables) and pool.reports.is_empty()
+  }
+  claim are_users(@users, @pools, @tables)
 
 // The events that start the watchers at some depth, with the role of each of their objects. It
 // includes the shallower depths' events, since those supply the other objects.
@@ -28,42 +37,122 @@ data Origin { depth: Depth, events: List<(Text, List<Int>)> }
 pub type Listener {
   pub readonly rule: Size,
   // The event's position among the rule's.
-  event: Size,
+  pub readonly event: Size,
   // The role that the rule gives to each of the event's objects, if any.
-  roles: List<Size?>,
+  pub readonly roles: List<Size?>,
   shortcut: Shortcut,
   // Whether the event has two objects, and the second has the earlier role.
   is_reversed: Bool,
 }
+  claim @is_reversed == (@roles is [some(first), some(second)] and second < first)
+  claim @shortcut is not :skip(_) or @roles.size == 1
 
-pub fn Pools.new() -> Pools { Pools {} }
+// Whether each listener's rule has had the event, and no other rule has changed at all. So rules
+// that share rows can't disturb each other.
+pub spec fn Pools.is_after_event(
+  self,
+  before: Pools,
+  listeners: [Listener],
+  objects: [Object],
+) -> Bool {
+  identical(@programs, before.programs)
+    and (every listener in listeners { @has_heard(before, listener, objects) })
+    and every rule, pool in @pools {
+      identical(pool, before.pools[rule]) or any listener in listeners { listener.rule == rule }
+    }
+}
+
+pub fn Pools.new() -> Pools {
+  claim result.pools.is_empty()
+
+  Pools {}
+}
 
 // Returns a listener for each of the rule's events.
 pub fn Pools.add_rule(edit self, rule: Rule) -> ignorable List<Listener> fails rules.InvalidRule {
+  claim if succeeds {
+    @has_one_more_rule(old self)
+      and result.size == rule.events.size
+      and every at, listener in result {
+        @has_listener(listener)
+          and listener.rule == old @pools.size
+          and listener.roles.size == rule.events[at].roles.size
+      }
+  }
+
   program = Program.new(rules.compile(rule))
   var tables = List<Size>()
-  for depth in 2..=program.role_count {
-    table = @rules_by_origin.position_or_insert(origin_of(rule, program, depth), [])
-    if table == @tables.size { @tables.push(Combinations.new(depth)) }
-    @rules_by_origin.value_at(table).push(@pools.size)
-    tables.push(table)
+  for depth in 2..program.role_count + 1 {
+    invariant tables.size == depth - 2 and are_users(@users, @pools, @tables)
+    invariant every at, table in tables { @tables.get(table)?.width() == at + 2 }
+    invariant identical(@pools, old @pools) and identical(@programs, old @programs)
+
+    tables.push(@table_for(origin_of(rule, program, depth), depth))
   }
 
   listeners = List.filled_by(rule.events.size, event => {
-    roles = rule.events[event].roles.map(name => rule.role_of(name))
-    is_reversed = roles is [some(first), some(second)] and second < first
-    Listener {
-      rule: @pools.size,
+    Listener.new(
+      @pools.size,
+      program,
       event,
-      shortcut: program.shortcut(event, roles),
-      roles,
-      is_reversed,
-    }
+      rule.events[event].roles.map(name => rule.role_of(name)),
+    )
   })
+
+  @add_pool(program, tables)
+  listeners
+}
+
+// Returns the position of the table for this origin, which it adds if there's none.
+fn Pools.table_for(edit self, take origin: Origin, depth: Depth) -> Size {
+  claim identical(@pools, old @pools) and identical(@programs, old @programs)
+  claim @tables.get(result)?.width() == depth and @tables.size >= old @tables.size
+  claim every at, table in old @tables { identical(@tables[at], table) }
+
+  if @origins.position(origin) is some(found) {
+    if @tables[found].width() != depth { panic("an origin includes its depth") }
+    return found
+  }
+
+  @origins.add(origin)
+  @users.push([])
+  @tables.push(Combinations.new(depth))
+  @tables.size - 1
+}
+
+fn Pools.add_pool(edit self, take program: Program, tables: [Size]) {
+  proved require every at, table in tables { @tables.get(table)?.width() == at + 2 }
+  claim @has_one_more_rule(old self) and identical(@programs[old @pools.size], program)
+
+  for at, table in tables {
+    invariant @users.size == old @users.size and every other, rules in @users {
+      rules
+        == if tables[..at].has(other) {
+          (old @users)[other] + [@pools.size]
+        } else {
+          (old @users)[other]
+        }
+    }
+
+    @users[table].push(@pools.size)
+  }
 
   @pools.push(Pool.new(program, tables))
   @programs.push(program)
-  listeners
+}
+
+fn Listener.new(rule: Size, program: Program, event: Size, take roles: List<Size?>) -> Listener {
+  claim result.rule == rule and result.roles == roles and result.is_for(program)
+
+  action = program.actions[event]
+  for role in 0..max_roles {
+    if rules.has_role(action.trigger.roles, role) != roles.has(role) {
+      panic("an event has its trigger's roles")
+    }
+  }
+
+  is_reversed = roles is [some(first), some(second)] and second < first
+  Listener { rule, event, shortcut: program.shortcut(event, roles), roles, is_reversed }
 }
 
 fn origin_of(rule: Rule, program: Program, depth: Depth) -> Origin {
@@ -83,23 +172,40 @@ pub fn Pools.watcher_count(self) -> Size { @pools.sum(pool => pool.watcher_count
 pub fn Pools.mark_count(self) -> Size { @pools.sum(pool => pool.mark_count()) }
 
 pub fn Listener.gate(self) -> Gate? {
+  claim result is none or @roles.size == 1
+
   if @shortcut is :skip(gate) { gate } else { none }
 }
 
-pub inline fn Pools.is_shut(self, rule: Size, gate: Gate, slot: Slot) -> Bool {
+// Whether the gate shows that its event does nothing to this object's watchers.
+pub inline fn Pools.is_shut(self, rule: Size, gate: Gate, object: Object) -> Bool {
+  claim every listener: Listener {
+    if result and @has_listener(listener) and listener.rule == rule and listener.gate() == gate {
+      @is_after_shortcuts(self, [listener], [object])
+    }
+  } by {
+    if result { shut_gate_is_a_shortcut(self, listener, gate, object) }
+  }
+
   pool = @pools.get(rule) else program.refuse_foreign_gate()
-  pool.is_shut(gate, slot)
+  pool.is_shut(gate, object.slot)
 }
 
 // These two take each listener's shortcut in turn until one doesn't apply, and return how many did.
-pub inline fn Pools.take_shortcuts_of_one(edit self, listeners: [Listener], slot: Slot) -> Size {
+pub inline fn Pools.take_shortcuts_of_one(
+  edit self,
+  listeners: [Listener],
+  object: Object,
+) -> Size {
+  proved require @has_listeners(listeners, 1)
+  claim result <= listeners.size and @is_after_shortcuts(old self, listeners[..result], [object])
+
   for done, listener in listeners {
-    edit pool = @pools[listener.rule]
-    if listener.shortcut is :start_single(state) {
-      if not pool.start_single(@programs[listener.rule].futures, slot, state) { return done }
-    } else if not (listener.shortcut is :skip(gate) and pool.is_shut(gate, slot)) {
-      return done
-    }
+    invariant @is_after_shortcuts(old self, listeners[..done], [object])
+
+    spec before = self
+    if not @take_shortcut_of_one(listener, object) { return done }
+    proof one_more_listener(old self, before, self, listeners, done, [object])
   }
 
   listeners.size
@@ -108,141 +214,137 @@ pub inline fn Pools.take_shortcuts_of_one(edit self, listeners: [Listener], slot
 pub inline fn Pools.take_shortcuts_of_two(
   edit self,
   listeners: [Listener],
-  a: Slot,
-  b: Slot,
+  a: Object,
+  b: Object,
 ) -> Size {
-  // Rules that share a table give these objects the same roles, so they can share the search too.
-  var searched_table = -1, row: Row = 0
+  proved require @has_listeners(listeners, 2)
+  claim result <= listeners.size and @is_after_shortcuts(old self, listeners[..result], [a, b])
+
+  var search = Search {}
   for done, listener in listeners {
-    (first, second) = if listener.is_reversed { (b, a) } else { (a, b) }
-    edit pool = @pools[listener.rule]
-    if listener.shortcut is :step_pair(start) {
-      if not pool.can_step_pair(first, second) { return done }
-      at = pool.pair_table()
-      edit table = @tables[at]
-      if at != searched_table {
-        (searched_table, row) = (at, table.find_or_add_pair(first, second))
-      }
+    invariant @is_after_shortcuts(old self, listeners[..done], [a, b]) and search.is_in(@tables)
 
-      is_done = pool.step_pair(table, row, start, state => {
-        @programs[listener.rule].actions[listener.event].trigger.steps[state]
-      })
-
-      if not is_done { return done }
-    } else if listener.shortcut is :join_family {
-      if not pool.join_family(@tables, @programs[listener.rule], first, second) { return done }
-    } else {
-      return done
-    }
+    spec before = self
+    if not @take_shortcut_of_two(listener, a, b, edit search) { return done }
+    proof one_more_listener(old self, before, self, listeners, done, [a, b])
   }
 
   listeners.size
 }
 
-// Applies an event to one rule. It reports the violations in an order that may depend on earlier
-// collections.
-pub inline fn Pools.observe(
+inline fn Pools.take_shortcut_of_one(edit self, listener: Listener, object: Object) -> Bool {
+  proved require @has_listener(listener) and listener.roles.size == 1
+  claim if result {
+    @is_after_shortcuts(old self, [listener], [object])
+  } else {
+    @has_pools_of(old self)
+  }
+
+  if listener.shortcut is :skip(gate) { return @is_shut(listener.rule, gate, object) }
+  :start_single(state) = listener.shortcut else return false
+  spec action = @action_of(listener)
+  proof one_object_key(self, listener, object)
+  is_done = @pools[listener.rule].start_single(
+    @programs[listener.rule].futures,
+    object.slot,
+    state,
+    proof_only(action),
+  )
+  proof if is_done {
+    (old @pools)[listener.rule].taken_quietly(
+      @pools[listener.rule],
+      action.trigger,
+      listener.key_for([object]),
+    )
+  }
+
+  is_done
+}
+
+// The last search for a pair. Rules that share a table can share that too.
+type Search { table: Int = -1, first: Slot = 0, second: Slot = 0, row: Row = 0 }
+
+inline fn Pools.take_shortcut_of_two(
   edit self,
   listener: Listener,
-  slot_at: fn(Size) -> Slot,
-  report: fn(Report),
-) {
-  var key = [u32(0); rules.max_roles]
-  for at, found in listener.roles {
-    if found is some(role) { key[role] = slot_at(at) }
+  a: Object,
+  b: Object,
+  edit search: Search,
+) -> Bool {
+  proved require @has_listener(listener) and listener.roles.size == 2 and search.is_in(@tables)
+  claim if result {
+    @is_after_shortcuts(old self, [listener], [a, b])
+  } else {
+    @has_pools_of(old self)
   }
 
-  edit pool = @pools[listener.rule]
-  program = @programs[listener.rule]
-  pool.observe(edit @tables, program, program.actions[listener.event], key)
-  if pool.reports.is_empty() { return }
-  for found in pool.reports { report(found) }
-  pool.reports.clear()
+  claim search.is_in(@tables)
+
+  (first, second) = if listener.is_reversed { (b.slot, a.slot) } else { (a.slot, b.slot) }
+  proof two_object_key(self, listener, a, b)
+  rule = listener.rule
+  var is_done = false
+  if listener.shortcut is :step_pair(start) and @pools[rule].can_step_pair(first, second) {
+    at = @pools[rule].pair_table()
+    if at != search.table or first != search.first or second != search.second {
+      search = Search { table: at, first, second, row: @tables[at].find_or_add_pair(first, second) }
+    }
+
+    prove every other in old @pools { other.is_ready(@tables) } by {
+      pool.growth_leaves_pool_ready(other, old @tables, @tables)
+    }
+
+    is_done =
+      @pools[rule].step_pair(@tables[at], search.row, start, @programs[rule], listener.event)
+  } else if listener.shortcut is :join_family {
+    is_done = @pools[rule].join_family(@tables, @programs[rule], first, second)
+  }
+
+  proof if is_done {
+    (old @pools)[rule].taken_quietly(
+      @pools[rule],
+      (old self).action_of(listener).trigger,
+      listener.key_for([a, b]),
+    )
+  }
+
+  is_done
 }
 
-// Frees the watchers that have no future, and returns the dead slots that the others name.
-pub fn Pools.sweep(edit self, take dead: BitSet) -> BitSet {
-  claim every slot: Slot {
-    if result.has(slot) { dead.has(slot) }
+// Applies an event to one rule, and returns its violations. Their order may depend on earlier
+// collections.
+pub inline fn Pools.observe(edit self, listener: Listener, objects: [Object]) -> List<Report> {
+  proved require @has_listener(listener) and listener.roles.size == objects.size
+  claim @is_after_event(old self, [listener], objects)
+  claim every depth in 0..=max_roles, key: Key {
+    count_reports(result, depth, key)
+      == violations_in((old self).step_due(listener, objects, depth, key))
   }
 
-  dead_slots = SparseSlots.new(dead)
-  var named = BitSet.new()
-
-  // The shallowest go first, since what's left of them decides which marks are needed.
-  for rule, edit pool in @pools {
-    pool.sweep_singles(@programs[rule].futures, dead_slots, edit named)
+  (rule, key) = (listener.rule, listener.key(objects))
+  program = @programs[rule]
+  @pools[rule].observe(edit @tables, program, program.actions[listener.event], key)
+  prove every other in old @pools { other.is_ready(@tables) } by {
+    pool.growth_leaves_pool_ready(other, old @tables, @tables)
   }
 
-  for depth in 2..=rules.max_roles {
-    for table in 0..@tables.size {
-      if @tables[table].width() == depth { @sweep_table(table, dead_slots, edit named) }
-    }
+  proof {
+    (old @pools)[rule].taken(@pools[rule], program.actions[listener.event].trigger, key)
   }
 
-  named
+  @pools[rule].take_reports()
 }
 
-// Only a watcher that has a dead object, or has entered a state with no future, can be freed.
-fn Pools.sweep_table(edit self, at: Size, dead_slots: SparseSlots, edit named: BitSet) {
-  claim every slot: Slot {
-    if named.has(slot) { (old named).has(slot) or dead_slots.has(slot) }
+// Puts the objects in their roles.
+inline fn Listener.key(self, objects: [Object]) -> Key {
+  claim result == @key_for(objects)
+
+  var key = [u32(0); max_roles]
+  for at in reverse 0..@roles.size {
+    invariant every role in 0..max_roles { key[role] == slot_for(@roles, objects, role, at) }
+
+    if @roles[at] is some(role) { key[role] = objects[at].slot }
   }
 
-  (depth, users) = (@tables[at].width(), @rules_by_origin.value_at(at))
-  var rows = BitSet.new(), suspects = List<Suspect>()
-  for rule in users { rows.add_all(@pools[rule].finished_rows(depth)) }
-  @tables[at].find_naming(dead_slots, edit rows)
-  for row in rows.iter() {
-    suspects.push(Suspect { row: u32(row), dead: @tables[at].roles_among(u32(row), dead_slots) })
-  }
-
-  listed = suspects.map(suspect => suspect.row)
-  for rule in users {
-    program = @programs[rule]
-    futures = program.futures
-    if depth == program.role_count - 1 {
-      @pools[rule].sweep_deferred(edit @tables, program, suspects, dead_slots)
-    }
-
-    @pools[rule].sweep_marks(edit @tables, futures, depth, dead_slots)
-    @pools[rule].sweep_watchers(edit @tables, futures, depth, listed, edit suspects)
-  }
-
-  // Marks needn't be read, since one is only kept if a watcher names all of its dead objects.
-  edit table = @tables[at]
-  var unnamed = copy dead_slots
-  for suspect in suspects {
-    invariant every other: Slot {
-      if unnamed.has(other) { dead_slots.has(other) }
-    }
-
-    invariant every other: Slot {
-      if named.has(other) { (old named).has(other) or dead_slots.has(other) }
-    }
-
-    if not suspect.is_kept { continue }
-    rows.remove(suspect.row)
-    for role in 0..depth {
-      invariant every other: Slot {
-        if unnamed.has(other) { dead_slots.has(other) }
-      }
-
-      invariant every other: Slot {
-        if named.has(other) { (old named).has(other) or dead_slots.has(other) }
-      }
-
-      slot = table.slot(suspect.row, role)
-      if unnamed.remove(slot) { named.add(slot) }
-    }
-  }
-
-  if table.would_be_sparse(rows.count()) {
-    before: ProofOnly<Combinations> = proof_only(table)
-    old_rows = table.compact(rows)
-    for rule in users { @pools[rule].renumber(table, old_rows, before) }
-    return
-  }
-
-  table.remove_all(suspects.filter_map(s => if s.is_kept { none } else { s.row }), unnamed)
+  key
 }

@@ -4,5 +4,5 @@ test "rules share a table if the same events start their watchers" {
   var pools = Pools.new(), backward = Rule { ..stale_roster(), name: "backward" }
   backward.events[0].roles.reverse()
   for rule in [stale_roster(), stale_duty(), backward] { pools.add_rule(rule) }
-  expect pools.rules_by_origin.values() == [[0, 1], [1], [2]]
+  expect pools.users == [[0, 1], [1], [2]]
 }

@@ -376,5 +376,7 @@ pub spec fn Program.can_be(self, depth: Int, state: State) -> Bool {
 
 // Whether some event that lacks the first role can affect a watcher that has met only that one.
 pub fn Program.visits_every_single(self) -> Bool {
-  @actions.any(action => action.visits.any(visit => visit.depth == 1 and visit.roles == 0))
+  @actions.any(
+    action => action.visits.any(visit => visit.depth == 1 and not rules.has_role(visit.roles, 0))
+  )
 }

@@ -7,7 +7,7 @@
 pub module
 
 import ./heap { ObjectHeap }
-import ./pools { Listener, Pools }
+import ./pools { Listener, Pools, more_rules_keep_listeners }
 import ./program { Gate }
 import ./rules
 
@@ -59,21 +59,35 @@ pub type Monitor {
   pools: Pools,
   events: List<EventKind>,
 }
+  claim @rule_names.size == @pools.pools.size and are_distinct(@rule_names)
+  claim every kind in @events { @pools.has_listeners(kind.listeners, kind.object_count) }
 
 // The listeners are in the order of their rules.
 type EventKind { name: Text, object_count: Size, listeners: List<Listener> = [] }
 
 // Events that have the same name in several rules are the same event.
 pub fn Monitor.new(rule_list: [Rule]) -> Monitor fails InvalidRule {
-  var rule_names = Set<Text>(), pools = Pools.new(), events = Map<Text, EventKind>()
+  var rule_names = List<Text>()
+  var pools = Pools.new()
+  var events = Map<Text, EventKind>()
+  var seen = Set<Text>()
   for rule in rule_list {
-    if rule_names.has(rule.name) {
+    invariant rule_names.size == pools.pools.size and every pool in pools.pools { pool.is_new() }
+    invariant are_distinct(rule_names) and every name in rule_names { seen.has(name) }
+    invariant every _, kind in events { pools.has_listeners(kind.listeners, kind.object_count) }
+
+    if seen.has(rule.name) {
       fail InvalidRule { rule: rule.name, flaw: :repeated_name(rule.name) }
     }
 
-    rule_names.add(rule.name)
+    seen.add(rule.name)
+    rule_names.push(rule.name)
+    spec before = pools
     listeners = pools.add_rule(rule)
+    proof more_rules_keep_listeners(before, pools)
     for at, event in rule.events {
+      invariant every _, kind in events { pools.has_listeners(kind.listeners, kind.object_count) }
+
       edit kind = events.get_or_insert(event.name, EventKind {
         name: event.name,
         object_count: event.roles.size,
@@ -83,16 +97,15 @@ pub fn Monitor.new(rule_list: [Rule]) -> Monitor fails InvalidRule {
         fail InvalidRule { rule: rule.name, flaw: :different_object_count(event.name) }
       }
 
+      if kind.listeners.last() is some(last) and last.rule >= listeners[at].rule {
+        panic("a rule's events have different names")
+      }
+
       kind.listeners.push(listeners[at])
     }
   }
 
-  Monitor {
-    objects: ObjectHeap.new(),
-    rule_names: rule_names.keys(),
-    pools,
-    events: events.values(),
-  }
+  Monitor { objects: ObjectHeap.new(), rule_names, pools, events: events.values() }
 }
 
 // Look each event up once, and keep the result.
@@ -181,7 +194,7 @@ pub inline fn Monitor.observe(edit self, event: Event, objects: [Object]) -> Lis
 
 // Most events change nothing. This tells so from a few bits, without reading any watcher.
 inline fn Monitor.can_skip(self, event: Event, object: Object) -> Bool {
-  event.gate is some(gate) and @pools.is_shut(event.rule, gate, object.slot) and @is_alive(object)
+  event.gate is some(gate) and @pools.is_shut(event.rule, gate, object) and @is_alive(object)
 }
 
 // These two return the first listener that's still to be given the event, if there is one. They
@@ -189,7 +202,7 @@ inline fn Monitor.can_skip(self, event: Event, object: Object) -> Bool {
 fn Monitor.take_shortcuts_of_one(edit self, event: Event, object: Object) -> Size? {
   kind = @events[event.position]
   if kind.object_count != 1 or not @objects.is_alive(object) { return 0 }
-  done = @pools.take_shortcuts_of_one(kind.listeners, object.slot)
+  done = @pools.take_shortcuts_of_one(kind.listeners, object)
   if done < kind.listeners.size { done } else { none }
 }
 
@@ -199,7 +212,7 @@ fn Monitor.take_shortcuts_of_two(edit self, event: Event, first: Object, second:
     return 0
   }
 
-  done = @pools.take_shortcuts_of_two(kind.listeners, first.slot, second.slot)
+  done = @pools.take_shortcuts_of_two(kind.listeners, first, second)
   if done < kind.listeners.size { done } else { none }
 }
 
@@ -215,15 +228,13 @@ fn Monitor.apply(edit self, event: Event, objects: [Object], done: Size) -> List
 
   var violations = List<Violation>()
   for listener in kind.listeners[done..] {
+    invariant @pools.has_rules_of(old @pools)
+
     first = violations.size
-    @pools.observe(
-      listener,
-      at => objects[at].slot,
-      report => {
-        involved = report.key[..report.depth].map(slot => @objects.object_at(slot))
-        violations.push(Violation { rule: @rule_names[listener.rule], objects: involved })
-      },
-    )
+    for report in @pools.observe(listener, objects) {
+      involved = report.key[..report.depth].map(slot => @objects.object_at(slot))
+      violations.push(Violation { rule: @rule_names[listener.rule], objects: involved })
+    }
 
     // Rows and slots both depend on when the collections were, but numbers don't.
     if violations.size - first > 1 { violations[first..].sort_with(comes_before) }
@@ -262,3 +273,9 @@ pub fn Monitor.watcher_count(self) -> Size { @pools.watcher_count() }
 
 // A freed watcher leaves a mark for as long as a later event could wrongly start it again.
 pub fn Monitor.mark_count(self) -> Size { @pools.mark_count() }
+
+spec fn are_distinct(names: [Text]) -> Bool {
+  every later, name in names {
+    every at in 0..later { names[at] != name }
+  }
+}

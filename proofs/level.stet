@@ -22,6 +22,7 @@ pub spec fn Level.is_same_as(self, other: Level) -> Bool {
     and identical(@watchers, other.watchers)
     and identical(@states, other.states)
     and identical(@alerts, other.alerts)
+    and identical(@finished, other.finished)
 }
 
 pub spec fn Level.has_statuses_of(self, other: Level) -> Bool {
@@ -90,8 +91,8 @@ spec fn has_no_freed(alerts: Alerts, states: States, rows: [Row]) -> Bool {
 }
 
 pub proof fn later_roles_are_ignored(level: Level, a: Key, b: Key) {
-  require agree(a, b, level.depth)
-  claim level.status(a) == level.status(b)
+  about level.status(a), level.status(b)
+  claim if agree(a, b, level.depth) { level.status(a) == level.status(b) }
 }
 
 // A watcher's state is in its row, and nowhere else.
@@ -137,4 +138,37 @@ pub proof fn same_level_fits(before: Level, after: Level, table: Combinations) {
 
 spec fn objects_of(table: Combinations, row: Row) -> Key {
   prefix(table.key_of(row) else combinations.pair(0, 0), table.width())
+}
+
+pub proof fn grown_table_fits(level: Level, before: Combinations, after: Combinations) {
+  about level.fits(before), level.fits(after)
+  claim if level.fits(before) and after.has_grown_from(before) { level.fits(after) }
+
+  if level.fits(before) and after.has_grown_from(before) {
+    others_may_change_table(level, before, after)
+  }
+}
+
+pub proof fn marks_are_in_their_table(level: Level) {
+  claim every key: Key { (level.status(key) is :mark) == level.marks.has(key) }
+}
+
+// Whether the only matching watchers that are left out are those that needn't be on alert.
+pub spec fn Level.has_found(
+  self,
+  table: Combinations,
+  visit: Visit,
+  key: Key,
+  found: [Row],
+) -> Bool {
+  every row: Row {
+    if table.is_match(row, visit.roles, key) and @state_of(row) is some(state) {
+      found.has(row) or visit.alerted_role is some(role) and not @calls_for_alert(state, role)
+    }
+  }
+}
+
+pub proof fn fitting_table_has_its_width(level: Level, table: Combinations) {
+  about level.fits(table)
+  claim if level.fits(table) { table.width() == level.depth }
 }

@@ -114,43 +114,37 @@ pub spec fn Preparation.is_enough(
   deferral: Deferral,
   situations: [Situation],
 ) -> Bool {
-  adds_no_parent = trigger.depth() != deferral.parent_depth or every (depth, state) in situations {
-    depth >= deferral.parent_depth or not trigger.acts_on(state)
-  }
-
   match self {
-    :nothing => adds_no_parent and every (depth, state) in situations {
-      if depth == deferral.parent_depth {
-        not trigger.acts_on(state)
-          and if deferral.trigger.acts_on(state) {
-            not trigger.acts_on(deferral.trigger.steps[state].next)
-          }
+    :nothing => adds_no_parent(trigger, deferral, situations)
+      and every (depth, state) in situations {
+        if depth == deferral.parent_depth {
+          not trigger.acts_on(state)
+            and if deferral.trigger.acts_on(state) {
+              not trigger.acts_on(deferral.trigger.steps[state].next)
+            }
+        }
       }
-    }
     :defer => trigger == deferral.trigger
     :write_family => has_bit(trigger.roles, deferral.hub_role)
-    :write_families(roles) =>
-      adds_no_parent and roles == before_depth(trigger.roles, deferral.parent_depth)
+    :write_families(roles) => adds_no_parent(trigger, deferral, situations)
+      and roles == before_depth(trigger.roles, deferral.parent_depth)
   }
 }
 
 // What the code that takes a shortcut relies on.
 pub spec fn Program.allows(self, action: Action, shortcut: Shortcut) -> Bool {
   trigger = action.trigger
-  goes_no_deeper = every (depth, state) in @situations {
-    if trigger.acts_on(state) { depth <= action.depth }
-  }
-
   match shortcut {
     :no_shortcut => true
     :skip(gate) => if gate.depth == 1 {
-      action.depth == 1 and goes_no_deeper
+      gate.role == 0 and action.depth == 1 and @goes_no_deeper(action)
     } else {
       @is_alert_gate(trigger, gate)
     }
-    :start_single(state) => action.depth == 1 and goes_no_deeper and @always_starts(trigger, state)
+    :start_single(state) =>
+      action.depth == 1 and @goes_no_deeper(action) and @always_starts(trigger, state)
     :step_pair(state) => action.depth == 2
-      and goes_no_deeper
+      and @goes_no_deeper(action)
       and @always_starts(trigger, state)
       and every (depth, _) in @situations { depth != 1 }
     :join_family => @deferral is not none and action.preparation is :defer
@@ -174,4 +168,17 @@ pub spec fn Program.always_starts(self, trigger: Trigger, state: State) -> Bool 
   state != rules.start_state
     and trigger.steps.get(rules.start_state) == Step { next: state }
     and every (depth, root) in @situations { depth != 0 or root == rules.start_state }
+}
+
+pub spec fn adds_no_parent(trigger: Trigger, deferral: Deferral, situations: [Situation]) -> Bool {
+  trigger.depth() != deferral.parent_depth or every (depth, state) in situations {
+    depth >= deferral.parent_depth or not trigger.acts_on(state)
+  }
+}
+
+// Whether the event affects no watcher that has more roles than it does.
+pub spec fn Program.goes_no_deeper(self, action: Action) -> Bool {
+  every (depth, state) in @situations {
+    if action.trigger.acts_on(state) { depth <= action.depth }
+  }
 }
