@@ -225,6 +225,15 @@ inline fn Pool.visit(
     @visit_level(edit tables, action, visit, key)
   } else if rules.has_role(visit.roles, 0) {
     @visit_single(edit tables, futures, action, key, key[0])
+    proof visit_is_complete(
+      old self,
+      old self,
+      self,
+      action.trigger,
+      key,
+      1,
+      other => other[0] == key[0],
+    )
   } else {
     @visit_every_single(edit tables, futures, action, key)
   }
@@ -346,25 +355,55 @@ fn Pool.visit_level(
     affected_rows_are_found(self, start, action, visit, key, found, other)
   }
 
-  for at, row in found {
-    invariant @is_shaped_like(old self)
-      and @fits(tables)
-      and have_grown(tables, old tables)
-      and tables[table].has_grown_from(start)
+  prove visit.is_of(action.trigger)
+  spec listed = self
+  @visit_rows(edit tables, action, visit.depth, found, key)
+  proof visit_is_complete(
+    old self,
+    listed,
+    self,
+    action.trigger,
+    key,
+    visit.depth,
+    other => start.has_among(found, other),
+  )
+  @found = found
+}
+
+inline fn Pool.visit_rows(
+  edit self,
+  edit tables: [Combinations],
+  action: Action,
+  depth: Depth,
+  rows: [Row],
+  key: Key,
+) {
+  spec start = (old tables)[(old self).table_at(depth)]
+  proved require @can_visit(tables, action)
+    and 2 <= depth <= @program.role_count
+    and chains.is_distinct(rows)
+  proved require every row in rows {
+    start.is_match(row, before_depth(action.trigger.roles, depth), key)
+  }
+
+  claim @fits(tables) and have_grown(tables, old tables)
+  claim @is_after_visit(old self, action.trigger, key, depth, other => start.has_among(rows, other))
+
+  for at, row in rows {
+    invariant @is_shaped_like(old self) and @fits(tables) and have_grown(tables, old tables)
     invariant @is_after_visit(
       old self,
       action.trigger,
       key,
-      visit.depth,
-      other => start.has_among(found[..at], other),
+      depth,
+      other => start.has_among(rows[..at], other),
     )
 
+    prove tables[@table_at(depth)].key_of(row) == start.key_of(row)
     spec before = self
-    @visit_row(edit tables, action, visit.depth, row, key)
-    proof one_more_row(old self, before, self, action.trigger, key, visit.depth, start, found, at)
+    @visit_row(edit tables, action, depth, row, key)
+    proof one_more_row(old self, before, self, action.trigger, key, depth, start, rows, at)
   }
-
-  @found = found
 }
 
 inline fn Pool.visit_row(

@@ -136,6 +136,16 @@ fn Pool.write_families(
   proof level.states_are_in_rows(@parent_level(), start)
   var found = replace(edit @found, [])
   tables[table].find_matches(roles, key, edit found)
+  prove every other: Key {
+    if matches(other, key, roles) and @written(deferral.parent_depth, other) is :watcher(_) {
+      start.has_among(found, other)
+    }
+  } by {
+    prove start.has(other) and every row: Row {
+      if start.is_row_of(row, other) { start.is_match(row, roles, key) }
+    }
+  }
+
   for at, row in found {
     invariant @is_after_writing(old self, tables, old tables)
     invariant every other: Key {
@@ -198,6 +208,11 @@ fn Pool.write_rows(edit self, edit tables: [Combinations], deferral: Deferral, h
   prove every key: Key {
     if (old self).child_state(key) is not none {
       start.has_among(parents, key) == (key[deferral.hub_role] == hub)
+    }
+  } by {
+    prove (old self).written(deferral.parent_depth, key) is :watcher(_) and start.has(key)
+    prove every row: Row {
+      if start.is_row_of(row, key) { parents.has(row) == (key[deferral.hub_role] == hub) }
     }
   }
 

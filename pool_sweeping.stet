@@ -16,6 +16,12 @@ pub fn Pool.sweep_singles(
   claim @keeps_outlooks(old self, dead) and @is_done_to(1, dead, named)
   claim has_added_only(named, old named, dead)
 
+  prove every slot: Slot {
+    if @singles.status(slot) is :watcher(state) { @program.can_be(1, state) }
+  } by {
+    prove @written(1, combinations.pair(slot, 0)) == @singles.status(slot)
+  }
+
   @singles.sweep(futures, @root, dead_slots, edit named)
   proof singles_are_swept(old self, self, dead)
 }

@@ -130,6 +130,34 @@ proof fn affected_rows_are_found(
   }
 }
 
+// A visit needn't go to the watchers that its event doesn't match or doesn't affect.
+proof fn visit_is_complete(
+  before: Pool,
+  listed: Pool,
+  after: Pool,
+  trigger: Trigger,
+  event: Key,
+  from: Depth,
+  is_done: fn(Key) -> Bool,
+) {
+  require listed.is_written_like(before),
+    after.is_after_visit(listed, trigger, event, from, is_done)
+  require every key: Key {
+    if matches(key, event, trigger.roles)
+        and before.written(from, key) is :watcher(state)
+        and trigger.acts_on(state) {
+      is_done(key)
+    }
+  }
+
+  claim after.is_after_visit(before, trigger, event, from, _ => true)
+
+  prove every depth in 0..=max_roles, key: Key {
+    before.step_from(trigger, event, from, depth, key)
+      == if is_done(key) { listed.step_from(trigger, event, from, depth, key) } else { none }
+  }
+}
+
 proof fn one_more_row(
   start: Pool,
   before: Pool,

@@ -265,6 +265,11 @@ proof fn sweeping_keeps_outlooks(before: Pool, after: Pool, swept_depth: Depth, 
       prove every at in from + 1..swept_depth { now[at] == before.written(at, key) }
       prove nearest(now, swept_depth)
         == if now[swept_depth] is :absent { from } else { swept_depth }
+      unfold before.calls_for_mark(swept_depth, key, dead)
+      prove before_depth(roles, swept_depth) == roles_in(key, swept_depth, dead)
+        and before_depth(roles, from) == roles_in(key, from, dead)
+      prove outlook_of(before.machine(), was, swept_depth, roles) is none
+      prove outlook_of(before.machine(), now, swept_depth, roles) is none
       prove lineage.may_sweep(before.machine(), was, now, swept_depth, roles)
     }
 
