@@ -102,8 +102,6 @@ pub spec fn ObjectHeap.is_named(self, slot: Slot) -> Bool { @named.has(slot) }
 
 pub spec fn ObjectHeap.number_of(self, slot: Slot) -> Int { number_at(@blocks, @numbers, slot) }
 
-pub spec fn ObjectHeap.next_number(self) -> Int { @allocated_count }
-
 pub spec fn ObjectHeap.hold_count(self, slot: Slot) -> Int {
   Int(@held.has(slot)) + (@extra_holds.get(slot) else 0)
 }
@@ -113,14 +111,9 @@ pub spec fn ObjectHeap.can_reach(self, slot: Slot) -> Bool { @links.can_reach(@h
 
 // Whether all that has changed is that one slot's holds have, by this much.
 pub spec fn ObjectHeap.is_after_hold(self, before: ObjectHeap, slot: Slot, change: Int) -> Bool {
-  identical(@blocks, before.blocks)
-    and identical(@numbers, before.numbers)
-    and identical(@named, before.named)
-    and @allocated_count == before.allocated_count
-    and identical(@links, before.links)
-    and every other: Slot {
-      @hold_count(other) == before.hold_count(other) + if other == slot { change } else { 0 }
-    }
+  identical(@census(), before.census()) and identical(@links, before.links) and every other: Slot {
+    @hold_count(other) == before.hold_count(other) + if other == slot { change } else { 0 }
+  }
 }
 
 // Whether all that has changed is that one link's count has, by this much.
@@ -131,10 +124,7 @@ pub spec fn ObjectHeap.is_after_link(
   to: Slot,
   change: Int,
 ) -> Bool {
-  identical(@blocks, before.blocks)
-    and identical(@numbers, before.numbers)
-    and identical(@named, before.named)
-    and @allocated_count == before.allocated_count
+  identical(@census(), before.census())
     and identical(@held, before.held)
     and identical(@extra_holds, before.extra_holds)
     and @links.differs_from(before.links, from, to, change)
@@ -144,16 +134,10 @@ pub spec fn ObjectHeap.has_link(self, from: Slot, to: Slot) -> Bool { @links.has
 
 // Whether all that has changed is that this object is new, and is held once.
 pub spec fn ObjectHeap.is_after_allocating(self, before: ObjectHeap, object: Object) -> Bool {
-  object.number == before.allocated_count
-    and @allocated_count == object.number + 1
-    and not before.is_in_use(object.slot)
-    and @number_of(object.slot) == object.number
+  @census().is_after_allocating(before.census(), object)
     and identical(@links, before.links)
-    and identical(@named, before.named)
     and every slot: Slot {
-      @is_occupied(slot) == (before.is_occupied(slot) or slot == object.slot)
-        and @hold_count(slot) == before.hold_count(slot) + Int(slot == object.slot)
-        and if before.is_in_use(slot) { @number_of(slot) == before.number_of(slot) }
+      @hold_count(slot) == before.hold_count(slot) + Int(slot == object.slot)
     }
 }
 
@@ -410,3 +394,61 @@ pub fn ObjectHeap.recycle(edit self, take named: BitSet) {
 }
 
 pub spec fn ObjectHeap.is_known(self, slot: Slot) -> Bool { slot < @blocks.size * block_size }
+
+// Which object has each slot. It leaves out the holds and the links.
+pub spec type Census {
+  blocks: List<Block>,
+  numbers: List<Box<[Size; block_size]>?>,
+  pub named: BitSet,
+  pub next_number: Int,
+}
+
+pub spec fn ObjectHeap.census(self) -> Census {
+  Census { blocks: @blocks, numbers: @numbers, named: @named, next_number: @allocated_count }
+}
+
+pub spec fn Census.is_occupied(self, slot: Slot) -> Bool { is_set(@blocks, slot) }
+
+pub spec fn Census.number_of(self, slot: Slot) -> Int { number_at(@blocks, @numbers, slot) }
+
+// Whether the slot has a living object, or a dead one that's still named.
+pub spec fn Census.is_in_use(self, slot: Slot) -> Bool { @is_occupied(slot) or @named.has(slot) }
+
+// Whether the object is the one that its slot is numbered for.
+pub spec fn Census.is_latest(self, object: Object) -> Bool {
+  @number_of(object.slot) == object.number
+}
+
+pub spec fn Census.is_alive(self, object: Object) -> Bool {
+  @is_occupied(object.slot) and @is_latest(object)
+}
+
+pub spec fn Census.is_sound(self) -> Bool {
+  every slot: Slot {
+    not (@is_occupied(slot) and @named.has(slot))
+      and if @is_in_use(slot) { @number_of(slot) < @next_number }
+  }
+}
+
+// Whether the object has the next number and a slot that wasn't in use, and nothing else is new.
+pub spec fn Census.is_after_allocating(self, before: Census, object: Object) -> Bool {
+  object.number == before.next_number
+    and @next_number == object.number + 1
+    and not before.is_in_use(object.slot)
+    and @is_latest(object)
+    and identical(@named, before.named)
+    and every slot: Slot {
+      @is_occupied(slot) == (before.is_occupied(slot) or slot == object.slot)
+        and if before.is_in_use(slot) { @number_of(slot) == before.number_of(slot) }
+    }
+}
+
+// Whether `dead` has the slots in use whose objects aren't alive now, and only those are named.
+pub spec fn Census.is_after_collecting(self, before: Census, dead: BitSet) -> Bool {
+  @next_number == before.next_number and every slot: Slot {
+    dead.has(slot) == (before.is_in_use(slot) and not @is_occupied(slot))
+      and @number_of(slot) == before.number_of(slot)
+      and (before.is_occupied(slot) or not @is_occupied(slot))
+      and (dead.has(slot) or not @named.has(slot))
+  }
+}

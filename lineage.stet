@@ -187,3 +187,26 @@ pub proof fn events_move_runs(before: [Status], after: [Status], trigger: Trigge
   prove after[at] == status_after(before, trigger, at)
   prove after[max(at, trigger.depth())] == status_after(before, trigger, max(at, trigger.depth()))
 }
+
+// A run has the same outlook for a longer combination, unless one of the added objects is dead.
+pub proof fn outlooks_extend(
+  machine: Machine,
+  found: Run?,
+  depth: Int,
+  dead: RoleSet,
+  deeper: Int,
+  more: RoleSet,
+) {
+  require depth <= deeper, if found is some(run) { run.depth <= depth }
+  require every role in 0..max_roles { role >= depth or has_bit(dead, role) == has_bit(more, role) }
+  claim outlook(machine, found, deeper, more)
+    == if any role in depth..deeper { has_bit(more, role) } {
+      none
+    } else {
+      outlook(machine, found, depth, dead)
+    }
+
+  if found is some(run) {
+    futures.same_roles(before_depth(dead, run.depth), before_depth(more, run.depth))
+  }
+}

@@ -9,6 +9,7 @@ import ./blocks { SparseSlots }
 import ./chains { Key, Row, roles_in }
 import ./combinations { Combinations, have_grown, pair }
 import ./heap { Object }
+import ./history { object_for }
 import ./pool { Pool, Report, Suspect, are_suspects, count_reports, has_added_only, violations_in }
 import ./program { Action, Gate, Program, Shortcut }
 import ./rules { Depth, RoleSet, Rule, Step, Trigger, max_roles }

@@ -6,10 +6,16 @@
 
 pub module
 
+part proofs/watchers
+
+import ./chains
+import ./fidelity { are_latest, key_of }
 import ./heap { ObjectHeap }
+import ./history { Happening }
+import ./pool { Report, count_reports, violations_in }
 import ./pools { Listener, Pools, more_rules_keep_listeners }
 import ./program { Gate }
-import ./rules
+import ./rules { max_roles }
 
 pub type Rule = rules.Rule
 pub type EventRoles = rules.EventRoles
@@ -58,15 +64,26 @@ pub type Monitor {
   rule_names: List<Text>,
   pools: Pools,
   events: List<EventKind>,
+  // Every event that each rule has had. Only `observe` changes this, and only proofs read it.
+  histories: ProofOnly<List<List<Happening>>>,
 }
   claim @rule_names.size == @pools.pools.size and are_distinct(@rule_names)
   claim every kind in @events { @pools.has_listeners(kind.listeners, kind.object_count) }
+  // A new monitor is faithful, and nothing that a caller does can change that.
+  claim every pub method {
+    @is_set_up_like(old self) and if (old self).is_faithful() { @is_faithful() }
+  }
+  claim every pub method except [observe] { @histories == old @histories }
 
 // The listeners are in the order of their rules.
 type EventKind { name: Text, object_count: Size, listeners: List<Listener> = [] }
 
 // Events that have the same name in several rules are the same event.
 pub fn Monitor.new(rule_list: [Rule]) -> Monitor fails InvalidRule {
+  claim if succeeds {
+    result.is_faithful() and every history in result.histories { history.is_empty() }
+  }
+
   var rule_names = List<Text>()
   var pools = Pools.new()
   var events = Map<Text, EventKind>()
@@ -105,11 +122,20 @@ pub fn Monitor.new(rule_list: [Rule]) -> Monitor fails InvalidRule {
     }
   }
 
-  Monitor { objects: ObjectHeap.new(), rule_names, pools, events: events.values() }
+  objects = ObjectHeap.new()
+  prove every pool in pools.pools { fidelity.is_faithful(pool, [], objects.census()) } by {
+    fidelity.new_pool_is_faithful(pool, objects.census())
+  }
+
+  histories: ProofOnly<List<List<Happening>>> =
+    proof_only(range_list(0, rule_names.size).map(_ => []))
+  Monitor { objects, rule_names, pools, events: events.values(), histories }
 }
 
 // Look each event up once, and keep the result.
 pub fn Monitor.event(self, name: Str) -> Event fails UnknownEvent {
+  claim if succeeds { @knows(result) and @events[result.position].name == name }
+
   position = @events.find_where(kind => kind.name == name) else fail UnknownEvent { name }
   [listener] = @events[position].listeners else return Event { position }
   Event { position, rule: listener.rule, gate: listener.gate() }
@@ -124,7 +150,22 @@ pub inline fn Monitor.allocate(edit self) -> Object {
     @is_alive(other) == (other == result or (old self).is_alive(other))
   }
 
-  @objects.allocate()
+  object = @objects.allocate()
+  prove every rule, pool in @pools.pools {
+    if (old self).is_faithful() {
+      fidelity.is_faithful(pool, @histories[rule], @objects.census())
+    }
+  } by {
+    fidelity.allocating_keeps_faith(
+      pool,
+      @histories[rule],
+      (old @objects).census(),
+      @objects.census(),
+      object,
+    )
+  }
+
+  object
 }
 
 // An object lives while it's held, or has a link from one that lives. Holds and links are counted,
@@ -174,32 +215,95 @@ pub inline fn Monitor.is_alive(self, object: Object) -> Bool {
 // Returns the event's violations, in the order of the rules and then of the objects' numbers.
 pub inline fn Monitor.observe(edit self, event: Event, objects: [Object]) -> List<Violation>
     fails Misuse | WrongObjectCount {
+  claim if @knows(event) { succeeds == @accepts(event, objects) }
+  claim if fails { identical(self, old self) }
+
   // No event holds or links an object, so no watcher can keep one alive.
   claim identical(@objects, old @objects)
-  claim if fails { identical(self, old self) }
-  claim if succeeds {
-    every object in objects { @is_alive(object) }
+
+  // The violations depend on the events so far and on nothing else, so no collection changes them.
+  claim if succeeds and @knows(event) {
+    @histories == (old self).histories_with(event, objects)
+      and are_in_order(result, @rule_names)
+      and if (old self).is_faithful() {
+        every rule in 0..@rule_names.size {
+          (old self).lists_violations_of(rule, event, objects, result)
+        }
+      }
   }
 
-  var done = 0
+  is_skipped = objects is [object] and @can_skip(event, object)
+  violations = if is_skipped { List<Violation>() } else { @dispatch(event, objects) }
+  spec is_applied = not is_skipped or @knows(event)
+  proof if is_applied {
+    if is_skipped {
+      shortcuts_report_nothing(self, @pools, @listeners_of(event), objects)
+    }
+
+    event_keeps_faith(old self, self, event, objects, violations)
+  }
+
+  @histories =
+    proof_only(if is_applied { (old self).histories_with(event, objects) } else { @histories })
+  violations
+}
+
+// Whether each combination is listed once if its history makes the event a violation, and otherwise
+// not.
+spec fn Monitor.lists_violations_of(
+  self,
+  rule: Int,
+  event: Event,
+  objects: [Object],
+  violations: [Violation],
+) -> Bool {
+  @rule_names.get(rule) is some(name)
+    and @histories.get(rule) is some(history)
+    and every depth in 0..=max_roles, combination: [Object] {
+      if depth <= combination.size {
+        times_listed(violations, name, combination, depth) == Int(
+          @happening(rule, event, objects) is some(happening)
+            and happening.is_violation(history, combination, depth)
+        )
+      }
+    }
+}
+
+inline fn Monitor.dispatch(edit self, event: Event, objects: [Object]) -> List<Violation>
+    fails Misuse | WrongObjectCount {
+  claim succeeds == @accepts(event, objects) and @has_all_but_pools_of(old self)
+  claim if fails {
+    identical(self, old self)
+  } else {
+    @has_applied(result, old @pools, @listeners_of(event), objects)
+  }
+
+  var done: Size? = 0
   if objects is [object] {
-    if @can_skip(event, object) { return [] }
-    done = @take_shortcuts_of_one(event, object) else return []
+    done = @take_shortcuts_of_one(event, object)
   } else if objects is [first, second] {
-    done = @take_shortcuts_of_two(event, first, second) else return []
+    done = @take_shortcuts_of_two(event, first, second)
   }
 
-  @apply(event, objects, done)
+  if done is some(count) { return @apply(event, objects, count, proof_only(old @pools)) }
+  proof shortcuts_report_nothing(self, old @pools, @listeners_of(event), objects)
+  []
 }
 
 // Most events change nothing. This tells so from a few bits, without reading any watcher.
 inline fn Monitor.can_skip(self, event: Event, object: Object) -> Bool {
+  claim if result and @knows(event) {
+    @accepts(event, [object]) and @pools.is_after_shortcuts(@pools, @listeners_of(event), [object])
+  }
+
   event.gate is some(gate) and @pools.is_shut(event.rule, gate, object) and @is_alive(object)
 }
 
 // These two return the first listener that's still to be given the event, if there is one. They
 // leave a call that has to be refused to `apply`.
 fn Monitor.take_shortcuts_of_one(edit self, event: Event, object: Object) -> Size? {
+  claim @is_after_shortcuts(old self, event, [object], result)
+
   kind = @events[event.position]
   if kind.object_count != 1 or not @objects.is_alive(object) { return 0 }
   done = @pools.take_shortcuts_of_one(kind.listeners, object)
@@ -207,6 +311,8 @@ fn Monitor.take_shortcuts_of_one(edit self, event: Event, object: Object) -> Siz
 }
 
 fn Monitor.take_shortcuts_of_two(edit self, event: Event, first: Object, second: Object) -> Size? {
+  claim @is_after_shortcuts(old self, event, [first, second], result)
+
   kind = @events[event.position]
   if kind.object_count != 2 or not @objects.is_alive(first) or not @objects.is_alive(second) {
     return 0
@@ -217,8 +323,22 @@ fn Monitor.take_shortcuts_of_two(edit self, event: Event, first: Object, second:
 }
 
 // Gives the event to each listener but the first few, which are done.
-fn Monitor.apply(edit self, event: Event, objects: [Object], done: Size) -> List<Violation>
-    fails Misuse | WrongObjectCount {
+fn Monitor.apply(
+  edit self,
+  event: Event,
+  objects: [Object],
+  done: Size,
+  start: ProofOnly<Pools>,
+) -> List<Violation> fails Misuse | WrongObjectCount {
+  proved require done <= @listeners_of(event).size
+    and @pools.is_after_shortcuts(start, @listeners_of(event)[..done], objects)
+  claim succeeds == @accepts(event, objects) and @has_all_but_pools_of(old self)
+  claim if fails {
+    identical(self, old self)
+  } else {
+    @has_applied(result, start, @listeners_of(event), objects)
+  }
+
   kind = @events[event.position]
   if objects.size != kind.object_count {
     fail WrongObjectCount { event: kind.name, expected: kind.object_count, given: objects.size }
@@ -226,26 +346,86 @@ fn Monitor.apply(edit self, event: Event, objects: [Object], done: Size) -> List
 
   for object in objects { @objects.check_alive(object) }
 
+  proof shortcuts_report_nothing(self, start, kind.listeners[..done], objects)
   var violations = List<Violation>()
-  for listener in kind.listeners[done..] {
-    invariant @pools.has_rules_of(old @pools)
+  for at in done..kind.listeners.size {
+    invariant @has_all_but_pools_of(old self)
+      and @has_applied(violations, start, kind.listeners[..at], objects)
 
-    first = violations.size
-    for report in @pools.observe(listener, objects) {
-      involved = report.key[..report.depth].map(slot => @objects.object_at(slot))
-      violations.push(Violation { rule: @rule_names[listener.rule], objects: involved })
-    }
-
-    // Rows and slots both depend on when the collections were, but numbers don't.
-    if violations.size - first > 1 { violations[first..].sort_with(comes_before) }
+    spec before = self
+    listener = kind.listeners[at]
+    reports = @pools.observe(listener, objects)
+    added = violations_from(reports, @rule_names[listener.rule], @objects)
+    proof one_more_rule(start, before, self, kind.listeners, at, objects, violations, added)
+    if violations.is_empty() { violations = added } else { violations.append(added) }
   }
 
   violations
 }
 
+inline fn violations_from(reports: [Report], rule: Text, heap: ObjectHeap) -> List<Violation> {
+  claim are_sorted(result, rule)
+  claim every depth in 0..=max_roles, objects: [Object] {
+    if depth <= objects.size {
+      times_listed(result, rule, objects, depth)
+        == if are_latest(heap.census(), objects, depth) {
+          count_reports(reports, depth, key_of(objects))
+        } else {
+          0
+        }
+    }
+  }
+
+  var violations = List<Violation>()
+  violations.reserve(reports.size)
+  for at, report in reports {
+    invariant every violation in violations {
+      violation.rule == rule and violation.objects.size <= max_roles
+    }
+
+    invariant every depth in 0..=max_roles, objects: [Object] {
+      if depth <= objects.size {
+        times_listed(violations, rule, objects, depth)
+          == if are_latest(heap.census(), objects, depth) {
+            count_reports(reports[..at], depth, key_of(objects))
+          } else {
+            0
+          }
+      }
+    }
+
+    involved = objects_of(report, heap)
+    proof pool.one_more_report(reports, at)
+    violations.push(Violation { rule, objects: involved })
+  }
+
+  // Rows and slots both depend on when the collections were, but numbers don't.
+  if violations.size > 1 { violations.sort_with(comes_before) }
+  violations
+}
+
+inline fn objects_of(report: Report, heap: ObjectHeap) -> List<Object> {
+  claim result.size == report.depth
+  claim every depth in 0..=max_roles, objects: [Object] {
+    if depth <= objects.size {
+      lists(result, objects, depth)
+        == (report.depth == depth
+          and chains.agree(key_of(objects), report.key, depth)
+          and are_latest(heap.census(), objects, depth))
+    }
+  }
+
+  report.key[..report.depth].map(slot => heap.object_at(slot))
+}
+
 fn comes_before(a: Violation, b: Violation) -> Bool {
+  claim result == is_before(a.objects, b.objects, 0)
+
   for role in 0..min(a.objects.size, b.objects.size) {
-    if a.objects[role] != b.objects[role] { return a.objects[role].number < b.objects[role].number }
+    invariant is_before(a.objects, b.objects, 0) == is_before(a.objects, b.objects, role)
+
+    (first, second) = (a.objects[role].number, b.objects[role].number)
+    if first != second { return first < second }
   }
 
   a.objects.size < b.objects.size
@@ -258,12 +438,35 @@ pub fn Monitor.collect(edit self) -> Freed {
     @is_alive(object) == ((old self).is_alive(object) and (old @objects).can_reach(object.slot))
   }
 
+  // Each watcher that's left has a route to a violation that needs no event on a dead object.
+  claim every pool in @pools.pools { pool.has_only_futures(@objects.census().named) }
+
   before = (@object_count(), @watcher_count())
   dead = @objects.sweep()
+  spec dead_slots = dead
 
   // A dead object's slot isn't reused while a watcher names it, or the next object there would
   // take over its past.
   @objects.recycle(@pools.sweep(dead))
+  prove every rule, pool in @pools.pools {
+    pool.has_only_futures(@objects.census().named)
+      and if (old self).is_faithful() {
+        fidelity.is_faithful(pool, @histories[rule], @objects.census())
+      }
+  } by {
+    pool.futures_go_by_named((old @pools).pools[rule], dead_slots, @objects.census().named)
+    if (old self).is_faithful() {
+      fidelity.collecting_keeps_faith(
+        (old @pools).pools[rule],
+        pool,
+        @histories[rule],
+        (old @objects).census(),
+        @objects.census(),
+        dead_slots,
+      )
+    }
+  }
+
   Freed { objects: before.0 - @object_count(), watchers: before.1 - @watcher_count() }
 }
 
@@ -273,9 +476,3 @@ pub fn Monitor.watcher_count(self) -> Size { @pools.watcher_count() }
 
 // A freed watcher leaves a mark for as long as a later event could wrongly start it again.
 pub fn Monitor.mark_count(self) -> Size { @pools.mark_count() }
-
-spec fn are_distinct(names: [Text]) -> Bool {
-  every later, name in names {
-    every at in 0..later { names[at] != name }
-  }
-}

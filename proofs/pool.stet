@@ -131,3 +131,12 @@ pub proof fn Pool.taken_quietly(self, after: Pool, trigger: Trigger, event: Key)
 
   unfold after.is_after_event(self, trigger, event)
 }
+
+pub proof fn one_more_report(reports: [Report], at: Int) {
+  require 0 <= at < reports.size
+  claim every depth in 0..=max_roles, key: Key {
+    count_reports(reports[..at + 1], depth, key)
+      == count_reports(reports[..at], depth, key)
+        + Int(reports[at].depth == depth and agree(key, reports[at].key, depth))
+  }
+}

@@ -399,3 +399,54 @@ proof fn due_step_has_a_source(pool: Pool, trigger: Trigger, event: Key, depth: 
     prove pool.machine().skips_no_role(from, state)
   }
 }
+
+// A combination that takes a step has only its watcher's objects and the event's.
+pub proof fn Pool.step_has_known_objects(
+  self,
+  trigger: Trigger,
+  event: Key,
+  depth: Depth,
+  key: Key,
+  is_unknown: fn(Slot) -> Bool,
+) {
+  require @machine().triggers.has(trigger), @names_none_of(is_unknown)
+  require every role in 0..max_roles {
+    not (has_bit(trigger.roles, role) and is_unknown(event[role]))
+  }
+
+  claim @step_due(trigger, event, depth, key) is none
+    or every role in 0..depth { not is_unknown(key[role]) }
+
+  from = nearest(@lineage(key), depth)
+  prove @lineage(key)[from] == @status(from, key)
+}
+
+pub proof fn Pool.event_moves_run(
+  self,
+  after: Pool,
+  trigger: Trigger,
+  event: Key,
+  depth: Depth,
+  key: Key,
+) {
+  require after.has_taken(self, trigger, event)
+
+  applies = trigger.depth() <= depth and matches(key, event, trigger.roles)
+  claim run_of(after.lineage(key), depth)
+    == if applies and run_of(@lineage(key), depth) is some(run) {
+      run.after(trigger)
+    } else {
+      run_of(@lineage(key), depth)
+    }
+
+  prove every at in 0..=depth {
+    after.lineage(key)[at]
+      == if applies { lineage.status_after(@lineage(key), trigger, at) } else { @lineage(key)[at] }
+  }
+
+  if applies {
+    lineage.events_move_runs(@lineage(key), after.lineage(key), trigger, depth)
+  } else {
+    prove nearest(after.lineage(key), depth) == nearest(@lineage(key), depth)
+  }
+}

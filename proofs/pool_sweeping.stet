@@ -525,3 +525,21 @@ pub spec fn differ_only_at(before: [Combinations], after: [Combinations], at: In
     if other == at { table.width() == before[at].width() } else { identical(table, before[other]) }
   }
 }
+
+pub proof fn Pool.outlook_is_of_lineage(self, depth: Int, key: Key, dead: BitSet) {
+  claim @outlook(depth, key, dead)
+    == outlook_of(@machine(), @lineage(key), depth, roles_in(key, depth, dead))
+}
+
+// After a sweep, the only dead objects that a watcher has are the named ones.
+pub proof fn Pool.futures_go_by_named(self, before: Pool, dead: BitSet, named: BitSet) {
+  require @is_after_sweep(before, dead, named),
+    every slot: Slot { dead.has(slot) or not named.has(slot) }
+  claim @has_only_futures(named)
+
+  prove every depth in 1..=max_roles, key: Key {
+    @status(depth, key) is :absent or roles_in(key, depth, dead) == roles_in(key, depth, named)
+  } by {
+    futures.same_roles(roles_in(key, depth, dead), roles_in(key, depth, named))
+  }
+}

@@ -67,18 +67,6 @@ pub spec fn slot_for(roles: [Size?], objects: [Object], role: Int, from: Int) ->
   object_for(roles, objects, role, from)?.slot else 0
 }
 
-// The first of the objects, from some position on, that has the role.
-pub spec fn object_for(roles: [Size?], objects: [Object], role: Int, from: Int) -> Object? {
-  decreases roles.size - from
-  claim if result is some(object) { objects.has(object) }
-  claim if result is none and from >= 0 and roles.size == objects.size {
-    every at in from..roles.size { roles[at] != role }
-  }
-
-  found = try roles.get(from)
-  if found == role { objects.get(from) } else { object_for(roles, objects, role, from + 1) }
-}
-
 // The step that the event owes to a combination of the listener's rule.
 pub spec fn Pools.step_due(
   self,
