@@ -39,6 +39,14 @@ pub inline fn Alerts.has(self, slot: Slot) -> Bool {
   @lists.has(slot)
 }
 
+pub fn Alerts.is_empty(self) -> Bool {
+  claim if result {
+    every row: Row { @slot_of(row) is none }
+  }
+
+  @listed.is_empty()
+}
+
 pub inline fn Alerts.is_listed(self, row: Row) -> Bool {
   claim result == (@slot_of(row) is not none)
 

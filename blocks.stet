@@ -78,6 +78,22 @@ pub inline fn add_slots(edit slots: List<Slot>, block: Size, word: u64) {
   }
 }
 
+// This is quicker than `list`, and takes half the room.
+pub fn list_of(set: BitSet) -> List<u32> {
+  claim every number: u32 { result.has(number) == set.has(number) }
+
+  var numbers = List<u32>()
+  for block, word in set.key() {
+    invariant every number: u32 {
+      numbers.has(number) == (set.has(number) and block_of(number) < block)
+    }
+
+    add_slots(edit numbers, block, word)
+  }
+
+  numbers
+}
+
 // A set of slots that also lists the blocks which have any, so that a pass over it skips the rest.
 pub type SparseSlots { pub readonly slots: BitSet, pub readonly blocks: List<u32> }
   claim every slot: Slot {

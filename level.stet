@@ -288,6 +288,7 @@ fn drop_freed(
   proved require role < table.width() and has_alerts(alerts, role, table, states, on_entry)
   claim has_alerts(alerts, role, table, states, on_entry) and has_no_freed(alerts, states, rows)
 
+  if alerts.is_empty() { return }
   var kept = List<Row>()
   for at, row in rows {
     invariant has_alerts(alerts, role, table, states, on_entry)

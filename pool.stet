@@ -150,12 +150,14 @@ pub fn Pool.mark_count(self) -> Size {
   @singles.mark_count + @levels.sum(level => level.marks.size())
 }
 
-pub inline fn Pool.take_reports(edit self) -> List<Report> {
+// Replaces the list with the reports. The two trade their memory, so that neither has to allocate.
+pub inline fn Pool.take_reports(edit self, edit reports: List<Report>) {
   claim identical(self, Pool { ..old self, reports: @reports })
     and @reports.is_empty()
-    and result == old @reports
+    and reports == old @reports
 
-  replace(edit @reports, [])
+  reports.clear()
+  if not @reports.is_empty() { swap(edit @reports, edit reports) }
 }
 
 // Applies an event whose objects are in the key, and adds its violations to `reports`.

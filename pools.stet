@@ -312,13 +312,18 @@ inline fn Pools.take_shortcut_of_two(
   is_done
 }
 
-// Applies an event to one rule, and returns its violations. Their order may depend on earlier
-// collections.
-pub inline fn Pools.observe(edit self, listener: Listener, objects: [Object]) -> List<Report> {
+// Applies an event to one rule, and replaces the list with its violations. Their order may depend
+// on earlier collections.
+pub inline fn Pools.observe(
+  edit self,
+  listener: Listener,
+  objects: [Object],
+  edit reports: List<Report>,
+) {
   proved require @has_listener(listener) and listener.roles.size == objects.size
   claim @is_after_event(old self, [listener], objects)
   claim every depth in 0..=max_roles, key: Key {
-    count_reports(result, depth, key)
+    count_reports(reports, depth, key)
       == violations_in((old self).step_due(listener, objects, depth, key))
   }
 
@@ -333,7 +338,7 @@ pub inline fn Pools.observe(edit self, listener: Listener, objects: [Object]) ->
     (old @pools)[rule].taken(@pools[rule], program.actions[listener.event].trigger, key)
   }
 
-  @pools[rule].take_reports()
+  @pools[rule].take_reports(edit reports)
 }
 
 // Puts the objects in their roles.

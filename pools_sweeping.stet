@@ -145,7 +145,7 @@ fn Pools.find_suspects(self, at: Size, dead_slots: SparseSlots) -> List<Suspect>
   }
 
   table.find_naming(dead_slots, edit rows)
-  listed = rows.list()
+  listed = blocks.list_of(rows)
   var suspects = List<Suspect>()
   suspects.reserve(listed.size)
   for done, row in listed {
@@ -153,7 +153,7 @@ fn Pools.find_suspects(self, at: Size, dead_slots: SparseSlots) -> List<Suspect>
       suspect.row == listed[position] and suspect.is_in(table, dead_slots.slots)
     }
 
-    suspects.push(Suspect { row: u32(row), dead: table.roles_among(u32(row), dead_slots) })
+    suspects.push(Suspect { row, dead: table.roles_among(row, dead_slots) })
   }
 
   suspects

@@ -71,7 +71,7 @@ pub fn Rows.new(width: Depth) -> Rows {
   Rows { width, heads: List.filled_by(width, _ => SlotMap<Row>.new()) }
 }
 
-// These two take the width, so that a constant can be folded in.
+// These take the width, so that a constant can be folded in.
 inline fn get_cell(cells: [Cell], width: Depth, row: Row, role: Size) -> Cell {
   claim result == cell_in(cells, width, row, role)
 
@@ -80,29 +80,32 @@ inline fn get_cell(cells: [Cell], width: Depth, row: Row, role: Size) -> Cell {
 
 inline fn set_cell(edit cells: [Cell], width: Depth, row: Row, role: Size, cell: Cell) {
   proved require role < width
-  claim every at in 0..width, other: Row {
-    cell_in(cells, width, other, at)
-      == if other == row and at == role { cell } else { cell_in(old cells, width, other, at) }
-  }
+  claim is_after_setting(cells, old cells, width, row, role, cell)
 
   cells[Int(row) * width + role] = cell
 }
 
-inline fn set_links(
-  edit cells: [Cell],
-  width: Depth,
-  row: Row,
-  role: Size,
-  next: Row?,
-  previous: Row?,
-) {
-  cell = get_cell(cells, width, row, role)
-  neighbors = Neighbors {
-    next: next else cell.neighbors.next,
-    previous: previous else cell.neighbors.previous,
-  }
+// These two store without reading the cell, which is seldom in the cache.
+inline fn set_next(edit cells: [Cell], width: Depth, row: Row, role: Size, next: Row) {
+  spec cell = cell_in(old cells, width, row, role)
+  proved require role < width
+  claim is_after_setting(cells, old cells, width, row, role, Cell {
+    ..cell,
+    neighbors: Neighbors { ..cell.neighbors, next },
+  })
 
-  set_cell(edit cells, width, row, role, Cell { slot: cell.slot, neighbors })
+  cells[Int(row) * width + role].neighbors.next = next
+}
+
+inline fn set_previous(edit cells: [Cell], width: Depth, row: Row, role: Size, previous: Row) {
+  spec cell = cell_in(old cells, width, row, role)
+  proved require role < width
+  claim is_after_setting(cells, old cells, width, row, role, Cell {
+    ..cell,
+    neighbors: Neighbors { ..cell.neighbors, previous },
+  })
+
+  cells[Int(row) * width + role].neighbors.previous = previous
 }
 
 pub inline fn Rows.is_used(self, row: Row) -> Bool {
@@ -265,7 +268,7 @@ inline fn chain(
   if heads.has(slot) {
     next = heads.at(slot)
     heads.set(slot, row)
-    set_links(edit cells, width, next, role, none, row)
+    set_previous(edit cells, width, next, role, row)
   } else {
     heads.add(slot, row)
   }
@@ -334,7 +337,8 @@ pub inline fn Rows.remove(edit self, row: Row) {
     unchain(edit @cells, edit @heads[role], @width, row, role)
   }
 
-  set_links(edit @cells, @width, row, 0, @first_vacant, row)
+  set_next(edit @cells, @width, row, 0, @first_vacant)
+  set_previous(edit @cells, @width, row, 0, row)
   @first_vacant = row
   @size -= 1
   @roll = proof_only(@roll.without(row))
@@ -369,9 +373,9 @@ inline fn unchain(
 
   Cell { slot, neighbors: Neighbors { next, previous } } = get_cell(cells, width, row, role)
   if not heads.has(slot) { return }
-  if next != no_row { set_links(edit cells, width, next, role, none, previous) }
+  if next != no_row { set_previous(edit cells, width, next, role, previous) }
   if previous != no_row {
-    set_links(edit cells, width, previous, role, next, none)
+    set_next(edit cells, width, previous, role, next)
   } else if next != no_row {
     heads.set(slot, next)
   } else {

@@ -64,6 +64,8 @@ pub type Monitor {
   rule_names: List<Text>,
   pools: Pools,
   events: List<EventKind>,
+  // Scratch space, which is kept so that an event needn't allocate it.
+  reports: List<Report> = [],
   // Every event that each rule has had. Only `observe` changes this, and only proofs read it.
   histories: ProofOnly<List<List<Happening>>>,
 }
@@ -354,9 +356,10 @@ fn Monitor.apply(
 
     spec before = self
     listener = kind.listeners[at]
-    reports = @pools.observe(listener, objects)
-    added = violations_from(reports, @rule_names[listener.rule], @objects)
+    @pools.observe(listener, objects, edit @reports)
+    added = violations_from(@reports, @rule_names[listener.rule], @objects)
     proof one_more_rule(start, before, self, kind.listeners, at, objects, violations, added)
+    if added.is_empty() { continue }
     if violations.is_empty() { violations = added } else { violations.append(added) }
   }
 

@@ -129,3 +129,17 @@ proof fn removal_keeps_role(
     cell.slot,
   )
 }
+
+spec fn is_after_setting(
+  cells: [Cell],
+  before: [Cell],
+  width: Int,
+  row: Row,
+  role: Int,
+  cell: Cell,
+) -> Bool {
+  every at in 0..width, other: Row {
+    cell_in(cells, width, other, at)
+      == if other == row and at == role { cell } else { cell_in(before, width, other, at) }
+  }
+}
