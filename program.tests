@@ -1,4 +1,4 @@
-import ./rules { Move, Rule }
+import ./rules { EventRoles, Move, Rule }
 import ./samples { stale_duty, stale_roster, uncertified_plane }
 
 fn program_of(rule: Rule) -> Program { Program.new(rules.compile(rule)) }
@@ -25,5 +25,14 @@ test "duties are deferred until their roster or one of its plans has an event" {
 test "duties aren't deferred if an event on the duty alone could move their watchers" {
   var rule = stale_duty()
   rule.moves.push(Move { from: "issued", on: "sign in", to: "stale" })
+  expect program_of(rule).deferral is none
+}
+
+test "duties aren't deferred if issuing one also splits watchers off from the plans' own" {
+  var rule = stale_duty()
+  rule.events.push(EventRoles { name: "file", roles: ["plan"] })
+  rule.moves.push(Move { from: "unassigned", on: "file", to: "filed" })
+  expect program_of(rule).deferral is not none
+  rule.moves.push(Move { from: "filed", on: "issue", to: "issued" })
   expect program_of(rule).deferral is none
 }

@@ -441,6 +441,8 @@ pub fn Monitor.collect(edit self) -> Freed {
     @is_alive(object) == ((old self).is_alive(object) and (old @objects).can_reach(object.slot))
   }
 
+  claim @objects.keeps_references_of(old @objects)
+
   // Each watcher that's left has a route to a violation that needs no event on a dead object.
   claim every pool in @pools.pools { pool.has_only_futures(@objects.census().named) }
 

@@ -1,3 +1,5 @@
+import sim
+import tasks
 import ./samples { stale_duty, stale_roster, uncertified_plane }
 
 // Returns the event's violations as text.
@@ -233,4 +235,14 @@ test "rules that share a table keep their own watchers" {
   monitor.send_allowed("issue", [roster, monitor.allocate()])
   expect monitor.watcher_count() == 1
   expect monitor.send("use", [roster]) == ["stale roster: [#0, #1]"]
+}
+
+test "an event whose gate has no place in this monitor panics, and isn't skipped" {
+  sim.allow_panics(1)
+  rule_list = each(List<Rule>(), [uncertified_plane()])
+  expect tasks.isolated(f: () => {
+    use = Monitor.new([stale_roster()]).event("use")
+    var monitor = Monitor.new(rule_list)
+    monitor.observe(use, [monitor.allocate()]).size
+  }) fails tasks.StopReport { .. }
 }
