@@ -78,8 +78,6 @@ pub proof fn same_slots_same_roles(a: Key, first: Int, b: Key, second: Int, slot
   } {
     roles_in(a, first, slots) == roles_in(b, second, slots)
   }
-
-  futures.same_roles(roles_in(a, first, slots), roles_in(b, second, slots))
 }
 
 pub spec fn is_distinct(items: [u32]) -> Bool {

@@ -189,11 +189,9 @@ pub fn Combinations.find(edit self, key: Key) -> Row? {
   claim if result is some(row) { @is_row_of(row, key) } else { not @has(key) }
 
   roles = rules.first_roles(@width())
-  prove every other: Key { matches(other, key, roles) == agree(other, key, @width()) }
   route = @choose_route(roles, key) else return none
   var row = @first(route, roles, key)
   while row != no_row {
-    invariant row == no_row or @key_of(row) is not none
     invariant every other: Row {
       if @is_row_of(other, key) { @is_ahead(route, row, other) }
     }
@@ -230,7 +228,6 @@ pub inline fn Combinations.find_matches(
   route = @choose_route(roles, key) else return
   var row = @first(route, roles, key)
   while row != no_row {
-    invariant row == no_row or @key_of(row) is not none
     invariant every other: Row {
       if @is_match(other, roles, key) {
         found.has(other) or @is_ahead(route, row, other)
@@ -280,9 +277,6 @@ pub fn Combinations.used_rows(self) -> List<Row> {
   used.reserve(@rows.size)
   for at in 0..@rows.count {
     invariant every row: Row { used.has(row) == (row < at and @key_of(row) is not none) }
-    invariant every later, row in used {
-      row < at and every before in 0..later { used[before] < row }
-    }
 
     if @rows.is_used(u32(at)) { used.push(u32(at)) }
   }
@@ -345,8 +339,6 @@ fn Combinations.role_to_follow(self, roles: RoleSet, key: Key) -> Size? {
     if not has_role(roles, role) { continue }
     var row = @rows.first(role, key[role])
     for _ in 0..short_chain {
-      invariant row == no_row or @key_of(row) is not none
-
       if row != no_row { row = @rows.next(role, row) }
       if row == no_row { return role }
     }
@@ -360,9 +352,6 @@ inline fn Combinations.row_matches(self, row: Row, roles: RoleSet, key: Key) -> 
   claim result == @is_match(row, roles, key)
 
   for role in 0..@width() {
-    invariant @key_of(row) is some(own)
-      and every done in 0..role { not has_bit(roles, done) or own[done] == key[done] }
-
     if has_role(roles, role) and @slot(row, role) != key[role] { return false }
   }
 
@@ -401,13 +390,6 @@ pub fn Combinations.find_naming(self, slots: SparseSlots, edit found: BitSet) {
   var budget = @rows.count / 3
   for role, heads in @rows.heads {
     invariant @has_found(old found, found, slots.slots)
-    invariant every row: Row {
-      if budget >= 0
-          and @key_of(row) is some(key)
-          and any done in 0..role { slots.has(key[done]) } {
-        found.has(row)
-      }
-    }
 
     spec before = found
     named = heads.keys_among(slots)
@@ -486,8 +468,6 @@ pub fn Combinations.remove_all(edit self, removed: [Row], unnamed: SparseSlots) 
 
   @rows.drop_chains(unnamed)
   for at, row in removed {
-    invariant @rows.width == (old @rows).width
-      and every index in @indexes { is_index_of(@rows, index) }
     invariant every other: Row {
       @rows.key_of(other) == if removed[..at].has(other) { none } else { (old @rows).key_of(other) }
     }
@@ -508,17 +488,7 @@ inline fn remove_row(edit rows: Rows, edit indexes: [HashIndex], row: Row) {
   claim every index in indexes { is_index_of(rows, index) }
   claim rows.is_after_removing(old rows, row)
 
-  for at in 0..indexes.size {
-    invariant every left in at..indexes.size { identical(indexes[left], (old indexes)[left]) }
-    invariant every done in 0..at {
-      indexes[done].roles == (old indexes)[done].roles and every other: Row {
-        indexes[done].key_of(other)
-          == if other == row { none } else { (old indexes)[done].key_of(other) }
-      }
-    }
-
-    indexes[at].remove(row, rows.key(row))
-  }
+  for at in 0..indexes.size { indexes[at].remove(row, rows.key(row)) }
 
   rows.remove(row)
 }

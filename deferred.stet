@@ -67,13 +67,7 @@ inline fn add_run(edit slots: List<Slot>, first: Slot, last: Slot) {
     slots.has(slot) == ((old slots).has(slot) or first <= slot <= last)
   }
 
-  for next in Int(first)..Int(last) + 1 {
-    invariant every slot: Slot {
-      slots.has(slot) == ((old slots).has(slot) or first <= slot < next)
-    }
-
-    slots.push(u32(next))
-  }
+  for next in Int(first)..Int(last) + 1 { slots.push(u32(next)) }
 }
 
 pub fn Deferred.new() -> Deferred {
@@ -161,10 +155,6 @@ pub fn Deferred.remove_family(edit self, hub: Slot) -> List<Slot> {
   for at, newcomer in newcomers {
     invariant every slot: Slot {
       @waiting.has(slot) == ((old @waiting).has(slot) and not newcomers[..at].has(slot))
-    }
-
-    invariant every slot: Slot {
-      @written.has(slot) == ((old @written).has(slot) or newcomers[..at].has(slot))
     }
 
     @waiting.remove(newcomer)

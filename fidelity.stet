@@ -104,8 +104,6 @@ pub proof fn new_pool_is_faithful(pool: Pool, census: Census) {
 
   prove every objects: [Object] { agrees(pool, [], census, objects, 0) } by {
     pool.outlook_is_of_lineage(0, key_of(objects), census.named)
-    futures.same_roles(dead_roles(census, objects, 0), roles_in(key_of(objects), 0, census.named))
-    prove pool.lineage(key_of(objects))[0] == :watcher(rules.start_state)
   }
 }
 
@@ -175,7 +173,6 @@ proof fn unmet_objects_agree(
     futures.same_roles(dead, roles_in(key, depth, census.named))
     pool.outlook_is_of_lineage(depth, key, census.named)
     pool.outlook_is_of_lineage(known, key, census.named)
-    prove every deeper in known + 1..=depth { pool.lineage(key)[deeper] is :absent }
     prove nearest(pool.lineage(key), depth) == nearest(pool.lineage(key), known)
     lineage.outlooks_extend(
       pool.machine(),
@@ -203,14 +200,12 @@ pub proof fn collecting_keeps_faith(
   require pool.is_after_sweep(was, dead, after.named)
   claim is_faithful(pool, history, after)
 
-  unfold is_faithful(was, history, before)
   prove pool.names_none_of(slot => not after.is_in_use(slot))
   prove every depth in 0..=max_roles, objects: [Object] {
     if depth <= objects.size and are_allocated(after, objects, depth) {
       agrees(pool, history, after, objects, depth)
     }
   } by {
-    prove agrees(was, history, before, objects, depth)
     collecting_keeps_agreement(was, pool, history, before, after, dead, objects, depth)
   }
 }
@@ -265,9 +260,8 @@ proof fn collecting_keeps_agreement(
     if have_slots(after, objects, depth) {
       futures.same_roles(now, roles_in(key, depth, after.named))
     } else {
-      from = nearest(pool.lineage(key), depth)
-      prove pool.lineage(key)[from] == pool.status(from, key)
-      prove any role in from..depth { has_bit(now, role) }
+      // Nothing names a slot that was given up, so the run had yet to meet its dead object.
+      prove any role in nearest(pool.lineage(key), depth)..depth { has_bit(now, role) }
     }
   }
 }
@@ -303,7 +297,6 @@ pub proof fn observing_keeps_faith(
     }
   }
 
-  unfold is_faithful(was, history, census)
   prove every depth in 1..=max_roles, key: Key {
     pool.status(depth, key) is :absent or every role in 0..depth { census.is_in_use(key[role]) }
   } by {
@@ -331,7 +324,6 @@ pub proof fn observing_keeps_faith(
       prove not happening.is_violation(history, objects, depth)
         and not have_slots(census, objects, depth)
     } else {
-      prove are_allocated(census, objects, depth) and agrees(was, history, census, objects, depth)
       observing_keeps_agreement(was, pool, history, census, happening, event, objects, depth)
     }
   }

@@ -89,8 +89,6 @@ fn hash_of(roles: RoleSet, key: Key) -> u64 {
 
   var total: u64 = 0
   for role in 0..max_roles {
-    invariant total == hash_up_to(roles, key, role)
-
     if has_role(roles, role) { total = mix(total, key[role]) }
   }
 

@@ -346,7 +346,6 @@ pub fn ObjectHeap.sweep(edit self) -> BitSet {
         == if slot / block_size < at { reached.has(slot) } else { is_set(old @blocks, slot) }
     }
 
-    invariant every other, block in @blocks { block.offset == (old @blocks)[other].offset }
     invariant every slot: Slot {
       has_slot(dead, slot)
         == (slot / block_size < at

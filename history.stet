@@ -71,6 +71,5 @@ pub proof fn new_object_is_unmet(
 
   if history.last() is some(last) {
     new_object_is_unmet(history[..history.size - 1], objects, depth, role, next_number)
-    prove if last.applies_to(objects, depth) { not has_bit(last.trigger.roles, role) }
   }
 }

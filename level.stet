@@ -189,7 +189,6 @@ pub inline fn Level.add_new(edit self, edit table: Combinations, key: Key, state
 
   if @is_marked(key) { return false }
   row = table.find_or_add(key)
-  proof states_are_in_rows(self, table)
   if @state(row) is not none { return false }
   @add(table, row, state)
   true
@@ -234,10 +233,6 @@ fn raise(edit all: [Alerts], table: Combinations, row: Row, roles: RoleSet) {
   claim every role, alerts in all { is_raised(alerts, (old all)[role], role, table, row, roles) }
 
   for role in 0..all.size {
-    invariant every done in 0..role {
-      is_raised(all[done], (old all)[done], done, table, row, roles)
-    }
-
     invariant every left in role..all.size { identical(all[left], (old all)[left]) }
 
     if rules.has_role(roles, role) { all[role].add(table.slot(row, role), row) }
@@ -269,10 +264,6 @@ pub fn Level.end_sweep(edit self, table: Combinations, rows: [Row]) {
   claim every row in rows { @state_of(row) is not none or @can_do_without(row) }
 
   for role in 0..@alerts.size {
-    invariant @alerts.size == @depth
-    invariant every at, alerts in @alerts { has_alerts(alerts, at, table, @states, @on_entry) }
-    invariant every done in 0..role { has_no_freed(@alerts[done], @states, rows) }
-
     drop_freed(edit @alerts[role], role, table, @states, @on_entry, rows)
   }
 }

@@ -120,11 +120,6 @@ pub proof fn sweeps_keep_outlooks(
 
   if depth > 0 {
     sweeps_keep_outlooks(machine, before, after, depth - 1, dead)
-    prove may_sweep(machine, before, after, depth, dead)
-    prove nearest(before, depth)
-      == if before[depth] is :absent { nearest(before, depth - 1) } else { depth }
-    prove nearest(after, depth)
-      == if after[depth] is :absent { nearest(after, depth - 1) } else { depth }
   }
 }
 
@@ -181,11 +176,6 @@ pub proof fn events_move_runs(before: [Status], after: [Status], trigger: Trigge
   require every at in 0..=depth { after[at] == status_after(before, trigger, at) }
   claim run_of(after, depth)
     == if run_of(before, depth) is some(run) { run.after(trigger) } else { none }
-
-  at = nearest(before, depth)
-  prove every other in at..=depth { nearest(before, other) == at }
-  prove after[at] == status_after(before, trigger, at)
-  prove after[max(at, trigger.depth())] == status_after(before, trigger, max(at, trigger.depth()))
 }
 
 // A run has the same outlook for a longer combination, unless one of the added objects is dead.

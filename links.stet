@@ -190,7 +190,6 @@ fn Links.search(self, held: BitSet, block_count: Size, edit dropped: List<Bundle
     }
 
     if is_reached[sources.position(bundle.from)] {
-      prove @can_reach(held, bundle.from)
       add_word(edit words, bundle.block, word)
     } else {
       dropped.push(bundle)
@@ -285,11 +284,7 @@ fn Sources.new(targets: Map<Bundle, u64>, block_count: Size) -> Sources {
   claim every bundle, _ in targets { result.has(bundle.from) }
 
   var words = List.filled(block_count, u64(0))
-  for bundle, _ in targets {
-    invariant every done, _ in targets { _rest.has(done) or has_slot(words, done.from) }
-
-    words[block_of(bundle.from)] |= bit_of(bundle.from)
-  }
+  for bundle, _ in targets { words[block_of(bundle.from)] |= bit_of(bundle.from) }
 
   var counts_before = List.filled(words.size, u32(0)), count: u32 = 0
   for at, word in words {
@@ -330,7 +325,6 @@ fn Sources.flags_of(self, slots: BitSet) -> List<Bool> {
     }
 
     for found in (SlotsIn { block, word: word & word_of(slots, block) }) {
-      invariant _rest.block == block
       invariant every slot: Slot {
         if _rest.has(slot) { @has(slot) and slots.has(slot) }
       }

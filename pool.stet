@@ -193,10 +193,6 @@ inline fn Pool.make_visits(
   // The deepest go first, so that a watcher which splits off doesn't get the event a second time.
   spec var lowest = max_roles + 1
   for at, visit in action.visits {
-    invariant @is_shaped_like(old self) and @fits(tables) and have_grown(tables, old tables)
-    invariant lowest == if at == 0 { max_roles + 1 } else { action.visits[at - 1].depth }
-    invariant @is_after_visits(old self, action.trigger, key, lowest)
-
     spec before = self
     @visit(edit tables, futures, action, visit, key)
     proof nothing_between_visits(old self, before, action, key, at, lowest, visit.depth + 1)
@@ -226,6 +222,8 @@ inline fn Pool.visit(
   } else if visit.depth > 1 {
     @visit_level(edit tables, action, visit, key)
   } else if rules.has_role(visit.roles, 0) {
+    // The event has the first role, so only its own object's watcher can match.
+    prove visit.is_of(action.trigger) and has_bit(action.trigger.roles, 0)
     @visit_single(edit tables, futures, action, key, key[0])
     proof visit_is_complete(
       old self,
@@ -254,6 +252,9 @@ inline fn Pool.visit_root(
 
   if not action.trigger.affects(@root) { return }
   proof step_is_planned(self, action.trigger, 0, key, @root)
+
+  // The combinations that take the root's step are those that begin with the event's objects.
+  proof child_is_matched(action.trigger, key, key, 0)
   step = action.trigger.steps[@root]
   if action.depth == 0 {
     @root = step.next
@@ -353,7 +354,6 @@ fn Pool.visit_level(
       start.has_among(found, other)
     }
   } by {
-    prove @written(visit.depth, other) == (old self).written(visit.depth, other)
     affected_rows_are_found(self, start, action, visit, key, found, other)
   }
 

@@ -85,8 +85,6 @@ pub fn Pools.add_rule(edit self, rule: Rule) -> ignorable List<Listener> fails r
   var tables = List<Size>()
   for depth in 2..program.role_count + 1 {
     invariant tables.size == depth - 2 and are_users(@users, @pools, @tables)
-    invariant every at, table in tables { @tables.get(table)?.width() == at + 2 }
-    invariant identical(@pools, old @pools) and identical(@programs, old @programs)
 
     tables.push(@table_for(origin_of(rule, program, depth), depth))
   }

@@ -17,7 +17,6 @@ pub fn Pools.sweep(edit self, take dead: BitSet) -> BitSet {
   for depth in 2..max_roles + 1 {
     invariant @keeps_outlooks(old self, dead_slots.slots)
       and has_added_only(named, BitSet.new(), dead_slots.slots)
-    invariant every pool in @pools { pool.is_done_to(depth - 1, dead_slots.slots, named) }
 
     @sweep_tables(depth, dead_slots, edit named)
   }
@@ -32,7 +31,6 @@ fn Pools.sweep_singles(edit self, dead_slots: SparseSlots, edit named: BitSet) {
   claim every pool in @pools { pool.is_done_to(1, dead, named) }
 
   for rule in 0..@pools.size {
-    invariant @keeps_outlooks(old self, dead) and has_added_only(named, old named, dead)
     invariant every done in 0..rule { @pools[done].is_done_to(1, dead, named) }
 
     @sweep_singles_of(rule, dead_slots, edit named)
@@ -206,9 +204,6 @@ inline fn Pools.sweep_user(
 
   depth = @tables[at].width()
   @pools[rule].sweep_level(edit @tables, @programs[rule], depth, dead_slots, suspects, edit kept)
-  prove every other in old @pools { other.is_ready(@tables) } by {
-    pool.growth_leaves_pool_ready(other, old @tables, @tables)
-  }
 }
 
 // Moves the kept rows' dead objects from one set to the other. Marks needn't be read, since one is
@@ -225,16 +220,10 @@ fn name_objects(
     not (kept.has(suspect.row) and table.names_any(suspect.row, unnamed.slots))
   }
 
-  for at, suspect in suspects {
-    invariant have_moved(unnamed.slots, named, old unnamed.slots, old named)
-    invariant every done in suspects[..at] {
-      not (kept.has(done.row) and table.names_any(done.row, unnamed.slots))
-    }
-
+  for suspect in suspects {
     if not kept.has(suspect.row) { continue }
     spec before = unnamed.slots
     for role in 0..table.width() {
-      invariant have_moved(unnamed.slots, named, old unnamed.slots, old named)
       invariant every slot: Slot {
         if unnamed.slots.has(slot) { before.has(slot) }
       }

@@ -126,11 +126,6 @@ fn plan_deferral(
     deferral = deferral_of(trigger, machine, situations, futures) else continue
     var preparations = List<Preparation>()
     for at, other in machine.triggers {
-      invariant preparations.size == at
-      invariant every done, preparation in preparations {
-        preparation.is_enough(machine.triggers[done], deferral, situations)
-      }
-
       preparation = preparation_for(other, deferral, situations) else break
       preparations.push(if at == event { :defer } else { preparation })
     }
@@ -202,7 +197,6 @@ fn roles_met(trigger: Trigger, depth: Depth) -> RoleSet {
   claim result == before_depth(trigger.roles, depth)
 
   roles = trigger.roles & rules.first_roles(depth)
-  proof futures.same_roles(roles, before_depth(trigger.roles, depth))
   roles
 }
 
@@ -212,10 +206,6 @@ fn births_of(machine: Machine, situations: [Situation]) -> List<Situation> {
 
   var births = Set<Situation>()
   for at, (depth, state) in situations {
-    invariant every (before, from) in situations[..at] {
-      has_births(births.keys(), machine, before, from)
-    }
-
     for event, trigger in machine.triggers {
       invariant every (before, from) in situations[..at] {
         has_births(births.keys(), machine, before, from)
@@ -250,11 +240,6 @@ fn visits_of(trigger: Trigger, situations: [Situation], births: [Situation]) -> 
 
   var visits = List<Visit>()
   for depth in reverse 0..max_roles + 1 {
-    invariant are_visits(visits, trigger, situations, depth)
-    invariant every visit in visits {
-      if visit.alerted_role is not none { spares(trigger, visit.depth, births) }
-    }
-
     if not affects_any(trigger, depth, situations) { continue }
     roles = roles_met(trigger, depth)
 
@@ -274,16 +259,9 @@ fn alerted_roles(actions: [Action], depth: Depth, state: State) -> RoleSet {
   claim every action in actions { action.is_alerted_by(result, depth, state) }
 
   var roles: RoleSet = 0
-  for at, action in actions {
-    invariant every done in actions[..at] { done.is_alerted_by(roles, depth, state) }
-
+  for action in actions {
     if not action.trigger.affects(state) { continue }
-    for position, visit in action.visits {
-      invariant every done in actions[..at] { done.is_alerted_by(roles, depth, state) }
-      invariant every done in action.visits[..position] {
-        if done.depth == depth and done.alerted_role is some(role) { has_bit(roles, role) }
-      }
-
+    for visit in action.visits {
       if visit.depth == depth and visit.alerted_role is some(role) {
         roles = with_role(roles, role)
       }

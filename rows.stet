@@ -139,14 +139,17 @@ pub inline fn Rows.names(self, role: Size, slot: Slot) -> Bool {
 
 // Returns the start of the chain of the rows that have this object in this role, or `no_row`.
 pub inline fn Rows.first(self, role: Size, slot: Slot) -> Row {
-  claim result == no_row or @key_of(result) is some(key) and key.get(role) == slot
+  claim if @key_of(result) is some(key) {
+    result != no_row and key.get(role) == slot
+  } else {
+    result == no_row
+  }
+
   claim every row: Row {
     if @is_whole() and @key_of(row) is some(key) and key.get(role) == slot {
       @is_ahead(role, result, row)
     }
   }
-
-  claim @key_of(no_row) is none
 
   proof unfold has_chains(@roll, @cells, @width, role, @heads.get(role) else SlotMap<Row>.new())
   if @heads[role].has(slot) { @heads[role].at(slot) } else { no_row }
@@ -154,8 +157,12 @@ pub inline fn Rows.first(self, role: Size, slot: Slot) -> Row {
 
 pub inline fn Rows.next(self, role: Size, row: Row) -> Row {
   proved require role < @width and @is_whole() and @key_of(row) is not none
-  claim result == no_row or @is_ahead(role, row, result)
-  claim @key_of(no_row) is none
+  claim if @key_of(result) is none {
+    result == no_row
+  } else {
+    result != no_row and @is_ahead(role, row, result)
+  }
+
   claim every other: Row {
     @is_ahead(role, result, other) == (@is_ahead(role, row, other) and other != row)
   }
@@ -184,7 +191,6 @@ pub inline fn Rows.add(edit self, width: Depth, key: Key) -> Row {
   spec before = @cells
   for role in 0..width {
     invariant @cells.size == before.size and @heads.size == width
-    invariant every at in role..width { identical(@heads[at], (old @heads)[at]) }
     invariant every at in 0..role, slot: Slot {
       @heads[at].lookup(slot) == if slot == key[at] { row } else { (old @heads)[at].lookup(slot) }
     }
@@ -286,17 +292,8 @@ pub fn Rows.drop_chains(edit self, slots: SparseSlots) {
 
   for role in 0..@width {
     invariant @heads.size == @width
-    invariant every at in 0..@width, slot: Slot {
-      @heads[at].lookup(slot)
-        == if at < role and slots.has(slot) { none } else { (old @heads)[at].lookup(slot) }
-    }
 
     @heads[role].remove_all(slots)
-  }
-
-  prove every role, heads in @heads { has_chains(@roll, @cells, @width, role, heads) } by {
-    unfold has_chains(@roll, @cells, @width, role, heads)
-    unfold has_chains(@roll, @cells, @width, role, (old @heads)[role])
   }
 }
 
@@ -319,7 +316,6 @@ pub inline fn Rows.remove(edit self, row: Row) {
 
   for role in 0..@width {
     invariant @cells.size == old @cells.size and @heads.size == @width
-    invariant every at in role..@width { identical(@heads[at], (old @heads)[at]) }
     invariant every at in 0..role {
       is_unchained((old @heads)[at], @heads[at], cell_in(old @cells, @width, row, at))
     }

@@ -72,7 +72,6 @@ pub inline fn SlotMap.add(edit self, slot: Slot, take value: Value) {
 fn SlotMap.reach(edit self, block: Size) {
   claim every slot: Slot { identical(@lookup(slot), (old self).lookup(slot)) }
 
-  proof blocks.rank_skips_gap(0, 0, block_size)
   while @words.size <= block {
     @words.push(0)
     @values.push([])
@@ -98,13 +97,7 @@ pub fn SlotMap.keys(self) -> List<Slot> {
   claim every slot: Slot { result.has(slot) == (@lookup(slot) is not none) }
 
   var keys = List<Slot>()
-  for block, word in @words {
-    invariant every slot: Slot {
-      keys.has(slot) == (@lookup(slot) is not none and slot / block_size < block)
-    }
-
-    add_slots(edit keys, block, word)
-  }
+  for block, word in @words { add_slots(edit keys, block, word) }
 
   keys
 }
@@ -176,7 +169,6 @@ fn keep_values<Value: Owned>(edit values: List<Value>, word: u64, kept: u64) {
   spec var from = 0
   for place in (SlotsIn { block: 0, word: kept }) {
     invariant 0 <= from <= block_size and count == rank(kept, from) <= rank(word, from)
-    invariant values.size == old values.size and _rest.block == 0
     invariant every at: Slot { _rest.has(at) == (has_bit(kept, at) and at >= from) }
     invariant every at in rank(word, from)..values.size { identical(values[at], (old values)[at]) }
     invariant every at in 0..from {
@@ -186,7 +178,6 @@ fn keep_values<Value: Owned>(edit values: List<Value>, word: u64, kept: u64) {
     }
 
     proof blocks.rank_skips_gap(kept, from, place)
-    prove rank(kept, place + 1) == count + 1 and rank(word, place + 1) == rank(word, place) + 1
     values.swap(count, rank_in(word, place))
     count += 1
     spec from = place + 1

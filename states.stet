@@ -78,10 +78,8 @@ inline fn States.put(edit self, row: Row, code: u64) {
     @code_at(other * @width) == if other == row { code } else { (old self).code_at(other * @width) }
   } by {
     prove other * @width % 64 + @width <= 64
-        and at % 64 + @width <= 64
-        and (other == row or (other * @width - at).abs() >= @width) by {
-      cases @width
-    }
+      and at % 64 + @width <= 64
+      and (other == row or (other * @width - at).abs() >= @width)
 
     if other * @width / 64 == at / 64 {
       codes_are_apart(word, @width, @mask, at % 64, code, other * @width % 64)

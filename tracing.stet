@@ -17,7 +17,6 @@ pub fn reachable(is_root: [Bool], links: [Link]) -> List<Bool> {
   outgoing = Outgoing.new(is_root.size, links)
   var is_reached = copy is_root, pending = List<Slot>()
   for slot, is_held in is_root {
-    invariant every waiting in pending { waiting < is_root.size and is_root[waiting] }
     invariant every link in links {
       if link.from < slot and is_root[link.from] { pending.has(link.from) }
     }
@@ -28,13 +27,14 @@ pub fn reachable(is_root: [Bool], links: [Link]) -> List<Bool> {
   while pending.pop() is some(slot) {
     invariant includes(is_reached, is_root) and is_needed(is_reached, is_root, links)
     invariant every waiting in pending { waiting < is_root.size and is_reached[waiting] }
+
+    // A slot that's been reached has had its links followed, or is waiting to.
     invariant every link in links {
       if is_reached[link.from] { is_reached[link.to] or pending.has(link.from) }
     }
 
     var left = outgoing.last[slot]
     while left > 0 {
-      invariant includes(is_reached, is_root) and is_needed(is_reached, is_root, links)
       invariant is_reached[slot]
         and (left == 0 or (left <= links.size and links[left - 1].from == slot))
       invariant every at, link in links {

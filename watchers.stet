@@ -238,10 +238,6 @@ pub inline fn Monitor.observe(edit self, event: Event, objects: [Object]) -> Lis
   violations = if is_skipped { List<Violation>() } else { @dispatch(event, objects) }
   spec is_applied = not is_skipped or @knows(event)
   proof if is_applied {
-    if is_skipped {
-      shortcuts_report_nothing(self, @pools, @listeners_of(event), objects)
-    }
-
     event_keeps_faith(old self, self, event, objects, violations)
   }
 
@@ -288,7 +284,6 @@ inline fn Monitor.dispatch(edit self, event: Event, objects: [Object]) -> List<V
   }
 
   if done is some(count) { return @apply(event, objects, count, proof_only(old @pools)) }
-  proof shortcuts_report_nothing(self, old @pools, @listeners_of(event), objects)
   []
 }
 
@@ -425,8 +420,6 @@ fn comes_before(a: Violation, b: Violation) -> Bool {
   claim result == is_before(a.objects, b.objects, 0)
 
   for role in 0..min(a.objects.size, b.objects.size) {
-    invariant is_before(a.objects, b.objects, 0) == is_before(a.objects, b.objects, role)
-
     (first, second) = (a.objects[role].number, b.objects[role].number)
     if first != second { return first < second }
   }

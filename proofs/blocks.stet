@@ -17,12 +17,7 @@ proof fn one_more_bit(word: u64, at: Int) {
     == (word & ((u64(1) << at) - 1)).count_ones() + Int(has_bit(word, at))
 }
 
-pub proof fn all_bits_give_rank(word: u64) {
-  claim word.count_ones() == rank(word, block_size)
-
-  low_bits_give_rank(word, 63)
-  prove word.count_ones() == (word & ((u64(1) << 63) - 1)).count_ones() + Int(has_bit(word, 63))
-}
+pub proof fn all_bits_give_rank(word: u64) { claim word.count_ones() == rank(word, block_size) }
 
 pub proof fn ranks_ascend(word: u64, a: Int, b: Int) {
   about rank(word, a), rank(word, b)

@@ -53,8 +53,4 @@ pub proof fn compacting_keeps_rows(
 ) {
   require after.is_after_compacting(before, old_rows)
   claim if old_rows.has(row) and before.is_row_of(row, key) { after.has(key) }
-
-  if old_rows.find(row) is some(at) and before.is_row_of(row, key) {
-    prove after.is_row_of(u32(at), key)
-  }
 }

@@ -98,7 +98,6 @@ pub proof fn deaths_add_no_routes(machine: Machine, state: State, dead: RoleSet,
 
   claim if can_violate(machine, state, more) { can_violate(machine, state, dead) }
 
-  prove (dead & ~more) == 0
   prove every route: Route {
     if is_route_to_violation(machine, state, more, route.events) {
       is_route_to_violation(machine, state, dead, route.events)
@@ -123,7 +122,6 @@ proof fn route_avoids_fewer(
   if route.first() is some(event)
       and machine.triggers.get(event) is some(trigger)
       and trigger.steps.get(state) is some(step) {
-    prove if (trigger.roles & more) == 0 { (trigger.roles & dead) == 0 }
     route_avoids_fewer(machine, step.next, dead, more, route[1..])
   }
 }

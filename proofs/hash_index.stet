@@ -34,10 +34,6 @@ spec fn hash_up_to(roles: RoleSet, key: Key, end: Int) -> u64 {
 proof fn matching_keys_hash_alike(roles: RoleSet, a: Key, b: Key) {
   about hash(roles, a), hash(roles, b)
   claim if matches(a, b, roles) { hash(roles, a) == hash(roles, b) }
-
-  if matches(a, b, roles) {
-    prove every end in 0..=max_roles { hash_up_to(roles, a, end) == hash_up_to(roles, b, end) }
-  }
 }
 
 proof fn push_keeps_index(

@@ -14,8 +14,6 @@ spec fn Links.stands_for_one(self, sources: Sources, link: Link) -> Bool {
 proof fn held_is_reached(links: Links, held: BitSet, slot: Slot) {
   about links.can_reach(held, slot)
   claim if held.has(slot) { links.can_reach(held, slot) }
-
-  if held.has(slot) { follow(links, held, Path { slots: [] }, slot) }
 }
 
 proof fn target_is_reached(links: Links, held: BitSet, from: Slot, to: Slot) {
@@ -38,16 +36,6 @@ pub proof fn last_step(links: Links, held: BitSet, slot: Slot) {
   claim if links.can_reach(held, slot) {
     held.has(slot) or any from: Slot { links.has(from, slot) and links.can_reach(held, from) }
   }
-
-  prove every path: Path {
-    if links.is_path(held, path.slots, slot) {
-      held.has(slot) or any from: Slot { links.has(from, slot) and links.can_reach(held, from) }
-    }
-  } by {
-    if path.slots.last() is some(last) {
-      follow(links, held, Path { slots: path.slots[..path.slots.size - 1] }, last)
-    }
-  }
 }
 
 proof fn positions_differ(sources: Sources) {
@@ -59,8 +47,6 @@ proof fn positions_differ(sources: Sources) {
 
   claim every a: Slot, b: Slot {
     if sources.has(a) and sources.has(b) and a < b { sources.place(a) < sources.place(b) }
-  } by {
-    blocks.all_bits_give_rank(sources.words[a / block_size])
   }
 }
 
@@ -98,14 +84,6 @@ proof fn sources_are_traced(
     if sources.has(slot) {
       with_path.get(sources.place(slot)) == links.can_reach(held, slot)
     }
-  }
-
-  prove every at in 0..sources.count {
-    if is_root[at] { has_path(links, sources, held, at) }
-  }
-
-  prove every link in between {
-    if with_path.get(link.from) == true { with_path.get(link.to) == true }
   }
 
   prove tracing.is_closed(with_path, is_root, between)

@@ -128,8 +128,6 @@ pub proof fn Pool.taken_quietly(self, after: Pool, trigger: Trigger, event: Key)
     identical(after.program, @program),
     after.reports == @reports
   claim after.has_taken(self, trigger, event) and @is_harmless(trigger, event)
-
-  unfold after.is_after_event(self, trigger, event)
 }
 
 pub proof fn one_more_report(reports: [Report], at: Int) {

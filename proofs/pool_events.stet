@@ -119,8 +119,6 @@ proof fn affected_rows_are_found(
   level.states_are_in_rows(own, table)
   prove visit.is_of(action.trigger)
   if own.status(key) is :watcher(state) and visit.alerted_role is some(role) {
-    prove pool.written(visit.depth, key) == :watcher(state)
-      and pool.program.can_be(visit.depth, state)
     prove action.is_alerted_by(pool.program.entries[visit.depth][state].alerts, visit.depth, state)
     prove own.calls_for_alert(state, role)
   }
@@ -388,16 +386,7 @@ proof fn due_step_has_a_source(pool: Pool, trigger: Trigger, event: Key, depth: 
           none
         }
 
-  prove pool.lineage(key)[from] == pool.status(from, key)
-  prove every between in from + 1..=depth {
-    pool.lineage(key)[between] == pool.status(between, key)
-  }
-
-  if pool.status(from, key) is :watcher(state) {
-    child_is_planned(pool, key)
-    prove pool.program.can_be(from, state)
-    prove pool.machine().skips_no_role(from, state)
-  }
+  if pool.status(from, key) is :watcher(state) { child_is_planned(pool, key) }
 }
 
 // A combination that takes a step has only its watcher's objects and the event's.
@@ -416,9 +405,6 @@ pub proof fn Pool.step_has_known_objects(
 
   claim @step_due(trigger, event, depth, key) is none
     or every role in 0..depth { not is_unknown(key[role]) }
-
-  from = nearest(@lineage(key), depth)
-  prove @lineage(key)[from] == @status(from, key)
 }
 
 pub proof fn Pool.event_moves_run(
@@ -446,7 +432,5 @@ pub proof fn Pool.event_moves_run(
 
   if applies {
     lineage.events_move_runs(@lineage(key), after.lineage(key), trigger, depth)
-  } else {
-    prove nearest(after.lineage(key), depth) == nearest(@lineage(key), depth)
   }
 }

@@ -60,8 +60,6 @@ pub proof fn start_is_planned(pool: Pool, action: Action, state: State) {
     and every role in 0..action.depth { has_bit(action.trigger.roles, role) }
 
   prove pool.written(0, combinations.pair(0, 0)) == :watcher(pool.root)
-
-  step_is_planned(pool, action.trigger, 0, combinations.pair(0, 0), pool.root)
 }
 
 // Whether the event's own combination, at the event's depth, is the only one that has changed.
@@ -133,9 +131,6 @@ proof fn pair_step_is_a_visit(before: Pool, after: Pool, action: Action, start: 
   }
 
   prove every key: Key { before.written(1, key) is :absent }
-  prove every key: Key {
-    if agree(key, event, 2) { before.written(2, key) == before.written(2, event) }
-  }
 
   prove after.is_after_visits(before, action.trigger, event, 0)
   visits_complete_event(before, before, after, action.trigger, event)

@@ -255,9 +255,7 @@ proof fn sweeping_keeps_outlooks(before: Pool, after: Pool, swept_depth: Depth, 
     (was, now) = (before.lineage(key), after.lineage(key))
     prove every at in 0..=max_roles { at == swept_depth or was[at] == now[at] }
     if swept_depth <= depth and was[swept_depth] != now[swept_depth] {
-      prove every at in 0..=depth { before_depth(roles, at) == roles_in(key, at, dead) } by {
-        futures.same_roles(before_depth(roles, at), roles_in(key, at, dead))
-      }
+      prove every at in 0..=depth { before_depth(roles, at) == roles_in(key, at, dead) }
 
       prove nearest(was, swept_depth) == swept_depth
       from = before.nearest_written(swept_depth - 1, key)
@@ -270,7 +268,6 @@ proof fn sweeping_keeps_outlooks(before: Pool, after: Pool, swept_depth: Depth, 
         and before_depth(roles, from) == roles_in(key, from, dead)
       prove outlook_of(before.machine(), was, swept_depth, roles) is none
       prove outlook_of(before.machine(), now, swept_depth, roles) is none
-      prove lineage.may_sweep(before.machine(), was, now, swept_depth, roles)
     }
 
     lineage.sweeps_keep_outlooks(before.machine(), was, now, depth, roles)
@@ -346,7 +343,6 @@ proof fn living_family_has_a_future(pool: Pool, key: Key, dead: BitSet) {
       and pool.program.deferral is some(deferral)
       and pool.written(last - 1, key) is :watcher(state) {
     futures.same_roles(roles_in(key, last, dead), 0)
-    futures.same_roles(roles_in(key, last - 1, dead), 0)
     prove pool.program.can_be(last - 1, state)
     futures.no_future_lasts(pool.machine(), state, 0, deferral.trigger)
   }
@@ -395,7 +391,6 @@ pub proof fn Pool.swept_pool_is_clean(self, dead: BitSet, named: BitSet) {
         or every role in 0..depth { not dead.has(key[role]) or named.has(key[role]) })
       and if @status(depth, key) is :watcher(state) { @has_future(depth, key, state, dead) }
   } by {
-    prove @is_tidy(depth, key, dead)
     if @program.deferral is not none { living_family_has_a_future(self, key, dead) }
   }
 }
@@ -470,8 +465,6 @@ pub proof fn Pool.watchers_have_rows(self, table: Combinations) {
   claim every row: Row {
     if @has_watcher_in(table.width(), row) { table.key_of(row) is not none }
   }
-
-  level.states_are_in_rows(@levels[table.width() - 2], table)
 }
 
 pub proof fn Pool.ready_without_rows(

@@ -124,11 +124,6 @@ pub proof fn one_more_listener(
     after.is_after_event(before, [listeners[at]], objects)
   claim after.is_after_event(start, listeners[..at + 1], objects)
   claim identical(before.pools[listeners[at].rule], start.pools[listeners[at].rule])
-
-  prove identical(before.pools[listeners[at].rule], start.pools[listeners[at].rule])
-  prove every done in 0..at {
-    identical(after.pools[listeners[done].rule], before.pools[listeners[done].rule])
-  }
 }
 
 proof fn shut_gate_is_a_shortcut(pools: Pools, listener: Listener, gate: Gate, object: Object) {
@@ -236,8 +231,6 @@ proof fn one_more_user(
   }
 
   claim after.is_after_users(start, at, users[..position + 1], suspects, kept, dead)
-
-  prove not users[..position].has(users[position])
 }
 
 // Whether some slots have gone from the first set to the second.

@@ -74,7 +74,6 @@ proof fn push_keeps_role(
   claim has_chains(before.roll.with_row(added, key), cells, before.width, role, heads)
 
   old_heads = before.heads[role]
-  unfold has_chains(before.roll, before.cells, before.width, role, old_heads)
   chains.push_keeps_chains(
     before.roll,
     each => slot_in(each, role),
@@ -117,7 +116,6 @@ proof fn removal_keeps_role(
   }
 
   old_heads = before.heads[role]
-  unfold has_chains(before.roll, before.cells, before.width, role, old_heads)
   chains.removal_keeps_chains(
     before.roll,
     each => slot_in(each, role),

@@ -1,16 +1,6 @@
 // Writing one code in a word leaves the others alone, which is shown a bit at a time.
 part of states
 
-proof fn same_bits(a: u64, b: u64) {
-  require every k in 0..64 { has_bit(a, k) == has_bit(b, k) }
-  claim a == b
-}
-
-proof fn read_bit(word: u64, width: Int, mask: u64, at: Size, k: Int) {
-  require 1 <= width <= 32, mask == (1 << width) - 1, at < 64, 0 <= k < 64
-  claim has_bit((word >> at) & mask, k) == (k < width and has_bit(word, at + k))
-}
-
 proof fn write_bit(word: u64, width: Int, mask: u64, at: Size, code: u64, k: Int) {
   require 1 <= width <= 32, mask == (1 << width) - 1, at < 64, 0 <= k < 64, code <= mask
   claim has_bit(with_code(word, mask, at, code), k)
@@ -29,11 +19,7 @@ proof fn codes_are_apart(word: u64, width: Int, mask: u64, at: Size, code: u64, 
     if other == at { code } else { (word >> other) & mask },
   )
   prove every k in 0..64 { has_bit(found, k) == has_bit(wanted, k) } by {
-    read_bit(word, width, mask, other, k)
-    read_bit(with_code(word, mask, at, code), width, mask, other, k)
     write_bit(word, width, mask, at, code, k)
     if k < width { write_bit(word, width, mask, at, code, other + k) }
   }
-
-  same_bits(found, wanted)
 }
