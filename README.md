@@ -74,10 +74,14 @@ If a later event could wrongly start a freed watcher again, as for a live plane 
 | heap.stet, links.stet, tracing.stet | Keep the objects and links as bits, in blocks of 64 slots, and find the objects that can be reached |
 | pool.stet and its parts | Make one rule's watchers as events need them, and free them with one look in the table each |
 | singles.stet, level.stet, states.stet | Keep a rule's states and marks |
-| combinations.stet, slot_map.stet | Keep the watchers' objects in rows, chained from each object's slot |
-| pools.stet | Lets rules that watch the same combinations share their rows |
+| combinations.stet, rows.stet, hash_index.stet, chains.stet, slot_map.stet | Keep the watchers' objects in rows, chained from each object's slot |
+| pools.stet and its part | Let rules that watch the same combinations share their rows |
 | alerts.stet | Lists the few watchers that an event such as `use` can affect, so that most events only read a bit |
 | deferred.stet | Keeps watchers that split off together as one note, until something could tell them apart |
+| history.stet | For proofs: what a rule means, in terms of one combination's events |
+| lineage.stet, fidelity.stet, proofs/ | For proofs: what watchers and marks stand for, and why the code keeps to that |
+
+`stet doc FILE --code` prints a file without its proofs.
 
 ## Speed
 An event takes time for each watcher that has its objects, or for none if a bit shows that it does nothing. Rules that start their watchers by the same events share rows, so an event may pass over the other rules' too. A collection takes time for each block of 64 slots, each block that an object links to, each watcher that names a dead object or has run out of future, and each mark of two or more objects. It doesn't look at the other watchers, unless many are being freed.
@@ -85,9 +89,29 @@ An event takes time for each watcher that has its objects, or for none if a bit 
 test/airline.stet runs 60 days of an airline under three rules, with 8 million events, a collection each day, and 1.5 million objects and 4.4 million watchers alive. On one core that takes about 0.6 s and peaks at 78 MB. About half of the time and a third of the memory are the caller's own. To measure it yourself: `stet build test/airline.stet -o tmp/airline && tmp/airline`. test/millions.stet and test/unusual.stet time other loads.
 
 ## What's proved
-- A rule's table is exact. For every state of the rule's machine and every set of dead roles, it says that there's a future if, and only if, some sequence of events that involves no dead role reaches a violation.
-- The search in a trace is exact. Given some roots and links, it finds every object that can be reached, and no other. It's only given the objects that have links. Picking those out, and adding the other objects that are held or that they link to, is only tested.
+These hold for the code as it's built, for any accepted rules and any sequence of calls that return, with Events from the same monitor. The claims are on the methods in watchers.stet.
 
-The rest is only tested: turning a rule into its machine, keeping the holds and links, applying events, and using the table to free watchers. That includes the promise that collection never changes the reports. The tests compare the package, on random rules and histories, with a plain model that runs every combination of objects and frees nothing. They expect the same violations in the same order however often it collects, and exactly the right living objects and number of watchers afterward. On longer histories, with hundreds of objects, they compare every answer with a plain version that has no indexes, alerts or shortcuts.
+- **Collecting never changes what's reported, or its order.** An event returns exactly the violations that each combination's own events call for, each once, sorted by rule and then by the objects' numbers. history.stet defines those violations, and never mentions a collection.
+- **After a collection, the living objects are exactly those that can be reached** from the held ones. Holds and links are counted exactly, and no event changes them, so a watcher keeps nothing alive.
+- **After a collection, every watcher that's left has a route to a violation** on which no event involves one of its dead objects.
+- **A new object is never mistaken for a dead one.** It has a new number, and no watcher, mark or deferred watcher names its slot.
+- **A call that's refused changes nothing.** `observe`, `hold`, `release`, `link` and `unlink` are refused only for a dead object, the wrong number of objects, or a hold or link that isn't there.
 
-Indexes and sums are checked at run time where they aren't proved. The package panics at about 2^32 objects, links between objects that have links, or rows in one table of watchers.
+The first of those rests on these, which are proved too:
+- A rule's table says that there's a future if, and only if, some sequence of events that involves no dead role reaches a violation. The collector reads it with the right dead roles.
+- A freed watcher leaves a mark whenever its combination could otherwise be started again and reported.
+- An event that a gate or an alert skips would have done nothing. A shortcut, or deferring a watcher, leaves the same watchers as the visits would.
+- An event changes nothing for a rule that doesn't have it, and a rule's watchers don't depend on the rules that share its rows.
+
+### Where the proofs stop
+- **They start from each rule's numbered machine.** Turning a rule's text into that, refusing a flawed rule, and matching events and roles by name are only tested.
+- **The counts are only tested:** `watcher_count`, `mark_count` and what `collect` returns. So is dropping each mark and row once it's no longer needed, and giving its slots to new objects.
+- **They don't rule out a panic or an endless loop,** or say anything about time or memory. Indexes and sums are checked at run time where they aren't proved, and so are a few facts such as that a reused row was vacant. The package panics at about 2^32 objects, links between objects that have links, or rows in one table of watchers. An Event from another monitor may panic, or be taken for a different one.
+
+### What's tested
+The tests run random rules and histories through the package, and compare it with two models that run every combination of objects, free nothing, and share only the rules' data types with it. They expect the same violations in the same order, and exactly the right number of watchers after each collection.
+- tests/model.tests lists every combination of seven objects and three roles, and is compared with monitors that collect at different times.
+- tests/large_model.tests takes hundreds of objects and up to eight roles. It follows a history until it has met about 2,000 combinations.
+- tests/plain.tests is the package's design with no indexes, alerts or shortcuts. It follows those long histories to their end, and checks the slots and the number of marks too.
+
+test/importer.sh checks that a program which imports the package is warned of no unproved guard in it. Those warnings cover only the calls that are inlined into the program, and `stet add` still counts the package's other guards.
