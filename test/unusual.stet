@@ -1,30 +1,12 @@
 // Times loads that miss the package's shortcuts, and checks a count from each. A search that's
 // linear where it shouldn't be would make one of these take hours.
 import random
-import watchers { EventRoles, Forbidden, Monitor, Move, Object, Rule }
-
-// The events are named for their roles, so "ab" has the first two.
-fn rule_of(name: Str, roles: Str, moves: [(Str, Str, Str)], forbidden: (Str, Str)) -> Rule {
-  names = Set.of(moves.map(((_, on, _)) => Text(on)) + [Text(forbidden.1)]).keys()
-  Rule {
-    name,
-    roles: letters_of(roles),
-    events: names.map(event => EventRoles { name: event, roles: letters_of(event) }),
-    start: "new",
-    moves: moves.map(((from, on, to)) => Move { from, on, to }),
-    forbidden: [Forbidden { state: forbidden.0, on: forbidden.1 }],
-  }
-}
-
-fn letters_of(text: Str) -> List<Text> { text.char_list().map(letter => "{letter}") }
+import watchers { Monitor, Rule }
+import ./letter_rules { allocate_many, rule_of }
 
 fn stale_pair() -> Rule {
   moves = [("new", "ab", "fresh"), ("fresh", "a", "stale"), ("stale", "ab", "fresh")]
   rule_of("stale pair", "ab", moves, ("stale", "b"))
-}
-
-fn allocate_many(edit monitor: Monitor, count: Size) -> List<Object> {
-  List.filled_by(count, _ => monitor.allocate())
 }
 
 fn many_tiny_monitors() -> Int {
