@@ -1,6 +1,6 @@
 // Checks what the README says about how long calls take. Each time is compared with another from
 // the same run, so the speed of the machine doesn't matter.
-import watchers { Monitor }
+import watchers { Monitor, Object }
 import ./letter_rules { allocate_many, rule_of }
 
 // How many times longer than its yardstick a load may take.
@@ -37,6 +37,73 @@ fn confirming_duties(roster_count: Size) -> Duration {
   })
 }
 
+// A monitor of many groups of objects, which have the same objects in their first few roles. Its
+// rule joins a group's roles one at a time, and then makes whatever other moves it's given.
+type Crowd { monitor: Monitor, roles: Text, shared_objects: List<Object> }
+
+fn joins_of(roles: Str) -> List<Str> {
+  if roles.size == 1 { return [roles] }
+  List.filled_by(roles.size - 1, at => roles[at..at + 2])
+}
+
+fn Crowd.new(
+  roles: Str,
+  shared_count: Size,
+  later_moves: [(Str, Str, Str)],
+  forbidden: (Str, Str),
+) -> Crowd {
+  joins = joins_of(roles)
+  states = ["new"] + joins[..joins.size - 1] + ["joined"]
+  moves = List.filled_by(joins.size, at => (states[at], joins[at], states[at + 1])) + later_moves
+  var monitor = Monitor.new([rule_of("crowd", roles, moves, forbidden)])
+  shared_objects = allocate_many(edit monitor, shared_count)
+  Crowd { monitor, roles, shared_objects }
+}
+
+fn Crowd.send(edit self, event: Str, group: [Object]) {
+  objects = event.bytes.filter_map(letter => group[try @roles.find(letter)])
+  _ = @monitor.observe(@monitor.event(event), objects)
+}
+
+fn Crowd.add_group(edit self) -> ignorable List<Object> {
+  group = @shared_objects + allocate_many(edit @monitor, @roles.size - @shared_objects.size)
+  for join in joins_of(copy @roles) { @send(join, group) }
+  group
+}
+
+fn subsets_of(letters: Str) -> List<Text> {
+  var subsets: List<Text> = [""]
+  for letter in letters.chars { subsets += subsets.map(subset => "{subset}{letter}") }
+  subsets
+}
+
+fn event_among(group_count: Size, roles: Str, shared_count: Size, event: Str) -> Duration {
+  var crowd = Crowd.new(roles, shared_count, [("joined", event, "moved")], ("moved", event))
+  for _ in 0..group_count { crowd.add_group() }
+  best_time(() => {
+    for _ in 0..100 { crowd.send(event, crowd.add_group()) }
+  })
+}
+
+// An event on an object that only one group has takes no longer when there are more groups.
+fn time_events() -> List<Timing> {
+  var timings = List<Timing>()
+  for roles in ["a", "ab", "abc", "abcd"] {
+    for shared_count in 0..roles.size {
+      for involved in subsets_of(roles) {
+        if not roles[shared_count..].bytes.any(letter => involved.has(letter)) { continue }
+        timings.push(Timing {
+          load: "event {involved} of {roles}, with {shared_count} shared",
+          time: event_among(20_000, roles, shared_count, "{involved}1"),
+          yardstick: event_among(0, roles, shared_count, "{involved}1"),
+        })
+      }
+    }
+  }
+
+  timings
+}
+
 fn main() -> u8 {
   timings = [
     Timing {
@@ -44,7 +111,7 @@ fn main() -> u8 {
       time: confirming_duties(20_000),
       yardstick: confirming_duties(200),
     },
-  ]
+  ] + time_events()
 
   too_slow = timings.filter(timing => timing.time > timing.yardstick * leeway)
   for timing in too_slow {
