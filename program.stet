@@ -173,7 +173,7 @@ fn only_role(roles: RoleSet) -> Size? {
   if roles.is_power_of_two() { roles.trailing_zeros() } else { none }
 }
 
-// Returns none if the event has no way to find the families that it could disturb.
+// Returns none if the event has no quick way to find the families that it could disturb.
 fn preparation_for(trigger: Trigger, deferral: Deferral, situations: [Situation]) -> Preparation? {
   claim if result is some(preparation) { preparation.is_enough(trigger, deferral, situations) }
 
@@ -189,7 +189,11 @@ fn preparation_for(trigger: Trigger, deferral: Deferral, situations: [Situation]
   roles = roles_met(trigger, depth)
   if not adds_parents and not disturbs { return :nothing }
   if rules.has_role(roles, deferral.hub_role) { return :write_family }
-  if adds_parents or roles == 0 { none } else { :write_families(roles) }
+
+  // An event with the last role is about one newcomer, but would search all of its objects'
+  // parents.
+  if adds_parents or roles == 0 or trigger.depth() > depth { return none }
+  :write_families(roles)
 }
 
 // Those of the event's roles that a watcher at this depth has met.

@@ -28,6 +28,13 @@ test "duties aren't deferred if an event on the duty alone could move their watc
   expect program_of(rule).deferral is none
 }
 
+test "duties aren't deferred if an event on a plan and a duty could move their watchers" {
+  var rule = stale_duty()
+  rule.events.push(EventRoles { name: "swap", roles: ["plan", "duty"] })
+  rule.moves.push(Move { from: "issued", on: "swap", to: "stale" })
+  expect program_of(rule).deferral is none
+}
+
 test "duties aren't deferred if issuing one also splits watchers off from the plans' own" {
   var rule = stale_duty()
   rule.events.push(EventRoles { name: "file", roles: ["plan"] })
