@@ -37,6 +37,36 @@ fn confirming_duties(roster_count: Size) -> Duration {
   })
 }
 
+// Compares collections that each find one of the objects dead with those that find none.
+fn time_deaths(load: Str, edit monitor: Monitor, take dying: List<Object>) -> Timing {
+  yardstick = best_time(() => {
+    for _ in 0..5 { _ = monitor.collect() }
+  })
+
+  time = best_time(() => {
+    for _ in 0..5 {
+      monitor.release(dying.pop() else panic("there's an object for each collection"))
+      if monitor.collect().watchers == 0 { panic("each death frees a watcher") }
+    }
+  })
+
+  Timing { load, time, yardstick }
+}
+
+fn time_one_duty_ending() -> Timing {
+  moves = [("new", "ab", "assigned"), ("assigned", "bc", "issued"), ("issued", "a", "stale")]
+  var monitor = Monitor.new([rule_of("stale duty", "abc", moves, ("stale", "c"))])
+  (assign, issue) = (monitor.event("ab"), monitor.event("bc"))
+  duties = allocate_many(edit monitor, 200_000)
+  for duty in duties {
+    (plan, roster) = (monitor.allocate(), monitor.allocate())
+    _ = monitor.observe(assign, [plan, roster])
+    _ = monitor.observe(issue, [roster, duty])
+  }
+
+  time_deaths("collect one duty of many", edit monitor, duties)
+}
+
 // A monitor of many groups of objects, which have the same objects in their first few roles. Its
 // rule joins a group's roles one at a time, and then makes whatever other moves it's given.
 type Crowd { monitor: Monitor, roles: Text, shared_objects: List<Object> }
@@ -111,6 +141,7 @@ fn main() -> u8 {
       time: confirming_duties(20_000),
       yardstick: confirming_duties(200),
     },
+    time_one_duty_ending(),
   ] + time_events()
 
   too_slow = timings.filter(timing => timing.time > timing.yardstick * leeway)
