@@ -6,12 +6,15 @@ import ./letter_rules { allocate_many, rule_of }
 // How many times longer than its yardstick a load may take.
 const leeway = 8
 
+const tries = 10
+const collections_per_try = 5
+
 data Timing { load: Text, time: Duration, yardstick: Duration }
 
 // A busy machine makes some tries slower, but seldom all of them.
 fn best_time<E>(work: fn() fails E) -> Duration fails E {
   var best = 24h
-  for _ in 0..10 {
+  for _ in 0..tries {
     start = Clock.monotonic()
     work()
     best = min(best, Clock.monotonic() - start)
@@ -40,11 +43,11 @@ fn confirming_duties(roster_count: Size) -> Duration {
 // Compares collections that each find one of the objects dead with those that find none.
 fn time_deaths(load: Str, edit monitor: Monitor, take dying: List<Object>) -> Timing {
   yardstick = best_time(() => {
-    for _ in 0..5 { _ = monitor.collect() }
+    for _ in 0..collections_per_try { _ = monitor.collect() }
   })
 
   time = best_time(() => {
-    for _ in 0..5 {
+    for _ in 0..collections_per_try {
       monitor.release(dying.pop() else panic("there's an object for each collection"))
       if monitor.collect().watchers == 0 { panic("each death frees a watcher") }
     }
@@ -134,6 +137,50 @@ fn time_events() -> List<Timing> {
   timings
 }
 
+// The first event leads to the state "moved", and the second leads on from there. If the groups
+// have had the first, they may all be on alert for the second. A death in any role frees a watcher.
+fn time_deaths_among(roles: Str, shared_count: Size, first: Str, second: Str) -> List<Timing> {
+  moves = [("joined", first, "moved"), ("moved", second, "last")]
+  var timings = List<Timing>()
+  for has_moved in [false, true] {
+    var crowd = Crowd.new(roles, shared_count, moves, ("last", "{roles}3"))
+    for _ in 0..100_000 {
+      group = crowd.add_group()
+      if has_moved { crowd.send(first, group) }
+    }
+
+    for role in shared_count..roles.size {
+      dying = List.filled_by(tries * collections_per_try, _ => {
+        group = crowd.add_group()
+        if has_moved { crowd.send(first, group) }
+        group[role]
+      })
+
+      load =
+        "collect role {role} of {roles}, with {shared_count} shared and events {first}, {second}"
+      timings.push(time_deaths("{load}, moved: {has_moved}", edit crowd.monitor, dying))
+    }
+  }
+
+  timings
+}
+
+// A collection that frees one group's watchers takes little longer than one that frees nothing.
+fn time_collections() -> List<Timing> {
+  var timings = List<Timing>()
+  for roles in ["a", "ab", "abc"] {
+    for shared_count in 0..roles.size {
+      for first in roles[shared_count..].chars {
+        for second in subsets_of(roles).filter(involved => involved.size <= 1) {
+          timings += time_deaths_among(roles, shared_count, "{first}1", "{second}2")
+        }
+      }
+    }
+  }
+
+  timings
+}
+
 fn main() -> u8 {
   timings = [
     Timing {
@@ -142,7 +189,9 @@ fn main() -> u8 {
       yardstick: confirming_duties(200),
     },
     time_one_duty_ending(),
-  ] + time_events()
+  ]
+    + time_events()
+    + time_collections()
 
   too_slow = timings.filter(timing => timing.time > timing.yardstick * leeway)
   for timing in too_slow {
