@@ -20,7 +20,13 @@ pub type Deferred {
   pub readonly written: BitSet = BitSet.new(),
   // Whether a family has been started since a sweep last left none.
   pub readonly may_have_families: Bool = false,
+  // Each waiting newcomer's hub, by slot. Newcomers tend to die with their hubs, so this is only
+  // kept from the first time that one doesn't.
+  hubs: List<Slot>? = none,
 }
+  claim every hub: Slot, slot: Slot {
+    if @has_child(hub, slot) and @hubs is some(hubs) { hubs.get(slot) == hub }
+  }
   claim every hub: Slot, slot: Slot {
     if @has_child(hub, slot) { @waiting.has(slot) and @may_have_families }
   }
@@ -106,6 +112,7 @@ pub inline fn Deferred.start_family(edit self, hub: Slot, newcomer: Slot, parent
 
   @families.add(hub, Family { parent_count, first: newcomer, last: newcomer })
   @waiting.add(newcomer)
+  if edit @hubs is some(hubs) { note_hub(edit hubs, newcomer, hub) }
   @size += parent_count
   @may_have_families = true
 }
@@ -120,6 +127,15 @@ pub inline fn Deferred.join_family(edit self, hub: Slot, newcomer: Slot) {
   family.add(newcomer)
   @waiting.add(newcomer)
   @size += family.parent_count
+  if edit @hubs is some(hubs) { note_hub(edit hubs, newcomer, hub) }
+}
+
+fn note_hub(edit hubs: List<Slot>, newcomer: Slot, hub: Slot) {
+  claim hubs.get(newcomer) == hub
+  claim every slot, known in old hubs { slot == newcomer or hubs.get(slot) == known }
+
+  hubs.grow_to(Int(newcomer) + 1, 0)
+  hubs[newcomer] = hub
 }
 
 inline fn Family.add(edit self, newcomer: Slot) {
@@ -194,23 +210,44 @@ pub fn Deferred.free_families(edit self, dead_slots: SparseSlots) {
   @may_have_families = not @waiting.is_empty()
 }
 
-// Lists the hubs of the families that have one of these newcomers.
-pub fn Deferred.hubs_with(self, slots: SparseSlots) -> List<Slot> {
+// Lists the hub of each of these slots that's a newcomer. It may build the index of hubs.
+pub fn Deferred.hubs_with(edit self, slots: SparseSlots) -> List<Slot> {
+  claim @has_children_of(old self) and identical(@written, old @written)
   claim every hub: Slot, slot: Slot {
     if @has_child(hub, slot) and slots.has(slot) { result.has(hub) }
   }
 
   if not @waiting.has_any(slots.slots) { return [] }
+  if @hubs is none { @hubs = @index_hubs() }
+  hubs = @hubs else panic("the index has been built")
+  var newcomers = copy slots.slots
+  newcomers.retain_all(@waiting)
+  blocks.list_of(newcomers).map(newcomer => hubs[newcomer])
+}
+
+fn Deferred.index_hubs(self) -> List<Slot> {
+  claim every hub: Slot, slot: Slot {
+    if @has_child(hub, slot) { result.get(slot) == hub }
+  }
+
   var hubs = List<Slot>(), newcomers = List<Slot>()
   all = @families.keys()
   for at, next in all {
     invariant every hub: Slot, slot: Slot {
-      if all[..at].has(hub) and @has_child(hub, slot) and slots.has(slot) { hubs.has(hub) }
+      if all[..at].has(hub) and @has_child(hub, slot) { hubs.get(slot) == hub }
     }
 
     newcomers.clear()
     @families.at(next).list_into(edit newcomers)
-    if newcomers.any(slot => slots.has(slot)) { hubs.push(next) }
+    for done, newcomer in newcomers {
+      invariant every hub: Slot, slot: Slot {
+        if all[..at].has(hub) and @has_child(hub, slot) { hubs.get(slot) == hub }
+      }
+
+      invariant every slot in newcomers[..done] { hubs.get(slot) == next }
+
+      note_hub(edit hubs, newcomer, next)
+    }
   }
 
   hubs
