@@ -13,9 +13,11 @@ pub type Singles {
   pub readonly size: Size = 0,
   marks: BitSet = BitSet.new(),
   pub readonly mark_count: Size = 0,
-  // Every watcher's slot, which is only kept for a rule with an event that goes to them all.
+  // Lists every watcher's slot. It's only kept for a rule with an event that goes to them all.
   pub readonly roll: List<Slot> = [],
   pub readonly keeps_roll: Bool,
+  // The slots that are still on the roll, though their watchers have been freed.
+  lapsed: BitSet = BitSet.new(),
   // The watchers that are in a state with no future.
   finished: BitSet = BitSet.new(),
   pub readonly machine: ProofOnly<Machine>,
@@ -27,8 +29,13 @@ pub type Singles {
   }
   claim is_distinct(@roll)
   claim every slot: Slot {
-    @roll.has(slot) == (@keeps_roll and @states.lookup(slot) is not none)
+    if @states.lookup(slot) is none {
+      @roll.has(slot) == @lapsed.has(slot)
+    } else {
+      @roll.has(slot) == @keeps_roll and not @lapsed.has(slot)
+    }
   }
+  claim @keeps_roll or @roll.is_empty()
   claim every method { @keeps_roll == old @keeps_roll and @machine == old @machine }
 
 pub spec fn Singles.status(self, slot: Slot) -> Status {
@@ -69,7 +76,7 @@ pub inline fn Singles.add(edit self, futures: Futures, slot: Slot, state: State)
 
   @states.add(slot, state)
   @size += 1
-  if @keeps_roll { @roll.push(slot) }
+  if @keeps_roll and not @lapsed.remove(slot) { @roll.push(slot) }
   if not futures.has_future(state, 0) { @finished.add(slot) }
 }
 
@@ -129,7 +136,14 @@ pub fn Singles.sweep(
   @finished.clear()
   if freed.is_empty() { return }
   @size -= freed.count()
-  @roll.retain(slot => not freed.has(slot))
+  if @keeps_roll { @lapsed.add_all(freed) }
+
+  // Reading the whole roll is only worth it once most of it has lapsed.
+  if @roll.size > 2 * @size {
+    @roll.retain(slot => not @lapsed.has(slot))
+    @lapsed.clear()
+  }
+
   @states.remove_all(SparseSlots.new(freed))
 }
 
