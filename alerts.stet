@@ -10,18 +10,31 @@ import ./tracing { Slot }
 pub type Alerts {
   lists: SlotMap<RowList> = SlotMap.new(),
   listed: BitSet = BitSet.new(),
+  // Where each row is among its object's `others`, so that it can be taken out with no search.
+  positions: List<u32> = [],
   slots: ProofOnly<SpecMap<Row, Slot>> = proof_only(SpecMap<Row, Slot>()),
 }
   claim every row: Row { @listed.has(row) == @slots.has(row) }
-  claim every slot: Slot, row: Row { rows_at(@lists, slot).has(row) == (@slots.get(row) == slot) }
-  claim every slot: Slot { is_distinct(rows_at(@lists, slot)) }
+  claim every slot: Slot, row: Row { has_row(@lists, slot, row) == (@slots.get(row) == slot) }
+  claim has_positions(@lists, @positions)
 
 // An object seldom has more than one watcher on alert, so that one takes no allocation.
 type RowList { first: Row, others: Box<List<Row>>? = none }
 
-spec fn rows_at(lists: SlotMap<RowList>, slot: Slot) -> [Row] {
-  list = lists.lookup(slot) else return []
-  if list.others is some(others) { [list.first] + others.value } else { [list.first] }
+spec fn others_at(lists: SlotMap<RowList>, slot: Slot) -> [Row] {
+  if lists.lookup(slot) is some(list) and list.others is some(others) { others.value } else { [] }
+}
+
+spec fn has_row(lists: SlotMap<RowList>, slot: Slot, row: Row) -> Bool {
+  lists.lookup(slot)?.first == row or others_at(lists, slot).has(row)
+}
+
+spec fn has_positions(lists: SlotMap<RowList>, positions: [u32]) -> Bool {
+  every slot: Slot {
+    every at, row in others_at(lists, slot) {
+      positions.get(row) is some(position) and position == at and lists.lookup(slot)?.first != row
+    }
+  }
 }
 
 // The object that the row is on alert for, if any.
@@ -61,28 +74,69 @@ pub fn Alerts.add(edit self, slot: Slot, row: Row) {
   }
 
   if not @listed.add(row) { return }
-  append(edit @lists, slot, row)
+  append(edit @lists, edit @positions, slot, row)
   @slots = proof_only(@slots.with_entry(row, slot))
 }
 
-inline fn append(edit lists: SlotMap<RowList>, slot: Slot, row: Row) {
-  claim rows_at(lists, slot) == rows_at(old lists, slot) + [row]
-  claim every other: Slot {
-    other == slot or identical(lists.lookup(other), (old lists).lookup(other))
+inline fn append(edit lists: SlotMap<RowList>, edit positions: List<u32>, slot: Slot, row: Row) {
+  proved require has_positions(lists, positions)
+    and every owner: Slot { not has_row(lists, owner, row) }
+  claim has_positions(lists, positions) and every owner: Slot, other: Row {
+    has_row(lists, owner, other)
+      == (has_row(old lists, owner, other) or owner == slot and other == row)
   }
 
   if not lists.has(slot) { return lists.add(slot, RowList { first: row }) }
+  positions.grow_to(Int(row) + 1, 0)
   edit list = lists.at(slot)
   if edit list.others is some(others) {
+    positions[row] = u32(others.value.size)
     others.value.push(row)
   } else {
+    positions[row] = 0
     list.others = Box.of([row])
+  }
+}
+
+pub fn Alerts.remove(edit self, slot: Slot, row: Row) {
+  proved require @slot_of(row) == slot
+  claim every other: Row {
+    @slot_of(other) == if other == row { none } else { (old self).slot_of(other) }
+  }
+
+  @listed.remove(row)
+  take_out(edit @lists, edit @positions, slot, row)
+  @slots = proof_only(@slots.without(row))
+}
+
+// The last of the object's rows fills the gap.
+inline fn take_out(edit lists: SlotMap<RowList>, edit positions: [u32], slot: Slot, row: Row) {
+  proved require has_positions(lists, positions) and has_row(lists, slot, row)
+  proved require every owner: Slot, other: Row {
+    owner == slot or not (has_row(lists, owner, other) and has_row(lists, slot, other))
+  }
+
+  claim has_positions(lists, positions) and every owner: Slot, other: Row {
+    has_row(lists, owner, other)
+      == (has_row(old lists, owner, other) and (owner != slot or other != row))
+  }
+
+  edit list = lists.at(slot)
+  if edit list.others is some(others) and others.value.pop() is some(last) {
+    if list.first == row {
+      list.first = last
+    } else if last != row {
+      others.value[positions[row]] = last
+      positions[last] = positions[row]
+    }
+  } else {
+    lists.remove(slot)
   }
 }
 
 // Replaces the list with the object's rows.
 pub inline fn Alerts.find(self, slot: Slot, edit found: List<Row>) {
-  claim found == rows_at(@lists, slot)
+  claim is_distinct(found) and every row: Row { found.has(row) == (@slot_of(row) == slot) }
 
   found.clear()
   if not @lists.has(slot) { return }
@@ -92,7 +146,7 @@ pub inline fn Alerts.find(self, slot: Slot, edit found: List<Row>) {
 }
 
 // Takes each of the object's rows off alert, unless `keep` says otherwise, and lists the kept ones.
-// A watcher that leaves its state stays on alert until then, since finding it would take a search.
+// A watcher that leaves its state stays on alert until then, so that a move needn't find it.
 pub inline fn Alerts.retain(
   edit self,
   slot: Slot,
@@ -120,35 +174,10 @@ pub inline fn Alerts.retain(
     invariant is_distinct(kept)
     invariant every other: Row { kept.has(other) == (all[..at].has(other) and keep(other)) }
     invariant every other: Row {
-      @slots.get(other)
-        == if all[..at].has(other) and not keep(other) { none } else { (old @slots).get(other) }
+      @slot_of(other)
+        == if all[..at].has(other) and not keep(other) { none } else { (old self).slot_of(other) }
     }
 
-    invariant every other: Row { @listed.has(other) == @slots.has(other) }
-
-    if keep(row) {
-      kept.push(row)
-    } else {
-      @listed.remove(row)
-      @slots = proof_only(@slots.without(row))
-    }
-  }
-
-  replace_rows(edit @lists, slot, kept)
-}
-
-fn replace_rows(edit lists: SlotMap<RowList>, slot: Slot, rows: [Row]) {
-  claim rows_at(lists, slot) == rows
-  claim every other: Slot {
-    other == slot or identical(lists.lookup(other), (old lists).lookup(other))
-  }
-
-  if rows.is_empty() {
-    lists.remove(slot)
-  } else {
-    lists.set(slot, RowList {
-      first: rows[0],
-      others: if rows.size == 1 { none } else { Box.of(copy rows[1..]) },
-    })
+    if keep(row) { kept.push(row) } else { @remove(slot, row) }
   }
 }

@@ -152,11 +152,6 @@ inline fn keep_wanted(
   proved require has_alerts(alerts, role, table, states, on_entry)
   claim has_alerts(alerts, role, table, states, on_entry) and is_distinct(kept)
   claim every row: Row { kept.has(row) == (alerts.slot_of(row) == slot) }
-  claim every row: Row {
-    if alerts.slot_of(row) is some(own) {
-      (old alerts).slot_of(row) == own and (own != slot or states.of(row) is not none)
-    }
-  }
 
   alerts.retain(slot, edit kept, row => is_wanted(states, on_entry, row, role))
   for row in kept { table.prefetch(row) }
@@ -264,7 +259,7 @@ pub fn Level.end_sweep(edit self, table: Combinations, rows: [Row]) {
   claim every row in rows { @state_of(row) is not none or @can_do_without(row) }
 
   for role in 0..@alerts.size {
-    drop_freed(edit @alerts[role], role, table, @states, @on_entry, rows)
+    drop_freed(edit @alerts[role], role, table, @states, proof_only(@on_entry), rows)
   }
 }
 
@@ -273,20 +268,19 @@ fn drop_freed(
   role: Size,
   table: Combinations,
   states: States,
-  on_entry: [Entry],
+  on_entry: ProofOnly<List<Entry>>,
   rows: [Row],
 ) {
   proved require role < table.width() and has_alerts(alerts, role, table, states, on_entry)
   claim has_alerts(alerts, role, table, states, on_entry) and has_no_freed(alerts, states, rows)
 
   if alerts.is_empty() { return }
-  var kept = List<Row>()
   for at, row in rows {
     invariant has_alerts(alerts, role, table, states, on_entry)
       and has_no_freed(alerts, states, rows[..at])
 
     if alerts.is_listed(row) and states.get(row) is none {
-      keep_wanted(edit alerts, role, table.slot(row, role), table, states, on_entry, edit kept)
+      alerts.remove(table.slot(row, role), row)
     }
   }
 }
