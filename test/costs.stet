@@ -1,6 +1,6 @@
 // Checks what the README says about how long calls take. Each time is compared with another from
 // the same run, so the speed of the machine doesn't matter.
-import watchers { Monitor, Object }
+import watchers { Monitor, Move, Object, Rule }
 import ./letter_rules { allocate_many, rule_of }
 
 // How many times longer than its yardstick a load may take.
@@ -181,6 +181,26 @@ fn time_collections() -> List<Timing> {
   timings
 }
 
+fn preparing(rule: Rule) -> Duration {
+  best_time(() => { _ = Monitor.new([rule]) })
+}
+
+// A plane has a limited number of flights left, and each state is how many. The list of moves
+// starts from the last flight.
+fn countdown(limit: Size) -> Rule {
+  moves = List.filled_by(limit, left => Move { from: "{left + 1}", on: "a", to: "{left}" })
+  Rule { ..rule_of("worn out", "a", [], ("0", "a")), start: "{limit}", moves }
+}
+
+fn time_countdown() -> Timing {
+  rule = countdown(10_000)
+  Timing {
+    load: "prepare a countdown",
+    time: preparing(rule),
+    yardstick: preparing(Rule { ..rule, moves: rule.moves.reversed() }),
+  }
+}
+
 fn main() -> u8 {
   timings = [
     Timing {
@@ -189,6 +209,7 @@ fn main() -> u8 {
       yardstick: confirming_duties(200),
     },
     time_one_duty_ending(),
+    time_countdown(),
   ]
     + time_events()
     + time_collections()
