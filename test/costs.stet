@@ -1,5 +1,6 @@
 // Checks what the README says about how long calls take. Each time is compared with another from
 // the same run, so the speed of the machine doesn't matter.
+import random
 import watchers { Monitor, Move, Object, Rule }
 import ./letter_rules { allocate_many, rule_of }
 
@@ -201,6 +202,29 @@ fn time_countdown() -> Timing {
   }
 }
 
+// Each state leads to the next by one event, and to an earlier one by another. The moves are in a
+// random order.
+fn maze(state_count: Size, seed: Int) -> Rule {
+  var rng = random.new(seed), moves = List<Move>()
+  for state in 0..state_count {
+    moves.push(Move { from: "{state}", on: "ab", to: "{state + 1}" })
+    moves.push(Move { from: "{state + 1}", on: "b", to: "{rng.below(state + 1)}" })
+  }
+
+  rng.shuffle(edit moves)
+  rule = rule_of("maze", "ab", [("0", "ab", "1"), ("1", "b", "0")], ("{state_count}", "ab"))
+  Rule { ..rule, start: "0", moves }
+}
+
+// A rule takes time in proportion to its states, however they're listed.
+fn time_rules() -> List<Timing> {
+  List.filled_by(3, seed => Timing {
+    load: "prepare maze {seed}",
+    time: preparing(maze(12_800, seed)),
+    yardstick: preparing(maze(100, seed)) * 128,
+  })
+}
+
 fn main() -> u8 {
   timings = [
     Timing {
@@ -213,6 +237,7 @@ fn main() -> u8 {
   ]
     + time_events()
     + time_collections()
+    + time_rules()
 
   too_slow = timings.filter(timing => timing.time > timing.yardstick * leeway)
   for timing in too_slow {
