@@ -3,6 +3,7 @@
 part proofs/futures
 
 import ./rules { Depth, Machine, RoleSet, State, Trigger }
+import ./tracing { Link }
 
 // There's a row for each set of dead roles, and a column for each state.
 pub type Futures { rows: List<List<Bool>>, pub readonly machine: ProofOnly<Machine> }
@@ -34,48 +35,59 @@ pub fn Futures.has_future(self, state: State, dead: RoleSet) -> Bool {
   @rows[dead][state]
 }
 
-// Spreads backward from the violations, along the events that can still occur.
 fn work_out_row(machine: Machine, dead: RoleSet) -> List<Bool> {
   claim result.size == machine.state_count
   claim every state, has_future in result { has_future == can_violate(machine, state, dead) }
 
-  var row = List.filled(machine.state_count, false)
-  loop {
-    decreases row.count(has_future => not has_future)
+  goals = List.filled_by(machine.state_count, state => {
+    machine.triggers.any(
+      trigger => (trigger.roles & dead) == 0 and trigger.steps[state].is_violation
+    )
+  })
 
-    var has_grown = false
-
-    // Rules tend to list their states from first to last, so this order needs the fewest passes.
-    for state in reverse 0..row.size {
-      invariant has_grown or every done in state..row.size { is_settled(machine, row, done, dead) }
-
-      if not row[state] and leads_on(machine, row, state, dead) {
-        prove can_violate(machine, state, dead) by { a_route_exists(machine, row, state, dead) }
-        row[state] = true
-        has_grown = true
-      }
-    }
-
-    if not has_grown {
-      prove every state in 0..row.size {
-        every route: Route {
-          if is_route_to_violation(machine, state, dead, route.events) { row[state] }
-        }
-      } by {
-        no_route_is_missed(machine, row, state, dead, route.events)
-      }
-
-      return row
-    }
-  }
+  row = states_leading_to(goals, machine, dead)
+  proof row_is_exact(machine, goals, row, dead)
+  row
 }
 
-// Whether an event that can still occur is a violation, or moves to a state that's set in the row.
-fn leads_on(machine: Machine, row: [Bool], state: Size, dead: RoleSet) -> Bool {
-  machine.triggers.any(trigger => {
-    step = trigger.steps[state]
-    (trigger.roles & dead) == 0 and (step.is_violation or row[step.next])
-  })
+// Spreads backward from the goals, along the events that can still occur. It takes and returns a
+// flag for each state.
+fn states_leading_to(goals: [Bool], machine: Machine, dead: RoleSet) -> List<Bool> {
+  proved require goals.size == machine.state_count
+  claim is_least_closed(result, goals, machine, dead)
+
+  links = moves_backward(machine, dead)
+  prove every states: [Bool] {
+    tracing.is_closed(states, goals, links) == is_closed(states, goals, machine, dead)
+  }
+
+  tracing.reachable(goals, links)
+}
+
+fn moves_backward(machine: Machine, dead: RoleSet) -> List<Link> {
+  claim every link: Link { result.has(link) == is_move(link, machine.triggers, dead) }
+
+  var links = List<Link>()
+  for at, trigger in machine.triggers {
+    invariant every link: Link {
+      links.has(link) == is_move(link, machine.triggers[..at], dead)
+    }
+
+    if (trigger.roles & dead) != 0 { continue }
+    for state, step in trigger.steps {
+      invariant every link: Link {
+        links.has(link)
+          == (is_move(link, machine.triggers[..at], dead)
+            or link.to < state
+              and link.from != link.to
+              and trigger.steps[link.to].next == link.from)
+      }
+
+      if step.next != state { links.push(Link { from: step.next, to: u32(state) }) }
+    }
+  }
+
+  links
 }
 
 // Each event is given by its trigger's position.

@@ -82,7 +82,7 @@ spec fn is_last_before(links: [Link], slot: Int, end: Int, entry: Int) -> Bool {
     and every at in entry..end { links[at].from != slot }
 }
 
-spec fn includes(larger: [Bool], smaller: [Bool]) -> Bool {
+pub spec fn includes(larger: [Bool], smaller: [Bool]) -> Bool {
   larger.size == smaller.size and every slot, is_set in smaller {
     if is_set { larger[slot] }
   }
