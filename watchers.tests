@@ -176,6 +176,45 @@ test "a freed watcher isn't started again by a parent that has the same dead obj
   expect monitor.mark_count() == 0
 }
 
+test "a mark goes when the object that could restart it dies, though its parent has a future" {
+  // A plan isn't canceled while one of its duties is open, or canceled twice.
+  rule = Rule {
+    name: "canceled plan",
+    roles: ["plan", "roster", "duty"],
+    events: [
+      EventRoles { name: "assign", roles: ["plan", "roster"] },
+      EventRoles { name: "issue", roles: ["roster", "duty"] },
+      EventRoles { name: "close", roles: ["duty"] },
+      EventRoles { name: "cancel", roles: ["plan"] },
+    ],
+    start: "unassigned",
+    moves: [
+      Move { from: "unassigned", on: "assign", to: "assigned" },
+      Move { from: "assigned", on: "issue", to: "open" },
+      Move { from: "open", on: "close", to: "closed" },
+      Move { from: "assigned", on: "cancel", to: "canceled" },
+    ],
+    forbidden: [
+      Forbidden { state: "open", on: "cancel" },
+      Forbidden { state: "canceled", on: "cancel" },
+    ],
+  }
+
+  var (monitor, plan, roster) = assigned(rule)
+  duty = monitor.allocate()
+  monitor.send_allowed("issue", [roster, duty])
+  monitor.send_allowed("close", [duty])
+  expect monitor.collect() == Freed { objects: 0, watchers: 1 }
+  expect monitor.mark_count() == 1
+
+  // Only the roster could issue the duty again.
+  monitor.release(roster)
+  expect monitor.collect() == Freed { objects: 1, watchers: 0 }
+  expect monitor.mark_count() == 0
+  monitor.send_allowed("cancel", [plan])
+  expect monitor.send("cancel", [plan]) == ["canceled plan: [#0, #1]"]
+}
+
 test "a roster that outlives many plans leaves nothing piled up" {
   var monitor = Monitor.new([stale_roster(), stale_duty()])
   (roster, duty) = (monitor.allocate(), monitor.allocate())
