@@ -136,10 +136,30 @@ fn dead_roles(objects: [Int], alive: Set<Int>) -> RoleSet {
 fn Pool.needs_mark(self, objects: [Int], dead: RoleSet) -> Bool {
   for depth in reverse 0..objects.size {
     if (dead >> depth) != 0 or @marks.has(objects[..depth]) { return false }
-    if @watchers.get(objects[..depth]) is some(state) { return @futures.has_future(state, dead) }
+    if @watchers.get(objects[..depth]) is some(state) {
+      return @can_report(state, dead, objects.size)
+    }
   }
 
   panic("the root is an ancestor of every combination")
+}
+
+// Tries every sequence of events that can still occur, for one that leads a watcher in this state
+// to meet at least this many roles, and to be reported then or later. It uses none of the tables.
+fn Pool.can_report(self, start: State, dead: RoleSet, depth: Int) -> Bool {
+  var found: List<(State, Bool)> = [(start, false)], at = 0
+  while found.get(at) is some((state, was_deep)) {
+    for trigger in @machine.triggers {
+      if (trigger.roles & dead) != 0 or not trigger.affects(state) { continue }
+      is_deep = was_deep or trigger.depth() >= depth
+      if is_deep and trigger.steps[state].is_violation { return true }
+      found.push_unique((trigger.steps[state].next, is_deep))
+    }
+
+    at += 1
+  }
+
+  false
 }
 
 pub fn PlainMonitor.watcher_count(self) -> Int { @pools.sum(pool => pool.watchers.size - 1) }
