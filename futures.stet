@@ -1,17 +1,23 @@
-// The table that's prepared from each rule. It says whether a watcher can still reach a violation,
-// given its state and the roles whose objects have died.
-part proofs/futures
+// The tables that are prepared from each rule. They say whether a watcher can still reach a
+// violation, and whether one that splits off from it can, given its state and its dead roles.
+part proofs/futures, proofs/restarts
 
 import ./rules { Depth, Machine, RoleSet, State, Trigger }
 import ./tracing { Link }
 
 // There's a row for each set of dead roles, and a column for each state.
-pub type Futures { rows: List<List<Bool>>, pub readonly machine: ProofOnly<Machine> }
+pub type Futures {
+  rows: List<List<Bool>>,
+  // There's a table for each depth from 1. A watcher above that depth can't have its last role.
+  restarts: List<List<List<Bool>>>,
+  pub readonly machine: ProofOnly<Machine>,
+}
   claim @rows.size == 1 << @machine.role_count
   claim every dead, row in @rows {
     row.size == @machine.state_count
       and every state, has_future in row { has_future == can_violate(@machine, state, u8(dead)) }
   }
+  claim every last_role, table in @restarts { are_restarts(table, @machine, last_role + 1) }
 
 pub fn Futures.new(machine: Machine) -> Futures {
   claim result.machine == machine
@@ -26,13 +32,27 @@ pub fn Futures.new(machine: Machine) -> Futures {
   }
 
   rows = List.filled_by(1 << machine.role_count, dead => work_out_row(machine, u8(dead)))
-  Futures { rows, machine: proof_only(machine) }
+  restarts = List.filled_by(max(machine.role_count, 1), last_role => {
+    List.filled_by(
+      1 << last_role,
+      dead => work_out_restarts(machine, u8(dead), last_role + 1, rows[dead]),
+    )
+  })
+
+  Futures { rows, restarts, machine: proof_only(machine) }
 }
 
 pub fn Futures.has_future(self, state: State, dead: RoleSet) -> Bool {
   claim result == can_violate(@machine, state, dead)
 
   @rows[dead][state]
+}
+
+// Whether a watcher above this depth can split one off, at the depth or deeper, that's reported.
+pub fn Futures.has_restart(self, state: State, dead: RoleSet, depth: Depth) -> Bool {
+  claim result == can_restart(@machine, state, dead, depth)
+
+  @restarts[depth - 1][dead][state]
 }
 
 fn work_out_row(machine: Machine, dead: RoleSet) -> List<Bool> {
@@ -47,6 +67,31 @@ fn work_out_row(machine: Machine, dead: RoleSet) -> List<Bool> {
 
   row = states_leading_to(goals, machine, dead)
   proof row_is_exact(machine, goals, row, dead)
+  row
+}
+
+fn work_out_restarts(
+  machine: Machine,
+  dead: RoleSet,
+  depth: Depth,
+  has_future: [Bool],
+) -> List<Bool> {
+  proved require has_future.size == machine.state_count
+    and every state, is_set in has_future { is_set == can_violate(machine, state, dead) }
+  claim result.size == machine.state_count
+  claim every state, is_set in result { is_set == can_restart(machine, state, dead, depth) }
+
+  goals = List.filled_by(machine.state_count, state => {
+    machine.triggers.any(trigger => {
+      step = trigger.steps[state]
+      (trigger.roles & dead) == 0
+        and trigger.depth() >= depth
+        and (step.is_violation or step.next != state and has_future[step.next])
+    })
+  })
+
+  row = states_leading_to(goals, machine, dead)
+  proof restarts_are_exact(machine, goals, row, dead, depth)
   row
 }
 

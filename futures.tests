@@ -34,3 +34,9 @@ test "a route may lead back through earlier states" {
 test "a rule that forbids nothing has no future" {
   expect row_of(Rule { ..stale_roster(), forbidden: [] }, 0) == [false, false, false]
 }
+
+test "a pair's watcher can't be restarted once its plan is dead" {
+  futures = Futures.new(rules.compile(stale_roster()))
+  expect futures.has_restart(rules.start_state, 0, 2)
+  expect not futures.has_restart(rules.start_state, plan, 2)
+}

@@ -4,7 +4,7 @@
 // *run* is the state that its events have led to. Its *outlook* is that run, if that could still
 // report the combination. Events act on a lineage as they do on its outlook, and a collection
 // changes no outlook.
-import ./futures { can_violate }
+import ./futures { can_restart, can_violate }
 import ./rules { Machine, RoleSet, State, Step, Trigger, max_roles }
 
 // What's kept for a combination.
@@ -73,16 +73,22 @@ pub spec fn before_depth(roles: RoleSet, depth: Int) -> RoleSet {
   if depth >= max_roles { roles } else if depth <= 0 { 0 } else { roles & u8((1 << depth) - 1) }
 }
 
-// Whether the run has a route to a violation that needs no event on a dead object.
-pub spec fn Run.has_future(self, machine: Machine, dead: RoleSet) -> Bool {
-  can_violate(machine, @state, before_depth(dead, @depth))
+// Whether the run has a route that needs no event on a dead object, to a violation that lists at
+// least this many roles.
+pub spec fn Run.has_future(self, machine: Machine, dead: RoleSet, depth: Int) -> Bool {
+  own = before_depth(dead, @depth)
+  if @depth >= depth {
+    can_violate(machine, @state, own)
+  } else {
+    can_restart(machine, @state, own, depth)
+  }
 }
 
 // A run can't report the combination if it has no future, or has yet to meet an object that's dead.
 pub spec fn outlook(machine: Machine, found: Run?, depth: Int, dead: RoleSet) -> Run? {
   run = try found
   can_meet = every role in run.depth..depth { not has_bit(dead, role) }
-  if can_meet and run.has_future(machine, dead) { run } else { none }
+  if can_meet and run.has_future(machine, dead, depth) { run } else { none }
 }
 
 pub spec fn outlook_of(machine: Machine, lineage: [Status], depth: Int, dead: RoleSet) -> Run? {
@@ -120,6 +126,8 @@ pub proof fn sweeps_keep_outlooks(
 
   if depth > 0 {
     sweeps_keep_outlooks(machine, before, after, depth - 1, dead)
+    outlooks_extend(machine, run_of(before, depth - 1), depth - 1, dead, depth, dead)
+    outlooks_extend(machine, run_of(after, depth - 1), depth - 1, dead, depth, dead)
   }
 }
 
@@ -145,6 +153,14 @@ pub proof fn deaths_narrow_outlooks(
       before_depth(dead, run.depth),
       before_depth(more, run.depth),
     )
+    futures.restarts_narrow(
+      machine,
+      run.state,
+      before_depth(dead, run.depth),
+      depth,
+      before_depth(more, run.depth),
+      depth,
+    )
   }
 }
 
@@ -167,6 +183,8 @@ pub proof fn events_follow_outlooks(
   if run.step(trigger) is not none {
     futures.same_roles(own, before_depth(dead, run.after(trigger).depth))
     futures.no_future_lasts(machine, run.state, own, trigger)
+    futures.no_restart_lasts(machine, run.state, own, depth, trigger)
+    futures.restarts_need_a_future(machine, run.state, own, depth)
   }
 }
 
@@ -178,7 +196,7 @@ pub proof fn events_move_runs(before: [Status], after: [Status], trigger: Trigge
     == if run_of(before, depth) is some(run) { run.after(trigger) } else { none }
 }
 
-// A run has the same outlook for a longer combination, unless one of the added objects is dead.
+// A run's outlook for a longer combination follows from its outlook for the shorter one.
 pub proof fn outlooks_extend(
   machine: Machine,
   found: Run?,
@@ -190,13 +208,12 @@ pub proof fn outlooks_extend(
   require depth <= deeper, if found is some(run) { run.depth <= depth }
   require every role in 0..max_roles { role >= depth or has_bit(dead, role) == has_bit(more, role) }
   claim outlook(machine, found, deeper, more)
-    == if any role in depth..deeper { has_bit(more, role) } {
-      none
-    } else {
-      outlook(machine, found, depth, dead)
-    }
+    == outlook(machine, outlook(machine, found, depth, dead), deeper, more)
 
   if found is some(run) {
-    futures.same_roles(before_depth(dead, run.depth), before_depth(more, run.depth))
+    own = before_depth(dead, run.depth)
+    futures.same_roles(own, before_depth(more, run.depth))
+    futures.restarts_narrow(machine, run.state, own, depth, own, deeper)
+    futures.restarts_need_a_future(machine, run.state, own, deeper)
   }
 }

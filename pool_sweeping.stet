@@ -249,7 +249,7 @@ fn Pool.needs_mark(
     match @find_status(edit tables, above, key) {
       :absent => {}
       :mark => return false
-      :watcher(state) => return futures.has_future(state, dead_roles)
+      :watcher(state) => return futures.has_restart(state, dead_roles, depth)
     }
   }
 

@@ -74,7 +74,7 @@ pub data Trigger {
 
 // The triggers are in the order of the rule's events.
 pub data Machine { role_count: Depth, state_count: Size, triggers: List<Trigger> }
-  where state_count > 0 and every trigger in triggers {
+  where 0 < state_count <= 1 << 32 and every trigger in triggers {
     trigger.roles < 1 << role_count
       and trigger.steps.size == state_count
       and every step in trigger.steps { step.next < state_count }

@@ -2,7 +2,7 @@
 import bitset { BitSet }
 import ./blocks { SparseSlots }
 import ./chains { is_distinct }
-import ./futures { Futures, can_violate, deaths_add_no_routes }
+import ./futures { Futures, can_restart, can_violate, deaths_add_no_routes }
 import ./lineage { Status }
 import ./rules { Machine, State }
 import ./slot_map { SlotMap }
@@ -125,7 +125,7 @@ pub fn Singles.sweep(
   }
 
   // A forgotten object falls back to the root, and can only split off again while it lives.
-  if futures.has_future(root, 0) {
+  if futures.has_restart(root, 0, 1) {
     @marks.add_all(@finished)
     @marks.remove_all(dead.slots)
   } else {
@@ -154,5 +154,5 @@ pub spec fn swept(status: Status, machine: Machine, root: State, is_dead: Bool) 
     return status
   }
 
-  if not is_dead and can_violate(machine, root, 0) { :mark } else { :absent }
+  if not is_dead and can_restart(machine, root, 0, 1) { :mark } else { :absent }
 }

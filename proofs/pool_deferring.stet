@@ -169,6 +169,10 @@ proof fn freeing_families_keeps_outlooks(
     prove before.is_settled(deferral, key, dead)
       and before.nearest_written(last - 1, key) == last - 1
     unfold before.calls_for_mark(last, key, dead)
+    if before.written(last - 1, key) is :watcher(parent) {
+      futures.restarts_need_a_future(before.machine(), parent, roles_in(key, last - 1, dead), last)
+    }
+
     if before.child_state(key) is some(child) {
       futures.deaths_add_no_routes(
         before.machine(),

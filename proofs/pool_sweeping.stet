@@ -32,7 +32,7 @@ spec fn Pool.calls_for_mark(self, depth: Int, key: Key, dead: BitSet) -> Bool {
 
   from = @nearest_written(depth - 1, key)
   @written(from, key) is :watcher(state)
-    and @has_future(from, key, state, dead)
+    and can_restart(@machine(), state, roles_in(key, from, dead), depth)
     and every role in from..min(depth, max_roles) { not dead.has(key[role]) }
 }
 
