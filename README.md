@@ -45,7 +45,7 @@ There's a longer example in demo/: `stet build demo/main.stet -o tmp/demo && tmp
 
 ## Rules
 Every combination of objects for a rule's roles begins in the start state. An event applies to each combination that has the event's objects in those roles. It's a violation if it's forbidden in that combination's state, and then it takes its move, if it has one.
-- Any state machine will do, with loops and branches. An event may involve any of the roles or none, and the role `"_"` ignores an object. Rules share an event by using the same name.
+- The state machine can have loops, branches and any number of states. An event may involve any of the roles or none, and the role `"_"` ignores an object. Rules share an event by using the same name.
 - A rule has up to eight roles, **listed in the order that events introduce them**. No one event has to have them all: `assign(plan, roster)` and then `issue(roster, duty)` make a watcher of all three.
 - `Monitor.new` refuses a rule that can meet its roles out of order, has two moves for one state and event, or has a name that's unknown or a state that can't be reached.
 
@@ -61,15 +61,15 @@ Every combination of objects for a rule's roles begins in the start state. An ev
 | `is_alive(object)` | Says whether an object is still uncollected. |
 | `object_count()`, `watcher_count()`, `mark_count()` | Say what the monitor is keeping. |
 
-Nothing is collected until you call `collect`. **By then, hold or link every object that you'll use again,** since a call on a collected object fails. Use Objects and Events only with the monitor that made them.
+Nothing is collected until you call `collect`. **By then, hold or link every object that you'll use again,** since a call on a collected object fails. **Use Objects and Events only with the monitor that made them.** Another monitor may take them for different ones without warning, or panic.
 
-If a later event could wrongly start a freed watcher again, as for a live plane that's certified for good, the watcher leaves a *mark*. That gets no events, and goes once the objects that could restart it die. The rule above never needs one.
+If a later event could wrongly start a freed watcher again, as for a live plane that's certified for good, the watcher leaves a *mark*. That gets no events, and goes at the first collection after which no events could restart it and lead it to a violation, as when the plane dies. The rule above never needs one.
 
 ## How it works
 | File | Its job |
 |-|-|
 | rules.stet | Checks a rule, and numbers its states |
-| futures.stet | Prepares the rule's table, which says for each state and set of dead roles whether a violation can still be reached |
+| futures.stet | Prepares the rule's tables, which say for each state and set of dead roles whether a violation can still be reached, and whether a freed watcher could be started again |
 | program.stet | Works out in advance which watchers each event can affect, and which shortcuts it can take |
 | heap.stet, links.stet, tracing.stet | Keep the objects and links as bits, in blocks of 64 slots, and find the objects that can be reached |
 | pool.stet and its parts | Make one rule's watchers as events need them, and free them with one look in the table each |
@@ -84,12 +84,15 @@ If a later event could wrongly start a freed watcher again, as for a live plane 
 `stet doc FILE --code` prints a file without its proofs.
 
 ## Speed
-An event takes time for each watcher that has its objects, or for none if a bit shows that it does nothing. Rules that start their watchers by the same events share rows, so an event may pass over the other rules' too. A collection takes time for each block of 64 slots, each block that an object links to, each watcher that names a dead object or has run out of future, and each mark of two or more objects. It doesn't look at the other watchers, unless many are being freed.
+- An event takes time for each watcher that has its objects, or for none if a bit shows that it does nothing. Rules that start their watchers by the same events share rows, so an event may pass over the other rules' too.
+- If an event can affect watchers that haven't met some of its roles, it finds them by the roles that they have met. **If they've met none, it passes over them all,** whatever their states. That's so for an event with no objects, and for one that brings in a new role alone.
+- A collection takes time for each block of 64 slots, each block that an object links to, each watcher that names a dead object or has run out of future, and each mark of two or more objects. It doesn't look at the other watchers, unless many are being freed.
+- Deferring only puts work off. An event or a collection may have to write the rows of a whole family, such as all of a roster's plans with all of its duties, and the first duty to die before its roster has every family indexed. Each is done once.
 
-test/airline.stet runs 60 days of an airline under three rules, with 8 million events, a collection each day, and 1.5 million objects and 4.4 million watchers alive. On one core that takes about 0.6 s and peaks at 78 MB. About half of the time and a third of the memory are the caller's own. To measure it yourself: `stet build test/airline.stet -o tmp/airline && tmp/airline`. test/millions.stet and test/unusual.stet time other loads.
+test/airline.stet runs 60 days of an airline under three rules, with 8 million events, a collection each day, and 1.5 million objects and 4.4 million watchers alive. On one core that takes about 0.6 s and peaks at 78 MB. About half of the time and a third of the memory are the caller's own. To measure it yourself: `stet build test/airline.stet -o tmp/airline && tmp/airline`. test/millions.stet and test/unusual.stet time other loads. test/costs.stet checks, for many shapes of rule, that bystanders don't slow an event or a collection, and that preparing a rule takes time in proportion to its states.
 
 ## What's proved
-These hold for the code as it's built, for any accepted rules and any sequence of calls that return, with Events from the same monitor. The claims are on the methods in watchers.stet.
+These hold for the code as it's built, for any accepted rules and any sequence of calls that return, with Objects and Events from the same monitor. The claims are on the methods in watchers.stet.
 
 - **Collecting never changes what's reported, or its order.** An event returns exactly the violations that each combination's own events call for, each once, sorted by rule and then by the objects' numbers. history.stet defines those violations, and never mentions a collection.
 - **After a collection, the living objects are exactly those that can be reached** from the held ones. Holds and links are counted exactly, and no event changes them, so a watcher keeps nothing alive.
@@ -106,12 +109,12 @@ The first of those rests on these, which are proved too:
 ### Where the proofs stop
 - **They start from each rule's numbered machine.** Turning a rule's text into that, refusing a flawed rule, and matching events and roles by name are only tested.
 - **The counts are only tested:** `watcher_count`, `mark_count` and what `collect` returns. So is dropping each mark and row once it's no longer needed, and giving its slots to new objects.
-- **They don't rule out a panic or an endless loop,** or say anything about time or memory. Indexes and sums are checked at run time where they aren't proved, and so are a few facts such as that a reused row was vacant. The package panics at about 2^32 objects, links between objects that have links, or rows in one table of watchers. An Event from another monitor may panic, or be taken for a different one.
+- **They don't rule out a panic or an endless loop,** or say anything about time or memory. Indexes and sums are checked at run time where they aren't proved, and so are a few facts such as that a reused row was vacant. The package panics at about 2^32 objects, links between objects that have links, or rows in one table of watchers.
 
 ### What's tested
 The tests run random rules and histories through the package, and compare it with two models that run every combination of objects, free nothing, and share only the rules' data types with it. They expect the same violations in the same order, and exactly the right number of watchers after each collection.
 - tests/model.tests lists every combination of seven objects and three roles, and is compared with monitors that collect at different times.
 - tests/large_model.tests takes hundreds of objects and up to eight roles. It follows a history until it has met about 2,000 combinations.
-- tests/plain.tests is the package's design with no indexes, alerts or shortcuts. It follows those long histories to their end, and checks the slots and the number of marks too.
+- tests/plain.tests is the package's design with no indexes, alerts or shortcuts. It follows those long histories to their end, and checks the slots too. It decides which marks are needed by its own search of each rule's moves, and expects exactly that many.
 
 test/importer.sh checks that a program which imports the package is warned of no unproved guard in it. Those warnings cover only the calls that are inlined into the program, and `stet add` still counts the package's other guards.
