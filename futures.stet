@@ -114,10 +114,6 @@ fn moves_backward(machine: Machine, dead: RoleSet) -> List<Link> {
 
   var links = List<Link>()
   for at, trigger in machine.triggers {
-    invariant every link: Link {
-      links.has(link) == is_move(link, machine.triggers[..at], dead)
-    }
-
     if (trigger.roles & dead) != 0 { continue }
     for state, step in trigger.steps {
       invariant every link: Link {

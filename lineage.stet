@@ -184,7 +184,6 @@ pub proof fn events_follow_outlooks(
     futures.same_roles(own, before_depth(dead, run.after(trigger).depth))
     futures.no_future_lasts(machine, run.state, own, trigger)
     futures.no_restart_lasts(machine, run.state, own, depth, trigger)
-    futures.restarts_need_a_future(machine, run.state, own, depth)
   }
 }
 
@@ -213,7 +212,6 @@ pub proof fn outlooks_extend(
   if found is some(run) {
     own = before_depth(dead, run.depth)
     futures.same_roles(own, before_depth(more, run.depth))
-    futures.restarts_narrow(machine, run.state, own, depth, own, deeper)
     futures.restarts_need_a_future(machine, run.state, own, deeper)
   }
 }

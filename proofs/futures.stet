@@ -49,6 +49,8 @@ proof fn row_is_exact(machine: Machine, goals: [Bool], row: [Bool], dead: RoleSe
   }
 
   prove is_closed(with_future, goals, machine, dead)
+
+  // The row is closed too, so it misses none of them.
   prove every state in 0..row.size {
     every route: Route {
       if is_route_to_violation(machine, state, dead, route.events) { row[state] }

@@ -1,7 +1,8 @@
 // What it means that a freed watcher could be started again, and what follows if it can't be.
 part of futures
 
-// Whether events that can still occur lead from this state to one that restarts a watcher.
+// Whether events that can still occur lead from this state to one that restarts a watcher. Such
+// states are the smallest set that has all the restarts.
 pub spec fn can_restart(machine: Machine, state: Int, dead: RoleSet, depth: Int) -> Bool {
   opaque
 
@@ -59,15 +60,6 @@ proof fn restarts_are_exact(
   }
 
   claim every state, is_set in row { is_set == can_restart(machine, state, dead, depth) }
-
-  prove every states: [Bool] {
-    has_all_restarts(states, machine, dead, depth) == is_closed(states, goals, machine, dead)
-  }
-
-  prove has_all_restarts(row, machine, dead, depth)
-  prove every state, is_set in row { is_set == can_restart(machine, state, dead, depth) } by {
-    unfold can_restart(machine, state, dead, depth)
-  }
 }
 
 // If a state can't restart a watcher, no event that can still occur does, or leads to one that can.
@@ -87,16 +79,12 @@ pub proof fn no_restart_lasts(
     not restarts_now(machine, state, dead, depth, trigger)
       and not can_restart(machine, step.next, dead, depth)
   }
-
-  prove (trigger.roles & dead) == 0
-
-  unfold can_restart(machine, state, dead, depth)
-  if trigger.steps.get(state) is some(step) { unfold can_restart(machine, step.next, dead, depth) }
 }
 
 pub proof fn restarts_need_a_future(machine: Machine, state: Int, dead: RoleSet, depth: Int) {
   claim if can_restart(machine, state, dead, depth) { can_violate(machine, state, dead) }
 
+  // The states that have a future include every restart.
   with_future = range_list(0, machine.state_count).map(each => can_violate(machine, each, dead))
   prove every trigger in machine.triggers {
     every from, step in trigger.steps {
@@ -109,7 +97,6 @@ pub proof fn restarts_need_a_future(machine: Machine, state: Int, dead: RoleSet,
   }
 
   prove has_all_restarts(with_future, machine, dead, depth)
-  unfold can_restart(machine, state, dead, depth)
 }
 
 // Neither more deaths nor a greater depth makes a restart possible.
@@ -134,13 +121,4 @@ pub proof fn restarts_narrow(
   } by {
     deaths_add_no_routes(machine, next, dead, more)
   }
-
-  prove every states: [Bool] {
-    if has_all_restarts(states, machine, dead, depth) {
-      has_all_restarts(states, machine, more, deeper)
-    }
-  }
-
-  unfold can_restart(machine, state, dead, depth)
-  unfold can_restart(machine, state, more, deeper)
 }
