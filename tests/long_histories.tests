@@ -1,11 +1,14 @@
 // Puts the package, its plain version and the large model through the same long history, and
 // compares every answer.
 import random { Rng }
-import watchers { EventRoles, Forbidden, Misuse, Monitor, Move, Object, Rule, WrongObjectCount }
+import watchers {
+  Event, EventRoles, Forbidden, Misuse, Monitor, Move, Object, Rule, WrongObjectCount,
+}
 import ../samples { stale_duty, stale_roster, uncertified_plane }
 import ./large_model { LargeModel }
 import ./plain { PlainMonitor }
 import ./random_rules { keep_if_valid, random_relay, random_rule, with_surprises }
+import ./strangers { refusal_of }
 
 // Some rules make a watcher for every pair or triple, so a history sheds objects past this many.
 const watcher_budget = 600
@@ -275,4 +278,47 @@ test "the model is still there when those histories get deep and large" {
   expect reaches.count(reach => reach.violation_depth == 8) >= 10
   expect reaches.count(reach => reach.mark_depth == 8) >= 10
   expect reaches.count(reach => reach.violation_slot >= 64) >= 10
+}
+
+fn Pair.pick_event(self, edit rng: Rng) -> Event {
+  @monitor.event(@events[rng.below(@events.size)].name)
+}
+
+// Makes a call that has at least one of the stranger's objects, or its event. The others are the
+// monitor's own, living or dead, and an event may have the wrong number of them.
+fn Pair.try_foreign_call(edit self, stranger: Pair, edit rng: Rng) {
+  foreign = rng.choice(stranger.objects) else return
+  own = rng.choice(@objects) else return
+  expect not @monitor.is_alive(foreign) and not @objects.has(foreign)
+
+  (own_event, foreign_event) = (@pick_event(edit rng), stranger.pick_event(edit rng))
+  var objects = List.filled_by(rng.below(4), _ => @objects[rng.below(@objects.size)])
+  (from, to) = if rng.below(2) == 0 { (own, foreign) } else { (foreign, own) }
+  call = rng.below(6)
+  culprit = if call == 4 { "the event" } else { "object {foreign}" }
+  expect refusal_of(() => match call {
+    0 => @monitor.hold(foreign)
+    1 => @monitor.release(foreign)
+    2 => @monitor.link(from, to)
+    3 => @monitor.unlink(from, to)
+    4 => { _ = @monitor.observe(foreign_event, objects) }
+    else => {
+      objects.insert(rng.below(objects.size + 1), foreign)
+      _ = @monitor.observe(own_event, objects)
+    }
+  }) == "{culprit} is another monitor's"
+}
+
+test "two monitors refuse all of each other's objects and events, and go on as before" (seed: u32) {
+  var rng = random.new(seed)
+  choices: [[Rule]] = [
+    [stale_roster(), stale_duty(), uncertified_plane()],
+    [random_rule(edit rng, "random")],
+  ]
+  var first = Pair.new(choices[rng.below(2)]), second = Pair.new(choices[rng.below(2)])
+  for _ in 0..100 {
+    first.take_random_step(edit rng)
+    for _ in 0..3 { first.try_foreign_call(second, edit rng) }
+    swap(edit first, edit second)
+  }
 }

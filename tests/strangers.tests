@@ -3,7 +3,7 @@ import watchers { EventRoles, Forbidden, Misuse, Monitor, Rule, WrongObjectCount
 import ../samples { stale_roster }
 
 // Returns the text of the call's refusal.
-fn refusal_of(call: fn() fails Misuse | WrongObjectCount) -> Text {
+pub fn refusal_of(call: fn() fails Misuse | WrongObjectCount) -> Text {
   call() catch refusal { return "{refusal}" }
   "it wasn't refused"
 }
