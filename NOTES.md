@@ -3,8 +3,7 @@
 ## Open questions
 1. **What if forgetting a watcher would start it again?** Say a plane may not fly until it's certified, and is then fine for good. Its watcher has no route to a violation, so the spec frees it. But with nothing remembered, the plane would look new, and its next flight would be reported. The two promises conflict, and unchanged reports win: the watcher is freed, and leaves a *mark*, which is just its objects' places. A mark has no state, gets no events and keeps nothing alive. But one of two or more objects takes about as much memory as the watcher did.
 2. **May a rule meet its objects in either order?** The spec doesn't say how rules are written. Here a rule lists its roles in the order that events introduce them, and one that could meet a later role before an earlier one is refused. "A pilot and a plane are assigned, in either order" takes a rule for each order, and both may then report the same pair. Some rules can't be written at all, such as "no flight unless the pilot is an instructor or the plane is a trainer". Allowing any order would mean a new design for the watchers.
-3. **Should a monitor refuse another's Objects and Events?** Today it mostly can't tell. After a program reloads its rules, an Event that it kept may be taken for a different one, which hides violations, and releasing an old Object may kill a new one. To refuse both, each monitor would need an identity, from the caller or from a port, and every call would check it.
-4. **Must an event be quick if it names none of the objects of the watchers that it can affect?** "No gate opens while any plane is grounded" passes over every plane's watcher for each gate, even if none is grounded. With 40,000 planes and 40,000 such events, that's 6 s. Listing the watchers by state would mend it, at some cost to every move.
+3. **Must an event be quick if it names none of the objects of the watchers that it can affect?** "No gate opens while any plane is grounded" passes over every plane's watcher for each gate, even if none is grounded. With 40,000 planes and 40,000 such events, that's 6 s. Listing the watchers by state would mend it, at some cost to every move.
 
 ## Rules that must always hold
 1. Collecting never changes which violations I'm told about, or their order.
@@ -14,6 +13,7 @@
 5. A new object is never mistaken for a dead one.
 6. A call that's refused changes nothing.
 7. A collection keeps a mark only if events that can still occur could restart its watcher and lead it to a violation.
+8. A monitor never takes another's object or event for one of its own.
 
 ## Other rules
 - An object dies at the first collection that can't reach it. Until then it can still be used, or held again.

@@ -1,7 +1,7 @@
 # watchers
 Checks rules such as "never use a crew roster after its flight plan changes", with a small state machine, a *watcher*, for each combination of objects. You give it the rules, the events and the links between your objects. When you ask it to collect, it traces that heap, and frees each watcher whose every route to a violation needs an event on a dead object, even if its other objects live. A watcher keeps nothing alive, and collecting never changes which violations are reported, or their order.
 
-Add it to a program with `stet add DIR ops/watchers`, where DIR is this folder.
+Add it to a program with `stet add DIR ops/watchers`, where DIR is this folder. Then write `may use Random` below its entry in the program's package.stet, since each monitor draws a random identity.
 
 ```stet
 import ops/watchers { EventRoles, Forbidden, Monitor, Move, Rule }
@@ -58,12 +58,17 @@ Every combination of objects for a rule's roles begins in the start state. An ev
 | `hold(object)`, `release(object)` | Adds or removes a root. They're counted. |
 | `link(from, to)`, `unlink(from, to)` | Adds or removes a reference. They're counted too. |
 | `collect()` | Frees the objects that can't be reached and the watchers with no future, and says how many. |
-| `is_alive(object)` | Says whether an object is still uncollected. |
+| `is_alive(object)` | Says whether an object is this monitor's, and is still uncollected. |
 | `object_count()`, `watcher_count()`, `mark_count()` | Say what the monitor is keeping. |
 
-Nothing is collected until you call `collect`. **By then, hold or link every object that you'll use again,** since a call on a collected object fails. **Use Objects and Events only with the monitor that made them.** Another monitor may take them for different ones without warning, or panic.
+Nothing is collected until you call `collect`. **By then, hold or link every object that you'll use again,** since a call on a collected object fails.
 
 If a later event could wrongly start a freed watcher again, as for a live plane that's certified for good, the watcher leaves a *mark*. That gets no events, and goes at the first collection after which no events could restart it and lead it to a violation, as when the plane dies. The rule above never needs one.
+
+## Several monitors
+An Object or an Event belongs to the monitor that made it, and Objects of two monitors are never equal. Any other monitor refuses it with the Misuse `foreign_object` or `foreign_event`, ahead of any other reason, even if it has the same rules. If a call has both, it names the event.
+- **A copy of a monitor counts as the same monitor.** It takes the original's Objects and Events, and then each goes its own way. Neither can tell the objects that the other allocates later from its own, so don't pass those between them.
+- **Monitors are told apart by 32 random bits.** So for any two, there's one chance in 4.3 billion that they count as the same. Then each may take the other's Objects and Events for different ones, or panic. The same goes for two monitors that a test gives the same fake random numbers.
 
 ## How it works
 | File | Its job |
@@ -92,13 +97,14 @@ If a later event could wrongly start a freed watcher again, as for a live plane 
 test/airline.stet runs 60 days of an airline under three rules, with 8 million events, a collection each day, and 1.5 million objects and 4.4 million watchers alive. On one core that takes about 0.6 s and peaks at 78 MB. About half of the time and a third of the memory are the caller's own. To measure it yourself: `stet build test/airline.stet -o tmp/airline && tmp/airline`. test/millions.stet and test/unusual.stet time other loads. test/costs.stet checks, for many shapes of rule, that bystanders don't slow an event or a collection, and that preparing a rule takes time in proportion to its states.
 
 ## What's proved
-These hold for the code as it's built, for any accepted rules and any sequence of calls that return, with Objects and Events from the same monitor. The claims are on the methods in watchers.stet.
+These hold for the code as it's built, for any accepted rules and any sequence of calls that return, with Events from the same monitor. The claims are on the methods in watchers.stet.
 
 - **Collecting never changes what's reported, or its order.** An event returns exactly the violations that each combination's own events call for, each once, sorted by rule and then by the objects' numbers. history.stet defines those violations, and never mentions a collection.
 - **After a collection, the living objects are exactly those that can be reached** from the held ones. Holds and links are counted exactly, and no event changes them, so a watcher keeps nothing alive.
 - **After a collection, every watcher that's left has a route to a violation** on which no event involves one of its dead objects.
 - **A new object is never mistaken for a dead one.** It has a new number, and no watcher, mark or deferred watcher names its slot.
-- **A call that's refused changes nothing.** `observe`, `hold`, `release`, `link` and `unlink` are refused only for a dead object, the wrong number of objects, or a hold or link that isn't there.
+- **An Object or an Event with another identity is refused as another monitor's,** whatever else is wrong with the call, and `is_alive` is false of such an Object. A monitor's identity never changes, and it gives that to each Object and Event that it makes.
+- **A call that's refused changes nothing.** `observe`, `hold`, `release`, `link` and `unlink` are refused only for another monitor's object or event, a dead object, the wrong number of objects, or a hold or link that isn't there.
 
 The first of those rests on these, which are proved too:
 - A rule's table says that there's a future if, and only if, some sequence of events that involves no dead role reaches a violation. The collector reads it with the right dead roles.
@@ -108,6 +114,7 @@ The first of those rests on these, which are proved too:
 
 ### Where the proofs stop
 - **They start from each rule's numbered machine.** Turning a rule's text into that, refusing a flawed rule, and matching events and roles by name are only tested.
+- **That two monitors draw different identities is only tested,** and so is the text of each refusal.
 - **The counts are only tested:** `watcher_count`, `mark_count` and what `collect` returns. So is dropping each mark and row once it's no longer needed, and giving its slots to new objects.
 - **They don't rule out a panic or an endless loop,** or say anything about time or memory. Indexes and sums are checked at run time where they aren't proved, and so are a few facts such as that a reused row was vacant. The package panics at about 2^32 objects, links between objects that have links, or rows in one table of watchers.
 
@@ -116,5 +123,6 @@ The tests run random rules and histories through the package, and compare it wit
 - tests/model.tests lists every combination of seven objects and three roles, and is compared with monitors that collect at different times.
 - tests/large_model.tests takes hundreds of objects and up to eight roles. It follows a history until it has met about 2,000 combinations.
 - tests/plain.tests is the package's design with no indexes, alerts or shortcuts. It follows those long histories to their end, and checks the slots too. It decides which marks are needed by its own search of each rule's moves, and expects exactly that many.
+- tests/long_histories.tests also gives two monitors each other's objects and events all through their histories.
 
 test/importer.sh checks that a program which imports the package is warned of no unproved guard in it. Those warnings cover only the calls that are inlined into the program, and `stet add` still counts the package's other guards.

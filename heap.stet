@@ -6,9 +6,12 @@ import ./blocks { bit_of, block_of, block_size, has_slot, word_of }
 import ./links { Links }
 import ./tracing { Slot }
 
+// Tells one monitor from another. It's no wider than the room that an Object has to spare.
+pub type Identity = u32
+
 // Refers to an object without keeping it alive. Objects are numbered from 0 in the order that they
 // were allocated. Slots are reused, but numbers never are.
-pub type Object { pub readonly number: Size, pub readonly slot: Slot }
+pub type Object { pub readonly number: Size, pub readonly slot: Slot, owner: Identity }
 
 Object is Equal
 
@@ -17,7 +20,13 @@ Object is Shown {
   fn text(self) -> Text { "#{@number}" }
 }
 
-pub type Misuse = dead_object(Object) | not_held(Object) | not_linked(Object, Object)
+pub type Misuse =
+  | dead_object(Object)
+  | not_held(Object)
+  | not_linked(Object, Object)
+  // Another monitor made these. They come ahead of any other reason to refuse a call.
+  | foreign_object(Object)
+  | foreign_event
 
 Misuse is Shown {
   fn text(self) -> Text {
@@ -25,6 +34,8 @@ Misuse is Shown {
       :dead_object(object) => "object {object} has been collected"
       :not_held(object) => "object {object} isn't held"
       :not_linked(from, to) => "object {from} has no link to {to}"
+      :foreign_object(object) => "object {object} is another monitor's"
+      :foreign_event => "the event is another monitor's"
     }
   }
 }
@@ -37,6 +48,7 @@ type Offset = Int where listed <= it <= 1 << 56
 const listed = -1
 
 pub type ObjectHeap {
+  pub readonly identity: Identity,
   // These two have an item for each block.
   blocks: List<Block> = [],
   numbers: List<Box<[Size; block_size]>?> = [],
@@ -77,6 +89,7 @@ pub type ObjectHeap {
   claim every slot: Slot {
     if @named.has(slot) { slot < @blocks.size * block_size }
   }
+  claim every method { @identity == old @identity }
 
 pub spec fn ObjectHeap.hold_count(self, slot: Slot) -> Int {
   Int(@held.has(slot)) + (@extra_holds.get(slot) else 0)
@@ -126,7 +139,7 @@ pub spec fn ObjectHeap.is_after_allocating(self, before: ObjectHeap, object: Obj
     }
 }
 
-pub fn ObjectHeap.new() -> ObjectHeap { ObjectHeap {} }
+pub fn ObjectHeap.new(identity: Identity) -> ObjectHeap { ObjectHeap { identity } }
 
 // The new object is held once. It takes the lowest slot, so objects that are allocated together
 // stay near each other.
@@ -147,7 +160,7 @@ inline fn ObjectHeap.take_next_slot(edit self) -> Object {
   require @next_slot < @vacant_end
   claim @is_after_allocating(old self, result)
 
-  object = Object { number: @allocated_count, slot: u32(@next_slot) }
+  object = Object { number: @allocated_count, slot: u32(@next_slot), owner: @identity }
   @blocks[block_of(object.slot)].alive |= bit_of(object.slot)
   @held.add(object.slot)
   @next_slot += 1
@@ -238,23 +251,39 @@ fn ObjectHeap.listed_number(self, slot: Slot) -> Int {
   numbers.value[slot % block_size]
 }
 
+pub inline fn ObjectHeap.owns(self, object: Object) -> Bool { object.owner == @identity }
+
 pub inline fn ObjectHeap.is_alive(self, object: Object) -> Bool {
   claim never panics
-  claim result == (@is_occupied(object.slot) and @number_of(object.slot) == object.number)
+  claim result
+    == (@owns(object) and @is_occupied(object.slot) and @number_of(object.slot) == object.number)
 
+  if not @owns(object) { return false }
   block = @blocks.get(block_of(object.slot)) else return false
   (block.alive & bit_of(object.slot)) != 0 and @number_in(block, object.slot) == object.number
 }
 
+pub inline fn ObjectHeap.check_owner(self, object: Object) fails Misuse {
+  if not @owns(object) { fail :foreign_object(object) }
+}
+
 pub inline fn ObjectHeap.check_alive(self, object: Object) fails Misuse {
+  @check_owner(object)
   if not @is_alive(object) { fail :dead_object(object) }
+}
+
+inline fn ObjectHeap.check_both_alive(self, from: Object, to: Object) fails Misuse {
+  @check_owner(from)
+  @check_owner(to)
+  @check_alive(from)
+  @check_alive(to)
 }
 
 // The slot has to be in use, though its object may be dead.
 pub fn ObjectHeap.object_at(self, slot: Slot) -> Object {
-  claim result.slot == slot and result.number == @number_of(slot)
+  claim @owns(result) and result.slot == slot and result.number == @number_of(slot)
 
-  Object { number: @number_in(@blocks[block_of(slot)], slot), slot }
+  Object { number: @number_in(@blocks[block_of(slot)], slot), slot, owner: @identity }
 }
 
 pub fn ObjectHeap.hold(edit self, object: Object) fails Misuse {
@@ -294,8 +323,7 @@ pub inline fn ObjectHeap.link(edit self, from: Object, to: Object) fails Misuse 
     @is_after_link(old self, from.slot, to.slot, 1)
   }
 
-  @check_alive(from)
-  @check_alive(to)
+  @check_both_alive(from, to)
   @links.add(from.slot, to.slot)
 }
 
@@ -310,8 +338,7 @@ pub fn ObjectHeap.unlink(edit self, from: Object, to: Object) fails Misuse {
     @is_after_link(old self, from.slot, to.slot, -1)
   }
 
-  @check_alive(from)
-  @check_alive(to)
+  @check_both_alive(from, to)
   if not @links.remove(from.slot, to.slot) { fail :not_linked(from, to) }
 }
 

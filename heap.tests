@@ -1,5 +1,5 @@
 test "an object lives while it's held, or linked from one that lives" {
-  var heap = ObjectHeap.new()
+  var heap = ObjectHeap.new(1)
   plan = heap.allocate()
   roster = heap.allocate()
   heap.link(plan, roster)
@@ -12,7 +12,7 @@ test "an object lives while it's held, or linked from one that lives" {
 }
 
 test "holds and links are counted" {
-  var heap = ObjectHeap.new()
+  var heap = ObjectHeap.new(1)
   plan = heap.allocate()
   roster = heap.allocate()
   heap.hold(plan)
@@ -27,7 +27,7 @@ test "holds and links are counted" {
 }
 
 test "a slot is reused once nothing names it, and its old object stays dead" {
-  var heap = ObjectHeap.new()
+  var heap = ObjectHeap.new(1)
   first = heap.allocate()
   heap.release(first)
   _ = heap.sweep()
@@ -40,7 +40,7 @@ test "a slot is reused once nothing names it, and its old object stays dead" {
 }
 
 test "a misuse is refused, and changes nothing" {
-  var heap = ObjectHeap.new()
+  var heap = ObjectHeap.new(1)
   dead = heap.allocate()
   held = heap.allocate()
   loose = heap.allocate()
@@ -60,7 +60,7 @@ test "a misuse is refused, and changes nothing" {
 }
 
 test "a block whose numbers aren't consecutive lists them, until it's empty again" {
-  var heap = ObjectHeap.new()
+  var heap = ObjectHeap.new(1)
   var objects = List.filled_by(2 * block_size, _ => heap.allocate())
   for object in objects[3..block_size + 5] { heap.release(object) }
   _ = heap.sweep()

@@ -305,8 +305,9 @@ pub data Gate { depth: u8, role: u8 }
 
 pub const mark_gate = Gate { depth: 1, role: 0 }
 
-// A gate travels in the caller's Event, so it can reach a monitor that has no place for it.
-pub fn refuse_foreign_gate() -> never { panic("an Event is only for the monitor that made it") }
+// A gate travels in the caller's Event. A monitor that has no place for it refuses that Event
+// first, unless it happens to have drawn the same identity as the one that made it.
+pub fn refuse_foreign_gate() -> never { panic("two monitors have the same identity") }
 
 // The roles are those of the event's objects. A shortcut takes the objects in the roles' order.
 pub fn Program.shortcut(self, event: Size, roles: [Size?]) -> Shortcut {

@@ -8,9 +8,10 @@ pub module
 
 part proofs/watchers
 
+import clock
 import ./chains
 import ./fidelity { are_latest, key_of }
-import ./heap { ObjectHeap }
+import ./heap { Identity, ObjectHeap }
 import ./history { Happening }
 import ./pool { Report, count_reports, violations_in }
 import ./pools { Listener, Pools, more_rules_keep_listeners }
@@ -26,9 +27,10 @@ pub type Flaw = rules.Flaw
 pub type Object = heap.Object
 pub type Misuse = heap.Misuse
 
-// A kind of event. Like an Object, it's only for use with the monitor that it came from.
+// A kind of event. Like an Object, it's refused by any monitor but the one that it came from.
 pub type Event {
   position: Size,
+  owner: Identity,
   // If just one rule has the event, these are that rule and any gate that it has for it.
   rule: Size = 0,
   gate: Gate? = none,
@@ -80,8 +82,9 @@ pub type Monitor {
 // The listeners are in the order of their rules.
 type EventKind { name: Text, object_count: Size, listeners: List<Listener> = [] }
 
-// Events that have the same name in several rules are the same event.
-pub fn Monitor.new(rule_list: [Rule]) -> Monitor fails InvalidRule {
+// Events that have the same name in several rules are the same event. The monitor draws a random
+// identity, which its copies keep, to tell its own objects and events from another's.
+pub fn Monitor.new(rule_list: [Rule]) -> Monitor fails InvalidRule uses Random.bytes {
   claim if succeeds {
     result.is_faithful() and every history in result.histories { history.is_empty() }
   }
@@ -124,7 +127,7 @@ pub fn Monitor.new(rule_list: [Rule]) -> Monitor fails InvalidRule {
     }
   }
 
-  objects = ObjectHeap.new()
+  objects = ObjectHeap.new(u32(clock.random_id(1 << 32)))
   prove every pool in pools.pools { fidelity.is_faithful(pool, [], objects.census()) } by {
     fidelity.new_pool_is_faithful(pool, objects.census())
   }
@@ -139,13 +142,14 @@ pub fn Monitor.event(self, name: Str) -> Event fails UnknownEvent {
   claim if succeeds { @knows(result) and @events[result.position].name == name }
 
   position = @events.find_where(kind => kind.name == name) else fail UnknownEvent { name }
-  [listener] = @events[position].listeners else return Event { position }
-  Event { position, rule: listener.rule, gate: listener.gate() }
+  owner = @objects.identity
+  [listener] = @events[position].listeners else return Event { position, owner }
+  Event { position, owner, rule: listener.rule, gate: listener.gate() }
 }
 
 // Returns a new object, which is held once.
 pub inline fn Monitor.allocate(edit self) -> Object {
-  claim @objects.is_after_allocating(old @objects, result)
+  claim @objects.is_after_allocating(old @objects, result) and @owns(result)
 
   // It's never mistaken for an earlier object, living or dead.
   claim every other: Object {
@@ -173,6 +177,7 @@ pub inline fn Monitor.allocate(edit self) -> Object {
 // An object lives while it's held, or has a link from one that lives. Holds and links are counted,
 // so each needs its own release or unlink.
 pub fn Monitor.hold(edit self, object: Object) fails Misuse {
+  claim (fails :foreign_object(_)) == not @owns(object)
   claim succeeds == (old self).is_alive(object)
   claim if succeeds { @objects.is_after_hold(old @objects, object.slot, 1) }
   claim if fails { identical(self, old self) }
@@ -181,6 +186,7 @@ pub fn Monitor.hold(edit self, object: Object) fails Misuse {
 }
 
 pub inline fn Monitor.release(edit self, object: Object) fails Misuse {
+  claim (fails :foreign_object(_)) == not @owns(object)
   claim succeeds == ((old self).is_alive(object) and (old @objects).hold_count(object.slot) > 0)
   claim if succeeds { @objects.is_after_hold(old @objects, object.slot, -1) }
   claim if fails { identical(self, old self) }
@@ -189,6 +195,7 @@ pub inline fn Monitor.release(edit self, object: Object) fails Misuse {
 }
 
 pub inline fn Monitor.link(edit self, from: Object, to: Object) fails Misuse {
+  claim (fails :foreign_object(_)) == not (@owns(from) and @owns(to))
   claim succeeds == ((old self).is_alive(from) and (old self).is_alive(to))
   claim if succeeds { @objects.is_after_link(old @objects, from.slot, to.slot, 1) }
   claim if fails { identical(self, old self) }
@@ -197,6 +204,7 @@ pub inline fn Monitor.link(edit self, from: Object, to: Object) fails Misuse {
 }
 
 pub fn Monitor.unlink(edit self, from: Object, to: Object) fails Misuse {
+  claim (fails :foreign_object(_)) == not (@owns(from) and @owns(to))
   claim succeeds
     == ((old self).is_alive(from)
       and (old self).is_alive(to)
@@ -207,9 +215,10 @@ pub fn Monitor.unlink(edit self, from: Object, to: Object) fails Misuse {
   @objects.unlink(from, to)
 }
 
-// This is true until a collection finds that the object can't be reached.
+// This is true of the monitor's own object until a collection finds that it can't be reached.
 pub inline fn Monitor.is_alive(self, object: Object) -> Bool {
   claim never panics
+  claim @owns(object) or not result
 
   @objects.is_alive(object)
 }
@@ -217,6 +226,8 @@ pub inline fn Monitor.is_alive(self, object: Object) -> Bool {
 // Returns the event's violations, in the order of the rules and then of the objects' numbers.
 pub inline fn Monitor.observe(edit self, event: Event, objects: [Object]) -> List<Violation>
     fails Misuse | WrongObjectCount {
+  claim (fails Misuse.foreign_event) == not @owns_event(event)
+  claim (fails Misuse.foreign_object(_)) == (@owns_event(event) and not @owns_all(objects))
   claim if @knows(event) { succeeds == @accepts(event, objects) }
   claim if fails { identical(self, old self) }
 
@@ -234,6 +245,7 @@ pub inline fn Monitor.observe(edit self, event: Event, objects: [Object]) -> Lis
       }
   }
 
+  if event.owner != @objects.identity { fail Misuse.foreign_event }
   is_skipped = objects is [object] and @can_skip(event, object)
   violations = if is_skipped { List<Violation>() } else { @dispatch(event, objects) }
   spec is_applied = not is_skipped or @knows(event)
@@ -269,6 +281,8 @@ spec fn Monitor.lists_violations_of(
 
 inline fn Monitor.dispatch(edit self, event: Event, objects: [Object]) -> List<Violation>
     fails Misuse | WrongObjectCount {
+  claim never fails Misuse.foreign_event
+  claim (fails Misuse.foreign_object(_)) == not @owns_all(objects)
   claim succeeds == @accepts(event, objects) and @has_all_but_pools_of(old self)
   claim if fails {
     identical(self, old self)
@@ -289,6 +303,7 @@ inline fn Monitor.dispatch(edit self, event: Event, objects: [Object]) -> List<V
 
 // Most events change nothing. This tells so from a few bits, without reading any watcher.
 inline fn Monitor.can_skip(self, event: Event, object: Object) -> Bool {
+  claim @owns(object) or not result
   claim if result and @knows(event) {
     @accepts(event, [object]) and @pools.is_after_shortcuts(@pools, @listeners_of(event), [object])
   }
@@ -329,6 +344,8 @@ fn Monitor.apply(
 ) -> List<Violation> fails Misuse | WrongObjectCount {
   proved require done <= @listeners_of(event).size
     and @pools.is_after_shortcuts(start, @listeners_of(event)[..done], objects)
+  claim never fails Misuse.foreign_event
+  claim (fails Misuse.foreign_object(_)) == not @owns_all(objects)
   claim succeeds == @accepts(event, objects) and @has_all_but_pools_of(old self)
   claim if fails {
     identical(self, old self)
@@ -336,6 +353,7 @@ fn Monitor.apply(
     @has_applied(result, start, @listeners_of(event), objects)
   }
 
+  for object in objects { @objects.check_owner(object) }
   kind = @events[event.position]
   if objects.size != kind.object_count {
     fail WrongObjectCount { event: kind.name, expected: kind.object_count, given: objects.size }

@@ -1,3 +1,4 @@
+import clock { FakeRandom }
 import sim
 import tasks
 import ./samples { stale_duty, stale_roster, uncertified_plane }
@@ -276,12 +277,12 @@ test "rules that share a table keep their own watchers" {
   expect monitor.send("use", [roster]) == ["stale roster: [#0, #1]"]
 }
 
-test "an event whose gate has no place in this monitor panics, and isn't skipped" {
+test "if two monitors draw one identity, a gate that has no place panics, and isn't skipped" {
   sim.allow_panics(1)
   rule_list = each(List<Rule>(), [uncertified_plane()])
   expect tasks.isolated(f: () => {
-    use = Monitor.new([stale_roster()]).event("use")
-    var monitor = Monitor.new(rule_list)
+    use = with Random = FakeRandom.new() { Monitor.new([stale_roster()]).event("use") }
+    var monitor = with Random = FakeRandom.new() { Monitor.new(rule_list) }
     monitor.observe(use, [monitor.allocate()]).size
   }) fails tasks.StopReport { .. }
 }

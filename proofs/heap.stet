@@ -31,6 +31,7 @@ pub spec fn ObjectHeap.is_known(self, slot: Slot) -> Bool { slot < @blocks.size 
 
 // Which object has each slot. It leaves out the holds and the links.
 pub spec type Census {
+  identity: Identity,
   blocks: List<Block>,
   numbers: List<Box<[Size; block_size]>?>,
   pub named: BitSet,
@@ -38,7 +39,13 @@ pub spec type Census {
 }
 
 pub spec fn ObjectHeap.census(self) -> Census {
-  Census { blocks: @blocks, numbers: @numbers, named: @named, next_number: @allocated_count }
+  Census {
+    identity: @identity,
+    blocks: @blocks,
+    numbers: @numbers,
+    named: @named,
+    next_number: @allocated_count,
+  }
 }
 
 pub spec fn Census.is_occupied(self, slot: Slot) -> Bool { is_set(@blocks, slot) }
@@ -50,7 +57,7 @@ pub spec fn Census.is_in_use(self, slot: Slot) -> Bool { @is_occupied(slot) or @
 
 // Whether the object is the one that its slot is numbered for.
 pub spec fn Census.is_latest(self, object: Object) -> Bool {
-  @number_of(object.slot) == object.number
+  object.owner == @identity and @number_of(object.slot) == object.number
 }
 
 pub spec fn Census.is_alive(self, object: Object) -> Bool {
@@ -66,7 +73,8 @@ pub spec fn Census.is_sound(self) -> Bool {
 
 // Whether the object has the next number and a slot that wasn't in use, and nothing else is new.
 pub spec fn Census.is_after_allocating(self, before: Census, object: Object) -> Bool {
-  object.number == before.next_number
+  @identity == before.identity
+    and object.number == before.next_number
     and @next_number == object.number + 1
     and not before.is_in_use(object.slot)
     and @is_latest(object)
@@ -79,7 +87,7 @@ pub spec fn Census.is_after_allocating(self, before: Census, object: Object) -> 
 
 // Whether `dead` has the slots in use whose objects aren't alive now, and only those are named.
 pub spec fn Census.is_after_collecting(self, before: Census, dead: BitSet) -> Bool {
-  @next_number == before.next_number and every slot: Slot {
+  @identity == before.identity and @next_number == before.next_number and every slot: Slot {
     dead.has(slot) == (before.is_in_use(slot) and not @is_occupied(slot))
       and @number_of(slot) == before.number_of(slot)
       and (before.is_occupied(slot) or not @is_occupied(slot))

@@ -16,9 +16,19 @@ spec fn Monitor.is_faithful(self) -> Bool {
     }
 }
 
+// These three say whether objects or an event have this monitor's identity.
+spec fn Monitor.owns(self, object: Object) -> Bool { @objects.owns(object) }
+
+spec fn Monitor.owns_all(self, objects: [Object]) -> Bool {
+  every object in objects { @owns(object) }
+}
+
+spec fn Monitor.owns_event(self, event: Event) -> Bool { event.owner == @objects.identity }
+
 // Whether the event came from this monitor.
 spec fn Monitor.knows(self, event: Event) -> Bool {
-  @events.get(event.position) is some(kind)
+  @owns_event(event)
+    and @events.get(event.position) is some(kind)
     and if event.gate is not none {
       kind.listeners is [listener] and listener.rule == event.rule and listener.gate() == event.gate
     }
@@ -73,7 +83,8 @@ spec fn are_in_order(violations: [Violation], names: [Text]) -> Bool {
 }
 
 spec fn Monitor.is_set_up_like(self, other: Monitor) -> Bool {
-  @rule_names == other.rule_names
+  @objects.identity == other.objects.identity
+    and @rule_names == other.rule_names
     and identical(@events, other.events)
     and @pools.has_rules_of(other.pools)
 }

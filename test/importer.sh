@@ -8,6 +8,7 @@ trap 'rm -rf "$folder"' EXIT
 cd "$folder"
 stet new . tool empty >/dev/null
 stet add "$package" ops/watchers >/dev/null
+echo '  may use Random' >>package.stet
 cat >src/main.stet <<'END'
 import ops/watchers { EventRoles, Forbidden, Monitor, Rule }
 

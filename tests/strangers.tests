@@ -63,3 +63,28 @@ test "an ignored object is refused too, and so is an event with the wrong number
   expect refusal_of(() => { _ = monitor.observe(other_use, []) }) == foreign_event
   expect monitor.watcher_count() == 0
 }
+
+test "a program can tell these refusals from the others" {
+  var other = Monitor.new([stale_roster()]), monitor = Monitor.new([stale_roster()])
+  (stranger, dead) = (other.allocate(), monitor.allocate())
+  monitor.release(dead)
+  _ = monitor.collect()
+  expect monitor.link(dead, stranger) fails :foreign_object(_)
+  expect monitor.observe(other.event("use"), [dead]) fails Misuse.foreign_event
+}
+
+test "a copy of a monitor takes the original's objects and events, and goes its own way" {
+  var monitor = Monitor.new([stale_roster()])
+  (assign, change, use) = (monitor.event("assign"), monitor.event("change"), monitor.event("use"))
+  (plan, roster) = (monitor.allocate(), monitor.allocate())
+  _ = monitor.observe(assign, [plan, roster])
+  var twin = copy monitor
+  _ = twin.observe(change, [plan])
+  expect twin.observe(use, [roster]).map(violation => violation.objects) == [[plan, roster]]
+  expect monitor.observe(use, [roster]).is_empty()
+
+  // They're one monitor as far as refusals go, so their later objects can't be told apart.
+  later = twin.allocate()
+  expect monitor.hold(later) fails :dead_object(_)
+  expect monitor.allocate() == later
+}
