@@ -11,7 +11,7 @@ pub type Alerts {
   lists: SlotMap<RowList> = SlotMap.new(),
   listed: BitSet = BitSet.new(),
   // Where each row is among its object's `others`, so that it can be taken out with no search.
-  positions: List<u32> = [],
+  positions: SlotMap<u32> = SlotMap.new(),
   slots: ProofOnly<SpecMap<Row, Slot>> = proof_only(SpecMap<Row, Slot>()),
 }
   claim every row: Row { @listed.has(row) == @slots.has(row) }
@@ -29,10 +29,12 @@ spec fn has_row(lists: SlotMap<RowList>, slot: Slot, row: Row) -> Bool {
   lists.lookup(slot)?.first == row or others_at(lists, slot).has(row)
 }
 
-spec fn has_positions(lists: SlotMap<RowList>, positions: [u32]) -> Bool {
+spec fn has_positions(lists: SlotMap<RowList>, positions: SlotMap<u32>) -> Bool {
   every slot: Slot {
     every at, row in others_at(lists, slot) {
-      positions.get(row) is some(position) and position == at and lists.lookup(slot)?.first != row
+      positions.lookup(row) is some(position)
+        and position == at
+        and lists.lookup(slot)?.first != row
     }
   }
 }
@@ -78,7 +80,7 @@ pub fn Alerts.add(edit self, slot: Slot, row: Row) {
   @slots = proof_only(@slots.with_entry(row, slot))
 }
 
-inline fn append(edit lists: SlotMap<RowList>, edit positions: List<u32>, slot: Slot, row: Row) {
+inline fn append(edit lists: SlotMap<RowList>, edit positions: SlotMap<u32>, slot: Slot, row: Row) {
   proved require has_positions(lists, positions)
     and every owner: Slot { not has_row(lists, owner, row) }
   claim has_positions(lists, positions) and every owner: Slot, other: Row {
@@ -87,13 +89,12 @@ inline fn append(edit lists: SlotMap<RowList>, edit positions: List<u32>, slot: 
   }
 
   if not lists.has(slot) { return lists.add(slot, RowList { first: row }) }
-  positions.grow_to(Int(row) + 1, 0)
   edit list = lists.at(slot)
   if edit list.others is some(others) {
-    positions[row] = u32(others.value.size)
+    positions.add(row, u32(others.value.size))
     others.value.push(row)
   } else {
-    positions[row] = 0
+    positions.add(row, 0)
     list.others = Box.of([row])
   }
 }
@@ -110,7 +111,12 @@ pub fn Alerts.remove(edit self, slot: Slot, row: Row) {
 }
 
 // The last of the object's rows fills the gap.
-inline fn take_out(edit lists: SlotMap<RowList>, edit positions: [u32], slot: Slot, row: Row) {
+inline fn take_out(
+  edit lists: SlotMap<RowList>,
+  edit positions: SlotMap<u32>,
+  slot: Slot,
+  row: Row,
+) {
   proved require has_positions(lists, positions) and has_row(lists, slot, row)
   proved require every owner: Slot, other: Row {
     owner == slot or not (has_row(lists, owner, other) and has_row(lists, slot, other))
@@ -123,11 +129,13 @@ inline fn take_out(edit lists: SlotMap<RowList>, edit positions: [u32], slot: Sl
 
   edit list = lists.at(slot)
   if edit list.others is some(others) and others.value.pop() is some(last) {
+    positions.remove(last)
     if list.first == row {
       list.first = last
     } else if last != row {
-      others.value[positions[row]] = last
-      positions[last] = positions[row]
+      position = positions.remove(row)
+      others.value[position] = last
+      positions.add(last, position)
     }
   } else {
     lists.remove(slot)
