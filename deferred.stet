@@ -13,6 +13,8 @@ import ./tracing { Slot }
 // that their children add.
 pub type Deferred {
   families: SlotMap<Family> = SlotMap.new(),
+  // The newcomers that came before a family's latest run, by hub. Most families have none.
+  earlier: Map<Slot, List<Slot>> = Map(),
   // The number of watchers.
   pub readonly size: Size = 0,
   // The newcomers that are in a family, and those that have been given a row.
@@ -24,6 +26,9 @@ pub type Deferred {
   // kept from the first time that one doesn't.
   hubs: List<Slot>? = none,
 }
+  claim every hub: Slot {
+    @earlier.get(hub) is none or @families.lookup(hub) is not none
+  }
   claim every hub: Slot, slot: Slot {
     if @has_child(hub, slot) and @hubs is some(hubs) { hubs.get(slot) == hub }
   }
@@ -36,17 +41,18 @@ pub type Deferred {
   }
 
 // There's a watcher for each parent with each newcomer. The latest newcomers are a run of
-// consecutive slots, so most families need no list.
-type Family { parent_count: u32, first: Slot, last: Slot, earlier: Box<List<Slot>>? = none }
+// consecutive slots.
+type Family { parent_count: u32, first: Slot, last: Slot }
   claim @first <= @last
 
-spec fn Family.has(self, slot: Slot) -> Bool {
-  @first <= slot <= @last or @earlier is some(earlier) and earlier.value.has(slot)
+spec fn is_listed(earlier: Map<Slot, List<Slot>>, hub: Slot, newcomer: Slot) -> Bool {
+  earlier.get(hub) is some(newcomers) and newcomers.has(newcomer)
 }
 
 // Whether the hub's family has this newcomer.
 pub spec fn Deferred.has_child(self, hub: Slot, newcomer: Slot) -> Bool {
-  @families.lookup(hub) is some(family) and family.has(newcomer)
+  @families.lookup(hub) is some(family) and family.first <= newcomer <= family.last
+    or is_listed(@earlier, hub, newcomer)
 }
 
 pub spec fn Deferred.has_children_of(self, other: Deferred) -> Bool {
@@ -60,12 +66,16 @@ pub spec fn Deferred.is_after_joining(self, before: Deferred, hub: Slot, newcome
   }
 }
 
-// Adds the newcomers to the list.
-fn Family.list_into(self, edit slots: List<Slot>) {
-  claim every slot: Slot { slots.has(slot) == ((old slots).has(slot) or @has(slot)) }
+// Adds the newcomers of the hub's family to the list.
+fn Deferred.list_into(self, hub: Slot, edit slots: List<Slot>) {
+  require @families.has(hub)
+  claim every slot: Slot {
+    slots.has(slot) == ((old slots).has(slot) or @has_child(hub, slot))
+  }
 
-  if @earlier is some(earlier) { slots.extend(earlier.value) }
-  add_run(edit slots, @first, @last)
+  if @earlier.get(hub) is some(earlier) { slots.extend(earlier) }
+  family = @families.at(hub)
+  add_run(edit slots, family.first, family.last)
 }
 
 inline fn add_run(edit slots: List<Slot>, first: Slot, last: Slot) {
@@ -124,7 +134,13 @@ pub inline fn Deferred.join_family(edit self, hub: Slot, newcomer: Slot) {
 
   edit family = @families.at(hub)
   prove @has_child(hub, family.first)
-  family.add(newcomer)
+  if Int(family.last) + 1 == newcomer {
+    family.last = newcomer
+  } else {
+    end_run(edit @earlier, hub, family.first, family.last)
+    (family.first, family.last) = (newcomer, newcomer)
+  }
+
   @waiting.add(newcomer)
   @size += family.parent_count
   if edit @hubs is some(hubs) { note_hub(edit hubs, newcomer, hub) }
@@ -138,19 +154,16 @@ fn note_hub(edit hubs: List<Slot>, newcomer: Slot, hub: Slot) {
   hubs[newcomer] = hub
 }
 
-inline fn Family.add(edit self, newcomer: Slot) {
-  claim every slot: Slot { @has(slot) == ((old self).has(slot) or slot == newcomer) }
+fn end_run(edit earlier: Map<Slot, List<Slot>>, hub: Slot, first: Slot, last: Slot) {
+  claim every other: Slot {
+    other == hub or identical(earlier.get(other), (old earlier).get(other))
+  }
 
-  if Int(@last) + 1 == newcomer { @last = newcomer } else { @start_run(newcomer) }
-}
+  claim every slot: Slot {
+    is_listed(earlier, hub, slot) == (is_listed(old earlier, hub, slot) or first <= slot <= last)
+  }
 
-fn Family.start_run(edit self, first: Slot) {
-  claim every slot: Slot { @has(slot) == ((old self).has(slot) or slot == first) }
-
-  var earlier = @earlier.take() else Box.of(List<Slot>())
-  add_run(edit earlier.value, @first, @last)
-  @earlier = earlier
-  (@first, @last) = (first, first)
+  add_run(edit earlier.get_or_insert(hub, []), first, last)
 }
 
 // Returns the family's newcomers. The caller has to write their rows.
@@ -165,8 +178,9 @@ pub fn Deferred.remove_family(edit self, hub: Slot) -> List<Slot> {
   }
 
   var newcomers = List<Slot>()
+  @list_into(hub, edit newcomers)
+  _ = @earlier.swap_remove(hub)
   family = @families.remove(hub)
-  family.list_into(edit newcomers)
   @size -= newcomers.size * family.parent_count
   for at, newcomer in newcomers {
     invariant every slot: Slot {
@@ -188,13 +202,14 @@ pub fn Deferred.free_families(edit self, dead_slots: SparseSlots) {
   }
 
   var newcomers = List<Slot>()
-  for dead_hub in @families.keys_among(dead_slots) {
+  dead_hubs = @families.keys_among(dead_slots)
+  for dead_hub in dead_hubs {
     invariant every slot in newcomers {
       any hub: Slot { dead_slots.has(hub) and (old self).has_child(hub, slot) }
     }
 
     (family, before) = (@families.at(dead_hub), newcomers.size)
-    family.list_into(edit newcomers)
+    @list_into(dead_hub, edit newcomers)
     @size -= (newcomers.size - before) * family.parent_count
   }
 
@@ -207,6 +222,17 @@ pub fn Deferred.free_families(edit self, dead_slots: SparseSlots) {
   }
 
   @families.remove_all(dead_slots)
+  for at, dead_hub in dead_hubs {
+    invariant every hub: Slot {
+      identical(
+        @earlier.get(hub),
+        if dead_hubs[..at].has(hub) { none } else { (old @earlier).get(hub) },
+      )
+    }
+
+    _ = @earlier.swap_remove(dead_hub)
+  }
+
   @may_have_families = not @waiting.is_empty()
 }
 
@@ -238,7 +264,7 @@ fn Deferred.index_hubs(self) -> List<Slot> {
     }
 
     newcomers.clear()
-    @families.at(next).list_into(edit newcomers)
+    @list_into(next, edit newcomers)
     for done, newcomer in newcomers {
       invariant every hub: Slot, slot: Slot {
         if all[..at].has(hub) and @has_child(hub, slot) { hubs.get(slot) == hub }
