@@ -41,6 +41,61 @@ fn confirming_duties(roster_count: Size) -> Duration {
   })
 }
 
+fn expect_reports(edit monitor: Monitor, event: Str, objects: [Object], expected: Str) {
+  found = "{monitor.observe(monitor.event(event), objects)}"
+  if found != expected { panic("{event} gave {found}, and not {expected}") }
+}
+
+// Times an event that has to report nothing.
+fn repeating(edit monitor: Monitor, name: Str, objects: [Object]) -> Duration {
+  event = monitor.event(name)
+  best_time(() => {
+    for _ in 0..200 {
+      if not monitor.observe(event, objects).is_empty() { panic("{name} was reported") }
+    }
+  })
+}
+
+// No gate opens while any plane is grounded.
+fn opening_a_gate(plane_count: Size) -> Duration {
+  (service, ground, clear, open) = ("a1", "a2", "a3", "b")
+  moves = [("new", service, "ready"), ("ready", ground, "grounded"), ("grounded", clear, "ready")]
+  var monitor = Monitor.new([rule_of("gates", "ab", moves, ("grounded", open))])
+  (planes, gate) = (allocate_many(edit monitor, plane_count), monitor.allocate())
+  for plane in planes { expect_reports(edit monitor, service, [plane], "[]") }
+  time = repeating(edit monitor, open, [gate])
+
+  expect_reports(edit monitor, ground, [planes[7]], "[]")
+  expect_reports(edit monitor, open, [gate], "[gates: [#7, #{plane_count}]]")
+  expect_reports(edit monitor, clear, [planes[7]], "[]")
+  expect_reports(edit monitor, open, [gate], "[]")
+  time
+}
+
+// The clock doesn't tick while any roster is stale.
+fn ticking(plan_count: Size) -> Duration {
+  (assign, change, reissue, tick) = ("ab1", "a", "ab2", "0")
+  moves = [("new", assign, "current"), ("current", change, "stale"), ("stale", reissue, "current")]
+  var monitor = Monitor.new([rule_of("audit", "ab", moves, ("stale", tick))])
+  objects = allocate_many(edit monitor, plan_count + 1)
+  roster = objects[0]
+  for plan in objects[1..] { expect_reports(edit monitor, assign, [plan, roster], "[]") }
+  time = repeating(edit monitor, tick, [])
+
+  for number in [9, 7] {
+    expect_reports(edit monitor, change, [objects[number]], "[]")
+  }
+
+  both = "[audit: [#7, #0], audit: [#9, #0]]"
+  expect_reports(edit monitor, tick, [], both)
+  monitor.release(objects[7])
+  _ = monitor.collect()
+  expect_reports(edit monitor, tick, [], both)
+  expect_reports(edit monitor, reissue, [objects[9], roster], "[]")
+  expect_reports(edit monitor, tick, [], "[audit: [#7, #0]]")
+  time
+}
+
 // Compares collections that each find one of the objects dead with those that find none.
 fn time_deaths(load: Str, edit monitor: Monitor, take dying: List<Object>) -> Timing {
   yardstick = best_time(() => {
@@ -232,6 +287,8 @@ fn main() -> u8 {
       time: confirming_duties(20_000),
       yardstick: confirming_duties(200),
     },
+    Timing { load: "open a gate", time: opening_a_gate(40_000), yardstick: opening_a_gate(40) },
+    Timing { load: "tick", time: ticking(1_000_000), yardstick: ticking(1_000) },
     time_one_duty_ending(),
     time_countdown(),
   ]
