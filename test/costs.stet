@@ -127,7 +127,8 @@ fn time_one_duty_ending() -> Timing {
 }
 
 // A monitor of many groups of objects, which have the same objects in their first few roles. Its
-// rule joins a group's roles one at a time, and then makes whatever other moves it's given.
+// rule joins a group's roles one at a time, and then makes whatever other moves it's given. Those
+// may bring in further roles, which a group hasn't met.
 type Crowd { monitor: Monitor, roles: Text, shared_objects: List<Object> }
 
 fn joins_of(roles: Str) -> List<Str> {
@@ -140,11 +141,12 @@ fn Crowd.new(
   shared_count: Size,
   later_moves: [(Str, Str, Str)],
   forbidden: (Str, Str),
+  unmet_roles: Str = "",
 ) -> Crowd {
   joins = joins_of(roles)
   states = ["new"] + joins[..joins.size - 1] + ["joined"]
   moves = List.filled_by(joins.size, at => (states[at], joins[at], states[at + 1])) + later_moves
-  var monitor = Monitor.new([rule_of("crowd", roles, moves, forbidden)])
+  var monitor = Monitor.new([rule_of("crowd", roles + unmet_roles, moves, forbidden)])
   shared_objects = allocate_many(edit monitor, shared_count)
   Crowd { monitor, roles, shared_objects }
 }
@@ -185,6 +187,50 @@ fn time_events() -> List<Timing> {
           load: "event {involved} of {roles}, with {shared_count} shared",
           time: event_among(20_000, roles, shared_count, "{involved}1"),
           yardstick: event_among(0, roles, shared_count, "{involved}1"),
+        })
+      }
+    }
+  }
+
+  timings
+}
+
+// The event is forbidden for one group, and would move any in a long countdown. The other groups
+// have left the countdown, or never begun it, and only a second such event could affect them.
+fn stranger_among(group_count: Size, met: Str, unmet: Str, have_been_in: Bool) -> Duration {
+  (event, second, enter, leave) = ("{unmet}0", "{unmet}1", "a2", "a3")
+  states = List.filled_by(200, count => "{count}")
+  moves = List.filled_by(states.size - 1, at => (states[at + 1][..], event[..], states[at][..]))
+    + [("joined", enter, "199"), ("199", leave, "joined"), ("joined", "a4", "0")]
+    + [("joined", second[..], "0")]
+  var crowd = Crowd.new(met, 0, moves, ("0", event), unmet)
+  for _ in 0..group_count {
+    group = crowd.add_group()
+    if have_been_in {
+      for name in [enter, leave] { crowd.send(name, group) }
+    }
+  }
+
+  crowd.send("a4", crowd.add_group())
+  kind = crowd.monitor.event(event)
+  best_time(() => {
+    for _ in 0..400 {
+      newcomers = allocate_many(edit crowd.monitor, unmet.size)
+      if crowd.monitor.observe(kind, newcomers).size != 1 { panic("one group is reported") }
+    }
+  })
+}
+
+// An event that names none of a group's objects takes no longer when more groups ignore it.
+fn time_strangers() -> List<Timing> {
+  var timings = List<Timing>()
+  for met in ["a", "ab", "abc", "abcdef"] {
+    for unmet in ["", "x", "xy"] {
+      for have_been_in in [false, true] {
+        timings.push(Timing {
+          load: "event ({unmet}) among groups of {met}, which have been affected: {have_been_in}",
+          time: stranger_among(20_000, met, unmet, have_been_in),
+          yardstick: stranger_among(0, met, unmet, have_been_in),
         })
       }
     }
@@ -293,6 +339,7 @@ fn main() -> u8 {
     time_countdown(),
   ]
     + time_events()
+    + time_strangers()
     + time_collections()
     + time_rules()
 
