@@ -3,7 +3,6 @@
 ## Open questions
 1. **What if forgetting a watcher would start it again?** Say a plane may not fly until it's certified, and is then fine for good. Its watcher has no route to a violation, so the spec frees it. But with nothing remembered, the plane would look new, and its next flight would be reported. The two promises conflict, and unchanged reports win: the watcher is freed, and leaves a *mark*, which is just its objects' places. A mark has no state, gets no events and keeps nothing alive. But one of two or more objects takes about as much memory as the watcher did.
 2. **May a rule meet its objects in either order?** The spec doesn't say how rules are written. Here a rule lists its roles in the order that events introduce them, and one that could meet a later role before an earlier one is refused. "A pilot and a plane are assigned, in either order" takes a rule for each order, and both may then report the same pair. Some rules can't be written at all, such as "no flight unless the pilot is an instructor or the plane is a trainer". Allowing any order would mean a new design for the watchers.
-3. **Must an event be quick if it names none of the objects of the watchers that it can affect?** "No gate opens while any plane is grounded" passes over every plane's watcher for each gate, even if none is grounded. With 40,000 planes and 40,000 such events, that's 6 s. Listing the watchers by state would mend it, at some cost to every move.
 
 ## Rules that must always hold
 1. Collecting never changes which violations I'm told about, or their order.

@@ -82,6 +82,7 @@ An Object or an Event belongs to the monitor that made it, and Objects of two mo
 | combinations.stet, rows.stet, hash_index.stet, chains.stet, slot_map.stet | Keep the watchers' objects in rows, chained from each object's slot |
 | pools.stet and its part | Let rules that watch the same combinations share their rows |
 | alerts.stet | Lists the few watchers that an event such as `use` can affect, so that most events only read a bit |
+| rolls.stet | Lists by state the watchers that an event such as a clock's tick can affect, though it has none of their objects |
 | deferred.stet | Keeps watchers that split off together as one note, until something could tell them apart |
 | history.stet | For proofs: what a rule means, in terms of one combination's events |
 | lineage.stet, fidelity.stet, proofs/ | For proofs: what watchers and marks stand for, and why the code keeps to that |
@@ -90,7 +91,7 @@ An Object or an Event belongs to the monitor that made it, and Objects of two mo
 
 ## Speed
 - An event takes time for each watcher that has its objects, or for none if a bit shows that it does nothing. Rules that start their watchers by the same events share rows, so an event may pass over the other rules' too.
-- If an event can affect watchers that haven't met some of its roles, it finds them by the roles that they have met. **If they've met none, it passes over them all,** whatever their states. That's so for an event with no objects, and for one that brings in a new role alone.
+- If an event can affect watchers that haven't met some of its roles, it finds them by the roles that they have met. If they've met none, as with a clock's tick or an event that brings in a new role alone, it reads only those in a state where it has a move or is forbidden. Each time that it brings in the same objects, it reads those again, to find that they've already split off.
 - A collection takes time for each block of 64 slots, each block that an object links to, each watcher that names a dead object or has run out of future, and each mark of two or more objects. It doesn't look at the other watchers, unless many are being freed.
 - Deferring only puts work off. An event or a collection may have to write the rows of a whole family, such as all of a roster's plans with all of its duties, and the first duty to die before its roster has every family indexed. Each is done once.
 
@@ -109,7 +110,7 @@ These hold for the code as it's built, for any accepted rules and any sequence o
 The first of those rests on these, which are proved too:
 - A rule's table says that there's a future if, and only if, some sequence of events that involves no dead role reaches a violation. The collector reads it with the right dead roles.
 - A freed watcher leaves a mark whenever its combination could otherwise be started again and reported.
-- An event that a gate or an alert skips would have done nothing. A shortcut, or deferring a watcher, leaves the same watchers as the visits would.
+- An event would have done nothing to the watchers that a gate, an alert or a roll skips. A shortcut, or deferring a watcher, leaves the same watchers as the visits would.
 - An event changes nothing for a rule that doesn't have it, and a rule's watchers don't depend on the rules that share its rows.
 
 ### Where the proofs stop

@@ -220,11 +220,6 @@ pub inline fn Combinations.find_matches(
   claim is_distinct(found) and every row: Row { found.has(row) == @is_match(row, roles, key) }
 
   found.clear()
-  if roles == 0 {
-    found = @used_rows()
-    return
-  }
-
   route = @choose_route(roles, key) else return
   var row = @first(route, roles, key)
   while row != no_row {

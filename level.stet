@@ -8,7 +8,8 @@ import ./blocks { SparseSlots }
 import ./chains { Key, Row, agree, is_distinct, prefix }
 import ./combinations { Combinations }
 import ./lineage { Status }
-import ./program { Entry, Visit }
+import ./program { Entry, Visit, roll_for }
+import ./rolls { Rolls }
 import ./rules { Depth, RoleSet, State }
 import ./states { States }
 import ./tracing { Slot }
@@ -23,6 +24,7 @@ pub type Level {
   pub readonly on_entry: List<Entry>,
   // These are by role.
   alerts: List<Alerts>,
+  rolls: Rolls = Rolls.new(),
   // The rows whose watchers have entered a state with no future.
   pub readonly finished: BitSet = BitSet.new(),
   // Combinations whose watchers have been freed, and which mustn't split off a second time.
@@ -37,6 +39,7 @@ pub type Level {
       state < @on_entry.size and if @on_entry[state].is_finished { @finished.has(row) }
     }
   }
+  claim every row: Row { @rolls.roll_of(row) == roll_for(@on_entry, @states.of(row)) }
   claim every method { @is_shaped_like(old self) }
 
 // What the level has for the combination. Nothing that another rule does can change it.
@@ -129,11 +132,12 @@ pub fn Level.find_visited(
   key: Key,
   edit found: List<Row>,
 ) {
-  proved require @fits(table) and visit.has_its_role()
+  proved require @fits(table) and visit.has_its_role() and is_distinct(visit.rolls)
   claim table.is_same_as(old table) and @fits(table) and @has_statuses_of(old self)
   claim is_distinct(found) and every row in found { table.is_match(row, visit.roles, key) }
   claim @has_found(table, visit, key, found)
 
+  if visit.roles == 0 { return @rolls.find(visit.rolls, edit found) }
   role = visit.alerted_role else return table.find_matches(visit.roles, key, edit found)
   keep_wanted(edit @alerts[role], role, key[role], table, @states, @on_entry, edit found)
 }
@@ -220,6 +224,7 @@ inline fn Level.record(edit self, table: Combinations, row: Row, state: State) {
   entry = @on_entry[state]
   if entry.is_finished { @finished.add(row) }
   if entry.alerts != 0 { raise(edit @alerts, table, row, entry.alerts) }
+  @rolls.put(row, entry.roll)
   @states.set(row, state)
 }
 
@@ -245,6 +250,7 @@ pub inline fn Level.free(edit self, table: Combinations, row: Row, leaves_mark: 
     and @is_after_setting(old self, table, row, if leaves_mark { :mark } else { :absent })
 
   @states.remove(row)
+  @rolls.put(row, none)
   @finished.remove(row)
   @size -= 1
   @watchers = proof_only(@watchers.without(objects_of(table, row)))
@@ -316,6 +322,7 @@ pub fn Level.renumber(
 
   states = replace(edit @states, States.new(@on_entry.size))
   @alerts = List.filled_by(@depth, _ => Alerts.new())
+  @rolls = Rolls.new()
   @finished.clear()
   for row, old_row in old_rows {
     invariant @is_shaped_like(old self) and @has_its_alerts(table)

@@ -41,7 +41,7 @@ pub type Pool {
   claim every at, level in @levels {
     level.depth == at + 2 and level.on_entry == @program.entries[at + 2]
   }
-  claim @singles.machine == @machine() and @singles.keeps_roll == @program.visits_every_single()
+  claim @singles.machine == @machine() and @singles.on_entry == @program.single_entries()
   // Each watcher is in a situation that the program was planned for.
   claim every depth in 0..=max_roles, key: Key {
     if @written(depth, key) is :watcher(state) { @program.can_be(depth, state) }
@@ -113,7 +113,7 @@ pub fn Pool.new(program: Program, tables: [Size]) -> Pool {
   }
 
   Pool {
-    singles: Singles.new(program.visits_every_single(), program.futures.machine),
+    singles: Singles.new(program.single_entries(), program.futures.machine),
     levels: List.filled_by(
       tables.size,
       at => Level.new(at + 2, tables[at], program.entries[at + 2]),
@@ -235,7 +235,7 @@ inline fn Pool.visit(
       other => other[0] == key[0],
     )
   } else {
-    @visit_every_single(edit tables, futures, action, key)
+    @visit_singles(edit tables, futures, action, visit, key)
   }
 }
 
@@ -280,31 +280,37 @@ inline fn Pool.report(edit self, depth: Depth, key: Key, step: Step) {
   if step.is_violation { @reports.push(Report { depth, key }) }
 }
 
-fn Pool.visit_every_single(
+// The event lacks the first role, so it goes to the watchers on its rolls.
+fn Pool.visit_singles(
   edit self,
   edit tables: [Combinations],
   futures: Futures,
   action: Action,
+  visit: Visit,
   key: Key,
 ) {
   proved require @can_visit(tables, action) and futures.machine == @machine()
-  proved require @singles.keeps_roll and not has_bit(action.trigger.roles, 0)
+  proved require action.visits.has(visit) and visit.depth == 1 and not has_bit(visit.roles, 0)
   claim @fits(tables) and have_grown(tables, old tables)
   claim @is_after_visit(old self, action.trigger, key, 1, _ => true)
 
-  for at in 0..@singles.roll.size {
-    invariant @is_shaped_like(old self) and @fits(tables) and have_grown(tables, old tables)
-    invariant @singles.roll == old @singles.roll
-    invariant @is_after_visit(
-      old self,
-      action.trigger,
-      key,
-      1,
-      other => (old @singles.roll)[..at].has(other[0]),
-    )
-
-    @visit_single(edit tables, futures, action, key, @singles.roll[at])
+  prove visit.is_of(action.trigger) and visit.roles == 0
+  var found = replace(edit @found, [])
+  @singles.find_on(visit.rolls, edit found)
+  prove every slot: Slot {
+    if @singles.status(slot) is :watcher(state) and action.trigger.acts_on(state) {
+      found.has(slot)
+    }
   }
+
+  for at, slot in found {
+    invariant @is_shaped_like(old self) and @fits(tables) and have_grown(tables, old tables)
+    invariant @is_after_visit(old self, action.trigger, key, 1, other => found[..at].has(other[0]))
+
+    @visit_single(edit tables, futures, action, key, slot)
+  }
+
+  @found = found
 }
 
 fn Pool.visit_single(
@@ -317,7 +323,7 @@ fn Pool.visit_single(
 ) {
   proved require @can_visit(tables, action) and futures.machine == @machine()
   proved require slot == key[0] or not has_bit(action.trigger.roles, 0)
-  claim @fits(tables) and have_grown(tables, old tables) and @singles.roll == old @singles.roll
+  claim @fits(tables) and have_grown(tables, old tables)
   claim @is_after_visit(old self, action.trigger, key, 1, other => other[0] == slot)
 
   :watcher(state) = @singles.find_status(slot) else return

@@ -1,8 +1,10 @@
 // What's worked out from a rule in advance, so that an event has little left to decide.
 part proofs/program
 
+import ./chains { is_distinct }
 import ./futures { Futures, can_violate }
 import ./lineage { before_depth }
+import ./rolls { RollNumber }
 import ./rules { Depth, Machine, RoleSet, Situation, State, Step, Trigger, max_roles }
 
 pub type Program {
@@ -60,6 +62,8 @@ pub data Visit {
   roles: RoleSet,
   // Its one role, if it only goes to the watchers that are on alert.
   alerted_role: Size?,
+  // If it has none of those roles, these rolls list the watchers that it affects.
+  rolls: List<RollNumber>,
 }
 
 // What has to be done when a watcher enters a state.
@@ -68,6 +72,7 @@ pub data Entry {
   is_finished: Bool,
   // The roles in which the watcher is put on alert.
   alerts: RoleSet,
+  roll: RollNumber?,
 }
 
 pub fn Program.new(machine: Machine) -> Program {
@@ -80,31 +85,86 @@ pub fn Program.new(machine: Machine) -> Program {
 
   births = births_of(machine, situations)
   (deferral, preparations) = plan_deferral(machine, situations, futures)
+  rolls = List.filled_by(machine.role_count + 1, depth => rolls_at(depth, machine))
   actions = List.filled_by(machine.triggers.size, at => {
     trigger = machine.triggers[at]
     Action {
       trigger,
       depth: trigger.depth(),
-      visits: visits_of(trigger, situations, births),
+      visits: visits_of(trigger, situations, births, rolls),
       preparation: preparations[at],
     }
   })
 
   entries = List.filled_by(
     machine.role_count + 1,
-    depth => entries_at(depth, futures, actions, machine.state_count),
+    depth => entries_at(depth, futures, actions, rolls[depth]),
   )
   Program { role_count: machine.role_count, futures, situations, actions, entries, deferral }
 }
 
-fn entries_at(depth: Depth, futures: Futures, actions: [Action], state_count: Size) -> List<Entry> {
-  proved require state_count == futures.machine.state_count
+// It takes each state's roll.
+fn entries_at(
+  depth: Depth,
+  futures: Futures,
+  actions: [Action],
+  rolls: [RollNumber?],
+) -> List<Entry> {
+  proved require rolls.size == futures.machine.state_count
+  proved require every action in actions {
+    every state: State { action.reads_roll(rolls.get(state) else none, depth, state) }
+  }
+
   claim are_entries(result, depth, futures.machine, actions)
 
-  List.filled_by(state_count, state => Entry {
+  List.filled_by(rolls.size, state => Entry {
     is_finished: not futures.has_future(u32(state), 0),
     alerts: alerted_roles(actions, depth, u32(state)),
+    roll: rolls[state],
   })
+}
+
+// Gives a roll to each state that's affected by an event with none of the roles met at this depth.
+// The states that the same such events affect get the same roll.
+fn rolls_at(depth: Depth, machine: Machine) -> List<RollNumber?> {
+  claim result.size == machine.state_count
+
+  triggers = machine.triggers.filter(trigger => roles_met(trigger, depth) == 0)
+  var numbers = Map<List<Bool>, RollNumber>(), rolls = List<RollNumber?>()
+  for state in 0..machine.state_count {
+    is_affected = triggers.map(trigger => trigger.affects(u32(state)))
+    rolls.push(
+      if is_affected.has(true) {
+        numbers.get_or_insert(is_affected, u32(numbers.size))
+      } else {
+        none
+      }
+    )
+  }
+
+  rolls
+}
+
+// Lists the rolls of the states that the event affects, given each state's.
+fn rolls_affected(trigger: Trigger, rolls: [RollNumber?]) -> List<RollNumber> {
+  claim is_distinct(result) and every state: State {
+    if trigger.acts_on(state) { rolls.get(state) is some(some(roll)) and result.has(roll) }
+  }
+
+  var affected = Set<RollNumber>()
+  for at in 0..trigger.steps.size {
+    invariant every state: State {
+      if state < at and trigger.acts_on(state) {
+        rolls.get(state) is some(some(roll)) and affected.has(roll)
+      }
+    }
+
+    if trigger.affects(u32(at)) {
+      affected.add(rolls[at] else panic("an affected state has a roll"))
+    }
+  }
+
+  affected.keys()
 }
 
 // Chooses an event whose children can be deferred, and gives every action its preparation.
@@ -236,7 +296,19 @@ fn affects_any(trigger: Trigger, depth: Depth, situations: [Situation]) -> Bool 
   situations.any(((at, state)) => at == depth and trigger.affects(state))
 }
 
-fn visits_of(trigger: Trigger, situations: [Situation], births: [Situation]) -> List<Visit> {
+// It takes the states' rolls at each depth.
+fn visits_of(
+  trigger: Trigger,
+  situations: [Situation],
+  births: [Situation],
+  rolls: [List<RollNumber?>],
+) -> List<Visit> {
+  claim every visit in result {
+    rolls.get(visit.depth) is some(by_state) and every state: State {
+      visit.reads_roll(trigger, by_state.get(state) else none, state)
+    }
+  }
+
   claim are_visits(result, trigger, situations, 0)
   claim every visit in result {
     if visit.alerted_role is not none { spares(trigger, visit.depth, births) }
@@ -245,7 +317,7 @@ fn visits_of(trigger: Trigger, situations: [Situation], births: [Situation]) -> 
   var visits = List<Visit>()
   for depth in reverse 0..max_roles + 1 {
     if not affects_any(trigger, depth, situations) { continue }
-    roles = roles_met(trigger, depth)
+    (roles, by_state) = (roles_met(trigger, depth), rolls[depth])
 
     // If watchers could be born on alert, the alerts would only repeat the chains.
     can_alert = depth > 1 and not affects_any(trigger, depth, births)
@@ -253,6 +325,7 @@ fn visits_of(trigger: Trigger, situations: [Situation], births: [Situation]) -> 
       depth,
       roles,
       alerted_role: if can_alert { only_role(roles) } else { none },
+      rolls: if roles == 0 { rolls_affected(trigger, by_state) } else { [] },
     })
   }
 
@@ -357,9 +430,7 @@ pub spec fn Program.can_be(self, depth: Int, state: State) -> Bool {
   0 <= depth <= max_roles and @situations.has((depth, state))
 }
 
-// Whether some event that lacks the first role can affect a watcher that has met only that one.
-pub fn Program.visits_every_single(self) -> Bool {
-  @actions.any(
-    action => action.visits.any(visit => visit.depth == 1 and not rules.has_role(visit.roles, 0))
-  )
+// The entries at depth 1. A rule with no roles has none.
+pub fn Program.single_entries(self) -> [Entry] {
+  if @role_count == 0 { [] } else { @entries[1] }
 }

@@ -43,3 +43,23 @@ test "duties aren't deferred if issuing one also splits watchers off from the pl
   rule.moves.push(Move { from: "filed", on: "issue", to: "issued" })
   expect program_of(rule).deferral is none
 }
+
+test "states share a roll if the same events without their roles affect them" {
+  var rule = stale_roster()
+  rule.events.append([
+    EventRoles { name: "tick", roles: [] },
+    EventRoles { name: "audit", roles: ["_"] },
+  ])
+
+  rule.moves.append([
+    Move { from: "stale", on: "tick", to: "old" },
+    Move { from: "old", on: "tick", to: "older" },
+    Move { from: "older", on: "tick", to: "current" },
+    Move { from: "old", on: "audit", to: "current" },
+  ])
+
+  // The states are unassigned, current, stale, old and older.
+  program = program_of(rule)
+  expect program.entries[2].map(entry => entry.roll) == [none, none, 0, 1, 0]
+  expect program.actions[3].visits[0].rolls == [0, 1] and program.actions[4].visits[0].rolls == [1]
+}

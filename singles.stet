@@ -4,6 +4,8 @@ import ./blocks { SparseSlots }
 import ./chains { is_distinct }
 import ./futures { Futures, can_restart, can_violate, deaths_add_no_routes }
 import ./lineage { Status }
+import ./program { Entry, roll_for }
+import ./rolls { RollNumber, Rolls }
 import ./rules { Machine, State }
 import ./slot_map { SlotMap }
 import ./tracing { Slot }
@@ -13,11 +15,9 @@ pub type Singles {
   pub readonly size: Size = 0,
   marks: BitSet = BitSet.new(),
   pub readonly mark_count: Size = 0,
-  // Lists every watcher's slot. It's only kept for a rule with an event that goes to them all.
-  pub readonly roll: List<Slot> = [],
-  pub readonly keeps_roll: Bool,
-  // The slots that are still on the roll, though their watchers have been freed.
-  lapsed: BitSet = BitSet.new(),
+  // What entering each state calls for.
+  pub readonly on_entry: List<Entry>,
+  rolls: Rolls = Rolls.new(),
   // The watchers that are in a state with no future.
   finished: BitSet = BitSet.new(),
   pub readonly machine: ProofOnly<Machine>,
@@ -27,16 +27,10 @@ pub type Singles {
     @finished.has(slot)
       == (@states.lookup(slot) is some(state) and not can_violate(@machine, state, 0))
   }
-  claim is_distinct(@roll)
   claim every slot: Slot {
-    if @states.lookup(slot) is none {
-      @roll.has(slot) == @lapsed.has(slot)
-    } else {
-      @roll.has(slot) == @keeps_roll and not @lapsed.has(slot)
-    }
+    @rolls.roll_of(slot) == roll_for(@on_entry, @states.lookup(slot))
   }
-  claim @keeps_roll or @roll.is_empty()
-  claim every method { @keeps_roll == old @keeps_roll and @machine == old @machine }
+  claim every method { @on_entry == old @on_entry and @machine == old @machine }
 
 pub spec fn Singles.status(self, slot: Slot) -> Status {
   if @states.lookup(slot) is some(state) { return :watcher(state) }
@@ -50,11 +44,11 @@ pub spec fn Singles.is_after_setting(self, before: Singles, slot: Slot, state: S
   }
 }
 
-pub fn Singles.new(keeps_roll: Bool, machine: ProofOnly<Machine>) -> Singles {
-  claim result.keeps_roll == keeps_roll and result.machine == machine
+pub fn Singles.new(take on_entry: List<Entry>, machine: ProofOnly<Machine>) -> Singles {
+  claim result.on_entry == on_entry and result.machine == machine
   claim every slot: Slot { result.status(slot) is :absent }
 
-  Singles { keeps_roll, machine }
+  Singles { on_entry, machine }
 }
 
 pub inline fn Singles.is_marked(self, slot: Slot) -> Bool {
@@ -70,21 +64,36 @@ pub inline fn Singles.find_status(self, slot: Slot) -> Status {
   if @states.has(slot) { :watcher(@states.at(slot)) } else { :absent }
 }
 
+// Replaces the list with the slots of the watchers that are on these rolls.
+pub fn Singles.find_on(self, rolls: [RollNumber], edit found: List<Slot>) {
+  proved require is_distinct(rolls)
+  claim is_distinct(found) and every slot: Slot {
+    if @status(slot) is :watcher(state)
+        and roll_for(@on_entry, state) is some(roll)
+        and rolls.has(roll) {
+      found.has(slot)
+    }
+  }
+
+  @rolls.find(rolls, edit found)
+}
+
 pub inline fn Singles.add(edit self, futures: Futures, slot: Slot, state: State) {
   proved require futures.machine == @machine and @status(slot) is :absent
   claim @is_after_setting(old self, slot, state)
 
   @states.add(slot, state)
   @size += 1
-  if @keeps_roll and not @lapsed.remove(slot) { @roll.push(slot) }
+  @rolls.put(slot, @on_entry[state].roll)
   if not futures.has_future(state, 0) { @finished.add(slot) }
 }
 
 pub fn Singles.set_state(edit self, futures: Futures, slot: Slot, state: State) {
   proved require futures.machine == @machine
-  claim @is_after_setting(old self, slot, state) and @roll == old @roll
+  claim @is_after_setting(old self, slot, state)
 
   @states.set(slot, state)
+  @rolls.put(slot, @on_entry[state].roll)
   if futures.has_future(state, 0) { @finished.remove(slot) } else { @finished.add(slot) }
 }
 
@@ -136,15 +145,9 @@ pub fn Singles.sweep(
   @finished.clear()
   if freed.is_empty() { return }
   @size -= freed.count()
-  if @keeps_roll { @lapsed.add_all(freed) }
-
-  // Reading the whole roll is only worth it once most of it has lapsed.
-  if @roll.size > 2 * @size {
-    @roll.retain(slot => not @lapsed.has(slot))
-    @lapsed.clear()
-  }
-
-  @states.remove_all(SparseSlots.new(freed))
+  freed_slots = SparseSlots.new(freed)
+  @rolls.remove_all(freed_slots)
+  @states.remove_all(freed_slots)
 }
 
 // What a sweep leaves for an object that had this status.

@@ -22,6 +22,7 @@ pub spec fn Level.is_same_as(self, other: Level) -> Bool {
     and identical(@watchers, other.watchers)
     and identical(@states, other.states)
     and identical(@alerts, other.alerts)
+    and identical(@rolls, other.rolls)
     and identical(@finished, other.finished)
 }
 
@@ -153,7 +154,8 @@ pub proof fn marks_are_in_their_table(level: Level) {
   claim every key: Key { (level.status(key) is :mark) == level.marks.has(key) }
 }
 
-// Whether the only matching watchers that are left out are those that needn't be on alert.
+// Whether the only matching watchers that are left out are those that needn't be on alert, or
+// on the visit's rolls.
 pub spec fn Level.has_found(
   self,
   table: Combinations,
@@ -163,7 +165,10 @@ pub spec fn Level.has_found(
 ) -> Bool {
   every row: Row {
     if table.is_match(row, visit.roles, key) and @state_of(row) is some(state) {
-      found.has(row) or visit.alerted_role is some(role) and not @calls_for_alert(state, role)
+      found.has(row)
+        or visit.alerted_role is some(role) and not @calls_for_alert(state, role)
+        or visit.roles == 0
+          and not (roll_for(@on_entry, state) is some(roll) and visit.rolls.has(roll))
     }
   }
 }

@@ -32,7 +32,7 @@ pub spec fn are_visits(
 }
 
 pub spec fn Visit.is_of(self, trigger: Trigger) -> Bool {
-  @roles == before_depth(trigger.roles, @depth) and @has_its_role()
+  @roles == before_depth(trigger.roles, @depth) and @has_its_role() and is_distinct(@rolls)
 }
 
 pub spec fn Visit.has_its_role(self) -> Bool {
@@ -80,11 +80,31 @@ pub spec fn Action.is_alerted_by(self, alerts: RoleSet, depth: Int, state: State
   }
 }
 
+// Whether a visit that has no role to go by reads this roll, if its event affects the state.
+pub spec fn Visit.reads_roll(self, trigger: Trigger, roll: RollNumber?, state: State) -> Bool {
+  if @roles == 0 and trigger.acts_on(state) { roll is some(number) and @rolls.has(number) }
+}
+
+pub spec fn Action.reads_roll(self, roll: RollNumber?, depth: Int, state: State) -> Bool {
+  every visit in @visits {
+    visit.depth != depth or visit.reads_roll(@trigger, roll, state)
+  }
+}
+
+// The roll that a watcher belongs on, if there's a watcher.
+pub spec fn roll_for(entries: [Entry], found: State?) -> RollNumber? {
+  state = try found
+  entry = try entries.get(state)
+  entry.roll
+}
+
 pub spec fn are_entries(entries: [Entry], depth: Int, machine: Machine, actions: [Action]) -> Bool {
   entries.size == machine.state_count and every state: State {
     if entries.get(state) is some(entry) {
-      entry.is_finished == not can_violate(machine, state, 0)
-        and every action in actions { action.is_alerted_by(entry.alerts, depth, state) }
+      entry.is_finished == not can_violate(machine, state, 0) and every action in actions {
+        action.is_alerted_by(entry.alerts, depth, state)
+          and action.reads_roll(entry.roll, depth, state)
+      }
     }
   }
 }
