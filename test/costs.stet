@@ -96,6 +96,39 @@ fn ticking(plan_count: Size) -> Duration {
   time
 }
 
+// Nobody flies on a roster before its briefing. The stale roster rule has no flight event, but goes
+// on watching the plans that have been briefed.
+fn flying(plan_count: Size) -> Duration {
+  (assign, change, use, brief, fly) = ("ab1", "a", "b1", "ab2", "b2")
+  var monitor = Monitor.new([
+    rule_of(
+      "stale roster",
+      "ab",
+      [("new", assign, "current"), ("current", change, "stale")],
+      ("stale", use),
+    ),
+    rule_of(
+      "unbriefed",
+      "ab",
+      [("new", assign, "assigned"), ("assigned", brief, "briefed")],
+      ("assigned", fly),
+    ),
+  ])
+
+  roster = monitor.allocate()
+  for plan in allocate_many(edit monitor, plan_count) {
+    for event in [assign, brief] { expect_reports(edit monitor, event, [plan, roster], "[]") }
+  }
+
+  counts = [monitor.collect().watchers, monitor.watcher_count(), monitor.mark_count()]
+  if counts.any(count => count != plan_count) { panic("the collection's counts are {counts}") }
+  time = repeating(edit monitor, fly, [roster])
+
+  expect_reports(edit monitor, assign, [monitor.allocate(), roster], "[]")
+  expect_reports(edit monitor, fly, [roster], "[unbriefed: [#{plan_count + 1}, #0]]")
+  time
+}
+
 // Compares collections that each find one of the objects dead with those that find none.
 fn time_deaths(load: Str, edit monitor: Monitor, take dying: List<Object>) -> Timing {
   yardstick = best_time(() => {
@@ -335,6 +368,7 @@ fn main() -> u8 {
     },
     Timing { load: "open a gate", time: opening_a_gate(40_000), yardstick: opening_a_gate(40) },
     Timing { load: "tick", time: ticking(1_000_000), yardstick: ticking(1_000) },
+    Timing { load: "fly", time: flying(100_000), yardstick: flying(100) },
     time_one_duty_ending(),
     time_countdown(),
   ]
