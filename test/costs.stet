@@ -162,11 +162,17 @@ fn time_one_duty_ending() -> Timing {
 // A monitor of many groups of objects, which have the same objects in their first few roles. Its
 // rule joins a group's roles one at a time, and then makes whatever other moves it's given. Those
 // may bring in further roles, which a group hasn't met.
-type Crowd { monitor: Monitor, roles: Text, shared_objects: List<Object> }
+type Crowd { monitor: Monitor, roles: Text, joins: List<Text>, shared_objects: List<Object> }
 
 fn joins_of(roles: Str) -> List<Str> {
   if roles.size == 1 { return [roles] }
   List.filled_by(roles.size - 1, at => roles[at..at + 2])
+}
+
+// The moves that take a group through each join in turn, from "new" to "joined".
+fn joining(joins: [Str]) -> List<(Str, Str, Str)> {
+  states = ["new"] + joins[..joins.size - 1] + ["joined"]
+  List.filled_by(joins.size, at => (states[at], joins[at], states[at + 1]))
 }
 
 fn Crowd.new(
@@ -177,11 +183,10 @@ fn Crowd.new(
   unmet_roles: Str = "",
 ) -> Crowd {
   joins = joins_of(roles)
-  states = ["new"] + joins[..joins.size - 1] + ["joined"]
-  moves = List.filled_by(joins.size, at => (states[at], joins[at], states[at + 1])) + later_moves
+  moves = joining(joins) + later_moves
   var monitor = Monitor.new([rule_of("crowd", roles + unmet_roles, moves, forbidden)])
   shared_objects = allocate_many(edit monitor, shared_count)
-  Crowd { monitor, roles, shared_objects }
+  Crowd { monitor, roles, joins: joins.map(join => Text(join)), shared_objects }
 }
 
 fn Crowd.send(edit self, event: Str, group: [Object]) {
@@ -189,9 +194,13 @@ fn Crowd.send(edit self, event: Str, group: [Object]) {
   _ = @monitor.observe(@monitor.event(event), objects)
 }
 
+fn Crowd.join(edit self, group: [Object]) {
+  for join in copy @joins { @send(join, group) }
+}
+
 fn Crowd.add_group(edit self) -> ignorable List<Object> {
   group = @shared_objects + allocate_many(edit @monitor, @roles.size - @shared_objects.size)
-  for join in joins_of(copy @roles) { @send(join, group) }
+  @join(group)
   group
 }
 
@@ -265,6 +274,93 @@ fn time_strangers() -> List<Timing> {
           time: stranger_among(20_000, met, unmet, have_been_in),
           yardstick: stranger_among(0, met, unmet, have_been_in),
         })
+      }
+    }
+  }
+
+  timings
+}
+
+// Why a rule has no watcher for a group that another rule watches.
+type Absence =
+  | never_started
+  | finished
+  | object_died
+  // Both rules' watchers were freed, and only the other's was started again.
+  | only_other_restarted
+
+// Two rules have the same joins, and the groups share all but their last object. Only one rule has
+// the event, which may bring in a further role, x, and so defer watchers. If it doesn't, another
+// event does so for the one group that the rule still watches.
+fn event_beside(
+  group_count: Size,
+  roles: Str,
+  joins: [Str],
+  event: Str,
+  absence: Absence,
+) -> Duration {
+  last = roles[roles.size - 1..]
+  (finish, permit, issue, use) = ("{roles}2", "3", "{last}x4", "{last}5")
+  var moves = joining(joins) + [("joined", event, "moved"), ("joined", finish[..], "finished")]
+  if not event.has('x') { moves.push(("joined", issue, "moved")) }
+  if absence is :never_started {
+    moves.push((replace(edit moves[joins.size - 1].0, "permitted"), permit, "permitted"))
+  }
+
+  other_state = if absence is :only_other_restarted { "new" } else { "joined" }
+  var monitor = Monitor.new([
+    rule_of("other", roles, joining(joins), (other_state, "6")),
+    rule_of("own", "{roles}x", moves, ("moved", use)),
+  ])
+
+  shared_objects = allocate_many(edit monitor, roles.size - 1)
+  var crowd = Crowd { monitor, roles, joins: joins.map(join => Text(join)), shared_objects }
+  groups = List.filled_by(group_count, _ => crowd.add_group())
+  for group in groups {
+    if absence is :finished | :only_other_restarted { crowd.send(finish, group) }
+    if absence is :object_died { crowd.monitor.release(group[roles.size - 1]) }
+  }
+
+  _ = crowd.monitor.collect()
+  if absence is :only_other_restarted {
+    for group in groups { crowd.join(group) }
+  }
+
+  if absence is not :never_started and not event.has('x') {
+    (hub, newcomer) = (crowd.add_group()[roles.size - 1], crowd.monitor.allocate())
+    _ = crowd.monitor.observe(crowd.monitor.event(issue), [hub, newcomer])
+  }
+
+  kind = crowd.monitor.event(event)
+  var objects = event.bytes.filter_map(letter => shared_objects[try roles.find(letter)])
+  if event.has('x') { objects.push(crowd.monitor.allocate()) }
+  best_time(() => {
+    for _ in 0..400 {
+      if event.has('x') { objects[objects.size - 1] = crowd.monitor.allocate() }
+      _ = crowd.monitor.observe(kind, objects)
+    }
+  })
+}
+
+// An event takes no longer when its objects are in more groups that only another rule watches.
+fn time_other_rules() -> List<Timing> {
+  var timings = List<Timing>()
+  shapes: [(Str, [Str])] = [
+    ("ab", ["ab"]),
+    ("ab", ["a", "ab"]),
+    ("abc", ["abc"]),
+    ("abc", ["ab", "bc"]),
+  ]
+  for (roles, joins) in shapes {
+    for involved in subsets_of(roles[..roles.size - 1]) {
+      for event in ["{involved}1", "{involved}x1"] {
+        for absence in Absence.all {
+          timings.push(Timing {
+            load: "event {event} after {joins.join(" and ")}, with groups {absence.name}",
+            time: event_beside(10_000, roles, joins, event, absence),
+            yardstick: event_beside(0, roles, joins, event, absence),
+          })
+        }
       }
     }
   }
@@ -374,6 +470,7 @@ fn main() -> u8 {
   ]
     + time_events()
     + time_strangers()
+    + time_other_rules()
     + time_collections()
     + time_rules()
 
