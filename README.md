@@ -80,7 +80,8 @@ An Object or an Event belongs to the monitor that made it, and Objects of two mo
 | pool.stet and its parts | Make one rule's watchers as events need them, and free them with one look in the table each |
 | singles.stet, level.stet, states.stet | Keep a rule's states and marks |
 | combinations.stet, rows.stet, hash_index.stet, chains.stet, slot_map.stet | Keep the watchers' objects in rows, chained from each object's slot |
-| pools.stet and its part | Let rules that watch the same combinations share their rows |
+| pools.stet and its part | Let rules that start the same watchers share their rows |
+| own_rows.stet | Lists a rule's own rows for an object, once it has rows that only other rules still watch |
 | alerts.stet | Lists the few watchers that an event such as `use` can affect, so that most events only read a bit |
 | rolls.stet | Lists by state the watchers that an event such as a clock's tick can affect, though it has none of their objects |
 | deferred.stet | Keeps watchers that split off together as one note, until something could tell them apart |
@@ -90,9 +91,10 @@ An Object or an Event belongs to the monitor that made it, and Objects of two mo
 `stet doc FILE --code` prints a file without its proofs.
 
 ## Speed
-- An event takes time for each watcher that has its objects, or for none if a bit shows that it does nothing. Rules that start their watchers by the same events share rows, so an event may pass over the other rules' too.
+- An event takes time for each of its own rules' watchers that has its objects, or for none if a bit shows that it does nothing. It isn't slowed by combinations that only other rules watch.
+- Rules share the memory for their combinations if the same events start their watchers straight from the start state, as `assign` does above. Watchers that split off later take their own.
 - If an event can affect watchers that haven't met some of its roles, it finds them by the roles that they have met. If they've met none, as with a clock's tick or an event that brings in a new role alone, it reads only those in a state where it has a move or is forbidden. Each time that it brings in the same objects, it reads those again, to find that they've already split off.
-- A collection takes time for each block of 64 slots, each block that an object links to, each watcher that names a dead object or has run out of future, and each mark of two or more objects. It doesn't look at the other watchers, unless many are being freed.
+- A collection takes time for each block of 64 slots, each block that an object links to, each watcher that names a dead object or has run out of future, and each mark of two or more objects. It doesn't look at the other watchers, unless many are being freed. Once for each object, it may also read that object's rows, if it frees one rule's watchers there and keeps another's.
 - Deferring only puts work off. An event or a collection may have to write the rows of a whole family, such as all of a roster's plans with all of its duties, and the first duty to die before its roster has every family indexed. Each is done once.
 
 test/airline.stet runs 60 days of an airline under three rules, with 8 million events, a collection each day, and 1.5 million objects and 4.4 million watchers alive. On one core that takes about 0.6 s and peaks at 78 MB. About half of the time and a third of the memory are the caller's own. To measure it yourself: `stet build test/airline.stet -o tmp/airline && tmp/airline`. test/millions.stet and test/unusual.stet time other loads. test/costs.stet checks, for many shapes of rule, that bystanders don't slow an event or a collection, and that preparing a rule takes time in proportion to its states.
@@ -110,7 +112,7 @@ These hold for the code as it's built, for any accepted rules and any sequence o
 The first of those rests on these, which are proved too:
 - A rule's table says that there's a future if, and only if, some sequence of events that involves no dead role reaches a violation. The collector reads it with the right dead roles.
 - A freed watcher leaves a mark whenever its combination could otherwise be started again and reported.
-- An event would have done nothing to the watchers that a gate, an alert or a roll skips. A shortcut, or deferring a watcher, leaves the same watchers as the visits would.
+- An event would have done nothing to the watchers that a gate, an alert or a roll skips, and a rule's list of its own rows misses none. A shortcut, or deferring a watcher, leaves the same watchers as the visits would.
 - An event changes nothing for a rule that doesn't have it, and a rule's watchers don't depend on the rules that share its rows.
 
 ### Where the proofs stop

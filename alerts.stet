@@ -6,7 +6,8 @@ import ./chains { Row, is_distinct }
 import ./slot_map { SlotMap }
 import ./tracing { Slot }
 
-// The watchers of a level that are on alert, by their object in one role.
+// The watchers of a level that are on alert, by their object in one role. own_rows.stet keeps its
+// lists in one too.
 pub type Alerts {
   lists: SlotMap<RowList> = SlotMap.new(),
   listed: BitSet = BitSet.new(),

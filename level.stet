@@ -8,6 +8,7 @@ import ./blocks { SparseSlots }
 import ./chains { Key, Row, agree, is_distinct, prefix }
 import ./combinations { Combinations }
 import ./lineage { Status }
+import ./own_rows { OwnRows }
 import ./program { Entry, Visit, roll_for }
 import ./rolls { Rolls }
 import ./rules { Depth, RoleSet, State }
@@ -25,6 +26,8 @@ pub type Level {
   // These are by role.
   alerts: List<Alerts>,
   rolls: Rolls = Rolls.new(),
+  // There's one of these for each role in which an object has been set apart.
+  own_rows: List<OwnRows> = [],
   // The rows whose watchers have entered a state with no future.
   pub readonly finished: BitSet = BitSet.new(),
   // Combinations whose watchers have been freed, and which mustn't split off a second time.
@@ -50,7 +53,7 @@ pub spec fn Level.status(self, key: Key) -> Status {
   if @marks.has(key) { :mark } else { :absent }
 }
 
-// Whether the table has a row for each watcher, and the rows' states and alerts are the watchers'.
+// Whether the table has a row for each watcher, and the rows' states and lists are the watchers'.
 pub spec fn Level.fits(self, table: Combinations) -> Bool {
   opaque
 
@@ -62,7 +65,7 @@ pub spec fn Level.fits(self, table: Combinations) -> Bool {
     and (every key: Key {
       if @watchers.has(prefix(key, @depth)) { table.has(key) }
     })
-    and every role, alerts in @alerts { has_alerts(alerts, role, table, @states, @on_entry) }
+    and @has_its_lists(table)
 }
 
 pub fn Level.new(depth: Depth, table: Size, take on_entry: List<Entry>) -> Level {
@@ -138,8 +141,80 @@ pub fn Level.find_visited(
   claim @has_found(table, visit, key, found)
 
   if visit.roles == 0 { return @rolls.find(visit.rolls, edit found) }
-  role = visit.alerted_role else return table.find_matches(visit.roles, key, edit found)
+  role = visit.alerted_role else return @find_matches(edit table, visit.roles, key, edit found)
   keep_wanted(edit @alerts[role], role, key[role], table, @states, @on_entry, edit found)
+}
+
+// Replaces the list with the matching rows that have watchers, and perhaps with some that don't. It
+// may build an index.
+pub inline fn Level.find_matches(
+  self,
+  edit table: Combinations,
+  roles: RoleSet,
+  key: Key,
+  edit found: List<Row>,
+) {
+  proved require @fits(table)
+  claim table.is_same_as(old table) and is_distinct(found)
+  claim every row: Row {
+    if found.has(row) {
+      table.is_match(row, roles, key)
+    } else {
+      not table.is_match(row, roles, key) or @state_of(row) is none
+    }
+  }
+
+  if rules.only_role(roles) is some(role) and @find_own(role, key[role], edit found) { return }
+  table.find_matches(roles, key, edit found)
+}
+
+// This is `find_matches` for one role, which needs no index.
+pub inline fn Level.find_with(
+  self,
+  table: Combinations,
+  role: Size,
+  slot: Slot,
+  edit found: List<Row>,
+) {
+  proved require @fits(table)
+  claim every row: Row {
+    has_slot = table.key_of(row) is some(key) and key.get(role) == slot
+    if found.has(row) { has_slot } else { not has_slot or @state_of(row) is none }
+  }
+
+  if not @find_own(role, slot, edit found) { table.find_with(role, slot, edit found) }
+}
+
+inline fn Level.find_own(self, role: Size, slot: Slot, edit found: List<Row>) -> Bool {
+  for own in @own_rows {
+    if own.find(role, slot, edit found) { return true }
+  }
+
+  false
+}
+
+// The list is scratch space.
+pub fn Level.set_apart(
+  edit self,
+  table: Combinations,
+  role: Size,
+  slot: Slot,
+  edit chain: List<Row>,
+) {
+  proved require @fits(table) and role < @depth
+  claim @fits(table) and @has_rows_of(old self)
+
+  at = @own_rows.find_where(own => own.role == role) else @own_rows.size
+  if at == @own_rows.size { @own_rows.push(OwnRows.new(role)) }
+  @own_rows[at].set_apart(table, @states, slot, edit chain)
+}
+
+// Stops setting dead objects apart.
+pub fn Level.forget(edit self, dead: BitSet, table: ProofOnly<Combinations>) {
+  proved require @fits(table)
+  claim @fits(table) and @has_rows_of(old self)
+
+  for edit own in @own_rows { own.forget(dead) }
 }
 
 // Takes off alert those of the object's rows whose states no longer call for it, and lists the
@@ -212,10 +287,8 @@ pub inline fn Level.set_state(edit self, table: Combinations, row: Row, state: S
 
 // Stores the row's state, and does what entering it calls for.
 inline fn Level.record(edit self, table: Combinations, row: Row, state: State) {
-  proved require table.width() == @depth
-    and table.key_of(row) is not none
-    and @has_its_alerts(table)
-  claim @has_its_alerts(table) and @has_statuses_of(old self) and identical(@marks, old @marks)
+  proved require table.width() == @depth and table.key_of(row) is not none and @has_its_lists(table)
+  claim @has_its_lists(table) and @has_statuses_of(old self) and identical(@marks, old @marks)
   claim identical(@watchers, old @watchers)
   claim every other: Row {
     @state_of(other) == if other == row { state } else { (old self).state_of(other) }
@@ -226,6 +299,7 @@ inline fn Level.record(edit self, table: Combinations, row: Row, state: State) {
   if entry.alerts != 0 { raise(edit @alerts, table, row, entry.alerts) }
   @rolls.put(row, entry.roll)
   @states.set(row, state)
+  for edit own in @own_rows { own.add(table, row, proof_only(@states)) }
 }
 
 fn raise(edit all: [Alerts], table: Combinations, row: Row, roles: RoleSet) {
@@ -251,6 +325,7 @@ pub inline fn Level.free(edit self, table: Combinations, row: Row, leaves_mark: 
 
   @states.remove(row)
   @rolls.put(row, none)
+  for edit own in @own_rows { own.remove(table, row, proof_only(@states)) }
   @finished.remove(row)
   @size -= 1
   @watchers = proof_only(@watchers.without(objects_of(table, row)))
@@ -323,9 +398,10 @@ pub fn Level.renumber(
   states = replace(edit @states, States.new(@on_entry.size))
   @alerts = List.filled_by(@depth, _ => Alerts.new())
   @rolls = Rolls.new()
+  for edit own in @own_rows { own.clear() }
   @finished.clear()
   for row, old_row in old_rows {
-    invariant @is_shaped_like(old self) and @has_its_alerts(table)
+    invariant @is_shaped_like(old self) and @has_its_lists(table)
     invariant identical(@watchers, old @watchers) and identical(@marks, old @marks)
     invariant every other: Row {
       @state_of(other) == if other < row { states.of(old_rows[other]) } else { none }

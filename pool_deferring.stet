@@ -102,7 +102,7 @@ fn Pool.start_family(
 
   table = tables[@parent_level().table]
   proof level.states_are_in_rows(@parent_level(), table)
-  table.find_with(deferral.hub_role, hub, edit @found)
+  @levels[@levels.size - 2].find_with(table, deferral.hub_role, hub, edit @found)
   parent_count = @found.count(row => @state_of_children(deferral, row) is not none)
   if parent_count > 0 { @deferred.start_family(hub, newcomer, u32(parent_count)) }
 }
@@ -135,7 +135,7 @@ fn Pool.write_families(
   spec start = tables[table]
   proof level.states_are_in_rows(@parent_level(), start)
   var found = replace(edit @found, [])
-  tables[table].find_matches(roles, key, edit found)
+  @parent_level().find_matches(edit tables[table], roles, key, edit found)
   prove every other: Key {
     if matches(other, key, roles) and @written(deferral.parent_depth, other) is :watcher(_) {
       start.has_among(found, other)
@@ -167,7 +167,7 @@ fn Pool.write_rows(edit self, edit tables: [Combinations], deferral: Deferral, h
   spec start = tables[table]
   proof level.states_are_in_rows(@parent_level(), start)
   var parents = List<Row>()
-  tables[table].find_with(deferral.hub_role, hub, edit parents)
+  @parent_level().find_with(tables[table], deferral.hub_role, hub, edit parents)
   newcomers = @deferred.remove_family(hub)
   spec emptied = self
   for at, row in parents {

@@ -1,7 +1,7 @@
 // The watchers of all the rules.
 //
-// Rules that start their watchers by the same events watch much the same combinations. They share
-// a table of those, and each keeps only its states.
+// Rules that always start their watchers by the same events watch the same combinations, until a
+// collection frees some. They share a table of those, and each keeps only its states.
 part pools_sweeping, proofs/pools
 
 import bitset { BitSet }
@@ -30,9 +30,9 @@ pub type Pools {
   }
   claim are_users(@users, @pools, @tables)
 
-// The events that start the watchers at some depth, with the role of each of their objects. It
-// includes the shallower depths' events, since those supply the other objects.
-data Origin { depth: Depth, events: List<(Text, List<Int>)> }
+// The events that start the watchers at some depth, with the role of each of their objects. A rule
+// that can't share its table there is given by its position instead.
+type Origin = events(Depth, List<(Text, List<Int>)>) | rule(Depth, Size)
 
 // One rule's part in an event.
 pub type Listener {
@@ -86,7 +86,7 @@ pub fn Pools.add_rule(edit self, rule: Rule) -> ignorable List<Listener> fails r
   for depth in 2..program.role_count + 1 {
     invariant tables.size == depth - 2 and are_users(@users, @pools, @tables)
 
-    tables.push(@table_for(origin_of(rule, program, depth), depth))
+    tables.push(@table_for(origin_of(rule, @pools.size, program, depth), depth))
   }
 
   listeners = List.filled_by(rule.events.size, event => {
@@ -154,7 +154,8 @@ fn Listener.new(rule: Size, program: Program, event: Size, take roles: List<Size
   Listener { rule, event, shortcut: program.shortcut(event, roles), roles, is_reversed }
 }
 
-fn origin_of(rule: Rule, program: Program, depth: Depth) -> Origin {
+fn origin_of(rule: Rule, position: Size, program: Program, depth: Depth) -> Origin {
+  if not program.can_share(depth) { return :rule(depth, position) }
   var events = List<(Text, List<Int>)>()
   for at, action in program.actions {
     if action.depth <= depth and action.splits() {
@@ -163,7 +164,7 @@ fn origin_of(rule: Rule, program: Program, depth: Depth) -> Origin {
     }
   }
 
-  Origin { depth, events: events.sorted() }
+  :events(depth, events.sorted())
 }
 
 pub fn Pools.watcher_count(self) -> Size { @pools.sum(pool => pool.watcher_count()) }

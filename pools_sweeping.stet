@@ -117,6 +117,7 @@ fn Pools.sweep_table(edit self, at: Size, dead_slots: SparseSlots, edit named: B
     )
   }
 
+  if @users[at].size > 1 { @set_apart(at, suspects, kept, dead_slots.slots) }
   @remove_rows(at, freed_rows(suspects, kept), unnamed)
   prove every rule, pool in @pools {
     pool.keeps_outlooks(swept.pools[rule], dead)
@@ -235,6 +236,35 @@ fn name_objects(
       slot = table.slot(suspect.row, role)
       if unnamed.remove(slot) { named.add(slot) }
     }
+  }
+}
+
+fn Pools.set_apart(edit self, at: Size, suspects: [Suspect], kept: BitSet, dead: BitSet) {
+  proved require at < @tables.size
+  claim identical(self, Pools { ..old self, pools: @pools })
+  claim every rule, pool in @pools {
+    if @users[at].has(rule) {
+      pool.is_set_apart((old @pools)[rule], @tables[at])
+    } else {
+      identical(pool, (old @pools)[rule])
+    }
+  }
+
+  for position, rule in @users[at] {
+    invariant @pools.size == old @pools.size and every other, pool in @pools {
+      if @users[at][..position].has(other) {
+        pool.is_set_apart((old @pools)[other], @tables[at])
+      } else {
+        identical(pool, (old @pools)[other])
+      }
+    }
+
+    prove identical(@pools[rule], (old @pools)[rule])
+    @pools[rule].set_apart(@tables[at], suspects, kept, dead)
+  }
+
+  prove every rule, pool in @pools { pool.is_ready(@tables) } by {
+    pool.ready_after_renumbering((old @pools)[rule], @tables, @tables, at)
   }
 }
 

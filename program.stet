@@ -5,7 +5,7 @@ import ./chains { is_distinct }
 import ./futures { Futures, can_violate }
 import ./lineage { before_depth }
 import ./rolls { RollNumber }
-import ./rules { Depth, Machine, RoleSet, Situation, State, Step, Trigger, max_roles }
+import ./rules { Depth, Machine, RoleSet, Situation, State, Step, Trigger, max_roles, only_role }
 
 pub type Program {
   pub readonly role_count: Depth,
@@ -225,14 +225,6 @@ fn deferral_of(
   Deferral { hub_role, parent_depth, trigger }
 }
 
-fn only_role(roles: RoleSet) -> Size? {
-  claim if result is some(only) {
-    only < max_roles and every role in 0..max_roles { has_bit(roles, role) == (role == only) }
-  }
-
-  if roles.is_power_of_two() { roles.trailing_zeros() } else { none }
-}
-
 // Returns none if the event has no quick way to find the families that it could disturb.
 fn preparation_for(trigger: Trigger, deferral: Deferral, situations: [Situation]) -> Preparation? {
   claim if result is some(preparation) { preparation.is_enough(trigger, deferral, situations) }
@@ -359,6 +351,18 @@ fn with_role(roles: RoleSet, added: Size) -> RoleSet {
 }
 
 pub fn Action.splits(self) -> Bool { @visits.any(visit => visit.depth < @depth) }
+
+// Whether the watchers at this depth can be in a table that other rules use. They all have to split
+// off from a root that never moves, so that only a collection can leave a row to the other rules.
+// And an event has to find them by one object or by all, since a search by some would meet such
+// rows.
+pub fn Program.can_share(self, depth: Depth) -> Bool {
+  @situations.all(((at, state)) => at >= depth or (at, state) == (0, rules.start_state))
+    and @actions.all(action => {
+      count = roles_met(action.trigger, depth).count_ones()
+      count <= 1 or count == depth
+    })
+}
 
 // A quick way to deal with the usual case of an event of one or two objects, which is never a
 // violation. If it doesn't apply, it changes nothing, and the event makes its visits as usual.

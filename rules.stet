@@ -92,6 +92,14 @@ pub inline fn has_role(roles: RoleSet, role: Size) -> Bool {
   ((roles >> role) & 1) == 1
 }
 
+pub inline fn only_role(roles: RoleSet) -> Size? {
+  claim if result is some(only) {
+    only < max_roles and every role in 0..max_roles { has_bit(roles, role) == (role == only) }
+  }
+
+  if roles.is_power_of_two() { roles.trailing_zeros() } else { none }
+}
+
 // The least depth that includes all of the event's roles.
 pub fn Trigger.depth(self) -> Depth {
   claim result == 0 or has_bit(@roles, result - 1)

@@ -286,3 +286,25 @@ test "if two monitors draw one identity, a gate that has no place panics, and is
     monitor.observe(use, [monitor.allocate()]).size
   }) fails tasks.StopReport { .. }
 }
+
+test "a rule still finds its own watchers among many that only another rule has kept" {
+  var monitor = Monitor.new([stale_roster(), stale_duty()])
+  roster = monitor.allocate()
+  plans = List.filled_by(200, _ => monitor.allocate())
+  for plan in plans { monitor.send_allowed("assign", [plan, roster]) }
+
+  // Only the first rule keeps the changed plans. The table is compacted once the others have gone.
+  for plan in plans[..10] { monitor.send_allowed("change", [plan]) }
+  for dying in [plans[..10], plans[11..]] {
+    for plan in dying { monitor.release(plan) }
+    _ = monitor.collect()
+  }
+
+  (late_plan, duty) = (monitor.allocate(), monitor.allocate())
+  monitor.send_allowed("assign", [late_plan, roster])
+  monitor.send_allowed("issue", [roster, duty])
+  for plan in [plans[10], late_plan] { monitor.send_allowed("change", [plan]) }
+  expect monitor.send("sign in", [duty])
+    == ["stale duty: [#11, #0, #202]", "stale duty: [#201, #0, #202]"]
+  expect monitor.send("use", [roster]).size == 12
+}

@@ -17,6 +17,11 @@ pub spec fn Level.is_shaped_like(self, other: Level) -> Bool {
 
 // Whether they differ only in their marks' indexes.
 pub spec fn Level.is_same_as(self, other: Level) -> Bool {
+  @has_rows_of(other) and identical(@own_rows, other.own_rows)
+}
+
+// Whether they differ only in those indexes, and in which objects are set apart.
+pub spec fn Level.has_rows_of(self, other: Level) -> Bool {
   @has_statuses_of(other)
     and @marks.is_same_as(other.marks)
     and identical(@watchers, other.watchers)
@@ -66,8 +71,9 @@ spec fn has_alerts(
   }
 }
 
-spec fn Level.has_its_alerts(self, table: Combinations) -> Bool {
-  every role, alerts in @alerts { has_alerts(alerts, role, table, @states, @on_entry) }
+spec fn Level.has_its_lists(self, table: Combinations) -> Bool {
+  (every role, alerts in @alerts { has_alerts(alerts, role, table, @states, @on_entry) })
+    and every own in @own_rows { own.fits(table, @states) }
 }
 
 spec fn is_raised(

@@ -197,6 +197,12 @@ pub spec fn Pool.is_renumbered(self, before: Pool, table: Combinations) -> Bool 
   }
 }
 
+pub spec fn Pool.is_set_apart(self, before: Pool, table: Combinations) -> Bool {
+  @is_renumbered(before, table) and every row: Row {
+    if before.can_do_without(table.width(), row) { @can_do_without(table.width(), row) }
+  }
+}
+
 pub spec fn Pool.is_forgetful(self, before: Pool, dead: BitSet, named: BitSet) -> Bool {
   identical(@levels, before.levels)
     and @reports == before.reports
