@@ -1,8 +1,8 @@
 # Notes
 
 ## Open questions
-1. **What if forgetting a watcher would start it again?** Say a plane may not fly until it's certified, and is then fine for good. Its watcher has no route to a violation, so the spec frees it. But with nothing remembered, the plane would look new, and its next flight would be reported. The two promises conflict, and unchanged reports win: the watcher is freed, and leaves a *mark*, which is just its objects' places. A mark has no state, gets no events and keeps nothing alive. But one of two or more objects takes about as much memory as the watcher did.
-2. **May a rule meet its objects in either order?** The spec doesn't say how rules are written. Here a rule lists its roles in the order that events introduce them, and one that could meet a later role before an earlier one is refused. "A pilot and a plane are assigned, in either order" takes a rule for each order, and both may then report the same pair. Some rules can't be written at all, such as "no flight unless the pilot is an instructor or the plane is a trainer". Allowing any order would mean a new design for the watchers.
+1. **Does an event "affect" a watcher that it has already split?** Say `open(gate)` moves a grounded plane to "reported". The first opening splits a watcher off for each grounded plane with that gate. Opening the same gate again does nothing, but still looks at each grounded plane, since that's in a state with a move for the event. Each one that it looks at in vain has a watcher or a mark with that gate, so rule 9 is read as allowing this. Skipping them would take a record of every gate's last opening, and of the order in which the planes were grounded.
+2. **May an event do work that an earlier one put off?** Changing one plan writes the rows of the duties of all its roster's plans, if issuing those was deferred, and the first search by several objects builds an index of its table. Each is done once, so rule 9 is read as allowing this too. test/airline.stet owes its time and memory to deferring.
 
 ## Rules that must always hold
 1. Collecting never changes which violations I'm told about, or their order.
@@ -13,8 +13,10 @@
 6. A call that's refused changes nothing.
 7. A collection keeps a mark only if events that can still occur could restart its watcher and lead it to a violation.
 8. A monitor never takes another's object or event for one of its own.
+9. An event is no slower for watchers that it doesn't affect and whose objects it doesn't name, or for combinations that only other rules watch.
 
 ## Other rules
+- Unchanged reports come ahead of freeing memory. So a needed mark is kept, though one of two or more objects takes about as much memory as its watcher did.
 - An object dies at the first collection that can't reach it. Until then it can still be used, or held again.
 - An event on a collected object is refused, even if every rule ignores that object.
 - A forbidden event is reported each time that it happens. To report it once, give it a move to another state too.
