@@ -1,7 +1,7 @@
 # Notes
 
 ## Open questions
-1. **Does an event "affect" a watcher that it has already split?** Say `open(gate)` moves a grounded plane to "reported". The first opening splits a watcher off for each grounded plane with that gate. Opening the same gate again does nothing, but still looks at each grounded plane, since that's in a state with a move for the event. Each one that it looks at in vain has a watcher or a mark with that gate, so rule 9 is read as allowing this. Skipping them would take a record of every gate's last opening, and of the order in which the planes were grounded.
+1. **Must an event be quick if it has already split every watcher that it affects?** Say `open(gate)` moves a grounded plane to "reported". The first opening splits off a watcher for each grounded plane with that gate. Opening the same gate again changes nothing, but still looks at each grounded plane, which takes 0.5 ms for 40,000. Rule 9 is read as allowing this, since those planes are in a state that the event affects, and each has a watcher or a mark with that gate. Skipping them would take a record of each gate's last opening and of the planes that have moved since.
 2. **May an event do work that an earlier one put off?** Changing one plan writes the rows of the duties of all its roster's plans, if issuing those was deferred, and the first search by several objects builds an index of its table. Each is done once, so rule 9 is read as allowing this too. test/airline.stet owes its time and memory to deferring.
 
 ## Rules that must always hold
