@@ -180,7 +180,6 @@ pub inline fn Alerts.retain(
   if kept.all(keep) { return }
   all = replace(edit kept, [])
   for at, row in all {
-    invariant is_distinct(kept)
     invariant every other: Row { kept.has(other) == (all[..at].has(other) and keep(other)) }
     invariant every other: Row {
       @slot_of(other)

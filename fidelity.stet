@@ -103,6 +103,7 @@ pub proof fn new_pool_is_faithful(pool: Pool, census: Census) {
   claim is_faithful(pool, [], census)
 
   prove every objects: [Object] { agrees(pool, [], census, objects, 0) } by {
+    // Only the root has an outlook, and it's in the start state.
     pool.outlook_is_of_lineage(0, key_of(objects), census.named)
   }
 }
@@ -120,7 +121,6 @@ pub proof fn allocating_keeps_faith(
     after.is_after_allocating(before, added)
   claim is_faithful(pool, history, after)
 
-  unfold is_faithful(pool, history, before)
   prove every depth in 0..=max_roles, objects: [Object] {
     if depth <= objects.size and are_allocated(after, objects, depth) {
       agrees(pool, history, after, objects, depth)
@@ -135,6 +135,8 @@ pub proof fn allocating_keeps_faith(
       new_object_is_unmet(history, objects, depth, known, before.next_number)
       if have_slots(after, objects, depth) {
         prove not before.is_in_use(key_of(objects)[known])
+
+        // So nothing is kept for any combination that has the new object.
         prove every deeper in known + 1..=depth { pool.status(deeper, key_of(objects)) is :absent }
       }
 

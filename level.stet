@@ -307,8 +307,6 @@ fn raise(edit all: [Alerts], table: Combinations, row: Row, roles: RoleSet) {
   claim every role, alerts in all { is_raised(alerts, (old all)[role], role, table, row, roles) }
 
   for role in 0..all.size {
-    invariant every left in role..all.size { identical(all[left], (old all)[left]) }
-
     if rules.has_role(roles, role) { all[role].add(table.slot(row, role), row) }
   }
 }

@@ -94,7 +94,6 @@ fn Pool.sweep_marks(
     }
 
     (key, roles) = (@level(depth).marks.key(row), @level(depth).marks.roles_among(row, dead_slots))
-    prove marks.is_row_of(row, key)
     if not @needs_mark(edit tables, futures, depth, key, roles, proof_only(dead)) {
       needless.push(row)
     }

@@ -48,6 +48,7 @@ proof fn row_is_exact(machine: Machine, goals: [Bool], row: [Bool], dead: RoleSe
     no_future_lasts(machine, state, dead, trigger)
   }
 
+  // That's what it means for them to be closed.
   prove is_closed(with_future, goals, machine, dead)
 
   // The row is closed too, so it misses none of them.

@@ -108,7 +108,6 @@ proof fn joining_completes_event(before: Pool, after: Pool, event: Key) {
       prove matches(key, event, deferral.trigger.roles)
         == (key[deferral.hub_role] == event[deferral.hub_role]
           and key[deferral.parent_depth] == event[deferral.parent_depth])
-      prove before.lineage(key)[deferral.parent_depth] == before.written(deferral.parent_depth, key)
     }
   }
 }

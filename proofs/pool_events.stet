@@ -266,6 +266,7 @@ proof fn one_more_visit(
     prove before.written(from, key) == start.written(from, key)
     at = start.nearest_written(depth, key)
     if at > from {
+      // A deeper watcher or mark still stands for the combination.
       prove before.written(at, key) is not :absent
     } else {
       prove every between in 0..=depth {

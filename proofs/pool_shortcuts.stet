@@ -105,6 +105,7 @@ proof fn single_start_is_a_visit(
     matches(key, event, action.trigger.roles) == agree(key, event, 1)
   }
 
+  // The root's visit is the only one that would have done anything.
   prove after.is_after_visits(before, action.trigger, event, 0)
   visits_complete_event(before, before, after, action.trigger, event)
 }

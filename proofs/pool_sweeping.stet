@@ -240,6 +240,7 @@ proof fn same_statuses_same_outlooks(before: Pool, after: Pool, dead: BitSet) {
   require after.has_statuses_of(before)
   claim after.keeps_outlooks(before, dead)
 
+  // An outlook depends only on the lineage.
   prove every key: Key { after.lineage(key) == before.lineage(key) }
 }
 
@@ -383,6 +384,8 @@ proof fn level_is_swept(before: Pool, between: Pool, after: Pool, depth: Depth, 
   prove every key: Key { after.is_tidy(depth, key, dead) } by {
     from = before.nearest_written(depth - 1, key)
     prove after.written(from, key) == before.written(from, key)
+
+    // A mark is only left under a watcher, with no dead object in between.
     unfold before.calls_for_mark(depth, key, dead)
   }
 }

@@ -96,6 +96,7 @@ pub proof fn restarts_need_a_future(machine: Machine, state: Int, dead: RoleSet,
     no_future_lasts(machine, from, dead, trigger)
   }
 
+  // So every state that can restart is among those with a future.
   prove has_all_restarts(with_future, machine, dead, depth)
 }
 
@@ -115,7 +116,6 @@ pub proof fn restarts_narrow(
 
   claim if can_restart(machine, state, more, deeper) { can_restart(machine, state, dead, depth) }
 
-  prove (dead & ~more) == 0
   prove every next: State {
     if can_violate(machine, next, more) { can_violate(machine, next, dead) }
   } by {
