@@ -93,7 +93,7 @@ An Object or an Event belongs to the monitor that made it, and Objects of two mo
 
 ## Speed
 - An event takes time for each of its own rules' watchers that has its objects, or for none if a bit shows that it does nothing. It isn't slowed by combinations that only other rules watch.
-- Rules share the memory for their combinations if the same events start their watchers straight from the start state, as `assign` does above. Watchers that split off later take their own.
+- Rules share the memory for their combinations if the same events start their watchers straight from the start state, as `assign` does above. Watchers that split off later take their own, and so do those that an event finds by several of their objects but not all.
 - If an event can affect watchers that haven't met some of its roles, it finds them by the roles that they have met. If they've met none, as with a clock's tick or an event that brings in a new role alone, it reads only those in a state where it has a move or is forbidden. That holds for any number of roles and states. If it brings in the same objects as before, it reads those watchers again, though they've already split.
 - A collection takes time for each block of 64 slots, each block that an object links to, each watcher that names a dead object or has run out of future, and each mark of two or more objects. It doesn't look at the other watchers, unless many are being freed. Once for each object, it may also read that object's rows, if it frees one rule's watchers there and keeps another's.
 - Some work is only put off. The first search by several objects may build an index of its table. An event or a collection may have to write the rows of a whole family, such as all of a roster's plans with all of its duties, and the first duty to die before its roster has every family indexed. Each is done once.
