@@ -123,7 +123,7 @@ pub inline fn Level.is_on_alert(self, role: Size, slot: Slot) -> Bool {
     }
   }
 
-  alerts = @alerts.get(role) else program.refuse_foreign_gate()
+  alerts = @alerts.get(role) else program.refuse_misplaced_gate()
   alerts.has(slot)
 }
 

@@ -9,7 +9,7 @@ pub inline fn Pool.is_shut(self, gate: Gate, slot: Slot) -> Bool {
   }
 
   if gate.depth == 1 { return @singles.is_marked(slot) }
-  level = @levels.get(Int(gate.depth) - 2) else program.refuse_foreign_gate()
+  level = @levels.get(Int(gate.depth) - 2) else program.refuse_misplaced_gate()
   not level.is_on_alert(gate.role, slot)
 }
 

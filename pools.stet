@@ -187,7 +187,7 @@ pub inline fn Pools.is_shut(self, rule: Size, gate: Gate, object: Object) -> Boo
     if result { shut_gate_is_a_shortcut(self, listener, gate, object) }
   }
 
-  pool = @pools.get(rule) else program.refuse_foreign_gate()
+  pool = @pools.get(rule) else program.refuse_misplaced_gate()
   pool.is_shut(gate, object.slot)
 }
 

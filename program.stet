@@ -382,9 +382,8 @@ pub data Gate { depth: u8, role: u8 }
 
 pub const mark_gate = Gate { depth: 1, role: 0 }
 
-// A gate travels in the caller's Event. A monitor that has no place for it refuses that Event
-// first, unless it happens to have drawn the same identity as the one that made it.
-pub fn refuse_foreign_gate() -> never { panic("two monitors have the same identity") }
+// This stands in for the guards on a gate's indexes, which would be inlined into the caller's code.
+pub fn refuse_misplaced_gate() -> never { panic("a gate is only used for its own rule") }
 
 // The roles are those of the event's objects. A shortcut takes the objects in the roles' order.
 pub fn Program.shortcut(self, event: Size, roles: [Size?]) -> Shortcut {

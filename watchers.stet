@@ -27,14 +27,9 @@ pub type Flaw = rules.Flaw
 pub type Object = heap.Object
 pub type Misuse = heap.Misuse
 
-// A kind of event. Like an Object, it's refused by any monitor but the one that it came from.
-pub type Event {
-  position: Size,
-  owner: Identity,
-  // If just one rule has the event, these are that rule and any gate that it has for it.
-  rule: Size = 0,
-  gate: Gate? = none,
-}
+// A kind of event. Like an Object, it's refused by any monitor but the one that it came from. It
+// says nothing of the rules that have it, since those may change.
+pub type Event { position: Size, owner: Identity }
 
 // The objects are in the order of the rule's roles, as far as the watcher has met them. Those that
 // the event itself didn't involve may be dead.
@@ -79,8 +74,32 @@ pub type Monitor {
   }
   claim every pub method except [observe] { @histories == old @histories }
 
-// The listeners are in the order of their rules.
-type EventKind { name: Text, object_count: Size, listeners: List<Listener> = [] }
+type EventKind {
+  name: Text,
+  object_count: Size,
+  // These are in the order of their rules.
+  listeners: List<Listener> = [],
+  // If just one rule has the event, these are that rule and any gate that it has for it.
+  rule: Size = 0,
+  gate: Gate? = none,
+}
+  claim if @gate is not none {
+    @listeners is [listener] and listener.rule == @rule and listener.gate() == @gate
+  }
+
+fn EventKind.add(edit self, take listener: Listener) {
+  claim @name == old @name and @object_count == old @object_count
+  claim @listeners == old @listeners + [listener]
+  claim every earlier in (old @listeners).last_items(1) { earlier.rule < listener.rule }
+
+  if @listeners.last() is some(last) and last.rule >= listener.rule {
+    panic("a rule's events have different names")
+  }
+
+  @rule = listener.rule
+  @gate = if @listeners.is_empty() { listener.gate() } else { none }
+  @listeners.push(listener)
+}
 
 // Events that have the same name in several rules are the same event. The monitor draws a random
 // identity, which its copies keep, to tell its own objects and events from another's.
@@ -119,11 +138,7 @@ pub fn Monitor.new(rule_list: [Rule]) -> Monitor fails InvalidRule uses Random.b
         fail InvalidRule { rule: rule.name, flaw: :different_object_count(event.name) }
       }
 
-      if kind.listeners.last() is some(last) and last.rule >= listeners[at].rule {
-        panic("a rule's events have different names")
-      }
-
-      kind.listeners.push(listeners[at])
+      kind.add(listeners[at])
     }
   }
 
@@ -142,9 +157,7 @@ pub fn Monitor.event(self, name: Str) -> Event fails UnknownEvent {
   claim if succeeds { @knows(result) and @events[result.position].name == name }
 
   position = @events.find_where(kind => kind.name == name) else fail UnknownEvent { name }
-  owner = @objects.identity
-  [listener] = @events[position].listeners else return Event { position, owner }
-  Event { position, owner, rule: listener.rule, gate: listener.gate() }
+  Event { position, owner: @objects.identity }
 }
 
 // Returns a new object, which is held once.
@@ -248,13 +261,8 @@ pub inline fn Monitor.observe(edit self, event: Event, objects: [Object]) -> Lis
   if event.owner != @objects.identity { fail Misuse.foreign_event }
   is_skipped = objects is [object] and @can_skip(event, object)
   violations = if is_skipped { List<Violation>() } else { @dispatch(event, objects) }
-  spec is_applied = not is_skipped or @knows(event)
-  proof if is_applied {
-    event_keeps_faith(old self, self, event, objects, violations)
-  }
-
-  @histories =
-    proof_only(if is_applied { (old self).histories_with(event, objects) } else { @histories })
+  proof event_keeps_faith(old self, self, event, objects, violations)
+  @histories = proof_only((old self).histories_with(event, objects))
   violations
 }
 
@@ -304,11 +312,14 @@ inline fn Monitor.dispatch(edit self, event: Event, objects: [Object]) -> List<V
 // Most events change nothing. This tells so from a few bits, without reading any watcher.
 inline fn Monitor.can_skip(self, event: Event, object: Object) -> Bool {
   claim @owns(object) or not result
-  claim if result and @knows(event) {
+  claim if result {
     @accepts(event, [object]) and @pools.is_after_shortcuts(@pools, @listeners_of(event), [object])
   }
 
-  event.gate is some(gate) and @pools.is_shut(event.rule, gate, object) and @is_alive(object)
+  @events.get(event.position) is some(kind)
+    and kind.gate is some(gate)
+    and @pools.is_shut(kind.rule, gate, object)
+    and @is_alive(object)
 }
 
 // These two return the first listener that's still to be given the event, if there is one. They

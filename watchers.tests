@@ -277,7 +277,7 @@ test "rules that share a table keep their own watchers" {
   expect monitor.send("use", [roster]) == ["stale roster: [#0, #1]"]
 }
 
-test "if two monitors draw one identity, a gate that has no place panics, and isn't skipped" {
+test "if two monitors draw one identity, an event that has no place panics, and isn't skipped" {
   sim.allow_panics(1)
   rule_list = each(List<Rule>(), [uncertified_plane()])
   expect tasks.isolated(f: () => {

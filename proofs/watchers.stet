@@ -27,11 +27,7 @@ spec fn Monitor.owns_event(self, event: Event) -> Bool { event.owner == @objects
 
 // Whether the event came from this monitor.
 spec fn Monitor.knows(self, event: Event) -> Bool {
-  @owns_event(event)
-    and @events.get(event.position) is some(kind)
-    and if event.gate is not none {
-      kind.listeners is [listener] and listener.rule == event.rule and listener.gate() == event.gate
-    }
+  @owns_event(event) and event.position < @events.size
 }
 
 spec fn Monitor.listeners_of(self, event: Event) -> [Listener] {
