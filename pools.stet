@@ -12,17 +12,16 @@ import ./heap { Object }
 import ./history { object_for }
 import ./pool { Pool, Report, Suspect, are_suspects, count_reports, has_added_only, violations_in }
 import ./program { Action, Gate, Program, Shortcut }
-import ./rules { Depth, RoleSet, Rule, Step, Trigger, max_roles }
+import ./rules { Depth, Machine, RoleSet, Rule, Step, Trigger, max_roles }
 import ./tracing { Slot }
 
 pub type Pools {
   // These two have an item for each rule.
   programs: List<Program> = [],
   pub readonly pools: List<Pool> = [],
-  // These three have an item for each table. Its users are the rules that share it.
+  // These two have an item for each table. Its users are the rules that share it.
   tables: List<Combinations> = [],
   users: List<List<Size>> = [],
-  origins: Set<Origin> = Set(),
 }
   claim @programs.size == @pools.size
   claim every rule, pool in @pools {
@@ -63,57 +62,52 @@ pub spec fn Pools.is_after_event(
     }
 }
 
-pub fn Pools.new() -> Pools {
-  claim result.pools.is_empty()
+// It takes each rule's machine.
+pub fn Pools.new(rule_list: [Rule], machines: [Machine]) -> Pools {
+  claim result.pools.size == machines.size and every pool in result.pools { pool.is_new() }
 
-  Pools {}
-}
+  var pools = Pools {}, origins = Map<Origin, Size>()
+  for at, machine in machines {
+    invariant pools.pools.size == at and every pool in pools.pools { pool.is_new() }
 
-// Returns a listener for each of the rule's events.
-pub fn Pools.add_rule(edit self, rule: Rule) -> ignorable List<Listener> fails rules.InvalidRule {
-  claim if succeeds {
-    @has_one_more_rule(old self)
-      and result.size == rule.events.size
-      and every at, listener in result {
-        @has_listener(listener)
-          and listener.rule == old @pools.size
-          and listener.roles.size == rule.events[at].roles.size
-      }
+    pools.add_rule(rule_list[at], machine, edit origins)
   }
 
-  program = Program.new(rules.compile(rule))
+  pools
+}
+
+// The map has the tables that the rule may share, and gains those that it adds.
+fn Pools.add_rule(edit self, rule: Rule, machine: Machine, edit origins: Map<Origin, Size>) {
+  claim @has_one_more_rule(old self)
+
+  program = Program.new(machine)
   var tables = List<Size>()
   for depth in 2..program.role_count + 1 {
     invariant tables.size == depth - 2 and are_users(@users, @pools, @tables)
 
-    tables.push(@table_for(origin_of(rule, @pools.size, program, depth), depth))
+    tables.push(@table_for(origin_of(rule, @pools.size, program, depth), depth, edit origins))
   }
 
-  listeners = List.filled_by(rule.events.size, event => {
-    Listener.new(
-      @pools.size,
-      program,
-      event,
-      rule.events[event].roles.map(name => rule.role_of(name)),
-    )
-  })
-
   @add_pool(program, tables)
-  listeners
 }
 
 // Returns the position of the table for this origin, which it adds if there's none.
-fn Pools.table_for(edit self, take origin: Origin, depth: Depth) -> Size {
+fn Pools.table_for(
+  edit self,
+  take origin: Origin,
+  depth: Depth,
+  edit origins: Map<Origin, Size>,
+) -> Size {
   claim identical(@pools, old @pools) and identical(@programs, old @programs)
   claim @tables.get(result)?.width() == depth and @tables.size >= old @tables.size
   claim every at, table in old @tables { identical(@tables[at], table) }
 
-  if @origins.position(origin) is some(found) {
+  if origins.get(origin) is some(found) {
     if @tables[found].width() != depth { panic("an origin includes its depth") }
     return found
   }
 
-  @origins.add(origin)
+  origins.put(origin, @tables.size)
   @users.push([])
   @tables.push(Combinations.new(depth))
   @tables.size - 1
@@ -138,6 +132,14 @@ fn Pools.add_pool(edit self, take program: Program, tables: [Size]) {
 
   @pools.push(Pool.new(program, tables))
   @programs.push(program)
+}
+
+// It takes the rule that was added at this position, and the event's position among that rule's.
+pub fn Pools.listener(self, position: Size, rule: Rule, event: Size) -> Listener {
+  claim @has_listener(result) and result.rule == position
+
+  roles = rule.events[event].roles.map(name => rule.role_of(name))
+  Listener.new(position, @programs[position], event, roles)
 }
 
 fn Listener.new(rule: Size, program: Program, event: Size, take roles: List<Size?>) -> Listener {

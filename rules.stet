@@ -120,6 +120,39 @@ pub spec fn Trigger.acts_on(self, state: State) -> Bool {
   @steps.get(state) is some(step) and (step.next != state or step.is_violation)
 }
 
+// Returns each rule's machine. It refuses the first rule that has a flaw, or that disagrees with an
+// earlier one.
+pub fn compile_all(rule_list: [Rule]) -> List<Machine> fails InvalidRule {
+  claim if succeeds {
+    result.size == rule_list.size and have_distinct_names(rule_list)
+  }
+
+  var machines = List<Machine>(), names = Set<Text>(), object_counts = Map<Text, Size>()
+  for at, rule in rule_list {
+    invariant machines.size == at and have_distinct_names(rule_list[..at])
+    invariant every earlier in rule_list[..at] { names.has(earlier.name) }
+
+    if not names.add(rule.name) {
+      fail InvalidRule { rule: rule.name, flaw: :repeated_name(rule.name) }
+    }
+
+    machines.push(compile(rule))
+    for event in rule.events {
+      if object_counts.get_or_insert(event.name, event.roles.size) != event.roles.size {
+        fail InvalidRule { rule: rule.name, flaw: :different_object_count(event.name) }
+      }
+    }
+  }
+
+  machines
+}
+
+pub spec fn have_distinct_names(rule_list: [Rule]) -> Bool {
+  every later, rule in rule_list {
+    every at in 0..later { rule_list[at].name != rule.name }
+  }
+}
+
 pub fn compile(rule: Rule) -> Machine fails InvalidRule {
   build_machine(rule) catch flaw { fail InvalidRule { rule: rule.name, flaw } }
 }

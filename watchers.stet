@@ -14,7 +14,7 @@ import ./fidelity { are_latest, key_of }
 import ./heap { Identity, ObjectHeap }
 import ./history { Happening }
 import ./pool { Report, count_reports, violations_in }
-import ./pools { Listener, Pools, more_rules_keep_listeners }
+import ./pools { Listener, Pools }
 import ./program { Gate }
 import ./rules { max_roles }
 
@@ -90,8 +90,10 @@ type EventKind {
 fn EventKind.add(edit self, take listener: Listener) {
   claim @name == old @name and @object_count == old @object_count
   claim @listeners == old @listeners + [listener]
-  claim every earlier in (old @listeners).last_items(1) { earlier.rule < listener.rule }
+  claim listener.roles.size == @object_count
+  claim if (old @listeners).last() is some(last) { last.rule < listener.rule }
 
+  if listener.roles.size != @object_count { panic("rules agree on an event's number of objects") }
   if @listeners.last() is some(last) and last.rule >= listener.rule {
     panic("a rule's events have different names")
   }
@@ -108,48 +110,37 @@ pub fn Monitor.new(rule_list: [Rule]) -> Monitor fails InvalidRule uses Random.b
     result.is_faithful() and every history in result.histories { history.is_empty() }
   }
 
-  var rule_names = List<Text>()
-  var pools = Pools.new()
-  var events = Map<Text, EventKind>()
-  var seen = Set<Text>()
-  for rule in rule_list {
-    invariant rule_names.size == pools.pools.size and every pool in pools.pools { pool.is_new() }
-    invariant are_distinct(rule_names) and every name in rule_names { seen.has(name) }
-    invariant every _, kind in events { pools.has_listeners(kind.listeners, kind.object_count) }
-
-    if seen.has(rule.name) {
-      fail InvalidRule { rule: rule.name, flaw: :repeated_name(rule.name) }
-    }
-
-    seen.add(rule.name)
-    rule_names.push(rule.name)
-    spec before = pools
-    listeners = pools.add_rule(rule)
-    proof more_rules_keep_listeners(before, pools)
-    for at, event in rule.events {
-      invariant every _, kind in events { pools.has_listeners(kind.listeners, kind.object_count) }
-
-      edit kind = events.get_or_insert(event.name, EventKind {
-        name: event.name,
-        object_count: event.roles.size,
-      })
-
-      if kind.object_count != event.roles.size {
-        fail InvalidRule { rule: rule.name, flaw: :different_object_count(event.name) }
-      }
-
-      kind.add(listeners[at])
-    }
-  }
-
+  pools = Pools.new(rule_list, rules.compile_all(rule_list))
+  events = event_kinds(rule_list, pools)
   objects = ObjectHeap.new(u32(clock.random_id(1 << 32)))
   prove every pool in pools.pools { fidelity.is_faithful(pool, [], objects.census()) } by {
     fidelity.new_pool_is_faithful(pool, objects.census())
   }
 
   histories: ProofOnly<List<List<Happening>>> =
-    proof_only(range_list(0, rule_names.size).map(_ => []))
-  Monitor { objects, rule_names, pools, events: events.values(), histories }
+    proof_only(range_list(0, rule_list.size).map(_ => []))
+  Monitor { objects, rule_names: rule_list.map(rule => rule.name), pools, events, histories }
+}
+
+// Lists the rules' events, each with its listeners.
+fn event_kinds(rule_list: [Rule], pools: Pools) -> List<EventKind> {
+  claim every kind in result { pools.has_listeners(kind.listeners, kind.object_count) }
+
+  var kinds = List<EventKind>(), positions = Map<Text, Size>()
+  for position, rule in rule_list {
+    for at, event in rule.events {
+      invariant every kind in kinds { pools.has_listeners(kind.listeners, kind.object_count) }
+
+      found = positions.get_or_insert(event.name, kinds.size)
+      if found == kinds.size {
+        kinds.push(EventKind { name: event.name, object_count: event.roles.size })
+      }
+
+      kinds[found].add(pools.listener(position, rule, at))
+    }
+  }
+
+  kinds
 }
 
 // Look each event up once, and keep the result.

@@ -240,10 +240,3 @@ spec fn have_moved(from: BitSet, to: BitSet, old_from: BitSet, old_to: BitSet) -
       and to.has(slot) == (old_to.has(slot) or old_from.has(slot) and not from.has(slot))
   }
 }
-
-pub proof fn more_rules_keep_listeners(before: Pools, after: Pools) {
-  require after.has_one_more_rule(before)
-  claim every listener: Listener {
-    if before.has_listener(listener) { after.has_listener(listener) }
-  }
-}
