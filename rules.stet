@@ -25,6 +25,16 @@ pub data Move { from: Text, on: Text, to: Text }
 // The event is a violation each time that it happens in this state.
 pub data Forbidden { state: Text, on: Text }
 
+// Whether they're the same but for how their events, moves and forbidden events are listed.
+pub fn Rule.is_same_as(self, other: Rule) -> Bool {
+  @name == other.name
+    and @roles == other.roles
+    and @start == other.start
+    and Set.of(@events) == Set.of(other.events)
+    and Set.of(@moves) == Set.of(other.moves)
+    and Set.of(@forbidden) == Set.of(other.forbidden)
+}
+
 pub data InvalidRule { rule: Text, flaw: Flaw }
 
 pub type Flaw =
@@ -36,6 +46,8 @@ pub type Flaw =
   | unreachable_state(Text)
   | role_met_late(Text)
   | different_object_count(Text)
+  // Only a reload is refused for this.
+  | changed_object_count(Text)
 
 InvalidRule is Shown {
   fn text(self) -> Text {
@@ -48,6 +60,7 @@ InvalidRule is Shown {
       :unreachable_state(name) => "no moves lead from the start to {name}"
       :role_met_late(name) => "a role that's listed after {name} can be met before it"
       :different_object_count(name) => "an earlier rule gives {name} a different number of objects"
+      :changed_object_count(name) => "the monitor knows {name} with a different number of objects"
     }
 
     "rule {@rule}: {reason}"

@@ -57,3 +57,46 @@ pub fn uncertified_plane() -> Rule {
     forbidden: [Forbidden { state: "new", on: "fly" }],
   }
 }
+
+// A roster is only used once.
+pub fn used_twice() -> Rule {
+  Rule {
+    name: "used twice",
+    roles: ["roster"],
+    events: [EventRoles { name: "use", roles: ["roster"] }],
+    start: "fresh",
+    moves: [Move { from: "fresh", on: "use", to: "used" }],
+    forbidden: [Forbidden { state: "used", on: "use" }],
+  }
+}
+
+// A plan doesn't depart until it's filed.
+pub fn unfiled() -> Rule {
+  Rule {
+    name: "unfiled",
+    roles: ["plan"],
+    events: ["file", "depart"].map(name => EventRoles { name, roles: ["plan"] }),
+    start: "draft",
+    moves: [Move { from: "draft", on: "file", to: "filed" }],
+    forbidden: [Forbidden { state: "draft", on: "depart" }],
+  }
+}
+
+// A roster doesn't fly until it's been briefed on each of its plans.
+pub fn unbriefed() -> Rule {
+  Rule {
+    name: "unbriefed",
+    roles: ["plan", "roster"],
+    events: [
+      EventRoles { name: "assign", roles: ["plan", "roster"] },
+      EventRoles { name: "brief", roles: ["plan", "roster"] },
+      EventRoles { name: "fly", roles: ["roster"] },
+    ],
+    start: "new",
+    moves: [
+      Move { from: "new", on: "assign", to: "assigned" },
+      Move { from: "assigned", on: "brief", to: "briefed" },
+    ],
+    forbidden: [Forbidden { state: "assigned", on: "fly" }],
+  }
+}

@@ -6,7 +6,7 @@
 
 pub module
 
-part proofs/watchers
+part reloading, proofs/watchers
 
 import clock
 import ./chains
@@ -16,7 +16,7 @@ import ./history { Happening }
 import ./pool { Report, count_reports, violations_in }
 import ./pools { Listener, Pools }
 import ./program { Gate }
-import ./rules { max_roles }
+import ./rules { Machine, max_roles }
 
 pub type Rule = rules.Rule
 pub type EventRoles = rules.EventRoles
@@ -58,7 +58,8 @@ WrongObjectCount is Shown {
 
 pub type Monitor {
   objects: ObjectHeap,
-  rule_names: List<Text>,
+  // Each is as it was written when it started, since its pool numbers its events in that order.
+  rules: List<Rule>,
   pools: Pools,
   events: List<EventKind>,
   // Scratch space, which is kept so that an event needn't allocate it.
@@ -66,7 +67,7 @@ pub type Monitor {
   // Every event that each rule has had. Only `observe` changes this, and only proofs read it.
   histories: ProofOnly<List<List<Happening>>>,
 }
-  claim @rule_names.size == @pools.pools.size and are_distinct(@rule_names)
+  claim @rules.size == @pools.pools.size and rules.have_distinct_names(@rules)
   claim every kind in @events { @pools.has_listeners(kind.listeners, kind.object_count) }
   // A new monitor is faithful, and nothing that a caller does can change that.
   claim every pub method {
@@ -119,7 +120,7 @@ pub fn Monitor.new(rule_list: [Rule]) -> Monitor fails InvalidRule uses Random.b
 
   histories: ProofOnly<List<List<Happening>>> =
     proof_only(range_list(0, rule_list.size).map(_ => []))
-  Monitor { objects, rule_names: rule_list.map(rule => rule.name), pools, events, histories }
+  Monitor { objects, rules: rule_list, pools, events, histories }
 }
 
 // Lists the rules' events, each with its listeners.
@@ -241,9 +242,9 @@ pub inline fn Monitor.observe(edit self, event: Event, objects: [Object]) -> Lis
   // The violations depend on the events so far and on nothing else, so no collection changes them.
   claim if succeeds and @knows(event) {
     @histories == (old self).histories_with(event, objects)
-      and are_in_order(result, @rule_names)
+      and are_in_order(result, @rule_names())
       and if (old self).is_faithful() {
-        every rule in 0..@rule_names.size {
+        every rule in 0..@rules.size {
           (old self).lists_violations_of(rule, event, objects, result)
         }
       }
@@ -266,7 +267,7 @@ spec fn Monitor.lists_violations_of(
   objects: [Object],
   violations: [Violation],
 ) -> Bool {
-  @rule_names.get(rule) is some(name)
+  @rule_names().get(rule) is some(name)
     and @histories.get(rule) is some(history)
     and every depth in 0..=max_roles, combination: [Object] {
       if depth <= combination.size {
@@ -372,7 +373,7 @@ fn Monitor.apply(
     spec before = self
     listener = kind.listeners[at]
     @pools.observe(listener, objects, edit @reports)
-    added = violations_from(@reports, @rule_names[listener.rule], @objects)
+    added = violations_from(@reports, @rules[listener.rule].name, @objects)
     proof one_more_rule(start, before, self, kind.listeners, at, objects, violations, added)
     if added.is_empty() { continue }
     if violations.is_empty() { violations = added } else { violations.append(added) }

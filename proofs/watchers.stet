@@ -1,10 +1,12 @@
 // The terms that the monitor's claims use, and how they follow from each rule's.
 part of watchers
 
-spec fn are_distinct(names: [Text]) -> Bool {
-  every later, name in names {
-    every at in 0..later { names[at] != name }
-  }
+spec fn Monitor.rule_names(self) -> [Text] {
+  opaque
+
+  claim result.size == @rules.size and every at, rule in @rules { result[at] == rule.name }
+
+  @rules.map(rule => rule.name)
 }
 
 // Whether each rule's watchers and marks stand for what its events have done.
@@ -80,7 +82,7 @@ spec fn are_in_order(violations: [Violation], names: [Text]) -> Bool {
 
 spec fn Monitor.is_set_up_like(self, other: Monitor) -> Bool {
   @objects.identity == other.objects.identity
-    and @rule_names == other.rule_names
+    and identical(@rules, other.rules)
     and identical(@events, other.events)
     and @pools.has_rules_of(other.pools)
 }
@@ -98,7 +100,7 @@ spec fn Monitor.has_reports(
   listener: Listener,
   objects: [Object],
 ) -> Bool {
-  @rule_names.get(listener.rule) is some(name)
+  @rule_names().get(listener.rule) is some(name)
     and every depth in 0..=max_roles, combination: [Object] {
       if depth <= combination.size {
         times_listed(violations, name, combination, depth)
@@ -120,10 +122,10 @@ spec fn Monitor.has_applied(
   objects: [Object],
 ) -> Bool {
   @pools.is_after_event(before, listeners, objects)
-    and are_in_order(violations, @rule_names)
+    and are_in_order(violations, @rule_names())
     and (every listener in listeners { @has_reports(violations, before, listener, objects) })
     and every violation in violations {
-      any listener in listeners { @rule_names.get(listener.rule) == violation.rule }
+      any listener in listeners { @rule_names().get(listener.rule) == violation.rule }
     }
 }
 
@@ -156,12 +158,12 @@ proof fn one_more_rule(
   require before.has_applied(earlier, start, listeners[..at], objects),
     after.pools.is_after_event(before.pools, [listener], objects)
   require after.has_reports(added, before.pools, listener, objects),
-    are_sorted(added, after.rule_names[listener.rule])
+    are_sorted(added, after.rule_names()[listener.rule])
 
   claim after.has_applied(earlier + added, start, listeners[..at + 1], objects)
 
   pools.one_more_listener(start, before.pools, after.pools, listeners, at, objects)
-  names = after.rule_names
+  names = after.rule_names()
   prove every violation in earlier {
     names.find(violation.rule) is some(rule) and rule < listener.rule
   }
@@ -202,7 +204,7 @@ proof fn rule_reports_its_history(
   require before.is_faithful(),
     before.accepts(event, objects),
     after.has_all_but_pools_of(before),
-    0 <= rule < before.rule_names.size
+    0 <= rule < before.rule_names().size
   require after.has_applied(violations, before.pools, before.listeners_of(event), objects)
   claim fidelity.is_faithful(
     after.pools.pools[rule],
@@ -227,7 +229,7 @@ proof fn rule_reports_its_history(
     prove after.has_reports(violations, before.pools, listener, objects)
   } else {
     prove identical(pool, was)
-    prove every violation in violations { violation.rule != before.rule_names[rule] }
+    prove every violation in violations { violation.rule != before.rule_names()[rule] }
   }
 }
 

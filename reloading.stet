@@ -1,0 +1,68 @@
+// Changes the rules of a running monitor.
+part of watchers
+
+// What a reload does to each rule, by name. The retired are in the old list's order, and the others
+// in the new one's. The watchers are those of the restarted rules and the retired.
+pub data Account {
+  kept: List<Text> = [],
+  added: List<Text> = [],
+  restarted: List<Text> = [],
+  retired: List<Text> = [],
+  dropped_watchers: Size = 0,
+}
+
+// Gives the account or the refusal that `reload` would.
+pub fn Monitor.preview(self, rule_list: [Rule]) -> Account fails InvalidRule {
+  @plan(rule_list).account
+}
+
+// For each listed rule, it has the machine, and the position of the running rule if that's kept.
+type Plan { machines: List<Machine>, kept: List<Size?>, account: Account }
+
+fn Monitor.plan(self, rule_list: [Rule]) -> Plan fails InvalidRule {
+  machines = rules.compile_all(rule_list)
+  @check_object_counts(rule_list)
+  kept = find_kept(@rules, rule_list)
+  Plan { machines, account: @account_of(rule_list, kept), kept }
+}
+
+// The caller may still have any event that the monitor has ever had, even if no rule has it now.
+fn Monitor.check_object_counts(self, rule_list: [Rule]) fails InvalidRule {
+  counts = Map.of(@events, kind => (kind.name, kind.object_count))
+  for rule in rule_list {
+    for event in rule.events {
+      if counts.get(event.name) is some(count) and count != event.roles.size {
+        fail InvalidRule { rule: rule.name, flaw: :changed_object_count(event.name) }
+      }
+    }
+  }
+}
+
+fn find_kept(running: [Rule], listed: [Rule]) -> List<Size?> {
+  var positions = Map<Text, Size>()
+  for position, rule in running { positions[rule.name] = position }
+
+  listed.map(rule => {
+    position = try positions.get(rule.name)
+    if running[position].is_same_as(rule) { position } else { none }
+  })
+}
+
+fn Monitor.account_of(self, rule_list: [Rule], kept: [Size?]) -> Account {
+  running = Set.of(@rules.map(rule => rule.name))
+  var account = Account { dropped_watchers: @watcher_count() }
+  for at, rule in rule_list {
+    if kept[at] is some(position) {
+      account.kept.push(rule.name)
+      account.dropped_watchers -= @pools.pools[position].watcher_count()
+    } else if running.has(rule.name) {
+      account.restarted.push(rule.name)
+    } else {
+      account.added.push(rule.name)
+    }
+  }
+
+  listed = Set.of(rule_list.map(rule => rule.name))
+  account.retired = running.difference(listed).keys()
+  account
+}
