@@ -122,6 +122,9 @@ pub fn Pool.new(program: Program, tables: [Size]) -> Pool {
   }
 }
 
+// It has the position of the table for each depth from 2.
+pub fn Pool.table_positions(self) -> List<Size> { @levels.map(level => level.table) }
+
 inline fn Pool.level(self, depth: Depth) -> edit Level { @levels[depth - 2] }
 
 // It may build indexes.

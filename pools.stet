@@ -2,7 +2,7 @@
 //
 // Rules that always start their watchers by the same events watch the same combinations, until a
 // collection frees some. They share a table of those, and each keeps only its states.
-part pools_sweeping, proofs/pools
+part pools_reloading, pools_sweeping, proofs/pools
 
 import bitset { BitSet }
 import ./blocks { SparseSlots }
@@ -117,21 +117,15 @@ fn Pools.add_pool(edit self, take program: Program, tables: [Size]) {
   proved require every at, table in tables { @tables.get(table)?.width() == at + 2 }
   claim @has_one_more_rule(old self) and identical(@programs[old @pools.size], program)
 
-  for at, table in tables {
-    invariant @users.size == old @users.size and every other, rules in @users {
-      rules
-        == if tables[..at].has(other) {
-          (old @users)[other] + [@pools.size]
-        } else {
-          (old @users)[other]
-        }
-    }
-
-    @users[table].push(@pools.size)
-  }
-
-  @pools.push(Pool.new(program, tables))
+  pool = Pool.new(program, tables)
+  add_user(edit @users, @pools.size, pool)
+  @pools.push(pool)
   @programs.push(program)
+}
+
+fn add_user(edit users: [List<Size>], rule: Size, pool: Pool) {
+  tables = pool.table_positions()
+  for table in tables { users[table].push(rule) }
 }
 
 // It takes the rule that was added at this position, and the event's position among that rule's.

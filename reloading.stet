@@ -11,6 +11,20 @@ pub data Account {
   dropped_watchers: Size = 0,
 }
 
+// Replaces the rules with these, which it matches by name. A kept rule goes on as before. One
+// that's added or restarted knows nothing of earlier events.
+pub fn Monitor.reload(edit self, rule_list: [Rule]) -> Account fails InvalidRule {
+  Plan { machines, kept, account } = @plan(rule_list)
+  @rules = List.filled_by(kept.size, at => {
+    if kept[at] is some(position) { @rules[position] } else { rule_list[at] }
+  })
+
+  @pools.reload(rule_list, machines, kept)
+  @events = event_kinds(@events, @rules, @pools)
+  @histories = proof_only(kept.map(found => (old self).history_of(found)))
+  account
+}
+
 // Gives the account or the refusal that `reload` would.
 pub fn Monitor.preview(self, rule_list: [Rule]) -> Account fails InvalidRule {
   @plan(rule_list).account

@@ -64,16 +64,17 @@ pub type Monitor {
   events: List<EventKind>,
   // Scratch space, which is kept so that an event needn't allocate it.
   reports: List<Report> = [],
-  // Every event that each rule has had. Only `observe` changes this, and only proofs read it.
+  // Every event that each rule has had since it started. Only proofs read this.
   histories: ProofOnly<List<List<Happening>>>,
 }
   claim @rules.size == @pools.pools.size and rules.have_distinct_names(@rules)
   claim every kind in @events { @pools.has_listeners(kind.listeners, kind.object_count) }
   // A new monitor is faithful, and nothing that a caller does can change that.
   claim every pub method {
-    @is_set_up_like(old self) and if (old self).is_faithful() { @is_faithful() }
+    @objects.identity == old @objects.identity and if (old self).is_faithful() { @is_faithful() }
   }
-  claim every pub method except [observe] { @histories == old @histories }
+  claim every pub method except [reload] { @is_set_up_like(old self) }
+  claim every pub method except [observe, reload] { @histories == old @histories }
 
 type EventKind {
   name: Text,
@@ -112,7 +113,7 @@ pub fn Monitor.new(rule_list: [Rule]) -> Monitor fails InvalidRule uses Random.b
   }
 
   pools = Pools.new(rule_list, rules.compile_all(rule_list))
-  events = event_kinds(rule_list, pools)
+  events = event_kinds([], rule_list, pools)
   objects = ObjectHeap.new(u32(clock.random_id(1 << 32)))
   prove every pool in pools.pools { fidelity.is_faithful(pool, [], objects.census()) } by {
     fidelity.new_pool_is_faithful(pool, objects.census())
@@ -123,11 +124,15 @@ pub fn Monitor.new(rule_list: [Rule]) -> Monitor fails InvalidRule uses Random.b
   Monitor { objects, rules: rule_list, pools, events, histories }
 }
 
-// Lists the rules' events, each with its listeners.
-fn event_kinds(rule_list: [Rule], pools: Pools) -> List<EventKind> {
+// Lists the known events, in the same positions, and then the rules' other events. Each has a
+// listener for each of these rules that has its name.
+fn event_kinds(known: [EventKind], rule_list: [Rule], pools: Pools) -> List<EventKind> {
   claim every kind in result { pools.has_listeners(kind.listeners, kind.object_count) }
 
-  var kinds = List<EventKind>(), positions = Map<Text, Size>()
+  var kinds = known.map(kind => EventKind { name: kind.name, object_count: kind.object_count })
+  var positions = Map<Text, Size>()
+  for position, kind in known { positions[kind.name] = position }
+
   for position, rule in rule_list {
     for at, event in rule.events {
       invariant every kind in kinds { pools.has_listeners(kind.listeners, kind.object_count) }
@@ -144,7 +149,8 @@ fn event_kinds(rule_list: [Rule], pools: Pools) -> List<EventKind> {
   kinds
 }
 
-// Look each event up once, and keep the result.
+// Look each event up once, and keep the result. It works for as long as the monitor does, even if
+// a reload leaves no rule that has it.
 pub fn Monitor.event(self, name: Str) -> Event fails UnknownEvent {
   claim if succeeds { @knows(result) and @events[result.position].name == name }
 
