@@ -209,6 +209,13 @@ pub fn Level.set_apart(
   @own_rows[at].set_apart(table, @states, slot, edit chain)
 }
 
+pub fn Level.set_nothing_apart(edit self, table: ProofOnly<Combinations>) {
+  proved require @fits(table)
+  claim @fits(table) and @has_rows_of(old self)
+
+  @own_rows = []
+}
+
 // Stops setting dead objects apart.
 pub fn Level.forget(edit self, dead: BitSet, table: ProofOnly<Combinations>) {
   proved require @fits(table)

@@ -28,6 +28,10 @@ pub fn Pool.sweep_singles(
 
 pub fn Pool.finished_rows(self, depth: Depth) -> read BitSet { @level(depth).finished }
 
+pub inline fn Pool.watches(self, depth: Depth, row: Row) -> Bool {
+  @level(depth).state(row) is not none
+}
+
 // Sweeps the watchers and marks at one depth, once the shallower ones have been. It adds the
 // suspects whose watchers are kept.
 pub fn Pool.sweep_level(
@@ -229,6 +233,14 @@ pub fn Pool.set_apart(
       level.set_apart(table, role, slot, edit @found)
     }
   }
+}
+
+// A rule that's left with a table to itself needs no lists of its own rows.
+pub fn Pool.set_nothing_apart(edit self, table: Combinations) {
+  proved require @level_fits(table.width(), table)
+  claim @is_set_apart(old self, table)
+
+  @levels[table.width() - 2].set_nothing_apart(proof_only(table))
 }
 
 pub fn Pool.renumber(

@@ -22,6 +22,10 @@ pub type Pools {
   // These two have an item for each table. Its users are the rules that share it.
   tables: List<Combinations> = [],
   users: List<List<Size>> = [],
+  // The tables that have no users. They're empty, and new rules take them over.
+  spare: List<Size> = [],
+  // The tables that have lost a user since the last sweep, and may have rows that no rule watches.
+  untidy: BitSet = BitSet.new(),
 }
   claim @programs.size == @pools.size
   claim every rule, pool in @pools {
@@ -107,7 +111,20 @@ fn Pools.table_for(
     return found
   }
 
-  origins.put(origin, @tables.size)
+  at = @unused_table(depth)
+  origins.put(origin, at)
+  at
+}
+
+fn Pools.unused_table(edit self, depth: Depth) -> Size {
+  claim identical(@pools, old @pools) and identical(@programs, old @programs)
+  claim @tables.get(result)?.width() == depth and @tables.size >= old @tables.size
+  claim every at, table in old @tables { identical(@tables[at], table) }
+
+  if @spare.find_last_where(at => @tables[at].width() == depth) is some(found) {
+    return @spare.swap_remove(found)
+  }
+
   @users.push([])
   @tables.push(Combinations.new(depth))
   @tables.size - 1

@@ -19,6 +19,16 @@ fn Pools.keep_only(edit self, order: [Size]) {
   var users = List.filled(@users.size, List<Size>())
   for rule, pool in pools { add_user(edit users, rule, pool) }
 
+  for at, before in @users {
+    if users[at].size == before.size { continue }
+    if users[at].is_empty() {
+      @tables[at] = Combinations.new(@tables[at].width())
+      @spare.push(at)
+    } else {
+      @untidy.add(at)
+    }
+  }
+
   @programs = pick(@programs.take(), order)
   @pools = pools
   @users = users

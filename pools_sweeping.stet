@@ -21,6 +21,7 @@ pub fn Pools.sweep(edit self, take dead: BitSet) -> BitSet {
     @sweep_tables(depth, dead_slots, edit named)
   }
 
+  @untidy.clear()
   @forget(dead_slots.slots, named)
   named
 }
@@ -71,7 +72,9 @@ inline fn Pools.sweep_tables(edit self, depth: Depth, dead_slots: SparseSlots, e
         and if 0 <= pool.table_at(depth) < table { pool.is_done_to(depth, dead, named) }
     }
 
-    if @tables[table].width() == depth { @sweep_table(table, dead_slots, edit named) }
+    if @tables[table].width() == depth and not @users[table].is_empty() {
+      @sweep_table(table, dead_slots, edit named)
+    }
   }
 
   prove every pool in @pools { pool.is_done_to(depth, dead, named) } by {
@@ -117,7 +120,7 @@ fn Pools.sweep_table(edit self, at: Size, dead_slots: SparseSlots, edit named: B
     )
   }
 
-  if @users[at].size > 1 { @set_apart(at, suspects, kept, dead_slots.slots) }
+  if @users[at].size > 1 or @untidy.has(at) { @set_apart(at, suspects, kept, dead_slots.slots) }
   @remove_rows(at, freed_rows(suspects, kept), unnamed)
   prove every rule, pool in @pools {
     pool.keeps_outlooks(swept.pools[rule], dead)
@@ -143,6 +146,7 @@ fn Pools.find_suspects(self, at: Size, dead_slots: SparseSlots) -> List<Suspect>
     rows.add_all(@pools[rule].finished_rows(table.width()))
   }
 
+  if @untidy.has(at) { @find_unwatched(at, edit rows) }
   table.find_naming(dead_slots, edit rows)
   listed = blocks.list_of(rows)
   var suspects = List<Suspect>()
@@ -156,6 +160,19 @@ fn Pools.find_suspects(self, at: Size, dead_slots: SparseSlots) -> List<Suspect>
   }
 
   suspects
+}
+
+// Adds the rows that only dropped rules watched.
+fn Pools.find_unwatched(self, at: Size, edit rows: BitSet) {
+  claim every row: Row {
+    if (old rows).has(row) { rows.has(row) }
+  }
+
+  (table, users) = (@tables[at], @users[at])
+  for row in 0..table.row_count() {
+    is_watched = users.any(rule => @pools[rule].watches(table.width(), u32(row)))
+    if not is_watched and table.is_used(u32(row)) { rows.add(row) }
+  }
 }
 
 // Returns the suspects that some rule still has a watcher for.
@@ -260,7 +277,11 @@ fn Pools.set_apart(edit self, at: Size, suspects: [Suspect], kept: BitSet, dead:
     }
 
     prove identical(@pools[rule], (old @pools)[rule])
-    @pools[rule].set_apart(@tables[at], suspects, kept, dead)
+    if @users[at].size > 1 {
+      @pools[rule].set_apart(@tables[at], suspects, kept, dead)
+    } else {
+      @pools[rule].set_nothing_apart(@tables[at])
+    }
   }
 
   prove every rule, pool in @pools { pool.is_ready(@tables) } by {
