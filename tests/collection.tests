@@ -1,9 +1,9 @@
 // Puts the plain model and three monitors through the same random history. One monitor collects
 // after every step, one now and then, and one only at the end.
 import random { Rng }
-import watchers { Monitor, Object }
+import watchers { Monitor, Object, Rule }
 import ./model { Model }
-import ./random_rules { object_counts, random_rule }
+import ./random_rules { object_counts, random_list, random_rule }
 
 const max_objects = 7
 
@@ -50,6 +50,11 @@ fn World.observe(edit self, name: Str, numbers: [Int]) {
   }
 }
 
+fn World.reload(edit self, rules: [Rule]) {
+  @model.reload(rules)
+  for edit subject in @subjects { _ = subject.monitor.reload(rules) }
+}
+
 // Collects in the first few monitors.
 fn World.collect(edit self, how_many: Size) {
   alive = @model.reachable()
@@ -83,13 +88,23 @@ fn World.take_random_step(edit self, edit rng: Rng) {
   }
 }
 
-fn check_history(seed: Int) {
+fn check_history(seed: Int, has_reloads: Bool = false) {
   var rng = random.new(seed)
-  rules = [random_rule(edit rng, "first"), random_rule(edit rng, "second")]
+  var rules: List<Rule> = [random_rule(edit rng, "first"), random_rule(edit rng, "second")]
+  var stock = copy rules
+  if has_reloads {
+    stock += [Rule { ..rules[0], name: "twin" }, random_rule(edit rng, "second")]
+  }
+
   subjects = List.filled_by(3, _ => Subject { monitor: Monitor.new(rules) })
   var world = World { model: Model.new(rules, max_objects), subjects }
   for _ in 0..80 {
     world.take_random_step(edit rng)
+    if has_reloads and rng.below(12) == 0 {
+      rules = random_list(edit rng, rules, stock)
+      world.reload(rules)
+    }
+
     world.collect(if rng.below(10) == 0 { 2 } else { 1 })
   }
 
@@ -101,3 +116,5 @@ fn check_history(seed: Int) {
 test "collection frees exactly what it should, and never changes what's reported" (seed: u32) {
   check_history(seed)
 }
+
+test "that's so wherever the reloads fall" (seed: u32) { check_history(seed, has_reloads: true) }

@@ -2,7 +2,7 @@
 // but has room for hundreds of objects and eight roles. It reads the rules as they're written, and
 // has no machines, tables, watchers or marks. It doesn't rely on the order of the roles either.
 import watchers { Rule }
-import ./model { has_route }
+import ./model { find_same, has_route }
 
 // Each step down the tree chooses the object for one more role, and a leaf is a combination's run.
 // The objects that nothing has told apart yet share the branch `others`.
@@ -25,6 +25,15 @@ pub fn LargeModel.new(rules: [Rule]) -> LargeModel {
   })
 
   LargeModel { rules, trees }
+}
+
+pub fn LargeModel.reload(edit self, rules: [Rule]) {
+  var next = LargeModel.new(rules)
+  for position, rule in rules {
+    if find_same(@rules, rule) is some(at) { next.trees[position] = @trees[at] }
+  }
+
+  self = next
 }
 
 // Returns each violation's rule and objects.

@@ -2,12 +2,12 @@
 // compares every answer.
 import random { Rng }
 import watchers {
-  Event, EventRoles, Forbidden, Misuse, Monitor, Move, Object, Rule, WrongObjectCount,
+  Event, EventRoles, Forbidden, InvalidRule, Misuse, Monitor, Move, Object, Rule, WrongObjectCount,
 }
-import ../samples { stale_duty, stale_roster, uncertified_plane }
+import ../samples { stale_duty, stale_roster, unbriefed, uncertified_plane }
 import ./large_model { LargeModel }
 import ./plain { PlainMonitor }
-import ./random_rules { keep_if_valid, random_relay, random_rule, with_surprises }
+import ./random_rules { keep_if_valid, random_list, random_relay, random_rule, with_surprises }
 import ./strangers { refusal_of }
 
 // Some rules make a watcher for every pair or triple, so a history sheds objects past this many.
@@ -22,6 +22,8 @@ type Pair {
   plain: PlainMonitor,
   model: LargeModel?,
   events: List<EventRoles>,
+  // Each event is only looked up once.
+  kinds: Map<Text, Event> = Map(),
   objects: List<Object> = [],
   reach: Reach = Reach {},
 }
@@ -78,7 +80,8 @@ fn Pair.unlink(edit self, from: Int, to: Int) {
 }
 
 fn Pair.observe(edit self, name: Str, numbers: [Int]) {
-  violations = @monitor.observe(@monitor.event(name), numbers.map(number => @objects[number]))
+  if not @kinds.has(name) { @kinds[name] = @monitor.event(name) }
+  violations = @monitor.observe(@kinds[name], numbers.map(number => @objects[number]))
   expected = @plain.observe(name, numbers)
   expect violations.map(v => (v.rule, v.objects))
     == expected.map(((rule, involved)) => (rule, involved.map(number => @objects[number])))
@@ -321,4 +324,66 @@ test "two monitors refuse all of each other's objects and events, and go on as b
     for _ in 0..3 { first.try_foreign_call(second, edit rng) }
     swap(edit first, edit second)
   }
+}
+
+fn Pair.reload(edit self, rules: [Rule]) {
+  account = @plain.reload(rules)
+  expect @monitor.preview(rules) == account and @monitor.reload(rules) == account
+  expect @monitor.watcher_count() == @plain.watcher_count()
+  expect @monitor.mark_count() == @plain.mark_count()
+  expect @monitor.object_count() == @plain.alive.size
+  if edit @model is some(model) { model.reload(rules) }
+
+  // The events that no rule has any more go on being observed.
+  for event in rules.flat_map(rule => rule.events) { @events.push_unique(event) }
+}
+
+// Its last rule changes a known event. Later steps show whether the earlier ones changed anything.
+fn Pair.try_bad_reload(edit self, rules: [Rule], edit rng: Rng) {
+  var event = copy @events[rng.below(@events.size)]
+  event.roles = List.filled(event.roles.size + 1, "_")
+  bad = Rule { name: "bad", roles: [], events: [event], start: "0", moves: [], forbidden: [] }
+  expect @monitor.reload(rules + [bad]) fails InvalidRule { rule: "bad", .. }
+}
+
+// The monitor begins with the first three rules of the stock, and is reloaded now and then.
+fn check_reloaded_history(stock: [Rule], edit rng: Rng) {
+  var rules = copy stock[..3], pair = Pair.new(rules)
+  for _ in 0..120 {
+    for _ in 0..3 { pair.lead_a_watcher(edit rng) }
+    pair.take_random_step(edit rng)
+    if rng.below(20) == 0 {
+      pair.try_bad_reload(random_list(edit rng, rules, stock), edit rng)
+    }
+
+    while rng.below(12) == 0 {
+      rules = random_list(edit rng, rules, stock)
+      pair.reload(rules)
+    }
+  }
+
+  pair.release_some(edit rng, 1)
+  pair.collect()
+}
+
+test "an airline's rules get the same answers across reloads" (seed: u32) {
+  var rng = random.new(seed)
+  stock = [stale_roster(), stale_duty(), unbriefed(), uncertified_plane(), stale_shift()]
+  check_reloaded_history(stock + [varied(stale_duty(), edit rng)], edit rng)
+}
+
+test "random rules get the same answers across reloads" (seed: u32) {
+  var rng = random.new(seed)
+  stock = ["first", "second", "third", "first"].map(name => random_rule(edit rng, name))
+  check_reloaded_history(stock, edit rng)
+}
+
+test "rules of up to eight roles get the same answers across reloads" (
+  seed: u32,
+  role_count: RoleCount,
+) {
+  var rng = random.new(seed)
+  relay = random_relay(edit rng, role_count)
+  stock = ["first", "second", "third", "first"].map(name => with_surprises(edit rng, relay, name))
+  check_reloaded_history(stock, edit rng)
 }

@@ -6,6 +6,7 @@ import watchers { Rule }
 data Run { objects: List<Int>, state: Text, met: List<Bool> }
 
 pub type Model {
+  object_count: Size,
   rules: List<Rule>,
   runs: List<List<Run>>,
   // These have an item for each time that an object was held or linked.
@@ -15,7 +16,29 @@ pub type Model {
 
 // Objects are numbers below the count.
 pub fn Model.new(rules: [Rule], object_count: Size) -> Model {
-  Model { rules, runs: rules.map(rule => all_runs(rule, object_count)) }
+  Model { object_count, rules, runs: rules.map(rule => all_runs(rule, object_count)) }
+}
+
+pub fn Model.reload(edit self, rules: [Rule]) {
+  @runs = rules.map(rule => {
+    if find_same(@rules, rule) is some(at) { @runs[at] } else { all_runs(rule, @object_count) }
+  })
+
+  @rules = rules
+}
+
+// Finds the running rule that a reload would keep for this one.
+pub fn find_same(running: [Rule], rule: Rule) -> Size? {
+  running.find_where(other => {
+    (other.name, other.roles, other.start) == (rule.name, rule.roles, rule.start)
+      and have_same_items(other.events, rule.events)
+      and have_same_items(other.moves, rule.moves)
+      and have_same_items(other.forbidden, rule.forbidden)
+  })
+}
+
+fn have_same_items<Item: Equal>(a: [Item], b: [Item]) -> Bool {
+  a.all(item => b.has(item)) and b.all(item => a.has(item))
 }
 
 fn all_runs(rule: Rule, object_count: Size) -> List<Run> {

@@ -4,6 +4,8 @@
 import random { Rng }
 import ../futures { Futures }
 import ../rules { EventRoles, Machine, RoleSet, Rule, State, Trigger }
+import ../watchers { Account }
+import ./model { find_same }
 
 // Each combination is a list of object numbers. The root's is empty.
 type Pool {
@@ -33,6 +35,30 @@ pub fn PlainMonitor.new(rule_list: [Rule]) -> PlainMonitor {
   })
 
   PlainMonitor { pools }
+}
+
+pub fn PlainMonitor.reload(edit self, rule_list: [Rule]) -> Account {
+  running = @pools.map(pool => pool.rule)
+  var pools = PlainMonitor.new(rule_list).pools, account = Account {}
+  for position, rule in rule_list {
+    if find_same(running, rule) is some(at) {
+      pools[position] = @pools[at]
+      account.kept.push(rule.name)
+    } else if running.any(other => other.name == rule.name) {
+      account.restarted.push(rule.name)
+    } else {
+      account.added.push(rule.name)
+    }
+  }
+
+  for pool in @pools {
+    if account.kept.has(pool.rule.name) { continue }
+    account.dropped_watchers += pool.watchers.size - 1
+    if not account.restarted.has(pool.rule.name) { account.retired.push(pool.rule.name) }
+  }
+
+  @pools = pools
+  account
 }
 
 pub fn PlainMonitor.allocate(edit self) {
@@ -169,6 +195,7 @@ pub fn PlainMonitor.mark_count(self) -> Int { @pools.sum(pool => pool.marks.size
 // Chooses a watcher and an event that affects it, and returns the event with the watcher's object
 // for each of its places, if there is one. Random objects alone would seldom lead a watcher far.
 pub fn PlainMonitor.suggest_event(self, edit rng: Rng) -> (Text, List<Int?>)? {
+  if @pools.is_empty() { return none }
   pool = @pools[rng.below(@pools.size)]
   watchers = pool.watchers.entry_list()
   watcher = watchers[max(rng.below(watchers.size), watchers.size - 1 - rng.below(6))]

@@ -92,3 +92,23 @@ pub fn with_surprises(edit rng: Rng, relay: Rule, name: Str) -> Rule {
 }
 
 fn late_position(edit rng: Rng, count: Size) -> Int { max(rng.below(count), rng.below(count)) }
+
+// Makes up a list to reload. It has most of the running rules and a few from the stock, in any
+// order, and lists each one's parts in any order.
+pub fn random_list(edit rng: Rng, running: [Rule], stock: [Rule]) -> List<Rule> {
+  var rules = running.filter(_ => rng.below(4) > 0)
+  for rule in stock {
+    if rng.below(4) > 0 { continue }
+    rules.retain(other => other.name != rule.name)
+    rules.push(rule)
+  }
+
+  rng.shuffle(edit rules)
+  for edit rule in rules {
+    rng.shuffle(edit rule.events)
+    rng.shuffle(edit rule.moves)
+    rng.shuffle(edit rule.forbidden)
+  }
+
+  rules
+}
