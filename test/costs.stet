@@ -1,28 +1,10 @@
-// Checks what the README says about how long calls take. Each time is compared with another from
-// the same run, so the speed of the machine doesn't matter.
+// Checks what the README says about how long calls take.
 import random
 import watchers { Monitor, Move, Object, Rule }
 import ./letter_rules { allocate_many, rule_of }
+import ./timing { Timing, best_time, expect_reports, judge, repeating, tries }
 
-// How many times longer than its yardstick a load may take.
-const leeway = 8
-
-const tries = 10
 const collections_per_try = 5
-
-data Timing { load: Text, time: Duration, yardstick: Duration }
-
-// A busy machine makes some tries slower, but seldom all of them.
-fn best_time<E>(work: fn() fails E) -> Duration fails E {
-  var best = 24h
-  for _ in 0..tries {
-    start = Clock.monotonic()
-    work()
-    best = min(best, Clock.monotonic() - start)
-  }
-
-  best
-}
 
 // A plan has many rosters, each with a duty, and an event names the plan and one of the duties.
 fn confirming_duties(roster_count: Size) -> Duration {
@@ -38,21 +20,6 @@ fn confirming_duties(roster_count: Size) -> Duration {
 
   best_time(() => {
     for duty in duties[..200] { _ = monitor.observe(confirm, [plan, duty]) }
-  })
-}
-
-fn expect_reports(edit monitor: Monitor, event: Str, objects: [Object], expected: Str) {
-  found = "{monitor.observe(monitor.event(event), objects)}"
-  if found != expected { panic("{event} gave {found}, and not {expected}") }
-}
-
-// Times an event that has to report nothing.
-fn repeating(edit monitor: Monitor, name: Str, objects: [Object]) -> Duration {
-  event = monitor.event(name)
-  best_time(() => {
-    for _ in 0..200 {
-      if not monitor.observe(event, objects).is_empty() { panic("{name} was reported") }
-    }
   })
 }
 
@@ -474,10 +441,5 @@ fn main() -> u8 {
     + time_collections()
     + time_rules()
 
-  too_slow = timings.filter(timing => timing.time > timing.yardstick * leeway)
-  for timing in too_slow {
-    Log.line("{timing.load}: {timing.time}, against {timing.yardstick}")
-  }
-
-  if too_slow.is_empty() { 0 } else { 1 }
+  judge(timings)
 }

@@ -30,6 +30,7 @@ fn main() {
   _ = monitor.observe(monitor.event("go"), [a])
   Console.print("{monitor.observe(monitor.event("meet"), [a, b])}")
   monitor.unlink(a, b)
+  Console.print("{monitor.preview([]).retired} {monitor.reload([rule]).kept}")
   Console.print("{monitor.collect().objects} {monitor.is_alive(b)} {monitor.object_count()}")
   Console.print("{monitor.watcher_count()} {monitor.mark_count()}")
 }

@@ -1,0 +1,133 @@
+// Checks what the README says about the time and the memory that reloading takes.
+import bytes
+import watchers { Monitor, Object, Rule }
+import ./letter_rules { allocate_many, rule_of }
+import ./timing { Timing, best_time, expect_reports, judge, repeating }
+
+// A plan has the role a, and a roster b.
+const assign = "ab1"
+const change = "a"
+const use = "b1"
+const brief = "ab2"
+const fly = "b2"
+
+fn stale_roster() -> Rule {
+  moves = [("new", assign, "current"), ("current", change, "stale")]
+  rule_of("stale roster", "ab", moves, ("stale", use))
+}
+
+fn unbriefed() -> Rule {
+  moves = [("new", assign, "assigned"), ("assigned", brief, "briefed")]
+  rule_of("unbriefed", "ab", moves, ("assigned", fly))
+}
+
+fn expect_count(what: Str, found: Int, expected: Int) {
+  if found != expected { panic("there were {found} {what}, and not {expected}") }
+}
+
+fn size_of(monitor: Monitor) -> Int {
+  bytes.memory_size(monitor) else panic("a monitor is plain data")
+}
+
+fn expect_as_small(load: Str, size: Int, yardstick: Int) {
+  if size > yardstick + yardstick / 10 { panic("{load}: {size} bytes, against {yardstick}") }
+}
+
+fn assign_plans(edit monitor: Monitor, roster: Object, count: Size) -> List<Object> {
+  (event, plans) = (monitor.event(assign), allocate_many(edit monitor, count))
+  for plan in plans { _ = monitor.observe(event, [plan, roster]) }
+  plans
+}
+
+// Times reloading, and then flights on a roster whose plans only the older rule watches.
+fn adding_a_rule(plan_count: Size) -> (Duration, Duration) {
+  (one, both) = ([stale_roster()], [stale_roster(), unbriefed()])
+  var monitor = Monitor.new(one)
+  roster = monitor.allocate()
+  plans = assign_plans(edit monitor, roster, plan_count)
+  reloading = best_time(() => {
+    for _ in 0..20 {
+      _ = monitor.reload(one)
+      _ = monitor.preview(both)
+      _ = monitor.reload(both)
+    }
+  })
+
+  expect_count("watchers", monitor.watcher_count(), plan_count)
+  flying = best_time(() => {
+    for _ in 0..20_000 { expect_reports(edit monitor, fly, [roster], "[]") }
+  })
+
+  expect_reports(edit monitor, assign, [plans[6], roster], "[]")
+  expect_count("watchers", monitor.watcher_count(), plan_count + 1)
+  expect_reports(edit monitor, fly, [roster], "[unbriefed: [#7, #0]]")
+  (reloading, flying)
+}
+
+fn time_adding_a_rule() -> List<Timing> {
+  (many, few) = (adding_a_rule(100_000), adding_a_rule(100))
+  [
+    Timing { load: "reload among many watchers", time: many.0, yardstick: few.0 },
+    Timing { load: "fly under an added rule", time: many.1, yardstick: few.1 },
+  ]
+}
+
+fn go_back_and_forth(edit monitor: Monitor, roster: Object, rounds: Size) {
+  (one, both) = ([stale_roster()], [stale_roster(), unbriefed()])
+  for _ in 0..rounds {
+    _ = monitor.reload(both)
+    for plan in assign_plans(edit monitor, roster, 100) { monitor.release(plan) }
+    freed = monitor.collect()
+    expect_count("freed objects", freed.objects, 100)
+    expect_count("freed watchers", freed.watchers, 100)
+    expect_count("dropped watchers", monitor.reload(one).dropped_watchers, 100)
+    expect_count("watchers", monitor.watcher_count(), 0)
+  }
+}
+
+// There are 10,000 rounds, and the first and last hundred are timed.
+fn time_back_and_forth() -> Timing {
+  var monitor = Monitor.new([stale_roster()])
+  roster = monitor.allocate()
+  yardstick = best_time(() => go_back_and_forth(edit monitor, roster, 10))
+  size = size_of(monitor)
+  go_back_and_forth(edit monitor, roster, 9_800)
+  time = best_time(() => go_back_and_forth(edit monitor, roster, 10))
+  expect_as_small("reload back and forth", size_of(monitor), size)
+  Timing { load: "reload back and forth", time, yardstick }
+}
+
+// Returns a monitor that has only `unbriefed` left, and its roster, which has had many briefings.
+fn after_dropping(others: [Rule]) -> (Monitor, Object) {
+  var monitor = Monitor.new(others + [unbriefed()])
+  roster = monitor.allocate()
+  for plan in assign_plans(edit monitor, roster, 20_000) {
+    expect_reports(edit monitor, brief, [plan, roster], "[]")
+  }
+
+  _ = monitor.collect()
+  _ = monitor.reload([unbriefed()])
+  _ = monitor.collect()
+  for plan in assign_plans(edit monitor, roster, 20_000) {
+    expect_reports(edit monitor, brief, [plan, roster], "[]")
+  }
+
+  _ = monitor.collect()
+  (monitor, roster)
+}
+
+// A rule that shared its rows ends up as if it had always been alone.
+fn time_dropping_a_rule() -> Timing {
+  var (left, roster) = after_dropping([stale_roster()])
+  var (alone, other_roster) = after_dropping([])
+  expect_as_small("drop a rule", size_of(left), size_of(alone))
+  Timing {
+    load: "fly after dropping a rule",
+    time: repeating(edit left, fly, [roster]),
+    yardstick: repeating(edit alone, fly, [other_roster]),
+  }
+}
+
+fn main() -> u8 {
+  judge(time_adding_a_rule() + [time_back_and_forth(), time_dropping_a_rule()])
+}

@@ -1,0 +1,47 @@
+// How the scripts compare times. Each is compared with another from the same run, so the speed of
+// the machine doesn't matter.
+import watchers { Monitor, Object }
+
+// How many times longer than its yardstick a load may take.
+const leeway = 8
+
+pub const tries = 10
+
+pub data Timing { load: Text, time: Duration, yardstick: Duration }
+
+// A busy machine makes some tries slower, but seldom all of them.
+pub fn best_time<E>(work: fn() fails E) -> Duration fails E {
+  var best = 24h
+  for _ in 0..tries {
+    start = Clock.monotonic()
+    work()
+    best = min(best, Clock.monotonic() - start)
+  }
+
+  best
+}
+
+pub fn expect_reports(edit monitor: Monitor, event: Str, objects: [Object], expected: Str) {
+  found = "{monitor.observe(monitor.event(event), objects)}"
+  if found != expected { panic("{event} gave {found}, and not {expected}") }
+}
+
+// Times an event that has to report nothing.
+pub fn repeating(edit monitor: Monitor, name: Str, objects: [Object]) -> Duration {
+  event = monitor.event(name)
+  best_time(() => {
+    for _ in 0..200 {
+      if not monitor.observe(event, objects).is_empty() { panic("{name} was reported") }
+    }
+  })
+}
+
+// Logs the loads that were too slow, and returns the script's exit code.
+pub fn judge(timings: [Timing]) -> u8 {
+  too_slow = timings.filter(timing => timing.time > timing.yardstick * leeway)
+  for timing in too_slow {
+    Log.line("{timing.load}: {timing.time}, against {timing.yardstick}")
+  }
+
+  if too_slow.is_empty() { 0 } else { 1 }
+}
