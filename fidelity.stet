@@ -98,13 +98,18 @@ spec fn is_dead(census: Census, objects: [Object], role: Int) -> Bool {
   objects.get(role) is some(object) and not census.is_alive(object)
 }
 
+// A rule may start at any time, among objects that are living or dead.
 pub proof fn new_pool_is_faithful(pool: Pool, census: Census) {
-  require pool.is_new(), census.next_number == 0
+  require pool.is_new(), census.is_sound()
   claim is_faithful(pool, [], census)
 
-  prove every objects: [Object] { agrees(pool, [], census, objects, 0) } by {
+  prove every depth in 0..=max_roles, objects: [Object] {
+    if depth <= objects.size { agrees(pool, [], census, objects, depth) }
+  } by {
     // Only the root has an outlook, and it's in the start state.
     pool.outlook_is_of_lineage(0, key_of(objects), census.named)
+    prove agrees(pool, [], census, objects, 0)
+    if depth > 0 { unmet_objects_agree(pool, [], census, objects, 0, depth) }
   }
 }
 

@@ -123,7 +123,12 @@ pub fn Pool.new(program: Program, tables: [Size]) -> Pool {
 }
 
 // It has the position of the table for each depth from 2.
-pub fn Pool.table_positions(self) -> List<Size> { @levels.map(level => level.table) }
+pub fn Pool.table_positions(self) -> List<Size> {
+  claim every table: Size { result.has(table) == @uses_table(table) }
+  claim result.size == @levels.size and every at, table in result { table == @table_at(at + 2) }
+
+  @levels.map(level => level.table)
+}
 
 inline fn Pool.level(self, depth: Depth) -> edit Level { @levels[depth - 2] }
 

@@ -141,20 +141,34 @@ fn Pools.add_pool(edit self, take program: Program, tables: [Size]) {
 }
 
 fn add_user(edit users: [List<Size>], rule: Size, pool: Pool) {
+  proved require pool.has_distinct_tables()
+  claim every table, listed in users {
+    listed == if pool.uses_table(table) { (old users)[table] + [rule] } else { (old users)[table] }
+  }
+
   tables = pool.table_positions()
-  for table in tables { users[table].push(rule) }
+  for at, table in tables {
+    invariant every other, listed in users {
+      listed
+        == if tables[..at].has(other) { (old users)[other] + [rule] } else { (old users)[other] }
+    }
+
+    users[table].push(rule)
+  }
 }
 
 // It takes the rule that was added at this position, and the event's position among that rule's.
 pub fn Pools.listener(self, position: Size, rule: Rule, event: Size) -> Listener {
-  claim @has_listener(result) and result.rule == position
+  claim @has_listener(result) and result.rule == position and result.event == event
+  claim result.has_roles_in(rule)
 
   roles = rule.events[event].roles.map(name => rule.role_of(name))
   Listener.new(position, @programs[position], event, roles)
 }
 
 fn Listener.new(rule: Size, program: Program, event: Size, take roles: List<Size?>) -> Listener {
-  claim result.rule == rule and result.roles == roles and result.is_for(program)
+  claim result.rule == rule and result.event == event and result.roles == roles
+  claim result.is_for(program)
 
   action = program.actions[event]
   for role in 0..max_roles {

@@ -14,6 +14,21 @@ pub data Account {
 // Replaces the rules with these, which it matches by name. A kept rule goes on as before. One
 // that's added or restarted knows nothing of earlier events.
 pub fn Monitor.reload(edit self, rule_list: [Rule]) -> Account fails InvalidRule {
+  claim if fails { identical(self, old self) }
+  claim identical(@objects, old @objects) and begins_with(@events, old @events)
+
+  // The rules are the listed ones, in order. Those that were running unchanged go on, and the
+  // others are judged by just the events from now on.
+  claim if succeeds {
+    @rules.size == rule_list.size and every at, rule in rule_list {
+      is_unchanged(@rules[at], rule)
+        and (every was, running in old @rules {
+          if is_unchanged(running, rule) { @goes_on(at, old self, was) }
+        })
+        and (@starts_afresh(at) or any running in old @rules { is_unchanged(running, rule) })
+    }
+  }
+
   Plan { machines, kept, account } = @plan(rule_list)
   @rules = List.filled_by(kept.size, at => {
     if kept[at] is some(position) { @rules[position] } else { rule_list[at] }
@@ -22,6 +37,20 @@ pub fn Monitor.reload(edit self, rule_list: [Rule]) -> Account fails InvalidRule
   @pools.reload(rule_list, machines, kept)
   @events = event_kinds(@events, @rules, @pools)
   @histories = proof_only(kept.map(found => (old self).history_of(found)))
+  prove every rule, pool in @pools.pools {
+    if (old self).is_faithful() {
+      fidelity.is_faithful(pool, @histories[rule], @objects.census())
+    }
+  } by {
+    if kept[rule] is none { fidelity.new_pool_is_faithful(pool, @objects.census()) }
+  }
+
+  prove every rule, found in kept {
+    if found is some(was) { @goes_on(rule, old self, was) }
+  } by {
+    if found is some(was) { kept_rule_goes_on(old self, self, was, rule) }
+  }
+
   account
 }
 
@@ -34,6 +63,10 @@ pub fn Monitor.preview(self, rule_list: [Rule]) -> Account fails InvalidRule {
 type Plan { machines: List<Machine>, kept: List<Size?>, account: Account }
 
 fn Monitor.plan(self, rule_list: [Rule]) -> Plan fails InvalidRule {
+  claim if succeeds {
+    rules.have_distinct_names(rule_list) and are_kept(result.kept, @rules, rule_list)
+  }
+
   machines = rules.compile_all(rule_list)
   @check_object_counts(rule_list)
   kept = find_kept(@rules, rule_list)
@@ -53,8 +86,16 @@ fn Monitor.check_object_counts(self, rule_list: [Rule]) fails InvalidRule {
 }
 
 fn find_kept(running: [Rule], listed: [Rule]) -> List<Size?> {
+  proved require rules.have_distinct_names(running)
+  claim are_kept(result, running, listed)
+
   var positions = Map<Text, Size>()
-  for position, rule in running { positions[rule.name] = position }
+  for position, rule in running {
+    invariant every name, at in positions { at < position and running[at].name == name }
+    invariant every done in running[..position] { positions.has(done.name) }
+
+    positions[rule.name] = position
+  }
 
   listed.map(rule => {
     position = try positions.get(rule.name)

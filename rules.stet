@@ -27,12 +27,31 @@ pub data Forbidden { state: Text, on: Text }
 
 // Whether they're the same but for how their events, moves and forbidden events are listed.
 pub fn Rule.is_same_as(self, other: Rule) -> Bool {
+  claim result == is_unchanged(self, other)
+
   @name == other.name
     and @roles == other.roles
     and @start == other.start
     and Set.of(@events) == Set.of(other.events)
     and Set.of(@moves) == Set.of(other.moves)
     and Set.of(@forbidden) == Set.of(other.forbidden)
+}
+
+// This is `is_same_as`, for claims.
+pub spec fn is_unchanged(before: Rule, after: Rule) -> Bool {
+  before.name == after.name
+    and before.roles == after.roles
+    and before.start == after.start
+    and has_all_parts(before, after)
+    and has_all_parts(after, before)
+}
+
+spec fn has_all_parts(rule: Rule, other: Rule) -> Bool {
+  opaque
+
+  (every event in other.events { rule.events.has(event) })
+    and (every move in other.moves { rule.moves.has(move) })
+    and every forbidden in other.forbidden { rule.forbidden.has(forbidden) }
 }
 
 pub data InvalidRule { rule: Text, flaw: Flaw }

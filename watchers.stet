@@ -6,7 +6,7 @@
 
 pub module
 
-part reloading, proofs/watchers
+part reloading, proofs/reloading, proofs/watchers
 
 import clock
 import ./chains
@@ -16,7 +16,7 @@ import ./history { Happening }
 import ./pool { Report, count_reports, violations_in }
 import ./pools { Listener, Pools }
 import ./program { Gate }
-import ./rules { Machine, max_roles }
+import ./rules { Machine, is_unchanged, max_roles }
 
 pub type Rule = rules.Rule
 pub type EventRoles = rules.EventRoles
@@ -69,6 +69,8 @@ pub type Monitor {
 }
   claim @rules.size == @pools.pools.size and rules.have_distinct_names(@rules)
   claim every kind in @events { @pools.has_listeners(kind.listeners, kind.object_count) }
+  // Each event reaches exactly the rules that have its name.
+  claim are_wired(@events, @rules) and have_distinct_names(@events)
   // A new monitor is faithful, and nothing that a caller does can change that.
   claim every pub method {
     @objects.identity == old @objects.identity and if (old self).is_faithful() { @is_faithful() }
@@ -127,15 +129,25 @@ pub fn Monitor.new(rule_list: [Rule]) -> Monitor fails InvalidRule uses Random.b
 // Lists the known events, in the same positions, and then the rules' other events. Each has a
 // listener for each of these rules that has its name.
 fn event_kinds(known: [EventKind], rule_list: [Rule], pools: Pools) -> List<EventKind> {
+  proved require have_distinct_names(known)
   claim every kind in result { pools.has_listeners(kind.listeners, kind.object_count) }
+  claim are_wired(result, rule_list) and have_distinct_names(result) and begins_with(result, known)
 
   var kinds = known.map(kind => EventKind { name: kind.name, object_count: kind.object_count })
   var positions = Map<Text, Size>()
-  for position, kind in known { positions[kind.name] = position }
+  for position, kind in kinds {
+    invariant is_index(positions, kinds[..position])
+
+    positions[kind.name] = position
+  }
 
   for position, rule in rule_list {
+    invariant is_wired_to(kinds, positions, rule_list, position, 0)
+
     for at, event in rule.events {
       invariant every kind in kinds { pools.has_listeners(kind.listeners, kind.object_count) }
+      invariant is_index(positions, kinds) and begins_with(kinds, known)
+      invariant is_wired_to(kinds, positions, rule_list, position, at)
 
       found = positions.get_or_insert(event.name, kinds.size)
       if found == kinds.size {

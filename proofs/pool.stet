@@ -48,6 +48,23 @@ pub spec fn Pool.table_at(self, depth: Int) -> Int {
   if @levels.get(depth - 2) is some(level) { level.table } else { -1 }
 }
 
+pub spec fn Pool.uses_table(self, table: Int) -> Bool {
+  any level in @levels { level.table == table }
+}
+
+pub spec fn Pool.has_distinct_tables(self) -> Bool {
+  every later, level in @levels {
+    every at in 0..later { @levels[at].table != level.table }
+  }
+}
+
+// A pool can only use a table at the depth that's its width.
+pub proof fn Pool.tables_go_by_width(self, tables: [Combinations]) {
+  require @fits(tables)
+  claim @has_distinct_tables()
+  claim every at, table in tables { @uses_table(at) == (@table_at(table.width()) == at) }
+}
+
 pub spec fn Pool.fits(self, tables: [Combinations]) -> Bool {
   every level in @levels { tables.get(level.table) is some(table) and level.fits(table) }
 }

@@ -17,6 +17,13 @@ spec fn Listener.is_for(self, program: Program) -> Bool {
     and every role in 0..max_roles { has_bit(action.trigger.roles, role) == @roles.has(role) }
 }
 
+// Whether it gives each object the role that the rule names for it.
+pub spec fn Listener.has_roles_in(self, rule: Rule) -> Bool {
+  rule.events.get(@event) is some(event)
+    and @roles.size == event.roles.size
+    and every at, name in event.roles { @roles[at] == rule.role_of(name) }
+}
+
 pub spec fn Pools.has_listener(self, listener: Listener) -> Bool {
   @programs.get(listener.rule) is some(program) and listener.is_for(program)
 }
@@ -238,5 +245,11 @@ spec fn have_moved(from: BitSet, to: BitSet, old_from: BitSet, old_to: BitSet) -
   every slot: Slot {
     (old_from.has(slot) or not from.has(slot))
       and to.has(slot) == (old_to.has(slot) or old_from.has(slot) and not from.has(slot))
+  }
+}
+
+spec fn are_picked<Item: Exact>(picked: [Item], items: [Item], positions: [Size]) -> Bool {
+  picked.size == positions.size and every at, position in positions {
+    position < items.size and identical(picked[at], items[position])
   }
 }

@@ -291,8 +291,3 @@ spec fn Monitor.is_after_shortcuts(
     and @pools.is_after_shortcuts(before.pools, @listeners_of(event)[..done], objects)
     and (@accepts(event, objects) or next == 0 and identical(self, before))
 }
-
-// The history of the rule at this position, or an empty one.
-spec fn Monitor.history_of(self, found: Size?) -> [Happening] {
-  if found is some(position) and @histories.get(position) is some(history) { history } else { [] }
-}
