@@ -98,7 +98,8 @@ fn time_back_and_forth() -> Timing {
 }
 
 // Returns a monitor that has only `unbriefed` left, and its roster, which has had many briefings.
-fn after_dropping(others: [Rule]) -> (Monitor, Object) {
+// The size is from before the later half of those.
+fn after_dropping(others: [Rule]) -> (Monitor, Object, Int) {
   var monitor = Monitor.new(others + [unbriefed()])
   roster = monitor.allocate()
   for plan in assign_plans(edit monitor, roster, 20_000) {
@@ -108,19 +109,19 @@ fn after_dropping(others: [Rule]) -> (Monitor, Object) {
   _ = monitor.collect()
   _ = monitor.reload([unbriefed()])
   _ = monitor.collect()
-  for plan in assign_plans(edit monitor, roster, 20_000) {
-    expect_reports(edit monitor, brief, [plan, roster], "[]")
-  }
-
+  plans = assign_plans(edit monitor, roster, 20_000)
+  size = size_of(monitor)
+  for plan in plans { expect_reports(edit monitor, brief, [plan, roster], "[]") }
   _ = monitor.collect()
-  (monitor, roster)
+  (monitor, roster, size)
 }
 
 // A rule that shared its rows ends up as if it had always been alone.
 fn time_dropping_a_rule() -> Timing {
-  var (left, roster) = after_dropping([stale_roster()])
-  var (alone, other_roster) = after_dropping([])
-  expect_as_small("drop a rule", size_of(left), size_of(alone))
+  var (left, roster, size) = after_dropping([stale_roster()])
+  var (alone, other_roster, size_alone) = after_dropping([])
+  expect_as_small("drop a rule", size, size_alone)
+  expect_as_small("drop a rule, and finish the other", size_of(left), size_of(alone))
   Timing {
     load: "fly after dropping a rule",
     time: repeating(edit left, fly, [roster]),
