@@ -59,6 +59,7 @@ Every combination of objects for a rule's roles begins in the start state. An ev
 | `hold(object)`, `release(object)` | Adds or removes a root. They're counted. |
 | `link(from, to)`, `unlink(from, to)` | Adds or removes a reference. They're counted too. |
 | `collect()` | Frees the objects that can't be reached and the watchers with no future, and says how many. |
+| `reload(rules)`, `preview(rules)` | Replaces the rules, or says what that would do. |
 | `is_alive(object)` | Says whether an object is this monitor's, and is still uncollected. |
 | `object_count()`, `watcher_count()`, `mark_count()` | Say what the monitor is keeping. |
 
@@ -66,9 +67,49 @@ Nothing is collected until you call `collect`. **By then, hold or link every obj
 
 If a later event could wrongly start a freed watcher again, as for a live plane that's certified for good, the watcher leaves a *mark*. That gets no events, and goes at the first collection after which no events could restart it and lead it to a violation, as when the plane dies. The rule above never needs one.
 
+## Reloading
+To change the rules of a running monitor, give `reload` the whole list that you now want, which may be empty. This carries on from the example above:
+```stet
+  used_twice = Rule {
+    name: "used twice",
+    roles: ["roster"],
+    events: [EventRoles { name: "use", roles: ["roster"] }],
+    start: "fresh",
+    moves: [Move { from: "fresh", on: "use", to: "used" }],
+    forbidden: [Forbidden { state: "used", on: "use" }],
+  }
+
+  // A slip in a rule's text would restart it, so look first.
+  if not monitor.preview([used_twice, rule]).restarted.is_empty() { return }
+  account = monitor.reload([used_twice, rule])
+  Console.print("kept {account.kept}, added {account.added}")
+
+  // The new rule doesn't know that the roster has been used already.
+  for _ in 0..2 { Console.print("{monitor.observe(use, [roster])}") }
+```
+```text
+kept ["stale roster"], added ["used twice"]
+[stale roster: [#1, #2]]
+[used twice: [#2], stale roster: [#1, #2]]
+```
+Rules are matched by name. The Account lists the names under these four fields, with the retired in the old list's order and the others in the new one's. Its `dropped_watchers` counts those of the restarted and the retired.
+
+| A rule is | If | And then |
+|-|-|-|
+| `kept` | Its roles, in order, and its start, events, moves and forbidden events are as before. The last three may be listed in any order. | It goes on with all its watchers and marks. |
+| `added` | Its name is new. | Every combination begins in its start state, old objects included. |
+| `restarted` | It differs in any other way, even in a state's name. | It's retired, and added again. |
+| `retired` | It's no longer listed. | It reports nothing more, and its watchers and marks leave the counts at once. |
+
+- **An added or restarted rule knows nothing of earlier events,** and nor does a retired one that comes back. So it can miss a violation, such as a roster that was already stale, or report a false one, such as a departure whose plan was filed before the reload.
+- Violations come in the order of the new list. Objects, holds and links are untouched, and nothing is collected.
+- An Event that you looked up earlier reaches exactly the rules that have its name now. If none does, you can still look it up and observe it, and it reports nothing.
+- A reload is all or nothing. It's refused with an InvalidRule wherever `Monitor.new` would be. Failing that, it's refused with the Flaw `changed_object_count` if it gives another number of objects to any event that the monitor has ever had. `preview` gives the same account or refusal, and changes nothing.
+
 ## Several monitors
 An Object or an Event belongs to the monitor that made it, and Objects of two monitors are never equal. Any other monitor refuses it with the Misuse `foreign_object` or `foreign_event`, ahead of any other reason, even if it has the same rules. If a call has both, it names the event.
 - **A copy of a monitor counts as the same monitor.** It takes the original's Objects and Events, and then each goes its own way. Neither can tell the objects that the other allocates later from its own, so don't pass those between them.
+- **If copies are reloaded separately, only pass between them the Events whose names the monitor had when it was copied.** Look any other up in the copy that's to observe it, or that copy may take it for a different event, or panic.
 - **Monitors are told apart by 32 random bits.** So for any two, there's one chance in 4.3 billion that they count as the same. Then each may take the other's Objects and Events for different ones, or panic. The same goes for two monitors that a test gives the same fake random numbers.
 
 ## How it works
@@ -81,7 +122,8 @@ An Object or an Event belongs to the monitor that made it, and Objects of two mo
 | pool.stet and its parts | Make one rule's watchers as events need them, and free them with one look in the table each |
 | singles.stet, level.stet, states.stet | Keep a rule's states and marks |
 | combinations.stet, rows.stet, hash_index.stet, chains.stet, slot_map.stet | Keep the watchers' objects in rows, chained from each object's slot |
-| pools.stet and its part | Let rules that start the same watchers share their rows |
+| pools.stet and its parts | Let rules that start the same watchers share their rows, and clear away what dropped rules leave |
+| reloading.stet | Matches a new list of rules with the running ones |
 | own_rows.stet | Lists a rule's own rows for an object, once it has rows that only other rules still watch |
 | alerts.stet | Lists the few watchers that an event such as `use` can affect, so that most events only read a bit |
 | rolls.stet | Lists by state the watchers that an event such as a clock's tick can affect, though it has none of their objects |
@@ -93,22 +135,25 @@ An Object or an Event belongs to the monitor that made it, and Objects of two mo
 
 ## Speed
 - An event takes time for each of its own rules' watchers that has its objects, or for none if a bit shows that it does nothing. It isn't slowed by combinations that only other rules watch.
-- Rules share the memory for their combinations if the same events start their watchers straight from the start state, as `assign` does above. Watchers that split off later take their own, and so do those that an event finds by several of their objects but not all.
+- Rules share the memory for their combinations if the same events start their watchers straight from the start state, as `assign` does above. Watchers that split off later take their own, and so do those that an event finds by several of their objects but not all. A rule that's added or restarted only shares with others from the same reload.
 - If an event can affect watchers that haven't met some of its roles, it finds them by the roles that they have met. If they've met none, as with a clock's tick or an event that brings in a new role alone, it reads only those in a state where it has a move or is forbidden. That holds for any number of roles and states. If it brings in the same objects as before, it reads those watchers again, though they've already split.
 - A collection takes time for each block of 64 slots, each block that an object links to, each watcher that names a dead object or has run out of future, and each mark of two or more objects. It doesn't look at the other watchers, unless many are being freed. Once for each object, it may also read that object's rows, if it frees one rule's watchers there and keeps another's.
+- A reload takes time for the text of the rules, for each event that the monitor has ever had, and to free what the dropped rules had. If one of those shared its rows with a kept rule, the next collection reads that table once, and frees the rows that no rule watches. That collection also frees the slots of dead objects that only dropped rules named.
 - Some work is only put off. The first search by several objects may build an index of its table. An event or a collection may have to write the rows of a whole family, such as all of a roster's plans with all of its duties, and the first duty to die before its roster has every family indexed. Each is done once.
 
-test/airline.stet runs 60 days of an airline under three rules, with 8 million events, a collection each day, and 1.5 million objects and 4.4 million watchers alive. On one core that takes about 0.65 s and peaks at 88 MB. About half of the time and two fifths of the memory are the caller's own. To measure it yourself: `stet build test/airline.stet -o tmp/airline && tmp/airline`. test/millions.stet and test/unusual.stet time other loads. test/costs.stet checks, for many shapes of rule, that an event isn't slowed by watchers that it leaves alone or by another rule's combinations, that bystanders don't slow a collection, and that preparing a rule takes time in proportion to its states.
+test/airline.stet runs 60 days of an airline under three rules, with 8 million events, a collection each day, and 1.5 million objects and 4.4 million watchers alive. On one core that takes about 0.65 s and peaks at 88 MB. About half of the time and two fifths of the memory are the caller's own. To measure it yourself: `stet build test/airline.stet -o tmp/airline && tmp/airline`. test/millions.stet and test/unusual.stet time other loads. test/costs.stet checks, for many shapes of rule, that an event isn't slowed by watchers that it leaves alone or by another rule's combinations, that bystanders don't slow a collection, and that preparing a rule takes time in proportion to its states. test/reloading.stet checks that a reload isn't slowed by the kept rules' watchers, and that dropped rules leave nothing behind, even after 20,000 reloads.
 
 ## What's proved
-These hold for the code as it's built, for any accepted rules and any sequence of calls that return, with Events from the same monitor. The claims are on the methods in watchers.stet.
+These hold for the code as it's built, for any accepted rules and any sequence of calls that return, with Events from the same monitor. The claims are on the methods in watchers.stet and reloading.stet.
 
-- **Collecting never changes what's reported, or its order.** An event returns exactly the violations that each combination's own events call for, each once, sorted by rule and then by the objects' numbers. history.stet defines those violations, and never mentions a collection.
+- **Collecting never changes what's reported, or its order.** An event returns exactly the violations that each combination's own events call for, since its rule was added or restarted, each once, sorted by rule and then by the objects' numbers. history.stet defines those violations, and never mentions a collection.
 - **After a collection, the living objects are exactly those that can be reached** from the held ones. Holds and links are counted exactly, and no event changes them, so a watcher keeps nothing alive.
 - **After a collection, every watcher that's left has a route to a violation** on which no event involves one of its dead objects.
 - **A new object is never mistaken for a dead one.** It has a new number, and no watcher, mark or deferred watcher names its slot.
 - **An Object or an Event with another identity is refused as another monitor's,** whatever else is wrong with the call, and `is_alive` is false of such an Object. A monitor's identity never changes, and it gives that to each Object and Event that it makes.
-- **A call that's refused changes nothing.** `observe`, `hold`, `release`, `link` and `unlink` are refused only for another monitor's object or event, a dead object, the wrong number of objects, or a hold or link that isn't there.
+- **A reload never changes what a kept rule reports.** Each listed rule that was running unchanged keeps its watchers, marks and past events, and hears each known event as before. Every other starts with none, and the rules are then just the listed ones, in order. Objects, holds and links are untouched.
+- **An Event reaches exactly the rules that have its name now,** and its name and number of objects never change.
+- **A call that's refused changes nothing,** and `preview` can only read the monitor. `observe`, `hold`, `release`, `link` and `unlink` are refused only for another monitor's object or event, a dead object, the wrong number of objects, or a hold or link that isn't there.
 
 The first of those rests on these, which are proved too:
 - A rule's table says that there's a future if, and only if, some sequence of events that involves no dead role reaches a violation. The collector reads it with the right dead roles.
@@ -117,9 +162,9 @@ The first of those rests on these, which are proved too:
 - An event changes nothing for a rule that doesn't have it, and a rule's watchers don't depend on the rules that share its rows.
 
 ### Where the proofs stop
-- **They start from each rule's numbered machine.** Turning a rule's text into that, refusing a flawed rule, and matching events and roles by name are only tested.
+- **They start from each rule's numbered machine.** Turning a rule's text into that, matching roles by name, and deciding which lists of rules to refuse are only tested. So is finding an event by a name that some rule has.
 - **That two monitors draw different identities is only tested,** and so is the text of each refusal.
-- **The counts are only tested:** `watcher_count`, `mark_count` and what `collect` returns. So is dropping each mark and row once it's no longer needed, and giving its slots to new objects.
+- **The counts are only tested:** `watcher_count`, `mark_count`, what `collect` returns, and a reload's account. So is dropping each mark, row and table once it's no longer needed, and giving its slots to new objects.
 - **They don't rule out a panic or an endless loop,** or say anything about time or memory. Indexes and sums are checked at run time where they aren't proved, and so are a few facts such as that a reused row was vacant. The package panics at about 2^32 objects, links between objects that have links, or rows in one table of watchers.
 
 ### What's tested
@@ -128,5 +173,6 @@ The tests run random rules and histories through the package, and compare it wit
 - tests/large_model.tests takes hundreds of objects and up to eight roles. It follows a history until it has met about 2,000 combinations.
 - tests/plain.tests is the package's design with no indexes, alerts or shortcuts. It follows those long histories to their end, and checks the slots too. It decides which marks are needed by its own search of each rule's moves, and expects exactly that many.
 - tests/long_histories.tests also gives two monitors each other's objects and events all through their histories.
+- The two models and the plain version are also reloaded at random points, with rules kept, added, restarted, retired and reordered. The plain version expects the same account.
 
 test/importer.sh checks that a program which imports the package is warned of no unproved guard in it. Those warnings cover only the calls that are inlined into the program, and `stet add` still counts the package's other guards.
