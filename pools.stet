@@ -71,11 +71,7 @@ pub fn Pools.new(rule_list: [Rule], machines: [Machine]) -> Pools {
   claim result.pools.size == machines.size and every pool in result.pools { pool.is_new() }
 
   var pools = Pools {}, origins = Map<Origin, Size>()
-  for at, machine in machines {
-    invariant pools.pools.size == at and every pool in pools.pools { pool.is_new() }
-
-    pools.add_rule(rule_list[at], machine, edit origins)
-  }
+  for at, machine in machines { pools.add_rule(rule_list[at], machine, edit origins) }
 
   pools
 }

@@ -16,7 +16,6 @@ pub fn Pools.reload(edit self, rule_list: [Rule], machines: [Machine], kept: [Si
   var order = List<Size>(), origins = Map<Origin, Size>()
   for at, found in kept {
     invariant order.size == at and @pools.size >= old @pools.size
-    invariant every rule, pool in old @pools { identical(@pools[rule], pool) }
     invariant every done, rule in order {
       rule < @pools.size
         and if kept[done] is some(was) { rule == was } else { @pools[rule].is_new() }

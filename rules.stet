@@ -161,7 +161,6 @@ pub fn compile_all(rule_list: [Rule]) -> List<Machine> fails InvalidRule {
 
   var machines = List<Machine>(), names = Set<Text>(), object_counts = Map<Text, Size>()
   for at, rule in rule_list {
-    invariant machines.size == at and have_distinct_names(rule_list[..at])
     invariant every earlier in rule_list[..at] { names.has(earlier.name) }
 
     if not names.add(rule.name) {

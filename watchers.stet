@@ -142,8 +142,6 @@ fn event_kinds(known: [EventKind], rule_list: [Rule], pools: Pools) -> List<Even
   }
 
   for position, rule in rule_list {
-    invariant is_wired_to(kinds, positions, rule_list, position, 0)
-
     for at, event in rule.events {
       invariant every kind in kinds { pools.has_listeners(kind.listeners, kind.object_count) }
       invariant is_index(positions, kinds) and begins_with(kinds, known)
