@@ -10,7 +10,7 @@ pub fn refusal_of(call: fn() fails Misuse | WrongObjectCount) -> Text {
 
 const foreign_event = "the event is another monitor's"
 
-test "an event that's kept after the rules are reloaded is refused, and hides no violation" {
+test "an event that's kept after its monitor is replaced is refused, and hides no violation" {
   old_use = Monitor.new([stale_roster()]).event("use")
   var reloaded = stale_roster()
   reloaded.events.swap(1, 2)
