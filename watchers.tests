@@ -4,26 +4,26 @@ import tasks
 import ./samples { stale_duty, stale_roster, uncertified_plane }
 
 // Returns the event's violations as text.
-fn Monitor.send(edit self, name: Str, objects: [Object]) -> List<Text> {
+fn Monitor.tell(edit self, name: Str, objects: [Object]) -> List<Text> {
   @observe(@event(name), objects).map(violation => "{violation}")
 }
 
-fn Monitor.send_allowed(edit self, name: Str, objects: [Object]) {
-  expect @send(name, objects).is_empty()
+fn Monitor.tell_allowed(edit self, name: Str, objects: [Object]) {
+  expect @tell(name, objects).is_empty()
 }
 
 test "a roster can't be used after its own plan changes, until it's assigned again" {
   var monitor = Monitor.new([stale_roster()])
   (plan, roster, other_plan) = (monitor.allocate(), monitor.allocate(), monitor.allocate())
-  monitor.send_allowed("change", [plan])
-  monitor.send_allowed("assign", [plan, roster])
-  monitor.send_allowed("change", [other_plan])
-  monitor.send_allowed("use", [roster])
-  monitor.send_allowed("change", [plan])
-  expect monitor.send("use", [roster]) == ["stale roster: [#0, #1]"]
-  expect monitor.send("use", [roster]) == ["stale roster: [#0, #1]"]
-  monitor.send_allowed("assign", [plan, roster])
-  monitor.send_allowed("use", [roster])
+  monitor.tell_allowed("change", [plan])
+  monitor.tell_allowed("assign", [plan, roster])
+  monitor.tell_allowed("change", [other_plan])
+  monitor.tell_allowed("use", [roster])
+  monitor.tell_allowed("change", [plan])
+  expect monitor.tell("use", [roster]) == ["stale roster: [#0, #1]"]
+  expect monitor.tell("use", [roster]) == ["stale roster: [#0, #1]"]
+  monitor.tell_allowed("assign", [plan, roster])
+  monitor.tell_allowed("use", [roster])
   expect monitor.watcher_count() == 1
 }
 
@@ -31,20 +31,20 @@ test "a watcher gathers its objects from several events" {
   var monitor = Monitor.new([stale_duty()])
   (plan, roster) = (monitor.allocate(), monitor.allocate())
   (early, late) = (monitor.allocate(), monitor.allocate())
-  monitor.send_allowed("assign", [plan, roster])
-  monitor.send_allowed("issue", [roster, early])
-  monitor.send_allowed("change", [plan])
-  monitor.send_allowed("issue", [roster, late])
-  monitor.send_allowed("sign in", [late])
-  expect monitor.send("sign in", [early]) == ["stale duty: [#0, #1, #2]"]
+  monitor.tell_allowed("assign", [plan, roster])
+  monitor.tell_allowed("issue", [roster, early])
+  monitor.tell_allowed("change", [plan])
+  monitor.tell_allowed("issue", [roster, late])
+  monitor.tell_allowed("sign in", [late])
+  expect monitor.tell("sign in", [early]) == ["stale duty: [#0, #1, #2]"]
 }
 
 test "an object's first event can be a violation" {
   var monitor = Monitor.new([uncertified_plane()])
   plane = monitor.allocate()
-  expect monitor.send("fly", [plane]) == ["uncertified plane: [#0]"]
-  monitor.send_allowed("certify", [plane])
-  monitor.send_allowed("fly", [plane])
+  expect monitor.tell("fly", [plane]) == ["uncertified plane: [#0]"]
+  monitor.tell_allowed("certify", [plane])
+  monitor.tell_allowed("fly", [plane])
 }
 
 test "violations are in the order of the rules, and then of the objects' numbers" {
@@ -52,11 +52,11 @@ test "violations are in the order of the rules, and then of the objects' numbers
   roster = monitor.allocate()
   plans = List.filled_by(3, _ => monitor.allocate())
   for at in [1, 2, 0] {
-    monitor.send_allowed("assign", [plans[at], roster])
-    monitor.send_allowed("change", [plans[at]])
+    monitor.tell_allowed("assign", [plans[at], roster])
+    monitor.tell_allowed("change", [plans[at]])
   }
 
-  expect monitor.send("use", [roster]) == [
+  expect monitor.tell("use", [roster]) == [
     "stale roster: [#1, #0]",
     "stale roster: [#2, #0]",
     "stale roster: [#3, #0]",
@@ -84,7 +84,7 @@ test "an event needs a known name and the right number of objects" {
   var monitor = Monitor.new([stale_roster()])
   plan = monitor.allocate()
   expect monitor.event("land") fails UnknownEvent { name: "land" }
-  expect monitor.send("assign", [plan]) fails WrongObjectCount { expected: 2, given: 1, .. }
+  expect monitor.tell("assign", [plan]) fails WrongObjectCount { expected: 2, given: 1, .. }
   expect monitor.watcher_count() == 0
 }
 
@@ -92,7 +92,7 @@ test "an event needs a known name and the right number of objects" {
 fn assigned(rule: Rule) -> (Monitor, Object, Object) {
   var monitor = Monitor.new([rule])
   (plan, roster) = (monitor.allocate(), monitor.allocate())
-  monitor.send_allowed("assign", [plan, roster])
+  monitor.tell_allowed("assign", [plan, roster])
   (monitor, plan, roster)
 }
 
@@ -103,19 +103,19 @@ test "a watcher is freed when its plan dies unchanged, though its roster lives" 
   expect monitor.collect() == Freed { objects: 1, watchers: 1 }
   expect monitor.is_alive(roster) and monitor.mark_count() == 0
   expect monitor.allocate().slot == plan.slot
-  monitor.send_allowed("use", [roster])
+  monitor.tell_allowed("use", [roster])
 }
 
 test "a watcher outlives its changed plan, and keeps neither object alive" {
   var (monitor, plan, roster) = assigned(stale_roster())
-  monitor.send_allowed("change", [plan])
+  monitor.tell_allowed("change", [plan])
   monitor.release(plan)
   expect monitor.collect() == Freed { objects: 1, watchers: 0 }
   expect not monitor.is_alive(plan)
 
   // A new plan isn't mistaken for the dead one, so assigning it doesn't clear the violation.
-  monitor.send_allowed("assign", [monitor.allocate(), roster])
-  expect monitor.send("use", [roster]) == ["stale roster: [#0, #1]"]
+  monitor.tell_allowed("assign", [monitor.allocate(), roster])
+  expect monitor.tell("use", [roster]) == ["stale roster: [#0, #1]"]
   monitor.release(roster)
   expect monitor.collect() == Freed { objects: 1, watchers: 2 }
 }
@@ -134,16 +134,16 @@ test "an event on a dead object is refused before any rule sees it" {
   monitor.release(roster)
   _ = monitor.collect()
   expect monitor.allocate().slot == roster.slot
-  expect monitor.send("assign", [plan, roster]) fails Misuse.dead_object(_)
+  expect monitor.tell("assign", [plan, roster]) fails Misuse.dead_object(_)
   expect monitor.watcher_count() == 0
 }
 
 test "a watcher that's done for good is freed, and isn't started again" {
   var monitor = Monitor.new([uncertified_plane()])
   plane = monitor.allocate()
-  monitor.send_allowed("certify", [plane])
+  monitor.tell_allowed("certify", [plane])
   expect monitor.collect() == Freed { objects: 0, watchers: 1 }
-  monitor.send_allowed("fly", [plane])
+  monitor.tell_allowed("fly", [plane])
   expect monitor.watcher_count() == 0 and monitor.mark_count() == 1
   monitor.release(plane)
   expect monitor.collect() == Freed { objects: 1, watchers: 0 }
@@ -162,13 +162,13 @@ test "a freed watcher isn't started again by a parent that has the same dead obj
 
   var (monitor, plan, roster) = assigned(rule)
   duty = monitor.allocate()
-  monitor.send_allowed("issue", [roster, duty])
-  monitor.send_allowed("withdraw", [duty])
+  monitor.tell_allowed("issue", [roster, duty])
+  monitor.tell_allowed("withdraw", [duty])
   monitor.release(plan)
   expect monitor.collect() == Freed { objects: 1, watchers: 1 }
-  monitor.send_allowed("issue", [roster, duty])
-  monitor.send_allowed("sign in", [duty])
-  monitor.send_allowed("sign in", [duty])
+  monitor.tell_allowed("issue", [roster, duty])
+  monitor.tell_allowed("sign in", [duty])
+  monitor.tell_allowed("sign in", [duty])
   expect monitor.mark_count() == 1
 
   // With the parent gone, nothing can start it.
@@ -203,8 +203,8 @@ test "a mark goes when the object that could restart it dies, though its parent 
 
   var (monitor, plan, roster) = assigned(rule)
   duty = monitor.allocate()
-  monitor.send_allowed("issue", [roster, duty])
-  monitor.send_allowed("close", [duty])
+  monitor.tell_allowed("issue", [roster, duty])
+  monitor.tell_allowed("close", [duty])
   expect monitor.collect() == Freed { objects: 0, watchers: 1 }
   expect monitor.mark_count() == 1
 
@@ -212,8 +212,8 @@ test "a mark goes when the object that could restart it dies, though its parent 
   monitor.release(roster)
   expect monitor.collect() == Freed { objects: 1, watchers: 0 }
   expect monitor.mark_count() == 0
-  monitor.send_allowed("cancel", [plan])
-  expect monitor.send("cancel", [plan]) == ["canceled plan: [#0, #1]"]
+  monitor.tell_allowed("cancel", [plan])
+  expect monitor.tell("cancel", [plan]) == ["canceled plan: [#0, #1]"]
 }
 
 test "a roster that outlives many plans leaves nothing piled up" {
@@ -222,8 +222,8 @@ test "a roster that outlives many plans leaves nothing piled up" {
   for _ in 0..100 {
     plan = monitor.allocate()
     expect plan.slot == 2
-    monitor.send_allowed("assign", [plan, roster])
-    monitor.send_allowed("issue", [roster, duty])
+    monitor.tell_allowed("assign", [plan, roster])
+    monitor.tell_allowed("issue", [roster, duty])
     monitor.release(plan)
     expect monitor.collect() == Freed { objects: 1, watchers: 3 }
   }
@@ -244,7 +244,7 @@ test "a rule with eight roles is collected by whichever of them dies" {
   var monitor = Monitor.new([rule])
   objects = List.filled_by(8, _ => monitor.allocate())
   for role in 0..8 {
-    monitor.send_allowed("join {role}", objects[max(role - 1, 0)..role + 1])
+    monitor.tell_allowed("join {role}", objects[max(role - 1, 0)..role + 1])
   }
 
   dying = each(0..8)
@@ -253,7 +253,7 @@ test "a rule with eight roles is collected by whichever of them dies" {
   // The watcher that ends at the dead object is always freed. The deepest one needs the last two.
   expect monitor.collect().watchers == if dying == 6 { 2 } else { 1 }
   if dying < 6 {
-    expect monitor.send("join 7", objects[6..]) == ["relay: [#0, #1, #2, #3, #4, #5, #6, #7]"]
+    expect monitor.tell("join 7", objects[6..]) == ["relay: [#0, #1, #2, #3, #4, #5, #6, #7]"]
   }
 }
 
@@ -268,13 +268,13 @@ test "rules that share a table keep their own watchers" {
   // Only the first rule's watcher has a future once its changed plan is dead.
   var monitor = Monitor.new([stale_roster(), stale_duty()])
   (plan, roster) = (monitor.allocate(), monitor.allocate())
-  monitor.send_allowed("assign", [plan, roster])
-  monitor.send_allowed("change", [plan])
+  monitor.tell_allowed("assign", [plan, roster])
+  monitor.tell_allowed("change", [plan])
   monitor.release(plan)
   expect monitor.collect() == Freed { objects: 1, watchers: 1 }
-  monitor.send_allowed("issue", [roster, monitor.allocate()])
+  monitor.tell_allowed("issue", [roster, monitor.allocate()])
   expect monitor.watcher_count() == 1
-  expect monitor.send("use", [roster]) == ["stale roster: [#0, #1]"]
+  expect monitor.tell("use", [roster]) == ["stale roster: [#0, #1]"]
 }
 
 test "if two monitors draw one identity, an event that has no place panics, and isn't skipped" {
@@ -291,20 +291,20 @@ test "a rule still finds its own watchers among many that only another rule has 
   var monitor = Monitor.new([stale_roster(), stale_duty()])
   roster = monitor.allocate()
   plans = List.filled_by(200, _ => monitor.allocate())
-  for plan in plans { monitor.send_allowed("assign", [plan, roster]) }
+  for plan in plans { monitor.tell_allowed("assign", [plan, roster]) }
 
   // Only the first rule keeps the changed plans. The table is compacted once the others have gone.
-  for plan in plans[..10] { monitor.send_allowed("change", [plan]) }
+  for plan in plans[..10] { monitor.tell_allowed("change", [plan]) }
   for dying in [plans[..10], plans[11..]] {
     for plan in dying { monitor.release(plan) }
     _ = monitor.collect()
   }
 
   (late_plan, duty) = (monitor.allocate(), monitor.allocate())
-  monitor.send_allowed("assign", [late_plan, roster])
-  monitor.send_allowed("issue", [roster, duty])
-  for plan in [plans[10], late_plan] { monitor.send_allowed("change", [plan]) }
-  expect monitor.send("sign in", [duty])
+  monitor.tell_allowed("assign", [late_plan, roster])
+  monitor.tell_allowed("issue", [roster, duty])
+  for plan in [plans[10], late_plan] { monitor.tell_allowed("change", [plan]) }
+  expect monitor.tell("sign in", [duty])
     == ["stale duty: [#11, #0, #202]", "stale duty: [#201, #0, #202]"]
-  expect monitor.send("use", [roster]).size == 12
+  expect monitor.tell("use", [roster]).size == 12
 }

@@ -156,13 +156,13 @@ fn Crowd.new(
   Crowd { monitor, roles, joins: joins.map(join => Text(join)), shared_objects }
 }
 
-fn Crowd.send(edit self, event: Str, group: [Object]) {
+fn Crowd.tell(edit self, event: Str, group: [Object]) {
   objects = event.bytes.filter_map(letter => group[try @roles.find(letter)])
   _ = @monitor.observe(@monitor.event(event), objects)
 }
 
 fn Crowd.join(edit self, group: [Object]) {
-  for join in copy @joins { @send(join, group) }
+  for join in copy @joins { @tell(join, group) }
 }
 
 fn Crowd.add_group(edit self) -> ignorable List<Object> {
@@ -181,7 +181,7 @@ fn event_among(group_count: Size, roles: Str, shared_count: Size, event: Str) ->
   var crowd = Crowd.new(roles, shared_count, [("joined", event, "moved")], ("moved", event))
   for _ in 0..group_count { crowd.add_group() }
   best_time(() => {
-    for _ in 0..100 { crowd.send(event, crowd.add_group()) }
+    for _ in 0..100 { crowd.tell(event, crowd.add_group()) }
   })
 }
 
@@ -216,11 +216,11 @@ fn stranger_among(group_count: Size, met: Str, unmet: Str, have_been_in: Bool) -
   for _ in 0..group_count {
     group = crowd.add_group()
     if have_been_in {
-      for name in [enter, leave] { crowd.send(name, group) }
+      for name in [enter, leave] { crowd.tell(name, group) }
     }
   }
 
-  crowd.send("a4", crowd.add_group())
+  crowd.tell("a4", crowd.add_group())
   kind = crowd.monitor.event(event)
   best_time(() => {
     for _ in 0..400 {
@@ -284,7 +284,7 @@ fn event_beside(
   var crowd = Crowd { monitor, roles, joins: joins.map(join => Text(join)), shared_objects }
   groups = List.filled_by(group_count, _ => crowd.add_group())
   for group in groups {
-    if absence is :finished | :only_other_restarted { crowd.send(finish, group) }
+    if absence is :finished | :only_other_restarted { crowd.tell(finish, group) }
     if absence is :object_died { crowd.monitor.release(group[roles.size - 1]) }
   }
 
@@ -344,13 +344,13 @@ fn time_deaths_among(roles: Str, shared_count: Size, first: Str, second: Str) ->
     var crowd = Crowd.new(roles, shared_count, moves, ("last", "{roles}3"))
     for _ in 0..100_000 {
       group = crowd.add_group()
-      if has_moved { crowd.send(first, group) }
+      if has_moved { crowd.tell(first, group) }
     }
 
     for role in shared_count..roles.size {
       dying = List.filled_by(tries * collections_per_try, _ => {
         group = crowd.add_group()
-        if has_moved { crowd.send(first, group) }
+        if has_moved { crowd.tell(first, group) }
         group[role]
       })
 

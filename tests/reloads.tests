@@ -29,13 +29,13 @@ fn Program.reload(edit self, rule_list: [Rule]) -> ignorable Account {
 }
 
 // Returns the event's violations as text.
-fn Program.send(edit self, name: Str, numbers: [Int]) -> List<Text> {
+fn Program.tell(edit self, name: Str, numbers: [Int]) -> List<Text> {
   objects = numbers.map(number => @objects[number])
   @monitor.observe(@events[name], objects).map(violation => "{violation}")
 }
 
-fn Program.send_allowed(edit self, name: Str, numbers: [Int]) {
-  expect @send(name, numbers).is_empty()
+fn Program.tell_allowed(edit self, name: Str, numbers: [Int]) {
+  expect @tell(name, numbers).is_empty()
 }
 
 // The README's rule, in which a stale roster stays stale.
@@ -45,82 +45,82 @@ const stale = "stale roster: [#0, #1]"
 
 test "a kept rule remembers a dead plan, and an added one starts afresh, in the new order" {
   var program = Program.new([ever_stale()], 3)
-  program.send_allowed("assign", [0, 1])
-  program.send_allowed("change", [0])
+  program.tell_allowed("assign", [0, 1])
+  program.tell_allowed("change", [0])
   program.monitor.release(program.objects[0])
   _ = program.monitor.collect()
-  program.send_allowed("use", [2])
+  program.tell_allowed("use", [2])
 
   expect program.reload([used_twice(), backward(ever_stale())])
     == Account { kept: ["stale roster"], added: ["used twice"] }
-  program.send_allowed("use", [2])
-  expect program.send("use", [2]) == ["used twice: [#2]"]
-  expect program.send("use", [1]) == [stale]
-  expect program.send("use", [1]) == ["used twice: [#1]", stale]
+  program.tell_allowed("use", [2])
+  expect program.tell("use", [2]) == ["used twice: [#2]"]
+  expect program.tell("use", [1]) == [stale]
+  expect program.tell("use", [1]) == ["used twice: [#1]", stale]
 
   expect program.reload([backward(ever_stale()), used_twice()])
     == Account { kept: ["stale roster", "used twice"] }
-  expect program.send("use", [1]) == [stale, "used twice: [#1]"]
+  expect program.tell("use", [1]) == [stale, "used twice: [#1]"]
   expect program.monitor.allocate().number == 3
 }
 
 test "a retired rule leaves the counts at once, keeps its events, and comes back with no memory" {
   all = [unbriefed(), ever_stale(), unfiled()]
   var program = Program.new(all, 4)
-  for plan in 1..=3 { program.send_allowed("assign", [plan, 0]) }
-  program.send_allowed("brief", [1, 0])
-  program.send_allowed("file", [1])
-  program.send_allowed("change", [2])
+  for plan in 1..=3 { program.tell_allowed("assign", [plan, 0]) }
+  program.tell_allowed("brief", [1, 0])
+  program.tell_allowed("file", [1])
+  program.tell_allowed("change", [2])
   _ = program.monitor.collect()
   expect program.monitor.watcher_count() == 5 and program.monitor.mark_count() == 2
 
   expect program.reload([ever_stale()])
     == Account { kept: ["stale roster"], retired: ["unbriefed", "unfiled"], dropped_watchers: 2 }
   expect program.monitor.watcher_count() == 3 and program.monitor.mark_count() == 0
-  program.send_allowed("fly", [0])
+  program.tell_allowed("fly", [0])
   expect program.monitor.observe(program.monitor.event("fly"), [program.objects[0]]).is_empty()
-  expect program.send("fly", [0, 1]) fails WrongObjectCount { event: "fly", expected: 1, given: 2 }
-  expect program.send("use", [0]) == ["stale roster: [#2, #0]"]
+  expect program.tell("fly", [0, 1]) fails WrongObjectCount { event: "fly", expected: 1, given: 2 }
+  expect program.tell("use", [0]) == ["stale roster: [#2, #0]"]
 
   program.reload(all)
-  program.send_allowed("fly", [0])
-  expect program.send("depart", [1]) == ["unfiled: [#1]"]
+  program.tell_allowed("fly", [0])
+  expect program.tell("depart", [1]) == ["unfiled: [#1]"]
 }
 
 test "an amended rule is restarted by a reload, and not by its preview" {
   var program = Program.new([ever_stale()], 2), amended = ever_stale()
-  program.send_allowed("assign", [0, 1])
-  program.send_allowed("change", [0])
+  program.tell_allowed("assign", [0, 1])
+  program.tell_allowed("change", [0])
   amended.moves.push(Move { from: "stale", on: "assign", to: "current" })
   account = Account { restarted: ["stale roster"], dropped_watchers: 1 }
   expect program.monitor.preview([amended]) == account
-  expect program.send("use", [1]) == [stale]
+  expect program.tell("use", [1]) == [stale]
 
   expect program.reload([amended]) == account and program.monitor.watcher_count() == 0
-  program.send_allowed("change", [0])
-  program.send_allowed("use", [1])
-  program.send_allowed("assign", [0, 1])
-  program.send_allowed("change", [0])
-  expect program.send("use", [1]) == [stale]
-  program.send_allowed("assign", [0, 1])
-  program.send_allowed("use", [1])
+  program.tell_allowed("change", [0])
+  program.tell_allowed("use", [1])
+  program.tell_allowed("assign", [0, 1])
+  program.tell_allowed("change", [0])
+  expect program.tell("use", [1]) == [stale]
+  program.tell_allowed("assign", [0, 1])
+  program.tell_allowed("use", [1])
 }
 
 test "a refused reload changes nothing, and nor does a preview" {
   var program = Program.new([ever_stale(), unfiled()], 2)
-  program.send_allowed("assign", [0, 1])
-  program.send_allowed("change", [0])
+  program.tell_allowed("assign", [0, 1])
+  program.tell_allowed("change", [0])
   expect flaw_in(() => { _ = program.monitor.reload([unbriefed(), unbriefed()]) })
     == "rule unbriefed: the name unbriefed is repeated"
   _ = program.monitor.preview([unbriefed()])
   expect program.monitor.event("fly") fails UnknownEvent { name: "fly" }
-  expect program.send("depart", [0]) == ["unfiled: [#0]"]
+  expect program.tell("depart", [0]) == ["unfiled: [#0]"]
 
   program.reload([ever_stale()])
   refusal = "rule crewed: the monitor knows depart with a different number of objects"
   expect flaw_in(() => { _ = program.monitor.reload([crewed()]) }) == refusal
   expect flaw_in(() => { _ = program.monitor.preview([crewed()]) }) == refusal
-  expect program.send("use", [1]) == [stale]
+  expect program.tell("use", [1]) == [stale]
 }
 
 test "a reload with no rules leaves the objects, holds and links, and collects nothing" {
@@ -133,7 +133,7 @@ test "a reload with no rules leaves the objects, holds and links, and collects n
   expect program.monitor.object_count() == 3
 
   expect program.monitor.collect().objects == 1 and not program.monitor.is_alive(third)
-  expect program.send("use", [2]) fails Misuse.dead_object(_)
+  expect program.tell("use", [2]) fails Misuse.dead_object(_)
   for objects in [0, 2] {
     program.monitor.release(first)
     expect program.monitor.collect() == Freed { objects, watchers: 0 }
@@ -142,15 +142,15 @@ test "a reload with no rules leaves the objects, holds and links, and collects n
 
 test "copies that are reloaded separately both take the events that they had when copied" {
   var program = Program.new([ever_stale()], 2)
-  program.send_allowed("assign", [0, 1])
-  program.send_allowed("change", [0])
+  program.tell_allowed("assign", [0, 1])
+  program.tell_allowed("change", [0])
   var twin = copy program
   program.reload([unfiled(), ever_stale()])
   twin.reload([unbriefed(), used_twice()])
 
   // It makes no difference which of them looked the event up, or when.
   twin.events["use"] = program.monitor.event("use")
-  expect program.send("use", [1]) == [stale]
-  twin.send_allowed("use", [1])
-  expect twin.send("use", [1]) == ["used twice: [#1]"]
+  expect program.tell("use", [1]) == [stale]
+  twin.tell_allowed("use", [1])
+  expect twin.tell("use", [1]) == ["used twice: [#1]"]
 }
