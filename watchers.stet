@@ -6,7 +6,7 @@
 
 pub module
 
-part reloading, proofs/reloading, proofs/watchers
+part reloading, sending, proofs/reloading, proofs/watchers
 
 import clock
 import ./chains
@@ -372,14 +372,8 @@ fn Monitor.apply(
     @has_applied(result, start, @listeners_of(event), objects)
   }
 
-  for object in objects { @objects.check_owner(object) }
+  @check_objects(event, objects)
   kind = @events[event.position]
-  if objects.size != kind.object_count {
-    fail WrongObjectCount { event: kind.name, expected: kind.object_count, given: objects.size }
-  }
-
-  for object in objects { @objects.check_alive(object) }
-
   proof shortcuts_report_nothing(self, start, kind.listeners[..done], objects)
   var violations = List<Violation>()
   for at in done..kind.listeners.size {
@@ -396,6 +390,17 @@ fn Monitor.apply(
   }
 
   violations
+}
+
+inline fn Monitor.check_objects(self, event: Event, objects: [Object])
+    fails Misuse | WrongObjectCount {
+  for object in objects { @objects.check_owner(object) }
+  kind = @events[event.position]
+  if objects.size != kind.object_count {
+    fail WrongObjectCount { event: kind.name, expected: kind.object_count, given: objects.size }
+  }
+
+  for object in objects { @objects.check_alive(object) }
 }
 
 inline fn violations_from(reports: [Report], rule: Text, heap: ObjectHeap) -> List<Violation> {

@@ -29,6 +29,7 @@ fn main() {
   monitor.release(b)
   _ = monitor.observe(monitor.event("go"), [a])
   Console.print("{monitor.observe(monitor.event("meet"), [a, b])}")
+  Console.print("{monitor.send("no meetings", monitor.event("meet"), [a, b])}")
   monitor.unlink(a, b)
   Console.print("{monitor.preview([]).retired} {monitor.reload([rule]).kept}")
   Console.print("{monitor.collect().objects} {monitor.is_alive(b)} {monitor.object_count()}")

@@ -6,9 +6,9 @@ import ../samples { stale_roster, unbriefed, unfiled, used_twice }
 import ./previews { backward, crewed, flaw_in }
 
 // Looks each event up as soon as the monitor has it, and never again. Objects go by their numbers.
-data Program { monitor: Monitor, events: Map<Text, Event> = Map(), objects: List<Object> }
+pub data Program { monitor: Monitor, events: Map<Text, Event> = Map(), objects: List<Object> }
 
-fn Program.new(rule_list: [Rule], object_count: Size) -> Program {
+pub fn Program.new(rule_list: [Rule], object_count: Size) -> Program {
   var monitor = Monitor.new(rule_list)
   objects = List.filled_by(object_count, _ => monitor.allocate())
   var program = Program { monitor, objects }
@@ -22,24 +22,24 @@ fn Program.look_up(edit self, rule_list: [Rule]) {
   }
 }
 
-fn Program.reload(edit self, rule_list: [Rule]) -> ignorable Account {
+pub fn Program.reload(edit self, rule_list: [Rule]) -> ignorable Account {
   account = @monitor.reload(rule_list)
   @look_up(rule_list)
   account
 }
 
 // Returns the event's violations as text.
-fn Program.tell(edit self, name: Str, numbers: [Int]) -> List<Text> {
+pub fn Program.tell(edit self, name: Str, numbers: [Int]) -> List<Text> {
   objects = numbers.map(number => @objects[number])
   @monitor.observe(@events[name], objects).map(violation => "{violation}")
 }
 
-fn Program.tell_allowed(edit self, name: Str, numbers: [Int]) {
+pub fn Program.tell_allowed(edit self, name: Str, numbers: [Int]) {
   expect @tell(name, numbers).is_empty()
 }
 
 // The README's rule, in which a stale roster stays stale.
-fn ever_stale() -> Rule { Rule { ..stale_roster(), moves: stale_roster().moves[..2] } }
+pub fn ever_stale() -> Rule { Rule { ..stale_roster(), moves: stale_roster().moves[..2] } }
 
 const stale = "stale roster: [#0, #1]"
 

@@ -1,9 +1,13 @@
 // A monitor is given the objects and events of another.
-import watchers { EventRoles, Forbidden, Misuse, Monitor, Rule, WrongObjectCount }
+import watchers {
+  EventNotInRule, EventRoles, Forbidden, Misuse, Monitor, Rule, UnknownRule, WrongObjectCount,
+}
 import ../samples { stale_roster }
 
 // Returns the text of the call's refusal.
-pub fn refusal_of(call: fn() fails Misuse | WrongObjectCount) -> Text {
+pub fn refusal_of(
+  call: fn() fails Misuse | WrongObjectCount | UnknownRule | EventNotInRule,
+) -> Text {
   call() catch refusal { return "{refusal}" }
   "it wasn't refused"
 }
