@@ -1,14 +1,20 @@
 // Puts the plain model and three monitors through the same random history. One monitor collects
 // after every step, one now and then, and one only at the end.
 import random { Rng }
-import watchers { Monitor, Object, Rule }
+import watchers { Monitor, Object, Rule, Violation }
 import ./model { Model }
 import ./random_rules { object_counts, random_list, random_rule }
 
 const max_objects = 7
 
 // The objects are listed by number.
-data Subject { monitor: Monitor, objects: List<Object> = [] }
+data Subject {
+  monitor: Monitor,
+  objects: List<Object> = [],
+  // Whether it sends an event to each rule in turn, where the model observes it.
+  is_sending: Bool = false,
+}
+
 data World { model: Model, subjects: List<Subject>, allocated_count: Size = 0 }
 
 fn World.allocate(edit self) {
@@ -41,11 +47,22 @@ fn World.unlink(edit self, at: Size) {
   }
 }
 
-fn World.observe(edit self, name: Str, numbers: [Int]) {
-  expected = @model.observe(name, numbers)
+// Every random rule has every event.
+fn World.observe(edit self, name: Str, numbers: [Int], recipient: Str? = none) {
+  expected = @model.observe(name, numbers, recipient)
   for edit subject in @subjects {
-    event = subject.monitor.event(name)
-    violations = subject.monitor.observe(event, numbers.map(number => subject.objects[number]))
+    (event, objects) = (subject.monitor.event(name), numbers.map(number => subject.objects[number]))
+    var violations = List<Violation>()
+    if recipient is some(rule) {
+      violations = subject.monitor.send(rule, event, objects)
+    } else if subject.is_sending {
+      for rule in @model.rules {
+        violations += subject.monitor.send(rule.name, event, objects)
+      }
+    } else {
+      violations = subject.monitor.observe(event, objects)
+    }
+
     expect violations.map(v => (v.rule, v.objects.map(object => Int(object.number)))) == expected
   }
 }
@@ -71,7 +88,7 @@ fn World.collect(edit self, how_many: Size) {
 }
 
 // Like a real program, this only uses objects that it can reach.
-fn World.take_random_step(edit self, edit rng: Rng) {
+fn World.take_random_step(edit self, edit rng: Rng, recipient: Str?) {
   alive = @model.reachable()
   if alive.size < 3 and @allocated_count < max_objects { return @allocate() }
   if alive.is_empty() { return }
@@ -83,12 +100,12 @@ fn World.take_random_step(edit self, edit rng: Rng) {
     5 => if @model.links.find_where(((from, _)) => from == picked[0]) is some(at) { @unlink(at) }
     else => {
       event = rng.below(object_counts.size)
-      @observe("{event}", picked[..object_counts[event]])
+      @observe("{event}", picked[..object_counts[event]], recipient)
     }
   }
 }
 
-fn check_history(seed: Int, has_reloads: Bool = false) {
+fn check_history(seed: Int, has_reloads: Bool = false, has_sends: Bool = false) {
   var rng = random.new(seed)
   var rules: List<Rule> = [random_rule(edit rng, "first"), random_rule(edit rng, "second")]
   var stock = copy rules
@@ -99,7 +116,13 @@ fn check_history(seed: Int, has_reloads: Bool = false) {
   subjects = List.filled_by(3, _ => Subject { monitor: Monitor.new(rules) })
   var world = World { model: Model.new(rules, max_objects), subjects }
   for _ in 0..80 {
-    world.take_random_step(edit rng)
+    var recipient: Str? = none
+    if has_sends {
+      if rng.below(3) == 0 { recipient = rules.get(rng.below(max(rules.size, 1)))?.name }
+      for edit subject in world.subjects { subject.is_sending = rng.below(2) == 0 }
+    }
+
+    world.take_random_step(edit rng, recipient)
     if has_reloads and rng.below(12) == 0 {
       rules = random_list(edit rng, rules, stock)
       world.reload(rules)
@@ -118,3 +141,7 @@ test "collection frees exactly what it should, and never changes what's reported
 }
 
 test "that's so wherever the reloads fall" (seed: u32) { check_history(seed, has_reloads: true) }
+
+test "that's so whether a rule's events are observed or sent to it" (seed: u32) {
+  check_history(seed, has_reloads: true, has_sends: true)
+}

@@ -36,10 +36,16 @@ pub fn LargeModel.reload(edit self, rules: [Rule]) {
   self = next
 }
 
-// Returns each violation's rule and objects.
-pub fn LargeModel.observe(edit self, name: Str, numbers: [Int]) -> List<(Text, List<Int>)> {
+// Returns each violation's rule and objects. If there's a recipient, no other rule hears the event.
+pub fn LargeModel.observe(
+  edit self,
+  name: Str,
+  numbers: [Int],
+  recipient: Str? = none,
+) -> List<(Text, List<Int>)> {
   var violations = List<(Text, List<Int>)>()
   for position, rule in @rules {
+    if recipient is some(only) and only != rule.name { continue }
     event = rule.events.first_where(event => event.name == name) else continue
     happening = Happening {
       objects: rule.roles.map(role => event.roles.find(role).map(at => numbers[at])),

@@ -2,7 +2,8 @@
 // compares every answer.
 import random { Rng }
 import watchers {
-  Event, EventRoles, Forbidden, InvalidRule, Misuse, Monitor, Move, Object, Rule, WrongObjectCount,
+  Event, EventRoles, Forbidden, InvalidRule, Misuse, Monitor, Move, Object, Rule, Violation,
+  WrongObjectCount,
 }
 import ../samples { stale_duty, stale_roster, unbriefed, uncertified_plane }
 import ./large_model { LargeModel }
@@ -26,6 +27,8 @@ type Pair {
   kinds: Map<Text, Event> = Map(),
   objects: List<Object> = [],
   reach: Reach = Reach {},
+  // While there's one of these, events are sent to the rule with that name, and not observed.
+  recipient: Text? = none,
 }
 
 // The highest of each that the model was there to see.
@@ -79,15 +82,26 @@ fn Pair.unlink(edit self, from: Int, to: Int) {
   @monitor.unlink(@objects[from], @objects[to])
 }
 
+fn Pair.deliver(edit self, event: Event, objects: [Object]) -> List<Violation> {
+  rule = @recipient else return @monitor.observe(event, objects)
+  @monitor.send(rule, event, objects)
+}
+
 fn Pair.observe(edit self, name: Str, numbers: [Int]) {
   if not @kinds.has(name) { @kinds[name] = @monitor.event(name) }
-  violations = @monitor.observe(@kinds[name], numbers.map(number => @objects[number]))
-  expected = @plain.observe(name, numbers)
+  (kind, objects) = (@kinds[name], numbers.map(number => @objects[number]))
+  if @recipient is some(rule) and @plain.refusal_to_send(rule, name) is some(refusal) {
+    expect refusal_of(() => { _ = @deliver(kind, objects) }) == refusal
+    return
+  }
+
+  violations = @deliver(kind, objects)
+  expected = @plain.observe(name, numbers, @recipient)
   expect violations.map(v => (v.rule, v.objects))
     == expected.map(((rule, involved)) => (rule, involved.map(number => @objects[number])))
   expect @monitor.watcher_count() == @plain.watcher_count()
   edit model = @model else return
-  expect model.observe(name, numbers) == expected
+  expect model.observe(name, numbers, @recipient) == expected
   for violation in violations {
     @reach.violation_depth = max(@reach.violation_depth, violation.objects.size)
     for object in violation.objects {
@@ -103,12 +117,12 @@ fn Pair.try_bad_calls(edit self, edit rng: Rng) {
   extra = @pick(edit rng)
   var objects = numbers.map(number => @objects[number])
   kind = @monitor.event(event.name)
-  expect @monitor.observe(kind, objects + [@objects[extra]]) fails WrongObjectCount { .. }
+  expect @deliver(kind, objects + [@objects[extra]]) fails WrongObjectCount { .. }
   if objects.is_empty() { return }
-  expect @monitor.observe(kind, objects[1..]) fails WrongObjectCount { .. }
+  expect @deliver(kind, objects[1..]) fails WrongObjectCount { .. }
   dead = rng.choice(@objects.filter(object => not @plain.alive.has(object.number))) else return
   objects[rng.below(objects.size)] = dead
-  expect @monitor.observe(kind, objects) fails Misuse.dead_object(_)
+  expect @deliver(kind, objects) fails Misuse.dead_object(_)
 }
 
 fn Pair.collect(edit self) {
@@ -346,10 +360,12 @@ fn Pair.try_bad_reload(edit self, rules: [Rule], edit rng: Rng) {
   expect @monitor.reload(rules + [bad]) fails InvalidRule { rule: "bad", .. }
 }
 
-// The monitor begins with the first three rules of the stock, and is reloaded now and then.
-fn check_reloaded_history(stock: [Rule], edit rng: Rng) {
+// The monitor begins with the first three rules of the stock, and is reloaded now and then. A
+// send may be to any rule of the stock, running or not.
+fn check_reloaded_history(stock: [Rule], edit rng: Rng, has_sends: Bool = false) {
   var rules = copy stock[..3], pair = Pair.new(rules)
   for _ in 0..120 {
+    if has_sends { pair.recipient = stock.get(rng.below(2 * stock.size))?.name }
     for _ in 0..3 { pair.lead_a_watcher(edit rng) }
     pair.take_random_step(edit rng)
     if rng.below(20) == 0 {
@@ -386,4 +402,20 @@ test "rules of up to eight roles get the same answers across reloads" (
   relay = random_relay(edit rng, role_count)
   stock = ["first", "second", "third", "first"].map(name => with_surprises(edit rng, relay, name))
   check_reloaded_history(stock, edit rng)
+}
+
+test "an airline's rules get the same answers when some events are sent" (seed: u32) {
+  var rng = random.new(seed)
+  stock = [stale_roster(), varied(stale_duty(), edit rng), unbriefed(), uncertified_plane()]
+  check_reloaded_history(stock, edit rng, has_sends: true)
+}
+
+test "rules of up to eight roles get the same answers when some events are sent" (
+  seed: u32,
+  role_count: RoleCount,
+) {
+  var rng = random.new(seed)
+  relay = random_relay(edit rng, role_count)
+  stock = ["first", "second", "third", "first"].map(name => with_surprises(edit rng, relay, name))
+  check_reloaded_history(stock, edit rng, has_sends: true)
 }

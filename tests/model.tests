@@ -7,7 +7,7 @@ data Run { objects: List<Int>, state: Text, met: List<Bool> }
 
 pub type Model {
   object_count: Size,
-  rules: List<Rule>,
+  pub readonly rules: List<Rule>,
   runs: List<List<Run>>,
   // These have an item for each time that an object was held or linked.
   pub holds: List<Int> = [],
@@ -69,10 +69,16 @@ fn is_forbidden(rule: Rule, state: Str, event: Str) -> Bool {
   rule.forbidden.any(forbidden => forbidden.state == state and forbidden.on == event)
 }
 
-// Returns each violation's rule and objects.
-pub fn Model.observe(edit self, name: Str, objects: [Int]) -> List<(Text, List<Int>)> {
+// Returns each violation's rule and objects. If there's a recipient, no other rule hears the event.
+pub fn Model.observe(
+  edit self,
+  name: Str,
+  objects: [Int],
+  recipient: Str? = none,
+) -> List<(Text, List<Int>)> {
   var violations = List<(Text, List<Int>)>()
   for position, rule in @rules {
+    if recipient is some(only) and only != rule.name { continue }
     event = rule.events.first_where(event => event.name == name) else continue
     var wanted = List<(Int, Int)>(), found = Set<List<Int>>()
     for at, role_name in event.roles {

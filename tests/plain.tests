@@ -70,10 +70,16 @@ pub fn PlainMonitor.allocate(edit self) {
   @slots.push(slot)
 }
 
-// Returns each violation's rule and objects.
-pub fn PlainMonitor.observe(edit self, name: Str, objects: [Int]) -> List<(Text, List<Int>)> {
+// Returns each violation's rule and objects. If there's a recipient, no other rule hears the event.
+pub fn PlainMonitor.observe(
+  edit self,
+  name: Str,
+  objects: [Int],
+  recipient: Str? = none,
+) -> List<(Text, List<Int>)> {
   var violations = List<(Text, List<Int>)>()
   for edit pool in @pools {
+    if recipient is some(only) and only != pool.rule.name { continue }
     event = pool.rule.events.find_where(event => event.name == name) else continue
     var key = List<Int?>.filled(pool.rule.roles.size, none)
     for at, role_name in pool.rule.events[event].roles {
@@ -86,6 +92,15 @@ pub fn PlainMonitor.observe(edit self, name: Str, objects: [Int]) -> List<(Text,
   }
 
   violations
+}
+
+// Returns the text of the refusal, for a send that could have been observed.
+pub fn PlainMonitor.refusal_to_send(self, rule: Str, name: Str) -> Text? {
+  pool =
+    @pools.first_where(pool => pool.rule.name == rule) else return "no running rule is named {rule}"
+
+  if pool.rule.events.any(event => event.name == name) { return none }
+  "rule {rule} has no event named {name}"
 }
 
 fn Pool.observe(edit self, trigger: Trigger, key: [Int?]) -> List<List<Int>> {
