@@ -262,6 +262,14 @@ pub inline fn Combinations.find_with(self, role: Size, slot: Slot, edit found: L
   }
 }
 
+// Whether more than one row has this object in this role.
+pub fn Combinations.has_several(self, role: Size, slot: Slot) -> Bool {
+  require role < @width()
+
+  first = @rows.first(role, slot)
+  first != no_row and @rows.next(role, first) != no_row
+}
+
 pub fn Combinations.used_rows(self) -> List<Row> {
   claim every row: Row { result.has(row) == (@key_of(row) is not none) }
   claim every later, row in result {

@@ -1,6 +1,7 @@
 // Rules that share a table start the same watchers, but a collection may free one rule's and keep
-// another's. The first rule then sets that row's objects *apart*. It lists its own rows for each of
-// those, so that its events needn't walk the table's chain past the other rule's.
+// another's, and a send starts only one rule's. A rule that lacks the watcher then sets that row's
+// objects *apart*. It lists its own rows for each of those, so that its events needn't walk the
+// table's chain past the other rule's.
 import bitset { BitSet }
 import ./alerts { Alerts }
 import ./chains { Row, is_distinct }

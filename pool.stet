@@ -130,6 +130,17 @@ pub fn Pool.table_positions(self) -> List<Size> {
   @levels.map(level => level.table)
 }
 
+pub fn Pool.table_position(self, depth: Depth) -> Size? { @levels.get(depth - 2)?.table }
+
+// Sets apart the objects of a row that another rule has added for itself.
+pub fn Pool.set_row_apart(edit self, table: Combinations, key: Key) {
+  edit level = @levels[table.width() - 2]
+  for role in 0..table.width() {
+    // An object's only row isn't worth a list, and most new objects never get a second.
+    if table.has_several(role, key[role]) { level.set_apart(table, role, key[role], edit @found) }
+  }
+}
+
 inline fn Pool.level(self, depth: Depth) -> edit Level { @levels[depth - 2] }
 
 // It may build indexes.

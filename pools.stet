@@ -1,8 +1,9 @@
 // The watchers of all the rules.
 //
 // Rules that always start their watchers by the same events watch the same combinations, until a
-// collection frees some. They share a table of those, and each keeps only its states.
-part pools_reloading, pools_sweeping, proofs/pools
+// collection frees some or an event is sent to just one. They share a table of those, and each
+// keeps only its states.
+part pools_reloading, pools_sending, pools_sweeping, proofs/pools
 
 import bitset { BitSet }
 import ./blocks { SparseSlots }

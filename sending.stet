@@ -21,7 +21,7 @@ pub fn Monitor.send(edit self, rule: Str, event: Event, objects: [Object]) -> Li
   @check_objects(event, objects)
   at = @find_listener(rule, event)
   listener = @events[event.position].listeners[at]
-  @pools.observe(listener, objects, edit @reports)
+  @pools.send(listener, objects, edit @reports)
   violations_from(@reports, @rules[listener.rule].name, @objects)
 }
 

@@ -1,6 +1,6 @@
 // Checks what the README says about how long calls take.
 import random
-import watchers { Monitor, Move, Object, Rule }
+import watchers { Event, Monitor, Move, Object, Rule }
 import ./letter_rules { allocate_many, rule_of }
 import ./timing { Timing, best_time, expect_reports, judge, repeating, tries }
 
@@ -129,7 +129,14 @@ fn time_one_duty_ending() -> Timing {
 // A monitor of many groups of objects, which have the same objects in their first few roles. Its
 // rule joins a group's roles one at a time, and then makes whatever other moves it's given. Those
 // may bring in further roles, which a group hasn't met.
-type Crowd { monitor: Monitor, roles: Text, joins: List<Text>, shared_objects: List<Object> }
+type Crowd {
+  monitor: Monitor,
+  roles: Text,
+  joins: List<Text>,
+  shared_objects: List<Object>,
+  // While there's one of these, events are sent to the rule with that name, and not observed.
+  recipient: Text? = none,
+}
 
 fn joins_of(roles: Str) -> List<Str> {
   if roles.size == 1 { return [roles] }
@@ -158,7 +165,15 @@ fn Crowd.new(
 
 fn Crowd.tell(edit self, event: Str, group: [Object]) {
   objects = event.bytes.filter_map(letter => group[try @roles.find(letter)])
-  _ = @monitor.observe(@monitor.event(event), objects)
+  @deliver(@monitor.event(event), objects)
+}
+
+fn Crowd.deliver(edit self, event: Event, objects: [Object]) {
+  _ = if @recipient is some(rule) {
+    @monitor.send(rule, event, objects)
+  } else {
+    @monitor.observe(event, objects)
+  }
 }
 
 fn Crowd.join(edit self, group: [Object]) {
@@ -255,6 +270,9 @@ type Absence =
   | object_died
   // Both rules' watchers were freed, and only the other's was started again.
   | only_other_restarted
+  | sent_to_other
+  // The rule was sent the group's events until it was done, and only then were the joins observed.
+  | finished_first
 
 // Two rules have the same joins, and the groups share all but their last object. Only one rule has
 // the event, which may bring in a further role, x, and so defer watchers. If it doesn't, another
@@ -265,6 +283,7 @@ fn event_beside(
   joins: [Str],
   event: Str,
   absence: Absence,
+  is_sent: Bool,
 ) -> Duration {
   last = roles[roles.size - 1..]
   (finish, permit, issue, use) = ("{roles}2", "3", "{last}x4", "{last}5")
@@ -282,14 +301,17 @@ fn event_beside(
 
   shared_objects = allocate_many(edit monitor, roles.size - 1)
   var crowd = Crowd { monitor, roles, joins: joins.map(join => Text(join)), shared_objects }
+  if absence is :sent_to_other { crowd.recipient = "other" }
+  if absence is :finished_first { crowd.recipient = "own" }
   groups = List.filled_by(group_count, _ => crowd.add_group())
   for group in groups {
-    if absence is :finished | :only_other_restarted { crowd.tell(finish, group) }
+    if absence is :finished | :only_other_restarted | :finished_first { crowd.tell(finish, group) }
     if absence is :object_died { crowd.monitor.release(group[roles.size - 1]) }
   }
 
-  _ = crowd.monitor.collect()
-  if absence is :only_other_restarted {
+  crowd.recipient = none
+  if absence is not :sent_to_other { _ = crowd.monitor.collect() }
+  if absence is :only_other_restarted | :finished_first {
     for group in groups { crowd.join(group) }
   }
 
@@ -298,13 +320,14 @@ fn event_beside(
     _ = crowd.monitor.observe(crowd.monitor.event(issue), [hub, newcomer])
   }
 
+  if is_sent { crowd.recipient = "own" }
   kind = crowd.monitor.event(event)
   var objects = event.bytes.filter_map(letter => shared_objects[try roles.find(letter)])
   if event.has('x') { objects.push(crowd.monitor.allocate()) }
   best_time(() => {
     for _ in 0..400 {
       if event.has('x') { objects[objects.size - 1] = crowd.monitor.allocate() }
-      _ = crowd.monitor.observe(kind, objects)
+      crowd.deliver(kind, objects)
     }
   })
 }
@@ -322,11 +345,14 @@ fn time_other_rules() -> List<Timing> {
     for involved in subsets_of(roles[..roles.size - 1]) {
       for event in ["{involved}1", "{involved}x1"] {
         for absence in Absence.all {
-          timings.push(Timing {
-            load: "event {event} after {joins.join(" and ")}, with groups {absence.name}",
-            time: event_beside(10_000, roles, joins, event, absence),
-            yardstick: event_beside(0, roles, joins, event, absence),
-          })
+          load = "event {event} after {joins.join(" and ")}, with groups {absence.name}"
+          for is_sent in [false, true] {
+            timings.push(Timing {
+              load: "{load}, sent: {is_sent}",
+              time: event_beside(10_000, roles, joins, event, absence, is_sent),
+              yardstick: event_beside(0, roles, joins, event, absence, is_sent),
+            })
+          }
         }
       }
     }

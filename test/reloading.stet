@@ -1,4 +1,4 @@
-// Checks what the README says about the time and the memory that reloading takes.
+// Checks what the README says about the time and the memory that reloading and catching up take.
 import bytes
 import watchers { Monitor, Object, Rule }
 import ./letter_rules { allocate_many, rule_of }
@@ -129,6 +129,39 @@ fn time_dropping_a_rule() -> Timing {
   }
 }
 
+fn send_plans(edit monitor: Monitor, rule: Str, roster: Object, plans: [Object]) {
+  event = monitor.event(assign)
+  for plan in plans { _ = monitor.send(rule, event, [plan, roster]) }
+}
+
+// Two rules are added together, so they share their rows, and they catch up one after the other.
+// Times flights in between, and then more sends.
+fn catching_up(plan_count: Size) -> (Duration, Duration) {
+  var monitor = Monitor.new([])
+  (roster, plans) = (monitor.allocate(), allocate_many(edit monitor, plan_count))
+  _ = monitor.reload([stale_roster(), unbriefed()])
+  send_plans(edit monitor, "stale roster", roster, plans)
+  flying = repeating(edit monitor, fly, [roster])
+
+  send_plans(edit monitor, "unbriefed", roster, plans)
+  expect_count("violations", monitor.observe(monitor.event(fly), [roster]).size, plan_count)
+  sending = best_time(() => {
+    for rule in ["stale roster", "unbriefed"] {
+      send_plans(edit monitor, rule, roster, allocate_many(edit monitor, 200))
+    }
+  })
+
+  (flying, sending)
+}
+
+fn time_catching_up() -> List<Timing> {
+  (many, few) = (catching_up(100_000), catching_up(100))
+  [
+    Timing { load: "fly while another rule catches up", time: many.0, yardstick: few.0 },
+    Timing { load: "send among many watchers", time: many.1, yardstick: few.1 },
+  ]
+}
+
 fn main() -> u8 {
-  judge(time_adding_a_rule() + [time_back_and_forth(), time_dropping_a_rule()])
+  judge(time_adding_a_rule() + time_catching_up() + [time_back_and_forth(), time_dropping_a_rule()])
 }
