@@ -113,6 +113,19 @@ pub proof fn new_pool_is_faithful(pool: Pool, census: Census) {
   }
 }
 
+// It doesn't matter how a pool lists its rows.
+pub proof fn same_statuses_keep_faith(
+  was: Pool,
+  after: Pool,
+  history: [Happening],
+  census: Census,
+) {
+  require is_faithful(was, history, census), after.has_statuses_of(was)
+  claim is_faithful(after, history, census)
+
+  pool.same_statuses_same_outlooks(was, after, census.named)
+}
+
 pub proof fn allocating_keeps_faith(
   pool: Pool,
   history: [Happening],

@@ -134,8 +134,13 @@ pub fn Pool.table_position(self, depth: Depth) -> Size? { @levels.get(depth - 2)
 
 // Sets apart the objects of a row that another rule has added for itself.
 pub fn Pool.set_row_apart(edit self, table: Combinations, key: Key) {
+  proved require @level_fits(table.width(), table)
+  claim @is_set_apart(old self, table)
+
   edit level = @levels[table.width() - 2]
   for role in 0..table.width() {
+    invariant level.fits(table) and level.has_rows_of((old @levels)[table.width() - 2])
+
     // An object's only row isn't worth a list, and most new objects never get a second.
     if table.has_several(role, key[role]) { level.set_apart(table, role, key[role], edit @found) }
   }

@@ -6,7 +6,7 @@
 
 pub module
 
-part reloading, sending, proofs/reloading, proofs/watchers
+part reloading, sending, proofs/reloading, proofs/sending, proofs/watchers
 
 import clock
 import ./chains
@@ -76,7 +76,7 @@ pub type Monitor {
     @objects.identity == old @objects.identity and if (old self).is_faithful() { @is_faithful() }
   }
   claim every pub method except [reload] { @is_set_up_like(old self) }
-  claim every pub method except [observe, reload] { @histories == old @histories }
+  claim every pub method except [observe, reload, send] { @histories == old @histories }
 
 type EventKind {
   name: Text,
@@ -394,6 +394,10 @@ fn Monitor.apply(
 
 inline fn Monitor.check_objects(self, event: Event, objects: [Object])
     fails Misuse | WrongObjectCount {
+  claim never fails Misuse.foreign_event
+  claim (fails Misuse.foreign_object(_)) == not @owns_all(objects)
+  claim succeeds == @accepts(event, objects)
+
   for object in objects { @objects.check_owner(object) }
   kind = @events[event.position]
   if objects.size != kind.object_count {

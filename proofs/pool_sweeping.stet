@@ -236,7 +236,7 @@ proof fn same_ancestors_same_mark(
   }
 }
 
-proof fn same_statuses_same_outlooks(before: Pool, after: Pool, dead: BitSet) {
+pub proof fn same_statuses_same_outlooks(before: Pool, after: Pool, dead: BitSet) {
   require after.has_statuses_of(before)
   claim after.keeps_outlooks(before, dead)
 

@@ -103,6 +103,18 @@ pub spec fn Pools.is_after_shortcuts(
     and every listener in listeners { before.is_harmless(listener, objects) }
 }
 
+// Whether the listener's rule has had the event, and every other has the same watchers and marks.
+pub spec fn Pools.is_after_send(
+  self,
+  before: Pools,
+  listener: Listener,
+  objects: [Object],
+) -> Bool {
+  @has_rules_of(before) and @has_heard(before, listener, objects) and every rule, pool in @pools {
+    rule == listener.rule or pool.has_statuses_of(before.pools[rule])
+  }
+}
+
 pub spec fn Pools.is_harmless(self, listener: Listener, objects: [Object]) -> Bool {
   @pools.get(listener.rule) is some(pool)
     and pool.is_harmless(@action_of(listener).trigger, listener.key_for(objects))

@@ -213,23 +213,51 @@ proof fn rule_reports_its_history(
   )
   claim before.lists_violations_of(rule, event, objects, violations)
 
-  (was, pool) = (before.pools.pools[rule], after.pools.pools[rule])
-  if before.listeners_of(event).first_where(each => each.rule == rule) is some(listener)
-      and before.happening(rule, event, objects) is some(happening) {
+  if before.listeners_of(event).first_where(each => each.rule == rule) is some(listener) {
+    listener_reports_its_history(before, after, event, listener, objects, violations)
+  } else {
+    prove identical(after.pools.pools[rule], before.pools.pools[rule])
+    prove every violation in violations { violation.rule != before.rule_names()[rule] }
+  }
+}
+
+// This holds whether the event was observed or sent.
+proof fn listener_reports_its_history(
+  before: Monitor,
+  after: Monitor,
+  event: Event,
+  listener: Listener,
+  objects: [Object],
+  violations: [Violation],
+) {
+  rule = listener.rule
+
+  require before.is_faithful(),
+    before.accepts(event, objects),
+    after.has_all_but_pools_of(before),
+    before.listeners_of(event).has(listener)
+  require after.pools.has_heard(before.pools, listener, objects),
+    after.has_reports(violations, before.pools, listener, objects)
+
+  claim fidelity.is_faithful(
+    after.pools.pools[rule],
+    before.histories_with(event, objects)[rule],
+    before.objects.census(),
+  )
+  claim before.lists_violations_of(rule, event, objects, violations)
+
+  prove before.listeners_of(event).first_where(each => each.rule == rule) == listener
+  if before.happening(rule, event, objects) is some(happening) {
     prove before.pools.has_listener(listener) and listener.roles.size == objects.size
     prove fidelity.is_key_of(listener.key_for(objects), happening, before.objects.census())
     fidelity.observing_keeps_faith(
-      was,
-      pool,
+      before.pools.pools[rule],
+      after.pools.pools[rule],
       before.histories[rule],
       before.objects.census(),
       happening,
       listener.key_for(objects),
     )
-    prove after.has_reports(violations, before.pools, listener, objects)
-  } else {
-    prove identical(pool, was)
-    prove every violation in violations { violation.rule != before.rule_names()[rule] }
   }
 }
 
