@@ -69,7 +69,6 @@ fn Monitor.find_listener(self, name: Str, event: Event) -> Size fails UnknownRul
   }
 
   kind = @events[event.position]
-  proof unfold are_wired(@events, @rules)
   found = kind.listeners.find_where(listener => @rules[listener.rule].name == name)
   if found is some(at) { return at }
   if not @rules.any(rule => rule.name == name) { fail UnknownRule { name } }
