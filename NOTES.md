@@ -1,7 +1,7 @@
 # Notes
 
 ## Open questions
-There are none.
+1. **May a send read its objects' combinations once, for the sake of other rules?** If it starts a watcher in rows that other rules share, those rules list their own rows for its objects, or their events would pass over the new rows ever after. That reads an object's rows once for each such rule, which takes about 20 ms for a million. It's read as work that was put off, which rule 9 allows.
 
 ## Rules that must always hold
 1. Collecting never changes which violations I'm told about, or their order, wherever the reloads fall.

@@ -55,6 +55,7 @@ Every combination of objects for a rule's roles begins in the start state. An ev
 |-|-|
 | `event(name)` | Looks up an event. Do this once. |
 | `observe(event, objects)` | Returns the event's violations, in the order of the rules and then of the objects' numbers. |
+| `send(rule, event, objects)` | Gives the event to just the rule with that name, and returns its violations. |
 | `allocate()` | Returns a new Object, which is held once. Its `number` counts up from 0, and is never reused. |
 | `hold(object)`, `release(object)` | Adds or removes a root. They're counted. |
 | `link(from, to)`, `unlink(from, to)` | Adds or removes a reference. They're counted too. |
@@ -101,10 +102,47 @@ Rules are matched by name. The Account lists the names under these four fields, 
 | `restarted` | It differs in any other way, even in a state's name. | It's retired, and added again. |
 | `retired` | It's no longer listed. | It reports nothing more, and its watchers and marks leave the counts at once. |
 
-- **An added or restarted rule knows nothing of earlier events,** and nor does a retired one that comes back. So it can miss a violation, such as a roster that was already stale, or report a false one, such as a departure whose plan was filed before the reload.
+- **An added or restarted rule knows nothing of earlier events,** and nor does a retired one that comes back. So it can miss a violation, such as a roster that was already stale, or report a false one, such as a departure whose plan was filed before the reload. You can [catch it up](#catching-up) from your own records.
 - Violations come in the order of the new list. Objects, holds and links are untouched, and nothing is collected.
-- An Event that you looked up earlier reaches exactly the rules that have its name now. If none does, you can still look it up and observe it, and it reports nothing.
+- When it's observed, an Event that you looked up earlier reaches exactly the rules that have its name now. If none does, you can still look it up and observe it, and it reports nothing.
 - A reload is all or nothing. It's refused with an InvalidRule wherever `Monitor.new` would be. Failing that, it's refused with the Flaw `changed_object_count` if it gives another number of objects to any event that the monitor has ever had. `preview` gives the same account or refusal, and changes nothing.
+
+## Catching up
+If you observed old events again for a new rule's sake, the other rules would hear them twice. `send` them to it instead, oldest first, before you observe any more of its events. This carries on from above:
+```stet
+  // Your own records say that only one of these plans has been filed.
+  (wednesday, thursday) = (monitor.allocate(), monitor.allocate())
+  filings = [wednesday]
+
+  unfiled = Rule {
+    name: "unfiled",
+    roles: ["plan"],
+    events: ["file", "depart"].map(name => EventRoles { name, roles: ["plan"] }),
+    start: "draft",
+    moves: [Move { from: "draft", on: "file", to: "filed" }],
+    forbidden: [Forbidden { state: "draft", on: "depart" }],
+  }
+
+  changes = monitor.reload([used_twice, rule, unfiled])
+  (file, depart) = (monitor.event("file"), monitor.event("depart"))
+
+  // A kept rule has had these events already, and one on a collected plan would be refused.
+  if not changes.kept.has("unfiled") {
+    for plan in filings {
+      if monitor.is_alive(plan) { _ = monitor.send("unfiled", file, [plan]) }
+    }
+  }
+
+  for plan in [wednesday, thursday] { Console.print("{monitor.observe(depart, [plan])}") }
+```
+```text
+[]
+[unfiled: [#4]]
+```
+- The rule takes a sent event just as if it had been observed now, and `send` returns that rule's violations. No other rule hears it, even one that has the same event.
+- You can send to any running rule at any time, among ordinary events. The name means the rule that's running under it now.
+- A send is refused for any reason that observing the event would be, in the same words. Failing that, it's refused with UnknownRule if no running rule has the name, and then with EventNotInRule if that rule doesn't list the event.
+- **An event on a collected object can't be made up for.** So a rule that has caught up can still miss a violation, such as a roster whose plan changed and was then collected.
 
 ## Several monitors
 An Object or an Event belongs to the monitor that made it, and Objects of two monitors are never equal. Any other monitor refuses it with the Misuse `foreign_object` or `foreign_event`, ahead of any other reason, even if it has the same rules. If a call has both, it names the event.
@@ -124,7 +162,8 @@ An Object or an Event belongs to the monitor that made it, and Objects of two mo
 | combinations.stet, rows.stet, hash_index.stet, chains.stet, slot_map.stet | Keep the watchers' objects in rows, chained from each object's slot |
 | pools.stet and its parts | Let rules that start the same watchers share their rows, and clear away what dropped rules leave |
 | reloading.stet | Matches a new list of rules with the running ones |
-| own_rows.stet | Lists a rule's own rows for an object, once it has rows that only other rules still watch |
+| sending.stet | Gives an event to one rule alone |
+| own_rows.stet | Lists a rule's own rows for an object, once it has rows that only other rules watch |
 | alerts.stet | Lists the few watchers that an event such as `use` can affect, so that most events only read a bit |
 | rolls.stet | Lists by state the watchers that an event such as a clock's tick can affect, though it has none of their objects |
 | deferred.stet | Keeps watchers that split off together as one note, until something could tell them apart |
@@ -139,21 +178,24 @@ An Object or an Event belongs to the monitor that made it, and Objects of two mo
 - If an event can affect watchers that haven't met some of its roles, it finds them by the roles that they have met. If they've met none, as with a clock's tick or an event that brings in a new role alone, it reads only those in a state where it has a move or is forbidden. That holds for any number of roles and states. If it brings in the same objects as before, it reads those watchers again, though they've already split.
 - A collection takes time for each block of 64 slots, each block that an object links to, each watcher that names a dead object or has run out of future, and each mark of two or more objects. It doesn't look at the other watchers, unless many are being freed. Once for each object, it may also read that object's rows, if it frees one rule's watchers there and keeps another's.
 - A reload takes time for the text of the rules, for each event that the monitor has ever had, and to free what the dropped rules had. If one of those shared its rows with a kept rule, the next collection reads that table once, and frees the rows that no rule watches. That collection also frees the slots of dead objects that only dropped rules named.
+- A send takes time as its event would for that one rule, but without the shortcuts, and to find the rule among those that have the event. If it starts a watcher in rows that are shared, the other rules that share them list their own rows for each of its objects that has more than one. That reads the object's rows once for each such rule, and the lists take memory while the object lives.
 - Some work is only put off. The first search by several objects may build an index of its table. An event or a collection may have to write the rows of a whole family, such as all of a roster's plans with all of its duties, and the first duty to die before its roster has every family indexed. Each is done once.
 
-test/airline.stet runs 60 days of an airline under three rules, with 8 million events, a collection each day, and 1.5 million objects and 4.4 million watchers alive. On one core that takes about 0.65 s and peaks at 88 MB. About half of the time and two fifths of the memory are the caller's own. To measure it yourself: `stet build test/airline.stet -o tmp/airline && tmp/airline`. test/millions.stet and test/unusual.stet time other loads. test/costs.stet checks, for many shapes of rule, that an event isn't slowed by watchers that it leaves alone or by another rule's combinations, that bystanders don't slow a collection, and that preparing a rule takes time in proportion to its states. test/reloading.stet checks that a reload isn't slowed by the kept rules' watchers, and that dropped rules leave nothing behind, even after 20,000 reloads.
+test/airline.stet runs 60 days of an airline under three rules, with 8 million events, a collection each day, and 1.5 million objects and 4.4 million watchers alive. On one core that takes about 0.65 s and peaks at 88 MB. About half of the time and two fifths of the memory are the caller's own. To measure it yourself: `stet build test/airline.stet -o tmp/airline && tmp/airline`. test/millions.stet and test/unusual.stet time other loads. test/costs.stet checks, for many shapes of rule, that an event isn't slowed by watchers that it leaves alone or by another rule's combinations, whether it's observed or sent, that bystanders don't slow a collection, and that preparing a rule takes time in proportion to its states. test/reloading.stet checks that a reload isn't slowed by the kept rules' watchers, that one rule's catching up doesn't slow another, and that dropped rules leave nothing behind, even after 20,000 reloads.
 
 ## What's proved
-These hold for the code as it's built, for any accepted rules and any sequence of calls that return, with Events from the same monitor. The claims are on the methods in watchers.stet and reloading.stet.
+These hold for the code as it's built, for any accepted rules and any sequence of calls that return, with Events from the same monitor. The claims are on the methods in watchers.stet, reloading.stet and sending.stet.
 
-- **Collecting never changes what's reported, or its order.** An event returns exactly the violations that each combination's own events call for, since its rule was added or restarted, each once, sorted by rule and then by the objects' numbers. history.stet defines those violations, and never mentions a collection.
+- **Collecting never changes what's reported, or its order.** An event returns exactly the violations that each combination's own events call for, observed or sent, since its rule was added or restarted, each once, sorted by rule and then by the objects' numbers. history.stet defines those violations, and never mentions a collection.
 - **After a collection, the living objects are exactly those that can be reached** from the held ones. Holds and links are counted exactly, and no event changes them, so a watcher keeps nothing alive.
 - **After a collection, every watcher that's left has a route to a violation** on which no event involves one of its dead objects.
 - **A new object is never mistaken for a dead one.** It has a new number, and no watcher, mark or deferred watcher names its slot.
 - **An Object or an Event with another identity is refused as another monitor's,** whatever else is wrong with the call, and `is_alive` is false of such an Object. A monitor's identity never changes, and it gives that to each Object and Event that it makes.
 - **A reload never changes what a kept rule reports.** Each listed rule that was running unchanged keeps its watchers, marks and past events, and hears each known event as before. Every other starts with none, and the rules are then just the listed ones, in order. Objects, holds and links are untouched.
-- **An Event reaches exactly the rules that have its name now,** and its name and number of objects never change.
-- **A call that's refused changes nothing,** and `preview` can only read the monitor. `observe`, `hold`, `release`, `link` and `unlink` are refused only for another monitor's object or event, a dead object, the wrong number of objects, or a hold or link that isn't there.
+- **An observed Event reaches exactly the rules that have its name now,** and its name and number of objects never change.
+- **A rule reports the same whether its events were observed or sent to it.** A send adds to the named rule's past events just what observing would, and returns just the violations that observing would give for that rule.
+- **A send never changes what another rule reports.** Every other rule keeps its watchers, marks and past events.
+- **A call that's refused changes nothing,** and `preview` can only read the monitor. `observe`, `hold`, `release`, `link` and `unlink` are refused only for another monitor's object or event, a dead object, the wrong number of objects, or a hold or link that isn't there. `send` is refused whenever `observe` would be, and otherwise only with UnknownRule if no running rule has the name, or with EventNotInRule if that rule doesn't list the event.
 
 The first of those rests on these, which are proved too:
 - A rule's table says that there's a future if, and only if, some sequence of events that involves no dead role reaches a violation. The collector reads it with the right dead roles.
@@ -163,7 +205,7 @@ The first of those rests on these, which are proved too:
 
 ### Where the proofs stop
 - **They start from each rule's numbered machine.** Turning a rule's text into that, matching roles by name, and deciding which lists of rules to refuse are only tested. So is finding an event by a name that some rule has.
-- **That two monitors draw different identities is only tested,** and so is the text of each refusal.
+- **That two monitors draw different identities is only tested,** and so is the text of each refusal, and whether a dead object or the wrong number of objects is named first.
 - **The counts are only tested:** `watcher_count`, `mark_count`, what `collect` returns, and a reload's account. So is dropping each mark, row and table once it's no longer needed, and giving its slots to new objects.
 - **They don't rule out a panic or an endless loop,** or say anything about time or memory. Indexes and sums are checked at run time where they aren't proved, and so are a few facts such as that a reused row was vacant. The package panics at about 2^32 objects, links between objects that have links, or rows in one table of watchers.
 
@@ -174,5 +216,6 @@ The tests run random rules and histories through the package, and compare it wit
 - tests/plain.tests is the package's design with no indexes, alerts or shortcuts. It follows those long histories to their end, and checks the slots too. It decides which marks are needed by its own search of each rule's moves, and expects exactly that many.
 - tests/long_histories.tests also gives two monitors each other's objects and events all through their histories.
 - The two models and the plain version are also reloaded at random points, with rules kept, added, restarted, retired and reordered. The plain version expects the same account.
+- Some of those histories also send events to single rules. In tests/collection.tests, monitors send an event to each rule in turn where the model observes it.
 
 test/importer.sh checks that a program which imports the package is warned of no unproved guard in it. Those warnings cover only the calls that are inlined into the program, and `stet add` still counts the package's other guards.
