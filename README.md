@@ -184,30 +184,30 @@ An Object or an Event belongs to the monitor that made it, and Objects of two mo
 test/airline.stet runs 60 days of an airline under three rules, with 8 million events, a collection each day, and 1.5 million objects and 4.4 million watchers alive. On one core that takes about 0.65 s and peaks at 88 MB. About half of the time and two fifths of the memory are the caller's own. To measure it yourself: `stet build test/airline.stet -o tmp/airline && tmp/airline`. test/millions.stet and test/unusual.stet time other loads. test/costs.stet checks, for many shapes of rule, that an event isn't slowed by watchers that it leaves alone or by another rule's combinations, whether it's observed or sent, that bystanders don't slow a collection, and that preparing a rule takes time in proportion to its states. test/reloading.stet checks that a reload isn't slowed by the kept rules' watchers, that one rule's catching up doesn't slow another, and that dropped rules leave nothing behind, even after 20,000 reloads.
 
 ## What's proved
-These hold for the code as it's built, for any accepted rules and any sequence of calls that return, with Events from the same monitor. The claims are on the methods in watchers.stet, reloading.stet and sending.stet.
+These hold for any rules that a monitor accepts and any sequence of calls, as long as no call panics and you pass no Events between [copies of a monitor](#several-monitors). The claims are on the methods in watchers.stet, reloading.stet and sending.stet.
 
-- **Collecting never changes what's reported, or its order.** An event returns exactly the violations that each combination's own events call for, observed or sent, since its rule was added or restarted, each once, sorted by rule and then by the objects' numbers. history.stet defines those violations, and never mentions a collection.
+- **Collecting never changes what's reported, or its order.** Each combination is judged by just its own events, observed or sent, since its rule was added or restarted. Each violation is returned once, in the order of the rules and then of the objects' numbers. history.stet defines the violations, and never mentions a collection.
 - **After a collection, the living objects are exactly those that can be reached** from the held ones. Holds and links are counted exactly, and no event changes them, so a watcher keeps nothing alive.
-- **After a collection, every watcher that's left has a route to a violation** on which no event involves one of its dead objects.
-- **A new object is never mistaken for a dead one.** It has a new number, and no watcher, mark or deferred watcher names its slot.
-- **An Object or an Event with another identity is refused as another monitor's,** whatever else is wrong with the call, and `is_alive` is false of such an Object. A monitor's identity never changes, and it gives that to each Object and Event that it makes.
-- **A reload never changes what a kept rule reports.** Each listed rule that was running unchanged keeps its watchers, marks and past events, and hears each known event as before. Every other starts with none, and the rules are then just the listed ones, in order. Objects, holds and links are untouched.
+- **After a collection, every watcher that's left could still reach a violation,** by events that involve none of its dead objects.
+- **A new object is never mistaken for a dead one.** It has a new number, and takes over no watcher or mark.
+- **Another monitor's Object or Event is refused as such,** whatever else is wrong with the call, and `is_alive` is false of that Object. This needs the two monitors to have different identities, which [a copy doesn't](#several-monitors).
+- **A reload never changes what a kept rule reports.** The rules become just the listed ones, in order. Each that was running unchanged keeps its watchers, marks and past events, and every other starts with none. Objects, holds and links are untouched.
 - **An observed Event reaches exactly the rules that have its name now,** and its name and number of objects never change.
-- **A rule reports the same whether its events were observed or sent to it.** A send adds to the named rule's past events just what observing would, and returns just the violations that observing would give for that rule.
+- **A rule reports the same whether its events were observed or sent to it,** both at the time and later.
 - **A send never changes what another rule reports.** Every other rule keeps its watchers, marks and past events.
-- **A call that's refused changes nothing,** and `preview` can only read the monitor. `observe`, `hold`, `release`, `link` and `unlink` are refused only for another monitor's object or event, a dead object, the wrong number of objects, or a hold or link that isn't there. `send` is refused whenever `observe` would be, and otherwise only with UnknownRule if no running rule has the name, or with EventNotInRule if that rule doesn't list the event.
+- **A call that's refused changes nothing,** and nor does `preview`.
+- **A valid call isn't refused.** `observe`, `hold`, `release`, `link` and `unlink` are refused only for another monitor's object or event, a dead object, the wrong number of objects, or a hold or link that isn't there. `send` is refused whenever `observe` would be, and otherwise only with UnknownRule if no running rule has the name, or with EventNotInRule if that rule doesn't list the event.
 
-The first of those rests on these, which are proved too:
-- A rule's table says that there's a future if, and only if, some sequence of events that involves no dead role reaches a violation. The collector reads it with the right dead roles.
-- A freed watcher leaves a mark whenever its combination could otherwise be started again and reported.
-- An event would have done nothing to the watchers that a gate, an alert or a roll skips, and a rule's list of its own rows misses none. A shortcut, or deferring a watcher, leaves the same watchers as the visits would.
-- An event changes nothing for a rule that doesn't have it, and a rule's watchers don't depend on the rules that share its rows.
+The proofs are of the code that runs, so they cover the tables, marks, shared rows and shortcuts in [How it works](#how-it-works).
 
 ### Where the proofs stop
-- **They start from each rule's numbered machine.** Turning a rule's text into that, matching roles by name, and deciding which lists of rules to refuse are only tested. So is finding an event by a name that some rule has.
-- **That two monitors draw different identities is only tested,** and so is the text of each refusal, and whether a dead object or the wrong number of objects is named first.
-- **The counts are only tested:** `watcher_count`, `mark_count`, what `collect` returns, and a reload's account. So is dropping each mark, row and table once it's no longer needed, and giving its slots to new objects.
-- **They don't rule out a panic or an endless loop,** or say anything about time or memory. Indexes and sums are checked at run time where they aren't proved, and so are a few facts such as that a reused row was vacant. The package panics at about 2^32 objects, links between objects that have links, or rows in one table of watchers.
+- **They don't yet carry over to your program's release.** In a program that imports the package, `stet prove deps` proves the claims, but `stet release` can't, and fails even on the first example above. `stet build` works. REVIEWS.md has the details.
+- **Reading your rules is only tested.** The proofs start once each Rule has been turned into a state machine. So they don't show that the machine has the moves, forbidden events and roles that you wrote, that `Monitor.new` starts just the rules that you listed, or that the right lists of rules are refused. Nor do they show that `event` finds every name that a rule has.
+- **A refusal's words are only tested,** and so is which reason it gives, where the list above doesn't say.
+- **That two monitors draw different identities is only tested.**
+- **The counts are only tested:** `watcher_count`, `mark_count`, what `collect` returns, and the account from `reload` or `preview`.
+- **Time and memory are only tested.** That includes dropping a mark once it's no longer needed, and reusing the memory of freed watchers, dead objects and dropped rules.
+- **They don't rule out a panic or an endless loop.** Indexes, sums and a few facts about the package's own tables are checked at run time where they aren't proved. The package panics at about 2^32 objects, links between objects that have links, or rows in one table of watchers.
 
 ### What's tested
 The tests run random rules and histories through the package, and compare it with two models that run every combination of objects, free nothing, and share only the rules' data types with it. They expect the same violations in the same order, and exactly the right number of watchers after each collection.
