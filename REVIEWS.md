@@ -39,3 +39,39 @@ Each of these may be deliberate, but could hurt a user.
 - I timed events, collections and allocation among up to 8 million objects, with the oldest, the newest or all of one role dying, and with long chains of links. Optimized builds scaled in proportion.
 - I tried 10,000 rules at once, a rule of 4,000 states, 4,000 events and 8 roles (3 s to prepare), and empty, misspelled and non-ASCII names.
 - README.md's three examples print what it says, and the demo runs.
+
+## 2027-01-09, a second review, of 3f5bd9e, with stet 20270105
+The code is the same as above. I found that the quadratic collection also reaches a release, and no wrong report, count or refusal.
+
+### Bugs
+**1. In a build or a release with `--min`, a collection takes time in the square of the heap's size.** This widens bug 2 above, which was only seen in development builds.
+- **Input:** make a monitor with README.md's stale roster rule, and allocate a roster. Then n times, allocate a plan, assign it to the roster, change it and release it. Collect. I released this from the package's own test/ folder, since an importer can't be released yet.
+- **Right answer:** under a second, as without the flag. README.md says that a collection takes time for each block of 64 slots and each watcher that names a dead object.
+- **What it did:** the times are below, and a second collection straight afterward took as long again.
+
+| n | `stet release` | `stet release --min` |
+|-|-|-|
+| 2 million | 0.04 s | 0.6 s |
+| 8 million | 0.17 s | 12 s |
+| 24 million | 0.47 s | 115 s |
+
+With `stet build --min`, test/airline.stet spends 2.6 s collecting, against 0.07 s, while its events take about as long as usual. The input of bug 2 above takes 10 s at 8 million.
+
+### For the owner to decide
+Each of these may be deliberate, but could hurt a user.
+1. **Freeing watchers can take gigabytes, and so can one ordinary event.** This is the rule and the roster of item 3 above, with 5,000 plans and 5,000 duties, in a monitor of 0.2 MB. Releasing every plan and collecting frees all 25 million watchers, which is the case that SPEC.md is about. That took 7 s and peaked at 2.2 GB. Changing one plan instead, or assigning one more, took 6 to 7 s and left the monitor at 2 GB. README.md says that such work is put off, but not that its memory is too.
+2. **A collection can free millions of watchers and no memory** (NOTES.md, on marks). Under the ticket's `unbriefed`, assign and brief every pair of 2,000 living objects. `collect` says that it freed 4 million watchers, but they leave 4 million marks, and the monitor only goes from 259 MB to 258 MB.
+3. **A collection's time for the heap is paid again for each rule, even one with no watchers.** Collecting half of 10 million objects took 1 ms with one idle two-role rule, 0.25 s with 1,000 that share no rows, and 2.4 s with 10,000. README.md doesn't mention this.
+
+### What I tried
+- I ran about 30,000 random histories (17 million calls) against a new model of my own, aimed at what README.md says is only tested. Everything agreed, and nothing panicked:
+  - the violations, and the counts of objects, watchers and **marks** after every call, with marks of one to eight objects
+  - the words and the reason of a million refused calls, some with several things wrong
+  - 50,000 lists of rules with slips in them, and the accounts of 56,000 reloads and previews
+  - 44,000 copies of monitors, each taken in mid-history and then free to go its own way.
+- I ran steady loads of 40 million events and 40,000 collections, with and without sends and reloads. Neither time nor memory crept up.
+- Without `--min`, collections scaled in proportion for six shapes of rule and six patterns of death, among up to 12 million objects. They also did inside tasks, under a CPU limit and in a Python library.
+- I tried rules with each number of states at which a state takes more bits, up to 65,537, and 8 million repeated links and holds.
+- An importing program read its rules from JSON, shared one monitor among eight tasks, and told two monitors apart in its own generated and simulated tests. The package's own `stet release` passes.
+- test/airline.stet is as fast and as small as it was before sending was added.
+- I didn't run a JavaScript or Wasm build, though both compile. So I don't know whether they have the quadratic collection.
