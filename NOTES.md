@@ -1,7 +1,7 @@
 # Notes
 
 ## Open questions
-1. **May a send read its objects' combinations once, for the sake of other rules?** If it starts a watcher in rows that other rules share, those rules list their own rows for its objects, or their events would pass over the new rows ever after. That reads an object's rows once for each such rule, which takes about 20 ms for a million. It's read as work that was put off, which rule 9 allows.
+None.
 
 ## Rules that must always hold
 1. Collecting never changes which violations I'm told about, or their order, wherever the reloads fall.
@@ -12,7 +12,7 @@
 6. A call that's refused changes nothing, and nor does a preview.
 7. A collection keeps a mark only if events that can still occur could restart its watcher and lead it to a violation.
 8. A monitor never takes another's object or event for one of its own.
-9. An event, observed or sent, is no slower for watchers that it doesn't affect and whose objects it doesn't name, or for combinations that only other rules watch. It may read again the watchers that it has already split, and may once do work that was put off.
+9. An event, observed or sent, is no slower for watchers that it doesn't affect and whose objects it doesn't name, or for combinations that only other rules watch. It may read again the watchers that it has already split, and may once do work that was put off. That includes a send's reading its objects' rows once for each rule that shares them.
 10. A reload never changes what a kept rule reports, and leaves objects, their numbers, holds and links alone.
 11. When it's observed, an event that was looked up earlier reaches exactly the rules that have its name now. Its name and number of objects last as long as the monitor.
 12. A reload spends no time on objects or on the kept rules' watchers, except to clear away what dropped rules leave.
@@ -20,6 +20,9 @@
 14. An event that's sent to one rule never changes what another rule reports.
 15. A rule reports the same whether its events were observed or sent to it, wherever the collections fall.
 16. A program that never sends pays nothing for sending, in time or in memory.
+17. A program that imports the package can be released, whichever of its calls it makes.
+18. In every kind of build, a collection's time grows only in proportion to what README.md lists.
+19. If all of a roster's plans have died, or all of its duties, and that frees every watcher of a plan with a duty there, the collection's time and memory follow the number of plans and duties, and not their product. That goes for any rule of that shape, where the work was still put off.
 
 ## Other rules
 - Unchanged reports come ahead of freeing memory. So a needed mark is kept, though one of two or more objects takes about as much memory as its watcher did.
