@@ -2,7 +2,7 @@
 import bytes
 import watchers { Monitor, Object, Rule }
 import ./letter_rules { allocate_many, rule_of }
-import ./timing { Timing, best_time, expect_reports, judge, repeating }
+import ./timing { Timing, best_time, expect_count, expect_reports, judge, repeating }
 
 // A plan has the role a, and a roster b.
 const assign = "ab1"
@@ -19,10 +19,6 @@ fn stale_roster() -> Rule {
 fn unbriefed() -> Rule {
   moves = [("new", assign, "assigned"), ("assigned", brief, "briefed")]
   rule_of("unbriefed", "ab", moves, ("assigned", fly))
-}
-
-fn expect_count(what: Str, found: Int, expected: Int) {
-  if found != expected { panic("there were {found} {what}, and not {expected}") }
 }
 
 fn size_of(monitor: Monitor) -> Int {

@@ -2,12 +2,10 @@
 // the machine doesn't matter.
 import watchers { Monitor, Object }
 
-// How many times longer than its yardstick a load may take.
-const leeway = 8
-
 pub const tries = 10
 
-pub data Timing { load: Text, time: Duration, yardstick: Duration }
+// The leeway is how many times longer than its yardstick the load may take.
+pub data Timing { load: Text, time: Duration, yardstick: Duration, leeway: Int = 8 }
 
 // A busy machine makes some tries slower, but seldom all of them.
 pub fn best_time<E>(work: fn() fails E) -> Duration fails E {
@@ -19,6 +17,10 @@ pub fn best_time<E>(work: fn() fails E) -> Duration fails E {
   }
 
   best
+}
+
+pub fn expect_count(what: Str, found: Int, expected: Int) {
+  if found != expected { panic("there were {found} {what}, and not {expected}") }
 }
 
 pub fn expect_reports(edit monitor: Monitor, event: Str, objects: [Object], expected: Str) {
@@ -38,7 +40,7 @@ pub fn repeating(edit monitor: Monitor, name: Str, objects: [Object]) -> Duratio
 
 // Logs the loads that were too slow, and returns the script's exit code.
 pub fn judge(timings: [Timing]) -> u8 {
-  too_slow = timings.filter(timing => timing.time > timing.yardstick * leeway)
+  too_slow = timings.filter(timing => timing.time > timing.yardstick * timing.leeway)
   for timing in too_slow {
     Log.line("{timing.load}: {timing.time}, against {timing.yardstick}")
   }
