@@ -10,11 +10,20 @@ pub inline fn block_of(slot: Slot) -> Size { Int(slot) / block_size }
 
 pub inline fn bit_of(slot: Slot) -> u64 { u64(1) << (slot % block_size) }
 
-// Returns the bits of the block's slots that are in the set.
-pub inline fn word_of(slots: BitSet, block: Size) -> u64 {
-  claim every at in 0..block_size { has_bit(result, at) == slots.has(block * block_size + at) }
+// Returns a word for each block, up to the last that has a slot in the set. Finding that one reads
+// all the empty blocks after it, so call this before a loop over the blocks, and never inside one.
+pub inline fn words_of(slots: BitSet) -> [u64] {
+  claim every slot: Int { has_slot(result, slot) == slots.has(slot) }
 
-  slots.key().get(block) else 0
+  slots.key()
+}
+
+pub inline fn word_of(words: [u64], block: Size) -> u64 {
+  claim every at in 0..block_size {
+    has_bit(result, at) == has_slot(words, block * block_size + at)
+  }
+
+  words.get(block) else 0
 }
 
 // Whether the slot's bit is set, given a word for each block.
@@ -83,7 +92,7 @@ pub fn list_of(set: BitSet) -> List<u32> {
   claim every number: u32 { result.has(number) == set.has(number) }
 
   var numbers = List<u32>()
-  for block, word in set.key() {
+  for block, word in words_of(set) {
     invariant every number: u32 {
       numbers.has(number) == (set.has(number) and block_of(number) < block)
     }
@@ -104,7 +113,7 @@ pub fn SparseSlots.new(take slots: BitSet) -> SparseSlots {
   claim identical(result.slots, slots)
 
   var blocks = List<u32>()
-  for block, word in slots.key() {
+  for block, word in words_of(slots) {
     invariant every slot: Slot {
       if slots.has(slot) and block_of(slot) < block { blocks.has(u32(block_of(slot))) }
     }

@@ -2,7 +2,7 @@
 part proofs/heap
 
 import bitset { BitSet }
-import ./blocks { bit_of, block_of, block_size, has_slot, word_of }
+import ./blocks { bit_of, block_of, block_size, has_slot, word_of, words_of }
 import ./links { Links }
 import ./tracing { Slot }
 
@@ -223,7 +223,8 @@ fn ObjectHeap.taken_in(self, block: Size) -> u64 {
       == (is_set(@blocks, block * block_size + at) or @named.has(block * block_size + at))
   }
 
-  @blocks[block].alive | word_of(@named, block)
+  // Slots are only ever added to this set, so it has no empty blocks at its end.
+  @blocks[block].alive | word_of(words_of(@named), block)
 }
 
 fn list_numbers(first: Size) -> Box<[Size; block_size]> {
@@ -366,6 +367,7 @@ pub fn ObjectHeap.sweep(edit self) -> BitSet {
   }
 
   reached = @links.trace(@held, @blocks.size)
+  (reached_words, named_words) = (words_of(reached), words_of(@named))
   var dead = List.filled(@blocks.size, u64(0)), died_count = 0
   for at in 0..@blocks.size {
     invariant every slot: Slot {
@@ -382,13 +384,16 @@ pub fn ObjectHeap.sweep(edit self) -> BitSet {
     invariant @alive_count - died_count == @blocks.sum(block => block.alive.count_ones())
 
     edit block = @blocks[at]
-    died = block.alive & ~word_of(reached, at)
+    died = block.alive & ~word_of(reached_words, at)
     block.alive ^= died
     died_count += died.count_ones()
-    dead[at] = died | word_of(@named, at)
+    dead[at] = died | word_of(named_words, at)
   }
 
   @alive_count -= died_count
+
+  // Every rule reads this set, and would otherwise pass over the empty blocks at its end.
+  dead.truncate((dead.find_last_where(word => word != 0) else -1) + 1)
   BitSet.of_words(dead)
 }
 

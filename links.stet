@@ -3,7 +3,7 @@
 part proofs/links
 
 import bitset { BitSet }
-import ./blocks { SlotsIn, bit_of, block_of, block_size, has_slot, rank_in, word_of }
+import ./blocks { SlotsIn, bit_of, block_of, block_size, has_slot, rank_in, word_of, words_of }
 import ./tracing { Link, Slot }
 
 data Bundle { from: Slot, block: u32 }
@@ -161,7 +161,8 @@ fn Links.search(self, held: BitSet, block_count: Size, edit dropped: List<Bundle
 
   sources = Sources.new(@targets, block_count)
   is_reached = @trace_sources(sources, held)
-  var words = List.filled_by(block_count, block => word_of(held, block))
+  held_words = words_of(held)
+  var words = List.filled_by(block_count, block => word_of(held_words, block))
   for bundle, word in @targets {
     invariant every slot: Slot {
       if has_slot(words, slot) { @can_reach(held, slot) }
@@ -316,6 +317,7 @@ fn Sources.flags_of(self, slots: BitSet) -> List<Bool> {
   }
 
   proof positions_differ(self)
+  slot_words = words_of(slots)
   var flags = List.filled(@count, false)
   for block, word in @words {
     invariant every slot: Slot {
@@ -324,7 +326,7 @@ fn Sources.flags_of(self, slots: BitSet) -> List<Bool> {
       }
     }
 
-    for found in (SlotsIn { block, word: word & word_of(slots, block) }) {
+    for found in (SlotsIn { block, word: word & word_of(slot_words, block) }) {
       invariant every slot: Slot {
         if _rest.has(slot) { @has(slot) and slots.has(slot) }
       }

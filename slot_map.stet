@@ -1,6 +1,6 @@
 // A map from slots that needs no hashing, and takes little room for the slots that it lacks.
 import ./blocks {
-  SlotsIn, SparseSlots, add_slots, bit_of, block_of, block_size, rank, rank_in, word_of,
+  SlotsIn, SparseSlots, add_slots, bit_of, block_of, block_size, rank, rank_in, word_of, words_of,
 }
 import ./tracing { Slot }
 
@@ -108,6 +108,7 @@ pub fn SlotMap.keys_among(self, slots: SparseSlots) -> List<Slot> {
     result.has(slot) == (@lookup(slot) is not none and slots.has(slot))
   }
 
+  wanted = words_of(slots.slots)
   var keys = List<Slot>()
   for at, block in slots.blocks {
     invariant every slot: Slot {
@@ -118,7 +119,7 @@ pub fn SlotMap.keys_among(self, slots: SparseSlots) -> List<Slot> {
     }
 
     word = @words.get(block) else continue
-    add_slots(edit keys, block, word & word_of(slots.slots, block))
+    add_slots(edit keys, block, word & word_of(wanted, block))
   }
 
   keys
@@ -129,13 +130,14 @@ pub fn SlotMap.remove_all(edit self, slots: SparseSlots) {
     identical(@lookup(slot), if slots.has(slot) { none } else { (old self).lookup(slot) })
   }
 
+  unwanted = words_of(slots.slots)
   for at, block in slots.blocks {
     invariant every slot: Slot {
       is_removed = slots.has(slot) and slots.blocks[..at].has(u32(block_of(slot)))
       identical(@lookup(slot), if is_removed { none } else { (old self).lookup(slot) })
     }
 
-    if block < @words.size { @remove_from(block, word_of(slots.slots, block)) }
+    if block < @words.size { @remove_from(block, word_of(unwanted, block)) }
   }
 }
 
