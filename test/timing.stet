@@ -1,6 +1,6 @@
 // How the scripts compare times. Each is compared with another from the same run, so the speed of
 // the machine doesn't matter.
-import watchers { Monitor, Object }
+import watchers { Freed, Monitor, Object }
 
 pub const tries = 10
 
@@ -17,6 +17,19 @@ pub fn best_time<E>(work: fn() fails E) -> Duration fails E {
   }
 
   best
+}
+
+// Returns the best time for collecting a copy of the monitor, and then collects the monitor itself.
+pub fn time_collection(edit monitor: Monitor) -> (Duration, Freed) {
+  var best = 24h
+  for _ in 0..3 {
+    var twin = copy monitor
+    start = Clock.monotonic()
+    _ = twin.collect()
+    best = min(best, Clock.monotonic() - start)
+  }
+
+  (best, monitor.collect())
 }
 
 pub fn expect_count(what: Str, found: Int, expected: Int) {

@@ -1,21 +1,8 @@
 // Checks that a collection's time grows in proportion to the heap. ../builds.sh runs this.
 import random { Rng }
-import watchers { Freed, Monitor, Object }
+import watchers { Monitor, Object }
 import ../letter_rules { allocate_many, rule_of }
-import ../timing { Timing, expect_count, judge }
-
-// Returns the best time for collecting a copy of the monitor, and then collects the monitor itself.
-fn time_collection(edit monitor: Monitor) -> (Duration, Freed) {
-  var best = 24h
-  for _ in 0..2 {
-    var twin = copy monitor
-    start = Clock.monotonic()
-    _ = twin.collect()
-    best = min(best, Clock.monotonic() - start)
-  }
-
-  (best, monitor.collect())
-}
+import ../timing { Timing, expect_count, judge, time_collection }
 
 fn time_linked_objects() -> Timing {
   var monitor = Monitor.new([])

@@ -1,0 +1,34 @@
+// All of a roster's plans die, or all of its duties.
+import watchers { EventRoles, Forbidden, Freed, Rule }
+import ../samples { stale_duty }
+import ./reloads { Program }
+
+// Roster #0 has plans #1 and #2, and duties #3 and #4.
+fn small_family(rule: Rule) -> Program {
+  var program = Program.new([rule], 5)
+  for plan in [1, 2] { program.tell_allowed("assign", [plan, 0]) }
+  for duty in [3, 4] { program.tell_allowed("issue", [0, duty]) }
+  program
+}
+
+fn Program.lose(edit self, numbers: [Int]) -> Freed {
+  for number in numbers { @monitor.release(@objects[number]) }
+  @monitor.collect()
+}
+
+test "a changed plan's watchers outlive all of the plans" {
+  var program = small_family(stale_duty())
+  program.tell_allowed("change", [1])
+  expect program.lose([1, 2]) == Freed { objects: 2, watchers: 4 }
+  expect program.monitor.watcher_count() == 2
+  expect program.tell("sign in", [3]) == ["stale duty: [#1, #0, #3]"]
+}
+
+test "watchers that need no event on a duty outlive all of the duties" {
+  var rule = Rule { ..stale_duty(), forbidden: [Forbidden { state: "stale", on: "use" }] }
+  rule.events.push(EventRoles { name: "use", roles: ["roster"] })
+  var program = small_family(rule)
+  expect program.lose([3, 4]) == Freed { objects: 2, watchers: 0 }
+  program.tell_allowed("change", [2])
+  expect program.tell("use", [0]) == ["stale duty: [#2, #0, #3]", "stale duty: [#2, #0, #4]"]
+}
