@@ -43,6 +43,17 @@ pub fn stale_duty() -> Rule {
   }
 }
 
+// A duty is also stale if it's issued after its roster has closed, and the roster is closed again.
+// That needs no event on the plan, so the watchers of a dead plan's duties leave marks.
+pub fn late_duty() -> Rule {
+  var rule = Rule { ..stale_duty(), name: "late duty" }
+  rule.events.push(EventRoles { name: "close", roles: ["roster"] })
+  rule.moves.push(Move { from: "assigned", on: "close", to: "closed" })
+  rule.moves.push(Move { from: "closed", on: "issue", to: "late" })
+  rule.moves.push(Move { from: "late", on: "close", to: "stale" })
+  rule
+}
+
 // A plane doesn't fly until it's certified, and is then fine for good.
 pub fn uncertified_plane() -> Rule {
   Rule {

@@ -1,6 +1,6 @@
 // All of a roster's plans die, or all of its duties.
 import watchers { EventRoles, Forbidden, Freed, Rule }
-import ../samples { stale_duty }
+import ../samples { late_duty, stale_duty }
 import ./reloads { Program }
 
 // Roster #0 has plans #1 and #2, and duties #3 and #4.
@@ -31,4 +31,23 @@ test "watchers that need no event on a duty outlive all of the duties" {
   expect program.lose([3, 4]) == Freed { objects: 2, watchers: 0 }
   program.tell_allowed("change", [2])
   expect program.tell("use", [0]) == ["stale duty: [#2, #0, #3]", "stale duty: [#2, #0, #4]"]
+}
+
+test "a dead plan's duties leave marks if its roster could start them again" {
+  var program = small_family(late_duty())
+  expect program.lose([1, 2]) == Freed { objects: 2, watchers: 4 }
+  expect program.monitor.mark_count() == 4
+
+  // The new duty takes the dead one's slot, but not its marks.
+  expect program.lose([4]) == Freed { objects: 1, watchers: 0 }
+  expect program.monitor.mark_count() == 2
+  program.objects.push(program.monitor.allocate())
+  program.tell_allowed("close", [0])
+  for duty in [3, 5] { program.tell_allowed("issue", [0, duty]) }
+  program.tell_allowed("close", [0])
+  program.tell_allowed("sign in", [3])
+  expect program.tell("sign in", [5]) == ["late duty: [#1, #0, #5]", "late duty: [#2, #0, #5]"]
+
+  _ = program.lose([0])
+  expect program.monitor.mark_count() == 0
 }

@@ -5,7 +5,7 @@ import watchers {
   Event, EventRoles, Forbidden, InvalidRule, Misuse, Monitor, Move, Object, Rule, Violation,
   WrongObjectCount,
 }
-import ../samples { stale_duty, stale_roster, unbriefed, uncertified_plane }
+import ../samples { late_duty, stale_duty, stale_roster, unbriefed, uncertified_plane }
 import ./large_model { LargeModel }
 import ./plain { PlainMonitor }
 import ./random_rules { keep_if_valid, random_list, random_relay, random_rule, with_surprises }
@@ -295,6 +295,47 @@ test "the model is still there when those histories get deep and large" {
   expect reaches.count(reach => reach.violation_depth == 8) >= 10
   expect reaches.count(reach => reach.mark_depth == 8) >= 10
   expect reaches.count(reach => reach.violation_slot >= 64) >= 10
+}
+
+// Gives a roster some new plans and duties, and then lets all of one kind die, or most of them.
+fn Pair.raise_and_lose_a_family(edit self, edit rng: Rng) {
+  roster = if rng.below(2) == 0 { @allocate() } else { @pick(edit rng) }
+  plans = List.filled_by(rng.below(4), _ => @allocate())
+  for plan in plans { @observe("assign", [plan, roster]) }
+  for _ in 0..rng.below(3) { @lead_a_watcher(edit rng) }
+  duties = List.filled_by(1 + rng.below(3), _ => @allocate())
+  for duty in duties { @observe("issue", [roster, duty]) }
+  for kind in [plans, duties, [roster]] {
+    if rng.below(2) == 0 { continue }
+    for number in kind.filter(_ => rng.below(8) > 0) { @release(number) }
+  }
+
+  @collect()
+
+  // A mark only shows when an event tries to start its watcher again.
+  if rng.below(2) == 0 or not @plain.alive.has(roster) { return }
+  @observe("close", [roster])
+  survivors = duties.filter(number => @plain.alive.has(number))
+  for duty in survivors { @observe("issue", [roster, duty]) }
+  @observe("close", [roster])
+  for duty in survivors { @observe("sign in", [duty]) }
+}
+
+test "families that lose their plans or their duties get the same answers" (seed: u32) {
+  var rng = random.new(seed), rules: List<Rule> = [stale_duty(), late_duty(), stale_roster()]
+  for edit rule in rules[..2] {
+    if rng.below(3) == 0 { rule.roles.swap(0, 1) }
+    if rng.below(2) == 0 { rule = varied(rule, edit rng) }
+  }
+
+  var pair = Pair.new(rules)
+  for _ in 0..30 {
+    pair.raise_and_lose_a_family(edit rng)
+    for _ in 0..rng.below(6) { pair.take_random_step(edit rng) }
+  }
+
+  pair.release_some(edit rng, 1)
+  pair.collect()
 }
 
 fn Pair.pick_event(self, edit rng: Rng) -> Event {
