@@ -3,7 +3,8 @@
 // Issuing a duty to a roster splits a watcher off from each of the roster's own, and usually
 // nothing happens to those before they're freed. So only the duty is noted, under the roster. While
 // the parents stay as they are, that gives each child's objects and state. The rows are written
-// when an event or a death might tell the children apart, or change their parents.
+// when an event or a death might tell the children apart, or change their parents. A collection
+// that frees all of the children never writes them.
 import bitset { BitSet }
 import ./blocks { SparseSlots }
 import ./slot_map { SlotMap }
@@ -116,6 +117,15 @@ pub inline fn Deferred.note_written(edit self, newcomer: Slot) {
   @written.add(newcomer)
 }
 
+pub fn Deferred.note_all_written(edit self, newcomers: [Slot]) {
+  claim @has_children_of(old self)
+  claim every slot: Slot {
+    @written.has(slot) == ((old @written).has(slot) or newcomers.has(slot))
+  }
+
+  for newcomer in newcomers { @written.add(newcomer) }
+}
+
 pub inline fn Deferred.start_family(edit self, hub: Slot, newcomer: Slot, parent_count: u32) {
   proved require every other: Slot { not @has_child(other, newcomer) }
   claim @is_after_joining(old self, hub, newcomer)
@@ -166,19 +176,23 @@ fn end_run(edit earlier: Map<Slot, List<Slot>>, hub: Slot, first: Slot, last: Sl
   add_run(edit earlier.get_or_insert(hub, []), first, last)
 }
 
-// Returns the family's newcomers. The caller has to write their rows.
+pub fn Deferred.newcomers_of(self, hub: Slot) -> List<Slot> {
+  claim every slot: Slot { result.has(slot) == @has_child(hub, slot) }
+
+  var newcomers = List<Slot>()
+  @list_into(hub, edit newcomers)
+  newcomers
+}
+
+// Returns the family's newcomers.
 pub fn Deferred.remove_family(edit self, hub: Slot) -> List<Slot> {
   claim every slot: Slot { result.has(slot) == (old self).has_child(hub, slot) }
-  claim every slot: Slot {
-    @written.has(slot) == ((old @written).has(slot) or result.has(slot))
-  }
-
+  claim identical(@written, old @written)
   claim every other: Slot, slot: Slot {
     @has_child(other, slot) == (other != hub and (old self).has_child(other, slot))
   }
 
-  var newcomers = List<Slot>()
-  @list_into(hub, edit newcomers)
+  newcomers = @newcomers_of(hub)
   _ = @earlier.swap_remove(hub)
   family = @families.remove(hub)
   @size -= newcomers.size * family.parent_count
@@ -188,7 +202,6 @@ pub fn Deferred.remove_family(edit self, hub: Slot) -> List<Slot> {
     }
 
     @waiting.remove(newcomer)
-    @written.add(newcomer)
   }
 
   newcomers

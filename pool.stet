@@ -16,7 +16,7 @@ import ./blocks { SparseSlots }
 import ./chains { Key, Row, agree, matches, roles_in }
 import ./combinations { Combinations, have_grown, have_same_rows }
 import ./deferred { Deferred }
-import ./futures { Futures, can_restart, can_violate }
+import ./futures { Futures, can_restart, can_violate, deaths_add_no_routes }
 import ./level { Level }
 import ./lineage { Run, Status, before_depth, nearest, outlook_of, own_step, run_of }
 import ./program { Action, Deferral, Gate, Program, Shortcut, Visit }

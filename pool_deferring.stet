@@ -169,6 +169,7 @@ fn Pool.write_rows(edit self, edit tables: [Combinations], deferral: Deferral, h
   var parents = List<Row>()
   @parent_level().find_with(tables[table], deferral.hub_role, hub, edit parents)
   newcomers = @deferred.remove_family(hub)
+  @deferred.note_all_written(newcomers)
   spec emptied = self
   for at, row in parents {
     invariant @is_after_writing_some(emptied, tables, old tables, key => {
@@ -251,8 +252,8 @@ fn Pool.write_children(
   }
 }
 
-// Frees each family that has a dead hub and no future, and writes the rows of the others that name
-// a dead object. The suspects are the parents' level's, and it hasn't been swept yet.
+// Ends each family that names a dead object. The suspects are the parents' level's, and it hasn't
+// been swept yet.
 fn Pool.sweep_deferred(
   edit self,
   edit tables: [Combinations],
@@ -269,49 +270,49 @@ fn Pool.sweep_deferred(
   claim @has_grown_at_last(old self, tables, old tables) and @keeps_children_apart()
   claim @keeps_outlooks(old self, dead) and @has_living_children(dead)
 
-  @write_survivors(edit tables, futures, deferral, suspects, proof_only(dead))
-  spec written = self
+  @end_suspects_families(edit tables, futures, deferral, suspects, dead_slots)
+  spec settled = self
   @deferred.free_families(dead_slots)
   spec freed = self
-  proof freeing_families_keeps_outlooks(written, freed, deferral, dead)
+  proof freeing_families_keeps_outlooks(settled, freed, deferral, dead)
   hubs = @deferred.hubs_with(dead_slots)
   spec grown = tables
   for at, hub in hubs {
-    invariant @is_after_writing(freed, tables, grown)
+    invariant @is_after_ending(freed, tables, grown, dead)
     invariant every done in hubs[..at], slot: Slot { not @deferred.has_child(done, slot) }
 
-    @write_family(edit tables, deferral, hub)
+    @end_family(edit tables, futures, deferral, hub, dead_slots)
   }
 
-  proof same_statuses_same_outlooks(old self, written, dead)
-  proof same_statuses_same_outlooks(freed, self, dead)
   prove every key: Key {
     @child_state(key) is none
-      or @child_state(key) == written.child_state(key) and not dead.has(key[deferral.hub_role])
+      or @child_state(key) == settled.child_state(key) and not dead.has(key[deferral.hub_role])
   }
 }
 
-// Writes the rows of each suspect's family, unless its children can be freed.
-fn Pool.write_survivors(
+// Ends each suspect's family, unless it has a dead hub and no future, nor have its parents. That's
+// the usual case, and it's quicker to free those families all at once.
+fn Pool.end_suspects_families(
   edit self,
   edit tables: [Combinations],
   futures: Futures,
   deferral: Deferral,
   suspects: [Suspect],
-  dead: ProofOnly<BitSet>,
+  dead_slots: SparseSlots,
 ) {
+  spec dead = dead_slots.slots
   spec start = (old tables)[(old self).table_at(deferral.parent_depth)]
   proved require @is_ready(tables)
     and @program.deferral == deferral
     and futures.machine == @machine()
   proved require are_suspects(suspects, start, dead)
-  claim @is_after_writing(old self, tables, old tables)
+  claim @is_after_ending(old self, tables, old tables, dead)
   claim every key: Key { @is_settled(deferral, key, dead) }
 
   table = @parent_level().table
   proof level.states_are_in_rows(@parent_level(), start)
   for at, suspect in suspects {
-    invariant @is_after_writing(old self, tables, old tables)
+    invariant @is_after_ending(old self, tables, old tables, dead)
     invariant every done in suspects[..at], key: Key {
       if start.is_row_of(done.row, key) and @is_in_family(key) {
         (old self).can_free_child(deferral, key, dead)
@@ -328,7 +329,8 @@ fn Pool.write_survivors(
       and not futures.has_future(state, suspect.dead)
       and not futures.has_future(deferral.trigger.steps[state].next, suspect.dead)
     if not can_free {
-      @write_family(edit tables, deferral, tables[table].slot(suspect.row, deferral.hub_role))
+      hub = tables[table].slot(suspect.row, deferral.hub_role)
+      @end_family(edit tables, futures, deferral, hub, dead_slots)
     }
   }
 
@@ -338,4 +340,74 @@ fn Pool.write_survivors(
     prove start.names_any(row, dead)
       or every role in 0..deferral.parent_depth { not dead.has(key[role]) }
   }
+}
+
+// Frees the hub's family if none of its watchers has a future, and otherwise writes their rows.
+fn Pool.end_family(
+  edit self,
+  edit tables: [Combinations],
+  futures: Futures,
+  deferral: Deferral,
+  hub: Slot,
+  dead_slots: SparseSlots,
+) {
+  spec dead = dead_slots.slots
+  proved require @is_ready(tables)
+    and @program.deferral == deferral
+    and futures.machine == @machine()
+  claim @is_after_ending(old self, tables, old tables, dead)
+  claim every slot: Slot { not @deferred.has_child(hub, slot) }
+
+  if not @deferred.has_family(hub) { return }
+  if @can_free_family(tables[@parent_level().table], futures, deferral, hub, dead_slots) {
+    _ = @deferred.remove_family(hub)
+    proof freeing_family_keeps_outlooks(old self, self, deferral, hub, dead)
+  } else {
+    @write_rows(edit tables, deferral, hub)
+    proof same_statuses_same_outlooks(old self, self, dead)
+  }
+}
+
+// A parent's children differ only in their newcomers, so one look in the table settles them all.
+fn Pool.can_free_family(
+  self,
+  table: Combinations,
+  futures: Futures,
+  deferral: Deferral,
+  hub: Slot,
+  dead_slots: SparseSlots,
+) -> Bool {
+  spec dead = dead_slots.slots
+  proved require @level_fits(deferral.parent_depth, table)
+    and @program.deferral == deferral
+    and futures.machine == @machine()
+  claim every key: Key {
+    if result and key[deferral.hub_role] == hub { @is_child_gone(key, dead) }
+  }
+
+  proof level.states_are_in_rows(@parent_level(), table)
+  last_role = deferral.parent_depth
+  has_survivors = @deferred.newcomers_of(hub).any(newcomer => not dead_slots.has(newcomer))
+  var parents = List<Row>()
+  @parent_level().find_with(table, deferral.hub_role, hub, edit parents)
+  for at, row in parents {
+    invariant every key: Key {
+      if table.has_among(parents[..at], key) { @is_child_gone(key, dead) }
+    }
+
+    state = @parent_level().state(row) else continue
+    child = @state_of_children(deferral, row) else continue
+    roles = table.roles_among(row, dead_slots)
+    child_roles = if has_survivors { roles } else { program.with_role(roles, last_role) }
+    if futures.has_future(child, child_roles) { return false }
+    if has_survivors and futures.has_restart(state, roles, last_role + 1) { return false }
+    prove every key: Key {
+      if table.is_row_of(row, key) { @is_child_gone(key, dead) }
+    } by {
+      deaths_add_no_routes(@machine(), child, child_roles, roles_in(key, last_role + 1, dead))
+      marks_go_by_parent(self, key, state, dead)
+    }
+  }
+
+  true
 }

@@ -340,7 +340,7 @@ fn alerted_roles(actions: [Action], depth: Depth, state: State) -> RoleSet {
   roles
 }
 
-fn with_role(roles: RoleSet, added: Size) -> RoleSet {
+pub fn with_role(roles: RoleSet, added: Size) -> RoleSet {
   claim every role in 0..max_roles {
     has_bit(result, role) == (has_bit(roles, role) or role == added)
   }

@@ -57,6 +57,22 @@ spec fn Pool.is_after_writing(
     }
 }
 
+// Whether some families have been freed or written, which changes no outlook.
+spec fn Pool.is_after_ending(
+  self,
+  before: Pool,
+  tables: [Combinations],
+  old_tables: [Combinations],
+  dead: BitSet,
+) -> Bool {
+  @has_grown_at_last(before, tables, old_tables)
+    and @keeps_children_apart()
+    and @keeps_outlooks(before, dead)
+    and every hub: Slot, slot: Slot {
+      if @deferred.has_child(hub, slot) { before.deferred.has_child(hub, slot) }
+    }
+}
+
 // Whether the hub's watchers that the deferred event affects have a child for the newcomer.
 spec fn Pool.is_after_joining(
   self,
@@ -183,4 +199,52 @@ proof fn freeing_families_keeps_outlooks(
   }
 
   sweeping_keeps_outlooks(before, after, last, dead)
+}
+
+// Whether a sweep would leave nothing of the combination's deferred watcher, if it has one.
+spec fn Pool.is_child_gone(self, key: Key, dead: BitSet) -> Bool {
+  child = @child_state(key) else return true
+  @swept(:watcher(child), @program.role_count, key, dead) is :absent
+}
+
+// A child calls for a mark if its newcomer lives, and its parent could start it again.
+proof fn marks_go_by_parent(pool: Pool, key: Key, parent: State, dead: BitSet) {
+  last = pool.program.role_count
+
+  require last > 0, pool.written(last - 1, key) == :watcher(parent)
+
+  claim pool.calls_for_mark(last, key, dead)
+    == (not dead.has(key[last - 1])
+      and can_restart(pool.machine(), parent, roles_in(key, last - 1, dead), last))
+
+  prove pool.nearest_written(last - 1, key) == last - 1
+  unfold pool.calls_for_mark(last, key, dead)
+}
+
+proof fn freeing_family_keeps_outlooks(
+  before: Pool,
+  after: Pool,
+  deferral: Deferral,
+  hub: Slot,
+  dead: BitSet,
+) {
+  require before.program.deferral == deferral, before.keeps_children_apart()
+  require after.is_shaped_like(before), after.has_ancestors_of(before, max_roles + 1)
+  require every other: Slot, slot: Slot {
+    after.deferred.has_child(other, slot)
+      == (before.deferred.has_child(other, slot) and other != hub)
+  }
+
+  require every key: Key {
+    key[deferral.hub_role] != hub or before.is_child_gone(key, dead)
+  }
+
+  claim after.keeps_outlooks(before, dead) and after.keeps_children_apart()
+
+  prove every key: Key {
+    after.child_state(key)
+      == if key[deferral.hub_role] == hub { none } else { before.child_state(key) }
+  }
+
+  sweeping_keeps_outlooks(before, after, before.program.role_count, dead)
 }
