@@ -1,7 +1,7 @@
 // Chains of rows, which are linked both ways, and what it takes for one to miss no row.
 import bitset { BitSet }
 import ./futures
-import ./rules { RoleSet, max_roles }
+import ./rules { Depth, RoleSet, max_roles }
 import ./tracing { Slot }
 
 // The slot of each role's object. Only the roles that a call is about are read.
@@ -69,6 +69,19 @@ pub spec fn roles_in(key: Key, depth: Int, slots: BitSet) -> RoleSet {
   } else {
     earlier
   }
+}
+
+pub fn roles_among(key: Key, depth: Depth, slots: BitSet) -> RoleSet {
+  claim result == roles_in(key, depth, slots)
+
+  var roles: RoleSet = 0
+  for role in 0..depth {
+    invariant roles == roles_in(key, role, slots)
+
+    if slots.has(key[role]) { roles |= u8(1 << role) }
+  }
+
+  roles
 }
 
 pub proof fn same_slots_same_roles(a: Key, first: Int, b: Key, second: Int, slots: BitSet) {

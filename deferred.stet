@@ -18,7 +18,7 @@ pub type Deferred {
   earlier: Map<Slot, List<Slot>> = Map(),
   // The number of watchers.
   pub readonly size: Size = 0,
-  // The newcomers that are in a family, and those that have been given a row.
+  // The newcomers that are in a family, and those that have been given a row or a mark.
   waiting: BitSet = BitSet.new(),
   pub readonly written: BitSet = BitSet.new(),
   // Whether a family has been started since a sweep last left none.

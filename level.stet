@@ -7,6 +7,7 @@ import ./alerts { Alerts }
 import ./blocks { SparseSlots }
 import ./chains { Key, Row, agree, is_distinct, prefix }
 import ./combinations { Combinations }
+import ./family_marks { FamilyMarks, is_pair_of }
 import ./lineage { Status }
 import ./own_rows { OwnRows }
 import ./program { Entry, Visit, roll_for }
@@ -32,11 +33,15 @@ pub type Level {
   pub readonly finished: BitSet = BitSet.new(),
   // Combinations whose watchers have been freed, and which mustn't split off a second time.
   pub readonly marks: Combinations,
+  // More of those, whose watchers never had rows.
+  pub readonly family_marks: FamilyMarks,
   // Each watcher's state by its objects. `fits` ties this to the states and the table.
   watchers: ProofOnly<SpecMap<Key, State>> = proof_only(SpecMap<Key, State>()),
 }
-  claim @alerts.size == @depth and @marks.width() == @depth
-  claim every key: Key { not (@watchers.has(prefix(key, @depth)) and @marks.has(key)) }
+  claim @alerts.size == @depth
+    and @marks.width() == @depth
+    and @family_marks.parent_depth == @depth - 1
+  claim every key: Key { not (@watchers.has(prefix(key, @depth)) and @has_mark(key)) }
   claim every row: Row {
     if @states.of(row) is some(state) {
       state < @on_entry.size and if @on_entry[state].is_finished { @finished.has(row) }
@@ -50,7 +55,7 @@ pub spec fn Level.status(self, key: Key) -> Status {
   opaque
 
   if @watchers.get(prefix(key, @depth)) is some(state) { return :watcher(state) }
-  if @marks.has(key) { :mark } else { :absent }
+  if @has_mark(key) { :mark } else { :absent }
 }
 
 // Whether the table has a row for each watcher, and the rows' states and lists are the watchers'.
@@ -83,6 +88,7 @@ pub fn Level.new(depth: Depth, table: Size, take on_entry: List<Entry>) -> Level
     on_entry,
     alerts,
     marks: Combinations.new(depth),
+    family_marks: FamilyMarks.new(depth - 1),
   }
 }
 
@@ -106,6 +112,7 @@ pub inline fn Level.is_marked(edit self, key: Key) -> Bool {
   claim result == (@status(key) is :mark) and @is_same_as(old self)
 
   @marks.size() > 0 and @marks.find(key) is not none
+    or not @family_marks.is_empty() and @family_marks.is_marked(key)
 }
 
 pub inline fn Level.has_no_marks(self) -> Bool {
@@ -113,8 +120,10 @@ pub inline fn Level.has_no_marks(self) -> Bool {
     every key: Key { @status(key) is not :mark }
   }
 
-  @marks.size() == 0
+  @marks.size() == 0 and @family_marks.is_empty()
 }
+
+pub fn Level.mark_count(self) -> Size { @marks.size() + @family_marks.size }
 
 pub inline fn Level.is_on_alert(self, role: Size, slot: Slot) -> Bool {
   claim result or every table: Combinations, key: Key {
@@ -296,7 +305,7 @@ pub inline fn Level.set_state(edit self, table: Combinations, row: Row, state: S
 inline fn Level.record(edit self, table: Combinations, row: Row, state: State) {
   proved require table.width() == @depth and table.key_of(row) is not none and @has_its_lists(table)
   claim @has_its_lists(table) and @has_statuses_of(old self) and identical(@marks, old @marks)
-  claim identical(@watchers, old @watchers)
+  claim identical(@watchers, old @watchers) and identical(@family_marks, old @family_marks)
   claim every other: Row {
     @state_of(other) == if other == row { state } else { (old self).state_of(other) }
   }
@@ -371,19 +380,52 @@ fn drop_freed(
   }
 }
 
-// The rows are those of `marks`.
-pub fn Level.drop_marks(edit self, rows: [Row]) {
+// Marks each of the parents with each of the newcomers.
+pub fn Level.mark_family(edit self, parents: [Key], newcomers: [Slot]) {
+  proved require every key: Key {
+    if is_pair_of(key, parents, newcomers, @depth - 1) { @status(key) is :absent }
+  }
+
+  claim every table: Combinations {
+    if (old self).fits(table) { @fits(table) }
+  }
+
+  claim every key: Key {
+    @status(key)
+      == if is_pair_of(key, parents, newcomers, @depth - 1) {
+        :mark
+      } else {
+        (old self).status(key)
+      }
+  }
+
+  @family_marks.add(parents, newcomers)
+}
+
+// The rows are those of `marks`. A family's marks go unless they have one of the kept parents, and
+// a living newcomer.
+pub fn Level.drop_marks(edit self, rows: [Row], kept_parents: Set<Key>, dead: SparseSlots) {
   claim identical(@finished, old @finished)
   claim every table: Combinations {
     if (old self).fits(table) { @fits(table) }
   }
 
   claim every key: Key {
-    @status(key) == if (old @marks).has_among(rows, key) { :absent } else { (old self).status(key) }
+    is_kept = (old @marks).has(key) and not (old @marks).has_among(rows, key)
+      or (old @family_marks).has(key)
+        and kept_parents.has(prefix(key, @depth - 1))
+        and not dead.has(key[@depth - 1])
+    @status(key)
+      == if (old self).status(key) is :mark and not is_kept {
+        :absent
+      } else {
+        (old self).status(key)
+      }
   }
 
   @marks.remove_all(rows, SparseSlots.new(BitSet.new()))
   if @marks.would_be_sparse(0) { @marks.close_gaps() }
+  @family_marks.retain(kept_parents, dead)
 }
 
 // Follows a table that has been compacted.
@@ -408,6 +450,7 @@ pub fn Level.renumber(
   for row, old_row in old_rows {
     invariant @is_shaped_like(old self) and @has_its_lists(table)
     invariant identical(@watchers, old @watchers) and identical(@marks, old @marks)
+    invariant identical(@family_marks, old @family_marks)
     invariant every other: Row {
       @state_of(other) == if other < row { states.of(old_rows[other]) } else { none }
     }

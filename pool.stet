@@ -13,9 +13,10 @@ part proofs/pool_deferring, proofs/pool_shortcuts, proofs/pool_sweeping
 
 import bitset { BitSet }
 import ./blocks { SparseSlots }
-import ./chains { Key, Row, agree, matches, roles_in }
+import ./chains { Key, Row, agree, matches, prefix, roles_in }
 import ./combinations { Combinations, have_grown, have_same_rows }
 import ./deferred { Deferred }
+import ./family_marks { is_pair_of }
 import ./futures { Futures, can_restart, can_violate, deaths_add_no_routes }
 import ./level { Level }
 import ./lineage { Run, Status, before_depth, nearest, outlook_of, own_step, run_of }
@@ -171,7 +172,7 @@ pub fn Pool.watcher_count(self) -> Size {
 }
 
 pub fn Pool.mark_count(self) -> Size {
-  @singles.mark_count + @levels.sum(level => level.marks.size())
+  @singles.mark_count + @levels.sum(level => level.mark_count())
 }
 
 // Replaces the list with the reports. The two trade their memory, so that neither has to allocate.

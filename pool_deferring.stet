@@ -359,55 +359,96 @@ fn Pool.end_family(
   claim every slot: Slot { not @deferred.has_child(hub, slot) }
 
   if not @deferred.has_family(hub) { return }
-  if @can_free_family(tables[@parent_level().table], futures, deferral, hub, dead_slots) {
-    _ = @deferred.remove_family(hub)
-    proof freeing_family_keeps_outlooks(old self, self, deferral, hub, dead)
+  survivors = @deferred.newcomers_of(hub).filter(newcomer => not dead_slots.has(newcomer))
+  table = @parent_level().table
+  if @parents_to_mark(tables[table], futures, deferral, hub, survivors, dead_slots)
+      is some(parents) {
+    @free_family(edit tables, deferral, hub, parents, survivors, proof_only(dead))
   } else {
     @write_rows(edit tables, deferral, hub)
     proof same_statuses_same_outlooks(old self, self, dead)
   }
 }
 
-// A parent's children differ only in their newcomers, so one look in the table settles them all.
-fn Pool.can_free_family(
+// Returns none if one of the family's watchers has a future. Otherwise it lists the parents that
+// could start a child again for one of the survivors, which are the newcomers that live. A parent's
+// children differ only in their newcomers, so one look in each table settles them all.
+fn Pool.parents_to_mark(
   self,
   table: Combinations,
   futures: Futures,
   deferral: Deferral,
   hub: Slot,
+  survivors: [Slot],
   dead_slots: SparseSlots,
-) -> Bool {
+) -> List<Key>? {
   spec dead = dead_slots.slots
   proved require @level_fits(deferral.parent_depth, table)
     and @program.deferral == deferral
     and futures.machine == @machine()
-  claim every key: Key {
-    if result and key[deferral.hub_role] == hub { @is_child_gone(key, dead) }
+  proved require every slot: Slot {
+    survivors.has(slot) == (@deferred.has_child(hub, slot) and not dead.has(slot))
   }
+
+  claim if result is some(parents) { @leaves_only_marks(deferral, hub, parents, survivors, dead) }
 
   proof level.states_are_in_rows(@parent_level(), table)
   last_role = deferral.parent_depth
-  has_survivors = @deferred.newcomers_of(hub).any(newcomer => not dead_slots.has(newcomer))
-  var parents = List<Row>()
-  @parent_level().find_with(table, deferral.hub_role, hub, edit parents)
-  for at, row in parents {
+  var rows = List<Row>(), parents = List<Key>()
+  @parent_level().find_with(table, deferral.hub_role, hub, edit rows)
+  for at, row in rows {
     invariant every key: Key {
-      if table.has_among(parents[..at], key) { @is_child_gone(key, dead) }
+      is_done = table.has_among(rows[..at], key) and @child_state(key) is not none
+      is_pair_of(key, parents, survivors, last_role)
+          == (is_done and @calls_for_mark(last_role + 1, key, dead))
+        and if is_done and @child_state(key) is some(child) {
+          not @has_future(last_role + 1, key, child, dead)
+        }
     }
 
     state = @parent_level().state(row) else continue
     child = @state_of_children(deferral, row) else continue
     roles = table.roles_among(row, dead_slots)
-    child_roles = if has_survivors { roles } else { program.with_role(roles, last_role) }
-    if futures.has_future(child, child_roles) { return false }
-    if has_survivors and futures.has_restart(state, roles, last_role + 1) { return false }
+    child_roles = if survivors.is_empty() { program.with_role(roles, last_role) } else { roles }
+    if futures.has_future(child, child_roles) { return none }
+    needs_marks = not survivors.is_empty() and futures.has_restart(state, roles, last_role + 1)
     prove every key: Key {
-      if table.is_row_of(row, key) { @is_child_gone(key, dead) }
+      if table.is_row_of(row, key) and @child_state(key) is not none {
+        not @has_future(last_role + 1, key, child, dead)
+          and @calls_for_mark(last_role + 1, key, dead)
+            == (needs_marks and survivors.has(key[last_role]))
+      }
     } by {
       deaths_add_no_routes(@machine(), child, child_roles, roles_in(key, last_role + 1, dead))
       marks_go_by_parent(self, key, state, dead)
     }
+
+    if needs_marks { parents.push(table.key(row)) }
   }
 
-  true
+  parents
+}
+
+// Leaves a mark for each of the parents with each of the survivors.
+fn Pool.free_family(
+  edit self,
+  edit tables: [Combinations],
+  deferral: Deferral,
+  hub: Slot,
+  parents: [Key],
+  survivors: [Slot],
+  dead: ProofOnly<BitSet>,
+) {
+  proved require @is_ready(tables) and @program.deferral == deferral
+  proved require @leaves_only_marks(deferral, hub, parents, survivors, dead)
+  claim @is_after_ending(old self, tables, old tables, dead)
+  claim every slot: Slot { not @deferred.has_child(hub, slot) }
+
+  _ = @deferred.remove_family(hub)
+  if not parents.is_empty() {
+    @deferred.note_all_written(survivors)
+    @level(deferral.parent_depth + 1).mark_family(parents, survivors)
+  }
+
+  proof freeing_family_keeps_outlooks(old self, self, deferral, hub, parents, survivors, dead)
 }

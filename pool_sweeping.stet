@@ -86,8 +86,42 @@ fn Pool.sweep_marks(
   claim identical(@levels[depth - 2].finished, (old @levels)[depth - 2].finished)
 
   if @level(depth).has_no_marks() { return }
-  proof level.marks_are_in_their_table(@levels[depth - 2])
-  spec marks = @levels[depth - 2].marks
+  needless = @find_needless_marks(edit tables, futures, depth, dead_slots)
+  kept_parents = @find_marking_parents(edit tables, futures, depth, dead_slots)
+  proof level.marks_are_listed(@levels[depth - 2])
+  @level(depth).drop_marks(needless, kept_parents, dead_slots)
+  prove every key: Key {
+    @written(depth, key)
+      == if (old self).written(depth, key) is :mark
+          and not (old self).calls_for_mark(depth, key, dead) {
+            :absent
+          } else {
+            (old self).written(depth, key)
+          }
+  } by {
+    dead_object_needs_no_mark(old self, depth, key, dead)
+  }
+}
+
+// Returns rows of the level's `marks`.
+fn Pool.find_needless_marks(
+  edit self,
+  edit tables: [Combinations],
+  futures: Futures,
+  depth: Depth,
+  dead_slots: SparseSlots,
+) -> List<Row> {
+  spec dead = dead_slots.slots
+  spec marks = (old @levels)[depth - 2].marks
+  proved require @fits(tables)
+    and futures.machine == @machine()
+    and 2 <= depth <= @program.role_count
+  claim @is_same_as(old self) and @fits(tables) and have_same_rows(tables, old tables)
+  claim every key: Key {
+    marks.has_among(result, key)
+      == (marks.has(key) and not (old self).calls_for_mark(depth, key, dead))
+  }
+
   rows = @level(depth).marks.used_rows()
   var needless = List<Row>()
   for at, row in rows {
@@ -98,12 +132,58 @@ fn Pool.sweep_marks(
     }
 
     (key, roles) = (@level(depth).marks.key(row), @level(depth).marks.roles_among(row, dead_slots))
-    if not @needs_mark(edit tables, futures, depth, key, roles, proof_only(dead)) {
-      needless.push(row)
+    is_needed = not rules.has_role(roles, depth - 1)
+      and @needs_mark(edit tables, futures, depth, key, roles, proof_only(dead))
+    prove every other: Key {
+      if marks.is_row_of(row, other) { is_needed == (old self).calls_for_mark(depth, other, dead) }
+    } by {
+      dead_object_needs_no_mark(old self, depth, other, dead)
+    }
+
+    if not is_needed { needless.push(row) }
+  }
+
+  needless
+}
+
+// Returns the parents whose families' marks are still needed, for the newcomers that live.
+fn Pool.find_marking_parents(
+  edit self,
+  edit tables: [Combinations],
+  futures: Futures,
+  depth: Depth,
+  dead_slots: SparseSlots,
+) -> Set<Key> {
+  spec dead = dead_slots.slots
+  proved require @fits(tables)
+    and futures.machine == @machine()
+    and 2 <= depth <= @program.role_count
+  claim @is_same_as(old self) and @fits(tables) and have_same_rows(tables, old tables)
+  claim every key: Key {
+    if @levels[depth - 2].family_marks.has(key) and not dead.has(key[depth - 1]) {
+      result.has(prefix(key, depth - 1)) == (old self).calls_for_mark(depth, key, dead)
     }
   }
 
-  @level(depth).drop_marks(needless)
+  parents = @level(depth).family_marks.list_parents()
+  var kept = Set<Key>()
+  for at, parent in parents {
+    invariant @is_same_as(old self) and @fits(tables) and have_same_rows(tables, old tables)
+    invariant every key: Key {
+      if not dead.has(key[depth - 1]) {
+        kept.has(prefix(key, depth - 1))
+          == (parents[..at].has(prefix(key, depth - 1))
+            and (old self).calls_for_mark(depth, key, dead))
+      }
+    }
+
+    roles = chains.roles_among(parent, depth - 1, dead_slots.slots)
+    if @needs_mark(edit tables, futures, depth, parent, roles, proof_only(dead)) {
+      kept.add(parent)
+    }
+  }
+
+  kept
 }
 
 fn Pool.sweep_watchers(
@@ -270,6 +350,7 @@ pub fn Pool.forget(edit self, slots: BitSet) {
 
 // A combination that's forgotten falls back to its nearest ancestor, and so takes on that watcher's
 // state. It needs a mark if it could then split off again, and go on to report a false violation.
+// This takes its last object to be alive, and doesn't read that one.
 fn Pool.needs_mark(
   edit self,
   edit tables: [Combinations],
@@ -280,17 +361,20 @@ fn Pool.needs_mark(
   dead: ProofOnly<BitSet>,
 ) -> Bool {
   proved require @fits(tables) and futures.machine == @machine() and depth > 0
-  proved require dead_roles == roles_in(key, depth, dead)
+  proved require dead_roles == roles_in(key, depth - 1, dead)
   claim @is_same_as(old self) and @fits(tables) and have_same_rows(tables, old tables)
-  claim result == (old self).calls_for_mark(depth, key, dead)
+  claim every other: Key {
+    if agree(other, key, depth - 1) {
+      (old self).calls_for_mark(depth, other, dead) == (result and not dead.has(other[depth - 1]))
+    }
+  }
 
   // At each depth, it can't split off if that would take an event on a dead object, and an
   // ancestor's mark covers it too.
   for above in reverse 0..depth {
     invariant @is_same_as(old self) and @fits(tables) and have_same_rows(tables, old tables)
-    invariant every done in above..depth {
-      (old self).written(done, key) is :absent and not dead.has(key[done])
-    }
+    invariant every done in above..depth - 1 { not dead.has(key[done]) }
+    invariant every done in above..depth { (old self).written(done, key) is :absent }
 
     if rules.has_role(dead_roles, above) { return false }
     match @find_status(edit tables, above, key) {

@@ -201,10 +201,25 @@ proof fn freeing_families_keeps_outlooks(
   sweeping_keeps_outlooks(before, after, last, dead)
 }
 
-// Whether a sweep would leave nothing of the combination's deferred watcher, if it has one.
-spec fn Pool.is_child_gone(self, key: Key, dead: BitSet) -> Bool {
-  child = @child_state(key) else return true
-  @swept(:watcher(child), @program.role_count, key, dead) is :absent
+// Whether none of the family's watchers has a future, and these pairs are those that call for
+// marks.
+spec fn Pool.leaves_only_marks(
+  self,
+  deferral: Deferral,
+  hub: Slot,
+  parents: [Key],
+  survivors: [Slot],
+  dead: BitSet,
+) -> Bool {
+  last = @program.role_count
+  every key: Key {
+    is_marked = is_pair_of(key, parents, survivors, last - 1)
+    if key.get(deferral.hub_role) == hub and @child_state(key) is some(child) {
+      not @has_future(last, key, child, dead) and is_marked == @calls_for_mark(last, key, dead)
+    } else {
+      not is_marked
+    }
+  }
 }
 
 // A child calls for a mark if its newcomer lives, and its parent could start it again.
@@ -226,17 +241,27 @@ proof fn freeing_family_keeps_outlooks(
   after: Pool,
   deferral: Deferral,
   hub: Slot,
+  parents: [Key],
+  survivors: [Slot],
   dead: BitSet,
 ) {
+  last = before.program.role_count
+
   require before.program.deferral == deferral, before.keeps_children_apart()
-  require after.is_shaped_like(before), after.has_ancestors_of(before, max_roles + 1)
+  require before.leaves_only_marks(deferral, hub, parents, survivors, dead)
+  require after.is_shaped_like(before), after.has_ancestors_of(before, last)
   require every other: Slot, slot: Slot {
     after.deferred.has_child(other, slot)
       == (before.deferred.has_child(other, slot) and other != hub)
   }
 
   require every key: Key {
-    key[deferral.hub_role] != hub or before.is_child_gone(key, dead)
+    after.written(last, key)
+      == if is_pair_of(key, parents, survivors, last - 1) {
+        :mark
+      } else {
+        before.written(last, key)
+      }
   }
 
   claim after.keeps_outlooks(before, dead) and after.keeps_children_apart()
@@ -246,5 +271,5 @@ proof fn freeing_family_keeps_outlooks(
       == if key[deferral.hub_role] == hub { none } else { before.child_state(key) }
   }
 
-  sweeping_keeps_outlooks(before, after, before.program.role_count, dead)
+  sweeping_keeps_outlooks(before, after, last, dead)
 }
