@@ -1,6 +1,9 @@
 // Decides when a watcher's row can wait, and when it has to be written. See deferred.stet.
 part of pool
 
+// For this many newcomers or fewer, a mark for each pair is cheaper than a family's lists.
+const few_newcomers = 4
+
 // Returns true if the event is the one whose children are deferred, and it has deferred them.
 inline fn Pool.defer(
   edit self,
@@ -359,10 +362,11 @@ fn Pool.end_family(
   claim every slot: Slot { not @deferred.has_child(hub, slot) }
 
   if not @deferred.has_family(hub) { return }
-  survivors = @deferred.newcomers_of(hub).filter(newcomer => not dead_slots.has(newcomer))
+  newcomers = @deferred.newcomers_of(hub)
+  survivors = newcomers.filter(newcomer => not dead_slots.has(newcomer))
   table = @parent_level().table
-  if @parents_to_mark(tables[table], futures, deferral, hub, survivors, dead_slots)
-      is some(parents) {
+  if @parents_to_mark(tables[table], futures, deferral, hub, survivors, dead_slots) is some(parents)
+      and (parents.is_empty() or newcomers.size > few_newcomers) {
     @free_family(edit tables, deferral, hub, parents, survivors, proof_only(dead))
   } else {
     @write_rows(edit tables, deferral, hub)

@@ -303,7 +303,7 @@ fn Pair.raise_and_lose_a_family(edit self, edit rng: Rng) {
   plans = List.filled_by(rng.below(4), _ => @allocate())
   for plan in plans { @observe("assign", [plan, roster]) }
   for _ in 0..rng.below(3) { @lead_a_watcher(edit rng) }
-  duties = List.filled_by(1 + rng.below(3), _ => @allocate())
+  duties = List.filled_by(1 + rng.below(8), _ => @allocate())
   for duty in duties { @observe("issue", [roster, duty]) }
   for kind in [plans, duties, [roster]] {
     if rng.below(2) == 0 { continue }
