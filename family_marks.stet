@@ -35,7 +35,7 @@ pub fn FamilyMarks.new(parent_depth: Depth) -> FamilyMarks {
   FamilyMarks { parent_depth }
 }
 
-pub inline fn FamilyMarks.is_empty(self) -> Bool {
+pub fn FamilyMarks.is_empty(self) -> Bool {
   claim if result {
     every key: Key { not @has(key) }
   }

@@ -33,14 +33,13 @@ pub type Level {
   pub readonly finished: BitSet = BitSet.new(),
   // Combinations whose watchers have been freed, and which mustn't split off a second time.
   pub readonly marks: Combinations,
-  // More of those, whose watchers never had rows.
-  pub readonly family_marks: FamilyMarks,
+  // More of those, whose watchers never had rows. Most levels have none.
+  family_marks: Box<FamilyMarks>? = none,
   // Each watcher's state by its objects. `fits` ties this to the states and the table.
   watchers: ProofOnly<SpecMap<Key, State>> = proof_only(SpecMap<Key, State>()),
 }
-  claim @alerts.size == @depth
-    and @marks.width() == @depth
-    and @family_marks.parent_depth == @depth - 1
+  claim @alerts.size == @depth and @marks.width() == @depth
+  claim if @family_marks is some(marks) { marks.value.parent_depth == @depth - 1 }
   claim every key: Key { not (@watchers.has(prefix(key, @depth)) and @has_mark(key)) }
   claim every row: Row {
     if @states.of(row) is some(state) {
@@ -88,7 +87,6 @@ pub fn Level.new(depth: Depth, table: Size, take on_entry: List<Entry>) -> Level
     on_entry,
     alerts,
     marks: Combinations.new(depth),
-    family_marks: FamilyMarks.new(depth - 1),
   }
 }
 
@@ -112,7 +110,7 @@ pub inline fn Level.is_marked(edit self, key: Key) -> Bool {
   claim result == (@status(key) is :mark) and @is_same_as(old self)
 
   @marks.size() > 0 and @marks.find(key) is not none
-    or not @family_marks.is_empty() and @family_marks.is_marked(key)
+    or @family_marks is some(marks) and marks.value.is_marked(key)
 }
 
 pub inline fn Level.has_no_marks(self) -> Bool {
@@ -120,10 +118,18 @@ pub inline fn Level.has_no_marks(self) -> Bool {
     every key: Key { @status(key) is not :mark }
   }
 
-  @marks.size() == 0 and @family_marks.is_empty()
+  @marks.size() == 0 and @family_marks is none
 }
 
-pub fn Level.mark_count(self) -> Size { @marks.size() + @family_marks.size }
+pub fn Level.mark_count(self) -> Size { @marks.size() + (@family_marks?.value.size else 0) }
+
+pub fn Level.marked_parents(self) -> List<Key> {
+  claim every key: Key {
+    if @has_family_mark(key) { result.has(prefix(key, @depth - 1)) }
+  }
+
+  if @family_marks is some(marks) { marks.value.list_parents() } else { [] }
+}
 
 pub inline fn Level.is_on_alert(self, role: Size, slot: Slot) -> Bool {
   claim result or every table: Combinations, key: Key {
@@ -399,7 +405,9 @@ pub fn Level.mark_family(edit self, parents: [Key], newcomers: [Slot]) {
       }
   }
 
-  @family_marks.add(parents, newcomers)
+  var marks = @family_marks.take() else Box.of(FamilyMarks.new(@depth - 1))
+  marks.value.add(parents, newcomers)
+  @family_marks = marks
 }
 
 // The rows are those of `marks`. A family's marks go unless they have one of the kept parents, and
@@ -412,7 +420,7 @@ pub fn Level.drop_marks(edit self, rows: [Row], kept_parents: Set<Key>, dead: Sp
 
   claim every key: Key {
     is_kept = (old @marks).has(key) and not (old @marks).has_among(rows, key)
-      or (old @family_marks).has(key)
+      or (old self).has_family_mark(key)
         and kept_parents.has(prefix(key, @depth - 1))
         and not dead.has(key[@depth - 1])
     @status(key)
@@ -425,7 +433,9 @@ pub fn Level.drop_marks(edit self, rows: [Row], kept_parents: Set<Key>, dead: Sp
 
   @marks.remove_all(rows, SparseSlots.new(BitSet.new()))
   if @marks.would_be_sparse(0) { @marks.close_gaps() }
-  @family_marks.retain(kept_parents, dead)
+  edit family_marks = @family_marks else return
+  family_marks.value.retain(kept_parents, dead)
+  if family_marks.value.is_empty() { @family_marks = none }
 }
 
 // Follows a table that has been compacted.

@@ -362,11 +362,12 @@ fn Pool.end_family(
   claim every slot: Slot { not @deferred.has_child(hub, slot) }
 
   if not @deferred.has_family(hub) { return }
-  newcomers = @deferred.newcomers_of(hub)
-  survivors = newcomers.filter(newcomer => not dead_slots.has(newcomer))
+  var survivors = @deferred.newcomers_of(hub)
+  is_small = survivors.size <= few_newcomers
+  survivors.retain(newcomer => not dead_slots.has(newcomer))
   table = @parent_level().table
   if @parents_to_mark(tables[table], futures, deferral, hub, survivors, dead_slots) is some(parents)
-      and (parents.is_empty() or newcomers.size > few_newcomers) {
+      and (parents.is_empty() or not is_small) {
     @free_family(edit tables, deferral, hub, parents, survivors, proof_only(dead))
   } else {
     @write_rows(edit tables, deferral, hub)

@@ -160,12 +160,12 @@ fn Pool.find_marking_parents(
     and 2 <= depth <= @program.role_count
   claim @is_same_as(old self) and @fits(tables) and have_same_rows(tables, old tables)
   claim every key: Key {
-    if @levels[depth - 2].family_marks.has(key) and not dead.has(key[depth - 1]) {
+    if @levels[depth - 2].has_family_mark(key) and not dead.has(key[depth - 1]) {
       result.has(prefix(key, depth - 1)) == (old self).calls_for_mark(depth, key, dead)
     }
   }
 
-  parents = @level(depth).family_marks.list_parents()
+  parents = @level(depth).marked_parents()
   var kept = Set<Key>()
   for at, parent in parents {
     invariant @is_same_as(old self) and @fits(tables) and have_same_rows(tables, old tables)

@@ -3,7 +3,11 @@ part of level
 
 pub spec fn Level.state_of(self, row: Row) -> State? { @states.of(row) }
 
-pub spec fn Level.has_mark(self, key: Key) -> Bool { @marks.has(key) or @family_marks.has(key) }
+pub spec fn Level.has_family_mark(self, key: Key) -> Bool {
+  @family_marks is some(marks) and marks.value.has(key)
+}
+
+pub spec fn Level.has_mark(self, key: Key) -> Bool { @marks.has(key) or @has_family_mark(key) }
 
 pub spec fn Level.calls_for_alert(self, state: State, role: Int) -> Bool {
   @on_entry.get(state) is some(entry) and has_bit(entry.alerts, role)
