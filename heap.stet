@@ -393,8 +393,7 @@ pub fn ObjectHeap.sweep(edit self) -> BitSet {
   @alive_count -= died_count
 
   // Every rule reads this set, and would otherwise pass over the empty blocks at its end.
-  dead.truncate((dead.find_last_where(word => word != 0) else -1) + 1)
-  BitSet.of_words(dead)
+  BitSet.of_words(dead[..(dead.find_last_where(word => word != 0) else -1) + 1])
 }
 
 // Offers the slots of dead objects for reuse, apart from those that something still names.

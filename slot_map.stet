@@ -90,7 +90,9 @@ pub fn SlotMap.remove(edit self, slot: Slot) -> ignorable Value {
   word = @words[block]
   @words[block] = word ^ bit_of(slot)
   proof blocks.rank_with_bit(@words[block], word, slot % block_size)
-  @values[block].remove(rank_in(word, slot))
+  value = @values[block].remove(rank_in(word, slot))
+  if @values[block].is_empty() { @values[block] = [] }
+  value
 }
 
 pub fn SlotMap.keys(self) -> List<Slot> {
