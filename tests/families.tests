@@ -11,6 +11,11 @@ fn small_family(rule: Rule) -> Program {
   program
 }
 
+fn Program.allocate(edit self) -> Int {
+  @objects.push(@monitor.allocate())
+  @objects.size - 1
+}
+
 fn Program.lose(edit self, numbers: [Int]) -> Freed {
   for number in numbers { @monitor.release(@objects[number]) }
   @monitor.collect()
@@ -34,19 +39,22 @@ test "watchers that need no event on a duty outlive all of the duties" {
 }
 
 test "a dead plan's duties leave marks if its roster could start them again" {
+  // A large family's marks are kept in another way.
+  duty_count = each(2, 100)
   var program = small_family(late_duty())
-  expect program.lose([1, 2]) == Freed { objects: 2, watchers: 4 }
-  expect program.monitor.mark_count() == 4
+  for _ in 2..duty_count { program.tell_allowed("issue", [0, program.allocate()]) }
+  expect program.lose([1, 2]) == Freed { objects: 2, watchers: 2 * duty_count }
+  expect program.monitor.mark_count() == 2 * duty_count
 
   // The new duty takes the dead one's slot, but not its marks.
   expect program.lose([4]) == Freed { objects: 1, watchers: 0 }
-  expect program.monitor.mark_count() == 2
-  program.objects.push(program.monitor.allocate())
+  expect program.monitor.mark_count() == 2 * (duty_count - 1)
+  late = program.allocate()
   program.tell_allowed("close", [0])
-  for duty in [3, 5] { program.tell_allowed("issue", [0, duty]) }
+  for duty in [3, late] { program.tell_allowed("issue", [0, duty]) }
   program.tell_allowed("close", [0])
   program.tell_allowed("sign in", [3])
-  expect program.tell("sign in", [5]) == ["late duty: [#1, #0, #5]", "late duty: [#2, #0, #5]"]
+  expect program.tell("sign in", [late]) == [1, 2].map(plan => "late duty: [#{plan}, #0, #{late}]")
 
   _ = program.lose([0])
   expect program.monitor.mark_count() == 0
