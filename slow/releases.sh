@@ -51,4 +51,55 @@ fn main() {
 }
 END
 
+# What a release has to prove, and how its searches go, depend on which calls the program makes.
+main_with() {
+  cat <<'END'
+import ops/watchers { EventRoles, Forbidden, Monitor, Rule }
+
+fn main() {
+  rule = Rule {
+    name: "no meetings",
+    roles: ["a", "b"],
+    events: [EventRoles { name: "meet", roles: ["a", "b"] }],
+    start: "apart",
+    moves: [],
+    forbidden: [Forbidden { state: "apart", on: "meet" }],
+  }
+
+  var monitor = Monitor.new([rule])
+  (a, b) = (monitor.allocate(), monitor.allocate())
+END
+  for call in "$@"; do
+    case $call in
+      observe) echo '  _ = monitor.observe(monitor.event("meet"), [a, b])' ;;
+      send) echo '  _ = monitor.send(rule.name, monitor.event("meet"), [a, b])' ;;
+      collect) echo '  _ = monitor.collect()' ;;
+      reload) echo '  _ = monitor.reload([rule])' ;;
+      preview) echo '  _ = monitor.preview([rule])' ;;
+      hold | release) echo "  monitor.$call(a)" ;;
+      link | unlink) echo "  monitor.$call(a, b) catch _ {}" ;;
+      is_alive) echo '  _ = monitor.is_alive(a)' ;;
+      counts) echo '  _ = monitor.object_count() + monitor.watcher_count() + monitor.mark_count()' ;;
+    esac
+  done
+  printf '  Console.print("{a} {b}")\n}\n'
+}
+
+check_calls() {
+  main_with "$@" >"$folder/calls.stet"
+  check "$(echo calls "$@" | tr ' ' -)" '#0 #1' <"$folder/calls.stet"
+}
+
+# Each small call by itself, every choice of the four large ones, and then all of them.
+small_calls='preview hold release link unlink is_alive counts'
+for call in $small_calls; do check_calls $call; done
+for observe in '' observe; do
+  for send in '' send; do
+    for collect in '' collect; do
+      for reload in '' reload; do check_calls $observe $send $collect $reload; done
+    done
+  done
+done
+check_calls observe send collect reload $small_calls
+
 exit $failed
