@@ -82,6 +82,13 @@ pub fn Combinations.new(width: Depth) -> Combinations {
   Combinations { rows: Rows.new(width) }
 }
 
+// An importer's release only takes a proof-only table that's made straight from a real one.
+pub inline fn Combinations.for_proofs(self) -> ProofOnly<Combinations> {
+  claim identical(result, self)
+
+  proof_only(self)
+}
+
 pub inline fn Combinations.width(self) -> Depth { @rows.width }
 
 pub inline fn Combinations.size(self) -> Size {

@@ -314,7 +314,7 @@ fn Pools.remove_rows(edit self, at: Size, rows: [Row], unnamed: SparseSlots) {
       and (pool.table_at(width) == at or identical(pool, (old @pools)[rule]))
   }
 
-  before: ProofOnly<Combinations> = proof_only(@tables[at])
+  before = @tables[at].for_proofs()
   if not @tables[at].would_be_sparse(rows.size) {
     @tables[at].remove_all(rows, unnamed)
     prove every pool in @pools { pool.is_ready(@tables) } by {
