@@ -304,10 +304,13 @@ pub inline fn ObjectHeap.release(edit self, object: Object) fails Misuse {
 
   @check_alive(object)
   if @held_again.has(object.slot) { return @release_extra(object.slot) }
-  if not @held.remove(object.slot) { fail :not_held(object) }
+  if not @held.has(object.slot) { fail :not_held(object) }
+  @held.remove(object.slot)
 }
 
 fn ObjectHeap.release_extra(edit self, slot: Slot) {
+  claim @is_after_hold(old self, slot, -1)
+
   edit count = @extra_holds[slot]
   count -= 1
   if count == 0 {

@@ -279,7 +279,7 @@ inline fn Pool.visit_root(
   proof step_is_planned(self, action.trigger, 0, key, @root)
 
   // The combinations that take the root's step are those that begin with the event's objects.
-  proof child_is_matched(action.trigger, key, key, 0)
+  proof root_step_goes_to_child(self, action.trigger, key)
   step = action.trigger.steps[@root]
   if action.depth == 0 {
     @root = step.next
@@ -291,6 +291,7 @@ inline fn Pool.visit_root(
     @report(1, key, step)
   } else {
     @split(edit tables, 1, action.depth, key, step)
+    proof root_split_is_a_visit(old self, self, action.trigger, key)
   }
 }
 
@@ -332,9 +333,20 @@ fn Pool.visit_singles(
     invariant @is_shaped_like(old self) and @fits(tables) and have_grown(tables, old tables)
     invariant @is_after_visit(old self, action.trigger, key, 1, other => found[..at].has(other[0]))
 
+    spec before = self
     @visit_single(edit tables, futures, action, key, slot)
+    proof one_more_single(old self, before, self, action.trigger, key, found, at)
   }
 
+  proof visit_is_complete(
+    old self,
+    old self,
+    self,
+    action.trigger,
+    key,
+    1,
+    other => found.has(other[0]),
+  )
   @found = found
 }
 
@@ -492,6 +504,15 @@ inline fn Pool.split(
     invariant (old self).has_nothing_under(from, between - 1, child)
 
     if @find_status(edit tables, between, child) is not :absent { return }
+  }
+
+  // So only the child's own status decides whether it takes the step.
+  prove every key: Key {
+    if agree(key, child, depth) {
+      (old self).has_nothing_under(from, depth, key)
+          == ((old self).written(depth, child) is :absent)
+        and (old self).written(depth, key) == (old self).written(depth, child)
+    }
   }
 
   edit level = @level(depth)

@@ -143,6 +143,24 @@ pub proof fn others_may_change_table(level: Level, before: Combinations, after: 
   }
 
   claim level.fits(after)
+
+  // A watcher keeps its row, so a row that's new can't have its combination.
+  prove every row: Row, key: Key {
+    if after.is_row_of(row, key) and level.status(key) is :watcher(_) { before.is_row_of(row, key) }
+  } by {
+    states_are_in_rows(level, before)
+  }
+
+  prove every row: Row {
+    if before.key_of(row) is none and after.key_of(row) is some(key) {
+      not level.watchers.has(prefix(key, level.depth))
+    }
+  } by {
+    if after.key_of(row) is some(key) {
+      prove after.is_row_of(row, key)
+      unfold level.status(key)
+    }
+  }
 }
 
 pub proof fn same_level_fits(before: Level, after: Level, table: Combinations) {

@@ -209,6 +209,78 @@ proof fn one_more_row(
   }
 }
 
+proof fn one_more_single(
+  start: Pool,
+  before: Pool,
+  after: Pool,
+  trigger: Trigger,
+  event: Key,
+  slots: [Slot],
+  at: Int,
+) {
+  require 0 <= at < slots.size, chains.is_distinct(slots)
+  require before.is_after_visit(start, trigger, event, 1, key => slots[..at].has(key[0]))
+  require after.is_after_visit(before, trigger, event, 1, key => key[0] == slots[at])
+  claim after.is_after_visit(start, trigger, event, 1, key => slots[..at + 1].has(key[0]))
+
+  // The earlier visits have left this object's watchers as they were.
+  prove not slots[..at].has(slots[at])
+  prove every depth in 0..=max_roles, key: Key {
+    if key[0] == slots[at] {
+      before.step_from(trigger, event, 1, depth, key)
+        == start.step_from(trigger, event, 1, depth, key)
+    }
+  } by {
+    prove every any_depth in 0..=max_roles {
+      before.written(any_depth, key) == start.written(any_depth, key)
+    }
+  }
+}
+
+proof fn root_step_goes_to_child(pool: Pool, trigger: Trigger, event: Key) {
+  require trigger.acts_on(pool.root),
+    every role in 0..trigger.depth() { has_bit(trigger.roles, role) }
+  claim every depth in 0..=max_roles, key: Key {
+    pool.step_from(trigger, event, 0, depth, key)
+      == if depth == trigger.depth()
+          and agree(key, event, depth)
+          and pool.has_nothing_under(0, depth, key) {
+            trigger.steps[pool.root]
+          } else {
+            none
+          }
+  }
+
+  child_is_matched(trigger, event, event, 0)
+}
+
+proof fn root_split_is_a_visit(before: Pool, after: Pool, trigger: Trigger, event: Key) {
+  require trigger.acts_on(before.root),
+    every role in 0..trigger.depth() { has_bit(trigger.roles, role) }
+  require trigger.depth() > 1, before.written(1, event) is :absent
+  require after.is_after_steps(before, (at, key) => {
+    if at == trigger.depth()
+        and agree(key, event, trigger.depth())
+        and before.has_nothing_under(1, trigger.depth(), key) {
+      trigger.steps[before.root]
+    } else {
+      none
+    }
+  })
+
+  claim after.is_after_visit(before, trigger, event, 0, _ => true)
+
+  root_step_goes_to_child(before, trigger, event)
+
+  // The child's first object has no watcher or mark of its own.
+  prove every key: Key {
+    if agree(key, event, trigger.depth()) {
+      before.has_nothing_under(0, trigger.depth(), key)
+        == before.has_nothing_under(1, trigger.depth(), key)
+    }
+  }
+}
+
 // The combinations that an event moves, of those that a parent stands for, begin as its child does.
 proof fn child_is_matched(trigger: Trigger, event: Key, child: Key, from: Depth) {
   require every role in from..trigger.depth() { has_bit(trigger.roles, role) }

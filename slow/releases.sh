@@ -1,7 +1,9 @@
 #!/bin/sh
 # Releases programs that import the package, and checks what they print. Each release proves the
-# package's claims again, without proofs/found/, so this takes minutes. Run it from the package's top.
+# package's claims again, without proofs/found/, so this takes minutes. Run it from the package's
+# top. With --fresh, each starts with no cache, as on a new machine, which takes half an hour.
 set -eu
+flag=${1:-}
 package=$PWD
 folder=$(mktemp -d)
 trap 'rm -rf "$folder"' EXIT
@@ -15,7 +17,7 @@ check() {
   stet add "$package" ops/watchers >/dev/null 2>&1 </dev/null
   echo '  may use Random' >>package.stet
   cat >src/main.stet
-  if stet release -o out/main >report 2>&1 && [ "$(out/main)" = "$2" ]; then
+  if stet release $flag -o out/main >report 2>&1 && [ "$(out/main)" = "$2" ]; then
     echo "$1: released"
   else
     echo "$1: FAILED"
