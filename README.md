@@ -142,7 +142,8 @@ If you observed old events again for a new rule's sake, the other rules would he
 - The rule takes a sent event just as if it had been observed now, and `send` returns that rule's violations. No other rule hears it, even one that has the same event.
 - You can send to any running rule at any time, among ordinary events. The name means the rule that's running under it now.
 - A send is refused for any reason that observing the event would be, in the same words. Failing that, it's refused with UnknownRule if no running rule has the name, and then with EventNotInRule if that rule doesn't list the event.
-- **An event on a collected object can't be made up for.** So a rule that has caught up can still miss a violation, such as a roster whose plan changed and was then collected.
+- **An event on a collected object can't be made up for.** So a rule that has caught up can still miss a violation, such as a roster whose plan changed and was then collected. It can also report a false one. If the event is `file(plan, _)`, and the form that it ignores has been collected, sending the filing is refused, and the filed plan's departure is then reported.
+- **A send may give any living object in place of one that the rule ignores.** So send that filing with the plan itself in the form's place.
 
 ## Several monitors
 An Object or an Event belongs to the monitor that made it, and Objects of two monitors are never equal. Any other monitor refuses it with the Misuse `foreign_object` or `foreign_event`, ahead of any other reason, even if it has the same rules. If a call has both, it names the event.

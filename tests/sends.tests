@@ -127,6 +127,19 @@ test "a restarted rule catches up, except on a collected object" {
   expect program.tell("use", [0]) == ["stale roster: [#1, #0]"]
 }
 
+test "a living object can stand in for a collected one that the rule ignores" {
+  var program = Program.new([], 2), rule = unfiled()
+  program.let_die(1)
+  rule.events[0].roles.push("_")
+  program.reload([rule])
+  expect program.send("unfiled", "file", [0, 1]) fails Misuse.dead_object(_)
+  expect program.refusal("unfiled", "file", [0, 1]) == "object #1 has been collected"
+  expect program.tell("depart", [0]) == ["unfiled: [#0]"]
+
+  program.send_allowed("unfiled", "file", [0, 0])
+  program.tell_allowed("depart", [0])
+}
+
 test "a rule has the events that it lists now, even one that does nothing" {
   var program = Program.new([unfiled()], 1)
   program.reload([Rule { ..unfiled(), forbidden: [] }])
