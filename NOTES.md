@@ -25,7 +25,7 @@ None.
 19. If all of a roster's plans have died, or all of its duties, and that frees every watcher of a plan with a duty there, the collection's time and memory follow the number of plans and duties, and not their product. That goes for any rule of that shape, where the work was still put off.
 
 ## Other rules
-- Unchanged reports come ahead of freeing memory. So a needed mark is kept, though one of two or more objects takes about as much memory as its watcher did.
+- Unchanged reports come ahead of freeing memory. So a needed mark is kept, though one of two or more objects can take about as much memory as its watcher did.
 - An object dies at the first collection that can't reach it. Until then it can still be used, or held again.
 - An event on a collected object is refused, even if every rule ignores that object.
 - A forbidden event is reported each time that it happens. To report it once, give it a move to another state too.

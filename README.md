@@ -1,7 +1,7 @@
 # watchers
 Checks rules such as "never use a crew roster after its flight plan changes", with a small state machine, a *watcher*, for each combination of objects. You give it the rules, the events and the links between your objects. When you ask it to collect, it traces that heap, and frees each watcher whose every route to a violation needs an event on a dead object, even if its other objects live. A watcher keeps nothing alive, and collecting never changes which violations are reported, or their order.
 
-Add it to a program with `stet add DIR ops/watchers`, where DIR is this folder. Then write `may use Random` below its entry in the program's package.stet, since each monitor draws a random identity.
+Add it to a program with `stet add DIR ops/watchers`, where DIR is this folder. Then write `may use Random` below its entry in the program's package.stet, since each monitor draws a random identity. Your program's first `stet release` takes a minute or two, since it proves the package's claims again.
 
 ```stet
 import ops/watchers { EventRoles, Forbidden, Monitor, Move, Rule }
@@ -167,7 +167,8 @@ An Object or an Event belongs to the monitor that made it, and Objects of two mo
 | own_rows.stet | Lists a rule's own rows for an object, once it has rows that only other rules watch |
 | alerts.stet | Lists the few watchers that an event such as `use` can affect, so that most events only read a bit |
 | rolls.stet | Lists by state the watchers that an event such as a clock's tick can affect, though it has none of their objects |
-| deferred.stet | Keeps watchers that split off together as one note, until something could tell them apart |
+| deferred.stet | Keeps watchers that split off together, a *family*, as one note, until something could tell them apart |
+| family_marks.stet | Keeps the marks that a whole family leaves, with no row for each |
 | history.stet | For proofs: what a rule means, in terms of one combination's events |
 | lineage.stet, fidelity.stet, proofs/ | For proofs: what watchers and marks stand for, and why the code keeps to that |
 
@@ -177,12 +178,17 @@ An Object or an Event belongs to the monitor that made it, and Objects of two mo
 - An event takes time for each of its own rules' watchers that has its objects, or for none if a bit shows that it does nothing. It isn't slowed by combinations that only other rules watch.
 - Rules share the memory for their combinations if the same events start their watchers straight from the start state, as `assign` does above. Watchers that split off later take their own, and so do those that an event finds by several of their objects but not all. A rule that's added or restarted only shares with others from the same reload.
 - If an event can affect watchers that haven't met some of its roles, it finds them by the roles that they have met. If they've met none, as with a clock's tick or an event that brings in a new role alone, it reads only those in a state where it has a move or is forbidden. That holds for any number of roles and states. If it brings in the same objects as before, it reads those watchers again, though they've already split.
-- A collection takes time for each block of 64 slots, each block that an object links to, each watcher that names a dead object or has run out of future, and each mark of two or more objects. It doesn't look at the other watchers, unless many are being freed. Once for each object, it may also read that object's rows, if it frees one rule's watchers there and keeps another's.
+- A collection takes time for each block of 64 slots, once for the heap and again for each rule, and for each block of 64 rows. It takes time for each block that an object links to, each link that's repeated or leads to an object with links of its own, each watcher that names a dead object or has run out of future, and each mark of two or more objects. It doesn't look at the other watchers, unless many are being freed. Once for each object, it may also read that object's rows, if it frees one rule's watchers there and keeps another's. A build with `--dev` or `--min` is only slower by a steady factor.
+- **Each rule takes time and memory for the whole heap,** however few its watchers are. These figures are for 10 million objects, and two-role rules that share no rows:
+  - With one watcher each on the newest objects, one rule's program takes 18 MB, and a hundred rules' takes 1.2 GB. That's about 6 MB for each role of each rule, and 6 MB more once a rule's watchers are on alert, as a stale roster's are.
+  - With no watchers at all, a collection that finds dead objects all over the heap takes 2 to 4 ms for one rule, and 0.3 to 0.6 s for a thousand.
 - A reload takes time for the text of the rules, for each event that the monitor has ever had, and to free what the dropped rules had. If one of those shared its rows with a kept rule, the next collection reads that table once, and frees the rows that no rule watches. That collection also frees the slots of dead objects that only dropped rules named.
 - A send takes time as its event would for that one rule, but without the shortcuts, and to find the rule among those that have the event. If it starts a watcher in rows that are shared, the other rules that share them list their own rows for each of its objects that has more than one. That reads the object's rows once for each such rule, and the lists take memory while the object lives.
 - Some work is only put off. The first search by several objects may build an index of its table. An event or a collection may have to write the rows of a whole family, such as all of a roster's plans with all of its duties, and the first duty to die before its roster has every family indexed. Each is done once.
+- **Work that's put off takes memory as well as time,** about 80 bytes for each watcher whose row is written. Say that 10,000 rosters have 50 plans and 50 duties each, under a rule that watches each plan with each duty. Those 25 million watchers take under 35 MB. Changing one plan on each roster writes them all, which takes about 8 s and 2 GB. So does collecting just one plan or one duty of each.
+- A collection that frees all of a family's watchers, as when all of the plans or all of the duties have died, takes time and memory for the plans and the duties, and not for their product. For those rosters, that's about 25 ms and under 10 MB more. If the watchers leave marks, those too only take time and memory for each plan and each duty.
 
-test/airline.stet runs 60 days of an airline under three rules, with 8 million events, a collection each day, and 1.5 million objects and 4.4 million watchers alive. On one core that takes about 0.65 s and peaks at 88 MB. About half of the time and two fifths of the memory are the caller's own. To measure it yourself: `stet build test/airline.stet -o tmp/airline && tmp/airline`. test/millions.stet and test/unusual.stet time other loads. test/costs.stet checks, for many shapes of rule, that an event isn't slowed by watchers that it leaves alone or by another rule's combinations, whether it's observed or sent, that bystanders don't slow a collection, and that preparing a rule takes time in proportion to its states. test/reloading.stet checks that a reload isn't slowed by the kept rules' watchers, that one rule's catching up doesn't slow another, and that dropped rules leave nothing behind, even after 20,000 reloads.
+test/airline.stet runs 60 days of an airline under three rules, with 8 million events, a collection each day, and 1.5 million objects and 4.4 million watchers alive. On one core that takes about 0.65 s and peaks at 88 MB. About half of the time and two fifths of the memory are the caller's own. To measure it yourself: `stet build test/airline.stet -o tmp/airline && tmp/airline`. test/millions.stet and test/unusual.stet time other loads. test/costs.stet checks, for many shapes of rule, that an event isn't slowed by watchers that it leaves alone or by another rule's combinations, whether it's observed or sent, that bystanders don't slow a collection, and that preparing a rule takes time in proportion to its states. test/reloading.stet checks that a reload isn't slowed by the kept rules' watchers, that one rule's catching up doesn't slow another, and that dropped rules leave nothing behind, even after 20,000 reloads. test/families.stet checks the cost of freeing whole families, and test/builds.sh checks that collections grow in proportion in an ordinary build, with `--dev` and with `--min`.
 
 ## What's proved
 These hold for any rules that a monitor accepts and any sequence of calls, as long as no call panics and you pass no Events between [copies of a monitor](#several-monitors). The claims are on the methods in watchers.stet, reloading.stet and sending.stet.
@@ -202,7 +208,6 @@ These hold for any rules that a monitor accepts and any sequence of calls, as lo
 The proofs are of the code that runs, so they cover the tables, marks, shared rows and shortcuts in [How it works](#how-it-works).
 
 ### Where the proofs stop
-- **They don't yet carry over to your program's release.** In a program that imports the package, `stet prove deps` proves the claims, but `stet release` can't, and fails even on the first example above. `stet build` works. REVIEWS.md has the details.
 - **Reading your rules is only tested.** The proofs start once each Rule has been turned into a state machine. So they don't show that the machine has the moves, forbidden events and roles that you wrote, that `Monitor.new` starts just the rules that you listed, or that the right lists of rules are refused. Nor do they show that `event` finds every name that a rule has.
 - **A refusal's words are only tested,** and so is which reason it gives, where the list above doesn't say.
 - **That two monitors draw different identities is only tested.**
@@ -216,7 +221,8 @@ The tests run random rules and histories through the package, and compare it wit
 - tests/large_model.tests takes hundreds of objects and up to eight roles. It follows a history until it has met about 2,000 combinations.
 - tests/plain.tests is the package's design with no indexes, alerts or shortcuts. It follows those long histories to their end, and checks the slots too. It decides which marks are needed by its own search of each rule's moves, and expects exactly that many.
 - tests/long_histories.tests also gives two monitors each other's objects and events all through their histories.
+- It has histories too in which all of a roster's plans or duties die together.
 - The two models and the plain version are also reloaded at random points, with rules kept, added, restarted, retired and reordered. The plain version expects the same account.
 - Some of those histories also send events to single rules. In tests/collection.tests, monitors send an event to each rule in turn where the model observes it.
 
-test/importer.sh checks that a program which imports the package is warned of no unproved guard in it. Those warnings cover only the calls that are inlined into the program, and `stet add` still counts the package's other guards.
+test/importer.sh checks that a program which imports the package is warned of no unproved guard in it. Those warnings cover only the calls that are inlined into the program, and `stet add` still counts the package's other guards. slow/releases.sh releases the examples above in such a program, and 24 more programs that make different calls. Run it after changing a proof, since an importer's release is stricter than the package's own, and doesn't get proofs/found/.
