@@ -76,8 +76,6 @@ pub fn roles_among(key: Key, depth: Depth, slots: BitSet) -> RoleSet {
 
   var roles: RoleSet = 0
   for role in 0..depth {
-    invariant roles == roles_in(key, role, slots)
-
     if slots.has(key[role]) { roles |= u8(1 << role) }
   }
 

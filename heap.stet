@@ -365,10 +365,6 @@ pub fn ObjectHeap.sweep(edit self) -> BitSet {
         == ((old self).is_named(slot) or (old self).is_occupied(slot) and not @is_occupied(slot))
   }
 
-  prove every slot: Slot, path: links.Path {
-    if @links.is_path(@held, path.slots, slot) { @is_occupied(slot) }
-  }
-
   reached = @links.trace(@held, @blocks.size)
   (reached_words, named_words) = (words_of(reached), words_of(@named))
   var dead = List.filled(@blocks.size, u64(0)), died_count = 0

@@ -320,12 +320,6 @@ fn Sources.flags_of(self, slots: BitSet) -> List<Bool> {
   slot_words = words_of(slots)
   var flags = List.filled(@count, false)
   for block, word in @words {
-    invariant every slot: Slot {
-      if @has(slot) {
-        flags.get(@place(slot)) == (slots.has(slot) and slot / block_size < block)
-      }
-    }
-
     for found in (SlotsIn { block, word: word & word_of(slot_words, block) }) {
       invariant every slot: Slot {
         if _rest.has(slot) { @has(slot) and slots.has(slot) }

@@ -276,7 +276,6 @@ fn Pools.set_apart(edit self, at: Size, suspects: [Suspect], kept: BitSet, dead:
       }
     }
 
-    prove identical(@pools[rule], (old @pools)[rule])
     if @users[at].size > 1 {
       @pools[rule].set_apart(@tables[at], suspects, kept, dead)
     } else {

@@ -155,11 +155,6 @@ pub proof fn others_may_change_table(level: Level, before: Combinations, after: 
     if before.key_of(row) is none and after.key_of(row) is some(key) {
       not level.watchers.has(prefix(key, level.depth))
     }
-  } by {
-    if after.key_of(row) is some(key) {
-      prove after.is_row_of(row, key)
-      unfold level.status(key)
-    }
   }
 }
 

@@ -231,9 +231,6 @@ proof fn marks_go_by_parent(pool: Pool, key: Key, parent: State, dead: BitSet) {
   claim pool.calls_for_mark(last, key, dead)
     == (not dead.has(key[last - 1])
       and can_restart(pool.machine(), parent, roles_in(key, last - 1, dead), last))
-
-  prove pool.nearest_written(last - 1, key) == last - 1
-  unfold pool.calls_for_mark(last, key, dead)
 }
 
 proof fn freeing_family_keeps_outlooks(

@@ -250,8 +250,6 @@ proof fn root_step_goes_to_child(pool: Pool, trigger: Trigger, event: Key) {
             none
           }
   }
-
-  child_is_matched(trigger, event, event, 0)
 }
 
 proof fn root_split_is_a_visit(before: Pool, after: Pool, trigger: Trigger, event: Key) {

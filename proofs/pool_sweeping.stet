@@ -239,8 +239,6 @@ proof fn same_ancestors_same_mark(
 proof fn dead_object_needs_no_mark(pool: Pool, depth: Depth, key: Key, dead: BitSet) {
   require depth > 0
   claim if dead.has(key[depth - 1]) { not pool.calls_for_mark(depth, key, dead) }
-
-  unfold pool.calls_for_mark(depth, key, dead)
 }
 
 pub proof fn same_statuses_same_outlooks(before: Pool, after: Pool, dead: BitSet) {
