@@ -188,7 +188,7 @@ An Object or an Event belongs to the monitor that made it, and Objects of two mo
 - **Work that's put off takes memory as well as time,** about 80 bytes for each watcher whose row is written. Say that 10,000 rosters have 50 plans and 50 duties each, under a rule that watches each plan with each duty. Those 25 million watchers take under 35 MB. Changing one plan on each roster writes them all, which takes about 8 s and 2 GB. So does collecting just one plan or one duty of each.
 - A collection that frees all of a family's watchers, as when all of the plans or all of the duties have died, takes time and memory for the plans and the duties, and not for their product. For those rosters, that's about 25 ms and under 10 MB more. If the watchers leave marks, those too only take time and memory for each plan and each duty.
 
-test/airline.stet runs 60 days of an airline under three rules, with 8 million events, a collection each day, and 1.5 million objects and 4.4 million watchers alive. On one core that takes about 0.65 s and peaks at 88 MB. About half of the time and two fifths of the memory are the caller's own. To measure it yourself: `stet build test/airline.stet -o tmp/airline && tmp/airline`. test/millions.stet and test/unusual.stet time other loads. test/costs.stet checks, for many shapes of rule, that an event isn't slowed by watchers that it leaves alone or by another rule's combinations, whether it's observed or sent, that bystanders don't slow a collection, and that preparing a rule takes time in proportion to its states. test/reloading.stet checks that a reload isn't slowed by the kept rules' watchers, that one rule's catching up doesn't slow another, and that dropped rules leave nothing behind, even after 20,000 reloads. test/families.stet checks the cost of freeing whole families, and test/builds.sh checks that collections grow in proportion in an ordinary build, with `--dev` and with `--min`.
+test/airline.stet runs 60 days of an airline under three rules, with 8 million events, a collection each day, and 1.5 million objects and 4.4 million watchers alive. On one core that takes about 0.65 s and peaks at 88 MB. About half of the time and two fifths of the memory are the caller's own. To measure it yourself: `stet build test/airline.stet -o tmp/airline && tmp/airline`. test/millions.stet and test/unusual.stet time other loads. test/costs.stet checks, for many shapes of rule, that an event isn't slowed by watchers that it leaves alone or by another rule's combinations, whether it's observed or sent, that bystanders don't slow a collection, and that preparing a rule takes time in proportion to its states. test/reloading.stet checks that a reload isn't slowed by the kept rules' watchers, that one rule's catching up doesn't slow another, and that dropped rules leave nothing behind, even after 20,000 reloads. test/families.stet checks the cost of freeing whole families, and test/growth.stet that collections grow in proportion to the heap. test/builds.sh runs that one again with `--dev` and with `--min`.
 
 ## What's proved
 These hold for any rules that a monitor accepts and any sequence of calls, as long as no call panics and you pass no Events between [copies of a monitor](#several-monitors). The claims are on the methods in watchers.stet, reloading.stet and sending.stet.

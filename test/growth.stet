@@ -1,8 +1,8 @@
-// Checks that a collection's time grows in proportion to the heap. ../builds.sh runs this.
+// Checks that a collection's time grows in proportion to the heap.
 import random { Rng }
 import watchers { Monitor, Object }
-import ../letter_rules { allocate_many, rule_of }
-import ../timing { Timing, expect_count, judge, time_collection }
+import ./letter_rules { allocate_many, rule_of }
+import ./timing { Timing, expect_count, judge, time_collection }
 
 fn time_linked_objects() -> Timing {
   var monitor = Monitor.new([])
