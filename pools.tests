@@ -1,12 +1,12 @@
 import ./heap { ObjectHeap }
-import ./samples { stale_duty, stale_roster, unbriefed }
+import ./samples { stale_duty, renewable_roster, unbriefed }
 
 fn pools_for(rule_list: [Rule]) -> Pools { Pools.new(rule_list, rules.compile_all(rule_list)) }
 
 test "rules share a table if the same events start their watchers" {
-  var backward = Rule { ..stale_roster(), name: "backward" }
+  var backward = Rule { ..renewable_roster(), name: "backward" }
   backward.events[0].roles.reverse()
-  expect pools_for([stale_roster(), stale_duty(), backward]).users == [[0, 1], [1], [2]]
+  expect pools_for([renewable_roster(), stale_duty(), backward]).users == [[0, 1], [1], [2]]
 }
 
 test "rules don't share a table if one could start a watcher that the other doesn't" {
@@ -20,23 +20,23 @@ fn Pools.change_to(edit self, rule_list: [Rule], kept: [Size?]) {
 }
 
 test "rules that are added together share a table, but not with an older rule" {
-  var pools = pools_for([stale_roster()])
-  pools.change_to([unbriefed(), stale_roster(), stale_duty()], [none, 0, none])
+  var pools = pools_for([renewable_roster()])
+  pools.change_to([unbriefed(), renewable_roster(), stale_duty()], [none, 0, none])
   expect pools.users == [[1], [0, 2], [2]]
 }
 
 test "a dropped rule's tables go to the next rule that needs them" {
-  var pools = pools_for([stale_roster()])
+  var pools = pools_for([renewable_roster()])
   for _ in 0..3 {
-    pools.change_to([stale_roster(), stale_duty()], [0, none])
+    pools.change_to([renewable_roster(), stale_duty()], [0, none])
     expect pools.users == [[0], [1], [1]]
-    pools.change_to([stale_roster()], [0])
+    pools.change_to([renewable_roster()], [0])
     expect pools.users == [[0], [], []]
   }
 }
 
 test "the rows that only a dropped rule watched are gone after the next sweep" {
-  both = [stale_roster(), unbriefed()]
+  both = [renewable_roster(), unbriefed()]
   var pools = pools_for(both), heap = ObjectHeap.new(0), reports = List<Report>()
   roster = heap.allocate()
   for number in 0..10 {

@@ -1,10 +1,10 @@
 import ./rules { EventRoles, Move, Rule }
-import ./samples { stale_duty, stale_roster, uncertified_plane }
+import ./samples { stale_duty, renewable_roster, uncertified_plane }
 
 fn program_of(rule: Rule) -> Program { Program.new(rules.compile(rule)) }
 
 test "only an event that leaves new watchers alone waits for an alert" {
-  program = program_of(stale_roster())
+  program = program_of(renewable_roster())
   expect program.shortcut(1, [0]) == :no_shortcut
   expect program.shortcut(2, [1]) == :skip(Gate { depth: 2, role: 1 })
 }
@@ -45,7 +45,7 @@ test "duties aren't deferred if issuing one also splits watchers off from the pl
 }
 
 test "states share a roll if the same events without their roles affect them" {
-  var rule = stale_roster()
+  var rule = renewable_roster()
   rule.events.append([
     EventRoles { name: "tick", roles: [] },
     EventRoles { name: "audit", roles: ["_"] },

@@ -1,4 +1,4 @@
-import ./samples { stale_roster }
+import ./samples { renewable_roster }
 
 fn flaw_of(rule: Rule) -> Flaw? {
   _ = compile(rule) catch e { return e.flaw }
@@ -6,19 +6,19 @@ fn flaw_of(rule: Rule) -> Flaw? {
 }
 
 fn with_move(from: Str, on: Str, to: Str) -> Rule {
-  var rule = stale_roster()
+  var rule = renewable_roster()
   rule.moves.push(Move { from, on, to })
   rule
 }
 
 fn with_event(name: Str, roles: [Text]) -> Rule {
-  var rule = stale_roster()
+  var rule = renewable_roster()
   rule.events.push(EventRoles { name, roles })
   rule
 }
 
 test "a rule becomes a step for each event and state" {
-  machine = compile(stale_roster())
+  machine = compile(renewable_roster())
   expect machine.triggers.map(t => t.roles) == [0b11, 0b01, 0b10]
   expect machine.triggers.map(t => t.steps.map(s => s.next)) == [[1, 1, 1], [0, 2, 2], [0, 1, 2]]
   expect machine.triggers[2].steps.map(s => s.is_violation) == [false, false, true]
@@ -33,12 +33,12 @@ test "a misspelled name is refused" {
   expect flaw_of(with_event("swap", ["rooster"])) == :unknown_role("rooster")
   expect flaw_of(with_move("stale", "chnage", "current")) == :unknown_event("chnage")
   expect flaw_of(with_move("stael", "change", "current")) == :unreachable_state("stael")
-  misspelled = Rule { ..stale_roster(), forbidden: [Forbidden { state: "stael", on: "use" }] }
+  misspelled = Rule { ..renewable_roster(), forbidden: [Forbidden { state: "stael", on: "use" }] }
   expect flaw_of(misspelled) == :unreachable_state("stael")
 }
 
 test "an ambiguous rule is refused" {
-  expect flaw_of(Rule { ..stale_roster(), roles: ["plan", "plan"] }) == :repeated_name("plan")
+  expect flaw_of(Rule { ..renewable_roster(), roles: ["plan", "plan"] }) == :repeated_name("plan")
   expect flaw_of(with_event("use", ["plan"])) == :repeated_name("use")
   expect flaw_of(with_event("swap", ["plan", "plan"])) == :repeated_name("plan")
   expect flaw_of(with_move("current", "change", "current")) is some(:conflicting_moves(_))
@@ -51,7 +51,7 @@ test "roles have to be met in the order that they're listed" {
 }
 
 test "a rule can have eight roles, and no more" {
-  var rule = stale_roster()
+  var rule = renewable_roster()
   rule.roles.append(["c", "d", "e", "f", "g", "h"])
   expect flaw_of(rule) is none
   rule.roles.push("i")

@@ -1,7 +1,7 @@
 // Rules that several test files use.
 import ./rules { EventRoles, Forbidden, Move, Rule }
 
-// A roster isn't used after its flight plan changes, until it's assigned again.
+// A roster isn't used after its flight plan changes. This is README.md's rule.
 pub fn stale_roster() -> Rule {
   Rule {
     name: "stale roster",
@@ -15,10 +15,16 @@ pub fn stale_roster() -> Rule {
     moves: [
       Move { from: "unassigned", on: "assign", to: "current" },
       Move { from: "current", on: "change", to: "stale" },
-      Move { from: "stale", on: "assign", to: "current" },
     ],
     forbidden: [Forbidden { state: "stale", on: "use" }],
   }
+}
+
+// Stale roster, amended so that assigning the plan again makes the roster current.
+pub fn renewable_roster() -> Rule {
+  var rule = stale_roster()
+  rule.moves.push(Move { from: "stale", on: "assign", to: "current" })
+  rule
 }
 
 // Nobody signs in to a duty after the plan that its roster came from has changed. No single event
@@ -51,6 +57,18 @@ pub fn late_duty() -> Rule {
   rule.moves.push(Move { from: "assigned", on: "close", to: "closed" })
   rule.moves.push(Move { from: "closed", on: "issue", to: "late" })
   rule.moves.push(Move { from: "late", on: "close", to: "stale" })
+  rule
+}
+
+// A shift isn't worked after the plan behind its duty changes.
+pub fn stale_shift() -> Rule {
+  var rule = Rule { ..stale_duty(), name: "stale shift", forbidden: [] }
+  rule.roles.push("shift")
+  rule.events.push(EventRoles { name: "split", roles: ["duty", "shift"] })
+  rule.events.push(EventRoles { name: "work", roles: ["shift"] })
+  rule.moves.push(Move { from: "issued", on: "split", to: "split" })
+  rule.moves.push(Move { from: "split", on: "change", to: "void" })
+  rule.forbidden.push(Forbidden { state: "void", on: "work" })
   rule
 }
 
@@ -109,5 +127,27 @@ pub fn unbriefed() -> Rule {
       Move { from: "assigned", on: "brief", to: "briefed" },
     ],
     forbidden: [Forbidden { state: "assigned", on: "fly" }],
+  }
+}
+
+// It gives `depart` two objects, where `unfiled` gives it one.
+pub fn crewed() -> Rule {
+  Rule {
+    name: "crewed",
+    roles: ["plan", "roster"],
+    events: [EventRoles { name: "depart", roles: ["plan", "roster"] }],
+    start: "new",
+    moves: [],
+    forbidden: [Forbidden { state: "new", on: "depart" }],
+  }
+}
+
+// The same rule, with its parts listed in reverse.
+pub fn backward(rule: Rule) -> Rule {
+  Rule {
+    ..rule,
+    events: rule.events.reversed(),
+    moves: rule.moves.reversed(),
+    forbidden: rule.forbidden.reversed(),
   }
 }

@@ -1,7 +1,7 @@
 import clock { FakeRandom }
 import sim
 import tasks
-import ./samples { stale_duty, stale_roster, uncertified_plane }
+import ./samples { stale_duty, renewable_roster, uncertified_plane }
 
 // Returns the event's violations as text.
 fn Monitor.tell(edit self, name: Str, objects: [Object]) -> List<Text> {
@@ -13,7 +13,7 @@ fn Monitor.tell_allowed(edit self, name: Str, objects: [Object]) {
 }
 
 test "a roster can't be used after its own plan changes, until it's assigned again" {
-  var monitor = Monitor.new([stale_roster()])
+  var monitor = Monitor.new([renewable_roster()])
   (plan, roster, other_plan) = (monitor.allocate(), monitor.allocate(), monitor.allocate())
   monitor.tell_allowed("change", [plan])
   monitor.tell_allowed("assign", [plan, roster])
@@ -48,7 +48,7 @@ test "an object's first event can be a violation" {
 }
 
 test "violations are in the order of the rules, and then of the objects' numbers" {
-  var monitor = Monitor.new([stale_roster(), Rule { ..stale_roster(), name: "again" }])
+  var monitor = Monitor.new([renewable_roster(), Rule { ..renewable_roster(), name: "again" }])
   roster = monitor.allocate()
   plans = List.filled_by(3, _ => monitor.allocate())
   for at in [1, 2, 0] {
@@ -67,21 +67,21 @@ test "violations are in the order of the rules, and then of the objects' numbers
 }
 
 test "rules that disagree with each other are refused" {
-  expect Monitor.new([stale_roster(), stale_roster()]) fails InvalidRule {
+  expect Monitor.new([renewable_roster(), renewable_roster()]) fails InvalidRule {
     flaw: :repeated_name(_),
     ..,
   }
 
   var other = stale_duty()
   other.events[2].roles.push("_")
-  expect Monitor.new([stale_roster(), other]) fails InvalidRule {
+  expect Monitor.new([renewable_roster(), other]) fails InvalidRule {
     rule: "stale duty",
     flaw: :different_object_count("change"),
   }
 }
 
 test "an event needs a known name and the right number of objects" {
-  var monitor = Monitor.new([stale_roster()])
+  var monitor = Monitor.new([renewable_roster()])
   plan = monitor.allocate()
   expect monitor.event("land") fails UnknownEvent { name: "land" }
   expect monitor.tell("assign", [plan]) fails WrongObjectCount { expected: 2, given: 1, .. }
@@ -97,7 +97,7 @@ fn assigned(rule: Rule) -> (Monitor, Object, Object) {
 }
 
 test "a watcher is freed when its plan dies unchanged, though its roster lives" {
-  var (monitor, plan, roster) = assigned(stale_roster())
+  var (monitor, plan, roster) = assigned(renewable_roster())
   expect monitor.collect() == Freed { objects: 0, watchers: 0 }
   monitor.release(plan)
   expect monitor.collect() == Freed { objects: 1, watchers: 1 }
@@ -107,7 +107,7 @@ test "a watcher is freed when its plan dies unchanged, though its roster lives" 
 }
 
 test "a watcher outlives its changed plan, and keeps neither object alive" {
-  var (monitor, plan, roster) = assigned(stale_roster())
+  var (monitor, plan, roster) = assigned(renewable_roster())
   monitor.tell_allowed("change", [plan])
   monitor.release(plan)
   expect monitor.collect() == Freed { objects: 1, watchers: 0 }
@@ -121,7 +121,7 @@ test "a watcher outlives its changed plan, and keeps neither object alive" {
 }
 
 test "a link keeps a plan alive, and so keeps its watcher" {
-  var (monitor, plan, roster) = assigned(stale_roster())
+  var (monitor, plan, roster) = assigned(renewable_roster())
   monitor.link(roster, plan)
   monitor.release(plan)
   expect monitor.collect() == Freed { objects: 0, watchers: 0 }
@@ -130,7 +130,7 @@ test "a link keeps a plan alive, and so keeps its watcher" {
 }
 
 test "an event on a dead object is refused before any rule sees it" {
-  var (monitor, plan, roster) = assigned(stale_roster())
+  var (monitor, plan, roster) = assigned(renewable_roster())
   monitor.release(roster)
   _ = monitor.collect()
   expect monitor.allocate().slot == roster.slot
@@ -217,7 +217,7 @@ test "a mark goes when the object that could restart it dies, though its parent 
 }
 
 test "a roster that outlives many plans leaves nothing piled up" {
-  var monitor = Monitor.new([stale_roster(), stale_duty()])
+  var monitor = Monitor.new([renewable_roster(), stale_duty()])
   (roster, duty) = (monitor.allocate(), monitor.allocate())
   for _ in 0..100 {
     plan = monitor.allocate()
@@ -266,7 +266,7 @@ test "a monitor with no rules still collects objects" {
 
 test "rules that share a table keep their own watchers" {
   // Only the first rule's watcher has a future once its changed plan is dead.
-  var monitor = Monitor.new([stale_roster(), stale_duty()])
+  var monitor = Monitor.new([renewable_roster(), stale_duty()])
   (plan, roster) = (monitor.allocate(), monitor.allocate())
   monitor.tell_allowed("assign", [plan, roster])
   monitor.tell_allowed("change", [plan])
@@ -281,14 +281,14 @@ test "if two monitors draw one identity, an event that has no place panics, and 
   sim.allow_panics(1)
   rule_list = each(List<Rule>(), [uncertified_plane()])
   expect tasks.isolated(f: () => {
-    use = with Random = FakeRandom.new() { Monitor.new([stale_roster()]).event("use") }
+    use = with Random = FakeRandom.new() { Monitor.new([renewable_roster()]).event("use") }
     var monitor = with Random = FakeRandom.new() { Monitor.new(rule_list) }
     monitor.observe(use, [monitor.allocate()]).size
   }) fails tasks.StopReport { .. }
 }
 
 test "a rule still finds its own watchers among many that only another rule has kept" {
-  var monitor = Monitor.new([stale_roster(), stale_duty()])
+  var monitor = Monitor.new([renewable_roster(), stale_duty()])
   roster = monitor.allocate()
   plans = List.filled_by(200, _ => monitor.allocate())
   for plan in plans { monitor.tell_allowed("assign", [plan, roster]) }

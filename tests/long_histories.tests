@@ -5,7 +5,9 @@ import watchers {
   Event, EventRoles, Forbidden, InvalidRule, Misuse, Monitor, Move, Object, Rule, Violation,
   WrongObjectCount,
 }
-import ../samples { late_duty, stale_duty, stale_roster, unbriefed, uncertified_plane }
+import ../samples {
+  late_duty, stale_duty, stale_shift, renewable_roster, unbriefed, uncertified_plane,
+}
 import ./large_model { LargeModel }
 import ./plain { PlainMonitor }
 import ./random_rules { keep_if_valid, random_list, random_relay, random_rule, with_surprises }
@@ -206,18 +208,6 @@ fn check_history(rules: [Rule], edit rng: Rng) {
   pair.collect()
 }
 
-// A shift isn't worked after the plan behind its duty changes.
-fn stale_shift() -> Rule {
-  var rule = Rule { ..stale_duty(), name: "stale shift", forbidden: [] }
-  rule.roles.push("shift")
-  rule.events.push(EventRoles { name: "split", roles: ["duty", "shift"] })
-  rule.events.push(EventRoles { name: "work", roles: ["shift"] })
-  rule.moves.push(Move { from: "issued", on: "split", to: "split" })
-  rule.moves.push(Move { from: "split", on: "change", to: "void" })
-  rule.forbidden.push(Forbidden { state: "void", on: "work" })
-  rule
-}
-
 // Adds a few events, moves and forbidden events to a rule.
 fn varied(take rule: Rule, edit rng: Rng) -> Rule {
   var states = Set.of(rule.moves.map(move => move.to)).keys() + [rule.start, "other"]
@@ -244,12 +234,12 @@ fn varied(take rule: Rule, edit rng: Rng) -> Rule {
 
 test "an airline's rules get the plain version's answers" (seed: u32) {
   var rng = random.new(seed)
-  check_history([stale_roster(), stale_duty(), uncertified_plane()], edit rng)
+  check_history([renewable_roster(), stale_duty(), uncertified_plane()], edit rng)
 }
 
 test "variations on those rules get the plain version's answers" (seed: u32) {
   var rng = random.new(seed)
-  other = [stale_roster(), stale_shift(), uncertified_plane()][rng.below(3)]
+  other = [renewable_roster(), stale_shift(), uncertified_plane()][rng.below(3)]
   check_history([varied(stale_duty(), edit rng), varied(other, edit rng)], edit rng)
 }
 
@@ -322,7 +312,7 @@ fn Pair.raise_and_lose_a_family(edit self, edit rng: Rng) {
 }
 
 test "families that lose their plans or their duties get the same answers" (seed: u32) {
-  var rng = random.new(seed), rules: List<Rule> = [stale_duty(), late_duty(), stale_roster()]
+  var rng = random.new(seed), rules: List<Rule> = [stale_duty(), late_duty(), renewable_roster()]
   for edit rule in rules[..2] {
     if rng.below(3) == 0 { rule.roles.swap(0, 1) }
     if rng.below(2) == 0 { rule = varied(rule, edit rng) }
@@ -370,7 +360,7 @@ fn Pair.try_foreign_call(edit self, stranger: Pair, edit rng: Rng) {
 test "two monitors refuse all of each other's objects and events, and go on as before" (seed: u32) {
   var rng = random.new(seed)
   choices: [[Rule]] = [
-    [stale_roster(), stale_duty(), uncertified_plane()],
+    [renewable_roster(), stale_duty(), uncertified_plane()],
     [random_rule(edit rng, "random")],
   ]
   var first = Pair.new(choices[rng.below(2)]), second = Pair.new(choices[rng.below(2)])
@@ -425,7 +415,7 @@ fn check_reloaded_history(stock: [Rule], edit rng: Rng, has_sends: Bool = false)
 
 test "an airline's rules get the same answers across reloads" (seed: u32) {
   var rng = random.new(seed)
-  stock = [stale_roster(), stale_duty(), unbriefed(), uncertified_plane(), stale_shift()]
+  stock = [renewable_roster(), stale_duty(), unbriefed(), uncertified_plane(), stale_shift()]
   check_reloaded_history(stock + [varied(stale_duty(), edit rng)], edit rng)
 }
 
@@ -447,7 +437,7 @@ test "rules of up to eight roles get the same answers across reloads" (
 
 test "an airline's rules get the same answers when some events are sent" (seed: u32) {
   var rng = random.new(seed)
-  stock = [stale_roster(), varied(stale_duty(), edit rng), unbriefed(), uncertified_plane()]
+  stock = [renewable_roster(), varied(stale_duty(), edit rng), unbriefed(), uncertified_plane()]
   check_reloaded_history(stock, edit rng, has_sends: true)
 }
 

@@ -1,27 +1,6 @@
 // What a reload would do with each rule, and which lists it would refuse.
 import watchers { Account, EventRoles, Forbidden, InvalidRule, Monitor, Move, Rule }
-import ../samples { stale_duty, stale_roster, unbriefed, unfiled, used_twice }
-
-pub fn backward(rule: Rule) -> Rule {
-  Rule {
-    ..rule,
-    events: rule.events.reversed(),
-    moves: rule.moves.reversed(),
-    forbidden: rule.forbidden.reversed(),
-  }
-}
-
-// It gives `depart` two objects, where `unfiled` gives it one.
-pub fn crewed() -> Rule {
-  Rule {
-    name: "crewed",
-    roles: ["plan", "roster"],
-    events: [EventRoles { name: "depart", roles: ["plan", "roster"] }],
-    start: "new",
-    moves: [],
-    forbidden: [Forbidden { state: "new", on: "depart" }],
-  }
-}
+import ../samples { backward, crewed, stale_duty, renewable_roster, unbriefed, unfiled, used_twice }
 
 // Returns the text of the call's refusal.
 pub fn flaw_in(call: fn() fails InvalidRule) -> Text {
@@ -45,7 +24,7 @@ test "an account has the retired in the old list's order, and the others in the 
 }
 
 test "a rule is kept however its events, moves and forbidden events are listed" {
-  var rule = stale_roster()
+  var rule = renewable_roster()
   rule.forbidden.push(Forbidden { state: "current", on: "assign" })
   repeated = Rule {
     ..rule,

@@ -2,8 +2,10 @@
 import watchers {
   Account, Event, Freed, Misuse, Monitor, Move, Object, Rule, UnknownEvent, WrongObjectCount,
 }
-import ../samples { stale_roster, unbriefed, unfiled, used_twice }
-import ./previews { backward, crewed, flaw_in }
+import ../samples {
+  backward, crewed, renewable_roster, stale_roster, unbriefed, unfiled, used_twice,
+}
+import ./previews { flaw_in }
 
 // Looks each event up as soon as the monitor has it, and never again. Objects go by their numbers.
 pub data Program { monitor: Monitor, events: Map<Text, Event> = Map(), objects: List<Object> }
@@ -38,34 +40,31 @@ pub fn Program.tell_allowed(edit self, name: Str, numbers: [Int]) {
   expect @tell(name, numbers).is_empty()
 }
 
-// The README's rule, in which a stale roster stays stale.
-pub fn ever_stale() -> Rule { Rule { ..stale_roster(), moves: stale_roster().moves[..2] } }
-
 const stale = "stale roster: [#0, #1]"
 
 test "a kept rule remembers a dead plan, and an added one starts afresh, in the new order" {
-  var program = Program.new([ever_stale()], 3)
+  var program = Program.new([stale_roster()], 3)
   program.tell_allowed("assign", [0, 1])
   program.tell_allowed("change", [0])
   program.monitor.release(program.objects[0])
   _ = program.monitor.collect()
   program.tell_allowed("use", [2])
 
-  expect program.reload([used_twice(), backward(ever_stale())])
+  expect program.reload([used_twice(), backward(stale_roster())])
     == Account { kept: ["stale roster"], added: ["used twice"] }
   program.tell_allowed("use", [2])
   expect program.tell("use", [2]) == ["used twice: [#2]"]
   expect program.tell("use", [1]) == [stale]
   expect program.tell("use", [1]) == ["used twice: [#1]", stale]
 
-  expect program.reload([backward(ever_stale()), used_twice()])
+  expect program.reload([backward(stale_roster()), used_twice()])
     == Account { kept: ["stale roster", "used twice"] }
   expect program.tell("use", [1]) == [stale, "used twice: [#1]"]
   expect program.monitor.allocate().number == 3
 }
 
 test "a retired rule leaves the counts at once, keeps its events, and comes back with no memory" {
-  all = [unbriefed(), ever_stale(), unfiled()]
+  all = [unbriefed(), stale_roster(), unfiled()]
   var program = Program.new(all, 4)
   for plan in 1..=3 { program.tell_allowed("assign", [plan, 0]) }
   program.tell_allowed("brief", [1, 0])
@@ -74,7 +73,7 @@ test "a retired rule leaves the counts at once, keeps its events, and comes back
   _ = program.monitor.collect()
   expect program.monitor.watcher_count() == 5 and program.monitor.mark_count() == 2
 
-  expect program.reload([ever_stale()])
+  expect program.reload([stale_roster()])
     == Account { kept: ["stale roster"], retired: ["unbriefed", "unfiled"], dropped_watchers: 2 }
   expect program.monitor.watcher_count() == 3 and program.monitor.mark_count() == 0
   program.tell_allowed("fly", [0])
@@ -88,10 +87,10 @@ test "a retired rule leaves the counts at once, keeps its events, and comes back
 }
 
 test "an amended rule is restarted by a reload, and not by its preview" {
-  var program = Program.new([ever_stale()], 2), amended = ever_stale()
+  var program = Program.new([stale_roster()], 2)
+  amended = renewable_roster()
   program.tell_allowed("assign", [0, 1])
   program.tell_allowed("change", [0])
-  amended.moves.push(Move { from: "stale", on: "assign", to: "current" })
   account = Account { restarted: ["stale roster"], dropped_watchers: 1 }
   expect program.monitor.preview([amended]) == account
   expect program.tell("use", [1]) == [stale]
@@ -107,7 +106,7 @@ test "an amended rule is restarted by a reload, and not by its preview" {
 }
 
 test "a refused reload changes nothing, and nor does a preview" {
-  var program = Program.new([ever_stale(), unfiled()], 2)
+  var program = Program.new([stale_roster(), unfiled()], 2)
   program.tell_allowed("assign", [0, 1])
   program.tell_allowed("change", [0])
   expect flaw_in(() => { _ = program.monitor.reload([unbriefed(), unbriefed()]) })
@@ -116,7 +115,7 @@ test "a refused reload changes nothing, and nor does a preview" {
   expect program.monitor.event("fly") fails UnknownEvent { name: "fly" }
   expect program.tell("depart", [0]) == ["unfiled: [#0]"]
 
-  program.reload([ever_stale()])
+  program.reload([stale_roster()])
   refusal = "rule crewed: the monitor knows depart with a different number of objects"
   expect flaw_in(() => { _ = program.monitor.reload([crewed()]) }) == refusal
   expect flaw_in(() => { _ = program.monitor.preview([crewed()]) }) == refusal
@@ -124,7 +123,7 @@ test "a refused reload changes nothing, and nor does a preview" {
 }
 
 test "a reload with no rules leaves the objects, holds and links, and collects nothing" {
-  var program = Program.new([ever_stale()], 3)
+  var program = Program.new([stale_roster()], 3)
   (first, second, third) = (program.objects[0], program.objects[1], program.objects[2])
   program.monitor.hold(first)
   program.monitor.link(first, second)
@@ -141,11 +140,11 @@ test "a reload with no rules leaves the objects, holds and links, and collects n
 }
 
 test "copies that are reloaded separately both take the events that they had when copied" {
-  var program = Program.new([ever_stale()], 2)
+  var program = Program.new([stale_roster()], 2)
   program.tell_allowed("assign", [0, 1])
   program.tell_allowed("change", [0])
   var twin = copy program
-  program.reload([unfiled(), ever_stale()])
+  program.reload([unfiled(), stale_roster()])
   twin.reload([unbriefed(), used_twice()])
 
   // It makes no difference which of them looked the event up, or when.

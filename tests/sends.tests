@@ -1,7 +1,7 @@
 // An event is sent to one rule alone.
 import watchers { EventNotInRule, Forbidden, Misuse, Move, Rule, UnknownRule }
-import ../samples { unbriefed, unfiled, used_twice }
-import ./reloads { Program, ever_stale }
+import ../samples { renewable_roster, stale_roster, unbriefed, unfiled, used_twice }
+import ./reloads { Program }
 import ./strangers { refusal_of }
 
 // Returns the rule's violations as text.
@@ -46,10 +46,10 @@ test "an added rule catches up, and the older one doesn't hear an event twice" {
 }
 
 test "sent events start watchers, which are reported in order and outlive their objects" {
-  var program = Program.new([ever_stale()], 4)
+  var program = Program.new([stale_roster()], 4)
   for plan in 1..=3 { program.tell_allowed("assign", [plan, 0]) }
   program.tell_allowed("change", [2])
-  program.reload([ever_stale(), unbriefed()])
+  program.reload([stale_roster(), unbriefed()])
   for plan in [3, 1, 2] { program.send_allowed("unbriefed", "assign", [plan, 0]) }
   program.send_allowed("unbriefed", "brief", [2, 0])
   flight: List<Text> = ["unbriefed: [#1, #0]", "unbriefed: [#3, #0]"]
@@ -63,7 +63,7 @@ test "sent events start watchers, which are reported in order and outlive their 
 }
 
 test "a send gives only its own rule's violations, and counts among that rule's events" {
-  var program = Program.new([used_twice(), ever_stale()], 2)
+  var program = Program.new([used_twice(), stale_roster()], 2)
   program.tell_allowed("assign", [0, 1])
   program.tell_allowed("change", [0])
   (stale, used) = ("stale roster: [#0, #1]", "used twice: [#1]")
@@ -92,7 +92,7 @@ test "a name means the rule that's running under it now" {
 }
 
 test "a send is refused as observing would be, then for its rule, then for its event" {
-  var program = Program.new([ever_stale(), unfiled()], 2), other = Program.new([unfiled()], 1)
+  var program = Program.new([stale_roster(), unfiled()], 2), other = Program.new([unfiled()], 1)
   program.let_die(1)
   expect program.refusal("unfield", "file", [0]) == "no running rule is named unfield"
   expect program.refusal("stale roster", "file", [0]) == "rule stale roster has no event named file"
@@ -113,11 +113,11 @@ test "a send is refused as observing would be, then for its rule, then for its e
 }
 
 test "a restarted rule catches up, except on a collected object" {
-  var program = Program.new([ever_stale()], 3), amended = ever_stale()
+  var program = Program.new([stale_roster()], 3)
+  amended = renewable_roster()
   for plan in [1, 2] { program.tell_allowed("assign", [plan, 0]) }
   for plan in [1, 2] { program.tell_allowed("change", [plan]) }
   program.let_die(2)
-  amended.moves.push(Move { from: "stale", on: "assign", to: "current" })
   expect program.reload([amended]).restarted == ["stale roster"]
   program.tell_allowed("use", [0])
 
@@ -152,7 +152,7 @@ test "a rule has the events that it lists now, even one that does nothing" {
 }
 
 test "rules that start the same watchers don't get each other's" {
-  var program = Program.new([ever_stale(), unbriefed()], 3)
+  var program = Program.new([stale_roster(), unbriefed()], 3)
   program.send_allowed("unbriefed", "assign", [1, 0])
   program.send_allowed("stale roster", "assign", [2, 0])
   for plan in [1, 2] { program.tell_allowed("change", [plan]) }

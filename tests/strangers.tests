@@ -2,7 +2,7 @@
 import watchers {
   EventNotInRule, EventRoles, Forbidden, Misuse, Monitor, Rule, UnknownRule, WrongObjectCount,
 }
-import ../samples { stale_roster }
+import ../samples { renewable_roster }
 
 // Returns the text of the call's refusal.
 pub fn refusal_of(
@@ -15,8 +15,8 @@ pub fn refusal_of(
 const foreign_event = "the event is another monitor's"
 
 test "an event that's kept after its monitor is replaced is refused, and hides no violation" {
-  old_use = Monitor.new([stale_roster()]).event("use")
-  var reloaded = stale_roster()
+  old_use = Monitor.new([renewable_roster()]).event("use")
+  var reloaded = renewable_roster()
   reloaded.events.swap(1, 2)
   var monitor = Monitor.new([reloaded])
   (assign, change, use) = (monitor.event("assign"), monitor.event("change"), monitor.event("use"))
@@ -28,7 +28,7 @@ test "an event that's kept after its monitor is replaced is refused, and hides n
 }
 
 test "a monitor with the very same rules is still another monitor" {
-  var other = Monitor.new([stale_roster()]), monitor = Monitor.new([stale_roster()])
+  var other = Monitor.new([renewable_roster()]), monitor = Monitor.new([renewable_roster()])
   (other_plan, other_roster) = (other.allocate(), other.allocate())
   (plan, roster) = (monitor.allocate(), monitor.allocate())
   expect plan != other_plan and not monitor.is_alive(other_plan)
@@ -49,7 +49,7 @@ test "a monitor with the very same rules is still another monitor" {
 }
 
 test "an ignored object is refused too, and so is an event with the wrong number of objects" {
-  var other = Monitor.new([stale_roster()])
+  var other = Monitor.new([renewable_roster()])
   other_objects = List.filled_by(1_000, _ => other.allocate())
   rule = Rule {
     name: "no notes",
@@ -69,7 +69,7 @@ test "an ignored object is refused too, and so is an event with the wrong number
 }
 
 test "a program can tell these refusals from the others" {
-  var other = Monitor.new([stale_roster()]), monitor = Monitor.new([stale_roster()])
+  var other = Monitor.new([renewable_roster()]), monitor = Monitor.new([renewable_roster()])
   (stranger, dead) = (other.allocate(), monitor.allocate())
   monitor.release(dead)
   _ = monitor.collect()
@@ -78,7 +78,7 @@ test "a program can tell these refusals from the others" {
 }
 
 test "a copy of a monitor takes the original's objects and events, and goes its own way" {
-  var monitor = Monitor.new([stale_roster()])
+  var monitor = Monitor.new([renewable_roster()])
   (assign, change, use) = (monitor.event("assign"), monitor.event("change"), monitor.event("use"))
   (plan, roster) = (monitor.allocate(), monitor.allocate())
   _ = monitor.observe(assign, [plan, roster])
