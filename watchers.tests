@@ -2,61 +2,53 @@ import clock { FakeRandom }
 import sim
 import tasks
 import ./samples { stale_duty, renewable_roster, uncertified_plane }
-
-// Returns the event's violations as text.
-fn Monitor.tell(edit self, name: Str, objects: [Object]) -> List<Text> {
-  @observe(@event(name), objects).map(violation => "{violation}")
-}
-
-fn Monitor.tell_allowed(edit self, name: Str, objects: [Object]) {
-  expect @tell(name, objects).is_empty()
-}
+import ./tests/driver { Driver }
 
 test "a roster can't be used after its own plan changes, until it's assigned again" {
-  var monitor = Monitor.new([renewable_roster()])
-  (plan, roster, other_plan) = (monitor.allocate(), monitor.allocate(), monitor.allocate())
-  monitor.tell_allowed("change", [plan])
-  monitor.tell_allowed("assign", [plan, roster])
-  monitor.tell_allowed("change", [other_plan])
-  monitor.tell_allowed("use", [roster])
-  monitor.tell_allowed("change", [plan])
-  expect monitor.tell("use", [roster]) == ["stale roster: [#0, #1]"]
-  expect monitor.tell("use", [roster]) == ["stale roster: [#0, #1]"]
-  monitor.tell_allowed("assign", [plan, roster])
-  monitor.tell_allowed("use", [roster])
-  expect monitor.watcher_count() == 1
+  var driver = Driver.new([renewable_roster()])
+  (plan, roster, other_plan) = (driver.allocate(), driver.allocate(), driver.allocate())
+  driver.tell_allowed("change", [plan])
+  driver.tell_allowed("assign", [plan, roster])
+  driver.tell_allowed("change", [other_plan])
+  driver.tell_allowed("use", [roster])
+  driver.tell_allowed("change", [plan])
+  expect driver.tell("use", [roster]) == ["stale roster: [#0, #1]"]
+  expect driver.tell("use", [roster]) == ["stale roster: [#0, #1]"]
+  driver.tell_allowed("assign", [plan, roster])
+  driver.tell_allowed("use", [roster])
+  expect driver.monitor.watcher_count() == 1
 }
 
 test "a watcher gathers its objects from several events" {
-  var monitor = Monitor.new([stale_duty()])
-  (plan, roster) = (monitor.allocate(), monitor.allocate())
-  (early, late) = (monitor.allocate(), monitor.allocate())
-  monitor.tell_allowed("assign", [plan, roster])
-  monitor.tell_allowed("issue", [roster, early])
-  monitor.tell_allowed("change", [plan])
-  monitor.tell_allowed("issue", [roster, late])
-  monitor.tell_allowed("sign in", [late])
-  expect monitor.tell("sign in", [early]) == ["stale duty: [#0, #1, #2]"]
+  var driver = Driver.new([stale_duty()])
+  (plan, roster) = (driver.allocate(), driver.allocate())
+  (early, late) = (driver.allocate(), driver.allocate())
+  driver.tell_allowed("assign", [plan, roster])
+  driver.tell_allowed("issue", [roster, early])
+  driver.tell_allowed("change", [plan])
+  driver.tell_allowed("issue", [roster, late])
+  driver.tell_allowed("sign in", [late])
+  expect driver.tell("sign in", [early]) == ["stale duty: [#0, #1, #2]"]
 }
 
 test "an object's first event can be a violation" {
-  var monitor = Monitor.new([uncertified_plane()])
-  plane = monitor.allocate()
-  expect monitor.tell("fly", [plane]) == ["uncertified plane: [#0]"]
-  monitor.tell_allowed("certify", [plane])
-  monitor.tell_allowed("fly", [plane])
+  var driver = Driver.new([uncertified_plane()])
+  plane = driver.allocate()
+  expect driver.tell("fly", [plane]) == ["uncertified plane: [#0]"]
+  driver.tell_allowed("certify", [plane])
+  driver.tell_allowed("fly", [plane])
 }
 
 test "violations are in the order of the rules, and then of the objects' numbers" {
-  var monitor = Monitor.new([renewable_roster(), Rule { ..renewable_roster(), name: "again" }])
-  roster = monitor.allocate()
-  plans = List.filled_by(3, _ => monitor.allocate())
+  var driver = Driver.new([renewable_roster(), Rule { ..renewable_roster(), name: "again" }])
+  roster = driver.allocate()
+  plans = List.filled_by(3, _ => driver.allocate())
   for at in [1, 2, 0] {
-    monitor.tell_allowed("assign", [plans[at], roster])
-    monitor.tell_allowed("change", [plans[at]])
+    driver.tell_allowed("assign", [plans[at], roster])
+    driver.tell_allowed("change", [plans[at]])
   }
 
-  expect monitor.tell("use", [roster]) == [
+  expect driver.tell("use", [roster]) == [
     "stale roster: [#1, #0]",
     "stale roster: [#2, #0]",
     "stale roster: [#3, #0]",
@@ -81,73 +73,67 @@ test "rules that disagree with each other are refused" {
 }
 
 test "an event needs a known name and the right number of objects" {
-  var monitor = Monitor.new([renewable_roster()])
-  plan = monitor.allocate()
-  expect monitor.event("land") fails UnknownEvent { name: "land" }
-  expect monitor.tell("assign", [plan]) fails WrongObjectCount { expected: 2, given: 1, .. }
-  expect monitor.watcher_count() == 0
+  var driver = Driver.new([renewable_roster()])
+  plan = driver.allocate()
+  expect driver.monitor.event("land") fails UnknownEvent { name: "land" }
+  expect driver.tell("assign", [plan]) fails WrongObjectCount { expected: 2, given: 1, .. }
+  expect driver.monitor.watcher_count() == 0
 }
 
-// Returns a monitor in which a plan has been assigned a roster, and the two objects.
-fn assigned(rule: Rule) -> (Monitor, Object, Object) {
-  var monitor = Monitor.new([rule])
-  (plan, roster) = (monitor.allocate(), monitor.allocate())
-  monitor.tell_allowed("assign", [plan, roster])
-  (monitor, plan, roster)
+// Returns a driver in which a plan has been assigned a roster, and the two objects.
+fn assigned(rule: Rule) -> (Driver, Int, Int) {
+  var driver = Driver.new([rule])
+  (plan, roster) = (driver.allocate(), driver.allocate())
+  driver.tell_allowed("assign", [plan, roster])
+  (driver, plan, roster)
 }
 
 test "a watcher is freed when its plan dies unchanged, though its roster lives" {
-  var (monitor, plan, roster) = assigned(renewable_roster())
-  expect monitor.collect() == Freed { objects: 0, watchers: 0 }
-  monitor.release(plan)
-  expect monitor.collect() == Freed { objects: 1, watchers: 1 }
-  expect monitor.is_alive(roster) and monitor.mark_count() == 0
-  expect monitor.allocate().slot == plan.slot
-  monitor.tell_allowed("use", [roster])
+  var (driver, plan, roster) = assigned(renewable_roster())
+  expect driver.monitor.collect() == Freed { objects: 0, watchers: 0 }
+  expect driver.let_die([plan]) == Freed { objects: 1, watchers: 1 }
+  expect driver.monitor.is_alive(driver.objects[roster]) and driver.monitor.mark_count() == 0
+  expect driver.monitor.allocate().slot == driver.objects[plan].slot
+  driver.tell_allowed("use", [roster])
 }
 
 test "a watcher outlives its changed plan, and keeps neither object alive" {
-  var (monitor, plan, roster) = assigned(renewable_roster())
-  monitor.tell_allowed("change", [plan])
-  monitor.release(plan)
-  expect monitor.collect() == Freed { objects: 1, watchers: 0 }
-  expect not monitor.is_alive(plan)
+  var (driver, plan, roster) = assigned(renewable_roster())
+  driver.tell_allowed("change", [plan])
+  expect driver.let_die([plan]) == Freed { objects: 1, watchers: 0 }
+  expect not driver.monitor.is_alive(driver.objects[plan])
 
   // A new plan isn't mistaken for the dead one, so assigning it doesn't clear the violation.
-  monitor.tell_allowed("assign", [monitor.allocate(), roster])
-  expect monitor.tell("use", [roster]) == ["stale roster: [#0, #1]"]
-  monitor.release(roster)
-  expect monitor.collect() == Freed { objects: 1, watchers: 2 }
+  driver.tell_allowed("assign", [driver.allocate(), roster])
+  expect driver.tell("use", [roster]) == ["stale roster: [#0, #1]"]
+  expect driver.let_die([roster]) == Freed { objects: 1, watchers: 2 }
 }
 
 test "a link keeps a plan alive, and so keeps its watcher" {
-  var (monitor, plan, roster) = assigned(renewable_roster())
-  monitor.link(roster, plan)
-  monitor.release(plan)
-  expect monitor.collect() == Freed { objects: 0, watchers: 0 }
-  monitor.unlink(roster, plan)
-  expect monitor.collect() == Freed { objects: 1, watchers: 1 }
+  var (driver, plan, roster) = assigned(renewable_roster())
+  driver.monitor.link(driver.objects[roster], driver.objects[plan])
+  expect driver.let_die([plan]) == Freed { objects: 0, watchers: 0 }
+  driver.monitor.unlink(driver.objects[roster], driver.objects[plan])
+  expect driver.monitor.collect() == Freed { objects: 1, watchers: 1 }
 }
 
 test "an event on a dead object is refused before any rule sees it" {
-  var (monitor, plan, roster) = assigned(renewable_roster())
-  monitor.release(roster)
-  _ = monitor.collect()
-  expect monitor.allocate().slot == roster.slot
-  expect monitor.tell("assign", [plan, roster]) fails Misuse.dead_object(_)
-  expect monitor.watcher_count() == 0
+  var (driver, plan, roster) = assigned(renewable_roster())
+  driver.let_die([roster])
+  expect driver.monitor.allocate().slot == driver.objects[roster].slot
+  expect driver.tell("assign", [plan, roster]) fails Misuse.dead_object(_)
+  expect driver.monitor.watcher_count() == 0
 }
 
 test "a watcher that's done for good is freed, and isn't started again" {
-  var monitor = Monitor.new([uncertified_plane()])
-  plane = monitor.allocate()
-  monitor.tell_allowed("certify", [plane])
-  expect monitor.collect() == Freed { objects: 0, watchers: 1 }
-  monitor.tell_allowed("fly", [plane])
-  expect monitor.watcher_count() == 0 and monitor.mark_count() == 1
-  monitor.release(plane)
-  expect monitor.collect() == Freed { objects: 1, watchers: 0 }
-  expect monitor.mark_count() == 0
+  var driver = Driver.new([uncertified_plane()])
+  plane = driver.allocate()
+  driver.tell_allowed("certify", [plane])
+  expect driver.monitor.collect() == Freed { objects: 0, watchers: 1 }
+  driver.tell_allowed("fly", [plane])
+  expect driver.monitor.watcher_count() == 0 and driver.monitor.mark_count() == 1
+  expect driver.let_die([plane]) == Freed { objects: 1, watchers: 0 }
+  expect driver.monitor.mark_count() == 0
 }
 
 test "a freed watcher isn't started again by a parent that has the same dead object" {
@@ -160,21 +146,19 @@ test "a freed watcher isn't started again by a parent that has the same dead obj
     Move { from: "withdrawn", on: "change", to: "stale" },
   ])
 
-  var (monitor, plan, roster) = assigned(rule)
-  duty = monitor.allocate()
-  monitor.tell_allowed("issue", [roster, duty])
-  monitor.tell_allowed("withdraw", [duty])
-  monitor.release(plan)
-  expect monitor.collect() == Freed { objects: 1, watchers: 1 }
-  monitor.tell_allowed("issue", [roster, duty])
-  monitor.tell_allowed("sign in", [duty])
-  monitor.tell_allowed("sign in", [duty])
-  expect monitor.mark_count() == 1
+  var (driver, plan, roster) = assigned(rule)
+  duty = driver.allocate()
+  driver.tell_allowed("issue", [roster, duty])
+  driver.tell_allowed("withdraw", [duty])
+  expect driver.let_die([plan]) == Freed { objects: 1, watchers: 1 }
+  driver.tell_allowed("issue", [roster, duty])
+  driver.tell_allowed("sign in", [duty])
+  driver.tell_allowed("sign in", [duty])
+  expect driver.monitor.mark_count() == 1
 
   // With the parent gone, nothing can start it.
-  monitor.release(roster)
-  expect monitor.collect() == Freed { objects: 1, watchers: 1 }
-  expect monitor.mark_count() == 0
+  expect driver.let_die([roster]) == Freed { objects: 1, watchers: 1 }
+  expect driver.monitor.mark_count() == 0
 }
 
 test "a mark goes when the object that could restart it dies, though its parent has a future" {
@@ -201,34 +185,32 @@ test "a mark goes when the object that could restart it dies, though its parent 
     ],
   }
 
-  var (monitor, plan, roster) = assigned(rule)
-  duty = monitor.allocate()
-  monitor.tell_allowed("issue", [roster, duty])
-  monitor.tell_allowed("close", [duty])
-  expect monitor.collect() == Freed { objects: 0, watchers: 1 }
-  expect monitor.mark_count() == 1
+  var (driver, plan, roster) = assigned(rule)
+  duty = driver.allocate()
+  driver.tell_allowed("issue", [roster, duty])
+  driver.tell_allowed("close", [duty])
+  expect driver.monitor.collect() == Freed { objects: 0, watchers: 1 }
+  expect driver.monitor.mark_count() == 1
 
   // Only the roster could issue the duty again.
-  monitor.release(roster)
-  expect monitor.collect() == Freed { objects: 1, watchers: 0 }
-  expect monitor.mark_count() == 0
-  monitor.tell_allowed("cancel", [plan])
-  expect monitor.tell("cancel", [plan]) == ["canceled plan: [#0, #1]"]
+  expect driver.let_die([roster]) == Freed { objects: 1, watchers: 0 }
+  expect driver.monitor.mark_count() == 0
+  driver.tell_allowed("cancel", [plan])
+  expect driver.tell("cancel", [plan]) == ["canceled plan: [#0, #1]"]
 }
 
 test "a roster that outlives many plans leaves nothing piled up" {
-  var monitor = Monitor.new([renewable_roster(), stale_duty()])
-  (roster, duty) = (monitor.allocate(), monitor.allocate())
+  var driver = Driver.new([renewable_roster(), stale_duty()])
+  (roster, duty) = (driver.allocate(), driver.allocate())
   for _ in 0..100 {
-    plan = monitor.allocate()
-    expect plan.slot == 2
-    monitor.tell_allowed("assign", [plan, roster])
-    monitor.tell_allowed("issue", [roster, duty])
-    monitor.release(plan)
-    expect monitor.collect() == Freed { objects: 1, watchers: 3 }
+    plan = driver.allocate()
+    expect driver.objects[plan].slot == 2
+    driver.tell_allowed("assign", [plan, roster])
+    driver.tell_allowed("issue", [roster, duty])
+    expect driver.let_die([plan]) == Freed { objects: 1, watchers: 3 }
   }
 
-  expect monitor.watcher_count() == 0 and monitor.mark_count() == 0
+  expect driver.monitor.watcher_count() == 0 and driver.monitor.mark_count() == 0
 }
 
 test "a rule with eight roles is collected by whichever of them dies" {
@@ -241,19 +223,18 @@ test "a rule with eight roles is collected by whichever of them dies" {
   }
 
   rule.forbidden.push(Forbidden { state: "8", on: "join 7" })
-  var monitor = Monitor.new([rule])
-  objects = List.filled_by(8, _ => monitor.allocate())
+  var driver = Driver.new([rule])
+  objects = List.filled_by(8, _ => driver.allocate())
   for role in 0..8 {
-    monitor.tell_allowed("join {role}", objects[max(role - 1, 0)..role + 1])
+    driver.tell_allowed("join {role}", objects[max(role - 1, 0)..role + 1])
   }
 
   dying = each(0..8)
-  monitor.release(objects[dying])
 
   // The watcher that ends at the dead object is always freed. The deepest one needs the last two.
-  expect monitor.collect().watchers == if dying == 6 { 2 } else { 1 }
+  expect driver.let_die([objects[dying]]).watchers == if dying == 6 { 2 } else { 1 }
   if dying < 6 {
-    expect monitor.tell("join 7", objects[6..]) == ["relay: [#0, #1, #2, #3, #4, #5, #6, #7]"]
+    expect driver.tell("join 7", objects[6..]) == ["relay: [#0, #1, #2, #3, #4, #5, #6, #7]"]
   }
 }
 
@@ -266,15 +247,14 @@ test "a monitor with no rules still collects objects" {
 
 test "rules that share a table keep their own watchers" {
   // Only the first rule's watcher has a future once its changed plan is dead.
-  var monitor = Monitor.new([renewable_roster(), stale_duty()])
-  (plan, roster) = (monitor.allocate(), monitor.allocate())
-  monitor.tell_allowed("assign", [plan, roster])
-  monitor.tell_allowed("change", [plan])
-  monitor.release(plan)
-  expect monitor.collect() == Freed { objects: 1, watchers: 1 }
-  monitor.tell_allowed("issue", [roster, monitor.allocate()])
-  expect monitor.watcher_count() == 1
-  expect monitor.tell("use", [roster]) == ["stale roster: [#0, #1]"]
+  var driver = Driver.new([renewable_roster(), stale_duty()])
+  (plan, roster) = (driver.allocate(), driver.allocate())
+  driver.tell_allowed("assign", [plan, roster])
+  driver.tell_allowed("change", [plan])
+  expect driver.let_die([plan]) == Freed { objects: 1, watchers: 1 }
+  driver.tell_allowed("issue", [roster, driver.allocate()])
+  expect driver.monitor.watcher_count() == 1
+  expect driver.tell("use", [roster]) == ["stale roster: [#0, #1]"]
 }
 
 test "if two monitors draw one identity, an event that has no place panics, and isn't skipped" {
@@ -288,23 +268,20 @@ test "if two monitors draw one identity, an event that has no place panics, and 
 }
 
 test "a rule still finds its own watchers among many that only another rule has kept" {
-  var monitor = Monitor.new([renewable_roster(), stale_duty()])
-  roster = monitor.allocate()
-  plans = List.filled_by(200, _ => monitor.allocate())
-  for plan in plans { monitor.tell_allowed("assign", [plan, roster]) }
+  var driver = Driver.new([renewable_roster(), stale_duty()])
+  roster = driver.allocate()
+  plans = List.filled_by(200, _ => driver.allocate())
+  for plan in plans { driver.tell_allowed("assign", [plan, roster]) }
 
   // Only the first rule keeps the changed plans. The table is compacted once the others have gone.
-  for plan in plans[..10] { monitor.tell_allowed("change", [plan]) }
-  for dying in [plans[..10], plans[11..]] {
-    for plan in dying { monitor.release(plan) }
-    _ = monitor.collect()
-  }
+  for plan in plans[..10] { driver.tell_allowed("change", [plan]) }
+  for dying in [plans[..10], plans[11..]] { driver.let_die(dying) }
 
-  (late_plan, duty) = (monitor.allocate(), monitor.allocate())
-  monitor.tell_allowed("assign", [late_plan, roster])
-  monitor.tell_allowed("issue", [roster, duty])
-  for plan in [plans[10], late_plan] { monitor.tell_allowed("change", [plan]) }
-  expect monitor.tell("sign in", [duty])
+  (late_plan, duty) = (driver.allocate(), driver.allocate())
+  driver.tell_allowed("assign", [late_plan, roster])
+  driver.tell_allowed("issue", [roster, duty])
+  for plan in [plans[10], late_plan] { driver.tell_allowed("change", [plan]) }
+  expect driver.tell("sign in", [duty])
     == ["stale duty: [#11, #0, #202]", "stale duty: [#201, #0, #202]"]
-  expect monitor.tell("use", [roster]).size == 12
+  expect driver.tell("use", [roster]).size == 12
 }

@@ -11,7 +11,7 @@ import ../samples {
 import ./large_model { LargeModel }
 import ./plain { PlainMonitor }
 import ./random_rules { keep_if_valid, random_list, random_relay, random_rule, with_surprises }
-import ./strangers { refusal_of }
+import ./driver { refusal_of }
 
 // Some rules make a watcher for every pair or triple, so a history sheds objects past this many.
 const watcher_budget = 600

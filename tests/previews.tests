@@ -1,12 +1,7 @@
 // What a reload would do with each rule, and which lists it would refuse.
 import watchers { Account, EventRoles, Forbidden, InvalidRule, Monitor, Move, Rule }
 import ../samples { backward, crewed, stale_duty, renewable_roster, unbriefed, unfiled, used_twice }
-
-// Returns the text of the call's refusal.
-pub fn flaw_in(call: fn() fails InvalidRule) -> Text {
-  call() catch refusal { return "{refusal}" }
-  "it wasn't refused"
-}
+import ./driver { refusal_of }
 
 test "an account has the retired in the old list's order, and the others in the new one's" {
   named = ["f", "e", "d", "c", "b", "a"].map(name => Rule { ..used_twice(), name })
@@ -76,13 +71,13 @@ test "a list is refused as a new monitor would refuse it, ahead of a changed eve
     [crewed(), unfiled()],
     [crewed(), unbriefed(), unbriefed()],
   )
-  expected = flaw_in(() => { _ = Monitor.new(rule_list) })
+  expected = refusal_of(() => { _ = Monitor.new(rule_list) })
   expect expected.starts_with("rule ")
-  expect flaw_in(() => { _ = Monitor.new([unfiled()]).preview(rule_list) }) == expected
+  expect refusal_of(() => { _ = Monitor.new([unfiled()]).preview(rule_list) }) == expected
 }
 
 test "a list can't change a known event's number of objects" {
-  expect flaw_in(() => {
+  expect refusal_of(() => {
     _ = Monitor.new([unfiled()]).preview([used_twice(), crewed()])
   }) == "rule crewed: the monitor knows depart with a different number of objects"
 }

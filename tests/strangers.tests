@@ -3,14 +3,7 @@ import watchers {
   EventNotInRule, EventRoles, Forbidden, Misuse, Monitor, Rule, UnknownRule, WrongObjectCount,
 }
 import ../samples { renewable_roster }
-
-// Returns the text of the call's refusal.
-pub fn refusal_of(
-  call: fn() fails Misuse | WrongObjectCount | UnknownRule | EventNotInRule,
-) -> Text {
-  call() catch refusal { return "{refusal}" }
-  "it wasn't refused"
-}
+import ./driver { refusal_of }
 
 const foreign_event = "the event is another monitor's"
 
