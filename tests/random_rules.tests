@@ -33,10 +33,36 @@ pub fn random_rule(edit rng: Rng, name: Str) -> Rule {
   rule
 }
 
-pub fn keep_if_valid(edit rule: Rule, take changed: Rule) {
+fn keep_if_valid(edit rule: Rule, take changed: Rule) {
   _ = Monitor.new([changed]) catch _ { return }
   rule = changed
 }
+
+// Adds a few events, moves and forbidden events to a rule.
+pub fn varied(take rule: Rule, edit rng: Rng) -> Rule {
+  var states = Set.of(rule.moves.map(move => move.to)).keys() + [rule.start, "other"]
+  for extra in 0..rng.below(3) {
+    roles = rule.roles.filter(_ => rng.below(2) == 0)
+    rule.events.push(EventRoles { name: "extra {extra} of {roles.size}", roles })
+  }
+
+  for _ in 0..rng.below(6) {
+    (from, to) = (states[rng.below(states.size)], states[rng.below(states.size)])
+    on = rule.events[rng.below(rule.events.size)].name
+    keep_if_valid(
+      edit rule,
+      if rng.below(4) == 0 {
+        Rule { ..rule, forbidden: rule.forbidden + [Forbidden { state: from, on }] }
+      } else {
+        Rule { ..rule, moves: rule.moves + [Move { from, on, to }] }
+      },
+    )
+  }
+
+  rule
+}
+
+pub type RoleCount = Int where 2 <= it <= 8
 
 // Makes up a rule whose "join" events bring in its roles, one or two at a time, so that a watcher
 // can meet them all. It forbids nothing until it's been through `with_surprises`.
