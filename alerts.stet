@@ -2,9 +2,8 @@
 // until it's stale. Such an event needn't look at all of its object's watchers. A watcher is put on
 // alert when it enters a state that the event affects, and the event only goes to those.
 import bitset { BitSet }
-import ./chains { Row, is_distinct }
 import ./slot_map { SlotMap }
-import ./tracing { Slot }
+import ./terms { Row, Slot, is_distinct }
 
 // The watchers of a level that are on alert, by their object in one role. own_rows.stet keeps its
 // lists in one too.

@@ -2,7 +2,7 @@
 part proofs/blocks
 
 import bitset { BitSet }
-import ./tracing { Slot }
+import ./terms { Slot }
 
 pub const block_size = 64
 

@@ -3,12 +3,12 @@ part proofs/combinations
 
 import bitset { BitSet }
 import ./blocks { SparseSlots }
-import ./chains { Key, Row, agree, is_distinct, matches, no_row, roles_in }
+import ./chains { no_row }
 import ./futures
 import ./hash_index { HashIndex }
 import ./rows { Rows }
 import ./rules { Depth, RoleSet, has_role, max_roles }
-import ./tracing { Slot }
+import ./terms { Key, Row, Slot, agree, is_distinct, matches, pair, roles_in }
 
 // A search for several roles reads this much of a chain, before it turns to a hash index.
 const short_chain = 12
@@ -172,8 +172,6 @@ pub inline fn Combinations.find_or_add_pair(edit self, first: Slot, second: Slot
 
   @rows.add(2, pair(first, second))
 }
-
-pub inline fn pair(first: Slot, second: Slot) -> Key { [first, second, 0, 0, 0, 0, 0, 0] }
 
 fn Combinations.add(edit self, key: Key) -> ignorable Row {
   proved require not @has(key)

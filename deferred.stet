@@ -8,7 +8,7 @@
 import bitset { BitSet }
 import ./blocks { SparseSlots }
 import ./slot_map { SlotMap }
-import ./tracing { Slot }
+import ./terms { Slot }
 
 // The *hub* is the object that a family's parents have in common, and the *newcomers* are those
 // that their children add.

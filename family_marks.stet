@@ -1,9 +1,8 @@
 // The marks that whole families leave. If a parent could start its children again, it needs a mark
 // with each living newcomer. Listing just the parents and the newcomers saves writing every pair.
 import ./blocks { SparseSlots }
-import ./chains { Key, agree, prefix }
 import ./rules { Depth, max_roles }
-import ./tracing { Slot }
+import ./terms { Key, Slot, agree, first_objects, prefix }
 
 // Families are numbered as they're added.
 type FamilyNumber = Size
@@ -48,14 +47,6 @@ pub fn FamilyMarks.is_marked(self, key: Key) -> Bool {
 
   family = @families.get(key[@parent_depth]) else return false
   @parents.has((family, first_objects(key, @parent_depth)))
-}
-
-fn first_objects(key: Key, depth: Depth) -> Key {
-  claim result == prefix(key, depth)
-
-  var first = key
-  for role in depth..max_roles { first[role] = 0 }
-  first
 }
 
 // Marks each of the parents with each of the newcomers.

@@ -3,14 +3,13 @@
 // The pool is *faithful* if it gives each combination the outlook that its events do. Allocating,
 // observing and collecting all keep it so, and an event's reports depend on the outlooks alone.
 import bitset { BitSet }
-import ./chains { Key, matches, roles_in }
+import ./futures
 import ./heap { Census, Object }
 import ./history { Happening, has_numbers_below, new_object_is_unmet, object_for, run_after }
 import ./lineage { Run, before_depth, is_reported, nearest, outlook, run_of }
 import ./pool { Pool, violations_in }
 import ./rules { RoleSet, Trigger, max_roles }
-import ./tracing { Slot }
-import ./futures
+import ./terms { Key, Slot, matches, roles_in }
 
 pub spec fn is_faithful(pool: Pool, history: [Happening], census: Census) -> Bool {
   opaque

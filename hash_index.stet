@@ -1,25 +1,28 @@
 // Chains together the rows whose objects in some roles have the same hash.
 part proofs/hash_index
 
-import ./chains { Key, Neighbors, Roll, Row, matches, no_row }
+import ./chains { Ledger, Neighbors, no_row }
 import ./rules { RoleSet, has_role, max_roles }
+import ./terms { Key, Row, matches }
 
 pub type HashIndex {
   pub readonly roles: RoleSet,
   heads: Map<u64, Row> = Map(),
   neighbors: List<Neighbors> = [],
-  roll: ProofOnly<Roll> = proof_only(Roll.new()),
+  ledger: ProofOnly<Ledger> = proof_only(Ledger.new()),
 }
-  claim has_chains(@roll, @roles, @heads, @neighbors)
+  claim has_chains(@ledger, @roles, @heads, @neighbors)
   claim every row: Row {
-    if @roll.keys.get(row) is some(key) { row < @neighbors.size and @heads.has(hash(@roles, key)) }
+    if @ledger.keys.get(row) is some(key) {
+      row < @neighbors.size and @heads.has(hash(@roles, key))
+    }
   }
 
-pub spec fn HashIndex.key_of(self, row: Row) -> Key? { @roll.keys.get(row) }
+pub spec fn HashIndex.key_of(self, row: Row) -> Key? { @ledger.keys.get(row) }
 
 // Whether a walk that's at one row has still to visit the other.
 pub spec fn HashIndex.is_ahead(self, at: Row, other: Row) -> Bool {
-  chains.is_ahead(@roll, key => hash(@roles, key), at, other)
+  chains.is_ahead(@ledger, key => hash(@roles, key), at, other)
 }
 
 pub fn HashIndex.new(roles: RoleSet) -> HashIndex {
@@ -59,7 +62,7 @@ pub fn HashIndex.add(edit self, row: Row, key: Key) {
   @neighbors.grow_to(Int(row) + 1, Neighbors {})
   @neighbors[row] = Neighbors { next }
   if next != no_row { @neighbors[next].previous = row }
-  @roll = proof_only(@roll.with_row(row, key))
+  @ledger = proof_only(@ledger.with_row(row, key))
   proof push_keeps_index(old self, @heads, @neighbors, row, key)
 }
 
@@ -80,7 +83,7 @@ pub fn HashIndex.remove(edit self, row: Row, key: Key) {
     _ = @heads.swap_remove(hash_of(@roles, key))
   }
 
-  @roll = proof_only(@roll.without(row))
+  @ledger = proof_only(@ledger.without(row))
   proof removal_keeps_index(old self, @heads, @neighbors, row, hash(@roles, key))
 }
 

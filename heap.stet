@@ -4,7 +4,7 @@ part proofs/heap
 import bitset { BitSet }
 import ./blocks { bit_of, block_of, block_size, has_slot, word_of, words_of }
 import ./links { Links }
-import ./tracing { Slot }
+import ./terms { Slot }
 
 // Tells one monitor from another. It's no wider than the room that an Object has to spare.
 pub type Identity = u32

@@ -5,7 +5,6 @@ part proofs/level
 import bitset { BitSet }
 import ./alerts { Alerts }
 import ./blocks { SparseSlots }
-import ./chains { Key, Row, agree, is_distinct, prefix }
 import ./combinations { Combinations }
 import ./family_marks { FamilyMarks, is_pair_of }
 import ./lineage { Status }
@@ -14,7 +13,7 @@ import ./program { Entry, Visit, roll_for }
 import ./rolls { Rolls }
 import ./rules { Depth, RoleSet, State }
 import ./states { States }
-import ./tracing { Slot }
+import ./terms { Key, Row, Slot, agree, is_distinct, prefix }
 
 pub type Level {
   pub readonly depth: Depth,

@@ -4,7 +4,8 @@ part proofs/links
 
 import bitset { BitSet }
 import ./blocks { SlotsIn, bit_of, block_of, block_size, has_slot, rank_in, word_of, words_of }
-import ./tracing { Link, Slot }
+import ./terms { Slot }
+import ./tracing { Link }
 
 data Bundle { from: Slot, block: u32 }
 

@@ -4,10 +4,9 @@
 // table's chain past the other rule's.
 import bitset { BitSet }
 import ./alerts { Alerts }
-import ./chains { Row, is_distinct }
 import ./combinations { Combinations }
 import ./states { States }
-import ./tracing { Slot }
+import ./terms { Row, Slot, is_distinct }
 
 // A level's watchers whose objects in one role are set apart.
 pub type OwnRows {

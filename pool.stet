@@ -13,7 +13,6 @@ part proofs/pool_deferring, proofs/pool_shortcuts, proofs/pool_sweeping
 
 import bitset { BitSet }
 import ./blocks { SparseSlots }
-import ./chains { Key, Row, agree, matches, prefix, roles_in }
 import ./combinations { Combinations, have_grown, have_same_rows }
 import ./deferred { Deferred }
 import ./family_marks { is_pair_of }
@@ -23,7 +22,7 @@ import ./lineage { Run, Status, before_depth, nearest, outlook_of, own_step, run
 import ./program { Action, Deferral, Gate, Program, Shortcut, Visit }
 import ./rules { Depth, Machine, RoleSet, State, Step, Trigger, max_roles }
 import ./singles { Singles }
-import ./tracing { Slot }
+import ./terms { Key, Row, Slot, agree, matches, prefix, roles_in }
 
 pub type Pool {
   root: State = rules.start_state,
@@ -426,7 +425,7 @@ inline fn Pool.visit_rows(
   spec start = (old tables)[(old self).table_at(depth)]
   proved require @can_visit(tables, action)
     and 2 <= depth <= @program.role_count
-    and chains.is_distinct(rows)
+    and terms.is_distinct(rows)
   proved require every row in rows {
     start.is_match(row, before_depth(action.trigger.roles, depth), key)
   }

@@ -414,7 +414,7 @@ fn Pool.parents_to_mark(
     state = @parent_level().state(row) else continue
     child = @state_of_children(deferral, row) else continue
     roles = table.roles_among(row, dead_slots)
-    child_roles = if survivors.is_empty() { program.with_role(roles, last_role) } else { roles }
+    child_roles = if survivors.is_empty() { rules.with_role(roles, last_role) } else { roles }
     if futures.has_future(child, child_roles) { return none }
     needs_marks = not survivors.is_empty() and futures.has_restart(state, roles, last_role + 1)
     prove every key: Key {

@@ -19,7 +19,7 @@ pub fn Pool.sweep_singles(
   prove every slot: Slot {
     if @singles.status(slot) is :watcher(state) { @program.can_be(1, state) }
   } by {
-    prove @written(1, combinations.pair(slot, 0)) == @singles.status(slot)
+    prove @written(1, terms.pair(slot, 0)) == @singles.status(slot)
   }
 
   @singles.sweep(futures, @root, dead_slots, edit named)
@@ -177,7 +177,7 @@ fn Pool.find_marking_parents(
       }
     }
 
-    roles = chains.roles_among(parent, depth - 1, dead_slots.slots)
+    roles = terms.roles_among(parent, depth - 1, dead_slots.slots)
     if @needs_mark(edit tables, futures, depth, parent, roles, proof_only(dead)) {
       kept.add(parent)
     }

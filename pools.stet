@@ -7,14 +7,13 @@ part pools_reloading, pools_sending, pools_sweeping, proofs/pools
 
 import bitset { BitSet }
 import ./blocks { SparseSlots }
-import ./chains { Key, Row, roles_in }
-import ./combinations { Combinations, have_grown, pair }
+import ./combinations { Combinations, have_grown }
 import ./heap { Object }
 import ./history { object_for }
 import ./pool { Pool, Report, Suspect, are_suspects, count_reports, has_added_only, violations_in }
 import ./program { Action, Gate, Program, Shortcut }
 import ./rules { Depth, Machine, RoleSet, Rule, Step, Trigger, max_roles }
-import ./tracing { Slot }
+import ./terms { Key, Row, Slot, pair, roles_in }
 
 pub type Pools {
   // These two have an item for each rule.

@@ -1,11 +1,11 @@
 // What's worked out from a rule in advance, so that an event has little left to decide.
 part proofs/program
 
-import ./chains { is_distinct }
 import ./futures { Futures, can_violate }
 import ./lineage { before_depth }
 import ./rolls { RollNumber }
 import ./rules { Depth, Machine, RoleSet, Situation, State, Step, Trigger, max_roles, only_role }
+import ./terms { is_distinct }
 
 pub type Program {
   pub readonly role_count: Depth,
@@ -332,22 +332,12 @@ fn alerted_roles(actions: [Action], depth: Depth, state: State) -> RoleSet {
     if not action.trigger.affects(state) { continue }
     for visit in action.visits {
       if visit.depth == depth and visit.alerted_role is some(role) {
-        roles = with_role(roles, role)
+        roles = rules.with_role(roles, role)
       }
     }
   }
 
   roles
-}
-
-pub fn with_role(roles: RoleSet, added: Size) -> RoleSet {
-  claim every role in 0..max_roles {
-    has_bit(result, role) == (has_bit(roles, role) or role == added)
-  }
-
-  claim has_bit(result, added)
-
-  roles | u8(1 << added)
 }
 
 pub fn Action.splits(self) -> Bool { @visits.any(visit => visit.depth < @depth) }

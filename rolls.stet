@@ -2,8 +2,8 @@
 // So a watcher is listed on a roll while it's in a state that such an event affects. States share a
 // roll if the same such events affect them, so an event reads no watcher that it leaves alone.
 import ./blocks { SparseSlots }
-import ./chains { is_distinct }
 import ./slot_map { SlotMap }
+import ./terms { is_distinct }
 
 // A roll's position among those of one depth.
 pub type RollNumber = u32

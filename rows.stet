@@ -4,10 +4,10 @@
 part proofs/rows
 
 import ./blocks { SparseSlots }
-import ./chains { Key, Neighbors, Roll, Row, after_push, after_removal, head_after_removal, no_row }
+import ./chains { Ledger, Neighbors, after_push, after_removal, head_after_removal, no_row }
 import ./rules { Depth, max_roles }
 import ./slot_map { SlotMap }
-import ./tracing { Slot }
+import ./terms { Key, Row, Slot }
 
 type Cell { slot: Slot, neighbors: Neighbors }
 
@@ -22,18 +22,18 @@ pub type Rows {
   pub readonly heads: List<SlotMap<Row>>,
   // The vacant rows are chained by their first cells, in which each is its own `previous`.
   first_vacant: Row = no_row,
-  pub readonly roll: ProofOnly<Roll> = proof_only(Roll.new()),
+  pub readonly ledger: ProofOnly<Ledger> = proof_only(Ledger.new()),
 }
   claim @width > 0 and @heads.size == @width and @cells.size == @count * @width and @count <= no_row
-  claim @size == @roll.keys.size()
+  claim @size == @ledger.keys.size()
   claim every row: Row {
-    @roll.keys.has(row)
+    @ledger.keys.has(row)
       == (row < @count and cell_in(@cells, @width, row, 0).neighbors.previous != row)
   }
   claim every role in 0..@width, row: Row {
-    if @roll.keys.get(row) is some(key) { cell_in(@cells, @width, row, role).slot == key[role] }
+    if @ledger.keys.get(row) is some(key) { cell_in(@cells, @width, row, role).slot == key[role] }
   }
-  claim every role, heads in @heads { has_chains(@roll, @cells, @width, role, heads) }
+  claim every role, heads in @heads { has_chains(@ledger, @cells, @width, role, heads) }
 
 spec fn cell_in(cells: [Cell], width: Int, row: Row, role: Int) -> Cell {
   opaque
@@ -42,7 +42,7 @@ spec fn cell_in(cells: [Cell], width: Int, row: Row, role: Int) -> Cell {
 }
 
 // This is what the other claims mean by the rows' contents. It's none for a vacant row.
-pub spec fn Rows.key_of(self, row: Row) -> Key? { @roll.keys.get(row) }
+pub spec fn Rows.key_of(self, row: Row) -> Key? { @ledger.keys.get(row) }
 
 pub spec fn Rows.has_chain(self, role: Int, slot: Slot) -> Bool {
   @heads.get(role) is some(heads) and heads.lookup(slot) is not none
@@ -60,7 +60,7 @@ pub spec fn Rows.is_packed(self) -> Bool { @first_vacant == no_row }
 
 // Whether a walk along a role's chain, which is at one row, has still to visit the other.
 pub spec fn Rows.is_ahead(self, role: Int, at: Row, other: Row) -> Bool {
-  chains.is_ahead(@roll, key => slot_in(key, role), at, other)
+  chains.is_ahead(@ledger, key => slot_in(key, role), at, other)
 }
 
 pub fn Rows.new(width: Depth) -> Rows {
@@ -121,7 +121,7 @@ pub inline fn Rows.slot(self, row: Row, role: Size) -> Slot {
 }
 
 pub fn Rows.key(self, row: Row) -> Key {
-  claim if @key_of(row) is some(key) { chains.agree(result, key, @width) }
+  claim if @key_of(row) is some(key) { terms.agree(result, key, @width) }
 
   var key = [u32(0); max_roles]
   for role in 0..@width { key[role] = @slot(row, role) }
@@ -151,7 +151,7 @@ pub inline fn Rows.first(self, role: Size, slot: Slot) -> Row {
     }
   }
 
-  proof unfold has_chains(@roll, @cells, @width, role, @heads.get(role) else SlotMap<Row>.new())
+  proof unfold has_chains(@ledger, @cells, @width, role, @heads.get(role) else SlotMap<Row>.new())
   if @heads[role].has(slot) { @heads[role].at(slot) } else { no_row }
 }
 
@@ -167,7 +167,7 @@ pub inline fn Rows.next(self, role: Size, row: Row) -> Row {
     @is_ahead(role, result, other) == (@is_ahead(role, row, other) and other != row)
   }
 
-  proof unfold has_chains(@roll, @cells, @width, role, @heads[role])
+  proof unfold has_chains(@ledger, @cells, @width, role, @heads[role])
   get_cell(@cells, @width, row, role).neighbors.next
 }
 
@@ -209,12 +209,12 @@ pub inline fn Rows.add(edit self, width: Depth, key: Key) -> Row {
   }
 
   @size += 1
-  @roll = proof_only(@roll.with_row(row, key))
-  prove every role, heads in @heads { has_chains(@roll, @cells, width, role, heads) } by {
+  @ledger = proof_only(@ledger.with_row(row, key))
+  prove every role, heads in @heads { has_chains(@ledger, @cells, width, role, heads) } by {
     push_keeps_role(old self, @cells, heads, role, row, key)
   }
 
-  proof unfold has_chains(old @roll, old @cells, width, 0, (old @heads)[0])
+  proof unfold has_chains(old @ledger, old @cells, width, 0, (old @heads)[0])
   row
 }
 
@@ -285,7 +285,7 @@ inline fn chain(
 // Drops these objects' chains whole, which is quicker than taking out each of their rows. Those
 // rows then have to be removed.
 pub fn Rows.drop_chains(edit self, slots: SparseSlots) {
-  claim @width == old @width and identical(@roll, old @roll)
+  claim @width == old @width and identical(@ledger, old @ledger)
   claim every role in 0..@width, slot: Slot {
     @has_chain(role, slot) == ((old self).has_chain(role, slot) and not slots.has(slot))
   }
@@ -337,10 +337,10 @@ pub inline fn Rows.remove(edit self, row: Row) {
   set_previous(edit @cells, @width, row, 0, row)
   @first_vacant = row
   @size -= 1
-  @roll = proof_only(@roll.without(row))
+  @ledger = proof_only(@ledger.without(row))
   prove every role, heads in @heads {
-    has_chains(@roll, @cells, @width, role, heads) and every other: Row {
-      if @roll.keys.get(other) is some(key) and (old self).has_chain(role, key[role]) {
+    has_chains(@ledger, @cells, @width, role, heads) and every other: Row {
+      if @ledger.keys.get(other) is some(key) and (old self).has_chain(role, key[role]) {
         heads.lookup(key[role]) is not none
       }
     }
@@ -348,7 +348,7 @@ pub inline fn Rows.remove(edit self, row: Row) {
     removal_keeps_role(old self, @cells, heads, role, row)
   }
 
-  proof unfold has_chains(old @roll, old @cells, @width, 0, (old @heads)[0])
+  proof unfold has_chains(old @ledger, old @cells, @width, 0, (old @heads)[0])
 }
 
 inline fn unchain(

@@ -124,6 +124,16 @@ pub inline fn has_role(roles: RoleSet, role: Size) -> Bool {
   ((roles >> role) & 1) == 1
 }
 
+pub fn with_role(roles: RoleSet, added: Size) -> RoleSet {
+  claim every role in 0..max_roles {
+    has_bit(result, role) == (has_bit(roles, role) or role == added)
+  }
+
+  claim has_bit(result, added)
+
+  roles | u8(1 << added)
+}
+
 pub inline fn only_role(roles: RoleSet) -> Size? {
   claim if result is some(only) {
     only < max_roles and every role in 0..max_roles { has_bit(roles, role) == (role == only) }

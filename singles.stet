@@ -1,14 +1,13 @@
 // The watchers and marks that have met one object. They need no rows, since its slot finds them.
 import bitset { BitSet }
 import ./blocks { SparseSlots }
-import ./chains { is_distinct }
 import ./futures { Futures, can_restart, can_violate, deaths_add_no_routes }
 import ./lineage { Status }
 import ./program { Entry, roll_for }
 import ./rolls { RollNumber, Rolls }
 import ./rules { Machine, State }
 import ./slot_map { SlotMap }
-import ./tracing { Slot }
+import ./terms { Slot, is_distinct }
 
 pub type Singles {
   states: SlotMap<State> = SlotMap.new(),

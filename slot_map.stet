@@ -2,7 +2,7 @@
 import ./blocks {
   SlotsIn, SparseSlots, add_slots, bit_of, block_of, block_size, rank, rank_in, word_of, words_of,
 }
-import ./tracing { Slot }
+import ./terms { Slot }
 
 // For each block, a word says which slots are keys, and a list has their values in order. The
 // words are kept apart, so that a search for a missing key reads very little memory.

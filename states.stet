@@ -1,8 +1,8 @@
 // The state of each row's watcher, if it has one, in as few bits as the rule's states need.
 part proofs/states
 
-import ./chains { Row }
 import ./rules { State }
+import ./terms { Row }
 
 // A code is a state plus one, or 0 for none. Its width is a power of two, so it's within one word.
 pub type States { words: List<u64> = [], width: Width, mask: u64 }

@@ -1,7 +1,5 @@
 // Finds the objects that can be reached from the roots.
-
-// An object's place in the heap.
-pub type Slot = u32
+import ./terms { Slot }
 
 pub data Link { from: Slot, to: Slot }
 

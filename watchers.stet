@@ -9,7 +9,6 @@ pub module
 part reloading, sending, proofs/reloading, proofs/sending, proofs/watchers
 
 import clock
-import ./chains
 import ./fidelity { are_latest, key_of }
 import ./heap { Identity, ObjectHeap }
 import ./history { Happening }
@@ -17,6 +16,7 @@ import ./pool { Report, count_reports, violations_in }
 import ./pools { Listener, Pools }
 import ./program { Gate }
 import ./rules { Machine, is_unchanged, max_roles }
+import ./terms
 
 pub type Rule = rules.Rule
 pub type EventRoles = rules.EventRoles
@@ -454,7 +454,7 @@ inline fn objects_of(report: Report, heap: ObjectHeap) -> List<Object> {
     if depth <= objects.size {
       lists(result, objects, depth)
         == (report.depth == depth
-          and chains.agree(key_of(objects), report.key, depth)
+          and terms.agree(key_of(objects), report.key, depth)
           and are_latest(heap.census(), objects, depth))
     }
   }

@@ -2,13 +2,13 @@
 part of hash_index
 
 spec fn has_chains(
-  roll: Roll,
+  ledger: Ledger,
   roles: RoleSet,
   heads: Map<u64, Row>,
   neighbors: [Neighbors],
 ) -> Bool {
   chains.is_chained(
-    roll,
+    ledger,
     key => hash(roles, key),
     id => heads.get(id),
     row => links_of(neighbors, row),
@@ -58,10 +58,10 @@ proof fn push_keeps_index(
     }
   }
 
-  claim has_chains(before.roll.with_row(added, key), before.roles, heads, neighbors)
+  claim has_chains(before.ledger.with_row(added, key), before.roles, heads, neighbors)
 
   chains.push_keeps_chains(
-    before.roll,
+    before.ledger,
     each => hash(before.roles, each),
     id => before.heads.get(id),
     row => links_of(before.neighbors, row),
@@ -98,13 +98,13 @@ proof fn removal_keeps_index(
     }
   }
 
-  claim has_chains(before.roll.without(removed), before.roles, heads, neighbors)
+  claim has_chains(before.ledger.without(removed), before.roles, heads, neighbors)
   claim every row: Row {
     if row != removed and before.key_of(row) is some(key) { heads.has(hash(before.roles, key)) }
   }
 
   chains.removal_keeps_chains(
-    before.roll,
+    before.ledger,
     each => hash(before.roles, each),
     id => before.heads.get(id),
     row => links_of(before.neighbors, row),

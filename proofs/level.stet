@@ -164,7 +164,7 @@ pub proof fn same_level_fits(before: Level, after: Level, table: Combinations) {
 }
 
 spec fn objects_of(table: Combinations, row: Row) -> Key {
-  prefix(table.key_of(row) else combinations.pair(0, 0), table.width())
+  prefix(table.key_of(row) else terms.pair(0, 0), table.width())
 }
 
 pub proof fn grown_table_fits(level: Level, before: Combinations, after: Combinations) {

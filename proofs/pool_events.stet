@@ -167,7 +167,7 @@ proof fn one_more_row(
   rows: [Row],
   at: Int,
 ) {
-  require 0 <= at < rows.size, chains.is_distinct(rows)
+  require 0 <= at < rows.size, terms.is_distinct(rows)
 
   row = rows[at]
 
@@ -218,7 +218,7 @@ proof fn one_more_single(
   slots: [Slot],
   at: Int,
 ) {
-  require 0 <= at < slots.size, chains.is_distinct(slots)
+  require 0 <= at < slots.size, terms.is_distinct(slots)
   require before.is_after_visit(start, trigger, event, 1, key => slots[..at].has(key[0]))
   require after.is_after_visit(before, trigger, event, 1, key => key[0] == slots[at])
   claim after.is_after_visit(start, trigger, event, 1, key => slots[..at + 1].has(key[0]))

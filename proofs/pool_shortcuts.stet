@@ -59,7 +59,7 @@ pub proof fn start_is_planned(pool: Pool, action: Action, state: State) {
   claim pool.machine().triggers.has(action.trigger)
     and every role in 0..action.depth { has_bit(action.trigger.roles, role) }
 
-  prove pool.written(0, combinations.pair(0, 0)) == :watcher(pool.root)
+  prove pool.written(0, terms.pair(0, 0)) == :watcher(pool.root)
 }
 
 // Whether the event's own combination, at the event's depth, is the only one that has changed.

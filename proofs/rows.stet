@@ -1,11 +1,17 @@
 // Why each role's chains stay whole as rows come and go.
 part of rows
 
-spec fn has_chains(roll: Roll, cells: [Cell], width: Int, role: Int, heads: SlotMap<Row>) -> Bool {
+spec fn has_chains(
+  ledger: Ledger,
+  cells: [Cell],
+  width: Int,
+  role: Int,
+  heads: SlotMap<Row>,
+) -> Bool {
   opaque
 
   chains.is_chained(
-    roll,
+    ledger,
     key => slot_in(key, role),
     id => head_in(heads, id),
     row => cell_in(cells, width, row, role).neighbors,
@@ -71,11 +77,11 @@ proof fn push_keeps_role(
     }
   }
 
-  claim has_chains(before.roll.with_row(added, key), cells, before.width, role, heads)
+  claim has_chains(before.ledger.with_row(added, key), cells, before.width, role, heads)
 
   old_heads = before.heads[role]
   chains.push_keeps_chains(
-    before.roll,
+    before.ledger,
     each => slot_in(each, role),
     id => head_in(old_heads, id),
     row => cell_in(before.cells, before.width, row, role).neighbors,
@@ -108,7 +114,7 @@ proof fn removal_keeps_role(
     }
   }
 
-  claim has_chains(before.roll.without(removed), cells, before.width, role, heads)
+  claim has_chains(before.ledger.without(removed), cells, before.width, role, heads)
   claim every row: Row {
     if row != removed and before.key_of(row) is some(key) and before.has_chain(role, key[role]) {
       heads.lookup(key[role]) is not none
@@ -117,7 +123,7 @@ proof fn removal_keeps_role(
 
   old_heads = before.heads[role]
   chains.removal_keeps_chains(
-    before.roll,
+    before.ledger,
     each => slot_in(each, role),
     id => head_in(old_heads, id),
     row => cell_in(before.cells, before.width, row, role).neighbors,
