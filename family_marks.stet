@@ -86,13 +86,16 @@ pub spec fn is_pair_of(key: Key, parents: [Key], newcomers: [Slot], parent_depth
     and any parent in parents { agree(key, parent, parent_depth) }
 }
 
-// A parent is listed again for each of its families.
-pub fn FamilyMarks.list_parents(self) -> List<Key> {
-  claim every key: Key {
-    if @has(key) { result.has(prefix(key, @parent_depth)) }
-  }
+// A parent is counted again for each of its families.
+pub fn FamilyMarks.parent_count(self) -> Size { @parents.size }
 
-  @parents.map(((_, parent)) => parent)
+pub fn FamilyMarks.parent_at(self, position: Size) -> Key { @parents.key_at(position).1 }
+
+// Whether the combination has a mark, and begins with the parent at this position.
+pub spec fn FamilyMarks.has_under(self, position: Int, key: Key) -> Bool {
+  @has(key)
+    and 0 <= position < @parents.size
+    and @parents.key_at(position).1 == prefix(key, @parent_depth)
 }
 
 // Keeps only the marks that have one of these parents, and a living newcomer.

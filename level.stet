@@ -6,8 +6,9 @@ import bitset { BitSet }
 import ./alerts { Alerts }
 import ./blocks { SparseSlots }
 import ./combinations { Combinations }
-import ./family_marks { FamilyMarks, is_pair_of }
+import ./family_marks { is_pair_of }
 import ./lineage { Status }
+import ./marks { Marks }
 import ./own_rows { OwnRows }
 import ./program { Entry, Visit, roll_for }
 import ./rolls { Rolls }
@@ -30,16 +31,12 @@ pub type Level {
   own_rows: List<OwnRows> = [],
   // The rows whose watchers have entered a state with no future.
   pub readonly finished: BitSet = BitSet.new(),
-  // Combinations whose watchers have been freed, and which mustn't split off a second time.
-  pub readonly marks: Combinations,
-  // More of those, whose watchers never had rows. Most levels have none.
-  family_marks: Box<FamilyMarks>? = none,
+  pub readonly marks: Marks,
   // Each watcher's state by its objects. `fits` ties this to the states and the table.
   watchers: ProofOnly<SpecMap<Key, State>> = proof_only(SpecMap<Key, State>()),
 }
-  claim @alerts.size == @depth and @marks.width() == @depth
-  claim if @family_marks is some(marks) { marks.value.parent_depth == @depth - 1 }
-  claim every key: Key { not (@watchers.has(prefix(key, @depth)) and @has_mark(key)) }
+  claim @alerts.size == @depth and @marks.depth() == @depth
+  claim every key: Key { not (@watchers.has(prefix(key, @depth)) and @marks.has(key)) }
   claim every row: Row {
     if @states.of(row) is some(state) {
       state < @on_entry.size and if @on_entry[state].is_finished { @finished.has(row) }
@@ -53,7 +50,7 @@ pub spec fn Level.status(self, key: Key) -> Status {
   opaque
 
   if @watchers.get(prefix(key, @depth)) is some(state) { return :watcher(state) }
-  if @has_mark(key) { :mark } else { :absent }
+  if @marks.has(key) { :mark } else { :absent }
 }
 
 // Whether the table has a row for each watcher, and the rows' states and lists are the watchers'.
@@ -85,7 +82,7 @@ pub fn Level.new(depth: Depth, table: Size, take on_entry: List<Entry>) -> Level
     states: States.new(on_entry.size),
     on_entry,
     alerts,
-    marks: Combinations.new(depth),
+    marks: Marks.new(depth),
   }
 }
 
@@ -108,8 +105,7 @@ pub fn Level.find_status(edit self, edit table: Combinations, key: Key) -> Statu
 pub inline fn Level.is_marked(edit self, key: Key) -> Bool {
   claim result == (@status(key) is :mark) and @is_same_as(old self)
 
-  @marks.size() > 0 and @marks.find(key) is not none
-    or @family_marks is some(marks) and marks.value.is_marked(key)
+  @marks.is_marked(key)
 }
 
 pub inline fn Level.has_no_marks(self) -> Bool {
@@ -117,17 +113,7 @@ pub inline fn Level.has_no_marks(self) -> Bool {
     every key: Key { @status(key) is not :mark }
   }
 
-  @marks.size() == 0 and @family_marks is none
-}
-
-pub fn Level.mark_count(self) -> Size { @marks.size() + (@family_marks?.value.size else 0) }
-
-pub fn Level.marked_parents(self) -> List<Key> {
-  claim every key: Key {
-    if @has_family_mark(key) { result.has(prefix(key, @depth - 1)) }
-  }
-
-  if @family_marks is some(marks) { marks.value.list_parents() } else { [] }
+  @marks.is_empty()
 }
 
 pub inline fn Level.is_on_alert(self, role: Size, slot: Slot) -> Bool {
@@ -310,7 +296,7 @@ pub inline fn Level.set_state(edit self, table: Combinations, row: Row, state: S
 inline fn Level.record(edit self, table: Combinations, row: Row, state: State) {
   proved require table.width() == @depth and table.key_of(row) is not none and @has_its_lists(table)
   claim @has_its_lists(table) and @has_statuses_of(old self) and identical(@marks, old @marks)
-  claim identical(@watchers, old @watchers) and identical(@family_marks, old @family_marks)
+  claim identical(@watchers, old @watchers)
   claim every other: Row {
     @state_of(other) == if other == row { state } else { (old self).state_of(other) }
   }
@@ -348,7 +334,7 @@ pub inline fn Level.free(edit self, table: Combinations, row: Row, leaves_mark: 
   @finished.remove(row)
   @size -= 1
   @watchers = proof_only(@watchers.without(objects_of(table, row)))
-  if leaves_mark { @marks.find_or_add(table.key(row)) }
+  if leaves_mark { @marks.add(table.key(row)) }
 }
 
 // Takes off alert those of the rows that have no watcher, so that the table can remove them.
@@ -404,37 +390,27 @@ pub fn Level.mark_family(edit self, parents: [Key], newcomers: [Slot]) {
       }
   }
 
-  var marks = @family_marks.take() else Box.of(FamilyMarks.new(@depth - 1))
-  marks.value.add(parents, newcomers)
-  @family_marks = marks
+  @marks.add_family(parents, newcomers)
 }
 
-// The rows are those of `marks`. A family's marks go unless they have one of the kept parents, and
-// a living newcomer.
-pub fn Level.drop_marks(edit self, rows: [Row], kept_parents: Set<Key>, dead: SparseSlots) {
+// Drops the marks of these batches, and those that are in none.
+pub fn Level.drop_marks(edit self, needless: BitSet, dead: SparseSlots) {
   claim identical(@finished, old @finished)
   claim every table: Combinations {
     if (old self).fits(table) { @fits(table) }
   }
 
   claim every key: Key {
-    is_kept = (old @marks).has(key) and not (old @marks).has_among(rows, key)
-      or (old self).has_family_mark(key)
-        and kept_parents.has(prefix(key, @depth - 1))
-        and not dead.has(key[@depth - 1])
     @status(key)
-      == if (old self).status(key) is :mark and not is_kept {
-        :absent
-      } else {
-        (old self).status(key)
-      }
+      == if (old self).status(key) is :mark
+          and not (old @marks).is_spared(needless, key, dead.slots) {
+            :absent
+          } else {
+            (old self).status(key)
+          }
   }
 
-  @marks.remove_all(rows, SparseSlots.new(BitSet.new()))
-  if @marks.would_be_sparse(0) { @marks.close_gaps() }
-  edit family_marks = @family_marks else return
-  family_marks.value.retain(kept_parents, dead)
-  if family_marks.value.is_empty() { @family_marks = none }
+  @marks.drop(needless, dead)
 }
 
 // Follows a table that has been compacted.
@@ -459,7 +435,6 @@ pub fn Level.renumber(
   for row, old_row in old_rows {
     invariant @is_shaped_like(old self) and @has_its_lists(table)
     invariant identical(@watchers, old @watchers) and identical(@marks, old @marks)
-    invariant identical(@family_marks, old @family_marks)
     invariant every other: Row {
       @state_of(other) == if other < row { states.of(old_rows[other]) } else { none }
     }

@@ -5,6 +5,7 @@
 // unless a deeper watcher does. The one watcher at depth 0, the root, stands for all the rest. When
 // an event affects only some of a watcher's combinations, those split off as a deeper watcher.
 part pool_deferring
+part pool_marking
 part pool_shortcuts
 part pool_sweeping
 part proofs/pool
@@ -19,6 +20,7 @@ import ./family_marks { is_pair_of }
 import ./futures { Futures, can_restart, can_violate, deaths_add_no_routes }
 import ./level { Level }
 import ./lineage { Run, Status, before_depth, nearest, outlook_of, own_step, run_of }
+import ./marks { Batch, stands_for }
 import ./program { Action, Deferral, Gate, Program, Shortcut, Visit }
 import ./rules { Depth, Machine, RoleSet, State, Step, Trigger, max_roles }
 import ./singles { Singles }
@@ -171,7 +173,7 @@ pub fn Pool.watcher_count(self) -> Size {
 }
 
 pub fn Pool.mark_count(self) -> Size {
-  @singles.mark_count + @levels.sum(level => level.mark_count())
+  @singles.mark_count + @levels.sum(level => level.marks.count())
 }
 
 // Replaces the list with the reports. The two trade their memory, so that neither has to allocate.

@@ -1,4 +1,4 @@
-// Frees the watchers that have no future, and keeps only the marks that are needed.
+// Frees the watchers that have no future.
 part of pool
 
 // A row that a sweep has to look at, and its roles whose objects are dead.
@@ -68,122 +68,6 @@ pub fn Pool.sweep_level(
   spec between = self
   @sweep_watchers(edit tables, program.futures, depth, suspects, edit kept, proof_only(dead))
   proof level_is_swept(before, between, self, depth, dead)
-}
-
-fn Pool.sweep_marks(
-  edit self,
-  edit tables: [Combinations],
-  futures: Futures,
-  depth: Depth,
-  dead_slots: SparseSlots,
-) {
-  spec dead = dead_slots.slots
-  proved require @fits(tables)
-    and futures.machine == @machine()
-    and 2 <= depth <= @program.role_count
-  claim @fits(tables) and have_same_rows(tables, old tables)
-  claim @has_swept(old self, depth, dead, key => (old self).written(depth, key) is :mark)
-  claim identical(@levels[depth - 2].finished, (old @levels)[depth - 2].finished)
-
-  if @level(depth).has_no_marks() { return }
-  needless = @find_needless_marks(edit tables, futures, depth, dead_slots)
-  kept_parents = @find_marking_parents(edit tables, futures, depth, dead_slots)
-  proof level.marks_are_listed(@levels[depth - 2])
-  @level(depth).drop_marks(needless, kept_parents, dead_slots)
-  prove every key: Key {
-    @written(depth, key)
-      == if (old self).written(depth, key) is :mark
-          and not (old self).calls_for_mark(depth, key, dead) {
-            :absent
-          } else {
-            (old self).written(depth, key)
-          }
-  } by {
-    dead_object_needs_no_mark(old self, depth, key, dead)
-  }
-}
-
-// Returns rows of the level's `marks`.
-fn Pool.find_needless_marks(
-  edit self,
-  edit tables: [Combinations],
-  futures: Futures,
-  depth: Depth,
-  dead_slots: SparseSlots,
-) -> List<Row> {
-  spec dead = dead_slots.slots
-  spec marks = (old @levels)[depth - 2].marks
-  proved require @fits(tables)
-    and futures.machine == @machine()
-    and 2 <= depth <= @program.role_count
-  claim @is_same_as(old self) and @fits(tables) and have_same_rows(tables, old tables)
-  claim every key: Key {
-    marks.has_among(result, key)
-      == (marks.has(key) and not (old self).calls_for_mark(depth, key, dead))
-  }
-
-  rows = @level(depth).marks.used_rows()
-  var needless = List<Row>()
-  for at, row in rows {
-    invariant @is_same_as(old self) and @fits(tables) and have_same_rows(tables, old tables)
-    invariant every key: Key {
-      marks.has_among(needless, key)
-        == (marks.has_among(rows[..at], key) and not (old self).calls_for_mark(depth, key, dead))
-    }
-
-    (key, roles) = (@level(depth).marks.key(row), @level(depth).marks.roles_among(row, dead_slots))
-    is_needed = not rules.has_role(roles, depth - 1)
-      and @needs_mark(edit tables, futures, depth, key, roles, proof_only(dead))
-    prove every other: Key {
-      if marks.is_row_of(row, other) { is_needed == (old self).calls_for_mark(depth, other, dead) }
-    } by {
-      dead_object_needs_no_mark(old self, depth, other, dead)
-    }
-
-    if not is_needed { needless.push(row) }
-  }
-
-  needless
-}
-
-// Returns the parents whose families' marks are still needed, for the newcomers that live.
-fn Pool.find_marking_parents(
-  edit self,
-  edit tables: [Combinations],
-  futures: Futures,
-  depth: Depth,
-  dead_slots: SparseSlots,
-) -> Set<Key> {
-  spec dead = dead_slots.slots
-  proved require @fits(tables)
-    and futures.machine == @machine()
-    and 2 <= depth <= @program.role_count
-  claim @is_same_as(old self) and @fits(tables) and have_same_rows(tables, old tables)
-  claim every key: Key {
-    if @levels[depth - 2].has_family_mark(key) and not dead.has(key[depth - 1]) {
-      result.has(prefix(key, depth - 1)) == (old self).calls_for_mark(depth, key, dead)
-    }
-  }
-
-  parents = @level(depth).marked_parents()
-  var kept = Set<Key>()
-  for at, parent in parents {
-    invariant @is_same_as(old self) and @fits(tables) and have_same_rows(tables, old tables)
-    invariant every key: Key {
-      if not dead.has(key[depth - 1]) {
-        kept.has(prefix(key, depth - 1))
-          == (parents[..at].has(prefix(key, depth - 1))
-            and (old self).calls_for_mark(depth, key, dead))
-      }
-    }
-
-    roles = terms.roles_among(parent, depth - 1, dead_slots.slots)
-    if @needs_mark(edit tables, futures, depth, parent, roles, proof_only(dead)) {
-      kept.add(parent)
-    }
-  }
-
-  kept
 }
 
 fn Pool.sweep_watchers(
@@ -267,8 +151,8 @@ inline fn Pool.sweep_watcher(
   proof level.states_are_in_rows(@levels[depth - 2], tables[table])
   state = @level(depth).state(suspect.row) else return false
   if futures.has_future(state, suspect.dead) { return true }
-  leaves_mark = not rules.has_role(suspect.dead, depth - 1)
-    and @needs_mark(edit tables, futures, depth, tables[table].key(suspect.row), suspect.dead, dead)
+  leaves_mark =
+    @needs_mark(edit tables, futures, depth, suspect.dead, dead, all => all[table].key(suspect.row))
   prove every key: Key {
     if start.is_row_of(suspect.row, key) {
       leaves_mark == (old self).calls_for_mark(depth, key, dead)
@@ -346,43 +230,4 @@ pub fn Pool.forget(edit self, slots: BitSet) {
   claim identical(@levels, old @levels) and @is_written_like(old self)
 
   @deferred.forget(slots)
-}
-
-// A combination that's forgotten falls back to its nearest ancestor, and so takes on that watcher's
-// state. It needs a mark if it could then split off again, and go on to report a false violation.
-// This takes its last object to be alive, and doesn't read that one.
-fn Pool.needs_mark(
-  edit self,
-  edit tables: [Combinations],
-  futures: Futures,
-  depth: Depth,
-  key: Key,
-  dead_roles: RoleSet,
-  dead: ProofOnly<BitSet>,
-) -> Bool {
-  proved require @fits(tables) and futures.machine == @machine() and depth > 0
-  proved require dead_roles == roles_in(key, depth - 1, dead)
-  claim @is_same_as(old self) and @fits(tables) and have_same_rows(tables, old tables)
-  claim every other: Key {
-    if agree(other, key, depth - 1) {
-      (old self).calls_for_mark(depth, other, dead) == (result and not dead.has(other[depth - 1]))
-    }
-  }
-
-  // At each depth, it can't split off if that would take an event on a dead object, and an
-  // ancestor's mark covers it too.
-  for above in reverse 0..depth {
-    invariant @is_same_as(old self) and @fits(tables) and have_same_rows(tables, old tables)
-    invariant every done in above..depth - 1 { not dead.has(key[done]) }
-    invariant every done in above..depth { (old self).written(done, key) is :absent }
-
-    if rules.has_role(dead_roles, above) { return false }
-    match @find_status(edit tables, above, key) {
-      :absent => {}
-      :mark => return false
-      :watcher(state) => return futures.has_restart(state, dead_roles, depth)
-    }
-  }
-
-  panic("the root is an ancestor of every combination")
 }

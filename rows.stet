@@ -120,7 +120,7 @@ pub inline fn Rows.slot(self, row: Row, role: Size) -> Slot {
   get_cell(@cells, @width, row, role).slot
 }
 
-pub fn Rows.key(self, row: Row) -> Key {
+pub inline fn Rows.key(self, row: Row) -> Key {
   claim if @key_of(row) is some(key) { terms.agree(result, key, @width) }
 
   var key = [u32(0); max_roles]

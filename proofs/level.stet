@@ -3,12 +3,6 @@ part of level
 
 pub spec fn Level.state_of(self, row: Row) -> State? { @states.of(row) }
 
-pub spec fn Level.has_family_mark(self, key: Key) -> Bool {
-  @family_marks is some(marks) and marks.value.has(key)
-}
-
-pub spec fn Level.has_mark(self, key: Key) -> Bool { @marks.has(key) or @has_family_mark(key) }
-
 pub spec fn Level.calls_for_alert(self, state: State, role: Int) -> Bool {
   @on_entry.get(state) is some(entry) and has_bit(entry.alerts, role)
 }
@@ -30,7 +24,6 @@ pub spec fn Level.is_same_as(self, other: Level) -> Bool {
 pub spec fn Level.has_rows_of(self, other: Level) -> Bool {
   @has_statuses_of(other)
     and @marks.is_same_as(other.marks)
-    and identical(@family_marks, other.family_marks)
     and identical(@watchers, other.watchers)
     and identical(@states, other.states)
     and identical(@alerts, other.alerts)
@@ -177,7 +170,7 @@ pub proof fn grown_table_fits(level: Level, before: Combinations, after: Combina
 }
 
 pub proof fn marks_are_listed(level: Level) {
-  claim every key: Key { (level.status(key) is :mark) == level.has_mark(key) }
+  claim every key: Key { (level.status(key) is :mark) == level.marks.has(key) }
 }
 
 // Whether the only matching watchers that are left out are those that needn't be on alert, or

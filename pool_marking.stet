@@ -1,0 +1,106 @@
+// Decides when a freed watcher leaves a mark, and when a mark goes. `needs_mark` answers both.
+part of pool
+
+// A combination that's forgotten falls back to its nearest ancestor, and so takes on that watcher's
+// state. It needs a mark if it could then split off again, and go on to report a false violation.
+// It can't split off if that would take an event on a dead object, such as its last, and an
+// ancestor's mark covers it too.
+//
+// Most freed watchers have lost their last object, so the key is only read if that one lives. It
+// needn't have that object.
+inline fn Pool.needs_mark(
+  edit self,
+  edit tables: [Combinations],
+  futures: Futures,
+  depth: Depth,
+  dead_roles: RoleSet,
+  dead: ProofOnly<BitSet>,
+  read_key: pure fn([Combinations]) -> Key,
+) -> Bool {
+  proved require @fits(tables) and futures.machine == @machine() and depth > 0
+  claim @is_same_as(old self) and @fits(tables) and have_same_rows(tables, old tables)
+  claim every other: Key {
+    if stands_for(read_key(old tables), dead_roles, other, depth, dead) {
+      result == (old self).calls_for_mark(depth, other, dead)
+    }
+  }
+
+  if rules.has_role(dead_roles, depth - 1) { return false }
+  key = read_key(tables)
+  prove every other: Key {
+    if stands_for(key, dead_roles, other, depth, dead) {
+      dead_roles == roles_in(key, depth - 1, dead)
+        and not dead.has(other[depth - 1])
+        and @nearest_written(depth - 1, other) == @nearest_written(depth - 1, key)
+    }
+  } by {
+    prove every above in 0..depth { @written(above, other) == @written(above, key) }
+  }
+
+  for above in reverse 0..depth {
+    invariant @is_same_as(old self) and @fits(tables) and have_same_rows(tables, old tables)
+    invariant every done in above..depth {
+      not has_bit(dead_roles, done) and (old self).written(done, key) is :absent
+    }
+
+    if rules.has_role(dead_roles, above) { return false }
+    match @find_status(edit tables, above, key) {
+      :absent => {}
+      :mark => return false
+      :watcher(state) => return futures.has_restart(state, dead_roles, depth)
+    }
+  }
+
+  panic("the root is an ancestor of every combination")
+}
+
+// Keeps only the marks that are still needed, at one depth.
+fn Pool.sweep_marks(
+  edit self,
+  edit tables: [Combinations],
+  futures: Futures,
+  depth: Depth,
+  dead_slots: SparseSlots,
+) {
+  spec dead = dead_slots.slots
+  spec start = (old @levels)[depth - 2].marks
+  proved require @fits(tables)
+    and futures.machine == @machine()
+    and 2 <= depth <= @program.role_count
+  claim @fits(tables) and have_same_rows(tables, old tables)
+  claim @has_swept(old self, depth, dead, key => (old self).written(depth, key) is :mark)
+  claim identical(@levels[depth - 2].finished, (old @levels)[depth - 2].finished)
+
+  if @level(depth).has_no_marks() { return }
+  var needless = BitSet.new()
+  for batch in 0..@level(depth).marks.batch_count() {
+    invariant @is_same_as(old self) and @fits(tables) and have_same_rows(tables, old tables)
+    invariant every other: Batch, key: Key {
+      if start.is_in_batch(other, key, dead) {
+        needless.has(other) == (other < batch and not (old self).calls_for_mark(depth, key, dead))
+      }
+    }
+
+    (key, roles) = @level(depth).marks.describe(batch, dead_slots) else continue
+    if not @needs_mark(edit tables, futures, depth, roles, proof_only(dead), _ => key) {
+      needless.add(batch)
+    }
+  }
+
+  proof level.marks_are_listed(@levels[depth - 2])
+  @level(depth).drop_marks(needless, dead_slots)
+  prove every key: Key {
+    @written(depth, key)
+      == if (old self).written(depth, key) is :mark
+          and not (old self).calls_for_mark(depth, key, dead) {
+            :absent
+          } else {
+            (old self).written(depth, key)
+          }
+  } by {
+    dead_object_needs_no_mark(old self, depth, key, dead)
+    start.living_marks_are_in_batches(key, dead)
+    prove start.is_spared(needless, key, dead)
+      == (start.has(key) and (old self).calls_for_mark(depth, key, dead))
+  }
+}
