@@ -5,12 +5,13 @@
 // unless a deeper watcher does. The one watcher at depth 0, the root, stands for all the rest. When
 // an event affects only some of a watcher's combinations, those split off as a deeper watcher.
 part pool_deferring
+part pool_ending
 part pool_marking
 part pool_shortcuts
 part pool_sweeping
 part proofs/pool
 part proofs/pool_events
-part proofs/pool_deferring, proofs/pool_shortcuts, proofs/pool_sweeping
+part proofs/pool_deferring, proofs/pool_ending, proofs/pool_shortcuts, proofs/pool_sweeping
 
 import bitset { BitSet }
 import ./blocks { SparseSlots }
