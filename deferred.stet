@@ -192,61 +192,70 @@ pub fn Deferred.remove_family(edit self, hub: Slot) -> List<Slot> {
     @has_child(other, slot) == (other != hub and (old self).has_child(other, slot))
   }
 
-  newcomers = @newcomers_of(hub)
-  _ = @earlier.swap_remove(hub)
-  family = @families.remove(hub)
-  @size -= newcomers.size * family.parent_count
-  for at, newcomer in newcomers {
-    invariant every slot: Slot {
-      @waiting.has(slot) == ((old @waiting).has(slot) and not newcomers[..at].has(slot))
-    }
-
-    @waiting.remove(newcomer)
-  }
-
+  var newcomers = List<Slot>()
+  @size -= disband(hub, @families.remove(hub), edit @earlier, edit @waiting, edit newcomers)
   newcomers
 }
 
-// Frees the families whose hubs are dead.
-pub fn Deferred.free_families(edit self, dead_slots: SparseSlots) {
+// This is quicker than removing each of their families in turn.
+pub fn Deferred.remove_families(edit self, hubs: SparseSlots) {
   claim identical(@written, old @written)
   claim every hub: Slot, slot: Slot {
-    @has_child(hub, slot) == ((old self).has_child(hub, slot) and not dead_slots.has(hub))
+    @has_child(hub, slot) == ((old self).has_child(hub, slot) and not hubs.has(hub))
   }
 
   var newcomers = List<Slot>()
-  dead_hubs = @families.keys_among(dead_slots)
-  for dead_hub in dead_hubs {
-    invariant every slot in newcomers {
-      any hub: Slot { dead_slots.has(hub) and (old self).has_child(hub, slot) }
-    }
-
-    (family, before) = (@families.at(dead_hub), newcomers.size)
-    @list_into(dead_hub, edit newcomers)
-    @size -= (newcomers.size - before) * family.parent_count
-  }
-
-  for at, newcomer in newcomers {
-    invariant every slot: Slot {
-      @waiting.has(slot) == ((old @waiting).has(slot) and not newcomers[..at].has(slot))
-    }
-
-    @waiting.remove(newcomer)
-  }
-
-  @families.remove_all(dead_slots)
-  for at, dead_hub in dead_hubs {
+  listed = @families.keys_among(hubs)
+  for at, next in listed {
     invariant every hub: Slot {
       identical(
         @earlier.get(hub),
-        if dead_hubs[..at].has(hub) { none } else { (old @earlier).get(hub) },
+        if listed[..at].has(hub) { none } else { (old @earlier).get(hub) },
       )
     }
 
-    _ = @earlier.swap_remove(dead_hub)
+    invariant every hub: Slot, slot: Slot {
+      if (old self).has_child(hub, slot) and not hubs.has(hub) { @waiting.has(slot) }
+    }
+
+    @size -= disband(next, @families.at(next), edit @earlier, edit @waiting, edit newcomers)
   }
 
+  @families.remove_all(hubs)
   @may_have_families = not @waiting.is_empty()
+}
+
+// Replaces the list with the family's newcomers, which stop waiting. Returns its number of
+// watchers.
+inline fn disband(
+  hub: Slot,
+  family: Family,
+  edit earlier: Map<Slot, List<Slot>>,
+  edit waiting: BitSet,
+  edit newcomers: List<Slot>,
+) -> Size {
+  claim every other: Slot {
+    identical(earlier.get(other), if other == hub { none } else { (old earlier).get(other) })
+  }
+
+  claim every slot: Slot {
+    newcomers.has(slot)
+        == (is_listed(old earlier, hub, slot) or family.first <= slot <= family.last)
+      and waiting.has(slot) == ((old waiting).has(slot) and not newcomers.has(slot))
+  }
+
+  newcomers.clear()
+  if earlier.swap_remove(hub) is some(listed) { newcomers.extend(listed) }
+  add_run(edit newcomers, family.first, family.last)
+  for at, newcomer in newcomers {
+    invariant every slot: Slot {
+      waiting.has(slot) == ((old waiting).has(slot) and not newcomers[..at].has(slot))
+    }
+
+    waiting.remove(newcomer)
+  }
+
+  newcomers.size * family.parent_count
 }
 
 // Lists the hub of each of these slots that's a newcomer. It may build the index of hubs.

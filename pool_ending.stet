@@ -5,6 +5,28 @@ part of pool
 // For this many newcomers or fewer, a mark for each pair is cheaper than a family's lists.
 const few_newcomers = 4
 
+// What a sweep would do with the children that one parent has in a family, if they had rows.
+type Fate = kept | marked | freed
+
+// How a family ends. If it's freed, these parents' children leave marks, where their newcomers
+// live.
+type Ending = written | freed(List<Key>)
+
+// A parent's children differ only in their newcomers, so one look in each table settles them all.
+// The dead roles are the children's. Their nearest ancestor is in hand, so `needs_mark` would only
+// have its last question to ask.
+inline fn fate_of_children(
+  futures: Futures,
+  deferral: Deferral,
+  parent: State,
+  dead_roles: RoleSet,
+) -> Fate {
+  last_role = deferral.parent_depth
+  if futures.has_future(deferral.trigger.steps[parent].next, dead_roles) { return :kept }
+  if rules.has_role(dead_roles, last_role) { return :freed }
+  if futures.has_restart(parent, dead_roles, last_role + 1) { :marked } else { :freed }
+}
+
 // Ends each family that names a dead object. The suspects are the parents' level's, and it hasn't
 // been swept yet.
 fn Pool.sweep_deferred(
@@ -25,7 +47,7 @@ fn Pool.sweep_deferred(
 
   @end_suspects_families(edit tables, futures, deferral, suspects, dead_slots)
   spec settled = self
-  @deferred.free_families(dead_slots)
+  @deferred.remove_families(dead_slots)
   spec freed = self
   proof freeing_families_keeps_outlooks(settled, freed, deferral, dead)
   hubs = @deferred.hubs_with(dead_slots)
@@ -43,8 +65,8 @@ fn Pool.sweep_deferred(
   }
 }
 
-// Ends each suspect's family, unless it has a dead hub and no future, nor have its parents. That's
-// the usual case, and it's quicker to free those families all at once.
+// Ends each suspect's family, unless its hub is dead and it leaves nothing. That's the usual case,
+// and it's quicker to remove those families all at once.
 fn Pool.end_suspects_families(
   edit self,
   edit tables: [Combinations],
@@ -76,12 +98,9 @@ fn Pool.end_suspects_families(
       == (old @levels)[@levels.size - 2].state_of(suspect.row)
     state = @parent_level().state(suspect.row) else continue
     if not deferral.trigger.affects(state) { continue }
-
-    // The children of a freed parent need no marks, since it leaves one if they could come back.
-    can_free = rules.has_role(suspect.dead, deferral.hub_role)
-      and not futures.has_future(state, suspect.dead)
-      and not futures.has_future(deferral.trigger.steps[state].next, suspect.dead)
-    if not can_free {
+    goes_with_hub = rules.has_role(suspect.dead, deferral.hub_role)
+      and fate_of_children(futures, deferral, state, suspect.dead) is :freed
+    if not goes_with_hub {
       hub = tables[table].slot(suspect.row, deferral.hub_role)
       @end_family(edit tables, futures, deferral, hub, dead_slots)
     }
@@ -95,7 +114,6 @@ fn Pool.end_suspects_families(
   }
 }
 
-// Frees the hub's family if none of its watchers has a future, and otherwise writes their rows.
 fn Pool.end_family(
   edit self,
   edit tables: [Combinations],
@@ -113,30 +131,31 @@ fn Pool.end_family(
 
   if not @deferred.has_family(hub) { return }
   var survivors = @deferred.newcomers_of(hub)
-  is_small = survivors.size <= few_newcomers
+  newcomer_count = survivors.size
   survivors.retain(newcomer => not dead_slots.has(newcomer))
-  table = @parent_level().table
-  if @parents_to_mark(tables[table], futures, deferral, hub, survivors, dead_slots) is some(parents)
-      and (parents.is_empty() or not is_small) {
-    @free_family(edit tables, deferral, hub, parents, survivors, proof_only(dead))
-  } else {
-    @write_rows(edit tables, deferral, hub)
-    proof same_statuses_same_outlooks(old self, self, dead)
+  table = tables[@parent_level().table]
+  match @choose_ending(table, futures, deferral, hub, newcomer_count, survivors, dead_slots) {
+    :freed(parents) =>
+      @free_unwritten(edit tables, deferral, hub, parents, survivors, proof_only(dead))
+    :written => {
+      @write_rows(edit tables, deferral, hub)
+      proof same_statuses_same_outlooks(old self, self, dead)
+    }
   }
 }
 
-// Returns none if one of the family's watchers has a future. Otherwise it lists the parents that
-// could start a child again for one of the survivors, which are the newcomers that live. A parent's
-// children differ only in their newcomers, so one look in each table settles them all.
-fn Pool.parents_to_mark(
+// A family is written if one of its watchers has a future, or if it's small and leaves marks. The
+// survivors are the newcomers that live.
+fn Pool.choose_ending(
   self,
   table: Combinations,
   futures: Futures,
   deferral: Deferral,
   hub: Slot,
+  newcomer_count: Size,
   survivors: [Slot],
   dead_slots: SparseSlots,
-) -> List<Key>? {
+) -> Ending {
   spec dead = dead_slots.slots
   proved require @level_fits(deferral.parent_depth, table)
     and @program.deferral == deferral
@@ -145,7 +164,7 @@ fn Pool.parents_to_mark(
     survivors.has(slot) == (@deferred.has_child(hub, slot) and not dead.has(slot))
   }
 
-  claim if result is some(parents) { @leaves_only_marks(deferral, hub, parents, survivors, dead) }
+  claim if result is :freed(parents) { @leaves_only_marks(deferral, hub, parents, survivors, dead) }
 
   proof level.states_are_in_rows(@parent_level(), table)
   last_role = deferral.parent_depth
@@ -162,30 +181,35 @@ fn Pool.parents_to_mark(
     }
 
     state = @parent_level().state(row) else continue
-    child = @state_of_children(deferral, row) else continue
+    if not deferral.trigger.affects(state) { continue }
+    spec child = deferral.trigger.steps[state].next
     roles = table.roles_among(row, dead_slots)
     child_roles = if survivors.is_empty() { rules.with_role(roles, last_role) } else { roles }
-    if futures.has_future(child, child_roles) { return none }
-    needs_marks = not survivors.is_empty() and futures.has_restart(state, roles, last_role + 1)
+    fate = fate_of_children(futures, deferral, state, child_roles)
+    if fate is :kept { return :written }
     prove every key: Key {
       if table.is_row_of(row, key) and @child_state(key) is not none {
         not @has_future(last_role + 1, key, child, dead)
           and @calls_for_mark(last_role + 1, key, dead)
-            == (needs_marks and survivors.has(key[last_role]))
+            == (fate is :marked and survivors.has(key[last_role]))
       }
     } by {
       deaths_add_no_routes(@machine(), child, child_roles, roles_in(key, last_role + 1, dead))
       marks_go_by_parent(self, key, state, dead)
     }
 
-    if needs_marks { parents.push(table.key(row)) }
+    if fate is :marked { parents.push(table.key(row)) }
   }
 
-  parents
+  if newcomer_count <= few_newcomers and not parents.is_empty() {
+    :written
+  } else {
+    :freed(parents)
+  }
 }
 
-// Leaves a mark for each of the parents with each of the survivors.
-fn Pool.free_family(
+// Removes the hub's family, and leaves a mark for each of the parents with each of the survivors.
+fn Pool.free_unwritten(
   edit self,
   edit tables: [Combinations],
   deferral: Deferral,

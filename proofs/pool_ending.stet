@@ -17,15 +17,15 @@ spec fn Pool.is_after_ending(
     }
 }
 
-// Whether the combination's parent, if it would have a child, has a dead hub and no future, and
-// nor would the child.
+// Whether the combination's parent, if it would have a child, has a dead hub, and the child would
+// have no future and couldn't be started again.
 spec fn Pool.can_free_child(self, deferral: Deferral, key: Key, dead: BitSet) -> Bool {
   depth = deferral.parent_depth
   :watcher(state) = @written(depth, key) else return true
   not deferral.trigger.acts_on(state)
     or key.get(deferral.hub_role) is some(hub)
       and dead.has(hub)
-      and not @has_future(depth, key, state, dead)
+      and not can_restart(@machine(), state, roles_in(key, depth, dead), depth + 1)
       and not @has_future(depth, key, deferral.trigger.steps[state].next, dead)
 }
 
@@ -66,10 +66,6 @@ proof fn freeing_families_keeps_outlooks(
     prove before.is_settled(deferral, key, dead)
       and before.nearest_written(last - 1, key) == last - 1
     unfold before.calls_for_mark(last, key, dead)
-    if before.written(last - 1, key) is :watcher(parent) {
-      futures.restarts_need_a_future(before.machine(), parent, roles_in(key, last - 1, dead), last)
-    }
-
     if before.child_state(key) is some(child) {
       futures.deaths_add_no_routes(
         before.machine(),
