@@ -1,9 +1,12 @@
 // One rule's watchers and marks that have met the same number of objects, which is two or more.
 // The watchers' objects are in a table that other rules may use too, and their states are here.
+//
+// Most watchers spend their lives in states that some events leave alone, as using a roster does
+// until it's stale. Such an event needn't look at all of its object's watchers. A watcher is put on
+// *alert* when it enters a state that the event affects, and the event only goes to those.
 part proofs/level
 
 import bitset { BitSet }
-import ./alerts { Alerts }
 import ./blocks { SparseSlots }
 import ./combinations { Combinations }
 import ./family_marks { is_pair_of }
@@ -12,6 +15,7 @@ import ./marks { Marks }
 import ./own_rows { OwnRows }
 import ./program { Entry, Visit, roll_for }
 import ./rolls { Rolls }
+import ./row_lists { RowLists }
 import ./rules { Depth, RoleSet, State }
 import ./states { States }
 import ./terms { Key, Row, Slot, agree, is_distinct, prefix }
@@ -24,8 +28,8 @@ pub type Level {
   states: States,
   // What entering each state calls for.
   pub readonly on_entry: List<Entry>,
-  // These are by role.
-  alerts: List<Alerts>,
+  // For each role, the watchers that are on alert, by their object in that role.
+  alerts: List<RowLists>,
   rolls: Rolls = Rolls.new(),
   // There's one of these for each role in which an object has been set apart.
   own_rows: List<OwnRows> = [],
@@ -75,7 +79,7 @@ pub fn Level.new(depth: Depth, table: Size, take on_entry: List<Entry>) -> Level
     if any_table.width() == depth { result.fits(any_table) }
   }
 
-  alerts = List.filled_by(depth, _ => Alerts.new())
+  alerts = List.filled_by(depth, _ => RowLists.new())
   Level {
     depth,
     table,
@@ -225,9 +229,9 @@ pub fn Level.forget(edit self, dead: BitSet, table: ProofOnly<Combinations>) {
 }
 
 // Takes off alert those of the object's rows whose states no longer call for it, and lists the
-// rest.
+// rest. A watcher that leaves its state stays on alert until then, so that a move needn't find it.
 inline fn keep_wanted(
-  edit alerts: Alerts,
+  edit alerts: RowLists,
   role: Size,
   slot: Slot,
   table: Combinations,
@@ -309,7 +313,7 @@ inline fn Level.record(edit self, table: Combinations, row: Row, state: State) {
   for edit own in @own_rows { own.add(table, row, proof_only(@states)) }
 }
 
-fn raise(edit all: [Alerts], table: Combinations, row: Row, roles: RoleSet) {
+fn raise(edit all: [RowLists], table: Combinations, row: Row, roles: RoleSet) {
   proved require all.size == table.width() and table.key_of(row) is not none
   claim every role, alerts in all { is_raised(alerts, (old all)[role], role, table, row, roles) }
 
@@ -350,7 +354,7 @@ pub fn Level.end_sweep(edit self, table: Combinations, rows: [Row]) {
 }
 
 fn drop_freed(
-  edit alerts: Alerts,
+  edit alerts: RowLists,
   role: Size,
   table: Combinations,
   states: States,
@@ -428,7 +432,7 @@ pub fn Level.renumber(
   claim @fits(table) and @has_statuses_of(old self)
 
   states = replace(edit @states, States.new(@on_entry.size))
-  @alerts = List.filled_by(@depth, _ => Alerts.new())
+  @alerts = List.filled_by(@depth, _ => RowLists.new())
   @rolls = Rolls.new()
   for edit own in @own_rows { own.clear() }
   @finished.clear()

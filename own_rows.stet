@@ -3,8 +3,8 @@
 // objects *apart*. It lists its own rows for each of those, so that its events needn't walk the
 // table's chain past the other rule's.
 import bitset { BitSet }
-import ./alerts { Alerts }
 import ./combinations { Combinations }
+import ./row_lists { RowLists }
 import ./states { States }
 import ./terms { Row, Slot, is_distinct }
 
@@ -12,7 +12,7 @@ import ./terms { Row, Slot, is_distinct }
 pub type OwnRows {
   pub readonly role: Size,
   apart: BitSet = BitSet.new(),
-  lists: Alerts = Alerts.new(),
+  lists: RowLists = RowLists.new(),
 }
   claim every method { @role == old @role }
 
@@ -125,5 +125,5 @@ pub fn OwnRows.clear(edit self) {
     }
   }
 
-  @lists = Alerts.new()
+  @lists = RowLists.new()
 }

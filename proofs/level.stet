@@ -56,7 +56,7 @@ spec fn needs_alert(states: States, on_entry: [Entry], row: Row, role: Int) -> B
 
 // Whether each row that needs to be on alert is, and no row is on alert for the wrong object.
 spec fn has_alerts(
-  alerts: Alerts,
+  alerts: RowLists,
   role: Int,
   table: Combinations,
   states: States,
@@ -77,8 +77,8 @@ spec fn Level.has_its_lists(self, table: Combinations) -> Bool {
 }
 
 spec fn is_raised(
-  alerts: Alerts,
-  before: Alerts,
+  alerts: RowLists,
+  before: RowLists,
   role: Int,
   table: Combinations,
   row: Row,
@@ -93,7 +93,7 @@ spec fn is_raised(
   }
 }
 
-spec fn has_no_freed(alerts: Alerts, states: States, rows: [Row]) -> Bool {
+spec fn has_no_freed(alerts: RowLists, states: States, rows: [Row]) -> Bool {
   every row in rows { states.of(row) is not none or alerts.slot_of(row) is none }
 }
 

@@ -1,13 +1,10 @@
-// Most watchers spend their lives in states that some events leave alone, as using a roster does
-// until it's stale. Such an event needn't look at all of its object's watchers. A watcher is put on
-// alert when it enters a state that the event affects, and the event only goes to those.
+// A list of rows for each object, in which a row can be added or removed with no search.
 import bitset { BitSet }
 import ./slot_map { SlotMap }
 import ./terms { Row, Slot, is_distinct }
 
-// The watchers of a level that are on alert, by their object in one role. own_rows.stet keeps its
-// lists in one too.
-pub type Alerts {
+// A row is in at most one of the lists.
+pub type RowLists {
   lists: SlotMap<RowList> = SlotMap.new(),
   listed: BitSet = BitSet.new(),
   // Where each row is among its object's `others`, so that it can be taken out with no search.
@@ -18,7 +15,7 @@ pub type Alerts {
   claim every slot: Slot, row: Row { has_row(@lists, slot, row) == (@slots.get(row) == slot) }
   claim has_positions(@lists, @positions)
 
-// An object seldom has more than one watcher on alert, so that one takes no allocation.
+// An object seldom lists more than one row, so that one takes no allocation.
 type RowList { first: Row, others: Box<List<Row>>? = none }
 
 spec fn others_at(lists: SlotMap<RowList>, slot: Slot) -> [Row] {
@@ -39,22 +36,22 @@ spec fn has_positions(lists: SlotMap<RowList>, positions: SlotMap<u32>) -> Bool 
   }
 }
 
-// The object that the row is on alert for, if any.
-pub spec fn Alerts.slot_of(self, row: Row) -> Slot? { @slots.get(row) }
+// The object that the row is listed for, if any.
+pub spec fn RowLists.slot_of(self, row: Row) -> Slot? { @slots.get(row) }
 
-pub fn Alerts.new() -> Alerts {
+pub fn RowLists.new() -> RowLists {
   claim every row: Row { result.slot_of(row) is none }
 
-  Alerts {}
+  RowLists {}
 }
 
-pub inline fn Alerts.has(self, slot: Slot) -> Bool {
+pub inline fn RowLists.has(self, slot: Slot) -> Bool {
   claim result or every row: Row { @slot_of(row) != slot }
 
   @lists.has(slot)
 }
 
-pub fn Alerts.is_empty(self) -> Bool {
+pub fn RowLists.is_empty(self) -> Bool {
   claim if result {
     every row: Row { @slot_of(row) is none }
   }
@@ -62,14 +59,14 @@ pub fn Alerts.is_empty(self) -> Bool {
   @listed.is_empty()
 }
 
-pub inline fn Alerts.is_listed(self, row: Row) -> Bool {
+pub inline fn RowLists.is_listed(self, row: Row) -> Bool {
   claim result == (@slot_of(row) is not none)
 
   @listed.has(row)
 }
 
-// It does nothing to a row that's on alert already.
-pub fn Alerts.add(edit self, slot: Slot, row: Row) {
+// It does nothing to a row that's listed already.
+pub fn RowLists.add(edit self, slot: Slot, row: Row) {
   claim every other: Row {
     @slot_of(other)
       == if other == row { (old self).slot_of(row) else slot } else { (old self).slot_of(other) }
@@ -99,7 +96,7 @@ inline fn append(edit lists: SlotMap<RowList>, edit positions: SlotMap<u32>, slo
   }
 }
 
-pub fn Alerts.remove(edit self, slot: Slot, row: Row) {
+pub fn RowLists.remove(edit self, slot: Slot, row: Row) {
   proved require @slot_of(row) == slot
   claim every other: Row {
     @slot_of(other) == if other == row { none } else { (old self).slot_of(other) }
@@ -143,7 +140,7 @@ inline fn take_out(
 }
 
 // Replaces the list with the object's rows.
-pub inline fn Alerts.find(self, slot: Slot, edit found: List<Row>) {
+pub inline fn RowLists.find(self, slot: Slot, edit found: List<Row>) {
   claim is_distinct(found) and every row: Row { found.has(row) == (@slot_of(row) == slot) }
 
   found.clear()
@@ -153,9 +150,8 @@ pub inline fn Alerts.find(self, slot: Slot, edit found: List<Row>) {
   if list.others is some(others) { found.extend(others.value) }
 }
 
-// Takes each of the object's rows off alert, unless `keep` says otherwise, and lists the kept ones.
-// A watcher that leaves its state stays on alert until then, so that a move needn't find it.
-pub inline fn Alerts.retain(
+// Removes each of the object's rows, unless `keep` says otherwise, and lists the kept ones.
+pub inline fn RowLists.retain(
   edit self,
   slot: Slot,
   edit kept: List<Row>,
