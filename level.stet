@@ -12,7 +12,7 @@ import ./combinations { Combinations }
 import ./family_marks { is_pair_of }
 import ./lineage { Status }
 import ./marks { Marks }
-import ./own_rows { OwnRows }
+import ./own_rows { OwnRows, TableChange }
 import ./program { Entry, Visit, roll_for }
 import ./rolls { Rolls }
 import ./row_lists { RowLists }
@@ -31,8 +31,7 @@ pub type Level {
   // For each role, the watchers that are on alert, by their object in that role.
   alerts: List<RowLists>,
   rolls: Rolls = Rolls.new(),
-  // There's one of these for each role in which an object has been set apart.
-  own_rows: List<OwnRows> = [],
+  own_rows: OwnRows = OwnRows.new(),
   // The rows whose watchers have entered a state with no future.
   pub readonly finished: BitSet = BitSet.new(),
   pub readonly marks: Marks,
@@ -168,7 +167,7 @@ pub inline fn Level.find_matches(
     }
   }
 
-  if rules.only_role(roles) is some(role) and @find_own(role, key[role], edit found) { return }
+  if rules.only_role(roles) is some(role) and @own_rows.find(role, key[role], edit found) { return }
   table.find_matches(roles, key, edit found)
 }
 
@@ -186,46 +185,20 @@ pub inline fn Level.find_with(
     if found.has(row) { has_slot } else { not has_slot or @state_of(row) is none }
   }
 
-  if not @find_own(role, slot, edit found) { table.find_with(role, slot, edit found) }
-}
-
-inline fn Level.find_own(self, role: Size, slot: Slot, edit found: List<Row>) -> Bool {
-  for own in @own_rows {
-    if own.find(role, slot, edit found) { return true }
-  }
-
-  false
+  if not @own_rows.find(role, slot, edit found) { table.find_with(role, slot, edit found) }
 }
 
 // The list is scratch space.
-pub fn Level.set_apart(
+pub inline fn Level.update_own_rows(
   edit self,
+  change: TableChange,
   table: Combinations,
-  role: Size,
-  slot: Slot,
   edit chain: List<Row>,
 ) {
-  proved require @fits(table) and role < @depth
-  claim @fits(table) and @has_rows_of(old self)
-
-  at = @own_rows.find_where(own => own.role == role) else @own_rows.size
-  if at == @own_rows.size { @own_rows.push(OwnRows.new(role)) }
-  @own_rows[at].set_apart(table, @states, slot, edit chain)
-}
-
-pub fn Level.set_nothing_apart(edit self, table: ProofOnly<Combinations>) {
   proved require @fits(table)
   claim @fits(table) and @has_rows_of(old self)
 
-  @own_rows = []
-}
-
-// Stops setting dead objects apart.
-pub fn Level.forget(edit self, dead: BitSet, table: ProofOnly<Combinations>) {
-  proved require @fits(table)
-  claim @fits(table) and @has_rows_of(old self)
-
-  for edit own in @own_rows { own.forget(dead) }
+  @own_rows.follow(change, table, @states, not @marks.is_empty(), edit chain)
 }
 
 // Takes off alert those of the object's rows whose states no longer call for it, and lists the
@@ -310,7 +283,7 @@ inline fn Level.record(edit self, table: Combinations, row: Row, state: State) {
   if entry.alerts != 0 { raise(edit @alerts, table, row, entry.alerts) }
   @rolls.put(row, entry.roll)
   @states.set(row, state)
-  for edit own in @own_rows { own.add(table, row, proof_only(@states)) }
+  @own_rows.add(table, row, proof_only(@states))
 }
 
 fn raise(edit all: [RowLists], table: Combinations, row: Row, roles: RoleSet) {
@@ -334,7 +307,7 @@ pub inline fn Level.free(edit self, table: Combinations, row: Row, leaves_mark: 
 
   @states.remove(row)
   @rolls.put(row, none)
-  for edit own in @own_rows { own.remove(table, row, proof_only(@states)) }
+  @own_rows.remove(table, row, proof_only(@states))
   @finished.remove(row)
   @size -= 1
   @watchers = proof_only(@watchers.without(objects_of(table, row)))
@@ -434,7 +407,7 @@ pub fn Level.renumber(
   states = replace(edit @states, States.new(@on_entry.size))
   @alerts = List.filled_by(@depth, _ => RowLists.new())
   @rolls = Rolls.new()
-  for edit own in @own_rows { own.clear() }
+  @own_rows.clear()
   @finished.clear()
   for row, old_row in old_rows {
     invariant @is_shaped_like(old self) and @has_its_lists(table)

@@ -22,9 +22,11 @@ import ./futures { Futures, can_restart, can_violate, deaths_add_no_routes }
 import ./level { Level }
 import ./lineage { Run, Status, before_depth, nearest, outlook_of, own_step, run_of }
 import ./marks { Batch, stands_for }
+import ./own_rows { TableChange }
 import ./program { Action, Deferral, Gate, Program, Shortcut, Visit }
 import ./rules { Depth, Machine, RoleSet, State, Step, Trigger, max_roles }
 import ./singles { Singles }
+import ./suspects { Suspect, are_suspects }
 import ./terms { Key, Row, Slot, agree, matches, prefix, roles_in }
 
 pub type Pool {
@@ -135,18 +137,11 @@ pub fn Pool.table_positions(self) -> List<Size> {
 
 pub fn Pool.table_position(self, depth: Depth) -> Size? { @levels.get(depth - 2)?.table }
 
-// Sets apart the objects of a row that another rule has added for itself.
-pub fn Pool.set_row_apart(edit self, table: Combinations, key: Key) {
+pub fn Pool.update_own_rows(edit self, change: TableChange, table: Combinations) {
   proved require @level_fits(table.width(), table)
-  claim @is_set_apart(old self, table)
+  claim @has_rows_of(old self, table)
 
-  edit level = @levels[table.width() - 2]
-  for role in 0..table.width() {
-    invariant level.fits(table) and level.has_rows_of((old @levels)[table.width() - 2])
-
-    // An object's only row isn't worth a list, and most new objects never get a second.
-    if table.has_several(role, key[role]) { level.set_apart(table, role, key[role], edit @found) }
-  }
+  @levels[table.width() - 2].update_own_rows(change, table, edit @found)
 }
 
 inline fn Pool.level(self, depth: Depth) -> edit Level { @levels[depth - 2] }

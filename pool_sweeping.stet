@@ -1,9 +1,6 @@
 // Frees the watchers that have no future.
 part of pool
 
-// A row that a sweep has to look at, and its roles whose objects are dead.
-pub data Suspect { row: Row, dead: RoleSet }
-
 pub fn Pool.sweep_singles(
   edit self,
   futures: Futures,
@@ -163,50 +160,6 @@ inline fn Pool.sweep_watcher(
   false
 }
 
-// Sets apart the objects of each row that other rules may go on watching without this one. They may
-// have kept their watchers, or may start them again where this rule has a mark.
-pub fn Pool.set_apart(
-  edit self,
-  table: Combinations,
-  suspects: [Suspect],
-  kept: BitSet,
-  dead: BitSet,
-) {
-  proved require @level_fits(table.width(), table)
-  claim @is_set_apart(old self, table)
-
-  edit level = @levels[table.width() - 2]
-  level.forget(dead, proof_only(table))
-  var seen = BitSet.new()
-  for suspect in suspects {
-    invariant level.fits(table) and level.has_rows_of((old @levels)[table.width() - 2])
-
-    may_be_marked = suspect.dead == 0 and not level.has_no_marks()
-    if not (kept.has(suspect.row) or may_be_marked) or level.state(suspect.row) is not none {
-      continue
-    }
-
-    for role in 0..table.width() {
-      invariant level.fits(table) and level.has_rows_of((old @levels)[table.width() - 2])
-
-      if rules.has_role(suspect.dead, role) { continue }
-      slot = table.slot(suspect.row, role)
-
-      // One such row isn't worth a list. If it has a dead object, every sweep will count it again.
-      if suspect.dead != 0 and seen.add(slot) { continue }
-      level.set_apart(table, role, slot, edit @found)
-    }
-  }
-}
-
-// A rule that's left with a table to itself needs no lists of its own rows.
-pub fn Pool.set_nothing_apart(edit self, table: Combinations) {
-  proved require @level_fits(table.width(), table)
-  claim @is_set_apart(old self, table)
-
-  @levels[table.width() - 2].set_nothing_apart(proof_only(table))
-}
-
 pub fn Pool.renumber(
   edit self,
   table: Combinations,
@@ -219,7 +172,7 @@ pub fn Pool.renumber(
     if @has_watcher_in(depth, row) { old_rows.has(row) }
   }
 
-  claim @is_renumbered(old self, table)
+  claim @is_rearranged(old self, table)
 
   @level(table.width()).renumber(table, old_rows, before)
 }

@@ -10,9 +10,11 @@ import ./blocks { SparseSlots }
 import ./combinations { Combinations, have_grown }
 import ./heap { Object }
 import ./history { object_for }
-import ./pool { Pool, Report, Suspect, are_suspects, count_reports, has_added_only, violations_in }
+import ./own_rows { Sweep, TableChange }
+import ./pool { Pool, Report, count_reports, has_added_only, violations_in }
 import ./program { Action, Gate, Program, Shortcut }
 import ./rules { Depth, Machine, RoleSet, Rule, Step, Trigger, max_roles }
+import ./suspects { Suspect, are_suspects }
 import ./terms { Key, Row, Slot, pair, roles_in }
 
 pub type Pools {
@@ -188,6 +190,35 @@ fn origin_of(rule: Rule, position: Size, program: Program, depth: Depth) -> Orig
   }
 
   :events(depth, events.sorted())
+}
+
+// Tells the table's users of a change, but not the rule whose send made it.
+fn Pools.update_own_rows(edit self, at: Size, change: TableChange, sender: Size? = none) {
+  proved require at < @tables.size
+  claim identical(self, Pools { ..old self, pools: @pools })
+  claim every rule, pool in @pools {
+    if @users[at].has(rule) {
+      pool.has_rows_of((old @pools)[rule], @tables[at])
+    } else {
+      identical(pool, (old @pools)[rule])
+    }
+  }
+
+  for position, rule in @users[at] {
+    invariant @pools.size == old @pools.size and every other, pool in @pools {
+      if @users[at][..position].has(other) {
+        pool.has_rows_of((old @pools)[other], @tables[at])
+      } else {
+        identical(pool, (old @pools)[other])
+      }
+    }
+
+    if rule != sender { @pools[rule].update_own_rows(change, @tables[at]) }
+  }
+
+  prove every rule, pool in @pools { pool.is_ready(@tables) } by {
+    pool.ready_after_rearranging((old @pools)[rule], @tables, @tables, at)
+  }
 }
 
 pub fn Pools.watcher_count(self) -> Size { @pools.sum(pool => pool.watcher_count()) }

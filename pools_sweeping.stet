@@ -120,7 +120,12 @@ fn Pools.sweep_table(edit self, at: Size, dead_slots: SparseSlots, edit named: B
     )
   }
 
-  if @users[at].size > 1 or @untidy.has(at) { @set_apart(at, suspects, kept, dead_slots.slots) }
+  if @users[at].size > 1 {
+    @update_own_rows(at, :swept(Sweep { suspects, kept, dead: dead_slots.slots }))
+  } else if @untidy.has(at) {
+    @update_own_rows(at, :unshared)
+  }
+
   @remove_rows(at, freed_rows(suspects, kept), unnamed)
   prove every rule, pool in @pools {
     pool.keeps_outlooks(swept.pools[rule], dead)
@@ -128,7 +133,7 @@ fn Pools.sweep_table(edit self, at: Size, dead_slots: SparseSlots, edit named: B
         pool.is_done_to(width, dead, named) and pool.is_done_to(width - 1, dead, named)
       }
   } by {
-    pool.renumbering_changes_nothing(swept.pools[rule], dead, named)
+    pool.rearranging_changes_nothing(swept.pools[rule], dead, named)
   }
 }
 
@@ -256,38 +261,6 @@ fn name_objects(
   }
 }
 
-fn Pools.set_apart(edit self, at: Size, suspects: [Suspect], kept: BitSet, dead: BitSet) {
-  proved require at < @tables.size
-  claim identical(self, Pools { ..old self, pools: @pools })
-  claim every rule, pool in @pools {
-    if @users[at].has(rule) {
-      pool.is_set_apart((old @pools)[rule], @tables[at])
-    } else {
-      identical(pool, (old @pools)[rule])
-    }
-  }
-
-  for position, rule in @users[at] {
-    invariant @pools.size == old @pools.size and every other, pool in @pools {
-      if @users[at][..position].has(other) {
-        pool.is_set_apart((old @pools)[other], @tables[at])
-      } else {
-        identical(pool, (old @pools)[other])
-      }
-    }
-
-    if @users[at].size > 1 {
-      @pools[rule].set_apart(@tables[at], suspects, kept, dead)
-    } else {
-      @pools[rule].set_nothing_apart(@tables[at])
-    }
-  }
-
-  prove every rule, pool in @pools { pool.is_ready(@tables) } by {
-    pool.ready_after_renumbering((old @pools)[rule], @tables, @tables, at)
-  }
-}
-
 fn freed_rows(suspects: [Suspect], kept: BitSet) -> List<Row> {
   claim every row: Row {
     result.has(row) == (not kept.has(row) and any suspect in suspects { suspect.row == row })
@@ -327,7 +300,7 @@ fn Pools.remove_rows(edit self, at: Size, rows: [Row], unnamed: SparseSlots) {
   for position, rule in @users[at] {
     invariant @pools.size == old @pools.size and every other, pool in @pools {
       if @users[at][..position].has(other) {
-        pool.is_renumbered((old @pools)[other], @tables[at])
+        pool.is_rearranged((old @pools)[other], @tables[at])
       } else {
         identical(pool, (old @pools)[other])
       }
@@ -339,7 +312,7 @@ fn Pools.remove_rows(edit self, at: Size, rows: [Row], unnamed: SparseSlots) {
   }
 
   prove every rule, pool in @pools { pool.is_ready(@tables) } by {
-    pool.ready_after_renumbering((old @pools)[rule], old @tables, @tables, at)
+    pool.ready_after_rearranging((old @pools)[rule], old @tables, @tables, at)
   }
 }
 

@@ -73,7 +73,7 @@ spec fn has_alerts(
 
 spec fn Level.has_its_lists(self, table: Combinations) -> Bool {
   (every role, alerts in @alerts { has_alerts(alerts, role, table, @states, @on_entry) })
-    and every own in @own_rows { own.fits(table, @states) }
+    and @own_rows.fits(table, @states)
 }
 
 spec fn is_raised(

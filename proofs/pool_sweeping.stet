@@ -118,21 +118,6 @@ pub spec fn Pool.is_written_like(self, other: Pool) -> Bool {
     and @reports == other.reports
 }
 
-pub spec fn Suspect.is_in(self, table: Combinations, dead: BitSet) -> Bool {
-  every key: Key {
-    if table.is_row_of(@row, key) { @dead == roles_in(key, table.width(), dead) }
-  }
-}
-
-// Whether they have the right dead roles, and include every row that has a dead object.
-pub spec fn are_suspects(suspects: [Suspect], table: Combinations, dead: BitSet) -> Bool {
-  (every suspect in suspects { suspect.is_in(table, dead) }) and every row: Row {
-    if table.names_any(row, dead) {
-      any suspect in suspects { suspect.row == row }
-    }
-  }
-}
-
 pub spec fn Pool.has_finished_among(self, depth: Int, suspects: [Suspect]) -> Bool {
   every row: Row {
     if @is_finished(depth, row) {
@@ -191,14 +176,17 @@ pub spec fn Pool.has_nothing_but(self, before: Pool) -> Bool {
   }
 }
 
-pub spec fn Pool.is_renumbered(self, before: Pool, table: Combinations) -> Bool {
+// Whether they have the same watchers and marks, and differ only in how this table's level lists
+// them. Its rows may have been renumbered, or other objects set apart.
+pub spec fn Pool.is_rearranged(self, before: Pool, table: Combinations) -> Bool {
   @level_fits(table.width(), table) and @is_written_like(before) and every at, level in @levels {
     at == table.width() - 2 or identical(level, before.levels[at])
   }
 }
 
-pub spec fn Pool.is_set_apart(self, before: Pool, table: Combinations) -> Bool {
-  @is_renumbered(before, table) and every row: Row {
+// Whether it's been rearranged, and needs no row that it didn't before.
+pub spec fn Pool.has_rows_of(self, before: Pool, table: Combinations) -> Bool {
+  @is_rearranged(before, table) and every row: Row {
     if before.can_do_without(table.width(), row) { @can_do_without(table.width(), row) }
   }
 }
@@ -416,11 +404,11 @@ pub proof fn Pool.forgetting_changes_nothing(self, before: Pool, dead: BitSet, n
     before.is_done_to(max_roles, dead, named)
   claim @is_forgetful(before, dead, named)
 
-  @renumbering_changes_nothing(before, dead, named)
+  @rearranging_changes_nothing(before, dead, named)
   @swept_pool_is_clean(dead, named)
 }
 
-pub proof fn Pool.renumbering_changes_nothing(self, before: Pool, dead: BitSet, named: BitSet) {
+pub proof fn Pool.rearranging_changes_nothing(self, before: Pool, dead: BitSet, named: BitSet) {
   require @is_written_like(before)
   claim @keeps_outlooks(before, dead) and @keeps_children_apart() == before.keeps_children_apart()
   claim every depth in 0..=max_roles {
@@ -502,7 +490,7 @@ pub proof fn Pool.ready_without_rows(
   }
 }
 
-pub proof fn Pool.ready_after_renumbering(
+pub proof fn Pool.ready_after_rearranging(
   self,
   was: Pool,
   before: [Combinations],
@@ -511,7 +499,7 @@ pub proof fn Pool.ready_after_renumbering(
 ) {
   require was.is_ready(before), 0 <= at < before.size, differ_only_at(before, after, at)
   require if was.table_at(before[at].width()) == at {
-    @is_renumbered(was, after[at])
+    @is_rearranged(was, after[at])
   } else {
     identical(self, was)
   }
