@@ -5,8 +5,8 @@ import bitset { BitSet }
 import ./blocks { SparseSlots }
 import ./combinations { Combinations }
 import ./family_marks { FamilyMarks, is_pair_of }
-import ./rules { Depth, RoleSet, max_roles }
-import ./terms { Key, Row, Slot, agree, prefix }
+import ./rules { Depth, RoleSet }
+import ./terms { Key, Slot, agree, roles_in }
 
 pub type Marks {
   // A watcher that had a row leaves its mark in one of these.
@@ -43,17 +43,6 @@ pub spec fn Marks.is_in_batch(self, batch: Int, key: Key, dead: BitSet) -> Bool 
 // Whether the combination is in a batch other than these.
 pub spec fn Marks.is_spared(self, needless: BitSet, key: Key, dead: BitSet) -> Bool {
   any batch: Batch { not needless.has(batch) and @is_in_batch(batch, key, dead) }
-}
-
-// Whether the key and the dead roles describe this combination, but for which object comes last.
-pub spec fn stands_for(
-  key: Key,
-  dead_roles: RoleSet,
-  other: Key,
-  depth: Int,
-  dead: BitSet,
-) -> Bool {
-  agree(other, key, depth - 1) and dead_roles == terms.roles_in(other, depth, dead)
 }
 
 pub fn Marks.new(depth: Depth) -> Marks {
@@ -117,11 +106,14 @@ pub proof fn Marks.living_marks_are_in_batches(self, key: Key, dead: BitSet) {
   }
 }
 
-// Returns a key and the dead roles that stand for each of the batch's marks, unless it's vacant.
+// Returns what the batch's marks have in common: all but their last object, and their dead roles.
+// It's none for a vacant row.
 pub inline fn Marks.describe(self, batch: Batch, dead: SparseSlots) -> (Key, RoleSet)? {
   claim every other: Key {
     if @is_in_batch(batch, other, dead.slots) {
-      result is some((key, roles)) and stands_for(key, roles, other, @depth(), dead.slots)
+      result is some((parent, roles))
+        and agree(other, parent, @depth() - 1)
+        and roles == roles_in(other, @depth(), dead.slots)
     }
   }
 

@@ -21,7 +21,7 @@ import ./family_marks { is_pair_of }
 import ./futures { Futures, can_restart, can_violate, deaths_add_no_routes }
 import ./level { Level }
 import ./lineage { Run, Status, before_depth, nearest, outlook_of, own_step, run_of }
-import ./marks { Batch, stands_for }
+import ./marks { Batch }
 import ./own_rows { TableChange }
 import ./program { Action, Deferral, Gate, Program, Shortcut, Visit }
 import ./rules { Depth, Machine, RoleSet, State, Step, Trigger, max_roles }

@@ -1,47 +1,76 @@
 // Decides when a freed watcher leaves a mark, and when a mark goes. `needs_mark` answers both.
 part of pool
 
+// Whose mark is in question: a freed watcher's, by its row, or that of each combination which has
+// all but its last object in this key.
+type Candidate = row(Row) | children_of(Key)
+
+spec fn Candidate.includes(self, table: Combinations, depth: Int, key: Key) -> Bool {
+  match self {
+    :row(row) => table.is_row_of(row, key)
+    :children_of(parent) => agree(key, parent, depth - 1)
+  }
+}
+
 // A combination that's forgotten falls back to its nearest ancestor, and so takes on that watcher's
 // state. It needs a mark if it could then split off again, and go on to report a false violation.
 // It can't split off if that would take an event on a dead object, such as its last, and an
 // ancestor's mark covers it too.
-//
-// Most freed watchers have lost their last object, so the key is only read if that one lives. It
-// needn't have that object.
 inline fn Pool.needs_mark(
   edit self,
   edit tables: [Combinations],
   futures: Futures,
   depth: Depth,
+  candidate: Candidate,
   dead_roles: RoleSet,
   dead: ProofOnly<BitSet>,
-  read_key: pure fn([Combinations]) -> Key,
 ) -> Bool {
-  proved require @fits(tables) and futures.machine == @machine() and depth > 0
+  spec start = (old tables)[(old self).table_at(depth)]
+  proved require @fits(tables)
+    and futures.machine == @machine()
+    and 2 <= depth <= @program.role_count
   claim @is_same_as(old self) and @fits(tables) and have_same_rows(tables, old tables)
   claim every other: Key {
-    if stands_for(read_key(old tables), dead_roles, other, depth, dead) {
+    if candidate.includes(start, depth, other) and dead_roles == roles_in(other, depth, dead) {
       result == (old self).calls_for_mark(depth, other, dead)
     }
   }
 
+  // Most freed watchers have lost their last object, and then their rows needn't be read.
   if rules.has_role(dead_roles, depth - 1) { return false }
-  key = read_key(tables)
+  key = match candidate {
+    :row(row) => tables[@level(depth).table].key(row)
+    :children_of(parent) => parent
+  }
+
   prove every other: Key {
-    if stands_for(key, dead_roles, other, depth, dead) {
-      dead_roles == roles_in(key, depth - 1, dead)
-        and not dead.has(other[depth - 1])
-        and @nearest_written(depth - 1, other) == @nearest_written(depth - 1, key)
+    if candidate.includes(start, depth, other) and dead_roles == roles_in(other, depth, dead) {
+      @calls_for_mark(depth, other, dead) == @can_split_again(depth, key, dead_roles)
     }
   } by {
-    prove every above in 0..depth { @written(above, other) == @written(above, key) }
+    marks_go_by_dead_roles(self, depth, key, other, dead)
   }
+
+  @ask_nearest_ancestor(edit tables, futures, depth, key, dead_roles)
+}
+
+// Whether that ancestor could start the combination's watcher again. It may build indexes.
+inline fn Pool.ask_nearest_ancestor(
+  edit self,
+  edit tables: [Combinations],
+  futures: Futures,
+  depth: Depth,
+  key: Key,
+  dead_roles: RoleSet,
+) -> Bool {
+  proved require @fits(tables) and futures.machine == @machine() and depth > 0
+  claim @is_same_as(old self) and @fits(tables) and have_same_rows(tables, old tables)
+  claim result == (old self).can_split_again(depth, key, dead_roles)
 
   for above in reverse 0..depth {
     invariant @is_same_as(old self) and @fits(tables) and have_same_rows(tables, old tables)
-    invariant every done in above..depth {
-      not has_bit(dead_roles, done) and (old self).written(done, key) is :absent
-    }
+    invariant (old self).nearest_written(depth - 1, key) < above
+    invariant every done in above..depth { not has_bit(dead_roles, done) }
 
     if rules.has_role(dead_roles, above) { return false }
     match @find_status(edit tables, above, key) {
@@ -81,8 +110,8 @@ fn Pool.sweep_marks(
       }
     }
 
-    (key, roles) = @level(depth).marks.describe(batch, dead_slots) else continue
-    if not @needs_mark(edit tables, futures, depth, roles, proof_only(dead), _ => key) {
+    (parent, roles) = @level(depth).marks.describe(batch, dead_slots) else continue
+    if not @needs_mark(edit tables, futures, depth, :children_of(parent), roles, proof_only(dead)) {
       needless.add(batch)
     }
   }

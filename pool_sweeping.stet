@@ -148,8 +148,7 @@ inline fn Pool.sweep_watcher(
   proof level.states_are_in_rows(@levels[depth - 2], tables[table])
   state = @level(depth).state(suspect.row) else return false
   if futures.has_future(state, suspect.dead) { return true }
-  leaves_mark =
-    @needs_mark(edit tables, futures, depth, suspect.dead, dead, all => all[table].key(suspect.row))
+  leaves_mark = @needs_mark(edit tables, futures, depth, :row(suspect.row), suspect.dead, dead)
   prove every key: Key {
     if start.is_row_of(suspect.row, key) {
       leaves_mark == (old self).calls_for_mark(depth, key, dead)

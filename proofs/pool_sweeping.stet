@@ -36,6 +36,14 @@ spec fn Pool.calls_for_mark(self, depth: Int, key: Key, dead: BitSet) -> Bool {
     and every role in from..min(depth, max_roles) { not dead.has(key[role]) }
 }
 
+// This is `calls_for_mark`, given which of the combination's roles are dead.
+spec fn Pool.can_split_again(self, depth: Int, key: Key, dead_roles: RoleSet) -> Bool {
+  from = @nearest_written(depth - 1, key)
+  @written(from, key) is :watcher(state)
+    and can_restart(@machine(), state, dead_roles, depth)
+    and every role in from..depth { not has_bit(dead_roles, role) }
+}
+
 // What a sweep leaves of this status.
 spec fn Pool.swept(self, status: Status, depth: Int, key: Key, dead: BitSet) -> Status {
   if status is :absent or status is :watcher(state) and @has_future(depth, key, state, dead) {
@@ -222,6 +230,20 @@ proof fn same_ancestors_same_mark(
     prove every above in 0..depth { a.written(above, key) == b.written(above, other) }
     prove a.nearest_written(depth - 1, key) == b.nearest_written(depth - 1, other)
   }
+}
+
+// It makes no difference which object comes last, so long as it lives.
+proof fn marks_go_by_dead_roles(pool: Pool, depth: Depth, key: Key, other: Key, dead: BitSet) {
+  require depth > 0, agree(other, key, depth - 1)
+  claim pool.calls_for_mark(depth, other, dead)
+    == pool.can_split_again(depth, key, roles_in(other, depth, dead))
+
+  prove every above in 0..depth { pool.written(above, other) == pool.written(above, key) }
+
+  from = pool.nearest_written(depth - 1, key)
+  prove pool.nearest_written(depth - 1, other) == from
+  futures.same_roles(roles_in(other, from, dead), roles_in(other, depth, dead))
+  unfold pool.calls_for_mark(depth, other, dead)
 }
 
 proof fn dead_object_needs_no_mark(pool: Pool, depth: Depth, key: Key, dead: BitSet) {
