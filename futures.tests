@@ -1,5 +1,5 @@
 import ./rules { Move, Rule }
-import ./samples { renewable_roster }
+import ./test/samples { renewable_roster }
 
 const plan: RoleSet = 0b01
 const roster: RoleSet = 0b10

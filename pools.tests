@@ -1,5 +1,5 @@
 import ./heap { ObjectHeap }
-import ./samples { stale_duty, renewable_roster, unbriefed }
+import ./test/samples { stale_duty, renewable_roster, unbriefed }
 
 fn pools_for(rule_list: [Rule]) -> Pools { Pools.new(rule_list, rules.compile_all(rule_list)) }
 

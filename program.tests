@@ -1,5 +1,5 @@
 import ./rules { EventRoles, Move, Rule }
-import ./samples { stale_duty, renewable_roster, uncertified_plane }
+import ./test/samples { stale_duty, renewable_roster, uncertified_plane }
 
 fn program_of(rule: Rule) -> Program { Program.new(rules.compile(rule)) }
 

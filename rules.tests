@@ -1,4 +1,4 @@
-import ./samples { renewable_roster }
+import ./test/samples { renewable_roster }
 
 fn flaw_of(rule: Rule) -> Flaw? {
   _ = compile(rule) catch e { return e.flaw }

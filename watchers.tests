@@ -1,7 +1,7 @@
 import clock { FakeRandom }
 import sim
 import tasks
-import ./samples { stale_duty, renewable_roster, uncertified_plane }
+import ./test/samples { stale_duty, renewable_roster, uncertified_plane }
 import ./tests/driver { Driver }
 
 test "a roster can't be used after its own plan changes, until it's assigned again" {

@@ -1,7 +1,8 @@
 // Runs 60 days of a large airline's operations under three rules, and checks the totals.
 // An argument sets another number of days.
 import random { Rng }
-import watchers { Event, EventRoles, Forbidden, Monitor, Move, Object, Rule }
+import watchers { Event, Monitor, Object, Rule }
+import ./samples { stale_duty, stale_roster, unfiled }
 
 const days_kept = 30
 const standing_roster_count = 2_000
@@ -13,51 +14,7 @@ const checks_per_day = 70_000
 const changes_per_day = 200
 
 fn airline_rules() -> List<Rule> {
-  assign = EventRoles { name: "assign", roles: ["plan", "roster"] }
-  change = EventRoles { name: "change", roles: ["plan"] }
-  stale_roster = Rule {
-    name: "stale roster",
-    roles: ["plan", "roster"],
-    events: [assign, change, EventRoles { name: "use", roles: ["roster"] }],
-    start: "unassigned",
-    moves: [
-      Move { from: "unassigned", on: "assign", to: "current" },
-      Move { from: "current", on: "change", to: "stale" },
-    ],
-    forbidden: [Forbidden { state: "stale", on: "use" }],
-  }
-
-  stale_duty = Rule {
-    name: "stale duty",
-    roles: ["plan", "roster", "duty"],
-    events: [
-      assign,
-      EventRoles { name: "issue", roles: ["roster", "duty"] },
-      change,
-      EventRoles { name: "sign in", roles: ["duty"] },
-    ],
-    start: "unassigned",
-    moves: [
-      Move { from: "unassigned", on: "assign", to: "assigned" },
-      Move { from: "assigned", on: "issue", to: "issued" },
-      Move { from: "issued", on: "change", to: "stale" },
-    ],
-    forbidden: [Forbidden { state: "stale", on: "sign in" }],
-  }
-
-  unfiled_plan = Rule {
-    name: "unfiled plan",
-    roles: ["plan"],
-    events: [
-      EventRoles { name: "file", roles: ["plan"] },
-      EventRoles { name: "depart", roles: ["plan"] },
-    ],
-    start: "unfiled",
-    moves: [Move { from: "unfiled", on: "file", to: "filed" }],
-    forbidden: [Forbidden { state: "unfiled", on: "depart" }],
-  }
-
-  [stale_roster, stale_duty, unfiled_plan]
+  [stale_roster(), stale_duty(), Rule { ..unfiled(), name: "unfiled plan" }]
 }
 
 data Events {

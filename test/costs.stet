@@ -2,6 +2,7 @@
 import random
 import watchers { Event, Monitor, Move, Object, Rule }
 import ./letter_rules { allocate_many, rule_of }
+import ./samples { stale_duty, stale_roster, unbriefed }
 import ./timing { Timing, best_time, expect_reports, judge, repeating, tries }
 
 const collections_per_try = 5
@@ -66,33 +67,18 @@ fn ticking(plan_count: Size) -> Duration {
 // Nobody flies on a roster before its briefing. The stale roster rule has no flight event, but goes
 // on watching the plans that have been briefed.
 fn flying(plan_count: Size) -> Duration {
-  (assign, change, use, brief, fly) = ("ab1", "a", "b1", "ab2", "b2")
-  var monitor = Monitor.new([
-    rule_of(
-      "stale roster",
-      "ab",
-      [("new", assign, "current"), ("current", change, "stale")],
-      ("stale", use),
-    ),
-    rule_of(
-      "unbriefed",
-      "ab",
-      [("new", assign, "assigned"), ("assigned", brief, "briefed")],
-      ("assigned", fly),
-    ),
-  ])
-
+  var monitor = Monitor.new([stale_roster(), unbriefed()])
   roster = monitor.allocate()
   for plan in allocate_many(edit monitor, plan_count) {
-    for event in [assign, brief] { expect_reports(edit monitor, event, [plan, roster], "[]") }
+    for event in ["assign", "brief"] { expect_reports(edit monitor, event, [plan, roster], "[]") }
   }
 
   counts = [monitor.collect().watchers, monitor.watcher_count(), monitor.mark_count()]
   if counts.any(count => count != plan_count) { panic("the collection's counts are {counts}") }
-  time = repeating(edit monitor, fly, [roster])
+  time = repeating(edit monitor, "fly", [roster])
 
-  expect_reports(edit monitor, assign, [monitor.allocate(), roster], "[]")
-  expect_reports(edit monitor, fly, [roster], "[unbriefed: [#{plan_count + 1}, #0]]")
+  expect_reports(edit monitor, "assign", [monitor.allocate(), roster], "[]")
+  expect_reports(edit monitor, "fly", [roster], "[unbriefed: [#{plan_count + 1}, #0]]")
   time
 }
 
@@ -113,9 +99,8 @@ fn time_deaths(load: Str, edit monitor: Monitor, take dying: List<Object>) -> Ti
 }
 
 fn time_one_duty_ending() -> Timing {
-  moves = [("new", "ab", "assigned"), ("assigned", "bc", "issued"), ("issued", "a", "stale")]
-  var monitor = Monitor.new([rule_of("stale duty", "abc", moves, ("stale", "c"))])
-  (assign, issue) = (monitor.event("ab"), monitor.event("bc"))
+  var monitor = Monitor.new([stale_duty()])
+  (assign, issue) = (monitor.event("assign"), monitor.event("issue"))
   duties = allocate_many(edit monitor, 200_000)
   for duty in duties {
     (plan, roster) = (monitor.allocate(), monitor.allocate())

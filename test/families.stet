@@ -3,18 +3,8 @@ import random { Rng }
 import unix
 import watchers { Freed, Monitor, Object, Rule }
 import ./letter_rules { allocate_many, rule_of }
+import ./samples { stale_duty }
 import ./timing { Timing, expect_count, expect_reports, judge, time_collection }
-
-// A plan has the role a, a roster b, and a duty c.
-const assign = "ab"
-const issue = "bc"
-const change = "a"
-const sign = "c"
-
-fn stale_duty() -> Rule {
-  moves = [("new", assign, "ok"), ("ok", issue, "out"), ("out", change, "stale")]
-  rule_of("stale duty", "abc", moves, ("stale", sign))
-}
 
 data Family { roster: Object, plans: List<Object>, duties: List<Object> }
 
@@ -22,8 +12,8 @@ data Family { roster: Object, plans: List<Object>, duties: List<Object> }
 fn add_family(edit monitor: Monitor, count: Size) -> Family {
   roster = monitor.allocate()
   (plans, duties) = (allocate_many(edit monitor, count), allocate_many(edit monitor, count))
-  for plan in plans { expect_reports(edit monitor, assign, [plan, roster], "[]") }
-  for duty in duties { expect_reports(edit monitor, issue, [roster, duty], "[]") }
+  for plan in plans { expect_reports(edit monitor, "assign", [plan, roster], "[]") }
+  for duty in duties { expect_reports(edit monitor, "issue", [roster, duty], "[]") }
   Family { roster, plans, duties }
 }
 
@@ -46,11 +36,11 @@ fn lose_the_plans() {
   expect_collection(edit monitor, Freed { objects: 5_000, watchers: 25_005_000 }, 0)
 
   plan = monitor.allocate()
-  expect_reports(edit monitor, assign, [plan, roster], "[]")
-  expect_reports(edit monitor, issue, [roster, duties[0]], "[]")
-  expect_reports(edit monitor, change, [plan], "[]")
-  expect_reports(edit monitor, sign, [duties[0]], "[stale duty: [#10001, #0, #5001]]")
-  expect_reports(edit monitor, sign, [duties[1]], "[]")
+  expect_reports(edit monitor, "assign", [plan, roster], "[]")
+  expect_reports(edit monitor, "issue", [roster, duties[0]], "[]")
+  expect_reports(edit monitor, "change", [plan], "[]")
+  expect_reports(edit monitor, "sign in", [duties[0]], "[stale duty: [#10001, #0, #5001]]")
+  expect_reports(edit monitor, "sign in", [duties[1]], "[]")
 }
 
 fn lose_the_duties() {
@@ -60,9 +50,9 @@ fn lose_the_duties() {
   expect_collection(edit monitor, Freed { objects: 5_000, watchers: 25_000_000 }, 5_000)
 
   duty = monitor.allocate()
-  expect_reports(edit monitor, issue, [roster, duty], "[]")
-  expect_reports(edit monitor, change, [plans[0]], "[]")
-  expect_reports(edit monitor, sign, [duty], "[stale duty: [#1, #0, #10001]]")
+  expect_reports(edit monitor, "issue", [roster, duty], "[]")
+  expect_reports(edit monitor, "change", [plans[0]], "[]")
+  expect_reports(edit monitor, "sign in", [duty], "[stale duty: [#1, #0, #10001]]")
 }
 
 fn lose_the_plans_of_many_rosters() {
@@ -80,6 +70,10 @@ fn time_whole_run<E>(load: Str, run: fn() fails E) -> Timing fails E {
   run()
   Timing { load, time: Clock.monotonic() - start, yardstick: 1s, leeway: 1 }
 }
+
+// In the variations, a plan has the role a, a roster b, and a duty c.
+const assign = "ab"
+const issue = "bc"
 
 // A rule of the same shape as stale duty, and the roles whose objects all die.
 data Variation {

@@ -2,6 +2,7 @@
 import random { Rng }
 import watchers { Monitor, Object }
 import ./letter_rules { allocate_many, rule_of }
+import ./samples { stale_roster }
 import ./timing { Timing, expect_count, judge, time_collection }
 
 fn time_linked_objects() -> Timing {
@@ -21,9 +22,8 @@ fn time_linked_objects() -> Timing {
 
 // Times the collection at which the plans die, and the next.
 fn collecting_stale_plans(count: Size) -> List<Duration> {
-  moves = [("new", "ab", "current"), ("current", "a", "stale")]
-  var monitor = Monitor.new([rule_of("stale roster", "ab", moves, ("stale", "b"))])
-  (assign, change, roster) = (monitor.event("ab"), monitor.event("a"), monitor.allocate())
+  var monitor = Monitor.new([stale_roster()])
+  (assign, change, roster) = (monitor.event("assign"), monitor.event("change"), monitor.allocate())
   for _ in 0..count {
     plan = monitor.allocate()
     _ = monitor.observe(assign, [plan, roster])

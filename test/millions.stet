@@ -1,27 +1,10 @@
 // Runs millions of watchers through the built package, checks every count, and prints the times.
 // An argument sets the number of flight plans.
 import random
-import watchers { EventRoles, Forbidden, Monitor, Move, Object, Rule }
+import watchers { Monitor, Object }
+import ./samples { stale_roster }
 
 const plans_per_roster = 10
-
-fn stale_roster() -> Rule {
-  Rule {
-    name: "stale roster",
-    roles: ["plan", "roster"],
-    events: [
-      EventRoles { name: "assign", roles: ["plan", "roster"] },
-      EventRoles { name: "change", roles: ["plan"] },
-      EventRoles { name: "use", roles: ["roster"] },
-    ],
-    start: "unassigned",
-    moves: [
-      Move { from: "unassigned", on: "assign", to: "current" },
-      Move { from: "current", on: "change", to: "stale" },
-    ],
-    forbidden: [Forbidden { state: "stale", on: "use" }],
-  }
-}
 
 data WrongCount { step: Text, expected: Int, found: Int }
 

@@ -1,25 +1,9 @@
 // Checks what the README says about the time and the memory that reloading and catching up take.
 import bytes
 import watchers { Monitor, Object, Rule }
-import ./letter_rules { allocate_many, rule_of }
+import ./letter_rules { allocate_many }
+import ./samples { stale_roster, unbriefed }
 import ./timing { Timing, best_time, expect_count, expect_reports, judge, repeating }
-
-// A plan has the role a, and a roster b.
-const assign = "ab1"
-const change = "a"
-const use = "b1"
-const brief = "ab2"
-const fly = "b2"
-
-fn stale_roster() -> Rule {
-  moves = [("new", assign, "current"), ("current", change, "stale")]
-  rule_of("stale roster", "ab", moves, ("stale", use))
-}
-
-fn unbriefed() -> Rule {
-  moves = [("new", assign, "assigned"), ("assigned", brief, "briefed")]
-  rule_of("unbriefed", "ab", moves, ("assigned", fly))
-}
 
 fn size_of(monitor: Monitor) -> Int {
   bytes.memory_size(monitor) else panic("a monitor is plain data")
@@ -30,7 +14,7 @@ fn expect_as_small(load: Str, size: Int, yardstick: Int) {
 }
 
 fn assign_plans(edit monitor: Monitor, roster: Object, count: Size) -> List<Object> {
-  (event, plans) = (monitor.event(assign), allocate_many(edit monitor, count))
+  (event, plans) = (monitor.event("assign"), allocate_many(edit monitor, count))
   for plan in plans { _ = monitor.observe(event, [plan, roster]) }
   plans
 }
@@ -51,12 +35,12 @@ fn adding_a_rule(plan_count: Size) -> (Duration, Duration) {
 
   expect_count("watchers", monitor.watcher_count(), plan_count)
   flying = best_time(() => {
-    for _ in 0..20_000 { expect_reports(edit monitor, fly, [roster], "[]") }
+    for _ in 0..20_000 { expect_reports(edit monitor, "fly", [roster], "[]") }
   })
 
-  expect_reports(edit monitor, assign, [plans[6], roster], "[]")
+  expect_reports(edit monitor, "assign", [plans[6], roster], "[]")
   expect_count("watchers", monitor.watcher_count(), plan_count + 1)
-  expect_reports(edit monitor, fly, [roster], "[unbriefed: [#7, #0]]")
+  expect_reports(edit monitor, "fly", [roster], "[unbriefed: [#7, #0]]")
   (reloading, flying)
 }
 
@@ -99,7 +83,7 @@ fn after_dropping(others: [Rule]) -> (Monitor, Object, Int) {
   var monitor = Monitor.new(others + [unbriefed()])
   roster = monitor.allocate()
   for plan in assign_plans(edit monitor, roster, 20_000) {
-    expect_reports(edit monitor, brief, [plan, roster], "[]")
+    expect_reports(edit monitor, "brief", [plan, roster], "[]")
   }
 
   _ = monitor.collect()
@@ -107,7 +91,7 @@ fn after_dropping(others: [Rule]) -> (Monitor, Object, Int) {
   _ = monitor.collect()
   plans = assign_plans(edit monitor, roster, 20_000)
   size = size_of(monitor)
-  for plan in plans { expect_reports(edit monitor, brief, [plan, roster], "[]") }
+  for plan in plans { expect_reports(edit monitor, "brief", [plan, roster], "[]") }
   _ = monitor.collect()
   (monitor, roster, size)
 }
@@ -120,13 +104,13 @@ fn time_dropping_a_rule() -> Timing {
   expect_as_small("drop a rule, and finish the other", size_of(left), size_of(alone))
   Timing {
     load: "fly after dropping a rule",
-    time: repeating(edit left, fly, [roster]),
-    yardstick: repeating(edit alone, fly, [other_roster]),
+    time: repeating(edit left, "fly", [roster]),
+    yardstick: repeating(edit alone, "fly", [other_roster]),
   }
 }
 
 fn send_plans(edit monitor: Monitor, rule: Str, roster: Object, plans: [Object]) {
-  event = monitor.event(assign)
+  event = monitor.event("assign")
   for plan in plans { _ = monitor.send(rule, event, [plan, roster]) }
 }
 
@@ -137,10 +121,10 @@ fn catching_up(plan_count: Size) -> (Duration, Duration) {
   (roster, plans) = (monitor.allocate(), allocate_many(edit monitor, plan_count))
   _ = monitor.reload([stale_roster(), unbriefed()])
   send_plans(edit monitor, "stale roster", roster, plans)
-  flying = repeating(edit monitor, fly, [roster])
+  flying = repeating(edit monitor, "fly", [roster])
 
   send_plans(edit monitor, "unbriefed", roster, plans)
-  expect_count("violations", monitor.observe(monitor.event(fly), [roster]).size, plan_count)
+  expect_count("violations", monitor.observe(monitor.event("fly"), [roster]).size, plan_count)
   sending = best_time(() => {
     for rule in ["stale roster", "unbriefed"] {
       send_plans(edit monitor, rule, roster, allocate_many(edit monitor, 200))

@@ -1,6 +1,6 @@
 // Short histories at the edges of what a rule, a collection and a reload can do.
 import watchers { Account, EventRoles, Forbidden, Freed, Move, Rule }
-import ../samples { crewed, stale_roster, unfiled }
+import ../test/samples { crewed, stale_roster, unfiled }
 import ./driver { Driver, refusal_of }
 
 test "a released object can be used and held again, until a collection finds it" {

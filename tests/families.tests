@@ -1,6 +1,6 @@
 // All of a roster's plans die, or all of its duties.
 import watchers { EventRoles, Forbidden, Freed, Rule }
-import ../samples { late_duty, stale_duty }
+import ../test/samples { late_duty, stale_duty }
 import ./driver { Driver }
 
 // Roster #0 has plans #1 and #2, and duties #3 and #4.

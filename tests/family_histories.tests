@@ -1,7 +1,7 @@
 // Long random histories in which a roster's plans or duties die together.
 import random { Rng }
 import watchers { Rule }
-import ../samples { late_duty, renewable_roster, stale_duty }
+import ../test/samples { late_duty, renewable_roster, stale_duty }
 import ./lockstep { Lockstep }
 import ./random_rules { varied }
 

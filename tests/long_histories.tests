@@ -1,7 +1,7 @@
 // Long random histories of events, links and collections, under rules that don't change.
 import random { Rng }
 import watchers { Rule }
-import ../samples { renewable_roster, stale_duty, stale_shift, uncertified_plane }
+import ../test/samples { renewable_roster, stale_duty, stale_shift, uncertified_plane }
 import ./lockstep { Lockstep, Reach }
 import ./random_rules { RoleCount, random_relay, random_rule, varied, with_surprises }
 

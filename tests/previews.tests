@@ -1,6 +1,8 @@
 // What a reload would do with each rule, and which lists it would refuse.
 import watchers { Account, EventRoles, Forbidden, InvalidRule, Monitor, Move, Rule }
-import ../samples { backward, crewed, stale_duty, renewable_roster, unbriefed, unfiled, used_twice }
+import ../test/samples {
+  backward, crewed, stale_duty, renewable_roster, unbriefed, unfiled, used_twice,
+}
 import ./driver { refusal_of }
 
 test "an account has the retired in the old list's order, and the others in the new one's" {

@@ -1,7 +1,7 @@
 // Long random histories in which the rules are reloaded, and some events are sent to one rule.
 import random { Rng }
 import watchers { InvalidRule, Rule }
-import ../samples { renewable_roster, stale_duty, stale_shift, unbriefed, uncertified_plane }
+import ../test/samples { renewable_roster, stale_duty, stale_shift, unbriefed, uncertified_plane }
 import ./lockstep { Lockstep }
 import ./random_rules { RoleCount, random_list, random_relay, random_rule, varied, with_surprises }
 

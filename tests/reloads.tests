@@ -2,7 +2,7 @@
 import watchers {
   Account, Event, Freed, Misuse, Monitor, Move, Object, Rule, UnknownEvent, WrongObjectCount,
 }
-import ../samples {
+import ../test/samples {
   backward, crewed, renewable_roster, stale_roster, unbriefed, unfiled, used_twice,
 }
 import ./driver { Driver, refusal_of }

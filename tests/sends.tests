@@ -1,6 +1,6 @@
 // An event is sent to one rule alone.
 import watchers { EventNotInRule, Forbidden, Misuse, Move, Rule, UnknownRule }
-import ../samples { renewable_roster, stale_roster, unbriefed, unfiled, used_twice }
+import ../test/samples { renewable_roster, stale_roster, unbriefed, unfiled, used_twice }
 import ./driver { Driver, refusal_of }
 
 fn filed_twice() -> Rule {

@@ -1,7 +1,7 @@
 // Long random histories in which two monitors are given each other's objects and events.
 import random { Rng }
 import watchers { Event, Rule }
-import ../samples { renewable_roster, stale_duty, uncertified_plane }
+import ../test/samples { renewable_roster, stale_duty, uncertified_plane }
 import ./driver { refusal_of }
 import ./lockstep { Lockstep }
 import ./random_rules { random_rule }

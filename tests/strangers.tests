@@ -2,7 +2,7 @@
 import watchers {
   EventNotInRule, EventRoles, Forbidden, Misuse, Monitor, Rule, UnknownRule, WrongObjectCount,
 }
-import ../samples { renewable_roster }
+import ../test/samples { renewable_roster }
 import ./driver { refusal_of }
 
 const foreign_event = "the event is another monitor's"

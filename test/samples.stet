@@ -1,5 +1,5 @@
-// Rules that several test files use.
-import ./rules { EventRoles, Forbidden, Move, Rule }
+// The rules that the tests and the scripts share.
+import watchers { EventRoles, Forbidden, Move, Rule }
 
 // A roster isn't used after its flight plan changes. This is README.md's rule.
 pub fn stale_roster() -> Rule {
