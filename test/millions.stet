@@ -3,18 +3,9 @@
 import random
 import watchers { Monitor, Object }
 import ./samples { stale_roster }
+import ./timing { time_step }
 
 const plans_per_roster = 10
-
-data WrongCount { step: Text, expected: Int, found: Int }
-
-// Times a step, and checks the count that it returns.
-fn step<E>(name: Str, expected: Int, work: fn() -> Int fails E) {
-  start = Clock.monotonic()
-  found = work()
-  Console.print("{(Clock.monotonic() - start).ms().with_commas().pad_start(7)} ms  {name}")
-  if found != expected { fail WrongCount { step: name, expected, found } }
-}
 
 fn count_violations(edit monitor: Monitor, name: Str, objects: [Object]) -> Int {
   event = monitor.event(name)
@@ -28,7 +19,7 @@ fn run_a_season(plan_count: Size) {
   var monitor = Monitor.new([stale_roster()]), plans = List<Object>(), rng = random.new(1)
   assign = monitor.event("assign")
   rosters = List.filled_by(plan_count.ceil_div(plans_per_roster), _ => monitor.allocate())
-  step("allocate and link {plan_count.with_commas()} plans", plan_count, () => {
+  time_step("allocate and link {plan_count.with_commas()} plans", plan_count, () => {
     plans = List.filled_by(plan_count, _ => monitor.allocate())
     for at in 1..plan_count {
       monitor.link(plans[at - 1], plans[at])
@@ -38,7 +29,7 @@ fn run_a_season(plan_count: Size) {
     monitor.object_count() - rosters.size
   })
 
-  step("assign each a roster", plan_count, () => {
+  time_step("assign each a roster", plan_count, () => {
     for plan in plans {
       _ = monitor.observe(assign, [plan, rosters[rng.below(rosters.size)]])
     }
@@ -46,15 +37,23 @@ fn run_a_season(plan_count: Size) {
     monitor.watcher_count()
   })
 
-  step("use every roster", 0, () => count_violations(edit monitor, "use", rosters))
+  time_step("use every roster", 0, () => count_violations(edit monitor, "use", rosters))
   changed = plans.filter(plan => plan.number % 100 == 0)
-  step("change 1% of the plans", 0, () => count_violations(edit monitor, "change", changed))
-  step("collect, with everything alive", 0, () => monitor.collect().watchers)
+  time_step("change 1% of the plans", 0, () => count_violations(edit monitor, "change", changed))
+  time_step("collect, with everything alive", 0, () => monitor.collect().watchers)
   monitor.release(plans[0])
-  step("collect, with the plans dead", plan_count - changed.size, () => monitor.collect().watchers)
-  step("use every roster again", changed.size, () => count_violations(edit monitor, "use", rosters))
+  time_step(
+    "collect, with the plans dead",
+    plan_count - changed.size,
+    () => monitor.collect().watchers,
+  )
+  time_step(
+    "use every roster again",
+    changed.size,
+    () => count_violations(edit monitor, "use", rosters),
+  )
   for roster in rosters { monitor.release(roster) }
-  step("collect, with everything dead", changed.size, () => monitor.collect().watchers)
+  time_step("collect, with everything dead", changed.size, () => monitor.collect().watchers)
 }
 
 // One plan has every link and every watcher, so any search through those would take hours.
@@ -62,22 +61,26 @@ fn run_one_busy_plan(roster_count: Size) {
   var monitor = Monitor.new([stale_roster()])
   (assign, plan) = (monitor.event("assign"), monitor.allocate())
   rosters = List.filled_by(roster_count, _ => monitor.allocate())
-  step("link and assign {roster_count.with_commas()} rosters to one plan", roster_count, () => {
-    for roster in rosters {
-      monitor.link(plan, roster)
-      monitor.release(roster)
-      _ = monitor.observe(assign, [plan, roster])
-    }
+  time_step(
+    "link and assign {roster_count.with_commas()} rosters to one plan",
+    roster_count,
+    () => {
+      for roster in rosters {
+        monitor.link(plan, roster)
+        monitor.release(roster)
+        _ = monitor.observe(assign, [plan, roster])
+      }
 
-    monitor.watcher_count()
-  })
+      monitor.watcher_count()
+    },
+  )
 
-  step("change it, and use them all", roster_count, () => {
+  time_step("change it, and use them all", roster_count, () => {
     count_violations(edit monitor, "change", [plan])
       + count_violations(edit monitor, "use", rosters)
   })
 
-  step("unlink half, and collect", roster_count / 2, () => {
+  time_step("unlink half, and collect", roster_count / 2, () => {
     for roster in rosters[..roster_count / 2] { monitor.unlink(plan, roster) }
     monitor.collect().watchers
   })

@@ -1,5 +1,5 @@
-// How the scripts compare times. Each is compared with another from the same run, so the speed of
-// the machine doesn't matter.
+// How the scripts take times and check counts. Most times are compared with another from the same
+// run, so that the speed of the machine doesn't matter.
 import watchers { Freed, Monitor, Object }
 
 pub const tries = 10
@@ -34,6 +34,14 @@ pub fn time_collection(edit monitor: Monitor) -> (Duration, Freed) {
 
 pub fn expect_count(what: Str, found: Int, expected: Int) {
   if found != expected { panic("there were {found} {what}, and not {expected}") }
+}
+
+// Prints how long the work takes, and checks the count that it returns.
+pub fn time_step<E>(name: Str, expected: Int, work: fn() -> Int fails E) fails E {
+  start = Clock.monotonic()
+  found = work()
+  Console.print("{(Clock.monotonic() - start).ms().with_commas().pad_start(7)} ms  {name}")
+  expect_count("in the step \"{name}\"", found, expected)
 }
 
 pub fn expect_reports(edit monitor: Monitor, event: Str, objects: [Object], expected: Str) {

@@ -3,6 +3,7 @@
 import random
 import watchers { Monitor, Rule }
 import ./letter_rules { allocate_many, rule_of }
+import ./timing { time_step }
 
 fn stale_pair() -> Rule {
   moves = [("new", "ab", "fresh"), ("fresh", "a", "stale"), ("stale", "ab", "fresh")]
@@ -98,22 +99,13 @@ fn random_links_fragment_the_heap() -> Int {
   count
 }
 
-data WrongCount { load: Text, expected: Int, found: Int }
-
-fn run<E>(name: Str, expected: Int, load: fn() -> Int fails E) {
-  start = Clock.monotonic()
-  found = load()
-  Console.print("{(Clock.monotonic() - start).ms().with_commas().pad_start(7)} ms  {name}")
-  if found != expected { fail WrongCount { load: name, expected, found } }
-}
-
 // The counts came from the package as it was before it was tuned.
 fn main() {
-  run("many tiny monitors", 20_000, () => many_tiny_monitors())
-  run("many tiny collections", 500_000, () => many_tiny_collections())
-  run("busy objects meet at random", 993_464, () => busy_objects_meet_at_random())
-  run("watchers go on and off alert", 285_715, () => watchers_go_on_and_off_alert())
-  run("triples can't be deferred", 800_000, () => triples_all_get_rows(false))
-  run("deferred triples are all written", 1_150_000, () => triples_all_get_rows(true))
-  run("random links fragment the heap", 931_038, () => random_links_fragment_the_heap())
+  time_step("many tiny monitors", 20_000, () => many_tiny_monitors())
+  time_step("many tiny collections", 500_000, () => many_tiny_collections())
+  time_step("busy objects meet at random", 993_464, () => busy_objects_meet_at_random())
+  time_step("watchers go on and off alert", 285_715, () => watchers_go_on_and_off_alert())
+  time_step("triples can't be deferred", 800_000, () => triples_all_get_rows(false))
+  time_step("deferred triples are all written", 1_150_000, () => triples_all_get_rows(true))
+  time_step("random links fragment the heap", 931_038, () => random_links_fragment_the_heap())
 }
