@@ -18,6 +18,12 @@ fn letters_of(text: Str) -> List<Text> {
   text.char_list().filter(letter => not letter.is_digit()).map(letter => "{letter}")
 }
 
+pub fn subsets_of(letters: Str) -> List<Text> {
+  var subsets: List<Text> = [""]
+  for letter in letters.chars { subsets += subsets.map(subset => "{subset}{letter}") }
+  subsets
+}
+
 pub fn allocate_many(edit monitor: Monitor, count: Size) -> List<Object> {
   List.filled_by(count, _ => monitor.allocate())
 }

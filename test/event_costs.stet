@@ -1,11 +1,10 @@
-// Checks what the README says about how long calls take.
-import random
-import watchers { Event, Monitor, Move, Object, Rule }
-import ./letter_rules { allocate_many, rule_of }
-import ./samples { stale_duty, stale_roster, unbriefed }
-import ./timing { Timing, best_time, expect_reports, judge, repeating, tries }
-
-const collections_per_try = 5
+// Checks that an event, observed or sent, isn't slowed by the watchers that it leaves alone, or by
+// another rule's combinations.
+import watchers { Monitor }
+import ./crowd { Crowd, joining }
+import ./letter_rules { allocate_many, rule_of, subsets_of }
+import ./samples { stale_roster, unbriefed }
+import ./timing { Timing, best_time, expect_reports, judge, repeating }
 
 // A plan has many rosters, each with a duty, and an event names the plan and one of the duties.
 fn confirming_duties(roster_count: Size) -> Duration {
@@ -80,101 +79,6 @@ fn flying(plan_count: Size) -> Duration {
   expect_reports(edit monitor, "assign", [monitor.allocate(), roster], "[]")
   expect_reports(edit monitor, "fly", [roster], "[unbriefed: [#{plan_count + 1}, #0]]")
   time
-}
-
-// Compares collections that each find one of the objects dead with those that find none.
-fn time_deaths(load: Str, edit monitor: Monitor, take dying: List<Object>) -> Timing {
-  yardstick = best_time(() => {
-    for _ in 0..collections_per_try { _ = monitor.collect() }
-  })
-
-  time = best_time(() => {
-    for _ in 0..collections_per_try {
-      monitor.release(dying.pop() else panic("there's an object for each collection"))
-      if monitor.collect().watchers == 0 { panic("each death frees a watcher") }
-    }
-  })
-
-  Timing { load, time, yardstick }
-}
-
-fn time_one_duty_ending() -> Timing {
-  var monitor = Monitor.new([stale_duty()])
-  (assign, issue) = (monitor.event("assign"), monitor.event("issue"))
-  duties = allocate_many(edit monitor, 200_000)
-  for duty in duties {
-    (plan, roster) = (monitor.allocate(), monitor.allocate())
-    _ = monitor.observe(assign, [plan, roster])
-    _ = monitor.observe(issue, [roster, duty])
-  }
-
-  time_deaths("collect one duty of many", edit monitor, duties)
-}
-
-// A monitor of many groups of objects, which have the same objects in their first few roles. Its
-// rule joins a group's roles one at a time, and then makes whatever other moves it's given. Those
-// may bring in further roles, which a group hasn't met.
-type Crowd {
-  monitor: Monitor,
-  roles: Text,
-  joins: List<Text>,
-  shared_objects: List<Object>,
-  // While there's one of these, events are sent to the rule with that name, and not observed.
-  recipient: Text? = none,
-}
-
-fn joins_of(roles: Str) -> List<Str> {
-  if roles.size == 1 { return [roles] }
-  List.filled_by(roles.size - 1, at => roles[at..at + 2])
-}
-
-// The moves that take a group through each join in turn, from "new" to "joined".
-fn joining(joins: [Str]) -> List<(Str, Str, Str)> {
-  states = ["new"] + joins[..joins.size - 1] + ["joined"]
-  List.filled_by(joins.size, at => (states[at], joins[at], states[at + 1]))
-}
-
-fn Crowd.new(
-  roles: Str,
-  shared_count: Size,
-  later_moves: [(Str, Str, Str)],
-  forbidden: (Str, Str),
-  unmet_roles: Str = "",
-) -> Crowd {
-  joins = joins_of(roles)
-  moves = joining(joins) + later_moves
-  var monitor = Monitor.new([rule_of("crowd", roles + unmet_roles, moves, forbidden)])
-  shared_objects = allocate_many(edit monitor, shared_count)
-  Crowd { monitor, roles, joins: joins.map(join => Text(join)), shared_objects }
-}
-
-fn Crowd.tell(edit self, event: Str, group: [Object]) {
-  objects = event.bytes.filter_map(letter => group[try @roles.find(letter)])
-  @deliver(@monitor.event(event), objects)
-}
-
-fn Crowd.deliver(edit self, event: Event, objects: [Object]) {
-  _ = if @recipient is some(rule) {
-    @monitor.send(rule, event, objects)
-  } else {
-    @monitor.observe(event, objects)
-  }
-}
-
-fn Crowd.join(edit self, group: [Object]) {
-  for join in copy @joins { @tell(join, group) }
-}
-
-fn Crowd.add_group(edit self) -> ignorable List<Object> {
-  group = @shared_objects + allocate_many(edit @monitor, @roles.size - @shared_objects.size)
-  @join(group)
-  group
-}
-
-fn subsets_of(letters: Str) -> List<Text> {
-  var subsets: List<Text> = [""]
-  for letter in letters.chars { subsets += subsets.map(subset => "{subset}{letter}") }
-  subsets
 }
 
 fn event_among(group_count: Size, roles: Str, shared_count: Size, event: Str) -> Duration {
@@ -346,93 +250,6 @@ fn time_other_rules() -> List<Timing> {
   timings
 }
 
-// The first event leads to the state "moved", and the second leads on from there. If the groups
-// have had the first, they may all be on alert for the second. A death in any role frees a watcher.
-fn time_deaths_among(roles: Str, shared_count: Size, first: Str, second: Str) -> List<Timing> {
-  moves = [("joined", first, "moved"), ("moved", second, "last")]
-  var timings = List<Timing>()
-  for has_moved in [false, true] {
-    var crowd = Crowd.new(roles, shared_count, moves, ("last", "{roles}3"))
-    for _ in 0..100_000 {
-      group = crowd.add_group()
-      if has_moved { crowd.tell(first, group) }
-    }
-
-    for role in shared_count..roles.size {
-      dying = List.filled_by(tries * collections_per_try, _ => {
-        group = crowd.add_group()
-        if has_moved { crowd.tell(first, group) }
-        group[role]
-      })
-
-      load =
-        "collect role {role} of {roles}, with {shared_count} shared and events {first}, {second}"
-      timings.push(time_deaths("{load}, moved: {has_moved}", edit crowd.monitor, dying))
-    }
-  }
-
-  timings
-}
-
-// A collection that frees one group's watchers takes little longer than one that frees nothing.
-fn time_collections() -> List<Timing> {
-  var timings = List<Timing>()
-  for roles in ["a", "ab", "abc"] {
-    for shared_count in 0..roles.size {
-      for first in roles[shared_count..].chars {
-        for second in subsets_of(roles).filter(involved => involved.size <= 1) {
-          timings += time_deaths_among(roles, shared_count, "{first}1", "{second}2")
-        }
-      }
-    }
-  }
-
-  timings
-}
-
-fn preparing(rule: Rule) -> Duration {
-  best_time(() => { _ = Monitor.new([rule]) })
-}
-
-// A plane has a limited number of flights left, and each state is how many. The list of moves
-// starts from the last flight.
-fn countdown(limit: Size) -> Rule {
-  moves = List.filled_by(limit, left => Move { from: "{left + 1}", on: "a", to: "{left}" })
-  Rule { ..rule_of("worn out", "a", [], ("0", "a")), start: "{limit}", moves }
-}
-
-fn time_countdown() -> Timing {
-  rule = countdown(10_000)
-  Timing {
-    load: "prepare a countdown",
-    time: preparing(rule),
-    yardstick: preparing(Rule { ..rule, moves: rule.moves.reversed() }),
-  }
-}
-
-// Each state leads to the next by one event, and to an earlier one by another. The moves are in a
-// random order.
-fn maze(state_count: Size, seed: Int) -> Rule {
-  var rng = random.new(seed), moves = List<Move>()
-  for state in 0..state_count {
-    moves.push(Move { from: "{state}", on: "ab", to: "{state + 1}" })
-    moves.push(Move { from: "{state + 1}", on: "b", to: "{rng.below(state + 1)}" })
-  }
-
-  rng.shuffle(edit moves)
-  rule = rule_of("maze", "ab", [("0", "ab", "1"), ("1", "b", "0")], ("{state_count}", "ab"))
-  Rule { ..rule, start: "0", moves }
-}
-
-// A rule takes time in proportion to its states, however they're listed.
-fn time_rules() -> List<Timing> {
-  List.filled_by(3, seed => Timing {
-    load: "prepare maze {seed}",
-    time: preparing(maze(12_800, seed)),
-    yardstick: preparing(maze(100, seed)) * 128,
-  })
-}
-
 fn main() -> u8 {
   timings = [
     Timing {
@@ -443,14 +260,7 @@ fn main() -> u8 {
     Timing { load: "open a gate", time: opening_a_gate(40_000), yardstick: opening_a_gate(40) },
     Timing { load: "tick", time: ticking(1_000_000), yardstick: ticking(1_000) },
     Timing { load: "fly", time: flying(100_000), yardstick: flying(100) },
-    time_one_duty_ending(),
-    time_countdown(),
   ]
-    + time_events()
-    + time_strangers()
-    + time_other_rules()
-    + time_collections()
-    + time_rules()
 
-  judge(timings)
+  judge(timings + time_events() + time_strangers() + time_other_rules())
 }
