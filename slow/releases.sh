@@ -4,19 +4,12 @@
 # top. With --fresh, each starts with no cache, as on a new machine, which takes half an hour.
 set -eu
 flag=${1:-}
-package=$PWD
-folder=$(mktemp -d)
-trap 'rm -rf "$folder"' EXIT
+. test/importing.sh
 failed=0
 
 # Takes a name and the output that's expected, and reads the program's main file.
 check() {
-  mkdir "$folder/$1"
-  cd "$folder/$1"
-  stet new . tool empty >/dev/null </dev/null
-  stet add "$package" ops/watchers >/dev/null 2>&1 </dev/null
-  echo '  may use Random' >>package.stet
-  cat >src/main.stet
+  new_importer "$1"
   if stet release $flag -o out/main >report 2>&1 && [ "$(out/main)" = "$2" ]; then
     echo "$1: released"
   else
@@ -54,23 +47,7 @@ fn main() {
 END
 
 # What a release has to prove, and how its searches go, depend on which calls the program makes.
-main_with() {
-  cat <<'END'
-import ops/watchers { EventRoles, Forbidden, Monitor, Rule }
-
-fn main() {
-  rule = Rule {
-    name: "no meetings",
-    roles: ["a", "b"],
-    events: [EventRoles { name: "meet", roles: ["a", "b"] }],
-    start: "apart",
-    moves: [],
-    forbidden: [Forbidden { state: "apart", on: "meet" }],
-  }
-
-  var monitor = Monitor.new([rule])
-  (a, b) = (monitor.allocate(), monitor.allocate())
-END
+lines_for() {
   for call in "$@"; do
     case $call in
       observe) echo '  _ = monitor.observe(monitor.event("meet"), [a, b])' ;;
@@ -84,11 +61,11 @@ END
       counts) echo '  _ = monitor.object_count() + monitor.watcher_count() + monitor.mark_count()' ;;
     esac
   done
-  printf '  Console.print("{a} {b}")\n}\n'
+  echo '  Console.print("{a} {b}")'
 }
 
 check_calls() {
-  main_with "$@" >"$folder/calls.stet"
+  lines_for "$@" | main_around >"$folder/calls.stet"
   check "$(echo calls "$@" | tr ' ' -)" '#0 #1' <"$folder/calls.stet"
 }
 

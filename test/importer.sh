@@ -2,28 +2,8 @@
 # A program that imports the package is told of any unproved guard in the calls that are inlined
 # into it. This builds one that makes every call, and expects it to be told of none.
 set -eu
-package=$PWD
-folder=$(mktemp -d)
-trap 'rm -rf "$folder"' EXIT
-cd "$folder"
-stet new . tool empty >/dev/null
-stet add "$package" ops/watchers >/dev/null
-echo '  may use Random' >>package.stet
-cat >src/main.stet <<'END'
-import ops/watchers { EventRoles, Forbidden, Monitor, Rule }
-
-fn main() {
-  rule = Rule {
-    name: "no meetings",
-    roles: ["a", "b"],
-    events: [EventRoles { name: "meet", roles: ["a", "b"] }, EventRoles { name: "go", roles: ["a"] }],
-    start: "apart",
-    moves: [],
-    forbidden: [Forbidden { state: "apart", on: "meet" }],
-  }
-
-  var monitor = Monitor.new([rule])
-  (a, b) = (monitor.allocate(), monitor.allocate())
+. test/importing.sh
+main_around >"$folder/calls.stet" <<'END'
   monitor.hold(a)
   monitor.link(a, b)
   monitor.release(b)
@@ -34,7 +14,7 @@ fn main() {
   Console.print("{monitor.preview([]).retired} {monitor.reload([rule]).kept}")
   Console.print("{monitor.collect().objects} {monitor.is_alive(b)} {monitor.object_count()}")
   Console.print("{monitor.watcher_count()} {monitor.mark_count()}")
-}
 END
+new_importer calls <"$folder/calls.stet"
 stet check -v >report 2>&1 || { cat report; exit 1; }
 if grep 'ops/watchers' report; then exit 1; fi
