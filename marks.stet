@@ -6,7 +6,7 @@ import ./blocks { SparseSlots }
 import ./combinations { Combinations }
 import ./family_marks { FamilyMarks, is_pair_of }
 import ./rules { Depth, RoleSet }
-import ./terms { Key, Slot, agree, roles_in }
+import ./terms { Key, Slot, agree, roles_among, roles_in }
 
 pub type Marks {
   // A watcher that had a row leaves its mark in one of these.
@@ -17,8 +17,8 @@ pub type Marks {
   claim if @families is some(marks) { marks.value.parent_depth == @depth() - 1 }
   claim every method { @depth() == (old self).depth() }
 
-// A sweep judges marks in batches, whose members differ only in which living object comes last.
-// Each row is a batch. After those comes one for each of a family's parents.
+// A sweep judges marks in numbered batches, whose members all have the same fate. Each row is a
+// batch. After those comes one for each of a family's parents, with all of its living newcomers.
 pub type Batch = Size
 
 pub spec fn Marks.has(self, key: Key) -> Bool {
@@ -124,7 +124,7 @@ pub inline fn Marks.describe(self, batch: Batch, dead: SparseSlots) -> (Key, Rol
 
   marks = try @families
   parent = marks.value.parent_at(batch - @rows.row_count())
-  (parent, terms.roles_among(parent, @depth() - 1, dead.slots))
+  (parent, roles_among(parent, @depth() - 1, dead.slots))
 }
 
 // Drops the marks of these batches, and those that are in none.

@@ -1,5 +1,5 @@
-// What a collection does with the families that name a dead object. One whose watchers have no
-// future is freed without being written. Any other has its rows written, and is swept as those are.
+// What a collection does with the families that name a dead object. If none of a family's watchers
+// has a future, it can be freed without being written. Otherwise its rows are written, and swept.
 part of pool
 
 // For this many newcomers or fewer, a mark for each pair is cheaper than a family's lists.
@@ -13,8 +13,8 @@ type Fate = kept | marked | freed
 type Ending = written | freed(List<Key>)
 
 // A parent's children differ only in their newcomers, so one look in each table settles them all.
-// The dead roles are the children's. Their nearest ancestor is in hand, so `needs_mark` would only
-// have its last question to ask.
+// The dead roles are the children's. This marks them just when `needs_mark` would, but needn't look
+// for their nearest ancestor, which is the parent.
 inline fn fate_of_children(
   futures: Futures,
   deferral: Deferral,
@@ -47,9 +47,13 @@ fn Pool.sweep_deferred(
 
   @end_suspects_families(edit tables, futures, deferral, suspects, dead_slots)
   spec settled = self
+
+  // A dead hub's family that's still here leaves nothing.
   @deferred.remove_families(dead_slots)
   spec freed = self
   proof freeing_families_keeps_outlooks(settled, freed, deferral, dead)
+
+  // The only dead objects that are left in families are newcomers.
   hubs = @deferred.hubs_with(dead_slots)
   spec grown = tables
   for at, hub in hubs {

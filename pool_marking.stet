@@ -1,4 +1,5 @@
 // Decides when a freed watcher leaves a mark, and when a mark goes. `needs_mark` answers both.
+// Singles and families apply the same rule to many combinations at once, and are proved to.
 part of pool
 
 // Whose mark is in question: a freed watcher's, by its row, or that of each combination which has
@@ -83,7 +84,8 @@ inline fn Pool.ask_nearest_ancestor(
   panic("the root is an ancestor of every combination")
 }
 
-// Keeps only the marks that are still needed, at one depth.
+// Keeps only the marks that are still needed, at one depth. A mark that's in no batch has lost its
+// last object, so it goes without being asked about.
 fn Pool.sweep_marks(
   edit self,
   edit tables: [Combinations],
