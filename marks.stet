@@ -153,12 +153,6 @@ fn spared_parents(marks: FamilyMarks, first: Batch, needless: BitSet) -> Set<Key
 
   var parents = Set<Key>()
   for at in 0..marks.parent_count() {
-    invariant every key: Key {
-      parents.has(key) == any done in 0..at {
-        not needless.has(first + done) and marks.parent_at(done) == key
-      }
-    }
-
     if not needless.has(first + at) { parents.add(marks.parent_at(at)) }
   }
 

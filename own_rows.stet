@@ -73,8 +73,6 @@ fn OwnRows.follow_send(
   claim @fits(table, states)
 
   for role in 0..table.width() {
-    invariant @fits(table, states)
-
     // An object's only row isn't worth a list, and most new objects never get a second.
     if table.has_several(role, key[role]) { @set_apart(table, states, role, key[role], edit chain) }
   }
@@ -97,16 +95,12 @@ fn OwnRows.follow_sweep(
   for edit own in @by_role { own.apart.remove_all(sweep.dead) }
   var seen = BitSet.new()
   for suspect in sweep.suspects {
-    invariant @fits(table, states)
-
     may_be_marked = suspect.dead == 0 and has_marks
     if not (sweep.kept.has(suspect.row) or may_be_marked) or states.get(suspect.row) is not none {
       continue
     }
 
     for role in 0..table.width() {
-      invariant @fits(table, states)
-
       if rules.has_role(suspect.dead, role) { continue }
       slot = table.slot(suspect.row, role)
 

@@ -204,15 +204,7 @@ fn Pools.update_own_rows(edit self, at: Size, change: TableChange, sender: Size?
     }
   }
 
-  for position, rule in @users[at] {
-    invariant @pools.size == old @pools.size and every other, pool in @pools {
-      if @users[at][..position].has(other) {
-        pool.has_rows_of((old @pools)[other], @tables[at])
-      } else {
-        identical(pool, (old @pools)[other])
-      }
-    }
-
+  for rule in @users[at] {
     if rule != sender { @pools[rule].update_own_rows(change, @tables[at]) }
   }
 

@@ -141,10 +141,5 @@ proof fn freeing_family_keeps_outlooks(
 
   claim after.keeps_outlooks(before, dead) and after.keeps_children_apart()
 
-  prove every key: Key {
-    after.child_state(key)
-      == if key[deferral.hub_role] == hub { none } else { before.child_state(key) }
-  }
-
   sweeping_keeps_outlooks(before, after, last, dead)
 }

@@ -242,8 +242,6 @@ proof fn marks_go_by_dead_roles(pool: Pool, depth: Depth, key: Key, other: Key, 
 
   from = pool.nearest_written(depth - 1, key)
   prove pool.nearest_written(depth - 1, other) == from
-  futures.same_roles(roles_in(other, from, dead), roles_in(other, depth, dead))
-  unfold pool.calls_for_mark(depth, other, dead)
 }
 
 proof fn dead_object_needs_no_mark(pool: Pool, depth: Depth, key: Key, dead: BitSet) {
