@@ -1,8 +1,16 @@
 # watchers
-Checks rules such as "never use a crew roster after its flight plan changes", with a small state machine, a *watcher*, for each combination of objects. You give it the rules, the events and the links between your objects. When you ask it to collect, it traces that heap, and frees each watcher whose every route to a violation needs an event on a dead object, even if its other objects live. A watcher keeps nothing alive, and collecting never changes which violations are reported, or their order.
+This Stet package checks rules about a program's objects, such as "never use a crew roster after its flight plan changes". It keeps a small state machine, a *watcher*, for each combination of objects, and reports each event that breaks a rule.
 
-Add it to a program with `stet add DIR ops/watchers`, where DIR is this folder. Then write `may use Random` below its entry in the program's package.stet, since each monitor draws a random identity. Your program's first `stet release` takes a minute or two, since it proves the package's claims again.
+A busy program piles up millions of watchers, so the package also collects them. It frees each watcher whose every route to a violation needs an event on a dead object, even if its other objects live. A watcher keeps no object alive, and collecting never changes which violations are reported, or their order.
 
+## Getting started
+Run these commands in an empty folder, where DIR is the path of this package. The last one lets the package use random numbers, since each monitor draws a random identity.
+```sh
+stet new . tool empty
+stet add DIR ops/watchers
+echo '  may use Random' >>package.stet
+```
+Put this in src/main.stet, and run it with `stet run`. It gives a *monitor* one rule, tells it about some objects and events, and collects.
 ```stet
 import ops/watchers { EventRoles, Forbidden, Monitor, Move, Rule }
 
@@ -41,16 +49,10 @@ fn main() {
 freed 1 of 2 watchers
 stale roster: [#1, #2]
 ```
-There's a longer example in demo/: `stet build demo/main.stet -o tmp/demo && tmp/demo`.
+**Before you collect, hold or link every object that you'll use again,** since a call on a collected object fails. Nothing is collected until you call `collect`.
 
-## Rules
-Every combination of objects for a rule's roles begins in the start state. An event applies to each combination that has the event's objects in those roles. It's a violation if it's forbidden in that combination's state, and then it takes its move, if it has one.
-- The state machine can have loops, branches and any number of states. An event may involve any of the roles or none, and the role `"_"` ignores an object. Rules share an event by using the same name.
-- A rule has up to eight roles, **listed in the order that events introduce them**. No one event has to have them all: `assign(plan, roster)` and then `issue(roster, duty)` make a watcher of all three.
-- **So some rules can't be written,** such as "no flight unless the pilot is an instructor or the plane is a trainer". "A pilot and a plane are assigned, in either order" takes a rule for each order, and both may then report the same pair.
-- `Monitor.new` refuses a rule that can meet its roles out of order, has two moves for one state and event, or has a name that's unknown or a state that can't be reached.
+Your program's first `stet release` takes a minute or two, since it proves the package's claims again. This folder has a longer example, which `stet run demo/main.stet` runs.
 
-## Calls
 | Call | What it does |
 |-|-|
 | `event(name)` | Looks up an event. Do this once. |
@@ -64,9 +66,41 @@ Every combination of objects for a rule's roles begins in the start state. An ev
 | `is_alive(object)` | Says whether an object is this monitor's, and is still uncollected. |
 | `object_count()`, `watcher_count()`, `mark_count()` | Say what the monitor is keeping. |
 
-Nothing is collected until you call `collect`. **By then, hold or link every object that you'll use again,** since a call on a collected object fails.
+If a later event could wrongly start a freed watcher again, as for a live plane that's certified for good, the watcher leaves a *mark*. A mark gets no events. It goes at the first collection after which no events could restart the watcher and lead it to a violation, as when the plane dies. The rule above never needs one.
 
-If a later event could wrongly start a freed watcher again, as for a live plane that's certified for good, the watcher leaves a *mark*. That gets no events, and goes at the first collection after which no events could restart it and lead it to a violation, as when the plane dies. The rule above never needs one.
+## What's proved
+These hold for any rules that a monitor accepts and any sequence of calls, as long as no call panics and you pass no Events between [copies of a monitor](#several-monitors). The proofs are of the code that runs, with all of its shortcuts.
+
+- **Collecting never changes what's reported, or its order.** Each combination is judged by just its own events, observed or sent, since its rule was added or restarted. Each violation is returned once, in the order of the rules and then of the objects' numbers.
+- **After a collection, the living objects are exactly those that can be reached** from the held ones. Holds and links are counted exactly, and no event changes them, so a watcher keeps nothing alive.
+- **After a collection, every watcher that's left could still reach a violation,** by events that involve none of its dead objects.
+- **A new object is never mistaken for a dead one.** It has a new number, and takes over no watcher or mark.
+- **Another monitor's Object or Event is refused as such,** whatever else is wrong with the call, and `is_alive` is false of that Object. This needs the two monitors to have different identities, which [a copy doesn't](#several-monitors).
+- **A reload never changes what a kept rule reports.** The rules become just the listed ones, in order. Each that was running unchanged keeps its watchers, marks and past events, and every other starts with none. Objects, holds and links are untouched.
+- **An observed Event reaches exactly the rules that have its name now,** and its name and number of objects never change.
+- **A rule reports the same whether its events were observed or sent to it,** both at the time and later.
+- **A send never changes what another rule reports.** Every other rule keeps its watchers, marks and past events.
+- **A call that's refused changes nothing,** and nor does `preview`.
+- **A valid call isn't refused.** `observe`, `hold`, `release`, `link` and `unlink` are refused only for another monitor's object or event, a dead object, the wrong number of objects, or a hold or link that isn't there. `send` is refused whenever `observe` would be, and otherwise only with UnknownRule if no running rule has the name, or with EventNotInRule if that rule doesn't list the event.
+
+**The proofs don't rule out a panic or an endless loop.** Indexes, sums and a few facts about the package's own tables are checked at run time where they aren't proved. The package panics at about 2^32 objects, links between objects that have links, or combinations that one rule keeps, counting any that it shares.
+
+## What's only tested
+- **Reading your rules is only tested.** The proofs start once each Rule has been turned into a state machine. So they don't show that the machine has the moves, forbidden events and roles that you wrote, that `Monitor.new` starts just the rules that you listed, or that the right lists of rules are refused. Nor do they show that `event` finds every name that a rule has.
+- **A refusal's words are only tested,** and so is which reason it gives, where the list above doesn't say.
+- **That two monitors draw different identities is only tested.**
+- **The counts are only tested.** Those are `watcher_count`, `mark_count`, what `collect` returns, and the account from `reload` or `preview`.
+- **Time and memory are only tested.** That includes dropping a mark once it's no longer needed, and reusing the memory of freed watchers, dead objects and dropped rules.
+- **That a program which imports the package can be released is only tested.** Such a program is warned of no unproved guard in the package. Those warnings cover only the calls that are inlined into it, and `stet add` still counts the package's other guards.
+
+The tests run random rules and histories through the package, and through simple models of it. They expect the same violations in the same order, and exactly the right numbers of watchers and marks.
+
+## Writing rules
+Every combination of objects for a rule's roles begins in the start state. An event applies to each combination that has the event's objects in those roles. It's a violation if it's forbidden in that combination's state, and then it takes its move, if it has one.
+- The state machine can have loops, branches and any number of states. An event may involve any of the roles or none, and the role `"_"` ignores an object. Rules share an event by using the same name.
+- A rule has up to eight roles, **listed in the order that events introduce them**. No one event has to have them all: `assign(plan, roster)` and then `issue(roster, duty)` make a watcher of all three.
+- **So some rules can't be written,** such as "no flight unless the pilot is an instructor or the plane is a trainer". "A pilot and a plane are assigned, in either order" takes a rule for each order, and both may then report the same pair.
+- `Monitor.new` refuses a rule that can meet its roles out of order, has two moves for one state and event, or has a name that's unknown or a state that can't be reached.
 
 ## Reloading
 To change the rules of a running monitor, give `reload` the whole list that you now want, which may be empty. This carries on from the example above:
@@ -151,78 +185,34 @@ An Object or an Event belongs to the monitor that made it, and Objects of two mo
 - **If copies are reloaded separately, only pass between them the Events whose names the monitor had when it was copied.** Look any other up in the copy that's to observe it, or that copy may take it for a different event, or panic.
 - **Monitors are told apart by 32 random bits.** So for any two, there's one chance in 4.3 billion that they count as the same. Then each may take the other's Objects and Events for different ones, or panic. The same goes for two monitors that a test gives the same fake random numbers.
 
-## How it works
-| File | Its job |
-|-|-|
-| rules.stet | Checks a rule, and numbers its states |
-| futures.stet | Prepares the rule's tables, which say for each state and set of dead roles whether a violation can still be reached, and whether a freed watcher could be started again |
-| program.stet | Works out in advance which watchers each event can affect, and which shortcuts it can take |
-| heap.stet, links.stet, tracing.stet | Keep the objects and links as bits, in blocks of 64 slots, and find the objects that can be reached |
-| pool.stet and its parts | Make one rule's watchers as events need them, and free them with one look in the table each |
-| singles.stet, level.stet, states.stet | Keep a rule's states and marks |
-| combinations.stet, rows.stet, hash_index.stet, chains.stet, slot_map.stet | Keep the watchers' objects in rows, chained from each object's slot |
-| pools.stet and its parts | Let rules that start the same watchers share their rows, and clear away what dropped rules leave |
-| reloading.stet | Matches a new list of rules with the running ones |
-| sending.stet | Gives an event to one rule alone |
-| own_rows.stet | Lists a rule's own rows for an object, once it has rows that only other rules watch |
-| alerts.stet | Lists the few watchers that an event such as `use` can affect, so that most events only read a bit |
-| rolls.stet | Lists by state the watchers that an event such as a clock's tick can affect, though it has none of their objects |
-| deferred.stet | Keeps watchers that split off together, a *family*, as one note, until something could tell them apart |
-| family_marks.stet | Keeps the marks that a whole family leaves, with no row for each |
-| history.stet | For proofs: what a rule means, in terms of one combination's events |
-| lineage.stet, fidelity.stet, proofs/ | For proofs: what watchers and marks stand for, and why the code keeps to that |
+## Time and memory
+On one core, 60 days of an airline under three rules take about 0.65 s and peak at 88 MB. That's 8 million events and a collection each day, with 1.5 million objects and 4.4 million watchers alive. About half of the time and two fifths of the memory are the caller's own. To measure it yourself, run `stet build test/airline.stet -o tmp/airline && tmp/airline` in this folder.
 
-`stet doc FILE --code` prints a file without its proofs.
-
-## Speed
-- An event takes time for each of its own rules' watchers that has its objects, or for none if a bit shows that it does nothing. It isn't slowed by combinations that only other rules watch.
+### What takes a lot of memory
+- **Each rule takes time and memory for all of the objects,** however few its watchers are. Among 10 million objects, a program with one two-role rule and one watcher on the newest objects takes 18 MB. With a hundred such rules that share nothing, it takes 1.2 GB. That's about 6 MB for each role of each rule, and 6 MB more once a watcher has moved to a state that a further event affects, as a stale roster's has.
+- **A collection takes about 12 bytes for each link to an object that has links of its own.** A million objects that each link to 64 such objects peak at 780 MB.
+- **Some watchers are put off, and take about 80 bytes each once they're needed.** Say that a rule watches each of a roster's plans with each of its duties, and 10,000 rosters have 50 of each. Those 25 million watchers take under 35 MB. Changing one plan on each roster needs them all, which takes about 8 s and 2 GB, once. So does collecting just one plan or one duty of each.
+- If a collection frees all of a roster's put-off watchers, as when all of its plans or all of its duties have died, it takes time and memory for the plans and the duties, and not for their product. So do any marks that they leave. For those rosters, that's about 25 ms and under 10 MB more.
 - Rules share the memory for their combinations if the same events start their watchers straight from the start state, as `assign` does above. Watchers that split off later take their own, and so do those that an event finds by several of their objects but not all. A rule that's added or restarted only shares with others from the same reload.
+
+### What a collection takes time for
+- It takes a step for every 64 objects that the monitor has room for, and does so again for each rule. That room is for the most objects that it has had at once, counting the dead ones that watchers still name. Among 10 million objects with deaths all over and no watchers, that's 2 to 4 ms for one two-role rule, and 0.3 to 0.6 s for a thousand that share nothing.
+- It takes a step for every 64 combinations that the rules have room for.
+- It takes a step for each group of 64 objects that an object links into. Objects that are allocated together tend to be in the same group.
+- It takes a step for each link that's repeated, or that leads to an object with links of its own.
+- It takes a step for each watcher that names a dead object or has run out of future, and for each mark of two or more objects. It doesn't look at the other watchers, unless many are being freed.
+- Once for each object, it may read that object's combinations, if it frees one rule's watchers there and keeps another's.
+- It may do work that was put off, as above. The first duty to die before its roster also has the duties of every such roster indexed, once.
+- After a reload drops a rule that shared its combinations with a kept one, the next collection reads those once, and frees any that no rule watches. That collection also frees the room of dead objects that only dropped rules named.
+
+A build with `--dev` or `--min` is only slower by a steady factor.
+
+### What the other calls take time for
+- An event takes time for each of its own rules' watchers that has its objects, and often for none if it does nothing. It isn't slowed by combinations that only other rules watch. The first event to look for watchers by several objects may have to index them, once.
 - If an event can affect watchers that haven't met some of its roles, it finds them by the roles that they have met. If they've met none, as with a clock's tick or an event that brings in a new role alone, it reads only those in a state where it has a move or is forbidden. That holds for any number of roles and states. If it brings in the same objects as before, it reads those watchers again, though they've already split.
-- A collection takes time for each block of 64 slots, once for the heap and again for each rule, and for each block of 64 rows. It takes time for each block that an object links to, each link that's repeated or leads to an object with links of its own, each watcher that names a dead object or has run out of future, and each mark of two or more objects. It doesn't look at the other watchers, unless many are being freed. Once for each object, it may also read that object's rows, if it frees one rule's watchers there and keeps another's. A build with `--dev` or `--min` is only slower by a steady factor.
-- **Each rule takes time and memory for the whole heap,** however few its watchers are. These figures are for 10 million objects, and two-role rules that share no rows:
-  - With one watcher each on the newest objects, one rule's program takes 18 MB, and a hundred rules' takes 1.2 GB. That's about 6 MB for each role of each rule, and 6 MB more once a rule's watchers are on alert, as a stale roster's are.
-  - With no watchers at all, a collection that finds dead objects all over the heap takes 2 to 4 ms for one rule, and 0.3 to 0.6 s for a thousand.
-- A reload takes time for the text of the rules, for each event that the monitor has ever had, and to free what the dropped rules had. If one of those shared its rows with a kept rule, the next collection reads that table once, and frees the rows that no rule watches. That collection also frees the slots of dead objects that only dropped rules named.
-- A send takes time as its event would for that one rule, but without the shortcuts, and to find the rule among those that have the event. If it starts a watcher in rows that are shared, the other rules that share them list their own rows for each of its objects that has more than one. That reads the object's rows once for each such rule, and the lists take memory while the object lives.
-- Some work is only put off. The first search by several objects may build an index of its table. An event or a collection may have to write the rows of a whole family, such as all of a roster's plans with all of its duties, and the first duty to die before its roster has every family indexed. Each is done once.
-- **Work that's put off takes memory as well as time,** about 80 bytes for each watcher whose row is written. Say that 10,000 rosters have 50 plans and 50 duties each, under a rule that watches each plan with each duty. Those 25 million watchers take under 35 MB. Changing one plan on each roster writes them all, which takes about 8 s and 2 GB. So does collecting just one plan or one duty of each.
-- A collection that frees all of a family's watchers, as when all of the plans or all of the duties have died, takes time and memory for the plans and the duties, and not for their product. For those rosters, that's about 25 ms and under 10 MB more. If the watchers leave marks, those too only take time and memory for each plan and each duty.
+- A send takes time as its event would for that one rule, but without the shortcuts, and to find the rule among those that have the event. If it adds a combination that other rules share, each of them makes its own list for each of those objects that's in several. That reads the object's combinations once for each such rule, and the lists take memory while the object lives.
+- A reload takes time for the text of the rules, for each event that the monitor has ever had, and to free what the dropped rules had.
+- Preparing a rule takes time in proportion to its states.
 
-test/airline.stet runs 60 days of an airline under three rules, with 8 million events, a collection each day, and 1.5 million objects and 4.4 million watchers alive. On one core that takes about 0.65 s and peaks at 88 MB. About half of the time and two fifths of the memory are the caller's own. To measure it yourself: `stet build test/airline.stet -o tmp/airline && tmp/airline`. test/millions.stet and test/unusual.stet time other loads. test/costs.stet checks, for many shapes of rule, that an event isn't slowed by watchers that it leaves alone or by another rule's combinations, whether it's observed or sent, that bystanders don't slow a collection, and that preparing a rule takes time in proportion to its states. test/reloading.stet checks that a reload isn't slowed by the kept rules' watchers, that one rule's catching up doesn't slow another, and that dropped rules leave nothing behind, even after 20,000 reloads. test/families.stet checks the cost of freeing whole families, and test/growth.stet that collections grow in proportion to the heap. test/builds.sh runs that one again with `--dev` and with `--min`.
-
-## What's proved
-These hold for any rules that a monitor accepts and any sequence of calls, as long as no call panics and you pass no Events between [copies of a monitor](#several-monitors). The claims are on the methods in watchers.stet, reloading.stet and sending.stet.
-
-- **Collecting never changes what's reported, or its order.** Each combination is judged by just its own events, observed or sent, since its rule was added or restarted. Each violation is returned once, in the order of the rules and then of the objects' numbers. history.stet defines the violations, and never mentions a collection.
-- **After a collection, the living objects are exactly those that can be reached** from the held ones. Holds and links are counted exactly, and no event changes them, so a watcher keeps nothing alive.
-- **After a collection, every watcher that's left could still reach a violation,** by events that involve none of its dead objects.
-- **A new object is never mistaken for a dead one.** It has a new number, and takes over no watcher or mark.
-- **Another monitor's Object or Event is refused as such,** whatever else is wrong with the call, and `is_alive` is false of that Object. This needs the two monitors to have different identities, which [a copy doesn't](#several-monitors).
-- **A reload never changes what a kept rule reports.** The rules become just the listed ones, in order. Each that was running unchanged keeps its watchers, marks and past events, and every other starts with none. Objects, holds and links are untouched.
-- **An observed Event reaches exactly the rules that have its name now,** and its name and number of objects never change.
-- **A rule reports the same whether its events were observed or sent to it,** both at the time and later.
-- **A send never changes what another rule reports.** Every other rule keeps its watchers, marks and past events.
-- **A call that's refused changes nothing,** and nor does `preview`.
-- **A valid call isn't refused.** `observe`, `hold`, `release`, `link` and `unlink` are refused only for another monitor's object or event, a dead object, the wrong number of objects, or a hold or link that isn't there. `send` is refused whenever `observe` would be, and otherwise only with UnknownRule if no running rule has the name, or with EventNotInRule if that rule doesn't list the event.
-
-The proofs are of the code that runs, so they cover the tables, marks, shared rows and shortcuts in [How it works](#how-it-works).
-
-### Where the proofs stop
-- **Reading your rules is only tested.** The proofs start once each Rule has been turned into a state machine. So they don't show that the machine has the moves, forbidden events and roles that you wrote, that `Monitor.new` starts just the rules that you listed, or that the right lists of rules are refused. Nor do they show that `event` finds every name that a rule has.
-- **A refusal's words are only tested,** and so is which reason it gives, where the list above doesn't say.
-- **That two monitors draw different identities is only tested.**
-- **The counts are only tested:** `watcher_count`, `mark_count`, what `collect` returns, and the account from `reload` or `preview`.
-- **Time and memory are only tested.** That includes dropping a mark once it's no longer needed, and reusing the memory of freed watchers, dead objects and dropped rules.
-- **They don't rule out a panic or an endless loop.** Indexes, sums and a few facts about the package's own tables are checked at run time where they aren't proved. The package panics at about 2^32 objects, links between objects that have links, or rows in one table of watchers.
-
-### What's tested
-The tests run random rules and histories through the package, and compare it with two models that run every combination of objects, free nothing, and share only the rules' data types with it. They expect the same violations in the same order, and exactly the right number of watchers after each collection.
-- tests/model.tests lists every combination of seven objects and three roles, and is compared with monitors that collect at different times.
-- tests/large_model.tests takes hundreds of objects and up to eight roles. It follows a history until it has met about 2,000 combinations.
-- tests/plain.tests is the package's design with no indexes, alerts or shortcuts. It follows those long histories to their end, and checks the slots too. It decides which marks are needed by its own search of each rule's moves, and expects exactly that many.
-- tests/long_histories.tests also gives two monitors each other's objects and events all through their histories.
-- It has histories too in which all of a roster's plans or duties die together.
-- The two models and the plain version are also reloaded at random points, with rules kept, added, restarted, retired and reordered. The plain version expects the same account.
-- Some of those histories also send events to single rules. In tests/collection.tests, monitors send an event to each rule in turn where the model observes it.
-
-test/importer.sh checks that a program which imports the package is warned of no unproved guard in it. Those warnings cover only the calls that are inlined into the program, and `stet add` still counts the package's other guards. slow/releases.sh releases the examples above in such a program, and 24 more programs that make different calls. Run it after changing a proof, since an importer's release is stricter than the package's own, and doesn't get proofs/found/.
+## Changing the package
+[DESIGN.md](DESIGN.md) explains the package's own terms, and has a map of the code, the proofs and the tests.
