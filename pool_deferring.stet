@@ -105,6 +105,20 @@ fn Pool.start_family(
   proof level.states_are_in_rows(@parent_level(), table)
   @levels[@levels.size - 2].find_with(table, deferral.hub_role, hub, edit @found)
   parent_count = @found.count(row => @state_of_children(deferral, row) is not none)
+
+  // If any combination is due a child, then its parent's row has been counted.
+  prove every key: Key {
+    if key[deferral.hub_role] == hub
+        and (old self).written(deferral.parent_depth, key) is :watcher(state)
+        and deferral.trigger.acts_on(state) {
+      parent_count > 0
+    }
+  } by {
+    prove table.has(key) and every row: Row {
+      if table.is_row_of(row, key) { @found.has(row) and @children_of(deferral, row) is not none }
+    }
+  }
+
   if parent_count > 0 { @deferred.start_family(hub, newcomer, u32(parent_count)) }
 }
 

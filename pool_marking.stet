@@ -74,7 +74,11 @@ inline fn Pool.ask_nearest_ancestor(
     invariant every done in above..depth { not has_bit(dead_roles, done) }
 
     if rules.has_role(dead_roles, above) { return false }
-    match @find_status(edit tables, above, key) {
+    status = @find_status(edit tables, above, key)
+
+    // The first ancestor that isn't absent is the nearest.
+    prove (status is not :absent) == ((old self).nearest_written(depth - 1, key) == above)
+    match status {
       :absent => {}
       :mark => return false
       :watcher(state) => return futures.has_restart(state, dead_roles, depth)

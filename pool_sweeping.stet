@@ -148,6 +148,14 @@ inline fn Pool.sweep_watcher(
   proof level.states_are_in_rows(@levels[depth - 2], tables[table])
   state = @level(depth).state(suspect.row) else return false
   if futures.has_future(state, suspect.dead) { return true }
+
+  // The watcher in this row is the one that each of its keys has, and it has no future.
+  prove every key: Key {
+    if start.is_row_of(suspect.row, key) {
+      @written(depth, key) == :watcher(state) and not @has_future(depth, key, state, dead)
+    }
+  }
+
   leaves_mark = @needs_mark(edit tables, futures, depth, :row(suspect.row), suspect.dead, dead)
   prove every key: Key {
     if start.is_row_of(suspect.row, key) {
